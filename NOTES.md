@@ -1,0 +1,30 @@
+# Notes
+
+## Open questions
+- **Does a protected spelling match in any case?** Only as it's listed, since the brand "Mavi" is
+  also the word "mavi" (blue). List a name as foreign too, to spare the i in its other spellings.
+- **How far does a word that contains digits reach?** Through `-`, `_`, `/`, `.` and apostrophes, so
+  that all of "tsh-2041-blk" is kept. The price is that "siyah/38" and "3'lü" are kept too.
+- **Is "NİKE" or "nıke" the foreign word "Nike"?** No. A word with İ or ı isn't matched by an entry
+  with i, or else listing "kit" would turn the Turkish "kıt" into a foreign word.
+
+## Rules that must always hold
+1. In a Turkish word, a dotted i stays dotted and a dotless i stays dotless, in every case.
+2. A listed foreign word never gains a Turkish İ or ı.
+3. A protected spelling is never altered.
+4. A word that contains a digit is never altered.
+5. Only the case of letters changes. Nothing else is added, lost or moved.
+6. An offset leads to the same letter in the other text, even when letters change their byte length.
+7. The text and the offsets are those of the plain version, wherever in a title a word falls.
+
+## Other rules
+- A word is a run of letters and digits of any script. Any Unicode number, such as ² or ½, is a digit.
+- A combining mark or a soft hyphen belongs to the character before it, and never changes.
+- One letter becomes one letter, so ß and ligatures such as ﬁ stay as they are in uppercase.
+- An i or I with a combining dot above is one dotted i, which is written as i or İ, or as i or I in a
+  foreign word. With any other combining mark it has the cases of î and Î.
+- A Greek Σ that ends a word of several letters becomes ς.
+- Title text capitalizes every word, including "ve" and "ile".
+- An entry matches in its composed and its decomposed form (NFC and NFD), as well as the listed one.
+- An entry with no word in it, such as a blank line, is ignored.
+- Entries may overlap, and each one counts. A word that's both protected and foreign is protected.
