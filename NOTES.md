@@ -21,8 +21,8 @@
 - A word is a run of letters and digits of any script. Any Unicode number, such as ² or ½, is a digit.
 - A combining mark or a soft hyphen belongs to the character before it, and never changes.
 - One letter becomes one letter, so ß and ligatures such as ﬁ stay as they are in uppercase.
-- An i or I with a combining dot above is one dotted i, which is written as i or İ, or as i or I in a
-  foreign word. With any other combining mark it has the cases of î and Î.
+- An i or I with a combining dot above is one dotted i, which comes out as i or İ. With any other
+  combining mark it changes as î and Î do.
 - A Greek Σ that ends a word of several letters becomes ς.
 - Title text capitalizes every word, including "ve" and "ile".
 - An entry matches in its composed and its decomposed form (NFC and NFD), as well as the listed one.

@@ -1,0 +1,80 @@
+// The rules for one character: what part it plays in a word, and how its case changes.
+
+import unicode
+
+// The case of a whole text or of one letter. A letter's title case is the one that begins a word.
+pub type Case = upper | lower | title
+
+// Turkish pairs i with İ and ı with I. The foreign convention is Unicode's, which pairs i with I.
+pub type Convention = turkish | foreign
+
+// A `mark` belongs to the character before it. A `joiner` holds the parts of a stock code together,
+// and so does an `apostrophe`, which also sets a suffix off from a name.
+pub type Kind = letter | digit | mark | joiner | apostrophe | other
+
+const soft_hyphen: Char = '\u{ad}'
+const dot_above: Char = '\u{307}'
+
+pub fn kind(char: Char) -> Kind {
+  match char {
+    '\'' | '’' => :apostrophe
+    '-' | '_' | '/' | '.' | '\u{2010}' | '\u{2011}' => :joiner  // The last two are hyphens too.
+    else => match unicode.category(char) {
+      :uppercase_letter | :lowercase_letter | :titlecase_letter => :letter
+      :modifier_letter | :other_letter => :letter
+      :decimal_number | :letter_number | :other_number => :digit
+      :nonspacing_mark | :spacing_mark | :enclosing_mark => :mark
+      else => if char == soft_hyphen { :mark } else { :other }
+    }
+  }
+}
+
+// Whether this is a mark that makes another letter of an i, as the circumflex does in î.
+pub fn is_accent(char: Char) -> Bool { char != soft_hyphen and kind(char) is :mark }
+
+pub fn change_case(letter: Char, case: Case, convention: Convention) -> Char {
+  claim if convention is :turkish and letter is 'i' | 'İ' {
+    result == if case is :lower { 'i' } else { 'İ' }
+  }
+
+  claim if convention is :turkish and letter is 'ı' | 'I' {
+    result == if case is :lower { 'ı' } else { 'I' }
+  }
+
+  claim if convention is :foreign and letter is 'i' | 'I' {
+    result == if case is :lower { 'i' } else { 'I' }
+  }
+
+  (small, capital): (Char, Char) = match letter {
+    'i' | 'I' if convention is :foreign => ('i', 'I')
+    'i' | 'İ' => ('i', 'İ')
+    'ı' | 'I' => ('ı', 'I')
+    else => return match case {
+      :upper => unicode.upper_char(letter)
+      :lower => unicode.lower_char(letter)
+      :title => unicode.title_char(letter)
+    }
+  }
+
+  if case is :lower { small } else { capital }
+}
+
+// Returns the character that starts at `at`, and its size.
+pub fn char_at(text: Str, at: Size) -> (Char, Size) {
+  text.bytes.decode_char(at) else panic("a character starts here")
+}
+
+// Changes the case of the letter at `at`, which for an i depends on the mark after it.
+// Returns the new letter, and the number of bytes that it replaces.
+pub fn change_case_at(text: Str, at: Size, case: Case, convention: Convention) -> (Char, Size) {
+  (letter, size) = char_at(text, at)
+  if letter is 'i' | 'I' and text.bytes.decode_char(at + size) is some((next, next_size)) {
+    if next == dot_above {
+      return (change_case('İ', case, convention), size + next_size)
+    }
+
+    if is_accent(next) { return (change_case(letter, case, :foreign), size) }
+  }
+
+  (change_case(letter, case, convention), size)
+}

@@ -1,0 +1,31 @@
+test kind {
+  'ş'       => :letter
+  '語'      => :letter
+  '7'       => :digit
+  '²'       => :digit
+  '\u{302}' => :mark
+  '\u{ad}'  => :mark
+  '/'       => :joiner
+  '’'       => :apostrophe
+  '&'       => :other
+  'Ⓐ'       => :other
+}
+
+test change_case {
+  'i', :upper, :turkish => 'İ'
+  'I', :lower, :turkish => 'ı'
+  'i', :upper, :foreign => 'I'
+  'I', :lower, :foreign => 'i'
+  'İ', :lower, :foreign => 'i'
+  'ğ', :title, :turkish => 'Ğ'
+  'ǆ', :title, :turkish => 'ǅ'
+  'ß', :upper, :foreign => 'ß'
+}
+
+test change_case_at {
+  "mi", 1, :upper, :turkish       => ('İ', 1)
+  "I\u{307}", 0, :lower, :turkish => ('i', 3)
+  "i\u{307}", 0, :upper, :turkish => ('İ', 3)
+  "I\u{302}", 0, :lower, :turkish => ('i', 1)
+  "i\u{ad}", 0, :upper, :turkish  => ('İ', 1)
+}
