@@ -1,0 +1,145 @@
+// The plain version, which the tests compare the package with. It goes a character at a time, tries
+// every entry at every word, and calls none of the package's code.
+
+import unicode
+import ./core/letters { Case }
+
+// `places` has the source offset and the output offset of each letter, and then of the end.
+pub data Answer { text: Text, places: List<(Int, Int)> }
+
+// A word is the characters from `start` to `end`. A suffix, as in "Nike'ın", counts as one too.
+data Word { start: Int, end: Int, text: Text, is_suffix: Bool }
+
+fn is_in(char: Char, group: Str) -> Bool { unicode.category(char).label.starts_with(group) }
+
+fn is_mark(char: Char) -> Bool { is_in(char, "M") or char == '\u{ad}' }
+
+// Tests each character, except that a mark gets the answer of the character before it.
+fn flags(chars: [Char], is_set: fn(Char) -> Bool) -> List<Bool> {
+  var found = List<Bool>()
+  for char in chars {
+    found.push(if is_mark(char) { found.last() else false } else { is_set(char) })
+  }
+
+  found
+}
+
+fn runs(is_set: [Bool]) -> List<(Int, Int)> {
+  var found = List<(Int, Int)>(), start = 0
+  for at in 0..=is_set.size {
+    if at < is_set.size and is_set[at] { continue }
+    if start < at { found.push((start, at)) }
+    start = at + 1
+  }
+
+  found
+}
+
+fn is_alphanumeric(char: Char) -> Bool { is_in(char, "L") or is_in(char, "N") }
+
+fn words_of(chars: [Char]) -> List<Word> {
+  in_word = flags(chars, is_alphanumeric)
+  runs(in_word).map(((start, end)) => Word {
+    start,
+    end,
+    text: Text.from_chars(chars[start..end]),
+    is_suffix: start >= 2 and chars[start - 1] is '\'' | '’' and in_word[start - 2],
+  })
+}
+
+// Says for each word whether it's part of an occurrence of some entry.
+fn listed(words: [Word], entries: [Text], key: fn(Str) -> Text) -> List<Bool> {
+  keys = words.map(word => key(word.text))
+  var found = List.filled(words.size, false)
+  for entry in entries {
+    for form in [entry, unicode.nfc(entry), unicode.nfd(entry)] {
+      wanted = words_of(form.char_list()).map(word => key(word.text))
+      for first, word in words {
+        end = first + wanted.size
+        if not word.is_suffix and end <= words.size and keys[first..end] == wanted {
+          found[first..end].fill(true)
+        }
+      }
+    }
+  }
+
+  found
+}
+
+// Says for each character whether it's in a size or a stock code.
+fn in_codes(chars: [Char]) -> List<Bool> {
+  joiners = "-_/.'’\u{2010}\u{2011}".char_list()
+  var found = List.filled(chars.size, false)
+  for (start, end) in runs(flags(chars, char => is_alphanumeric(char) or joiners.has(char))) {
+    found[start..end].fill(chars[start..end].any(char => is_in(char, "N")))
+  }
+
+  found
+}
+
+fn recased(letter: Char, case: Case, is_turkish: Bool) -> Char {
+  if is_turkish and letter == 'i' and case is not :lower { return 'İ' }
+  if is_turkish and letter == 'I' and case is :lower { return 'ı' }
+  match case {
+    :upper => unicode.upper_char(letter)
+    :lower => unicode.lower_char(letter)
+    :title => unicode.title_char(letter)
+  }
+}
+
+pub fn convert(title: Str, case: Case, foreign: [Text], protected: [Text]) -> Answer {
+  chars = title.char_list()
+  words = words_of(chars)
+  is_foreign = listed(words, foreign, unicode.fold_simple)
+  is_protected = listed(words, protected, text => "{text}")
+  is_code = in_codes(chars)
+
+  // What each character becomes. It's none for a dot above that became part of its i.
+  var output: List<Char?> = chars.map(char => some(char))
+  for index, word in words {
+    if is_protected[index] or is_code[word.start] { continue }
+    for at in word.start..word.end {
+      letter = chars[at]
+      if is_mark(letter) { continue }
+      next = chars.get(at + 1) else ' '
+      is_initial = at == word.start and not word.is_suffix
+      wanted = if case is :title and not is_initial { Case.lower } else { case }
+      if letter is 'i' | 'I' and next == '\u{307}' {
+        output[at] = recased('İ', wanted, true)
+        output[at + 1] = none
+      } else if letter == 'Σ' and wanted is :lower and word.start < at and at == word.end - 1 {
+        output[at] = 'ς'
+      } else {
+        output[at] = recased(letter, wanted, not is_foreign[index] and not is_in(next, "M"))
+      }
+    }
+  }
+
+  var answer = Answer { text: "", places: [] }, offset = 0
+  for at, char in chars {
+    if output[at] is some(written) {
+      answer.places.push((offset, answer.text.size))
+      answer.text.push_char(written)
+    }
+
+    offset += char.utf8_size()
+  }
+
+  answer.places.push((offset, answer.text.size))
+  answer
+}
+
+test "the plain version follows each convention, and spares brands and codes" {
+  title = "NIKE'ın iPhone kılıfı İNCE tsh-41-blk"
+  cased = Case.all.map(case => convert(title, case, ["Nike"], ["iPhone"]).text)
+  expect cased == [
+    "NIKE'IN iPhone KILIFI İNCE tsh-41-blk",
+    "nike'ın iPhone kılıfı ince tsh-41-blk",
+    "Nike'ın iPhone Kılıfı İnce tsh-41-blk",
+  ]
+}
+
+test "the plain version's offsets follow letters that change their size" {
+  expect convert("iıa", :upper, [], []).places == [(0, 0), (1, 2), (3, 3), (4, 4)]
+  expect convert("I\u{307}A", :lower, [], []).places == [(0, 0), (3, 1), (4, 2)]
+}
