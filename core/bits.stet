@@ -1,0 +1,53 @@
+// Operations on masks. A mask has one bit for each byte of a block, and the first byte's is lowest.
+
+import masks { Lane64 }
+
+pub const block_size = 64
+
+pub inline fn lane_of(at: Size) -> Lane64 { at & (block_size - 1) }
+
+pub inline fn block_of(at: Size) -> Size { at >> 6 }
+
+pub inline fn bit(lane: Lane64) -> u64 { u64(1) << lane }
+
+pub inline fn below(lane: Lane64) -> u64 { bit(lane) - 1 }
+
+pub inline fn has(mask: u64, lane: Lane64) -> Bool { ((mask >> lane) & 1) != 0 }
+
+// Moves each bit on to the next byte. `previous` is the same mask of the block before.
+pub inline fn advance(mask: u64, previous: u64) -> u64 { (mask <<% 1) | (previous >> 63) }
+
+// Spreads each seed that's in a run of set bits to the end of that run, by an addition's carry.
+pub inline fn fill_forward(seeds: u64, runs: u64) -> u64 {
+  claim result == runs & (seeds | (result <<% 1)) by bits
+
+  inside = seeds & runs
+  (((runs +% inside) ^ runs) & runs) | inside
+}
+
+// Spreads each seed that's in a run of set bits to the start of that run.
+pub inline fn fill_backward(seeds: u64, runs: u64) -> u64 {
+  claim result == runs & (seeds | (result >> 1)) by bits
+
+  // After each pass, `clear` has the bits that begin a run of twice `distance` bits or more.
+  var filled = seeds & runs, clear = runs
+  for step in 0..6 {
+    distance = 1 << step
+    filled |= clear & (filled >> distance)
+    clear &= clear >> distance
+  }
+
+  filled
+}
+
+// Calls `visit` with each lane whose bit is set, lowest first.
+pub inline fn each_lane(mask: u64, visit: fn(Lane64)) {
+  var left = mask
+  while left != 0 {
+    visit(left.trailing_zeros())
+    left &= left - 1
+  }
+}
+
+expect fill_forward(0b0010_0100, 0b1110_1110) == 0b1110_1100
+expect fill_backward(0b0100_0101, 0b1110_1110) == 0b0110_0110

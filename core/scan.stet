@@ -1,0 +1,155 @@
+// The first stage: describes each 64 bytes of a title by masks.
+//
+// Vector code classifies ASCII and the *common* two-byte letters, which are Turkish's and most of
+// Latin-1's. Any other character is looked up singly, and corrects the masks.
+
+import masks { Lane64 }
+import ./bits { advance, bit, block_of, block_size, has, lane_of }
+import ./letters
+
+pub data Block {
+  word: u64 = 0,          // Every byte of a word.
+  initial: u64 = 0,       // The first byte of a word, unless it's a suffix.
+  suffix: u64 = 0,        // The byte after an apostrophe that follows a word.
+  compound: u64 = 0,      // Every byte of a word, a joiner or an apostrophe.
+  kept: u64 = 0,          // The bytes that mustn't be altered.
+  upper: u64 = 0,         // The last byte of a common capital.
+  lower: u64 = 0,         // The last byte of a common small letter.
+  any_i: u64 = 0,         // The last byte of an i, I, ı or İ.
+  second: u64 = 0,        // The second byte of a common letter that has two.
+  unclassified: u64 = 0,  // The first byte of a character that has to be looked up.
+  rare: u64 = 0,          // The first byte of a letter that has to be converted singly.
+}
+
+pub type Scan {
+  // The title, and then more than a block of zeros, so that no load has to stop at its end.
+  pub bytes: List<u8> = [],
+
+  // There's always a bit for the position after the title's last byte.
+  pub blocks: List<Block> = [],
+}
+
+pub fn Scan.read(edit self, title: Str) {
+  count = block_of(title.size) + 1
+  @bytes.clear()
+  @bytes.grow_to((count + 1) * block_size, 0)
+  @bytes[..title.size].copy_from(title.bytes)
+  @blocks.grow_to(count, Block {})
+  @blocks.truncate(count)
+  classify_common(@bytes, edit @blocks)
+  classify_rest(title, edit @blocks)
+  find_initials_and_codes(edit @blocks)
+}
+
+inline fn is_between(byte: u8, low: u8, count: u8) -> Bool { byte -% low < count }
+
+// À to Ý without ×, and Ğ, Ş and İ.
+inline fn is_common_upper(first: u8, second: u8) -> Bool {
+  ((first == 0xc3) & is_between(second, 0x80, 30) & (second != 0x97))
+    | (((first | 1) == 0xc5) & (second == 0x9e))
+    | ((first == 0xc4) & (second == 0xb0))
+}
+
+// à to ý without ÷, and ğ, ş and ı.
+inline fn is_common_lower(first: u8, second: u8) -> Bool {
+  ((first == 0xc3) & is_between(second, 0xa0, 30) & (second != 0xb7))
+    | (((first | 1) == 0xc5) & (second == 0x9f))
+    | ((first == 0xc4) & (second == 0xb1))
+}
+
+simd fn classify_common(bytes: [u8], edit blocks: [Block]) {
+  // These mark first bytes, whose second bytes may be in the next block.
+  var last_upper: u64 = 0, last_lower: u64 = 0, last_i: u64 = 0
+  for index in 0..blocks.size {
+    row = bytes[index * block_size..][..block_size + 1]
+    ascii_upper = masks.bitmask_x64(k => is_between(row[k], 'A', 26))
+    ascii_lower = masks.bitmask_x64(k => is_between(row[k], 'a', 26))
+    ascii_i = masks.bitmask_x64(k => (row[k] | 0x20) == 'i')
+    digit = masks.bitmask_x64(k => is_between(row[k], '0', 10))
+    joiner = masks.bitmask_x64(k => is_between(row[k], '-', 3) | (row[k] == '_'))  // - . / _
+    unusual = masks.bitmask_x64(k => (row[k] >= 0xc0) | (row[k] == '\''))
+    wide_upper = masks.bitmask_x64(k => is_common_upper(row[k], row[k + 1]))
+    wide_lower = masks.bitmask_x64(k => is_common_lower(row[k], row[k + 1]))
+    wide_i = masks.bitmask_x64(k => (row[k] == 0xc4) & ((row[k + 1] | 1) == 0xb1))
+
+    first = wide_upper | wide_lower
+    second = advance(first, last_upper | last_lower)
+    word = ascii_upper | ascii_lower | digit | first | second
+    blocks[index] = Block {
+      word,
+      compound: word | joiner,
+      kept: digit,
+      upper: ascii_upper | advance(wide_upper, last_upper),
+      lower: ascii_lower | advance(wide_lower, last_lower),
+      any_i: ascii_i | advance(wide_i, last_i),
+      second,
+      unclassified: unusual & ~first,
+    }
+
+    (last_upper, last_lower, last_i) = (wide_upper, wide_lower, wide_i)
+  }
+}
+
+fn classify_rest(title: Str, edit blocks: [Block]) {
+  for index in 0..blocks.size {
+    bits.each_lane(blocks[index].unclassified, lane => {
+      classify_char(title, index * block_size + lane, edit blocks)
+    })
+  }
+}
+
+pub inline fn is_in_word(blocks: [Block], at: Size) -> Bool {
+  has(blocks[block_of(at)].word, lane_of(at))
+}
+
+// Adds the character at `at` to the masks. Those before it have to be there already.
+fn classify_char(title: Str, at: Size, edit blocks: [Block]) {
+  (char, size) = letters.char_at(title, at)
+  kind = letters.kind(char)
+  follows_word = at > 0 and is_in_word(blocks, at - 1)
+  (is_word, is_compound) = match kind {
+    :letter | :digit => (true, true)
+    :mark => (follows_word, at > 0 and has(blocks[block_of(at - 1)].compound, lane_of(at - 1)))
+    :joiner | :apostrophe => (false, true)
+    :other => return
+  }
+
+  for byte_at in at..at + size {
+    edit block = blocks[block_of(byte_at)]
+    if is_word { block.word |= bit(lane_of(byte_at)) }
+    if is_compound { block.compound |= bit(lane_of(byte_at)) }
+  }
+
+  match kind {
+    :letter => blocks[block_of(at)].rare |= bit(lane_of(at))
+    :digit => blocks[block_of(at)].kept |= bit(lane_of(at))
+    :apostrophe if follows_word => blocks[block_of(at + size)].suffix |= bit(lane_of(at + size))
+    :mark if follows_word and title[at - 1] is 'i' | 'I' => {
+      blocks[block_of(at - 1)].make_rare(lane_of(at - 1))
+    }
+    else => {}
+  }
+}
+
+fn Block.make_rare(edit self, lane: Lane64) {
+  @rare |= bit(lane)
+  @upper &= ~bit(lane)
+  @lower &= ~bit(lane)
+}
+
+// Marks where words begin, and widens `kept` from each digit to the whole of its compound.
+fn find_initials_and_codes(edit blocks: [Block]) {
+  var last_word: u64 = 0, last_kept: u64 = 0
+  for edit block in blocks {
+    block.initial = block.word & ~advance(block.word, last_word) & ~block.suffix
+    block.kept = bits.fill_forward(block.kept | (last_kept >> 63), block.compound)
+    (last_word, last_kept) = (block.word, block.kept)
+  }
+
+  var next_kept: u64 = 0
+  for index in reverse 0..blocks.size {
+    edit block = blocks[index]
+    block.kept = bits.fill_backward(block.kept | (next_kept <<% 63), block.compound)
+    next_kept = block.kept
+  }
+}
