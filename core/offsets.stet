@@ -1,0 +1,67 @@
+// The offset map. It has two bits for each byte of the source, which say where the size changed.
+
+import ./bits { below, bit, block_of, block_size, has, lane_of }
+
+// A letter that grows has its last byte in `added`, since none grows by more than one. A letter
+// that shrinks has its last byte or two in `dropped`. `start` is where the block begins in the
+// output.
+type Changes { start: Int = 0, added: u64 = 0, dropped: u64 = 0 }
+
+// It starts as the map of an empty text.
+pub type OffsetMap { pub readonly source_size: Size = 0, blocks: List<Changes> = [] }
+
+// Begins a new map. Call `finish_block` for each of its blocks, in order.
+pub inline fn OffsetMap.reset(edit self, source_size: Size) {
+  @source_size = source_size
+  @blocks.clear()
+  @blocks.grow_to(block_of(source_size) + 1, Changes {})
+}
+
+// Records that `size` bytes at `at` became `new_size` bytes. Their blocks mustn't be finished yet.
+pub fn OffsetMap.replace(edit self, at: Size, size: Size, new_size: Size) {
+  require size > 0, 0 < new_size <= size + 1
+
+  last = at + size - 1
+  if new_size > size { @blocks[block_of(last)].added |= bit(lane_of(last)) }
+  for gone in at + new_size..=last { @blocks[block_of(gone)].dropped |= bit(lane_of(gone)) }
+}
+
+// Records the rest of a block's changes at once.
+pub inline fn OffsetMap.finish_block(edit self, index: Size, added: u64, dropped: u64) {
+  edit block = @blocks[index]
+  block.added |= added
+  block.dropped |= dropped
+  end = block.start + block_size + block.added.count_ones() - block.dropped.count_ones()
+  if index + 1 < @blocks.size { @blocks[index + 1].start = end }
+}
+
+// Counts the output bytes that the source's bytes before `at` became.
+fn OffsetMap.bytes_before(self, at: Size) -> Int {
+  if at == 0 { return 0 }
+  block = @blocks[block_of(at)]
+  before = below(lane_of(at))
+  growth = (block.added & before).count_ones() - (block.dropped & before).count_ones()
+  block.start + lane_of(at) + growth
+}
+
+// Returns the offset of a byte of the letter that the byte at `at` is now part of.
+pub fn OffsetMap.to_output(self, at: Size) -> Int {
+  require at <= @source_size
+
+  is_dropped = at > 0 and has(@blocks[block_of(at)].dropped, lane_of(at))
+  @bytes_before(at) - Int(is_dropped)
+}
+
+// Returns the source offset of the letter that starts at `at` in the output.
+pub fn OffsetMap.to_source(self, at: Int) -> Int {
+  // It's the last offset with no more than `at` bytes before it, which passes over dropped bytes.
+  var low: Size = 0, high: Size = @source_size
+  while low < high {
+    decreases high - low
+
+    middle = high - (high - low) / 2
+    if @bytes_before(middle) <= at { low = middle } else { high = middle - 1 }
+  }
+
+  low
+}
