@@ -7,8 +7,10 @@ import ./bits { below, bit, block_of, block_size, has, lane_of }
 // output.
 type Changes { start: Int = 0, added: u64 = 0, dropped: u64 = 0 }
 
-// It starts as the map of an empty text.
-pub type OffsetMap { pub readonly source_size: Size = 0, blocks: List<Changes> = [] }
+pub type OffsetMap { pub readonly source_size: Size, blocks: List<Changes> }
+
+// Returns the map of an empty text.
+pub fn OffsetMap.new() -> OffsetMap { OffsetMap { source_size: 0, blocks: [] } }
 
 // Begins a new map. Call `finish_block` for each of its blocks, in order.
 pub inline fn OffsetMap.reset(edit self, source_size: Size) {

@@ -2,7 +2,7 @@ type Replacement { size: Size, new_size: Size }
   where 1 <= size <= 4, 1 <= new_size <= 4, new_size <= size + 1
 
 test "the map agrees with counting letter by letter" (margin: u8, letters: List<Replacement>) {
-  var map = OffsetMap {}
+  var map = OffsetMap.new()
   var places = List<(Size, Size)>()
   var source: Size = margin
   var output: Size = margin
@@ -25,11 +25,11 @@ test "the map agrees with counting letter by letter" (margin: u8, letters: List<
 }
 
 test "a block's changes move the blocks after it" {
-  var map = OffsetMap {}
+  var map = OffsetMap.new()
   map.reset(70)
   map.finish_block(0, added: 0b11, dropped: bit(63))
   map.finish_block(1, added: 0, dropped: 0)
   expect [0, 1, 2, 62, 64, 70].map(at => map.to_output(at)) == [0, 2, 4, 64, 65, 71]
 }
 
-expect OffsetMap {}.to_output(0) == 0 and OffsetMap {}.to_source(0) == 0
+expect OffsetMap.new().to_output(0) == 0 and OffsetMap.new().to_source(0) == 0

@@ -1,0 +1,77 @@
+import ./plain
+
+// Compares the text, and every offset in both directions, with the plain version's.
+fn expect_plain(cased: Cased, answer: plain.Answer) {
+  expect cased.text == answer.text
+  for index in 1..answer.places.size {
+    (source, output) = answer.places[index - 1]
+    (source_end, output_end) = answer.places[index]
+    for at in source..source_end { expect cased.to_output(at) == output }
+    for at in output..output_end { expect cased.to_source(at) == source }
+  }
+
+  (source_size, output_size) = answer.places[answer.places.size - 1]
+  expect cased.to_output(source_size) == output_size and cased.to_source(output_size) == source_size
+  expect cased.to_output(-1) is none and cased.to_output(source_size + 1) is none
+  expect cased.to_source(-1) is none and cased.to_source(output_size + 1) is none
+}
+
+// Returns the title in uppercase, lowercase and title case.
+fn cases(title: Str) -> Text {
+  Case.all.map(case => copy convert(title, case).text).join(" | ")
+}
+
+test "Turkish words keep their dots, and gain none" {
+  expect cases("kırmızı İPEK") == "KIRMIZI İPEK | kırmızı ipek | Kırmızı İpek"
+  expect cases("IŞIK ince") == "IŞIK İNCE | ışık ince | Işık İnce"
+  expect cases("çğöşü ÇĞÖŞÜ kâğıt") == "ÇĞÖŞÜ ÇĞÖŞÜ KÂĞIT | çğöşü çğöşü kâğıt | Çğöşü Çğöşü Kâğıt"
+  expect cases("") == " |  | "
+}
+
+test "a word with a digit is never altered" {
+  code = each("2xL", "tsh-2041-BLK", "Ki_7/mi.b", "3'lü", "100mI", "m²", "½iI", "ı٣İ")
+  expect cases("İç {code}, iç") == "İÇ {code}, İÇ | iç {code}, iç | İç {code}, İç"
+}
+
+test "a suffix doesn't begin a word in title case" {
+  expect convert("İZMİR'İN ali’nin 'iyi' mavi-gri", :title).text
+    == "İzmir'in Ali’nin 'İyi' Mavi-Gri"
+}
+
+test "marks stay with their letters" {
+  expect cases("I\u{307}ç i\u{307}ç") == "İÇ İÇ | iç iç | İç İç"
+  expect cases("milli\u{302}") == "MİLLI\u{302} | milli\u{302} | Milli\u{302}"
+  expect convert("❤\u{fe0f}el\u{ad}bise", :title).text == "❤\u{fe0f}El\u{ad}bise"
+}
+
+test "other alphabets follow Unicode" {
+  expect cases("ΟΔΟΣ Σ шёлк") == "ΟΔΟΣ Σ ШЁЛК | οδος σ шёлк | Οδος Σ Шёлк"
+  expect cases("Größe ǆÿ") == "GRÖßE ǄŸ | größe ǆÿ | Größe ǅÿ"
+}
+
+test "offsets follow letters that grow and shrink" {
+  cased = convert("iki kış", :upper)
+  expect cased.text == "İKİ KIŞ"
+  expect [0, 1, 2, 3, 4, 5, 7, 9].filter_map(at => cased.to_output(at)) == [0, 2, 3, 5, 6, 7, 8, 10]
+  expect [0, 2, 3, 5, 6, 7, 8, 10].filter_map(at => cased.to_source(at)) == [0, 1, 2, 3, 4, 5, 7, 9]
+}
+
+test "it matches the plain version wherever a block ends" {
+  title = " ".repeat(each(0..=64)) + "ıİş'İ’i I\u{307}Ⱥⱥ\u{212a}𐐨 ΑΣ a-é/1 çI\u{302} iI"
+  case = each(Case.all)
+  expect_plain(convert(title, case), plain.convert(title, case, [], []))
+}
+
+test "it matches the plain version when every letter changes its size" {
+  title = each("i", "I", "ı", "İ", "Ⱥ", "ⱥ", "\u{212a}", "I\u{307}").repeat(each(63, 64, 200))
+  case = each(Case.all)
+  expect_plain(convert(title, case), plain.convert(title, case, [], []))
+}
+
+test "a Converter forgets each title" (titles: List<(Text, Case)>) {
+  var converter = Converter.new(), cased = Cased.new()
+  for (title, case) in titles {
+    converter.convert(title, case, edit cased)
+    expect_plain(cased, plain.convert(title, case, [], []))
+  }
+}
