@@ -3,12 +3,16 @@
 pub module
 
 import ./core/letters
+import ./core/lexicon
 import ./core/offsets { OffsetMap }
 import ./core/rewrite
 import ./core/scan { Scan }
 
 // This is `:upper`, `:lower` or `:title`.
 pub type Case = letters.Case
+
+// The foreign words and protected spellings. Build it once, with `Lexicon.new(foreign, protected)`.
+pub type Lexicon = lexicon.Lexicon
 
 // A converted title, with the map between its byte offsets and those of its source.
 pub type Cased { pub readonly text: Text, offsets: OffsetMap }
@@ -33,9 +37,9 @@ pub fn Cased.to_source(self, offset: Int) -> Int? {
 fn Cased.letter_start(self, offset: Size) -> Size { @text.first_bytes(offset).size }
 
 // Converts one title. To convert many, a Converter is faster.
-pub fn convert(title: Str, case: Case) -> Cased {
+pub fn convert(title: Str, case: Case, names: Lexicon) -> Cased {
   var converter = Converter.new(), cased = Cased.new()
-  converter.convert(title, case, edit cased)
+  converter.convert(title, case, names, edit cased)
   cased
 }
 
@@ -45,8 +49,9 @@ pub type Converter { scan: Scan, out: List<u8> }
 pub fn Converter.new() -> Converter { Converter { scan: Scan {}, out: [] } }
 
 // Replaces `cased` with what `convert` would return, and reuses its memory.
-pub fn Converter.convert(edit self, title: Str, case: Case, edit cased: Cased) {
+pub fn Converter.convert(edit self, title: Str, case: Case, names: Lexicon, edit cased: Cased) {
   @scan.read(title)
+  lexicon.mark(names, title, edit @scan)
   size = rewrite.write(title, case, edit @scan, edit @out, edit cased.offsets)
   cased.text.clear()
   cased.text.add(@out[..size].utf8() else panic("whole letters were written"))

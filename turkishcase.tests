@@ -17,8 +17,9 @@ fn expect_plain(cased: Cased, answer: plain.Answer) {
 }
 
 // Returns the title in uppercase, lowercase and title case.
-fn cases(title: Str) -> Text {
-  Case.all.map(case => copy convert(title, case).text).join(" | ")
+fn cases(title: Str, foreign: [Str] = [], protected: [Str] = []) -> Text {
+  names = Lexicon.new(foreign, protected)
+  Case.all.map(case => copy convert(title, case, names).text).join(" | ")
 }
 
 test "Turkish words keep their dots, and gain none" {
@@ -34,14 +35,14 @@ test "a word with a digit is never altered" {
 }
 
 test "a suffix doesn't begin a word in title case" {
-  expect convert("İZMİR'İN ali’nin 'iyi' mavi-gri", :title).text
+  expect convert("İZMİR'İN ali’nin 'iyi' mavi-gri", :title, Lexicon.new()).text
     == "İzmir'in Ali’nin 'İyi' Mavi-Gri"
 }
 
 test "marks stay with their letters" {
   expect cases("I\u{307}ç i\u{307}ç") == "İÇ İÇ | iç iç | İç İç"
   expect cases("milli\u{302}") == "MİLLI\u{302} | milli\u{302} | Milli\u{302}"
-  expect convert("❤\u{fe0f}el\u{ad}bise", :title).text == "❤\u{fe0f}El\u{ad}bise"
+  expect convert("❤\u{fe0f}el\u{ad}bise", :title, Lexicon.new()).text == "❤\u{fe0f}El\u{ad}bise"
 }
 
 test "other alphabets follow Unicode" {
@@ -49,8 +50,66 @@ test "other alphabets follow Unicode" {
   expect cases("Größe ǆÿ") == "GRÖßE ǄŸ | größe ǆÿ | Größe ǅÿ"
 }
 
+test "a foreign word has no Turkish i, however it's written" {
+  title = "{each("nike", "NIKE", "nIkE")} içlik"
+  expect cases(title, ["Nike"]) == "NIKE İÇLİK | nike içlik | Nike İçlik"
+  expect cases("CÉLINE Citroën", ["céline", "CITROËN"])
+    .starts_with("CÉLINE CITROËN | céline citroën")
+  expect cases("ŠKODA CITIGO", ["škoda citigo"]) == "ŠKODA CITIGO | škoda citigo | Škoda Citigo"
+}
+
+test "a foreign word's suffix is Turkish, even if that's listed too" {
+  expect cases("Nike'in", ["nike", "in"]) == "NIKE'İN | nike'in | Nike'in"
+}
+
+test "an entry matches only whole words" {
+  expect cases("fitil profit", ["fit"], ["til"]) == "FİTİL PROFİT | fitil profit | Fitil Profit"
+  expect cases("TIMBERLANDI", ["Timberland"]).contains("tımberlandı")
+}
+
+test "a word with İ or ı isn't taken for a foreign one" {
+  expect cases("kıtIr KİLIT", ["kitir", "kilit"]) == "KITIR KİLIT | kıtır kilıt | Kıtır Kilıt"
+}
+
+test "a protected spelling is never altered, and other spellings are" {
+  expect cases("Mavi mavi", [], ["Mavi"]) == "Mavi MAVİ | Mavi mavi | Mavi Mavi"
+  expect cases("iPhone'un", ["iphone"], ["iPhone"]) == "iPhone'UN | iPhone'un | iPhone'un"
+  expect cases("S LEVI'S", ["Levi's"], ["S"]) == "S LEVI'S | S levi's | S Levi's"
+}
+
+test "a phrase matches only as a whole, whatever separates its words" {
+  gap = each(" ", "  ", "\u{a0}", "-", " & ")
+  expect cases("made{gap}in italy in", ["Made in Italy"]).starts_with("MADE{gap}IN ITALY İN |")
+  expect cases("made in çin", ["Made in Italy"]).starts_with("MADE İN ÇİN |")
+  expect cases("H{gap}M M", [], ["H&M"]).contains("| H{gap}M m |")
+  expect cases("L’OCCITANE", ["L'Occitane"]).contains("| l’occitane |")
+}
+
+test "entries that overlap all count" {
+  expect cases("aA bB cC dD", [], ["aA bB", "bB cC", "aA"]).starts_with("aA bB cC DD |")
+}
+
+test "an entry matches its composed and decomposed forms" {
+  expect cases("Ce\u{301}line", ["céline"]).starts_with("CE\u{301}LINE |")
+  expect cases("Chloé", [], ["Chloe\u{301}"]) == "Chloé | Chloé | Chloé"
+}
+
+test "an entry with no word is ignored" {
+  expect cases("bir & iki", ["", "&"], [" ", "&"]) == cases("bir & iki")
+}
+
+test "entries are found wherever a block ends" {
+  long = "Mi".repeat(70)
+  title = " ".repeat(each(0..=64)) + "FIT Çiğli TIMBERLAND’in {long} x{long} Di\u{212a} LC Waikiki"
+  case = each(Case.all)
+  expect_plain(
+    convert(title, case, Lexicon.new(["fit", "timberland", long, "dik"], ["Çiğli", "LC Waikiki"])),
+    plain.convert(title, case, ["fit", "timberland", long, "dik"], ["Çiğli", "LC Waikiki"]),
+  )
+}
+
 test "offsets follow letters that grow and shrink" {
-  cased = convert("iki kış", :upper)
+  cased = convert("iki kış", :upper, Lexicon.new())
   expect cased.text == "İKİ KIŞ"
   expect [0, 1, 2, 3, 4, 5, 7, 9].filter_map(at => cased.to_output(at)) == [0, 2, 3, 5, 6, 7, 8, 10]
   expect [0, 2, 3, 5, 6, 7, 8, 10].filter_map(at => cased.to_source(at)) == [0, 1, 2, 3, 4, 5, 7, 9]
@@ -59,19 +118,19 @@ test "offsets follow letters that grow and shrink" {
 test "it matches the plain version wherever a block ends" {
   title = " ".repeat(each(0..=64)) + "ıİş'İ’i I\u{307}Ⱥⱥ\u{212a}𐐨 ΑΣ a-é/1 çI\u{302} iI"
   case = each(Case.all)
-  expect_plain(convert(title, case), plain.convert(title, case, [], []))
+  expect_plain(convert(title, case, Lexicon.new()), plain.convert(title, case, [], []))
 }
 
 test "it matches the plain version when every letter changes its size" {
   title = each("i", "I", "ı", "İ", "Ⱥ", "ⱥ", "\u{212a}", "I\u{307}").repeat(each(63, 64, 200))
   case = each(Case.all)
-  expect_plain(convert(title, case), plain.convert(title, case, [], []))
+  expect_plain(convert(title, case, Lexicon.new()), plain.convert(title, case, [], []))
 }
 
 test "a Converter forgets each title" (titles: List<(Text, Case)>) {
   var converter = Converter.new(), cased = Cased.new()
   for (title, case) in titles {
-    converter.convert(title, case, edit cased)
+    converter.convert(title, case, Lexicon.new(), edit cased)
     expect_plain(cased, plain.convert(title, case, [], []))
   }
 }

@@ -49,5 +49,16 @@ pub inline fn each_lane(mask: u64, visit: fn(Lane64)) {
   }
 }
 
+// Calls `visit` with each block from `start`'s to `end`'s, and its mask of the bytes between them.
+pub inline fn each_block(start: Size, end: Size, visit: fn(Size, u64)) {
+  var span = ~below(lane_of(start))
+  for index in block_of(start)..block_of(end) {
+    visit(index, span)
+    span = ~u64(0)
+  }
+
+  visit(block_of(end), span & below(lane_of(end)))
+}
+
 expect fill_forward(0b0010_0100, 0b1110_1110) == 0b1110_1100
 expect fill_backward(0b0100_0101, 0b1110_1110) == 0b0110_0110

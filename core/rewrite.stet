@@ -5,9 +5,9 @@
 // singly.
 
 import ./bits { advance, block_size, has }
-import ./letters { Case }
+import ./letters { Case, Convention }
 import ./offsets { OffsetMap }
-import ./scan { Block, Scan, is_in_word }
+import ./scan { Block, Scan, flip_case, is_in_word }
 
 // No block's output is more than twice its size, and a span is always copied as a whole block.
 const block_room = 4 * block_size
@@ -34,7 +34,7 @@ pub simd fn write(
 
     last_initial = block.initial
     changed = ((block.lower & capitals) | (block.upper & ~capitals)) & ~block.kept
-    resized = changed & block.any_i
+    resized = changed & block.any_i & (block.second | ~block.foreign)
     flip_case(edit bytes[start..end], changed & ~resized)
 
     out.grow_to(to + block_room, 0)
@@ -72,16 +72,6 @@ pub simd fn write(
   to - (from - title.size)
 }
 
-// Changes the case of the common letters whose last bytes are in `mask`. None may be an ı or İ.
-inline fn flip_case(edit row: [u8], mask: u64) {
-  require row.size == block_size
-
-  for k in 0..block_size {
-    case_bit: u8 = if (row[k] | 1) == 0x9f { 0x01 } else { 0x20 }  // Ğ, ğ, Ş and ş end so.
-    row[k] ^= if has(mask, k) { case_bit } else { 0 }
-  }
-}
-
 // Takes the last byte of an I, i, İ or ı. Returns its other Turkish case, first byte lowest.
 inline fn other_i(last_byte: u8) -> u16 {
   // Bit 7 tells the long letters from the short, bit 5 tells I from i, and bit 0 tells İ from ı.
@@ -94,7 +84,8 @@ fn rare_letter(title: Str, at: Size, case: Case, blocks: [Block]) -> (Char, Size
   block = blocks[bits.block_of(at)]
   lane = bits.lane_of(at)
   wanted = if case is :title and not has(block.initial, lane) { Case.lower } else { case }
-  (letter, size) = letters.change_case_at(title, at, wanted, :turkish)
+  convention = if has(block.foreign, lane) { Convention.foreign } else { Convention.turkish }
+  (letter, size) = letters.change_case_at(title, at, wanted, convention)
   ends_word = at > 0 and is_in_word(blocks, at - 1) and not is_in_word(blocks, at + size)
   if wanted is :lower and ends_word and title[at..at + size] == "Σ" { return ('ς', size) }
   (letter, size)

@@ -4,7 +4,8 @@
 // Latin-1's. Any other character is looked up singly, and corrects the masks.
 
 import masks { Lane64 }
-import ./bits { advance, bit, block_of, block_size, has, lane_of }
+import unicode
+import ./bits { advance, below, bit, block_of, block_size, has, lane_of }
 import ./letters
 
 pub data Block {
@@ -13,6 +14,7 @@ pub data Block {
   suffix: u64 = 0,        // The byte after an apostrophe that follows a word.
   compound: u64 = 0,      // Every byte of a word, a joiner or an apostrophe.
   kept: u64 = 0,          // The bytes that mustn't be altered.
+  foreign: u64 = 0,       // The bytes that follow the foreign convention.
   upper: u64 = 0,         // The last byte of a common capital.
   lower: u64 = 0,         // The last byte of a common small letter.
   any_i: u64 = 0,         // The last byte of an i, I, ı or İ.
@@ -24,6 +26,9 @@ pub data Block {
 pub type Scan {
   // The title, and then more than a block of zeros, so that no load has to stop at its end.
   pub bytes: List<u8> = [],
+
+  // The same, with the common letters case-folded.
+  pub folded: List<u8> = [],
 
   // There's always a bit for the position after the title's last byte.
   pub blocks: List<Block> = [],
@@ -39,6 +44,9 @@ pub fn Scan.read(edit self, title: Str) {
   classify_common(@bytes, edit @blocks)
   classify_rest(title, edit @blocks)
   find_initials_and_codes(edit @blocks)
+  @folded.clear()
+  @folded.extend(@bytes)
+  fold_common(@blocks, edit @folded)
 }
 
 inline fn is_between(byte: u8, low: u8, count: u8) -> Bool { byte -% low < count }
@@ -152,4 +160,75 @@ fn find_initials_and_codes(edit blocks: [Block]) {
     block.kept = bits.fill_backward(block.kept | (next_kept <<% 63), block.compound)
     next_kept = block.kept
   }
+}
+
+// Changes the case of the common letters whose last bytes are in `mask`. None may be an ı or İ.
+pub inline fn flip_case(edit row: [u8], mask: u64) {
+  require row.size == block_size
+
+  for k in 0..block_size {
+    case_bit: u8 = if (row[k] | 1) == 0x9f { 0x01 } else { 0x20 }  // Ğ, ğ, Ş and ş end so.
+    row[k] ^= if has(mask, k) { case_bit } else { 0 }
+  }
+}
+
+// Folding is lowercasing, except that İ stays apart from i.
+simd fn fold_common(blocks: [Block], edit bytes: [u8]) {
+  for index, block in blocks {
+    flip_case(
+      edit bytes[index * block_size..][..block_size],
+      block.upper & ~(block.any_i & block.second),
+    )
+  }
+}
+
+// Whether `folded` is right for all of this block's words, as it is when their letters are common.
+pub inline fn Block.is_folded(self) -> Bool { (@unclassified & @word) == 0 }
+
+// Appends the case folding of the word from `start` to `end`.
+pub inline fn Scan.push_folded(self, title: Str, start: Size, end: Size, edit key: List<u8>) {
+  if @blocks[block_of(start)..=block_of(end)].all(block => block.is_folded()) {
+    key.extend(@folded[start..end])
+  } else {
+    key.extend(unicode.fold_simple(title[start..end]))
+  }
+}
+
+// Returns the first position from `from` on whose bit is set in `mask`.
+inline fn Scan.find(self, from: Size, mask: fn(Block) -> u64) -> Size? {
+  var skipped = below(lane_of(from))
+  for index in block_of(from)..@blocks.size {
+    found = mask(@blocks[index]) & ~skipped
+    if found != 0 { return index * block_size + found.trailing_zeros() }
+    skipped = 0
+  }
+
+  none
+}
+
+pub inline fn Scan.next_word(self, from: Size) -> Size? { @find(from, block => block.word) }
+
+pub inline fn Scan.word_end(self, start: Size) -> Size {
+  @find(start, block => ~block.word) else panic("the title's end is in no word")
+}
+
+// Lists the words and suffixes of the title that was read.
+pub fn Scan.words(self, title: Str) -> List<Str> {
+  from title
+
+  var words = List<Str>(), end: Size = 0
+  while @next_word(end) is some(start) {
+    end = @word_end(start)
+    words.push(title[start..end])
+  }
+
+  words
+}
+
+pub inline fn Scan.mark_foreign(edit self, start: Size, end: Size) {
+  bits.each_block(start, end, (index, span) => { @blocks[index].foreign |= span })
+}
+
+pub inline fn Scan.mark_kept(edit self, start: Size, end: Size) {
+  bits.each_block(start, end, (index, span) => { @blocks[index].kept |= span })
 }
