@@ -1,3 +1,5 @@
+import random
+import unicode
 import ./plain
 
 // Compares the text, and every offset in both directions, with the plain version's.
@@ -98,6 +100,12 @@ test "an entry with no word is ignored" {
   expect cases("bir & iki", ["", "&"], [" ", "&"]) == cases("bir & iki")
 }
 
+test "a long entry that overlaps itself doesn't take long to match" {
+  entry = "Z\nz.".repeat(1000)
+  title = entry.repeat(3)
+  expect convert(title, :upper, Lexicon.new(protected: [entry])).text == title
+}
+
 test "entries are found wherever a block ends" {
   long = "Mi".repeat(70)
   title = " ".repeat(each(0..=64)) + "FIT Çiğli TIMBERLAND’in {long} x{long} Di\u{212a} LC Waikiki"
@@ -133,4 +141,56 @@ test "a Converter forgets each title" (titles: List<(Text, Case)>) {
     converter.convert(title, case, Lexicon.new(), edit cased)
     expect_plain(cased, plain.convert(title, case, [], []))
   }
+}
+
+// Few pieces, so that a title and an entry often share words.
+const common_pieces =
+  "i I ı İ in IN fit Fit FIT şi Şİ Ği çiğ É é k K Timberland TIMBERLAND timberlake 7"
+
+const rare_pieces = "Σ ς ß ẞ \u{212a} ſ Ⱥ ⱥ ǆ Þ 𐐨 語 \u{307} \u{302} \u{345} \u{ad} ² Ⅷ"
+const gaps = " | | | | ||||-|'|’|.|/|_|&|, |\n|\u{0}|×|\u{a0}|\u{2011}|❤\u{fe0f}|👗"
+
+fn any_words(edit rng: random.Rng, count: Int, pieces: [Str]) -> List<Text> {
+  endings = gaps.split('|').list()
+  List.filled_by(count, _ => pieces[rng.below(pieces.size)] + endings[rng.below(endings.size)])
+}
+
+// Takes up to three words of the title, so that the entry is likely to match.
+fn any_entry(edit rng: random.Rng, words: [Text]) -> Text {
+  phrase = words[rng.below(words.size)..].first_items(1 + rng.below(3)).join("")
+  match rng.below(4) {
+    0 => unicode.upper(phrase)
+    1 => unicode.lower(phrase)
+    else => phrase
+  }
+}
+
+test "generated titles and entries match the plain version" (seed: u32, count: u8, case: Case) {
+  var rng = random.new(seed), converter = Converter.new(), cased = Cased.new()
+
+  // One rare letter takes its whole block off the fast path, so the first title has none.
+  for pieces in ["{common_pieces}", "{common_pieces} {rare_pieces}"] {
+    words = any_words(edit rng, 1 + count % 100, pieces.words().list())
+    title = words.join("")
+    foreign = List.filled_by(rng.below(8), _ => any_entry(edit rng, words))
+    protected = List.filled_by(rng.below(5), _ => any_entry(edit rng, words))
+    trace((title, foreign, protected))
+    names = Lexicon.new(foreign.map(entry => entry[..]), protected.map(entry => entry[..]))
+    converter.convert(title, case, names, edit cased)
+    expect_plain(cased, plain.convert(title, case, foreign, protected))
+  }
+}
+
+test "every character that has a case, and all of two bytes, match the plain version" {
+  set_time_limit(120s)
+  case = each(Case.all)
+  var title = ""
+  for code in 0..0x11_0000 {
+    char = Char.of(u32(code)) else continue
+    if code < 0x800 or unicode.upper_char(char) != char or unicode.lower_char(char) != char {
+      title.add("{char}a{char} ")
+    }
+  }
+
+  expect_plain(convert(title, case, Lexicon.new()), plain.convert(title, case, [], []))
 }

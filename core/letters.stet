@@ -67,6 +67,8 @@ pub fn char_at(text: Str, at: Size) -> (Char, Size) {
 // Changes the case of the letter at `at`, which for an i depends on the mark after it.
 // Returns the new letter, and the number of bytes that it replaces.
 pub fn change_case_at(text: Str, at: Size, case: Case, convention: Convention) -> (Char, Size) {
+  require at < text.size, text.is_boundary(at)
+
   (letter, size) = char_at(text, at)
   if letter is 'i' | 'I' and text.bytes.decode_char(at + size) is some((next, next_size)) {
     if next == dot_above {

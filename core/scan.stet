@@ -4,7 +4,6 @@
 // Latin-1's. Any other character is looked up singly, and corrects the masks.
 
 import masks { Lane64 }
-import unicode
 import ./bits { advance, below, bit, block_of, block_size, has, lane_of }
 import ./letters
 
@@ -185,13 +184,9 @@ simd fn fold_common(blocks: [Block], edit bytes: [u8]) {
 // Whether `folded` is right for all of this block's words, as it is when their letters are common.
 pub inline fn Block.is_folded(self) -> Bool { (@unclassified & @word) == 0 }
 
-// Appends the case folding of the word from `start` to `end`.
-pub inline fn Scan.push_folded(self, title: Str, start: Size, end: Size, edit key: List<u8>) {
-  if @blocks[block_of(start)..=block_of(end)].all(block => block.is_folded()) {
-    key.extend(@folded[start..end])
-  } else {
-    key.extend(unicode.fold_simple(title[start..end]))
-  }
+// Whether `folded` is known to be right for the word from `start` to `end`.
+pub inline fn Scan.is_folded(self, start: Size, end: Size) -> Bool {
+  @blocks[block_of(start)..=block_of(end)].all(block => block.is_folded())
 }
 
 // Returns the first position from `from` on whose bit is set in `mask`.
