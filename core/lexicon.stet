@@ -8,21 +8,27 @@ import ./bits { block_size }
 import ./scan { Scan }
 
 // The foreign entries are case-folded, and the protected ones are as they were listed.
-pub type Lexicon { foreign: Trie, protected: Trie, filter: List<u64> }
+pub type Lexicon { foreign: Trie, protected: Trie, filter: List<u8> }
 
 // The root is the first node.
 type Trie { nodes: List<Node> = [Node {}] }
 type Node { ends_entry: Bool = false, next: Map<List<u8>, Size> = Map() }
 
 // Each place in the filter has these two bits.
-const may_be_foreign: u64 = 1
-const may_be_protected: u64 = 2
+const may_be_foreign: u8 = 1
+const may_be_protected: u8 = 2
+
+// For the bits that say which of eight bytes are in words, this selects the first word's bytes.
+const prefix_masks: List<u64> = List.filled_by(256, in_word => {
+  size = (~in_word).trailing_zeros()
+  if size == 8 { ~u64(0) } else { bits.below(8 * size) }
+})
 
 // Each entry may be a word or a phrase. It matches whole words, whatever separates them. A foreign
 // entry matches in any case, and a protected one only as it's spelled.
 pub fn Lexicon.new(foreign: [Str] = [], protected: [Str] = []) -> Lexicon {
   // This gives each entry 32 places or more, so few unlisted words pass the filter.
-  filter_size = 1 << (foreign.size + protected.size + 63).bit_width()
+  filter_size = 32 * (foreign.size + protected.size + 32)
   var lexicon = Lexicon {
     foreign: Trie {},
     protected: Trie {},
@@ -71,16 +77,14 @@ fn Trie.add(edit self, words: [Str]) {
   @nodes[node].ends_entry = true
 }
 
-fn Lexicon.let_pass(edit self, first_word: Str, flag: u64) {
+fn Lexicon.let_pass(edit self, first_word: Str, flag: u8) {
   prefix = unicode.fold_simple(first_word).bytes.first_items(8).load_le64_padded()
-  (index, shift) = filter_place(prefix, @filter.size)
-  @filter[index] |= flag << shift
+  @filter[filter_place(prefix, @filter.size)] |= flag
 }
 
-// Returns where the filter has the bits for words whose folding begins with these eight bytes.
-inline fn filter_place(prefix: u64, filter_size: Size) -> (Int, Int) {
-  hash = (prefix *% 0x9e37_79b9_7f4a_7c15) ^ prefix.mul_high(0x9e37_79b9_7f4a_7c15)
-  (Int(hash >> 6) & (filter_size - 1), Int(hash & 62))
+// Returns the place in the filter for words whose folding begins with these eight bytes.
+inline fn filter_place(prefix: u64, filter_size: Size) -> Int {
+  Int((prefix *% 0x9e37_79b9_7f4a_7c15).mul_high(u64(filter_size)))
 }
 
 // Adds the listed words of a scanned title to its `foreign` and `kept` masks.
@@ -122,12 +126,10 @@ inline fn Lexicon.candidates(self, scan: Scan, index: Size) -> (u64, u64) {
   var foreign: u64 = 0, protected: u64 = 0
   bits.each_lane(block.initial, lane => {
     ahead = (block.word >> lane) | ((next_word <<% 1) <<% (63 - lane))
-    size = (~ahead | 0x100).trailing_zeros()  // The word's size, up to 8.
-    prefix = row.load_le64(lane) & (~u64(0) >> (64 - 8 * size))
-    (place, shift) = filter_place(prefix, @filter.size)
-    flags = @filter[place] >> shift
-    foreign |= u64((flags & may_be_foreign) != 0) <<% lane
-    protected |= u64((flags & may_be_protected) != 0) <<% lane
+    prefix = row.load_le64(lane) & prefix_masks[Int(ahead & 0xff)]
+    flags = @filter[filter_place(prefix, @filter.size)]
+    foreign |= u64(flags & may_be_foreign) <<% lane
+    protected |= u64(flags / may_be_protected) <<% lane
   })
 
   (foreign, protected)

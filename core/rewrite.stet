@@ -4,10 +4,11 @@
 // the letters that change their size are then copied out, and only those letters are written
 // singly.
 
+import hint
 import ./bits { advance, block_size, has }
 import ./letters { Case, Convention }
 import ./offsets { OffsetMap }
-import ./scan { Block, Scan, flip_case, is_in_word }
+import ./scan { Block, Scan, flipped, is_in_word }
 
 // No block's output is more than twice its size, and a span is always copied as a whole block.
 const block_room = 4 * block_size
@@ -35,7 +36,8 @@ pub simd fn write(
     last_initial = block.initial
     changed = ((block.lower & capitals) | (block.upper & ~capitals)) & ~block.kept
     resized = changed & block.any_i & (block.second | ~block.foreign)
-    flip_case(edit bytes[start..end], changed & ~resized)
+    edit row = bytes[start..][..block_size]
+    for k in 0..block_size { row[k] = flipped(row[k], has(changed & ~resized, k)) }
 
     out.grow_to(to + block_room, 0)
     edit room = out[..]
@@ -48,6 +50,7 @@ pub simd fn write(
       room[to..][..block_size].copy_from(bytes[from..][..block_size])
       to += at - from
       if has(rare, lane) {
+        hint.cold_path()
         (letter, size) = rare_letter(title, at, case, scan.blocks)
         store_char(edit room[to..], letter)
         offsets.replace(at, size, letter.utf8_size())

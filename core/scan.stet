@@ -23,7 +23,7 @@ pub data Block {
 }
 
 pub type Scan {
-  // The title, and then more than a block of zeros, so that no load has to stop at its end.
+  // The title, a block of zeros, and then enough of anything that no load has to stop short.
   pub bytes: List<u8> = [],
 
   // The same, with the common letters case-folded.
@@ -35,17 +35,15 @@ pub type Scan {
 
 pub fn Scan.read(edit self, title: Str) {
   count = block_of(title.size) + 1
-  @bytes.clear()
   @bytes.grow_to((count + 1) * block_size, 0)
+  @folded.grow_to((count + 1) * block_size, 0)
   @bytes[..title.size].copy_from(title.bytes)
+  @bytes[title.size..][..block_size].fill(0)
   @blocks.grow_to(count, Block {})
   @blocks.truncate(count)
-  classify_common(@bytes, edit @blocks)
+  classify_common(@bytes, edit @folded, edit @blocks)
   classify_rest(title, edit @blocks)
   find_initials_and_codes(edit @blocks)
-  @folded.clear()
-  @folded.extend(@bytes)
-  fold_common(@blocks, edit @folded)
 }
 
 inline fn is_between(byte: u8, low: u8, count: u8) -> Bool { byte -% low < count }
@@ -64,7 +62,13 @@ inline fn is_common_lower(first: u8, second: u8) -> Bool {
     | ((first == 0xc4) & (second == 0xb1))
 }
 
-simd fn classify_common(bytes: [u8], edit blocks: [Block]) {
+// Takes the last byte of a common letter other than ı and İ, and changes its case if asked to.
+pub inline fn flipped(byte: u8, is_changed: Bool) -> u8 {
+  case_bit: u8 = if (byte | 1) == 0x9f { 0x01 } else { 0x20 }  // Ğ, ğ, Ş and ş end so.
+  byte ^ if is_changed { case_bit } else { 0 }
+}
+
+simd fn classify_common(bytes: [u8], edit folded: [u8], edit blocks: [Block]) {
   // These mark first bytes, whose second bytes may be in the next block.
   var last_upper: u64 = 0, last_lower: u64 = 0, last_i: u64 = 0
   for index in 0..blocks.size {
@@ -82,7 +86,7 @@ simd fn classify_common(bytes: [u8], edit blocks: [Block]) {
     first = wide_upper | wide_lower
     second = advance(first, last_upper | last_lower)
     word = ascii_upper | ascii_lower | digit | first | second
-    blocks[index] = Block {
+    block = Block {
       word,
       compound: word | joiner,
       kept: digit,
@@ -93,6 +97,12 @@ simd fn classify_common(bytes: [u8], edit blocks: [Block]) {
       unclassified: unusual & ~first,
     }
 
+    // Folding is lowercasing, except that İ stays apart from i.
+    capitals = block.upper & ~(block.any_i & second)
+    edit folded_row = folded[index * block_size..][..block_size]
+    for k in 0..block_size { folded_row[k] = flipped(row[k], has(capitals, k)) }
+
+    blocks[index] = block
     (last_upper, last_lower, last_i) = (wide_upper, wide_lower, wide_i)
   }
 }
@@ -158,26 +168,6 @@ fn find_initials_and_codes(edit blocks: [Block]) {
     edit block = blocks[index]
     block.kept = bits.fill_backward(block.kept | (next_kept <<% 63), block.compound)
     next_kept = block.kept
-  }
-}
-
-// Changes the case of the common letters whose last bytes are in `mask`. None may be an ı or İ.
-pub inline fn flip_case(edit row: [u8], mask: u64) {
-  require row.size == block_size
-
-  for k in 0..block_size {
-    case_bit: u8 = if (row[k] | 1) == 0x9f { 0x01 } else { 0x20 }  // Ğ, ğ, Ş and ş end so.
-    row[k] ^= if has(mask, k) { case_bit } else { 0 }
-  }
-}
-
-// Folding is lowercasing, except that İ stays apart from i.
-simd fn fold_common(blocks: [Block], edit bytes: [u8]) {
-  for index, block in blocks {
-    flip_case(
-      edit bytes[index * block_size..][..block_size],
-      block.upper & ~(block.any_i & block.second),
-    )
   }
 }
 
