@@ -1,0 +1,34 @@
+// Converts a catalog of about 40 MB as one text, with a list of 50,000 names.
+
+import turkishcase { Case, Lexicon }
+
+const line_count = 600_000
+
+// Its size is odd, so each of its letters comes to lie across the edge of a block.
+const line = "TIMBERLAND'in kışlık İÇLİK iPhone tsh-41-Blk Ⱥ👗 şık!\n"
+
+table converted_line(case: Case) -> Str {
+  :upper => "TIMBERLAND'İN KIŞLIK İÇLİK iPhone tsh-41-Blk Ⱥ👗 ŞIK!\n"
+  :lower => "timberland'in kışlık içlik iPhone tsh-41-Blk ⱥ👗 şık!\n"
+  :title => "Timberland'in Kışlık İçlik iPhone tsh-41-Blk Ⱥ👗 Şık!\n"
+}
+
+type Mismatch = text(Case) | offset(Case, Int)
+
+fn main() {
+  // The others share their first eight bytes with the name that's in the catalog.
+  others = List.filled_by(50_000, number => "Timberland{number}")
+  names = Lexicon.new(others.map(name => name[..]) + ["Timberland"], ["iPhone"])
+  catalog = line.repeat(line_count)
+  for case in Case.all {
+    wanted = converted_line(case)
+    cased = turkishcase.convert(catalog, case, names)
+    if cased.text != wanted.repeat(line_count) { fail Mismatch.text(case) }
+    for number in 0..=line_count {
+      (source, output) = (number * line.size, number * wanted.size)
+      if cased.to_output(source) != output or cased.to_source(output) != source {
+        fail Mismatch.offset(case, source)
+      }
+    }
+  }
+}
