@@ -4,7 +4,6 @@
 // the letters that change their size are then copied out, and only those letters are written
 // singly.
 
-import hint
 import ./bits { advance, block_size, has }
 import ./letters { Case, Convention }
 import ./offsets { OffsetMap }
@@ -50,7 +49,6 @@ pub simd fn write(
       room[to..][..block_size].copy_from(bytes[from..][..block_size])
       to += at - from
       if has(rare, lane) {
-        hint.cold_path()
         (letter, size) = rare_letter(title, at, case, scan.blocks)
         store_char(edit room[to..], letter)
         offsets.replace(at, size, letter.utf8_size())
