@@ -1,71 +1,85 @@
-// Times the package on a made-up catalog, beside ordinary Unicode conversion.
+// Times the package on a nightly feed of five million titles, or as many as its argument says.
+// It then times tiny and unusual texts. The checksums let two builds' answers be compared.
 
-import random
 import turkishcase { Case, Cased, Converter, Lexicon }
-import unicode
-import extra/timing
+import ./feed { Feed, Title }
 
-const turkish = """
-  kadın erkek çocuk kırmızı siyah yeşil lacivert gri çiçekli çizgili kışlık yazlık ince kalın uzun
-  kollu elbise gömlek pantolon ayakkabı çanta tişört kazak içlik ipek pamuklu deri örgü düğmeli ve
-  Kadın Erkek Işıltılı İnce Şık Günlük Bisiklet Yaka Yüksek Bel İNDİRİMLİ YENİ SEZON KAPÜŞONLU
-  """
-const foreign = "Nike|adidas|Tommy Hilfiger|Calvin Klein|slim fit|oversize|LEVI'S|Timberland"
-const protected = "iPhone|LC Waikiki|H&M|XL|DeFacto"
+// The feed is made a batch at a time, so that it needn't all be in memory.
+const batch_size = 10_000
 
-// A title has a name, five to ten Turkish words and, half of the time, a stock code.
-fn catalog(edit rng: random.Rng, count: Size) -> List<Text> {
-  words = turkish.words().list()
-  names = foreign.split('|').list() + protected.split('|').list()
-  List.filled_by(count, _ => {
-    var title: Text = names[rng.below(names.size)]
-    for _ in 0..5 + rng.below(6) { title.add(" {words[rng.below(words.size)]}") }
-    if rng.below(2) == 0 { title.add(" tsh-{rng.below(10_000)}-Blk") }
-    title
-  })
+type Score { time: Duration = 0s, checksum: Int = 0 }
+
+fn Score.add(edit self, work: fn() -> Int) {
+  start = Clock.monotonic()
+  @checksum += work()
+  @time += Clock.monotonic() - start
 }
 
-// Adds made-up names to a list, so that it's as long as a marketplace's.
-fn padded(edit rng: random.Rng, list: Str, count: Size) -> List<Text> {
-  var names: List<Text> = list.split('|').map(name => "{name}")
-  while names.size < count {
-    names.push(Text.from_chars(List.filled_by(8, _ => Char(u8('a' + rng.below(26))))) + "i")
+fn Score.print(self, label: Str, calls: Int) {
+  nanoseconds = @time.float_seconds() * 1e9 / F64(calls)
+  Console.print("{label}: {@time.ms()} ms, {nanoseconds.to_fixed(1)} ns a call ({@checksum})")
+}
+
+// For one title in five, this maps a word's start and end to the output and back.
+inline fn checksum(number: Int, title: Title, cased: Cased) -> Int {
+  if number % 5 != 0 { return cased.text.size }
+  cased.text.size + there_and_back(cased, title.start) + there_and_back(cased, title.end)
+}
+
+fn there_and_back(cased: Cased, offset: Int) -> Int {
+  output = cased.to_output(offset) else panic("the word is in the title")
+  output + (cased.to_source(output) else panic("the word is in the text"))
+}
+
+fn with_converter(titles: [Title], names: Lexicon) -> Int {
+  var converter = Converter.new(), cased = Cased.new(), sum = 0
+  for number, title in titles {
+    for case in Case.all {
+      converter.convert(title.text, case, names, edit cased)
+      sum += checksum(number, title, cased)
+    }
   }
 
-  names
+  sum
+}
+
+fn without_converter(titles: [Title], names: Lexicon) -> Int {
+  var sum = 0
+  for number, title in titles {
+    for case in Case.all {
+      sum += checksum(number, title, turkishcase.convert(title.text, case, names))
+    }
+  }
+
+  sum
+}
+
+fn time_text(label: Str, text: Str, names: Lexicon) {
+  titles = List.filled(1 + 4_000_000 / (text.size + 16), Title { text, start: 0, end: text.size })
+  var score = Score {}
+  score.add(() => without_converter(titles, names))
+  score.print("{label}, {text.size} bytes", 3 * titles.size)
 }
 
 fn main() {
-  var rng = random.new(1)
-  titles = catalog(edit rng, 100_000)
-  whole = titles.join("\n")
-  (many_foreign, many_protected) =
-    (padded(edit rng, foreign, 5000), padded(edit rng, protected, 1000))
-  names = Lexicon.new(many_foreign.map(name => name[..]), many_protected.map(name => name[..]))
-  Console.print("{titles.size} titles of {whole.size / titles.size} bytes on average")
+  count = Env.args().first()?.to_int() else 5_000_000
+  var feed = Feed.new(1)
+  start = Clock.monotonic()
+  names = Lexicon.new(feed.foreign.map(name => name[..]), feed.protected.map(name => name[..]))
+  Console.print("Lexicon.new: {Clock.monotonic() - start}")
 
-  each_title = timing.inputs_with_size(titles, "B", title => title.size)
-  one_text = timing.inputs_with_size([whole], "B", text => text.size)
-  var converter = Converter.new(), cased = Cased.new()
-  report = timing.run(timing.Options { rounds: 20 }, (edit bench) => {
-    bench.time("unicode.upper", each_title, title => unicode.upper(title))
-    bench.time(
-      "convert upper",
-      each_title,
-      title => copy turkishcase.convert(title, :upper, names).text,
-    )
-    for case in Case.all {
-      bench.time("Converter {case.name}", each_title, title => {
-        converter.convert(title, case, names, edit cased)
-        cased.text.size
-      })
-    }
+  var reused = Score {}, fresh = Score {}, titles = List<Title>()
+  for done in 0..count by batch_size {
+    titles = List.filled_by(min(batch_size, count - done), _ => feed.title())
+    reused.add(() => with_converter(titles, names))
+    fresh.add(() => without_converter(titles, names))
+  }
 
-    bench.time("Converter upper, all as one text", one_text, text => {
-      converter.convert(text, :upper, names, edit cased)
-      cased.text.size
-    })
-  })
-
-  Console.print(report.text())
+  reused.print("the feed, with a Converter", 3 * count)
+  fresh.print("the feed, with convert", 3 * count)
+  time_text("one word", "ipek", names)
+  time_text("Cyrillic", "Женское шёлковое платье с длинным рукавом", names)
+  time_text("decomposed", "I\u{307}nce c\u{327}izgili go\u{308}mlek, Größe 38, GROẞ", names)
+  time_text("nothing but i", "iıİI".repeat(20), names)
+  time_text("a batch as one text", titles.map(title => title.text[..]).join("\n"), names)
 }
