@@ -1,154 +1,161 @@
 // The middle stage: finds the foreign words and protected spellings in a title.
 //
-// Most words aren't listed, and a filter on their first eight bytes turns them away with no branch.
-// The few that pass are looked up in a trie, which has a step for each word of an entry.
+// Most words aren't listed, and a filter turns them away. The few that pass are looked up in a
+// trie.
 
 import unicode
 import ./bits { block_size }
-import ./scan { Scan }
+import ./filter { Filter }
+import ./scan { Block, Scan, is_initial, mark_foreign, mark_kept }
+import ./trie { Trie }
 
 // The foreign entries are case-folded, and the protected ones are as they were listed.
-pub type Lexicon { foreign: Trie, protected: Trie, filter: List<u8> }
+pub type Lexicon {
+  foreign: Trie,
+  protected: Trie,
+  protected_filter: Filter,
 
-// The root is the first node.
-type Trie { nodes: List<Node> = [Node {}] }
-type Node { ends_entry: Bool = false, next: Map<List<u8>, Size> = Map() }
+  // This has both lists, case-folded, so that one pass over a title's words serves for both.
+  folded_filter: Filter,
+}
 
-// Each place in the filter has these two bits.
-const may_be_foreign: u8 = 1
-const may_be_protected: u8 = 2
-
-// For the bits that say which of eight bytes are in words, this selects the first word's bytes.
-const prefix_masks: List<u64> = List.filled_by(256, in_word => {
-  size = (~in_word).trailing_zeros()
-  if size == 8 { ~u64(0) } else { bits.below(8 * size) }
-})
+// A row of spaced words, and the offsets where each phrase in it starts and ends.
+type Phrases { row: Text = "", spans: List<(Size, Size)> = [] }
 
 // Each entry may be a word or a phrase. It matches whole words, whatever separates them. A foreign
 // entry matches in any case, and a protected one only as it's spelled.
 pub fn Lexicon.new(foreign: [Str] = [], protected: [Str] = []) -> Lexicon {
-  // This gives each entry 32 places or more, so few unlisted words pass the filter.
-  filter_size = 32 * (foreign.size + protected.size + 32)
-  var lexicon = Lexicon {
-    foreign: Trie {},
-    protected: Trie {},
-    filter: List.filled(filter_size, 0),
+  // The conventions differ only for i, so a foreign entry without one would change nothing.
+  folded = phrases_of(foreign, unicode.fold_char, phrase => phrase.has('i'))
+  spelled = phrases_of(protected, char => char, _ => true)
+  spelled_folded = phrases_of(protected, unicode.fold_char, _ => true)
+  var protected_filter = Filter.new(spelled.spans.size)
+  var folded_filter = Filter.new(folded.spans.size + spelled.spans.size)
+  spelled.add_to(edit protected_filter)
+  spelled_folded.add_to(edit folded_filter)
+  folded.add_to(edit folded_filter)
+  Lexicon {
+    foreign: Trie.new(folded.row.bytes, folded.spans),
+    protected: Trie.new(spelled.row.bytes, spelled.spans),
+    protected_filter,
+    folded_filter,
   }
-
-  each_form(foreign, words => {
-    // The conventions differ only for i, so an entry without one would change nothing.
-    folded = words.map(word => unicode.fold_simple(word))
-    if not folded.any(word => word.has('i')) { return }
-    lexicon.foreign.add(folded.map(word => word[..]))
-    lexicon.let_pass(words[0], may_be_foreign)
-  })
-
-  each_form(protected, words => {
-    lexicon.protected.add(words)
-    lexicon.let_pass(words[0], may_be_protected)
-  })
-
-  lexicon
 }
 
-// Calls `add` with the words of each entry that has any, as listed, composed and decomposed.
-fn each_form(entries: [Str], add: fn([Str])) {
-  var scan = Scan {}
+// Takes the words of each entry that has any, as listed, composed and decomposed.
+fn phrases_of(entries: [Str], key: fn(Char) -> Char, is_wanted: fn(Str) -> Bool) -> Phrases {
+  var phrases = Phrases {}, scan = Scan {}
   for entry in entries {
-    var forms: List<Text> = [entry]
-    forms.push_unique(unicode.nfc(entry))
-    forms.push_unique(unicode.nfd(entry))
-    for form in forms {
+    each_form(entry, form => {
+      start = phrases.row.size
       scan.read(form)
-      words = scan.words(form)
-      if not words.is_empty() { add(words) }
-    }
+      scan.each_word((from, to) => add_word(edit phrases.row, form[from..to], key))
+      if phrases.row.size > start and is_wanted(phrases.row[start..]) {
+        phrases.spans.push((start, phrases.row.size - 1))
+      } else {
+        phrases.row.truncate(start)
+      }
+    })
+  }
+
+  add_padding(edit phrases.row)
+  phrases
+}
+
+fn each_form(entry: Str, visit: fn(Str)) {
+  visit(entry)
+  if entry.bytes.is_ascii() { return }
+  for form in [unicode.nfc(entry), unicode.nfd(entry)] {
+    if form != entry { visit(form) }
   }
 }
 
-fn Trie.add(edit self, words: [Str]) {
-  var node: Size = 0
-  for word in words {
-    unused = @nodes.size
-    node = @nodes[node].next.get_or_insert(word.bytes, unused)
-    if node == unused { @nodes.push(Node {}) }
-  }
-
-  @nodes[node].ends_entry = true
+fn add_word(edit row: Text, word: Str, key: fn(Char) -> Char) {
+  for char in word.chars { row.push_char(key(char)) }
+  row.push(0)
 }
 
-fn Lexicon.let_pass(edit self, first_word: Str, flag: u8) {
-  prefix = unicode.fold_simple(first_word).bytes.first_items(8).load_le64_padded()
-  @filter[filter_place(prefix, @filter.size)] |= flag
+fn add_padding(edit row: Text) {
+  for _ in 0..trie.padding { row.push(0) }
 }
 
-// Returns the place in the filter for words whose folding begins with these eight bytes.
-inline fn filter_place(prefix: u64, filter_size: Size) -> Int {
-  Int((prefix *% 0x9e37_79b9_7f4a_7c15).mul_high(u64(filter_size)))
+fn Phrases.add_to(self, edit passing: Filter) {
+  for (start, end) in @spans { passing.add(@row.bytes, start, end) }
 }
 
 // Adds the listed words of a scanned title to its `foreign` and `kept` masks.
 pub simd fn mark(lexicon: Lexicon, title: Str, edit scan: Scan) {
+  is_folded = scan.blocks.all(block => block.is_folded())
+  if not is_folded { lexicon.mark_foreign_slowly(title, edit scan) }
+  keys = if is_folded { scan.folded[..] } else { scan.spelled[..] }
+  passing = if is_folded { lexicon.folded_filter } else { lexicon.protected_filter }
+
+  // No cell has every bit of the first `last_pattern` unless it's full, and then any word passes.
+  var last_start = 0, last_pattern = ~u32(0)
   for index in 0..scan.blocks.size {
-    (foreign, protected) = lexicon.candidates(scan, index)
-    bits.each_lane(foreign, lane => {
+    bits.each_lane(scan.blocks[index].start, lane => {
       start = index * block_size + lane
-      end = lexicon.foreign.match_end(scan, start, (node, from, to) => {
-        if scan.is_folded(from, to) { return copy node.next.get(scan.folded[from..to]) }
-        copy node.next.get(unicode.fold_simple(title[from..to]).bytes)
-      })
+      hash = filter.hash_at(keys, start)
+      pattern = filter.pattern(hash)
+      if passing.passes(last_pattern, hash) {
+        lexicon.mark_entries(
+          scan.spelled,
+          scan.folded,
+          last_start,
+          title.size,
+          is_folded,
+          edit scan.blocks,
+        )
+      }
 
-      scan.mark_foreign(start, end)
-    })
+      if passing.passes(pattern, hash) {
+        lexicon.mark_entries(
+          scan.spelled,
+          scan.folded,
+          start,
+          title.size,
+          is_folded,
+          edit scan.blocks,
+        )
+      }
 
-    bits.each_lane(protected, lane => {
-      start = index * block_size + lane
-      end = lexicon.protected.match_end(scan, start, (node, from, to) => {
-        copy node.next.get(title.bytes[from..to])
-      })
-
-      scan.mark_kept(start, end)
+      (last_start, last_pattern) = (start, pattern)
     })
   }
 }
 
-// Returns the initials in one block that may begin a foreign entry, and a protected one.
-inline fn Lexicon.candidates(self, scan: Scan, index: Size) -> (u64, u64) {
-  block = scan.blocks[index]
-  var next_word: u64 = 0, is_folded = block.is_folded()
-  if scan.blocks.get(index + 1) is some(next) {
-    (next_word, is_folded) = (next.word, is_folded and next.is_folded())
-  }
-
-  if not is_folded { return (block.initial, block.initial) }
-
-  row = scan.folded[index * block_size..][..block_size + 8]
-  var foreign: u64 = 0, protected: u64 = 0
-  bits.each_lane(block.initial, lane => {
-    ahead = (block.word >> lane) | ((next_word <<% 1) <<% (63 - lane))
-    prefix = row.load_le64(lane) & prefix_masks[Int(ahead & 0xff)]
-    flags = @filter[filter_place(prefix, @filter.size)]
-    foreign |= u64(flags & may_be_foreign) <<% lane
-    protected |= u64(flags / may_be_protected) <<% lane
-  })
-
-  (foreign, protected)
-}
-
-// Returns where the longest entry that begins at `start` ends, or `start` if there's none.
-// `child` looks up the word between two offsets in a node.
-inline fn Trie.match_end(
+// Marks the entries that begin at `start`.
+simd fn Lexicon.mark_entries(
   self,
-  scan: Scan,
+  spelled: [u8],
+  folded: [u8],
   start: Size,
-  child: fn(Node, Size, Size) -> Size?,
-) -> Size {
-  var node: Size = 0, from = start, longest = start
-  loop {
-    to = scan.word_end(from)
-    node = child(@nodes[node], from, to) else return longest
-    if @nodes[node].ends_entry { longest = to }
-    if @nodes[node].next.is_empty() { return longest }
-    from = scan.next_word(to) else return longest
+  size: Size,
+  is_folded: Bool,
+  edit blocks: [Block],
+) {
+  if not is_initial(blocks, start) { return }
+  mark_kept(edit blocks, start, @protected.match_end(spelled, start, size))
+  if is_folded {
+    mark_foreign(edit blocks, start, @foreign.match_end(folded, start, size))
+  }
+}
+
+// Folding an uncommon letter may change its size, so this folds the words into a row of their own.
+fn Lexicon.mark_foreign_slowly(self, title: Str, edit scan: Scan) {
+  var row = ""
+  scan.each_word((start, end) => add_word(edit row, title[start..end], unicode.fold_char))
+  size = row.size
+  add_padding(edit row)
+
+  var at = 0, foreign_end = 0, end: Size = 0
+  while scan.next_word(end) is some(start) {
+    end = scan.word_end(start)
+    if is_initial(scan.blocks, start) {
+      foreign_end = max(foreign_end, @foreign.match_end(row.bytes, at, size))
+    }
+
+    if at < foreign_end { mark_foreign(edit scan.blocks, start, end) }
+    at += row.bytes[at..].find_or_end(0) + 1
   }
 }

@@ -9,6 +9,7 @@ import ./letters
 
 pub data Block {
   word: u64 = 0,          // Every byte of a word.
+  start: u64 = 0,         // The first byte of a word.
   initial: u64 = 0,       // The first byte of a word, unless it's a suffix.
   suffix: u64 = 0,        // The byte after an apostrophe that follows a word.
   compound: u64 = 0,      // Every byte of a word, a joiner or an apostrophe.
@@ -26,7 +27,10 @@ pub type Scan {
   // The title, a block of zeros, and then enough of anything that no load has to stop short.
   pub bytes: List<u8> = [],
 
-  // The same, with the common letters case-folded.
+  // The same, with a zero for each byte that isn't in a word.
+  pub spelled: List<u8> = [],
+
+  // The same again, with the common letters case-folded.
   pub folded: List<u8> = [],
 
   // There's always a bit for the position after the title's last byte.
@@ -36,14 +40,35 @@ pub type Scan {
 pub fn Scan.read(edit self, title: Str) {
   count = block_of(title.size) + 1
   @bytes.grow_to((count + 1) * block_size, 0)
+  @spelled.grow_to((count + 1) * block_size, 0)
   @folded.grow_to((count + 1) * block_size, 0)
   @bytes[..title.size].copy_from(title.bytes)
   @bytes[title.size..][..block_size].fill(0)
   @blocks.grow_to(count, Block {})
   @blocks.truncate(count)
-  classify_common(@bytes, edit @folded, edit @blocks)
+  classify_common(@bytes, edit @blocks)
   classify_rest(title, edit @blocks)
   find_initials_and_codes(edit @blocks)
+  space_words(@bytes, @blocks, edit @spelled, edit @folded)
+}
+
+simd fn space_words(bytes: [u8], blocks: [Block], edit spelled: [u8], edit folded: [u8]) {
+  for index, block in blocks {
+    // Folding is lowercasing, except that İ stays apart from i.
+    capitals = block.upper & ~(block.any_i & block.second)
+    row = bytes[index * block_size..][..block_size]
+    var words = [u8(0); block_size]
+    for k in 0..block_size {
+      words[k] = if has(block.word, k) { row[k] } else { 0 }
+    }
+
+    spelled[index * block_size..][..block_size].copy_from(words)
+    edit folded_row = folded[index * block_size..][..block_size]
+    for k in 0..block_size { folded_row[k] = flipped(words[k], has(capitals, k)) }
+  }
+
+  spelled[blocks.size * block_size..][..block_size].fill(0)
+  folded[blocks.size * block_size..][..block_size].fill(0)
 }
 
 inline fn is_between(byte: u8, low: u8, count: u8) -> Bool { byte -% low < count }
@@ -68,7 +93,7 @@ pub inline fn flipped(byte: u8, is_changed: Bool) -> u8 {
   byte ^ if is_changed { case_bit } else { 0 }
 }
 
-simd fn classify_common(bytes: [u8], edit folded: [u8], edit blocks: [Block]) {
+simd fn classify_common(bytes: [u8], edit blocks: [Block]) {
   // These mark first bytes, whose second bytes may be in the next block.
   var last_upper: u64 = 0, last_lower: u64 = 0, last_i: u64 = 0
   for index in 0..blocks.size {
@@ -96,11 +121,6 @@ simd fn classify_common(bytes: [u8], edit folded: [u8], edit blocks: [Block]) {
       second,
       unclassified: unusual & ~first,
     }
-
-    // Folding is lowercasing, except that İ stays apart from i.
-    capitals = block.upper & ~(block.any_i & second)
-    edit folded_row = folded[index * block_size..][..block_size]
-    for k in 0..block_size { folded_row[k] = flipped(row[k], has(capitals, k)) }
 
     blocks[index] = block
     (last_upper, last_lower, last_i) = (wide_upper, wide_lower, wide_i)
@@ -158,7 +178,8 @@ fn Block.make_rare(edit self, lane: Lane64) {
 fn find_initials_and_codes(edit blocks: [Block]) {
   var last_word: u64 = 0, last_kept: u64 = 0
   for edit block in blocks {
-    block.initial = block.word & ~advance(block.word, last_word) & ~block.suffix
+    block.start = block.word & ~advance(block.word, last_word)
+    block.initial = block.start & ~block.suffix
     block.kept = bits.fill_forward(block.kept | (last_kept >> 63), block.compound)
     (last_word, last_kept) = (block.word, block.kept)
   }
@@ -173,11 +194,6 @@ fn find_initials_and_codes(edit blocks: [Block]) {
 
 // Whether `folded` is right for all of this block's words, as it is when their letters are common.
 pub inline fn Block.is_folded(self) -> Bool { (@unclassified & @word) == 0 }
-
-// Whether `folded` is known to be right for the word from `start` to `end`.
-pub inline fn Scan.is_folded(self, start: Size, end: Size) -> Bool {
-  @blocks[block_of(start)..=block_of(end)].all(block => block.is_folded())
-}
 
 // Returns the first position from `from` on whose bit is set in `mask`.
 inline fn Scan.find(self, from: Size, mask: fn(Block) -> u64) -> Size? {
@@ -197,23 +213,23 @@ pub inline fn Scan.word_end(self, start: Size) -> Size {
   @find(start, block => ~block.word) else panic("the title's end is in no word")
 }
 
-// Lists the words and suffixes of the title that was read.
-pub fn Scan.words(self, title: Str) -> List<Str> {
-  from title
-
-  var words = List<Str>(), end: Size = 0
+// Calls `visit` with the start and end of each word and suffix.
+pub fn Scan.each_word(self, visit: fn(Size, Size)) {
+  var end: Size = 0
   while @next_word(end) is some(start) {
     end = @word_end(start)
-    words.push(title[start..end])
+    visit(start, end)
   }
-
-  words
 }
 
-pub inline fn Scan.mark_foreign(edit self, start: Size, end: Size) {
-  bits.each_block(start, end, (index, span) => { @blocks[index].foreign |= span })
+pub inline fn is_initial(blocks: [Block], at: Size) -> Bool {
+  has(blocks[block_of(at)].initial, lane_of(at))
 }
 
-pub inline fn Scan.mark_kept(edit self, start: Size, end: Size) {
-  bits.each_block(start, end, (index, span) => { @blocks[index].kept |= span })
+pub inline fn mark_foreign(edit blocks: [Block], start: Size, end: Size) {
+  bits.each_block(start, end, (index, span) => { blocks[index].foreign |= span })
+}
+
+pub inline fn mark_kept(edit blocks: [Block], start: Size, end: Size) {
+  bits.each_block(start, end, (index, span) => { blocks[index].kept |= span })
 }

@@ -1,0 +1,46 @@
+// A Bloom filter that says where in a title a phrase may begin, from the first eight bytes of each
+// word. It reads rows of spaced words, as the trie does.
+//
+// A word's hash chooses a cell and a pattern of bits. A phrase of one word sets that pattern in
+// that cell. A longer one sets its first word's pattern in its second word's cell, so an everyday
+// word that begins some phrase doesn't pass by itself.
+
+import random
+
+pub type Filter { cells: List<u32> }
+
+// Each has three bits.
+const patterns: List<u32> = {
+  var rng = random.new(1)
+  List.filled_by(1024, _ => u32(rng.sample(List.filled_by(32, lane => u32(1) << lane), 3).sum()))
+}
+
+// With two cells for each phrase, about one unlisted word in a thousand passes.
+pub fn Filter.new(phrase_count: Size) -> Filter {
+  Filter { cells: List.filled(2 * phrase_count + 1, 0) }
+}
+
+// Takes a phrase whose words have one zero between them.
+pub fn Filter.add(edit self, row: [u8], start: Size, end: Size) {
+  second = start + row[start..end].find_or_end(0) + 1
+  @cells[@place(hash_at(row, if second < end { second } else { start }))] |= pattern(
+    hash_at(row, start)
+  )
+}
+
+// Returns the hash of the word that starts at `at`.
+pub inline fn hash_at(row: [u8], at: Size) -> u64 {
+  bytes = row.load_le64(at)
+  zeros = (bytes -% 0x0101_0101_0101_0101) & ~bytes & 0x8080_8080_8080_8080  // Exact to the first.
+  (bytes & (zeros ^ (zeros -% 1))) *% 0x9e37_79b9_7f4a_7c15
+}
+
+pub inline fn pattern(hash: u64) -> u32 { patterns[Int((hash >> 32) & 1023)] }
+
+inline fn Filter.place(self, hash: u64) -> Int { Int(hash.mul_high(u64(@cells.size))) }
+
+// Whether a phrase may begin with the word whose pattern is `first`. `hash` is that of the next
+// word, or for a phrase of one word, its own.
+pub inline fn Filter.passes(self, first: u32, hash: u64) -> Bool {
+  (first & ~@cells[@place(hash)]) == 0
+}
