@@ -4,6 +4,9 @@ import masks { Lane64 }
 
 pub const block_size = 64
 
+// A block's bytes, which vector code keeps in registers.
+pub type Row = [u8; block_size]
+
 pub inline fn lane_of(at: Size) -> Lane64 { at & (block_size - 1) }
 
 pub inline fn block_of(at: Size) -> Size { at >> 6 }

@@ -1,6 +1,6 @@
 // The offset map. It has two bits for each byte of the source, which say where the size changed.
 
-import ./bits { below, bit, block_of, block_size, has, lane_of }
+import ./bits { below, block_of, block_size, has, lane_of }
 
 // A letter that grows has its last byte in `added`, since none grows by more than one. A letter
 // that shrinks has its last byte or two in `dropped`. `start` is where the block begins in the
@@ -19,21 +19,11 @@ pub inline fn OffsetMap.reset(edit self, source_size: Size) {
   @blocks.grow_to(block_of(source_size) + 1, Changes {})
 }
 
-// Records that `size` bytes at `at` became `new_size` bytes. Their blocks mustn't be finished yet.
-pub fn OffsetMap.replace(edit self, at: Size, size: Size, new_size: Size) {
-  require size > 0, 0 < new_size <= size + 1
-
-  last = at + size - 1
-  if new_size > size { @blocks[block_of(last)].added |= bit(lane_of(last)) }
-  for gone in at + new_size..=last { @blocks[block_of(gone)].dropped |= bit(lane_of(gone)) }
-}
-
-// Records the rest of a block's changes at once.
+// Records a block's changes.
 pub inline fn OffsetMap.finish_block(edit self, index: Size, added: u64, dropped: u64) {
   edit block = @blocks[index]
-  block.added |= added
-  block.dropped |= dropped
-  end = block.start + block_size + block.added.count_ones() - block.dropped.count_ones()
+  (block.added, block.dropped) = (added, dropped)
+  end = block.start + block_size + added.count_ones() - dropped.count_ones()
   if index + 1 < @blocks.size { @blocks[index + 1].start = end }
 }
 

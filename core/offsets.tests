@@ -1,3 +1,5 @@
+import ./bits { bit }
+
 type Replacement { size: Size, new_size: Size }
   where 1 <= size <= 4, 1 <= new_size <= 4, new_size <= size + 1
 
@@ -7,13 +9,19 @@ test "the map agrees with counting letter by letter" (margin: u8, letters: List<
   var source: Size = margin
   var output: Size = margin
   map.reset(margin + letters.sum(letter => letter.size))
+  var blocks = List.filled(block_of(map.source_size) + 1, Changes {})
   for letter in letters {
-    map.replace(source, letter.size, letter.new_size)
+    last = source + letter.size - 1
+    if letter.new_size > letter.size { blocks[block_of(last)].added |= bit(lane_of(last)) }
+    for gone in source + letter.new_size..=last {
+      blocks[block_of(gone)].dropped |= bit(lane_of(gone))
+    }
+
     places.push((source, output))
     (source, output) = (source + letter.size, output + letter.new_size)
   }
 
-  for index in 0..=block_of(source) { map.finish_block(index, 0, 0) }
+  for index, block in blocks { map.finish_block(index, block.added, block.dropped) }
 
   expect map.to_output(source) == output and map.to_source(output) == source
   for index, (from, to) in places {

@@ -1,16 +1,28 @@
 // The last stage: writes the output and its offset map from a title's masks.
 //
-// Most letters change case by one bit, so a whole block is changed where it lies. The spans between
-// the letters that change their size are then copied out, and only those letters are written
-// singly.
+// A common letter changes case by some bits of its last byte, so a whole block is changed where it
+// lies. Wherever a letter gains or loses a byte, the rest of the block is then copied out again,
+// one place further on or back. Rare letters are changed singly first, and resized in the same way.
 
-import ./bits { advance, block_size, has }
+import ./bits { Row, advance, bit, block_of, block_size, has, lane_of }
 import ./letters { Case, Convention }
 import ./offsets { OffsetMap }
 import ./scan { Block, Scan, flipped, is_in_word }
 
-// No block's output is more than twice its size, and a span is always copied as a whole block.
-const block_room = 4 * block_size
+// A byte that a rare letter gained, and the source offset of the byte that it goes before.
+type Addition { at: Size, byte: u8 }
+
+// Takes the low six bits of the last byte of an i, İ, ı or I. Gives the bits that change when it
+// becomes its other Turkish case.
+const turkish_i_flips: Row = {
+  var flips: Row = [0; block_size]
+  for (short, long) in [('i', "İ"), ('I', "ı")] {
+    (one, other) = (u8(Int(short)), long.bytes[1])
+    (flips[one & 63], flips[other & 63]) = (one ^ other, one ^ other)
+  }
+
+  flips
+}
 
 // Leaves the output at the start of `out`, and returns its size. It uses up `scan.bytes`.
 pub simd fn write(
@@ -21,11 +33,13 @@ pub simd fn write(
   edit offsets: OffsetMap,
 ) -> Size {
   offsets.reset(title.size)
-  edit bytes = scan.bytes[..]
-  var from = 0, to = 0, last_initial: u64 = 0
+  var additions = List<Addition>()
+  if scan.blocks.any(block => block.rare != 0) {
+    additions = change_rare_letters(title, case, edit scan.bytes, edit scan.blocks)
+  }
+
+  var to = 0, last_initial: u64 = 0
   for index, block in scan.blocks {
-    start = index * block_size
-    end = start + block_size
     capitals = match case {
       :upper => ~u64(0)
       :lower => 0
@@ -35,55 +49,72 @@ pub simd fn write(
     last_initial = block.initial
     changed = ((block.lower & capitals) | (block.upper & ~capitals)) & ~block.kept
     resized = changed & block.any_i & (block.second | ~block.foreign)
-    edit row = bytes[start..][..block_size]
-    for k in 0..block_size { row[k] = flipped(row[k], has(changed & ~resized, k)) }
+    edit source = scan.bytes[index * block_size..][..2 * block_size]
+    var row: Row = [0; block_size], others: Row = [0; block_size]
+    for k in 0..block_size { others[k] = source[k] ^ turkish_i_flips[Int(source[k] & 63)] }
+    for k in 0..block_size { row[k] = flipped(source[k], has(changed, k)) }
+    for k in 0..block_size {
+      row[k] = if has(resized, k) { others[k] } else { row[k] }
+    }
 
-    out.grow_to(to + block_room, 0)
+    source[..block_size].copy_from(row)
+
+    added = block.added | (resized & ~block.second)
+    dropped = block.dropped | (resized & block.second)
+    out.grow_to(to + 4 * block_size, 0)
     edit room = out[..]
-    rare = block.rare & ~block.kept
-    var stops = resized | rare
-    while stops != 0 {
-      lane = stops.trailing_zeros()
-      stops &= stops - 1
-      at = start + lane
-      room[to..][..block_size].copy_from(bytes[from..][..block_size])
-      to += at - from
-      if has(rare, lane) {
-        (letter, size) = rare_letter(title, at, case, scan.blocks)
-        store_char(edit room[to..], letter)
-        offsets.replace(at, size, letter.utf8_size())
-        (from, to) = (at + size, to + letter.utf8_size())
-      } else {
-        // An ı or İ takes back its first byte, which has been copied, and becomes one byte.
-        shrinks = Int(bytes[at] >> 7)
-        room.store_le16(to - shrinks, other_i(bytes[at]))
-        (from, to) = (at + 1, to + 2 - 2 * shrinks)
-      }
-    }
+    room[to..][..block_size].copy_from(row)
+    bits.each_lane(added | dropped, lane => {
+      // This is the first byte of İ and ı. If the letter shrinks, the copy writes over it.
+      room[to + lane] = 0xc4
+      to += 2 * Int((added >> lane) & 1) - 1
+      room[to + lane..][..block_size].copy_from(source[lane..][..block_size])
+    })
 
-    // A rare letter may have reached into the next block.
-    if from < end {
-      room[to..][..block_size].copy_from(bytes[from..][..block_size])
-      (from, to) = (end, to + end - from)
-    }
-
-    offsets.finish_block(index, added: resized & ~block.second, dropped: resized & block.second)
+    offsets.finish_block(index, added, dropped)
+    to += block_size
   }
 
-  to - (from - title.size)
+  for addition in additions { out[offsets.to_output(addition.at)] = addition.byte }
+  to - (scan.blocks.size * block_size - title.size)
 }
 
-// Takes the last byte of an I, i, İ or ı. Returns its other Turkish case, first byte lowest.
-inline fn other_i(last_byte: u8) -> u16 {
-  // Bit 7 tells the long letters from the short, bit 5 tells I from i, and bit 0 tells İ from ı.
-  others: [u16; 4] = [0xb1c4, 0xb0c4, 0x69, 0x49]
-  others[if last_byte >= 0x80 { 2 + (last_byte & 1) } else { (last_byte >> 5) & 1 }]
+// Changes each rare letter in `bytes`, and marks those whose size changes in `blocks`. Returns the
+// bytes that there wasn't room for.
+fn change_rare_letters(
+  title: Str,
+  case: Case,
+  edit bytes: [u8],
+  edit blocks: [Block],
+) -> List<Addition> {
+  var additions = List<Addition>()
+  for index in 0..blocks.size {
+    bits.each_lane(blocks[index].rare & ~blocks[index].kept, lane => {
+      at = index * block_size + lane
+      (letter, size) = rare_letter(title, at, case, blocks)
+      new_size = letter.utf8_size()
+      last = at + size - 1
+      for k in 0..min(size, new_size) - 1 { bytes[at + k] = utf8_byte(letter, k) }
+
+      // The last byte stays last, since a dropped byte is written over the one before it.
+      bytes[last] = utf8_byte(letter, new_size - 1)
+      for gone in at + new_size..=last { blocks[block_of(gone)].dropped |= bit(lane_of(gone)) }
+
+      // No letter grows by more than one byte.
+      if new_size > size {
+        additions.push(Addition { at: last, byte: utf8_byte(letter, size - 1) })
+        blocks[block_of(last)].added |= bit(lane_of(last))
+      }
+    })
+  }
+
+  additions
 }
 
 // Returns what the rare letter at `at` becomes, and the number of bytes that it replaces.
 fn rare_letter(title: Str, at: Size, case: Case, blocks: [Block]) -> (Char, Size) {
-  block = blocks[bits.block_of(at)]
-  lane = bits.lane_of(at)
+  block = blocks[block_of(at)]
+  lane = lane_of(at)
   wanted = if case is :title and not has(block.initial, lane) { Case.lower } else { case }
   convention = if has(block.foreign, lane) { Convention.foreign } else { Convention.turkish }
   (letter, size) = letters.change_case_at(title, at, wanted, convention)
@@ -92,10 +123,9 @@ fn rare_letter(title: Str, at: Size, case: Case, blocks: [Block]) -> (Char, Size
   (letter, size)
 }
 
-fn store_char(edit out: [u8], char: Char) {
-  code = Int(char)
+fn utf8_byte(char: Char, index: Size) -> u8 {
   size = char.utf8_size()
+  shifted = Int(char) >> (6 * (size - 1 - index))
   prefixes: [u8; 4] = [0x00, 0xc0, 0xe0, 0xf0]
-  out[0] = prefixes[size - 1] | u8(code >> (6 * (size - 1)))
-  for k in 1..size { out[k] = 0x80 | u8((code >> (6 * (size - 1 - k))) & 0x3f) }
+  if index == 0 { prefixes[size - 1] | u8(shifted) } else { 0x80 | u8(shifted & 0x3f) }
 }

@@ -21,6 +21,8 @@ pub data Block {
   second: u64 = 0,        // The second byte of a common letter that has two.
   unclassified: u64 = 0,  // The first byte of a character that has to be looked up.
   rare: u64 = 0,          // The first byte of a letter that has to be converted singly.
+  added: u64 = 0,         // The last byte of a rare letter that grows.
+  dropped: u64 = 0,       // The bytes that a rare letter loses.
 }
 
 pub type Scan {
