@@ -51,8 +51,15 @@ pub fn Converter.new() -> Converter { Converter { scan: Scan {}, out: [] } }
 // Replaces `cased` with what `convert` would return, and reuses its memory.
 pub fn Converter.convert(edit self, title: Str, case: Case, names: Lexicon, edit cased: Cased) {
   @scan.read(title)
-  lexicon.mark(names, title, edit @scan)
-  size = rewrite.write(title, case, edit @scan, edit @out, edit cased.offsets)
+  work = scan.find_changes(case, edit @scan.blocks)
   cased.text.clear()
+  if work is :nothing {
+    cased.offsets.reset(title.size)
+    for index in 0..@scan.blocks.size { cased.offsets.finish_block(index, 0, 0) }
+    return cased.text.add(title)
+  }
+
+  lexicon.mark(names, title, work, edit @scan)
+  size = rewrite.write(title, case, work, edit @scan, edit @out, edit cased.offsets)
   cased.text.add(@out[..size].utf8() else panic("whole letters were written"))
 }

@@ -96,6 +96,14 @@ test "an entry matches its composed and decomposed forms" {
   expect cases("Chloé", [], ["Chloe\u{301}"]) == "Chloé | Chloé | Chloé"
 }
 
+test "a title in which little changes still spares its names" {
+  names = Lexicon.new(["slim fit"], ["LC Waikiki"])
+  gap = " ".repeat(each(1..=70))
+  expect convert("lc{gap}şık 2XL", :lower, names).text == "lc{gap}şık 2XL"
+  expect convert("LC{gap}Waikiki Şık", :lower, names).text == "LC{gap}Waikiki şık"
+  expect convert("SLIM{gap}FiT", :upper, names).text == "SLIM{gap}FIT"
+}
+
 test "an entry with no word is ignored" {
   expect cases("bir & iki", ["", "&"], [" ", "&"]) == cases("bir & iki")
 }

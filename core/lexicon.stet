@@ -6,7 +6,7 @@
 import unicode
 import ./bits { block_size }
 import ./filter { Filter }
-import ./scan { Block, Scan, is_initial, mark_foreign, mark_kept }
+import ./scan { Block, Scan, Work, is_initial, mark_foreign, mark_kept, space_words }
 import ./trie { Trie }
 
 // The foreign entries are case-folded, and the protected ones are as they were listed.
@@ -84,9 +84,10 @@ fn Phrases.add_to(self, edit passing: Filter) {
 }
 
 // Adds the listed words of a scanned title to its `foreign` and `kept` masks.
-pub simd fn mark(lexicon: Lexicon, title: Str, edit scan: Scan) {
-  is_folded = scan.blocks.all(block => block.is_folded())
-  if not is_folded { lexicon.mark_foreign_slowly(title, edit scan) }
+pub simd fn mark(lexicon: Lexicon, title: Str, work: Work, edit scan: Scan) {
+  space_words(scan.bytes, scan.blocks, edit scan.spelled, edit scan.folded)
+  is_folded = work is :common_letters
+  if work is :rare_letters { lexicon.mark_foreign_slowly(title, edit scan) }
   keys = if is_folded { scan.folded[..] } else { scan.spelled[..] }
   passing = if is_folded { lexicon.folded_filter } else { lexicon.protected_filter }
 

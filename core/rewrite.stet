@@ -4,10 +4,10 @@
 // lies. Wherever a letter gains or loses a byte, the rest of the block is then copied out again,
 // one place further on or back. Rare letters are changed singly first, and resized in the same way.
 
-import ./bits { Row, advance, bit, block_of, block_size, has, lane_of }
+import ./bits { Row, bit, block_of, block_size, has, lane_of }
 import ./letters { Case, Convention }
 import ./offsets { OffsetMap }
-import ./scan { Block, Scan, flipped, is_in_word }
+import ./scan { Block, Scan, Work, flipped, is_in_word }
 
 // A byte that a rare letter gained, and the source offset of the byte that it goes before.
 type Addition { at: Size, byte: u8 }
@@ -28,26 +28,20 @@ const turkish_i_flips: Row = {
 pub simd fn write(
   title: Str,
   case: Case,
+  work: Work,
   edit scan: Scan,
   edit out: List<u8>,
   edit offsets: OffsetMap,
 ) -> Size {
   offsets.reset(title.size)
   var additions = List<Addition>()
-  if scan.blocks.any(block => block.rare != 0) {
+  if work is :rare_letters {
     additions = change_rare_letters(title, case, edit scan.bytes, edit scan.blocks)
   }
 
-  var to = 0, last_initial: u64 = 0
+  var to = 0
   for index, block in scan.blocks {
-    capitals = match case {
-      :upper => ~u64(0)
-      :lower => 0
-      :title => block.initial | (advance(block.initial, last_initial) & block.second)
-    }
-
-    last_initial = block.initial
-    changed = ((block.lower & capitals) | (block.upper & ~capitals)) & ~block.kept
+    changed = block.changed & ~block.kept
     resized = changed & block.any_i & (block.second | ~block.foreign)
     edit source = scan.bytes[index * block_size..][..2 * block_size]
     var row: Row = [0; block_size], others: Row = [0; block_size]

@@ -5,7 +5,7 @@
 
 import masks { Lane64 }
 import ./bits { advance, below, bit, block_of, block_size, has, lane_of }
-import ./letters
+import ./letters { Case }
 
 pub data Block {
   word: u64 = 0,          // Every byte of a word.
@@ -21,6 +21,7 @@ pub data Block {
   second: u64 = 0,        // The second byte of a common letter that has two.
   unclassified: u64 = 0,  // The first byte of a character that has to be looked up.
   rare: u64 = 0,          // The first byte of a letter that has to be converted singly.
+  changed: u64 = 0,       // The last byte of a common letter that's in the wrong case.
   added: u64 = 0,         // The last byte of a rare letter that grows.
   dropped: u64 = 0,       // The bytes that a rare letter loses.
 }
@@ -51,10 +52,32 @@ pub fn Scan.read(edit self, title: Str) {
   classify_common(@bytes, edit @blocks)
   classify_rest(title, edit @blocks)
   find_initials_and_codes(edit @blocks)
-  space_words(@bytes, @blocks, edit @spelled, edit @folded)
 }
 
-simd fn space_words(bytes: [u8], blocks: [Block], edit spelled: [u8], edit folded: [u8]) {
+// What a title needs, apart from its stock codes. Only an i depends on the foreign words.
+pub type Work = nothing | letters_but_no_i | common_letters | rare_letters
+
+// Marks the common letters that are in the wrong case.
+pub inline fn find_changes(case: Case, edit blocks: [Block]) -> Work {
+  everywhere = if case is :upper { ~u64(0) } else { 0 }
+  at_initials = if case is :title { ~u64(0) } else { 0 }
+  var any_changed: u64 = 0, any_i: u64 = 0, any_rare: u64 = 0, last_initial: u64 = 0
+  for edit block in blocks {
+    initial_ends = block.initial | (advance(block.initial, last_initial) & block.second)
+    capitals = everywhere | (at_initials & initial_ends)
+    block.changed = ((block.lower & capitals) | (block.upper & ~capitals)) & ~block.kept
+    any_changed |= block.changed
+    any_i |= block.changed & block.any_i & ~block.second
+    any_rare |= block.unclassified & block.word
+    last_initial = block.initial
+  }
+
+  if any_rare != 0 { return :rare_letters }
+  if any_changed == 0 { return :nothing }
+  if any_i == 0 { :letters_but_no_i } else { :common_letters }
+}
+
+pub simd fn space_words(bytes: [u8], blocks: [Block], edit spelled: [u8], edit folded: [u8]) {
   for index, block in blocks {
     // Folding is lowercasing, except that İ stays apart from i.
     capitals = block.upper & ~(block.any_i & block.second)
@@ -193,9 +216,6 @@ fn find_initials_and_codes(edit blocks: [Block]) {
     next_kept = block.kept
   }
 }
-
-// Whether `folded` is right for all of this block's words, as it is when their letters are common.
-pub inline fn Block.is_folded(self) -> Bool { (@unclassified & @word) == 0 }
 
 // Returns the first position from `from` on whose bit is set in `mask`.
 inline fn Scan.find(self, from: Size, mask: fn(Block) -> u64) -> Size? {
