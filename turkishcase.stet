@@ -53,11 +53,8 @@ pub fn Converter.convert(edit self, title: Str, case: Case, names: Lexicon, edit
   @scan.read(title)
   work = scan.find_changes(case, edit @scan.blocks)
   cased.text.clear()
-  if work is :nothing {
-    cased.offsets.reset(title.size)
-    for index in 0..@scan.blocks.size { cased.offsets.finish_block(index, 0, 0) }
-    return cased.text.add(title)
-  }
+  cased.offsets.reset(title.size)
+  if work is :nothing { return cased.text.add(title) }
 
   lexicon.mark(names, title, work, edit @scan)
   size = rewrite.write(title, case, work, edit @scan, edit @out, edit cased.offsets)

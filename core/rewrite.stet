@@ -6,7 +6,7 @@
 
 import ./bits { Row, bit, block_of, block_size, has, lane_of }
 import ./letters { Case, Convention }
-import ./offsets { OffsetMap }
+import ./offsets { Changes, OffsetMap }
 import ./scan { Block, Scan, Work, flipped, is_in_word }
 
 // A byte that a rare letter gained, and the source offset of the byte that it goes before.
@@ -33,10 +33,10 @@ pub simd fn write(
   edit out: List<u8>,
   edit offsets: OffsetMap,
 ) -> Size {
-  offsets.reset(title.size)
+  edit changes = offsets.blocks()
   var additions = List<Addition>()
   if work is :rare_letters {
-    additions = change_rare_letters(title, case, edit scan.bytes, edit scan.blocks)
+    additions = change_rare_letters(title, case, scan.blocks, edit scan.bytes, edit changes)
   }
 
   var to = 0
@@ -53,8 +53,9 @@ pub simd fn write(
 
     source[..block_size].copy_from(row)
 
-    added = block.added | (resized & ~block.second)
-    dropped = block.dropped | (resized & block.second)
+    added = changes[index].added | (resized & ~block.second)
+    dropped = changes[index].dropped | (resized & block.second)
+    changes[index] = Changes { start: to, added, dropped }
     out.grow_to(to + 4 * block_size, 0)
     edit room = out[..]
     room[to..][..block_size].copy_from(row)
@@ -65,7 +66,6 @@ pub simd fn write(
       room[to + lane..][..block_size].copy_from(source[lane..][..block_size])
     })
 
-    offsets.finish_block(index, added, dropped)
     to += block_size
   }
 
@@ -73,13 +73,14 @@ pub simd fn write(
   to - (scan.blocks.size * block_size - title.size)
 }
 
-// Changes each rare letter in `bytes`, and marks those whose size changes in `blocks`. Returns the
+// Changes each rare letter in `bytes`, and marks those whose size changes in `changes`. Returns the
 // bytes that there wasn't room for.
 fn change_rare_letters(
   title: Str,
   case: Case,
+  blocks: [Block],
   edit bytes: [u8],
-  edit blocks: [Block],
+  edit changes: [Changes],
 ) -> List<Addition> {
   var additions = List<Addition>()
   for index in 0..blocks.size {
@@ -92,12 +93,12 @@ fn change_rare_letters(
 
       // The last byte stays last, since a dropped byte is written over the one before it.
       bytes[last] = utf8_byte(letter, new_size - 1)
-      for gone in at + new_size..=last { blocks[block_of(gone)].dropped |= bit(lane_of(gone)) }
+      for gone in at + new_size..=last { changes[block_of(gone)].dropped |= bit(lane_of(gone)) }
 
       // No letter grows by more than one byte.
       if new_size > size {
         additions.push(Addition { at: last, byte: utf8_byte(letter, size - 1) })
-        blocks[block_of(last)].added |= bit(lane_of(last))
+        changes[block_of(last)].added |= bit(lane_of(last))
       }
     })
   }

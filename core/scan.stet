@@ -22,8 +22,6 @@ pub data Block {
   unclassified: u64 = 0,  // The first byte of a character that has to be looked up.
   rare: u64 = 0,          // The first byte of a letter that has to be converted singly.
   changed: u64 = 0,       // The last byte of a common letter that's in the wrong case.
-  added: u64 = 0,         // The last byte of a rare letter that grows.
-  dropped: u64 = 0,       // The bytes that a rare letter loses.
 }
 
 pub type Scan {
