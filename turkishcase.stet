@@ -5,8 +5,7 @@ pub module
 import ./core/letters
 import ./core/lexicon
 import ./core/offsets { OffsetMap }
-import ./core/rewrite
-import ./core/scan { Scan }
+import ./core/stages { Scratch }
 
 // This is `:upper`, `:lower` or `:title`.
 pub type Case = letters.Case
@@ -44,19 +43,11 @@ pub fn convert(title: Str, case: Case, names: Lexicon) -> Cased {
 }
 
 // Keeps its working memory from one title to the next.
-pub type Converter { scan: Scan, out: List<u8> }
+pub type Converter { scratch: Scratch }
 
-pub fn Converter.new() -> Converter { Converter { scan: Scan {}, out: [] } }
+pub fn Converter.new() -> Converter { Converter { scratch: Scratch {} } }
 
 // Replaces `cased` with what `convert` would return, and reuses its memory.
 pub fn Converter.convert(edit self, title: Str, case: Case, names: Lexicon, edit cased: Cased) {
-  @scan.read(title)
-  work = scan.find_changes(case, edit @scan.blocks)
-  cased.text.clear()
-  cased.offsets.reset(title.size)
-  if work is :nothing { return cased.text.add(title) }
-
-  lexicon.mark(names, title, work, edit @scan)
-  size = rewrite.write(title, case, work, edit @scan, edit @out, edit cased.offsets)
-  cased.text.add(@out[..size].utf8() else panic("whole letters were written"))
+  stages.run(title, case, names, edit @scratch, edit cased.text, edit cased.offsets)
 }

@@ -43,6 +43,17 @@ pub inline fn fill_backward(seeds: u64, runs: u64) -> u64 {
   filled
 }
 
+// Counts from 0. Where `count` is a constant of up to 3, the loop is written out.
+pub inline fn each_index(count: Size, visit: fn(Size)) {
+  if count > 3 {
+    for index in 0..count { visit(index) }
+  } else {
+    if count > 0 { visit(0) }
+    if count > 1 { visit(1) }
+    if count > 2 { visit(2) }
+  }
+}
+
 // Calls `visit` with each lane whose bit is set, lowest first.
 pub inline fn each_lane(mask: u64, visit: fn(Lane64)) {
   var left = mask

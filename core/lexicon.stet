@@ -6,7 +6,7 @@
 import unicode
 import ./bits { block_size }
 import ./filter { Filter }
-import ./scan { Block, Scan, Work, is_initial, mark_foreign, mark_kept, space_words }
+import ./scan { Block, Scan, Work, each_word, is_initial, mark_foreign, mark_kept }
 import ./trie { Trie }
 
 // The foreign entries are case-folded, and the protected ones are as they were listed.
@@ -44,12 +44,12 @@ pub fn Lexicon.new(foreign: [Str] = [], protected: [Str] = []) -> Lexicon {
 
 // Takes the words of each entry that has any, as listed, composed and decomposed.
 fn phrases_of(entries: [Str], key: fn(Char) -> Char, is_wanted: fn(Str) -> Bool) -> Phrases {
-  var phrases = Phrases {}, scan = Scan {}
+  var phrases = Phrases {}, scanned = Scan {}
   for entry in entries {
     each_form(entry, form => {
       start = phrases.row.size
-      scan.read(form)
-      scan.each_word((from, to) => add_word(edit phrases.row, form[from..to], key))
+      scanned.read(form)
+      each_word(scanned.blocks, (from, to) => add_word(edit phrases.row, form[from..to], key))
       if phrases.row.size > start and is_wanted(phrases.row[start..]) {
         phrases.spans.push((start, phrases.row.size - 1))
       } else {
@@ -83,46 +83,39 @@ fn Phrases.add_to(self, edit passing: Filter) {
   for (start, end) in @spans { passing.add(@row.bytes, start, end) }
 }
 
-// Adds the listed words of a scanned title to its `foreign` and `kept` masks.
-pub simd fn mark(lexicon: Lexicon, title: Str, work: Work, edit scan: Scan) {
-  space_words(scan.bytes, scan.blocks, edit scan.spelled, edit scan.folded)
-  is_folded = work is :common_letters
-  if work is :rare_letters { lexicon.mark_foreign_slowly(title, edit scan) }
-  keys = if is_folded { scan.folded[..] } else { scan.spelled[..] }
-  passing = if is_folded { lexicon.folded_filter } else { lexicon.protected_filter }
+// Adds the listed words of a title to its `foreign` and `kept` masks. `spelled` and `folded` are
+// its rows of spaced words, with room for the trie's padding.
+pub inline fn mark(
+  lexicon: Lexicon,
+  title: Str,
+  work: Work,
+  spelled: [u8],
+  folded: [u8],
+  edit blocks: [Block],
+) {
+  if work is :rare_letters { lexicon.mark_foreign_slowly(title, edit blocks) }
+  wants_foreign = work is :common_letters
+  keys = if wants_foreign { folded } else { spelled }
+  passing = if wants_foreign { lexicon.folded_filter } else { lexicon.protected_filter }
 
   // No cell has every bit of the first `last_pattern` unless it's full, and then any word passes.
   var last_start = 0, last_pattern = ~u32(0)
-  for index in 0..scan.blocks.size {
-    bits.each_lane(scan.blocks[index].start, lane => {
+  bits.each_index(blocks.size, index => {
+    bits.each_lane(blocks[index].start, lane => {
       start = index * block_size + lane
       hash = filter.hash_at(keys, start)
       pattern = filter.pattern(hash)
       if passing.passes(last_pattern, hash) {
-        lexicon.mark_entries(
-          scan.spelled,
-          scan.folded,
-          last_start,
-          title.size,
-          is_folded,
-          edit scan.blocks,
-        )
+        lexicon.mark_entries(spelled, folded, last_start, wants_foreign, edit blocks)
       }
 
       if passing.passes(pattern, hash) {
-        lexicon.mark_entries(
-          scan.spelled,
-          scan.folded,
-          start,
-          title.size,
-          is_folded,
-          edit scan.blocks,
-        )
+        lexicon.mark_entries(spelled, folded, start, wants_foreign, edit blocks)
       }
 
       (last_start, last_pattern) = (start, pattern)
     })
-  }
+  })
 }
 
 // Marks the entries that begin at `start`.
@@ -131,32 +124,34 @@ simd fn Lexicon.mark_entries(
   spelled: [u8],
   folded: [u8],
   start: Size,
-  size: Size,
-  is_folded: Bool,
+  wants_foreign: Bool,
   edit blocks: [Block],
 ) {
   if not is_initial(blocks, start) { return }
-  mark_kept(edit blocks, start, @protected.match_end(spelled, start, size))
-  if is_folded {
-    mark_foreign(edit blocks, start, @foreign.match_end(folded, start, size))
+  end = blocks.size * block_size
+  mark_kept(edit blocks, start, @protected.match_end(spelled, start, end))
+  if wants_foreign {
+    mark_foreign(edit blocks, start, @foreign.match_end(folded, start, end))
   }
 }
 
 // Folding an uncommon letter may change its size, so this folds the words into a row of their own.
-fn Lexicon.mark_foreign_slowly(self, title: Str, edit scan: Scan) {
-  var row = ""
-  scan.each_word((start, end) => add_word(edit row, title[start..end], unicode.fold_char))
+fn Lexicon.mark_foreign_slowly(self, title: Str, edit blocks: [Block]) {
+  var row = "", words = List<(Size, Size)>()
+  each_word(blocks, (start, end) => {
+    add_word(edit row, title[start..end], unicode.fold_char)
+    words.push((start, end))
+  })
+
   size = row.size
   add_padding(edit row)
-
-  var at = 0, foreign_end = 0, end: Size = 0
-  while scan.next_word(end) is some(start) {
-    end = scan.word_end(start)
-    if is_initial(scan.blocks, start) {
+  var at = 0, foreign_end = 0
+  for (start, end) in words {
+    if is_initial(blocks, start) {
       foreign_end = max(foreign_end, @foreign.match_end(row.bytes, at, size))
     }
 
-    if at < foreign_end { mark_foreign(edit scan.blocks, start, end) }
+    if at < foreign_end { mark_foreign(edit blocks, start, end) }
     at += row.bytes[at..].find_or_end(0) + 1
   }
 }

@@ -7,7 +7,7 @@
 import ./bits { Row, bit, block_of, block_size, has, lane_of }
 import ./letters { Case, Convention }
 import ./offsets { Changes, OffsetMap }
-import ./scan { Block, Scan, Work, flipped, is_in_word }
+import ./scan { Block, Work, flipped, is_in_word }
 
 // A byte that a rare letter gained, and the source offset of the byte that it goes before.
 type Addition { at: Size, byte: u8 }
@@ -24,26 +24,32 @@ const turkish_i_flips: Row = {
   flips
 }
 
-// Leaves the output at the start of `out`, and returns its size. It uses up `scan.bytes`.
-pub simd fn write(
+// Leaves the output at the start of `out`, and returns its size. It uses up `bytes`.
+pub inline fn write(
   title: Str,
   case: Case,
   work: Work,
-  edit scan: Scan,
-  edit out: List<u8>,
+  blocks: [Block],
+  edit bytes: [u8],
+  edit out: [u8],
   edit offsets: OffsetMap,
 ) -> Size {
+  // Each copy takes a whole block, and no block's output is more than twice its size.
+  require bytes.size >= (blocks.size + 1) * block_size,
+    out.size >= (2 * blocks.size + 1) * block_size
+
   edit changes = offsets.blocks()
   var additions = List<Addition>()
   if work is :rare_letters {
-    additions = change_rare_letters(title, case, scan.blocks, edit scan.bytes, edit changes)
+    additions = change_rare_letters(title, case, blocks, edit bytes, edit changes)
   }
 
   var to = 0
-  for index, block in scan.blocks {
+  bits.each_index(blocks.size, index => {
+    block = blocks[index]
     changed = block.changed & ~block.kept
     resized = changed & block.any_i & (block.second | ~block.foreign)
-    edit source = scan.bytes[index * block_size..][..2 * block_size]
+    edit source = bytes[index * block_size..][..2 * block_size]
     var row: Row = [0; block_size], others: Row = [0; block_size]
     for k in 0..block_size { others[k] = source[k] ^ turkish_i_flips[Int(source[k] & 63)] }
     for k in 0..block_size { row[k] = flipped(source[k], has(changed, k)) }
@@ -56,21 +62,19 @@ pub simd fn write(
     added = changes[index].added | (resized & ~block.second)
     dropped = changes[index].dropped | (resized & block.second)
     changes[index] = Changes { start: to, added, dropped }
-    out.grow_to(to + 4 * block_size, 0)
-    edit room = out[..]
-    room[to..][..block_size].copy_from(row)
+    out[to..][..block_size].copy_from(row)
     bits.each_lane(added | dropped, lane => {
       // This is the first byte of İ and ı. If the letter shrinks, the copy writes over it.
-      room[to + lane] = 0xc4
+      out[to + lane] = 0xc4
       to += 2 * Int((added >> lane) & 1) - 1
-      room[to + lane..][..block_size].copy_from(source[lane..][..block_size])
+      out[to + lane..][..block_size].copy_from(source[lane..][..block_size])
     })
 
     to += block_size
-  }
+  })
 
   for addition in additions { out[offsets.to_output(addition.at)] = addition.byte }
-  to - (scan.blocks.size * block_size - title.size)
+  to - (blocks.size * block_size - title.size)
 }
 
 // Changes each rare letter in `bytes`, and marks those whose size changes in `changes`. Returns the

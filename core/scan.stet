@@ -4,7 +4,7 @@
 // Latin-1's. Any other character is looked up singly, and corrects the masks.
 
 import masks { Lane64 }
-import ./bits { advance, below, bit, block_of, block_size, has, lane_of }
+import ./bits { Row, advance, bit, block_of, block_size, has, lane_of }
 import ./letters { Case }
 
 pub data Block {
@@ -19,37 +19,36 @@ pub data Block {
   lower: u64 = 0,         // The last byte of a common small letter.
   any_i: u64 = 0,         // The last byte of an i, I, ı or İ.
   second: u64 = 0,        // The second byte of a common letter that has two.
-  unclassified: u64 = 0,  // The first byte of a character that has to be looked up.
+  unclassified: u64 = 0,  // An ASCII apostrophe, or the second byte of an uncommon character.
   rare: u64 = 0,          // The first byte of a letter that has to be converted singly.
   changed: u64 = 0,       // The last byte of a common letter that's in the wrong case.
 }
 
-pub type Scan {
-  // The title, a block of zeros, and then enough of anything that no load has to stop short.
-  pub bytes: List<u8> = [],
+// There's always a bit for the position after the title's last byte.
+pub inline fn block_count(title: Str) -> Size { block_of(title.size) + 1 }
 
-  // The same, with a zero for each byte that isn't in a word.
-  pub spelled: List<u8> = [],
+// Describes a title in `blocks`, and copies it to `bytes` with zeros to the end of the last block.
+pub inline fn read(title: Str, edit bytes: [u8], edit blocks: [Block]) {
+  require blocks.size == block_count(title), bytes.size >= blocks.size * block_size
 
-  // The same again, with the common letters case-folded.
-  pub folded: List<u8> = [],
+  var last_row: Row = [0; block_size], unclassified: u64 = 0
+  bits.each_index(blocks.size, index => {
+    var row: Row = [0; block_size]
+    rest = title.bytes[index * block_size..]
+    if index + 1 < blocks.size {
+      row.copy_from(rest[..block_size])
+    } else {
+      row[..rest.size].copy_from(rest)
+    }
 
-  // There's always a bit for the position after the title's last byte.
-  pub blocks: List<Block> = [],
-}
+    bytes[index * block_size..][..block_size].copy_from(row)
+    blocks[index] = classify_common(row, last_row)
+    unclassified |= blocks[index].unclassified
+    last_row = row
+  })
 
-pub fn Scan.read(edit self, title: Str) {
-  count = block_of(title.size) + 1
-  @bytes.grow_to((count + 1) * block_size, 0)
-  @spelled.grow_to((count + 1) * block_size, 0)
-  @folded.grow_to((count + 1) * block_size, 0)
-  @bytes[..title.size].copy_from(title.bytes)
-  @bytes[title.size..][..block_size].fill(0)
-  @blocks.grow_to(count, Block {})
-  @blocks.truncate(count)
-  classify_common(@bytes, edit @blocks)
-  classify_rest(title, edit @blocks)
-  find_initials_and_codes(edit @blocks)
+  if unclassified != 0 { classify_rest(title, edit blocks) }
+  find_initials_and_codes(edit blocks)
 }
 
 // What a title needs, apart from its stock codes. Only an i depends on the foreign words.
@@ -60,7 +59,8 @@ pub inline fn find_changes(case: Case, edit blocks: [Block]) -> Work {
   everywhere = if case is :upper { ~u64(0) } else { 0 }
   at_initials = if case is :title { ~u64(0) } else { 0 }
   var any_changed: u64 = 0, any_i: u64 = 0, any_rare: u64 = 0, last_initial: u64 = 0
-  for edit block in blocks {
+  bits.each_index(blocks.size, index => {
+    edit block = blocks[index]
     initial_ends = block.initial | (advance(block.initial, last_initial) & block.second)
     capitals = everywhere | (at_initials & initial_ends)
     block.changed = ((block.lower & capitals) | (block.upper & ~capitals)) & ~block.kept
@@ -68,47 +68,34 @@ pub inline fn find_changes(case: Case, edit blocks: [Block]) -> Work {
     any_i |= block.changed & block.any_i & ~block.second
     any_rare |= block.unclassified & block.word
     last_initial = block.initial
-  }
+  })
 
   if any_rare != 0 { return :rare_letters }
   if any_changed == 0 { return :nothing }
   if any_i == 0 { :letters_but_no_i } else { :common_letters }
 }
 
-pub simd fn space_words(bytes: [u8], blocks: [Block], edit spelled: [u8], edit folded: [u8]) {
-  for index, block in blocks {
-    // Folding is lowercasing, except that İ stays apart from i.
-    capitals = block.upper & ~(block.any_i & block.second)
-    row = bytes[index * block_size..][..block_size]
-    var words = [u8(0); block_size]
+// Copies the title's words to two rows in which every other byte is zero. In `folded`, the common
+// letters are case-folded too.
+pub inline fn space_words(bytes: [u8], blocks: [Block], edit spelled: [u8], edit folded: [u8]) {
+  bits.each_index(blocks.size, index => {
+    block = blocks[index]
+    source = bytes[index * block_size..][..block_size]
+    var row: Row = [0; block_size]
     for k in 0..block_size {
-      words[k] = if has(block.word, k) { row[k] } else { 0 }
+      row[k] = if has(block.word, k) { source[k] } else { 0 }
     }
 
-    spelled[index * block_size..][..block_size].copy_from(words)
-    edit folded_row = folded[index * block_size..][..block_size]
-    for k in 0..block_size { folded_row[k] = flipped(words[k], has(capitals, k)) }
-  }
+    spelled[index * block_size..][..block_size].copy_from(row)
 
-  spelled[blocks.size * block_size..][..block_size].fill(0)
-  folded[blocks.size * block_size..][..block_size].fill(0)
+    // Folding is lowercasing, except that İ stays apart from i.
+    capitals = block.upper & ~(block.any_i & block.second)
+    for k in 0..block_size { row[k] = flipped(row[k], has(capitals, k)) }
+    folded[index * block_size..][..block_size].copy_from(row)
+  })
 }
 
 inline fn is_between(byte: u8, low: u8, count: u8) -> Bool { byte -% low < count }
-
-// À to Ý without ×, and Ğ, Ş and İ.
-inline fn is_common_upper(first: u8, second: u8) -> Bool {
-  ((first == 0xc3) & is_between(second, 0x80, 30) & (second != 0x97))
-    | (((first | 1) == 0xc5) & (second == 0x9e))
-    | ((first == 0xc4) & (second == 0xb0))
-}
-
-// à to ý without ÷, and ğ, ş and ı.
-inline fn is_common_lower(first: u8, second: u8) -> Bool {
-  ((first == 0xc3) & is_between(second, 0xa0, 30) & (second != 0xb7))
-    | (((first | 1) == 0xc5) & (second == 0x9f))
-    | ((first == 0xc4) & (second == 0xb1))
-}
 
 // Takes the last byte of a common letter other than ı and İ, and changes its case if asked to.
 pub inline fn flipped(byte: u8, is_changed: Bool) -> u8 {
@@ -116,44 +103,43 @@ pub inline fn flipped(byte: u8, is_changed: Bool) -> u8 {
   byte ^ if is_changed { case_bit } else { 0 }
 }
 
-simd fn classify_common(bytes: [u8], edit blocks: [Block]) {
-  // These mark first bytes, whose second bytes may be in the next block.
-  var last_upper: u64 = 0, last_lower: u64 = 0, last_i: u64 = 0
-  for index in 0..blocks.size {
-    row = bytes[index * block_size..][..block_size + 1]
-    ascii_upper = masks.bitmask_x64(k => is_between(row[k], 'A', 26))
-    ascii_lower = masks.bitmask_x64(k => is_between(row[k], 'a', 26))
-    ascii_i = masks.bitmask_x64(k => (row[k] | 0x20) == 'i')
-    digit = masks.bitmask_x64(k => is_between(row[k], '0', 10))
-    joiner = masks.bitmask_x64(k => is_between(row[k], '-', 3) | (row[k] == '_'))  // - . / _
-    unusual = masks.bitmask_x64(k => (row[k] >= 0xc0) | (row[k] == '\''))
-    wide_upper = masks.bitmask_x64(k => is_common_upper(row[k], row[k + 1]))
-    wide_lower = masks.bitmask_x64(k => is_common_lower(row[k], row[k + 1]))
-    wide_i = masks.bitmask_x64(k => (row[k] == 0xc4) & ((row[k + 1] | 1) == 0xb1))
+// Until `classify_rest` has run, every character beyond ASCII counts as part of a word.
+inline fn classify_common(row: Row, last_row: Row) -> Block {
+  var before: Row = [0; block_size], small: Row = [0; block_size]
+  for k in 0..block_size {
+    before[k] = if k == 0 { last_row[block_size - 1] } else { row[k - 1] }
+  }
 
-    first = wide_upper | wide_lower
-    second = advance(first, last_upper | last_lower)
-    word = ascii_upper | ascii_lower | digit | first | second
-    block = Block {
-      word,
-      compound: word | joiner,
-      kept: digit,
-      upper: ascii_upper | advance(wide_upper, last_upper),
-      lower: ascii_lower | advance(wide_lower, last_lower),
-      any_i: ascii_i | advance(wide_i, last_i),
-      second,
-      unclassified: unusual & ~first,
-    }
+  for k in 0..block_size { small[k] = row[k] | 0x20 }
 
-    blocks[index] = block
-    (last_upper, last_lower, last_i) = (wide_upper, wide_lower, wide_i)
+  // These are à to ý without ÷, then ğ and ş, and then ı, each with its capital.
+  latin = masks.bitmask_x64(k => (before[k] == 0xc3) & (small[k] < 0xbe) & (small[k] != 0xb7))
+  g_or_s = masks.bitmask_x64(k => ((before[k] | 1) == 0xc5) & ((row[k] | 1) == 0x9f))
+  wide_i = masks.bitmask_x64(k => (before[k] == 0xc4) & ((row[k] | 1) == 0xb1))
+  second = latin | g_or_s | wide_i
+
+  letter = masks.bitmask_x64(k => is_between(small[k], 'a', 26)) | second
+  is_small = masks.bitmask_x64(k => (row[k] & if before[k] >= 0xc4 { u8(0x01) } else { 0x20 }) != 0)
+  digit = masks.bitmask_x64(k => is_between(row[k], '0', 10))
+  joiner = masks.bitmask_x64(k => is_between(row[k], '-', 3) | (row[k] == '_'))  // - . / _
+  word = letter | digit | masks.bitmask_x64(k => row[k] >= 0x80)
+  Block {
+    word,
+    compound: word | joiner,
+    kept: digit,
+    upper: letter & ~is_small,
+    lower: letter & is_small,
+    any_i: masks.bitmask_x64(k => small[k] == 'i') | wide_i,
+    second,
+    unclassified: masks.bitmask_x64(k => (before[k] >= 0xc0) | (row[k] == '\'')) & ~second,
   }
 }
 
 fn classify_rest(title: Str, edit blocks: [Block]) {
   for index in 0..blocks.size {
     bits.each_lane(blocks[index].unclassified, lane => {
-      classify_char(title, index * block_size + lane, edit blocks)
+      at = index * block_size + lane
+      classify_char(title, if title[at] == '\'' { at } else { at - 1 }, edit blocks)
     })
   }
 }
@@ -162,7 +148,7 @@ pub inline fn is_in_word(blocks: [Block], at: Size) -> Bool {
   has(blocks[block_of(at)].word, lane_of(at))
 }
 
-// Adds the character at `at` to the masks. Those before it have to be there already.
+// Corrects the masks for the character at `at`. Those before it have to be right already.
 fn classify_char(title: Str, at: Size, edit blocks: [Block]) {
   (char, size) = letters.char_at(title, at)
   kind = letters.kind(char)
@@ -171,14 +157,14 @@ fn classify_char(title: Str, at: Size, edit blocks: [Block]) {
     :letter | :digit => (true, true)
     :mark => (follows_word, at > 0 and has(blocks[block_of(at - 1)].compound, lane_of(at - 1)))
     :joiner | :apostrophe => (false, true)
-    :other => return
+    :other => (false, false)
   }
 
-  for byte_at in at..at + size {
-    edit block = blocks[block_of(byte_at)]
-    if is_word { block.word |= bit(lane_of(byte_at)) }
-    if is_compound { block.compound |= bit(lane_of(byte_at)) }
-  }
+  bits.each_block(at, at + size, (index, span) => {
+    edit block = blocks[index]
+    if not is_word { block.word &= ~span }
+    block.compound = if is_compound { block.compound | span } else { block.compound & ~span }
+  })
 
   match kind {
     :letter => blocks[block_of(at)].rare |= bit(lane_of(at))
@@ -198,48 +184,51 @@ fn Block.make_rare(edit self, lane: Lane64) {
 }
 
 // Marks where words begin, and widens `kept` from each digit to the whole of its compound.
-fn find_initials_and_codes(edit blocks: [Block]) {
-  var last_word: u64 = 0, last_kept: u64 = 0
-  for edit block in blocks {
+inline fn find_initials_and_codes(edit blocks: [Block]) {
+  var last_word: u64 = 0, last_kept: u64 = 0, last_unkept: u64 = 0, late_digits: u64 = 0
+  bits.each_index(blocks.size, index => {
+    edit block = blocks[index]
     block.start = block.word & ~advance(block.word, last_word)
     block.initial = block.start & ~block.suffix
     block.kept = bits.fill_forward(block.kept | (last_kept >> 63), block.compound)
-    (last_word, last_kept) = (block.word, block.kept)
-  }
+    unkept = block.compound & ~block.kept
+    late_digits |= block.kept & advance(unkept, last_unkept)
+    (last_word, last_kept, last_unkept) = (block.word, block.kept, unkept)
+  })
 
+  // Filling backward takes longer, and only a code that doesn't begin with a digit needs it.
+  if late_digits == 0 { return }
   var next_kept: u64 = 0
-  for index in reverse 0..blocks.size {
-    edit block = blocks[index]
+  bits.each_index(blocks.size, from_last => {
+    edit block = blocks[blocks.size - 1 - from_last]
     block.kept = bits.fill_backward(block.kept | (next_kept <<% 63), block.compound)
     next_kept = block.kept
-  }
-}
-
-// Returns the first position from `from` on whose bit is set in `mask`.
-inline fn Scan.find(self, from: Size, mask: fn(Block) -> u64) -> Size? {
-  var skipped = below(lane_of(from))
-  for index in block_of(from)..@blocks.size {
-    found = mask(@blocks[index]) & ~skipped
-    if found != 0 { return index * block_size + found.trailing_zeros() }
-    skipped = 0
-  }
-
-  none
-}
-
-pub inline fn Scan.next_word(self, from: Size) -> Size? { @find(from, block => block.word) }
-
-pub inline fn Scan.word_end(self, start: Size) -> Size {
-  @find(start, block => ~block.word) else panic("the title's end is in no word")
+  })
 }
 
 // Calls `visit` with the start and end of each word and suffix.
-pub fn Scan.each_word(self, visit: fn(Size, Size)) {
-  var end: Size = 0
-  while @next_word(end) is some(start) {
-    end = @word_end(start)
-    visit(start, end)
+pub fn each_word(blocks: [Block], visit: fn(Size, Size)) {
+  var start: Size = 0, last_word: u64 = 0
+  for index, block in blocks {
+    bits.each_lane(block.word ^ advance(block.word, last_word), lane => {
+      at = index * block_size + lane
+      if has(block.word, lane) { start = at } else { visit(start, at) }
+    })
+
+    last_word = block.word
   }
+}
+
+// Keeps the memory to read titles of any size in.
+pub type Scan { pub bytes: List<u8> = [], pub blocks: List<Block> = [] }
+
+// It leaves a block of `bytes` to spare.
+pub simd fn Scan.read(edit self, title: Str) {
+  count = block_count(title)
+  @bytes.grow_to((count + 1) * block_size, 0)
+  @blocks.grow_to(count, Block {})
+  @blocks.truncate(count)
+  read(title, edit @bytes, edit @blocks)
 }
 
 pub inline fn is_initial(blocks: [Block], at: Size) -> Bool {

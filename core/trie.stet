@@ -6,7 +6,7 @@
 
 import masks
 
-// A row needs this many zeros after its last word, so that no load has to stop short.
+// A row needs a zero after its last word, and this many bytes in all, so that no load stops short.
 pub const padding = 16
 
 const group_size = 16
