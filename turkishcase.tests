@@ -114,6 +114,16 @@ test "a long entry that overlaps itself doesn't take long to match" {
   expect convert(title, :upper, Lexicon.new(protected: [entry])).text == title
 }
 
+test "entries are found when many begin alike" {
+  foreign = List.filled_by(40, size => "Calvin Klein {"i".repeat(size + 1)}")
+  protected = List.filled_by(40, size => "Timberland{"i".repeat(size)}")
+  names = Lexicon.new(foreign.map(entry => entry[..]), protected.map(entry => entry[..]))
+  (tail, rare) = ("I".repeat(each(0, 1, 20, 40, 41)), each("", " ẞ"))
+  title = "CALVIN  KLEIN {tail} Timberland{tail.lower_ascii()} TIMBERLAND{tail}{rare}"
+  case = each(Case.all)
+  expect_plain(convert(title, case, names), plain.convert(title, case, foreign, protected))
+}
+
 test "entries are found wherever a block ends" {
   long = "Mi".repeat(70)
   title = " ".repeat(each(0..=64)) + "FIT Çiğli TIMBERLAND’in {long} x{long} Di\u{212a} LC Waikiki"

@@ -65,6 +65,13 @@ pub inline fn each_lane(mask: u64, visit: fn(Lane64)) {
 
 // Calls `visit` with each block from `start`'s to `end`'s, and its mask of the bytes between them.
 pub inline fn each_block(start: Size, end: Size, visit: fn(Size, u64)) {
+  // A short span takes no branch. If it's in one block, that's visited again with an empty mask.
+  if Lane64.of(end - start) is some(size) {
+    visit(block_of(start), below(size) <<% lane_of(start))
+    visit(block_of(end), (below(size) >> 1) >> (63 - lane_of(start)))
+    return
+  }
+
   var span = ~below(lane_of(start))
   for index in block_of(start)..block_of(end) {
     visit(index, span)

@@ -1,5 +1,4 @@
-// A Bloom filter that says where in a title a phrase may begin, from the first eight bytes of each
-// word. It reads rows of spaced words, as the trie does.
+// A Bloom filter that says where in a title a phrase may begin, from the hashes of its words.
 //
 // A word's hash chooses a cell and a pattern of bits. A phrase of one word sets that pattern in
 // that cell. A longer one sets its first word's pattern in its second word's cell, so an everyday
@@ -20,19 +19,9 @@ pub fn Filter.new(phrase_count: Size) -> Filter {
   Filter { cells: List.filled(2 * phrase_count + 1, 0) }
 }
 
-// Takes a phrase whose words have one zero between them.
-pub fn Filter.add(edit self, row: [u8], start: Size, end: Size) {
-  second = start + row[start..end].find_or_end(0) + 1
-  @cells[@place(hash_at(row, if second < end { second } else { start }))] |= pattern(
-    hash_at(row, start)
-  )
-}
-
-// Returns the hash of the word that starts at `at`.
-pub inline fn hash_at(row: [u8], at: Size) -> u64 {
-  bytes = row.load_le64(at)
-  zeros = (bytes -% 0x0101_0101_0101_0101) & ~bytes & 0x8080_8080_8080_8080  // Exact to the first.
-  (bytes & (zeros ^ (zeros -% 1))) *% 0x9e37_79b9_7f4a_7c15
+// Takes the hashes of a phrase's first word and, if it has more, its second.
+pub fn Filter.add(edit self, first: u64, second: u64?) {
+  @cells[@place(second else first)] |= pattern(first)
 }
 
 pub inline fn pattern(hash: u64) -> u32 { patterns[Int((hash >> 32) & 1023)] }

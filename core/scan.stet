@@ -75,9 +75,9 @@ pub inline fn find_changes(case: Case, edit blocks: [Block]) -> Work {
   if any_i == 0 { :letters_but_no_i } else { :common_letters }
 }
 
-// Copies the title's words to two rows in which every other byte is zero. In `folded`, the common
-// letters are case-folded too.
-pub inline fn space_words(bytes: [u8], blocks: [Block], edit spelled: [u8], edit folded: [u8]) {
+// Copies the title's words to two rows, one after the other, in which the remaining bytes are zero.
+// In the first, the common letters are case-folded too.
+pub inline fn space_words(bytes: [u8], blocks: [Block], edit rows: [u8]) {
   bits.each_index(blocks.size, index => {
     block = blocks[index]
     source = bytes[index * block_size..][..block_size]
@@ -86,12 +86,12 @@ pub inline fn space_words(bytes: [u8], blocks: [Block], edit spelled: [u8], edit
       row[k] = if has(block.word, k) { source[k] } else { 0 }
     }
 
-    spelled[index * block_size..][..block_size].copy_from(row)
+    rows[(blocks.size + index) * block_size..][..block_size].copy_from(row)
 
     // Folding is lowercasing, except that İ stays apart from i.
     capitals = block.upper & ~(block.any_i & block.second)
     for k in 0..block_size { row[k] = flipped(row[k], has(capitals, k)) }
-    folded[index * block_size..][..block_size].copy_from(row)
+    rows[index * block_size..][..block_size].copy_from(row)
   })
 }
 
@@ -235,10 +235,11 @@ pub inline fn is_initial(blocks: [Block], at: Size) -> Bool {
   has(blocks[block_of(at)].initial, lane_of(at))
 }
 
-pub inline fn mark_foreign(edit blocks: [Block], start: Size, end: Size) {
-  bits.each_block(start, end, (index, span) => { blocks[index].foreign |= span })
-}
-
-pub inline fn mark_kept(edit blocks: [Block], start: Size, end: Size) {
-  bits.each_block(start, end, (index, span) => { blocks[index].kept |= span })
+// A protected spelling is marked as foreign too, which does no harm and saves a branch.
+pub inline fn mark_listed(edit blocks: [Block], start: Size, end: Size, is_protected: Bool) {
+  kept = if is_protected { ~u64(0) } else { 0 }
+  bits.each_block(start, end, (index, span) => {
+    blocks[index].foreign |= span
+    blocks[index].kept |= span & kept
+  })
 }

@@ -6,7 +6,6 @@ import ./lexicon { Lexicon }
 import ./offsets { OffsetMap, max_short_blocks }
 import ./rewrite
 import ./scan { Block, Scan, Work }
-import ./trie { padding }
 
 // The working memory for a long title.
 pub data Scratch { scanned: Scan = Scan {}, rows: List<u8> = [] }
@@ -79,16 +78,8 @@ inline fn change(
   edit text: Text,
   edit map: OffsetMap,
 ) {
-  half = blocks.size * block_size
-  scan.space_words(bytes, blocks, edit rows[..half], edit rows[half..])
-  lexicon.mark(
-    names,
-    title,
-    work,
-    rows[..half + padding],
-    rows[half..][..half + padding],
-    edit blocks,
-  )
+  scan.space_words(bytes, blocks, edit rows)
+  lexicon.mark(names, title, work, rows, edit blocks)
   size = rewrite.write(title, case, work, blocks, edit bytes, edit rows, edit map)
   text.add(rows[..size].utf8() else panic("whole letters were written"))
 }
