@@ -11,7 +11,7 @@ pub data Block {
   word: u64 = 0,          // Every byte of a word.
   start: u64 = 0,         // The first byte of a word.
   initial: u64 = 0,       // The first byte of a word, unless it's a suffix.
-  suffix: u64 = 0,        // The byte after an apostrophe that follows a word.
+  apostrophe: u64 = 0,    // The last byte of an apostrophe that follows a word.
   compound: u64 = 0,      // Every byte of a word, a joiner or an apostrophe.
   kept: u64 = 0,          // The bytes that mustn't be altered.
   foreign: u64 = 0,       // The bytes that follow the foreign convention.
@@ -19,7 +19,7 @@ pub data Block {
   lower: u64 = 0,         // The last byte of a common small letter.
   any_i: u64 = 0,         // The last byte of an i, I, ı or İ.
   second: u64 = 0,        // The second byte of a common letter that has two.
-  unclassified: u64 = 0,  // An ASCII apostrophe, or the second byte of an uncommon character.
+  unclassified: u64 = 0,  // The second byte of a character that has to be looked up.
   rare: u64 = 0,          // The first byte of a letter that has to be converted singly.
   changed: u64 = 0,       // The last byte of a common letter that's in the wrong case.
 }
@@ -31,7 +31,7 @@ pub inline fn block_count(title: Str) -> Size { block_of(title.size) + 1 }
 pub inline fn read(title: Str, edit bytes: [u8], edit blocks: [Block]) {
   require blocks.size == block_count(title), bytes.size >= blocks.size * block_size
 
-  var last_row: Row = [0; block_size], unclassified: u64 = 0
+  var last_row: Row = [0; block_size], last_word: u64 = 0, unclassified: u64 = 0
   bits.each_index(blocks.size, index => {
     var row: Row = [0; block_size]
     rest = title.bytes[index * block_size..]
@@ -42,9 +42,9 @@ pub inline fn read(title: Str, edit bytes: [u8], edit blocks: [Block]) {
     }
 
     bytes[index * block_size..][..block_size].copy_from(row)
-    blocks[index] = classify_common(row, last_row)
+    blocks[index] = classify_common(row, last_row, last_word)
     unclassified |= blocks[index].unclassified
-    last_row = row
+    (last_row, last_word) = (row, blocks[index].word)
   })
 
   if unclassified != 0 { classify_rest(title, edit blocks) }
@@ -104,7 +104,7 @@ pub inline fn flipped(byte: u8, is_changed: Bool) -> u8 {
 }
 
 // Until `classify_rest` has run, every character beyond ASCII counts as part of a word.
-inline fn classify_common(row: Row, last_row: Row) -> Block {
+inline fn classify_common(row: Row, last_row: Row, last_word: u64) -> Block {
   var before: Row = [0; block_size], small: Row = [0; block_size]
   for k in 0..block_size {
     before[k] = if k == 0 { last_row[block_size - 1] } else { row[k - 1] }
@@ -122,24 +122,25 @@ inline fn classify_common(row: Row, last_row: Row) -> Block {
   is_small = masks.bitmask_x64(k => (row[k] & if before[k] >= 0xc4 { u8(0x01) } else { 0x20 }) != 0)
   digit = masks.bitmask_x64(k => is_between(row[k], '0', 10))
   joiner = masks.bitmask_x64(k => is_between(row[k], '-', 3) | (row[k] == '_'))  // - . / _
+  apostrophe = masks.bitmask_x64(k => row[k] == '\'')
   word = letter | digit | masks.bitmask_x64(k => row[k] >= 0x80)
   Block {
     word,
-    compound: word | joiner,
+    apostrophe: apostrophe & advance(word, last_word),
+    compound: word | joiner | apostrophe,
     kept: digit,
     upper: letter & ~is_small,
     lower: letter & is_small,
     any_i: masks.bitmask_x64(k => small[k] == 'i') | wide_i,
     second,
-    unclassified: masks.bitmask_x64(k => (before[k] >= 0xc0) | (row[k] == '\'')) & ~second,
+    unclassified: masks.bitmask_x64(k => before[k] >= 0xc0) & ~second,
   }
 }
 
 fn classify_rest(title: Str, edit blocks: [Block]) {
   for index in 0..blocks.size {
     bits.each_lane(blocks[index].unclassified, lane => {
-      at = index * block_size + lane
-      classify_char(title, if title[at] == '\'' { at } else { at - 1 }, edit blocks)
+      classify_char(title, index * block_size + lane - 1, edit blocks)
     })
   }
 }
@@ -166,10 +167,12 @@ fn classify_char(title: Str, at: Size, edit blocks: [Block]) {
     block.compound = if is_compound { block.compound | span } else { block.compound & ~span }
   })
 
+  (last, next) = (at + size - 1, at + size)
+  if not is_word { blocks[block_of(next)].apostrophe &= ~bit(lane_of(next)) }
   match kind {
     :letter => blocks[block_of(at)].rare |= bit(lane_of(at))
     :digit => blocks[block_of(at)].kept |= bit(lane_of(at))
-    :apostrophe if follows_word => blocks[block_of(at + size)].suffix |= bit(lane_of(at + size))
+    :apostrophe if follows_word => blocks[block_of(last)].apostrophe |= bit(lane_of(last))
     :mark if follows_word and title[at - 1] is 'i' | 'I' => {
       blocks[block_of(at - 1)].make_rare(lane_of(at - 1))
     }
@@ -185,15 +188,14 @@ fn Block.make_rare(edit self, lane: Lane64) {
 
 // Marks where words begin, and widens `kept` from each digit to the whole of its compound.
 inline fn find_initials_and_codes(edit blocks: [Block]) {
-  var last_word: u64 = 0, last_kept: u64 = 0, last_unkept: u64 = 0, late_digits: u64 = 0
+  var last = Block {}, late_digits: u64 = 0
   bits.each_index(blocks.size, index => {
     edit block = blocks[index]
-    block.start = block.word & ~advance(block.word, last_word)
-    block.initial = block.start & ~block.suffix
-    block.kept = bits.fill_forward(block.kept | (last_kept >> 63), block.compound)
-    unkept = block.compound & ~block.kept
-    late_digits |= block.kept & advance(unkept, last_unkept)
-    (last_word, last_kept, last_unkept) = (block.word, block.kept, unkept)
+    block.start = block.word & ~advance(block.word, last.word)
+    block.initial = block.start & ~advance(block.apostrophe, last.apostrophe)
+    block.kept = bits.fill_forward(block.kept | (last.kept >> 63), block.compound)
+    late_digits |= block.kept & advance(block.compound & ~block.kept, last.compound & ~last.kept)
+    last = block
   })
 
   // Filling backward takes longer, and only a code that doesn't begin with a digit needs it.

@@ -19,6 +19,10 @@ test "a suffix has no initial, and a quoted word has one" {
   expect drawn("a'b ç’d 'e-f", block => block.initial) == "^...^.......^.^"
 }
 
+test "an apostrophe after a symbol begins no suffix, and one after a rare letter does" {
+  expect drawn("a®'b ß'c d’'e", block => block.initial) == "^...^.^....^....^"
+}
+
 test "a digit keeps its whole compound" {
   expect drawn("a-1/b c-d m² x", block => block.kept) == "^^^^^.....^^^.."
 }
