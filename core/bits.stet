@@ -43,7 +43,8 @@ pub inline fn fill_backward(seeds: u64, runs: u64) -> u64 {
   filled
 }
 
-// Counts from 0. Where `count` is a constant of up to 3, the loop is written out.
+// Counts from 0. A short title's loop is written out, so its indexes are constants and each block's
+// branches are predicted separately.
 pub inline fn each_index(count: Size, visit: fn(Size)) {
   if count > 3 {
     for index in 0..count { visit(index) }

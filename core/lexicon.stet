@@ -10,8 +10,9 @@ import ./scan { Block, Scan, Work, each_word, is_initial, mark_listed, space_wor
 import ./spaced { hash_at, padding }
 import ./table { Table, Words, pair_key }
 
-// `protected_filter` leaves out the foreign words, which only matter where an i changes.
-pub type Lexicon { phrases: Table, any_filter: Filter, protected_filter: Filter }
+// The first filter leaves out the foreign words, which only matter where an i changes, and the
+// second has both lists. An index chooses between them with no branch.
+pub type Lexicon { phrases: Table, filters: [Filter; 2] }
 
 // Each entry may be a word or a phrase. It matches whole words, whatever separates them. A foreign
 // entry matches in any case, and a protected one only as it's spelled.
@@ -22,8 +23,7 @@ pub fn Lexicon.new(foreign: [Str] = [], protected: [Str] = []) -> Lexicon {
   count = foreign_count + protected_count
   var lexicon = Lexicon {
     phrases: Table.new(count, foreign_lines.size + protected_lines.size),
-    any_filter: Filter.new(count),
-    protected_filter: Filter.new(protected_count),
+    filters: [Filter.new(protected_count), Filter.new(count)],
   }
 
   lexicon.add(foreign_lines, is_protected: false)
@@ -72,8 +72,8 @@ simd fn Lexicon.add(edit self, lines: Str, is_protected: Bool) {
     rows.grow_to(2 * scanned.blocks.size * block_size + padding, 0)
     space_words(scanned.bytes, scanned.blocks, edit rows)
     (first, second) = spaced.first_hashes(rows, 0, line.size)
-    @any_filter.add(first, second)
-    if is_protected { @protected_filter.add(first, second) }
+    @filters[1].add(first, second)
+    if is_protected { @filters[0].add(first, second) }
     @phrases.add(second.map(hash => pair_key(first, hash)) else first, line.bytes, is_protected)
   }
 }
@@ -81,7 +81,7 @@ simd fn Lexicon.add(edit self, lines: Str, is_protected: Bool) {
 // Adds the listed words of a title to its `foreign` and `kept` masks. `rows` has its spaced words.
 pub inline fn mark(lexicon: Lexicon, title: Str, work: Work, rows: [u8], edit blocks: [Block]) {
   if work is :rare_letters { lexicon.mark_foreign_slowly(title, edit blocks) }
-  passing = if work is :common_letters { lexicon.any_filter } else { lexicon.protected_filter }
+  passing = lexicon.filters[Int(work is :common_letters)]
 
   // No cell has every bit of the first `last_pattern` unless it's full, and then any word passes.
   var last_start = 0, last_pattern = ~u32(0)

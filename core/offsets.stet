@@ -9,7 +9,7 @@ pub const max_short_blocks = 3
 // A letter that grows has its last byte in `added`, since none grows by more than one. A letter
 // that shrinks has its last byte or two in `dropped`. `start` is where the block begins in the
 // output.
-pub data Changes { start: Int = 0, added: u64 = 0, dropped: u64 = 0 }
+pub data Changes { start: Size = 0, added: u64 = 0, dropped: u64 = 0 }
 
 // There's always a block for the position after the source's last byte.
 pub type OffsetMap {
@@ -52,7 +52,7 @@ pub fn OffsetMap.to_output(self, at: Size) -> Int {
 }
 
 // Returns the source offset of the letter that starts at `at` in the output.
-pub fn OffsetMap.to_source(self, at: Size) -> Int {
+pub simd fn OffsetMap.to_source(self, at: Size) -> Int {
   // It's the last offset with no more than `at` bytes before it, which passes over dropped bytes.
   index = @block_at(at)
   block = @blocks()[index]

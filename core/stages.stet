@@ -10,6 +10,11 @@ import ./scan { Block, Scan, Work }
 // The working memory for a long title.
 pub data Scratch { scanned: Scan = Scan {}, rows: List<u8> = [] }
 
+// The standard check for UTF-8 begins by searching for a byte beyond ASCII, which costs a wrongly
+// predicted branch. So the output is checked behind these eight bytes, which are six spaces and a
+// ç.
+const lead_in: u64 = 0xa7c3_2020_2020_2020
+
 // Replaces `text` and `map` with the converted title's.
 pub inline fn run(
   title: Str,
@@ -19,31 +24,24 @@ pub inline fn run(
   edit text: Text,
   edit map: OffsetMap,
 ) {
-  // Each short size has its own copy of the code, which needs no loop over the blocks.
-  match scan.block_count(title) {
-    1 => run_short<1>(title, case, names, edit text, edit map)
-    2 => run_short<2>(title, case, names, edit text, edit map)
-    3 => run_short<3>(title, case, names, edit text, edit map)
-    else => run_long(title, case, names, edit scratch, edit text, edit map)
+  if scan.block_count(title) <= max_short_blocks {
+    run_short(title, case, names, edit text, edit map)
+  } else {
+    run_long(title, case, names, edit scratch, edit text, edit map)
   }
 }
 
-simd fn run_short<count>(
-  title: Str,
-  case: Case,
-  names: Lexicon,
-  edit text: Text,
-  edit map: OffsetMap,
-) {
-  require scan.block_count(title) == count, count <= max_short_blocks
+simd fn run_short(title: Str, case: Case, names: Lexicon, edit text: Text, edit map: OffsetMap) {
+  require title.size < max_short_blocks * block_size
 
-  var blocks = [Block {}; count], bytes = [u8(0); (max_short_blocks + 1) * block_size]
+  var room = [Block {}; max_short_blocks], bytes = [u8(0); (max_short_blocks + 1) * block_size]
+  edit blocks = room[..scan.block_count(title)]
   scan.read(title, edit bytes, edit blocks)
   work = scan.find_changes(case, edit blocks)
   map.reset(title.size)
   text.clear()
   if work is :nothing { return text.add(title) }
-  var rows = [u8(0); (2 * max_short_blocks + 1) * block_size]
+  var rows = [u8(0); 2 * (max_short_blocks + 1) * block_size]
   change(title, case, names, work, edit blocks, edit bytes, edit rows, edit text, edit map)
 }
 
@@ -62,7 +60,7 @@ simd fn run_long(
   map.reset(title.size)
   text.clear()
   if work is :nothing { return text.add(title) }
-  scratch.rows.grow_to((2 * blocks.size + 1) * block_size, 0)
+  scratch.rows.grow_to(2 * (blocks.size + 1) * block_size, 0)
   change(title, case, names, work, edit blocks, edit bytes, edit scratch.rows, edit text, edit map)
 }
 
@@ -80,6 +78,8 @@ inline fn change(
 ) {
   scan.space_words(bytes, blocks, edit rows)
   lexicon.mark(names, title, work, rows, edit blocks)
-  size = rewrite.write(title, case, work, blocks, edit bytes, edit rows, edit map)
-  text.add(rows[..size].utf8() else panic("whole letters were written"))
+  rows.store_le64(0, lead_in)
+  size = rewrite.write(title, case, work, blocks, edit bytes, edit rows[8..], edit map)
+  checked = rows[..8 + size].utf8() else panic("whole letters were written")
+  text.add(checked[8..])
 }
