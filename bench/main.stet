@@ -55,10 +55,16 @@ fn without_converter(titles: [Title], names: Lexicon) -> Int {
 }
 
 fn time_text(label: Str, text: Str, names: Lexicon) {
-  titles = List.filled(1 + 4_000_000 / (text.size + 16), Title { text, start: 0, end: text.size })
+  titles = [Title { text, start: 0, end: text.size }]
+  count = 1 + 4_000_000 / (text.size + 16)
   var score = Score {}
-  score.add(() => without_converter(titles, names))
-  score.print("{label}, {text.size} bytes", 3 * titles.size)
+  score.add(() => {
+    var sum = 0
+    for _ in 0..count { sum += without_converter(titles, names) }
+    sum
+  })
+
+  score.print("{label}, {text.size} bytes", 3 * count)
 }
 
 fn main() {
@@ -81,5 +87,7 @@ fn main() {
   time_text("Cyrillic", "Женское шёлковое платье с длинным рукавом", names)
   time_text("decomposed", "I\u{307}nce c\u{327}izgili go\u{308}mlek, Größe 38, GROẞ", names)
   time_text("nothing but i", "iıİI".repeat(20), names)
-  time_text("a batch as one text", titles.map(title => title.text[..]).join("\n"), names)
+  whole = titles.first_items(1000).map(title => title.text[..]).join("\n")
+  time_text("many titles as one text", whole, names)
+  time_text("a long text with one rare letter", "kırmızı ipek elbise ".repeat(4000) + "ß", names)
 }

@@ -80,7 +80,7 @@ simd fn Lexicon.add(edit self, lines: Str, is_protected: Bool) {
 
 // Adds the listed words of a title to its `foreign` and `kept` masks. `rows` has its spaced words.
 pub inline fn mark(lexicon: Lexicon, title: Str, work: Work, rows: [u8], edit blocks: [Block]) {
-  if work is :rare_letters { lexicon.mark_foreign_slowly(title, edit blocks) }
+  if work is :rare_letters { lexicon.mark_foreign_slowly(title, rows, edit blocks) }
   passing = lexicon.filters[Int(work is :common_letters)]
 
   // No cell has every bit of the first `last_pattern` unless it's full, and then any word passes.
@@ -112,17 +112,30 @@ simd fn Lexicon.mark_entries(self, key: u64, rows: [u8], start: Size, edit block
 }
 
 // Folding an uncommon letter may change its size, so this folds the words into a row of their own.
-fn Lexicon.mark_foreign_slowly(self, title: Str, edit blocks: [Block]) {
-  var row = ""
-  each_word(blocks, (start, end) => add_word(edit row, title[start..end], unicode.fold_char))
-  for _ in 0..padding { row.push(0) }
-  words = Words { folded: row.bytes, spelled: row.bytes }
+fn Lexicon.mark_foreign_slowly(self, title: Str, rows: [u8], edit blocks: [Block]) {
+  if blocks.all(block => (block.any_i & ~block.second) == 0) { return }
+  var row = List<u8>()
+  row.reserve(title.size + 1 + padding)
+  each_word(blocks, (start, end) => {
+    var rare: u64 = 0
+    bits.each_block(start, end, (index, span) => { rare |= blocks[index].unclassified & span })
+    if rare == 0 {
+      row.extend(rows[start..end])
+    } else {
+      row.extend(unicode.fold_simple(title[start..end]))
+    }
+
+    row.push(0)
+  })
+
+  row.grow_by(padding, 0)
+  words = Words { folded: row, spelled: row }
   var at = 0, foreign_end = 0, found = List<(Size, Size)>()
   each_word(blocks, (start, end) => {
-    next = at + row.bytes[at..].find_or_end(0) + 1
-    hash = hash_at(row.bytes, at)
-    if is_initial(blocks, start) {
-      for key in [hash, pair_key(hash, hash_at(row.bytes, next))] {
+    next = at + row[at..].find_or_end(0) + 1
+    (hash, next_hash) = (hash_at(row, at), hash_at(row, next))
+    for (last_hash, key) in [(hash, hash), (next_hash, pair_key(hash, next_hash))] {
+      if @filters[1].passes(filter.pattern(hash), last_hash) and is_initial(blocks, start) {
         @phrases.each_match(key, words, at, (match_end, is_protected) => {
           if not is_protected { foreign_end = max(foreign_end, match_end) }
         })

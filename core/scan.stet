@@ -153,6 +153,11 @@ pub inline fn is_in_word(blocks: [Block], at: Size) -> Bool {
 fn classify_char(title: Str, at: Size, edit blocks: [Block]) {
   (char, size) = letters.char_at(title, at)
   kind = letters.kind(char)
+  if kind is :letter {
+    blocks[block_of(at)].rare |= bit(lane_of(at))
+    return
+  }
+
   follows_word = at > 0 and is_in_word(blocks, at - 1)
   (is_word, is_compound) = match kind {
     :letter | :digit => (true, true)
@@ -170,7 +175,6 @@ fn classify_char(title: Str, at: Size, edit blocks: [Block]) {
   (last, next) = (at + size - 1, at + size)
   if not is_word { blocks[block_of(next)].apostrophe &= ~bit(lane_of(next)) }
   match kind {
-    :letter => blocks[block_of(at)].rare |= bit(lane_of(at))
     :digit => blocks[block_of(at)].kept |= bit(lane_of(at))
     :apostrophe if follows_word => blocks[block_of(last)].apostrophe |= bit(lane_of(last))
     :mark if follows_word and title[at - 1] is 'i' | 'I' => {
