@@ -17,64 +17,66 @@ pub type Lexicon { phrases: Table, filters: [Filter; 2] }
 // Each entry may be a word or a phrase. It matches whole words, whatever separates them. A foreign
 // entry matches in any case, and a protected one only as it's spelled.
 pub fn Lexicon.new(foreign: [Str] = [], protected: [Str] = []) -> Lexicon {
-  // The conventions differ only for i, so a foreign entry without one would change nothing.
-  (foreign_lines, foreign_count) = lines_of(foreign, unicode.fold_char, line => line.has('i'))
-  (protected_lines, protected_count) = lines_of(protected, char => char, _ => true)
+  (foreign_count, foreign_size) = estimate(foreign, entry => entry.has('i') or entry.has('I'))
+  (protected_count, protected_size) = estimate(protected, _ => true)
   count = foreign_count + protected_count
   var lexicon = Lexicon {
-    phrases: Table.new(count, foreign_lines.size + protected_lines.size),
+    phrases: Table.new(count, foreign_size + protected_size),
     filters: [Filter.new(protected_count), Filter.new(count)],
   }
 
-  lexicon.add(foreign_lines, is_protected: false)
-  lexicon.add(protected_lines, is_protected: true)
+  lexicon.add(foreign, is_protected: false)
+  lexicon.add(protected, is_protected: true)
+  lexicon.phrases.shrink_to_fit()
   lexicon
 }
 
-// Writes a line for each entry that has words, as listed, composed and decomposed, and counts them.
-// The words have one zero between them.
-fn lines_of(entries: [Str], key: fn(Char) -> Char, is_wanted: fn(Str) -> Bool) -> (Text, Size) {
-  var lines = "", count: Size = 0, scanned = Scan {}
+// Guesses how many phrases a list gives, and their size. A wrong guess only costs time or memory.
+// An ASCII entry gives one if it's wanted, and any other usually gives a decomposed form too.
+fn estimate(entries: [Str], is_wanted: fn(Str) -> Bool) -> (Size, Size) {
+  var count: Size = 0, size: Size = 0
   for entry in entries {
-    each_form(entry, form => {
-      start = lines.size
-      scanned.read(form)
-      each_word(scanned.blocks, (from, to) => add_word(edit lines, form[from..to], key))
-      if lines.size == start or not is_wanted(lines[start..]) { return lines.truncate(start) }
-      _ = lines.pop()
-      lines.push('\n')
-      count += 1
-    })
+    forms = if entry.bytes.is_ascii() { Int(is_wanted(entry)) } else { 2 }
+    (count, size) = (count + forms, size + forms * (entry.size + 1))
   }
 
-  (lines, count)
+  (count, size)
 }
 
+simd fn Lexicon.add(edit self, entries: [Str], is_protected: Bool) {
+  var scanned = Scan {}, phrase = "", rows = List<u8>()
+  for entry in entries {
+    each_form(entry, form => {
+      scanned.read(form)
+      phrase.clear()
+      each_word(scanned.blocks, (start, end) => {
+        if not phrase.is_empty() { phrase.push(0) }
+        for char in form[start..end].chars {
+          phrase.push_char(if is_protected { char } else { unicode.fold_char(char) })
+        }
+      })
+
+      // The conventions differ only for i, so a foreign entry without one would change nothing.
+      if phrase.is_empty() or not (is_protected or phrase.has('i')) { return }
+
+      // The phrase is scanned as a title would be, so that it gets the same hashes.
+      scanned.read(phrase)
+      rows.grow_to(2 * scanned.blocks.size * block_size, 0)
+      space_words(scanned.bytes, scanned.blocks, edit rows)
+      (first, second) = spaced.first_hashes(rows, phrase.size)
+      @filters[1].add(first, second)
+      if is_protected { @filters[0].add(first, second) }
+      @phrases.add(second.map(hash => pair_key(first, hash)) else first, phrase.bytes, is_protected)
+    })
+  }
+}
+
+// Calls `visit` with an entry as it's listed, composed and decomposed.
 fn each_form(entry: Str, visit: fn(Str)) {
   visit(entry)
   if entry.bytes.is_ascii() { return }
   for form in [unicode.nfc(entry), unicode.nfd(entry)] {
     if form != entry { visit(form) }
-  }
-}
-
-fn add_word(edit row: Text, word: Str, key: fn(Char) -> Char) {
-  for char in word.chars { row.push_char(key(char)) }
-  row.push(0)
-}
-
-// Each line is scanned as a title would be, so that it gets the same hashes.
-simd fn Lexicon.add(edit self, lines: Str, is_protected: Bool) {
-  var scanned = Scan {}, rows = List<u8>()
-  for line in lines.split('\n') {
-    if line.is_empty() { continue }
-    scanned.read(line)
-    rows.grow_to(2 * scanned.blocks.size * block_size + padding, 0)
-    space_words(scanned.bytes, scanned.blocks, edit rows)
-    (first, second) = spaced.first_hashes(rows, 0, line.size)
-    @filters[1].add(first, second)
-    if is_protected { @filters[0].add(first, second) }
-    @phrases.add(second.map(hash => pair_key(first, hash)) else first, line.bytes, is_protected)
   }
 }
 

@@ -29,14 +29,14 @@ const slot_count = 15
 const protected_bit: u32 = 1 << 31
 const record_end: u8 = 1  // No word has this byte.
 
-// `size` is the phrases' bytes, and one more for each.
+// Takes a guess at the phrases' number and size. Too many, or four times the size, go in the tries.
 pub fn Table.new(phrase_count: Size, size: Size) -> Table {
   var records: List<u8> = List.filled(1 + padding, 0)
   records.reserve_exact(size)
   Table {
     records,
     groups: List.filled(phrase_count / 9 + 1, [0; 16]),  // About one phrase in 200 finds no room.
-    offset_mask: u32((1 << min((1 + size).bit_width(), 31)) - 1),
+    offset_mask: u32((1 << min((4 * size + 1).bit_width(), 31)) - 1),
     more_foreign: Trie.new(),
     more_protected: Trie.new(),
   }
@@ -74,6 +74,8 @@ pub fn Table.add(edit self, key: u64, phrase: [u8], is_protected: Bool) {
   group[slot_count] |= overflow_bit(key)
   if is_protected { @more_protected.add(phrase) } else { @more_foreign.add(phrase) }
 }
+
+pub fn Table.shrink_to_fit(edit self) { @records.shrink_to_fit() }
 
 // Finds the phrases with this key that begin at `start`, and perhaps others that do. Calls `visit`
 // with where each ends and whether it's protected, or with `start` for some that don't match.
