@@ -161,6 +161,17 @@ test "a Converter forgets each title" (titles: List<(Text, Case)>) {
   }
 }
 
+test "a Converter goes between short and long titles, changed or not" {
+  var converter = Converter.new(), cased = Cased.new()
+  names = Lexicon.new(["Nike"])
+  for count in [30, 1, 12, 0, 11, 40, 13] {
+    for title in ["nike içlik ışık ".repeat(count), "KAZAK 2XL ŞAL ÖRGÜ".repeat(count)] {
+      converter.convert(title, :upper, names, edit cased)
+      expect_plain(cased, plain.convert(title, :upper, ["Nike"], []))
+    }
+  }
+}
+
 // Few pieces, so that a title and an entry often share words.
 const common_pieces =
   "i I ı İ in IN fit Fit FIT şi Şİ Ği çiğ É é k K Timberland TIMBERLAND timberlake 7"

@@ -6,7 +6,7 @@
 import unicode
 import ./bits { block_size }
 import ./filter { Filter }
-import ./scan { Block, Scan, Work, each_word, is_initial, mark_listed, space_words }
+import ./scan { Block, Work, each_word, is_initial, mark_listed, space_words }
 import ./spaced { hash_at, padding }
 import ./table { Table, Words, pair_key }
 
@@ -44,12 +44,12 @@ fn estimate(entries: [Str], is_wanted: fn(Str) -> Bool) -> (Size, Size) {
 }
 
 simd fn Lexicon.add(edit self, entries: [Str], is_protected: Bool) {
-  var scanned = Scan {}, phrase = "", rows = List<u8>()
+  var bytes = List<u8>(), blocks = List<Block>(), phrase = "", rows = List<u8>()
   for entry in entries {
     each_form(entry, form => {
-      scanned.read(form)
+      scan.read_any(form, edit bytes, edit blocks)
       phrase.clear()
-      each_word(scanned.blocks, (start, end) => {
+      each_word(blocks, (start, end) => {
         if not phrase.is_empty() { phrase.push(0) }
         for char in form[start..end].chars {
           phrase.push_char(if is_protected { char } else { unicode.fold_char(char) })
@@ -60,9 +60,9 @@ simd fn Lexicon.add(edit self, entries: [Str], is_protected: Bool) {
       if phrase.is_empty() or not (is_protected or phrase.has('i')) { return }
 
       // The phrase is scanned as a title would be, so that it gets the same hashes.
-      scanned.read(phrase)
-      rows.grow_to(2 * scanned.blocks.size * block_size, 0)
-      space_words(scanned.bytes, scanned.blocks, edit rows)
+      scan.read_any(phrase, edit bytes, edit blocks)
+      rows.grow_to(2 * blocks.size * block_size, 0)
+      space_words(bytes, blocks, edit rows)
       (first, second) = spaced.first_hashes(rows, phrase.size)
       @filters[1].add(first, second)
       if is_protected { @filters[0].add(first, second) }

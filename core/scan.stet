@@ -225,16 +225,13 @@ pub fn each_word(blocks: [Block], visit: fn(Size, Size)) {
   }
 }
 
-// Keeps the memory to read titles of any size in.
-pub type Scan { pub bytes: List<u8> = [], pub blocks: List<Block> = [] }
-
-// It leaves a block of `bytes` to spare.
-pub simd fn Scan.read(edit self, title: Str) {
+// Sizes the lists for a title, with a block of `bytes` to spare, and reads it.
+pub simd fn read_any(title: Str, edit bytes: List<u8>, edit blocks: List<Block>) {
   count = block_count(title)
-  @bytes.grow_to((count + 1) * block_size, 0)
-  @blocks.grow_to(count, Block {})
-  @blocks.truncate(count)
-  read(title, edit @bytes, edit @blocks)
+  bytes.grow_to((count + 1) * block_size, 0)
+  blocks.grow_to(count, Block {})
+  blocks.truncate(count)
+  read(title, edit bytes, edit blocks)
 }
 
 pub inline fn is_initial(blocks: [Block], at: Size) -> Bool {

@@ -2,10 +2,10 @@
 // by every distance up to a block, so that each of its bytes falls on a block's edge.
 fn drawn(title: Str, mask: fn(Block) -> u64) -> Text {
   margin = each(0..=block_size)
-  var scan = Scan {}, drawing = ""
-  scan.read(" ".repeat(margin) + title)
+  var bytes = List<u8>(), blocks = List<Block>(), drawing = ""
+  read_any(" ".repeat(margin) + title, edit bytes, edit blocks)
   for at in margin..margin + title.size {
-    drawing.push(if has(mask(scan.blocks[block_of(at)]), lane_of(at)) { '^' } else { '.' })
+    drawing.push(if has(mask(blocks[block_of(at)]), lane_of(at)) { '^' } else { '.' })
   }
 
   drawing

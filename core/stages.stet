@@ -5,10 +5,10 @@ import ./letters { Case }
 import ./lexicon { Lexicon }
 import ./offsets { OffsetMap, max_short_blocks }
 import ./rewrite
-import ./scan { Block, Scan, Work }
+import ./scan { Block, Work }
 
 // The working memory for a long title.
-pub data Scratch { scanned: Scan = Scan {}, rows: List<u8> = [] }
+pub data Scratch { blocks: List<Block> = [], rows: List<u8> = [] }
 
 // The standard check for UTF-8 begins by searching for a byte beyond ASCII, which costs a wrongly
 // predicted branch. So the output is checked behind these eight bytes, which are six spaces and a
@@ -42,7 +42,8 @@ simd fn run_short(title: Str, case: Case, names: Lexicon, edit text: Text, edit 
   text.clear()
   if work is :nothing { return text.add(title) }
   var rows = [u8(0); 2 * (max_short_blocks + 1) * block_size]
-  change(title, case, names, work, edit blocks, edit bytes, edit rows, edit text, edit map)
+  size = change(title, case, names, work, edit blocks, edit bytes, edit rows, edit map)
+  text.add(output(rows, size))
 }
 
 simd fn run_long(
@@ -53,18 +54,24 @@ simd fn run_long(
   edit text: Text,
   edit map: OffsetMap,
 ) {
-  scratch.scanned.read(title)
-  edit blocks = scratch.scanned.blocks[..]
-  edit bytes = scratch.scanned.bytes[..]
-  work = scan.find_changes(case, edit blocks)
+  // The scan's copy of the title is finished with before `text` is written, so they share memory.
+  var bytes = replace(edit text, "").into_bytes(), size: Size? = none
+  scan.read_any(title, edit bytes, edit scratch.blocks)
+  work = scan.find_changes(case, edit scratch.blocks)
   map.reset(title.size)
-  text.clear()
-  if work is :nothing { return text.add(title) }
-  scratch.rows.grow_to(2 * (blocks.size + 1) * block_size, 0)
-  change(title, case, names, work, edit blocks, edit bytes, edit scratch.rows, edit text, edit map)
+  if work is not :nothing {
+    scratch.rows.grow_to(2 * (scratch.blocks.size + 1) * block_size, 0)
+    size =
+      change(title, case, names, work, edit scratch.blocks, edit bytes, edit scratch.rows, edit map)
+  }
+
+  bytes.clear()
+  text = bytes.into_text() else panic("it's empty")
+  text.add(if size is some(written) { output(scratch.rows, written) } else { title })
 }
 
-// `rows` holds the title's two rows of spaced words, and then the output in their place.
+// `rows` holds the title's two rows of spaced words, and then the output in their place. Returns
+// the output's size.
 inline fn change(
   title: Str,
   case: Case,
@@ -73,13 +80,14 @@ inline fn change(
   edit blocks: [Block],
   edit bytes: [u8],
   edit rows: [u8],
-  edit text: Text,
   edit map: OffsetMap,
-) {
+) -> Size {
   scan.space_words(bytes, blocks, edit rows)
   lexicon.mark(names, title, work, rows, edit blocks)
   rows.store_le64(0, lead_in)
-  size = rewrite.write(title, case, work, blocks, edit bytes, edit rows[8..], edit map)
-  checked = rows[..8 + size].utf8() else panic("whole letters were written")
-  text.add(checked[8..])
+  rewrite.write(title, case, work, blocks, edit bytes, edit rows[8..], edit map)
+}
+
+inline fn output(rows: [u8], size: Size) -> Str {
+  (rows[..8 + size].utf8() else panic("whole letters were written"))[8..]
 }
