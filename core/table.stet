@@ -26,6 +26,7 @@ pub type Table {
 type Group = [u32; 16]
 
 const slot_count = 15
+const max_alike = 4  // A match is compared with every record that has its tag.
 const protected_bit: u32 = 1 << 31
 const record_end: u8 = 1  // No word has this byte.
 
@@ -49,15 +50,18 @@ inline fn Table.group_index(self, key: u64) -> Int { Int(key.mul_high(u64(@group
 
 inline fn Table.tag(self, key: u64) -> u32 { u32.wrap(key >> 16) & ~(@offset_mask | protected_bit) }
 
-inline fn overflow_bit(key: u64) -> u32 { u32(1) << Int((key >> 40) & 31) }
+inline fn overflow_bit(key: u64, is_protected: Bool) -> u32 {
+  u32(1) << (Int((key >> 40) & 30) + Int(is_protected))
+}
 
 // Takes a phrase whose words have one zero between them. A foreign one has to be case-folded.
 pub fn Table.add(edit self, key: u64, phrase: [u8], is_protected: Bool) {
   offset = @records.size - padding
   label = @tag(key) | if is_protected { protected_bit } else { 0 }
   edit group = @groups[@group_index(key)]
+  var alike = 0
   for edit slot in group[..slot_count] {
-    if slot == 0 and offset <= Int(@offset_mask) {
+    if slot == 0 and alike < max_alike and offset <= Int(@offset_mask) {
       slot = label | u32(offset)
       @records.grow_by(phrase.size + 1, 0)
       @records[offset..][..phrase.size].copy_from(phrase)
@@ -68,10 +72,11 @@ pub fn Table.add(edit self, key: u64, phrase: [u8], is_protected: Bool) {
     if (slot & ~@offset_mask) == label {
       rest = @records[Int(slot & @offset_mask)..].strip_prefix(phrase)
       if rest?.first() == record_end { return }
+      alike += 1
     }
   }
 
-  group[slot_count] |= overflow_bit(key)
+  group[slot_count] |= overflow_bit(key, is_protected)
   if is_protected { @more_protected.add(phrase) } else { @more_foreign.add(phrase) }
 }
 
@@ -91,8 +96,12 @@ pub inline fn Table.each_match(self, key: u64, words: Words, start: Size, visit:
     visit(match_end(@records[Int(slot & @offset_mask)..], row, start), is_protected)
   }
 
-  if (group[slot_count] & overflow_bit(key)) != 0 {
+  if group[slot_count] == 0 { return }
+  if (group[slot_count] & overflow_bit(key, false)) != 0 {
     visit(@more_foreign.match_end(words.folded, start), false)
+  }
+
+  if (group[slot_count] & overflow_bit(key, true)) != 0 {
     visit(@more_protected.match_end(words.spelled, start), true)
   }
 }
@@ -101,8 +110,11 @@ pub inline fn Table.each_match(self, key: u64, words: Words, start: Size, visit:
 inline fn match_end(record: [u8], row: [u8], start: Size) -> Size {
   (listed, typed) = (record[..32], row[start..][..32])
   size = masks.bitmask_x32(k => listed[k] != typed[k]).trailing_zeros()
-  is_whole = size < 32 and listed[size] == record_end and typed[size] == 0
-  if is_whole and start + size < row.size - padding { return start + size }
+  if size < 32 {
+    if typed[size] != 0 { return start }
+    if listed[size] == record_end and start + size < row.size - padding { return start + size }
+  }
+
   match_end_slowly(record, row, start)
 }
 

@@ -52,6 +52,21 @@ test "it agrees with trying every phrase" (seed: u32, count: u8, is_protected: B
   }
 }
 
+test "phrases with different tags are found when their group is full" {
+  var table = Table.new(1, 1000)
+  keys = List.filled_by(2 * slot_count, n => key + (u64(n) << 32))
+  for n, own_key in keys { table.add(own_key, "{n}", is_protected: n % 2 == 0) }
+  for n, own_key in keys {
+    row = concat(["{n}", [u8(0); 1 + padding]])
+    var found = List<Bool>()
+    table.each_match(own_key, Words { folded: row, spelled: row }, 0, (end, is_protected) => {
+      if end > 0 { found.push(is_protected) }
+    })
+
+    expect found == [n % 2 == 0]
+  }
+}
+
 test "a phrase that's listed again takes no more room" {
   expect table_of(["a", "a b", "a"]).records == table_of(["a", "a b"]).records
 }

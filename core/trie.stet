@@ -3,8 +3,12 @@
 
 import ./spaced
 
-// A node is a number, and the root is 0.
-pub type Trie { children: Map<(Size, List<u8>), Size> = Map(), phrase_ends: Set<Size> = Set() }
+// Words and nodes are known by numbers. The root's is 0, and `children` is by parent and word.
+pub type Trie {
+  words: Map<List<u8>, Size> = Map(),
+  children: Map<(Size, Size), Size> = Map(),
+  phrase_ends: Set<Size> = Set(),
+}
 
 pub fn Trie.new() -> Trie { Trie {} }
 
@@ -12,8 +16,9 @@ pub fn Trie.new() -> Trie { Trie {} }
 pub fn Trie.add(edit self, phrase: [u8]) {
   var node: Size = 0
   for word in phrase.split(0) {
-    unused = @children.size + 1
-    node = @children.get_or_insert((node, copy word), unused)
+    (unused_word, unused_node) = (@words.size, @children.size + 1)
+    number = @words.get_or_insert(word, unused_word)
+    node = @children.get_or_insert((node, number), unused_node)
   }
 
   @phrase_ends.add(node)
@@ -25,7 +30,8 @@ pub fn Trie.match_end(self, row: [u8], start: Size) -> Size {
   var node: Size = 0, from = start, longest = start
   loop {
     to = from + row[from..].find_or_end(0)
-    node = @children.get((node, row[from..to])) else return longest
+    number = @words.get(row[from..to]) else return longest
+    node = @children.get((node, number)) else return longest
     if @phrase_ends.has(node) { longest = to }
     from = spaced.next_word(row, to) else return longest
   }
