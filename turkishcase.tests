@@ -1,5 +1,6 @@
 import random
 import unicode
+import ./bench/feed { Feed }
 import ./plain
 
 // Compares the text, and every offset in both directions, with the plain version's.
@@ -176,6 +177,7 @@ test "a Converter goes between short and long titles, changed or not" {
 const common_pieces =
   "i I ı İ in IN fit Fit FIT şi Şİ Ği çiğ É é k K Timberland TIMBERLAND timberlake 7"
 
+const pieces_without_i = "ı İ şık Şık ŞAL ğ Ğ É é k K Pantolonu PANTOLONU pantolonlar 7"
 const rare_pieces = "Σ ς ß ẞ \u{212a} ſ Ⱥ ⱥ ǆ Þ 𐐨 語 \u{307} \u{302} \u{345} \u{ad} ² Ⅷ"
 const gaps = " | | | | ||||-|'|’|.|/|_|&|, |\n|\u{0}|×|\u{a0}|\u{2011}|❤\u{fe0f}|👗"
 
@@ -197,8 +199,8 @@ fn any_entry(edit rng: random.Rng, words: [Text]) -> Text {
 test "generated titles and entries match the plain version" (seed: u32, count: u8, case: Case) {
   var rng = random.new(seed), converter = Converter.new(), cased = Cased.new()
 
-  // One rare letter takes its whole block off the fast path, so the first title has none.
-  for pieces in ["{common_pieces}", "{common_pieces} {rare_pieces}"] {
+  // Less is done for a title with no i, and more for one with a rare letter.
+  for pieces in ["{pieces_without_i}", "{common_pieces}", "{common_pieces} {rare_pieces}"] {
     words = any_words(edit rng, 1 + count % 100, pieces.words().list())
     title = words.join("")
     foreign = List.filled_by(rng.below(8), _ => any_entry(edit rng, words))
@@ -207,6 +209,20 @@ test "generated titles and entries match the plain version" (seed: u32, count: u
     names = Lexicon.new(foreign.map(entry => entry[..]), protected.map(entry => entry[..]))
     converter.convert(title, case, names, edit cased)
     expect_plain(cased, plain.convert(title, case, foreign, protected))
+  }
+}
+
+test "a marketplace's titles match the plain version" {
+  set_time_limit(120s)
+  var feed = Feed.new(1, protected_count: 10, word_count: 100)
+  var converter = Converter.new(), cased = Cased.new()
+  names = Lexicon.new(feed.foreign.map(name => name[..]), feed.protected.map(name => name[..]))
+  for _ in 0..150 {
+    title = feed.title().text
+    for case in Case.all {
+      converter.convert(title, case, names, edit cased)
+      expect_plain(cased, plain.convert(title, case, feed.foreign, feed.protected))
+    }
   }
 }
 

@@ -22,15 +22,16 @@ const sizes = "S M L XL 2XL 38 42 36-38 32/34 100ml 3'lü 90x190"
 const suffixes = "'in 'ın 'nin 'den 'dan 'li 'e"
 const symbols = "® – 👗 🔥 ❤\u{fe0f} café ’"
 
-pub fn Feed.new(seed: Int) -> Feed {
+// It has four times as many foreign names as protected spellings.
+pub fn Feed.new(seed: Int, protected_count: Size = 5000, word_count: Size = 4000) -> Feed {
   var rng = random.new(seed)
   var vocabulary: List<Text> = everyday.words().map(word => "{word}")
-  while vocabulary.size < 4000 {
+  while vocabulary.size < word_count {
     vocabulary.push(made_up_word(edit rng, "bcçdfgğhkkllmmnnprrsştvyz", "aaaeeeıiiouüö"))
   }
 
-  foreign = List.filled_by(20_000, _ => made_up_name(edit rng, vocabulary))
-  protected = List.filled_by(5000, _ => {
+  foreign = List.filled_by(4 * protected_count, _ => made_up_name(edit rng, vocabulary))
+  protected = List.filled_by(protected_count, _ => {
     name = made_up_name(edit rng, vocabulary)
     match rng.below(3) {
       0 => unicode.upper(name)
