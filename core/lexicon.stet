@@ -10,9 +10,12 @@ import ./scan { Block, Work, each_word, is_initial, mark_listed, space_words }
 import ./spaced { hash_at, padding }
 import ./table { Table, Words, pair_key }
 
-// The first filter leaves out the foreign words, which only matter where an i changes, and the
-// second has both lists. An index chooses between them with no branch.
 pub type Lexicon { phrases: Table, filters: [Filter; 2] }
+
+// These index `filters`, which lets a title choose one with no branch. Foreign words only matter
+// where an i changes.
+const protected_only = 0
+const both_lists = 1
 
 // Each entry may be a word or a phrase. It matches whole words, whatever separates them. A foreign
 // entry matches in any case, and a protected one only as it's spelled.
@@ -64,8 +67,8 @@ simd fn Lexicon.add(edit self, entries: [Str], is_protected: Bool) {
       rows.grow_to(2 * blocks.size * block_size, 0)
       space_words(bytes, blocks, edit rows)
       (first, second) = spaced.first_hashes(rows, phrase.size)
-      @filters[1].add(first, second)
-      if is_protected { @filters[0].add(first, second) }
+      @filters[both_lists].add(first, second)
+      if is_protected { @filters[protected_only].add(first, second) }
       @phrases.add(second.map(hash => pair_key(first, hash)) else first, phrase.bytes, is_protected)
     })
   }
@@ -83,9 +86,9 @@ fn each_form(entry: Str, visit: fn(Str)) {
 // Adds the listed words of a title to its `foreign` and `kept` masks. `rows` has its spaced words.
 pub inline fn mark(lexicon: Lexicon, title: Str, work: Work, rows: [u8], edit blocks: [Block]) {
   if work is :rare_letters { lexicon.mark_foreign_slowly(title, rows, edit blocks) }
-  passing = lexicon.filters[Int(work is :common_letters)]
+  passing = lexicon.filters[if work is :common_letters { both_lists } else { protected_only }]
 
-  // No cell has every bit of the first `last_pattern` unless it's full, and then any word passes.
+  // The first word has none before it. Only a full cell passes this pattern, which does no harm.
   var last_start = 0, last_pattern = ~u32(0)
   bits.each_index(blocks.size, index => {
     bits.each_lane(blocks[index].start, lane => {
@@ -136,8 +139,11 @@ fn Lexicon.mark_foreign_slowly(self, title: Str, rows: [u8], edit blocks: [Block
   each_word(blocks, (start, end) => {
     next = at + row[at..].find_or_end(0) + 1
     (hash, next_hash) = (hash_at(row, at), hash_at(row, next))
-    for (last_hash, key) in [(hash, hash), (next_hash, pair_key(hash, next_hash))] {
-      if @filters[1].passes(filter.pattern(hash), last_hash) and is_initial(blocks, start) {
+
+    // A phrase of one word may begin here, and so may a longer one.
+    for (cell_hash, key) in [(hash, hash), (next_hash, pair_key(hash, next_hash))] {
+      if @filters[both_lists].passes(filter.pattern(hash), cell_hash)
+          and is_initial(blocks, start) {
         @phrases.each_match(key, words, at, (match_end, is_protected) => {
           if not is_protected { foreign_end = max(foreign_end, match_end) }
         })

@@ -51,7 +51,9 @@ pub inline fn read(title: Str, edit bytes: [u8], edit blocks: [Block]) {
   find_initials_and_codes(edit blocks)
 }
 
-// What a title needs, apart from its stock codes. Only an i depends on the foreign words.
+// What has to change in a title, unless it's protected. `letters_but_no_i` may include ı and İ,
+// which change alike in foreign words. A title with any uncommon character in a word has
+// `rare_letters`.
 pub type Work = nothing | letters_but_no_i | common_letters | rare_letters
 
 // Marks the common letters that are in the wrong case.
