@@ -38,9 +38,18 @@ The first row that fits applies.
 An entry matches whole words. It may be a phrase, such as "Tommy Hilfiger", "H&M" or "Levi's", and then the spaces and punctuation between its words don't matter. What follows a word and an apostrophe is a suffix. It's Turkish unless it's part of such a phrase, and title text doesn't capitalize it: NIKE'İN, Nike'in. NOTES.md has the finer points.
 
 ## Speed
-Vector code describes each 64 bytes by masks (core/scan.stet). A filter picks the few words to look up (core/lexicon.stet). Letters then change case a block at a time, and only those that change their size, or aren't Turkish or Latin-1, are written singly (core/rewrite.stet).
+Vector code describes each 64 bytes by masks (core/scan.stet), and a title in which nothing changes is just copied. A filter on pairs of words picks the few to look up (core/filter.stet), and a table matches a whole phrase at once (core/table.stet). Letters then change case a block at a time, and only those that aren't Turkish or Latin-1 are changed singly (core/rewrite.stet).
 
-bench/main.stet converts 100,000 titles of about 70 bytes, with 6,000 names listed. On one core of a virtual Xeon, a title took about 0.2 µs with a Converter (about 300 MB/s) and 0.3 µs without. Ordinary `unicode.upper`, which knows no Turkish, names or offsets, took 0.2 µs. Text that's all Cyrillic runs at about 50 MB/s. At worst, matching takes a step for each word of the title times each word of the longest entry.
+bench/main.stet converts a made-up nightly feed: five million titles of 30 to 150 bytes, each to all three cases, with 25,000 names listed and some offsets mapped. These times are from one core of a shared virtual Xeon, and vary by a third with its load.
+
+| What | Cost |
+|-|-|
+| The whole feed | 4 s, or 0.27 µs a call. Without AVX-512, 0.31 µs |
+| Its Lexicon | 5 ms to build, and 0.6 MB to keep |
+| A title that's all Cyrillic | About 1 µs |
+| Many titles as one text | About 300 MB/s |
+
+For a title of under 192 bytes with no uncommon letter, `convert` allocates only the text that it returns, so a Converter saves little. A longer text needs five to six times its size in memory while it's converted, and a Converter keeps that for the next. At worst, matching reads the length of the longest entry a few times for each word of the title.
 
 ## What's proved and what's tested
 **Proved:**
@@ -48,7 +57,7 @@ bench/main.stet converts 100,000 titles of about 70 bytes, with 6,000 names list
 - The two bit tricks that spread a digit over its stock code fill exactly to the ends of its run, within one block.
 
 **Only tested:** everything about whole titles.
-- The text and every offset are compared with a plain version (plain.tests), on generated titles and lists, on every character that has a case, and with a block's edge at each byte of some hard titles.
+- The text and every offset are compared with a plain version (plain.tests), on generated titles and lists, on titles like the benchmark's, on lists whose entries begin alike, on every character that has a case, and with a block's edge at each byte of some hard titles.
 - tests/rules.tests checks, without the plain version, that Turkish words keep their letters, foreign words gain no İ or ı, protected spellings and words with digits are never altered, and only case changes.
 - test/large.stet converts a 40 MB catalog.
 

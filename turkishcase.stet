@@ -35,7 +35,7 @@ pub fn Cased.to_source(self, offset: Int) -> Int? {
 
 fn Cased.letter_start(self, offset: Size) -> Size { @text.first_bytes(offset).size }
 
-// Converts one title. To convert many, a Converter is faster.
+// Converts one title. To convert many, a Converter is a little faster.
 pub fn convert(title: Str, case: Case, names: Lexicon) -> Cased {
   var converter = Converter.new(), cased = Cased.new()
   converter.convert(title, case, names, edit cased)
