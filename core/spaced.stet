@@ -14,6 +14,8 @@ pub inline fn hash_at(row: [u8], at: Size) -> u64 {
 
 // Returns where the first word from `from` on starts.
 pub fn next_word(row: [u8], from: Size) -> Size? {
+  require from + padding <= row.size
+
   from + try row[from..row.size - padding].find_where(byte => byte != 0)
 }
 
