@@ -48,6 +48,12 @@ test "marks stay with their letters" {
   expect convert("❤\u{fe0f}el\u{ad}bise", :title, Lexicon.new()).text == "❤\u{fe0f}El\u{ad}bise"
 }
 
+test "a mark of any kind stays in its word, and in its code" {
+  mark = each("\u{301}", "\u{93e}", "\u{20e3}")  // Nonspacing, spacing and enclosing.
+  expect cases("a{mark}b") == "A{mark}B | a{mark}b | A{mark}b"
+  expect cases("1{mark}xL") == "1{mark}xL | 1{mark}xL | 1{mark}xL"
+}
+
 test "other alphabets follow Unicode" {
   expect cases("ΟΔΟΣ Σ шёлк") == "ΟΔΟΣ Σ ШЁЛК | οδος σ шёлк | Οδος Σ Шёлк"
   expect cases("Größe ǆÿ") == "GRÖßE ǄŸ | größe ǆÿ | Größe ǅÿ"
@@ -238,4 +244,26 @@ test "every character that has a case, and all of two bytes, match the plain ver
   }
 
   expect_plain(convert(title, case, Lexicon.new()), plain.convert(title, case, [], []))
+}
+
+// Returns the first character of each Unicode category in each size that UTF-8 has.
+fn one_of_each_category() -> List<Char> {
+  var seen = Set<(unicode.Category, Int)>(), found = List<Char>()
+  for code in 0..0x11_0000 {
+    char = Char.of(u32(code)) else continue
+    if seen.add((unicode.category(char), char.utf8_size())) { found.push(char) }
+  }
+
+  found
+}
+
+test "a character of every category matches the plain version, wherever it is in a word" {
+  set_time_limit(120s)
+  for c in one_of_each_category() {
+    title = "{c}aB aB{c}cD i{c} I{c} 1{c}aB aB{c}1 a-{c}-1 a{c}'iI a'{c}iI ΑΣ{c} Fit{c}in Xi{c}Yi"
+    names = Lexicon.new(["fit in"], ["Xi{c}Yi"])
+    for case in Case.all {
+      expect_plain(convert(title, case, names), plain.convert(title, case, ["fit in"], ["Xi{c}Yi"]))
+    }
+  }
 }

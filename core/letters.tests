@@ -11,6 +11,24 @@ test kind {
   'Ⓐ'       => :other
 }
 
+test "a character's kind follows the first letter of its Unicode category" {
+  set_time_limit(120s)
+  var exceptions = ""
+  for code in 0..0x11_0000 {
+    char = Char.of(u32(code)) else continue
+    usual: Kind = match unicode.category(char).label[0] {
+      'L' => :letter
+      'N' => :digit
+      'M' => :mark
+      else => :other
+    }
+
+    if kind(char) != usual { exceptions.push_char(char) }
+  }
+
+  expect exceptions == "'-./_\u{ad}\u{2010}\u{2011}’"
+}
+
 test change_case {
   'i', :upper, :turkish => 'İ'
   'I', :lower, :turkish => 'ı'
