@@ -27,6 +27,10 @@ test "a digit keeps its whole compound" {
   expect drawn("a-1/b c-d m² x", block => block.kept) == "^^^^^.....^^^.."
 }
 
+test "a mark is in a compound only if the character before it is" {
+  expect drawn("1 \u{301}a 1-\u{301}a", block => block.kept) == "^.....^^^^^"
+}
+
 test "a digit keeps a compound that's longer than a block" {
   code = "x".repeat(70) + "1" + "x".repeat(70)
   expect drawn("a {code} a", block => block.kept) == ".." + "^".repeat(141) + ".."
