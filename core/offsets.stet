@@ -1,5 +1,7 @@
 // The offset map. It has two bits for each byte of the source, which say where the size changed.
 
+part proofs/offsets
+
 import masks { Lane64 }
 import ./bits { below, block_of, block_size, has, lane_of }
 
@@ -17,12 +19,73 @@ pub type OffsetMap {
   short: [Changes; max_short_blocks] = [Changes {}; max_short_blocks],
   long: List<Changes> = [],
 }
+  claim @source_size < max_short_blocks * block_size or @long.size == block_of(@source_size) + 1
+
+// How many bytes of the output the byte in this lane stands for.
+pub spec fn Changes.width(self, lane: Int) -> Int {
+  1 + Int(has_bit(@added, lane)) - Int(has_bit(@dropped, lane))
+}
+
+// Where a lane's bytes begin in the output, by counting. Lane 64 gives the block's end.
+pub spec fn Changes.counted(self, lane: Int) -> Int {
+  claim if lane >= 0 { @start <= result <= @start + 2 * lane }
+
+  if lane <= 0 { @start } else { @counted(lane - 1) + @width(lane - 1) }
+}
+
+pub spec fn is_added(changes: [Changes], at: Int) -> Bool {
+  0 <= at < changes.size * block_size and has_bit(changes[at / block_size].added, at % block_size)
+}
+
+pub spec fn is_dropped(changes: [Changes], at: Int) -> Bool {
+  0 <= at < changes.size * block_size and has_bit(changes[at / block_size].dropped, at % block_size)
+}
+
+pub spec fn width(changes: [Changes], at: Int) -> Int {
+  1 + Int(is_added(changes, at)) - Int(is_dropped(changes, at))
+}
+
+// Where the source's byte at `at` begins in the output.
+pub spec fn place(changes: [Changes], at: Int) -> Int {
+  if not (0 <= at < changes.size * block_size) { return 0 }
+  changes[at / block_size].counted(at % block_size)
+}
+
+// Each block begins where the one before it ends, and only the source's own bytes change size.
+pub spec fn is_map(changes: [Changes], source_size: Int) -> Bool {
+  source_size >= 0
+    and changes.size == source_size / block_size + 1
+    and changes[0].start == 0
+    and (every index in 1..changes.size {
+      changes[index].start == changes[index - 1].counted(block_size)
+    })
+    and not is_dropped(changes, 0)
+    and (every at in source_size..changes.size * block_size {
+      width(changes, at) == 1 and not is_dropped(changes, at)
+    })
+}
+
+pub spec fn is_unchanged(changes: [Changes]) -> Bool {
+  every index, block in changes {
+    block.start == index * block_size and block.added == 0 and block.dropped == 0
+  }
+}
+
+pub spec fn OffsetMap.is_valid(self) -> Bool { is_map(@blocks(), @source_size) }
+
+pub spec fn OffsetMap.output_size(self) -> Int { place(@blocks(), @source_size) }
 
 // Returns the map of an empty text.
-pub fn OffsetMap.new() -> OffsetMap { OffsetMap {} }
+pub fn OffsetMap.new() -> OffsetMap {
+  claim result.is_valid(), result.source_size == 0, result.output_size() == 0
+
+  OffsetMap {}
+}
 
 // Begins a map in which nothing changes.
 pub inline fn OffsetMap.reset(edit self, source_size: Size) {
+  claim @source_size == source_size, is_unchanged(@blocks())
+
   @source_size = source_size
   count = block_of(source_size) + 1
   if count <= max_short_blocks {
@@ -40,6 +103,8 @@ pub inline fn OffsetMap.blocks(self) -> edit [Changes] {
 
 // Returns the output offset of the bytes that `lane` became.
 inline fn Changes.place(self, lane: Lane64) -> Int {
+  claim result == @counted(lane) by { ones_count_the_changes(self, lane) }
+
   @start + lane + (@added & below(lane)).count_ones() - (@dropped & below(lane)).count_ones()
 }
 
