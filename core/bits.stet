@@ -45,7 +45,7 @@ pub inline fn fill_backward(seeds: u64, runs: u64) -> u64 {
 
 // Counts from 0. A short title's loop is written out, so its indexes are constants and each block's
 // branches are predicted separately.
-pub inline fn each_index(count: Size, visit: fn(Size)) {
+pub inline fn each_index(count: Size, visit: fn(Int)) {
   if count > 3 {
     for index in 0..count { visit(index) }
   } else {
@@ -56,16 +56,36 @@ pub inline fn each_index(count: Size, visit: fn(Size)) {
 }
 
 // Calls `visit` with each lane whose bit is set, lowest first.
-pub inline fn each_lane(mask: u64, visit: fn(Lane64)) {
+pub inline fn each_lane(mask: u64, visit: fn(Int)) {
   var left = mask
+  proof lowest_lane(left)
   while left != 0 {
+    invariant every k in 0..block_size {
+      has_bit(left, k) == (has_bit(mask, k) and k >= left.trailing_zeros())
+    }
+
+    proof lowest_lane(left)
     visit(left.trailing_zeros())
     left &= left - 1
   }
 }
 
+proof fn lowest_lane(mask: u64) {
+  spec (lane, rest) = (mask.trailing_zeros(), mask & (mask -% 1))
+
+  claim if mask == 0 {
+    lane == block_size
+  } else {
+    has_bit(mask, lane) and rest.trailing_zeros() > lane
+  } by bits
+
+  claim every k in 0..64 { k >= lane or not has_bit(mask, k) } by bits
+  claim every k in 0..64 { has_bit(rest, k) == (has_bit(mask, k) and k != lane) } by bits
+  claim every k in 0..64 { k >= rest.trailing_zeros() or not has_bit(rest, k) } by bits
+}
+
 // Calls `visit` with each block from `start`'s to `end`'s, and its mask of the bytes between them.
-pub inline fn each_block(start: Size, end: Size, visit: fn(Size, u64)) {
+pub inline fn each_block(start: Size, end: Size, visit: fn(Int, u64)) {
   // A short span takes no branch. If it's in one block, that's visited again with an empty mask.
   if Lane64.of(end - start) is some(size) {
     visit(block_of(start), below(size) <<% lane_of(start))

@@ -3,9 +3,12 @@
 // Vector code classifies ASCII and the *common* two-byte letters, which are Turkish's and most of
 // Latin-1's. Any other character is looked up singly, and corrects the masks.
 
+part proofs/scan
+
 import masks { Lane64 }
 import ./bits { Row, advance, bit, block_of, block_size, has, lane_of }
 import ./letters { Case }
+import ./model { byte_at }
 
 pub data Block {
   word: u64 = 0,          // Every byte of a word.
@@ -31,24 +34,48 @@ pub inline fn block_count(title: Str) -> Size { block_of(title.size) + 1 }
 pub inline fn read(title: Str, edit bytes: [u8], edit blocks: [Block]) {
   require blocks.size == block_count(title), bytes.size >= blocks.size * block_size
 
+  if read_common(title, edit bytes, edit blocks) != 0 { classify_rest(title, edit blocks) }
+  find_initials_and_codes(edit blocks)
+}
+
+// Does the vector code's part. Returns 0 if it leaves no character to be looked up.
+inline fn read_common(title: Str, edit bytes: [u8], edit blocks: [Block]) -> u64 {
+  require blocks.size == block_count(title), bytes.size >= blocks.size * block_size
+  claim every at in 0..blocks.size * block_size { bytes[at] == byte_at(title, at) }
+  claim every i in 0..blocks.size { is_first_pass(blocks[i], title, i) }
+  claim result != 0 or every block in blocks { block.unclassified == 0 }
+
   var last_row: Row = [0; block_size], last_word: u64 = 0, unclassified: u64 = 0
   bits.each_index(blocks.size, index => {
-    var row: Row = [0; block_size]
-    rest = title.bytes[index * block_size..]
-    if index + 1 < blocks.size {
-      row.copy_from(rest[..block_size])
-    } else {
-      row[..rest.size].copy_from(rest)
-    }
+    invariant every at in 0..index * block_size { bytes[at] == byte_at(title, at) }
+    invariant every i in 0..index { is_first_pass(blocks[i], title, i) }
+    invariant unclassified != 0 or every i in 0..index { blocks[i].unclassified == 0 }
+    invariant leads_up_to(last_row, last_word, title, index)
 
+    row = row_at(title, index)
     bytes[index * block_size..][..block_size].copy_from(row)
     blocks[index] = classify_common(row, last_row, last_word)
+    proof first_pass(blocks[index], row, last_row, last_word, title, index)
     unclassified |= blocks[index].unclassified
     (last_row, last_word) = (row, blocks[index].word)
   })
 
-  if unclassified != 0 { classify_rest(title, edit blocks) }
-  find_initials_and_codes(edit blocks)
+  unclassified
+}
+
+inline fn row_at(title: Str, index: Size) -> Row {
+  require index < block_count(title)
+  claim every k in 0..block_size { result[k] == byte_at(title, index * block_size + k) }
+
+  var row: Row = [0; block_size]
+  rest = title.bytes[index * block_size..]
+  if index + 1 < block_count(title) {
+    row.copy_from(rest[..block_size])
+  } else {
+    row[..rest.size].copy_from(rest)
+  }
+
+  row
 }
 
 // What has to change in a title, unless it's protected. `letters_but_no_i` may include ı and İ,
@@ -107,6 +134,8 @@ pub inline fn flipped(byte: u8, is_changed: Bool) -> u8 {
 
 // Until `classify_rest` has run, every character beyond ASCII counts as part of a word.
 inline fn classify_common(row: Row, last_row: Row, last_word: u64) -> Block {
+  claim is_classified(result, row, last_row[block_size - 1], has_bit(last_word, 63))
+
   var before: Row = [0; block_size], small: Row = [0; block_size]
   for k in 0..block_size {
     before[k] = if k == 0 { last_row[block_size - 1] } else { row[k - 1] }
@@ -126,6 +155,19 @@ inline fn classify_common(row: Row, last_row: Row, last_word: u64) -> Block {
   joiner = masks.bitmask_x64(k => is_between(row[k], '-', 3) | (row[k] == '_'))  // - . / _
   apostrophe = masks.bitmask_x64(k => row[k] == '\'')
   word = letter | digit | masks.bitmask_x64(k => row[k] >= 0x80)
+  prove every k in 0..block_size {
+    before[k] == (if k == 0 { last_row[block_size - 1] } else { row[k - 1] })
+      and small[k] == row[k] | 0x20
+  }
+
+  prove every k in 0..block_size {
+    if before[k] < 0xc0 or 0x80 <= row[k] < 0xc0 {
+      has_bit(second, k) == model.is_second(before[k], row[k])
+        and (has_bit(letter, k) and has_bit(is_small, k)) == model.is_small(before[k], row[k])
+        and (has_bit(letter, k) and not has_bit(is_small, k)) == model.is_capital(before[k], row[k])
+    }
+  }
+
   Block {
     word,
     apostrophe: apostrophe & advance(word, last_word),

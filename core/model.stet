@@ -1,0 +1,134 @@
+// What each byte of a title is, in plain terms. Only claims use this, to say what the masks mean.
+//
+// Each function takes any offset, as if the title had zeros on both sides.
+
+import ./letters { Kind }
+
+pub spec fn byte_at(title: Str, at: Int) -> u8 {
+  if 0 <= at < title.size { title.bytes[at] } else { 0 }
+}
+
+// Whether the byte comes after its character's first.
+pub spec fn is_inner(title: Str, at: Int) -> Bool { 0x80 <= byte_at(title, at) < 0xc0 }
+
+// The common letters, by their last byte and the one before it.
+pub spec fn is_capital(before: u8, byte: u8) -> Bool {
+  byte is 'A'..='Z'
+    or (before == 0xc3 and byte is 0x80..=0x96 | 0x98..=0x9d)  // À to Ý, without ×.
+    or (before == 0xc4 and byte is 0x9e | 0xb0)                // Ğ and İ.
+    or (before == 0xc5 and byte == 0x9e)                       // Ş.
+}
+
+pub spec fn is_small(before: u8, byte: u8) -> Bool {
+  byte is 'a'..='z'
+    or (before == 0xc3 and byte is 0xa0..=0xb6 | 0xb8..=0xbd)  // à to ý, without ÷.
+    or (before == 0xc4 and byte is 0x9f | 0xb1)                // ğ and ı.
+    or (before == 0xc5 and byte == 0x9f)                       // ş.
+}
+
+pub spec fn is_any_i(before: u8, byte: u8) -> Bool {
+  byte is 'i' | 'I' or (before == 0xc4 and byte is 0xb0 | 0xb1)
+}
+
+pub spec fn is_second(before: u8, byte: u8) -> Bool {
+  byte >= 0x80 and (is_capital(before, byte) or is_small(before, byte))
+}
+
+// Whether a character starts here that's neither ASCII nor a common letter.
+pub spec fn is_uncommon(title: Str, at: Int) -> Bool {
+  byte_at(title, at) >= 0xc0 and not is_second(byte_at(title, at), byte_at(title, at + 1))
+}
+
+// The kind that a byte has unless it starts an uncommon character. An inner byte counts as a mark,
+// since it too belongs to what's before it.
+pub spec fn common_kind(byte: u8) -> Kind {
+  match byte {
+    'a'..='z' | 'A'..='Z' | 0xc0..=0xff => :letter
+    '0'..='9' => :digit
+    '-' | '_' | '/' | '.' => :joiner
+    '\'' => :apostrophe
+    0x80..=0xbf => :mark
+    else => :other
+  }
+}
+
+pub spec fn looked_up_kind(title: Str, at: Int) -> Kind {
+  opaque
+
+  if not (0 <= at < title.size) { return :other }
+  if title.bytes.decode_char(at) is some((char, _)) { letters.kind(char) } else { :other }
+}
+
+pub spec fn kind_at(title: Str, at: Int) -> Kind {
+  if is_uncommon(title, at) { looked_up_kind(title, at) } else { common_kind(byte_at(title, at)) }
+}
+
+pub spec fn in_word(title: Str, at: Int) -> Bool {
+  if not (0 <= at < title.size) { return false }
+  if kind_at(title, at) is :mark {
+    in_word(title, at - 1)
+  } else {
+    kind_at(title, at) is :letter | :digit
+  }
+}
+
+// A compound is a run of words, joiners and apostrophes.
+pub spec fn in_compound(title: Str, at: Int) -> Bool {
+  if not (0 <= at < title.size) { return false }
+  if kind_at(title, at) is :mark {
+    in_compound(title, at - 1)
+  } else {
+    kind_at(title, at) is not :other
+  }
+}
+
+// Whether a letter starts here that has to be converted singly: an uncommon one, or an i or I that
+// has a mark.
+pub spec fn is_rare(title: Str, at: Int) -> Bool {
+  if is_uncommon(title, at) { return kind_at(title, at) is :letter }
+  byte_at(title, at) is 'i' | 'I' and is_uncommon(title, at + 1) and kind_at(title, at + 1) is :mark
+}
+
+pub spec fn char_start(title: Str, at: Int) -> Int {
+  if not is_inner(title, at) { return at }
+  if not is_inner(title, at - 1) { return at - 1 }
+  if not is_inner(title, at - 2) { at - 2 } else { at - 3 }
+}
+
+// Whether this is the last byte of an apostrophe that follows a word.
+pub spec fn ends_apostrophe(title: Str, at: Int) -> Bool {
+  start = char_start(title, at)
+  not is_inner(title, at + 1) and kind_at(title, start) is :apostrophe and in_word(title, start - 1)
+}
+
+proof fn whole_char(title: Str, at: Int) {
+  require 0 <= at < title.size, not is_inner(title, at)
+  claim utf8_whole(title.bytes, at), not is_inner(title, at + utf8_width(title.bytes[at]))
+
+  utf8_part(title.bytes, at, title.size)
+  utf8_rest(title.bytes[at..])
+}
+
+// What valid UTF-8 says about the bytes around an offset.
+pub proof fn utf8_around(title: Str, at: Int) {
+  spec start = char_start(title, at)
+
+  decreases at
+
+  claim if 0 <= at < title.size {
+    0 <= start <= at
+      and utf8_whole(title.bytes, start)
+      and at < start + utf8_width(title.bytes[start]) <= title.size
+      and not is_inner(title, start + utf8_width(title.bytes[start]))
+  }
+
+  if 0 <= at < title.size {
+    if not is_inner(title, at) {
+      whole_char(title, at)
+    } else {
+      utf8_rest(title.bytes)
+      utf8_around(title, at - 1)
+      prove start == char_start(title, at - 1)
+    }
+  }
+}
