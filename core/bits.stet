@@ -55,18 +55,37 @@ pub inline fn each_index(count: Size, visit: fn(Int)) {
   }
 }
 
-// Calls `visit` with each lane whose bit is set, lowest first.
-pub inline fn each_lane(mask: u64, visit: fn(Int)) {
-  var left = mask
-  proof lowest_lane(left)
-  while left != 0 {
-    invariant every k in 0..block_size {
-      has_bit(left, k) == (has_bit(mask, k) and k >= left.trailing_zeros())
+// Yields each lane whose bit is set in `mask`, lowest first.
+pub type Lanes { pub readonly left: u64, pub readonly mask: ProofOnly<u64> }
+  claim every k in 0..block_size {
+    has_bit(@left, k) == (has_bit(@mask, k) and k >= @left.trailing_zeros())
+  }
+
+// The next lane, or 64 if there's none.
+pub spec fn Lanes.lane(self) -> Int { @left.trailing_zeros() }
+
+pub inline fn lanes(mask: u64) -> Lanes {
+  proof lowest_lane(mask)
+  Lanes { left: mask, mask: proof_only(mask) }
+}
+
+pub Lanes is Iterator {
+  inline fn next(edit self) -> Lane64? {
+    claim @mask == old @mask, @left < old @left or result is none
+    claim if result is some(lane) {
+      lane == (old self).lane()
+        and has_bit(@mask, lane)
+        and lane < @lane()
+        and every k in lane + 1..@lane() { not has_bit(@mask, k) }
+    } else {
+      (old self).lane() == block_size
     }
 
-    proof lowest_lane(left)
-    visit(left.trailing_zeros())
-    left &= left - 1
+    proof lowest_lane(@left)
+    if @left == 0 { return none }
+    lane = @left.trailing_zeros()
+    @left &= @left - 1
+    lane
   }
 }
 
@@ -88,6 +107,7 @@ proof fn lowest_lane(mask: u64) {
 pub inline fn each_block(start: Size, end: Size, visit: fn(Int, u64)) {
   // A short span takes no branch. If it's in one block, that's visited again with an empty mask.
   if Lane64.of(end - start) is some(size) {
+    proof short_span(lane_of(start), size)
     visit(block_of(start), below(size) <<% lane_of(start))
     visit(block_of(end), (below(size) >> 1) >> (63 - lane_of(start)))
     return
@@ -95,11 +115,23 @@ pub inline fn each_block(start: Size, end: Size, visit: fn(Int, u64)) {
 
   var span = ~below(lane_of(start))
   for index in block_of(start)..block_of(end) {
+    invariant every k in 0..block_size { has_bit(span, k) == (index * block_size + k >= start) }
+
     visit(index, span)
     span = ~u64(0)
   }
 
   visit(block_of(end), span & below(lane_of(end)))
+}
+
+proof fn short_span(lane: Lane64, size: Lane64) {
+  claim every k in 0..64 {
+    has_bit(below(size) <<% lane, k) == (lane <= k < lane + size)
+  } by bits
+
+  claim every k in 0..64 {
+    has_bit((below(size) >> 1) >> (63 - lane), k) == (k + 64 < lane + size)
+  } by bits
 }
 
 expect fill_forward(0b0010_0100, 0b1110_1110) == 0b1110_1100

@@ -91,7 +91,7 @@ pub inline fn mark(lexicon: Lexicon, title: Str, work: Work, rows: [u8], edit bl
   // The first word has none before it. Only a full cell passes this pattern, which does no harm.
   var last_start = 0, last_pattern = ~u32(0)
   bits.each_index(blocks.size, index => {
-    bits.each_lane(blocks[index].start, lane => {
+    for lane in bits.lanes(blocks[index].start) {
       start = index * block_size + lane
       hash = hash_at(rows, start)
       pattern = filter.pattern(hash)
@@ -102,7 +102,7 @@ pub inline fn mark(lexicon: Lexicon, title: Str, work: Work, rows: [u8], edit bl
 
       if passing.passes(pattern, hash) { lexicon.mark_entries(hash, rows, start, edit blocks) }
       (last_start, last_pattern) = (start, pattern)
-    })
+    }
   })
 }
 

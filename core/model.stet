@@ -55,7 +55,7 @@ pub spec fn common_kind(byte: u8) -> Kind {
 pub spec fn looked_up_kind(title: Str, at: Int) -> Kind {
   opaque
 
-  if not (0 <= at < title.size) { return :other }
+  if not (0 <= at < title.size <= Size.max_items()) { return :other }
   if title.bytes.decode_char(at) is some((char, _)) { letters.kind(char) } else { :other }
 }
 
@@ -131,4 +131,19 @@ pub proof fn utf8_around(title: Str, at: Int) {
       prove start == char_start(title, at - 1)
     }
   }
+}
+
+// A character's bytes are all in a word or a compound, or none is.
+pub proof fn goes_with_its_start(title: Str, at: Int) {
+  spec start = char_start(title, at)
+
+  claim in_word(title, at) == in_word(title, start)
+  claim in_compound(title, at) == in_compound(title, start)
+
+  unfold in_word(title, at) 4
+  unfold in_compound(title, at) 4
+}
+
+pub proof fn words_are_in_compounds(title: Str, at: Int) {
+  claim if in_word(title, at) { in_compound(title, at) }
 }

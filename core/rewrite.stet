@@ -63,12 +63,12 @@ pub inline fn write(
     dropped = changes[index].dropped | (resized & block.second)
     changes[index] = Changes { start: to, added, dropped }
     out[to..][..block_size].copy_from(row)
-    bits.each_lane(added | dropped, lane => {
+    for lane in bits.lanes(added | dropped) {
       // This is the first byte of İ and ı. If the letter shrinks, the copy writes over it.
       out[to + lane] = 0xc4
       to += 2 * Int((added >> lane) & 1) - 1
       out[to + lane..][..block_size].copy_from(source[lane..][..block_size])
-    })
+    }
 
     to += block_size
   })
@@ -88,7 +88,7 @@ fn change_rare_letters(
 ) -> List<Addition> {
   var additions = List<Addition>()
   for index in 0..blocks.size {
-    bits.each_lane(blocks[index].rare & ~blocks[index].kept, lane => {
+    for lane in bits.lanes(blocks[index].rare & ~blocks[index].kept) {
       at = index * block_size + lane
       (letter, size) = rare_letter(title, at, case, blocks)
       new_size = letter.utf8_size()
@@ -104,7 +104,7 @@ fn change_rare_letters(
         additions.push(Addition { at: last, byte: utf8_byte(letter, size - 1) })
         changes[block_of(last)].added |= bit(lane_of(last))
       }
-    })
+    }
   }
 
   additions

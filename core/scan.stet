@@ -34,7 +34,9 @@ pub inline fn block_count(title: Str) -> Size { block_of(title.size) + 1 }
 pub inline fn read(title: Str, edit bytes: [u8], edit blocks: [Block]) {
   require blocks.size == block_count(title), bytes.size >= blocks.size * block_size
 
-  if read_common(title, edit bytes, edit blocks) != 0 { classify_rest(title, edit blocks) }
+  unclassified = read_common(title, edit bytes, edit blocks)
+  proof after_first_pass(blocks, title)
+  if unclassified != 0 { classify_rest(title, edit blocks) }
   find_initials_and_codes(edit blocks)
 }
 
@@ -92,7 +94,8 @@ pub inline fn find_changes(case: Case, edit blocks: [Block]) -> Work {
     edit block = blocks[index]
     initial_ends = block.initial | (advance(block.initial, last_initial) & block.second)
     capitals = everywhere | (at_initials & initial_ends)
-    block.changed = ((block.lower & capitals) | (block.upper & ~capitals)) & ~block.kept
+    wrong = (block.lower & capitals) | (block.upper & ~capitals)
+    block.changed = wrong & ~(block.kept | block.rare)
     any_changed |= block.changed
     any_i |= block.changed & block.any_i & ~block.second
     any_rare |= block.unclassified & block.word
@@ -182,25 +185,59 @@ inline fn classify_common(row: Row, last_row: Row, last_word: u64) -> Block {
 }
 
 fn classify_rest(title: Str, edit blocks: [Block]) {
+  proved require blocks.size == block_count(title)
+  proved require marks_uncommon(blocks, title), is_corrected(blocks, title, 0)
+  claim keeps_letters(blocks, old blocks), is_corrected(blocks, title, title.size)
+
+  spec var done = 0
   for index in 0..blocks.size {
-    bits.each_lane(blocks[index].unclassified, lane => {
-      classify_char(title, index * block_size + lane - 1, edit blocks)
-    })
+    invariant keeps_letters(blocks, old blocks), is_corrected(blocks, title, done)
+    invariant 0 <= done <= max(index * block_size - 1, 0), done <= title.size
+    invariant every at in done..index * block_size - 1 { not model.is_uncommon(title, at) }
+
+    prove every k in 0..block_size {
+      has_bit(blocks[index].unclassified, k) == model.is_uncommon(title, index * block_size + k - 1)
+    } by {
+      prove unclassified_bit(old blocks, index * block_size + k)
+        == has_bit(blocks[index].unclassified, k)
+    }
+
+    for lane in bits.lanes(blocks[index].unclassified) {
+      invariant keeps_letters(blocks, old blocks), is_corrected(blocks, title, done)
+      invariant 0 <= done <= max(index * block_size + _rest.lane() - 1, 0), done <= title.size
+      invariant every at in done..index * block_size + _rest.lane() - 1 {
+        not model.is_uncommon(title, at)
+      }
+
+      at = index * block_size + lane - 1
+      proof pass_over(blocks, title, done, at)
+      classify_char(title, at, edit blocks)
+      spec done = at + 1
+    }
   }
+
+  proof pass_over(blocks, title, done, title.size)
 }
 
 pub inline fn is_in_word(blocks: [Block], at: Size) -> Bool {
+  require at < blocks.size * block_size
+  claim result == word_bit(blocks, at)
+
   has(blocks[block_of(at)].word, lane_of(at))
 }
 
 // Corrects the masks for the character at `at`. Those before it have to be right already.
 fn classify_char(title: Str, at: Size, edit blocks: [Block]) {
+  proved require blocks.size == block_count(title)
+  proved require model.is_uncommon(title, at), is_corrected(blocks, title, at)
+  claim keeps_letters(blocks, old blocks)
+  claim is_corrected(blocks, title, at + 1) by { after_correction(blocks, old blocks, title, at) }
+
+  proof before_correction(blocks, title, at)
   (char, size) = letters.char_at(title, at)
   kind = letters.kind(char)
-  if kind is :letter {
-    blocks[block_of(at)].rare |= bit(lane_of(at))
-    return
-  }
+  prove kind == model.kind_at(title, at), at + size == char_end(title, at)
+  if kind is :letter { return mark_rare(edit blocks, at) }
 
   follows_word = at > 0 and is_in_word(blocks, at - 1)
   (is_word, is_compound) = match kind {
@@ -210,28 +247,43 @@ fn classify_char(title: Str, at: Size, edit blocks: [Block]) {
     :other => (false, false)
   }
 
-  bits.each_block(at, at + size, (index, span) => {
-    edit block = blocks[index]
-    if not is_word { block.word &= ~span }
-    block.compound = if is_compound { block.compound | span } else { block.compound & ~span }
-  })
-
+  prove is_word == model.in_word(title, at), is_compound == model.in_compound(title, at)
   (last, next) = (at + size - 1, at + size)
+  narrow(edit blocks, at, next, is_word, is_compound)
   if not is_word { blocks[block_of(next)].apostrophe &= ~bit(lane_of(next)) }
   match kind {
     :digit => blocks[block_of(at)].kept |= bit(lane_of(at))
     :apostrophe if follows_word => blocks[block_of(last)].apostrophe |= bit(lane_of(last))
-    :mark if follows_word and title[at - 1] is 'i' | 'I' => {
-      blocks[block_of(at - 1)].make_rare(lane_of(at - 1))
-    }
+    :mark if follows_word and title[at - 1] is 'i' | 'I' => mark_rare(edit blocks, at - 1)
     else => {}
   }
 }
 
-fn Block.make_rare(edit self, lane: Lane64) {
-  @rare |= bit(lane)
-  @upper &= ~bit(lane)
-  @lower &= ~bit(lane)
+// Takes one character out of its word or its compound, unless it belongs there.
+fn narrow(edit blocks: [Block], start: Size, end: Size, is_word: Bool, is_compound: Bool) {
+  require start < end <= start + 4, end < blocks.size * block_size
+  claim every i in 0..blocks.size {
+    blocks[i] == Block { ..(old blocks)[i], word: blocks[i].word, compound: blocks[i].compound }
+  }
+
+  claim every at in 0..blocks.size * block_size {
+    word_bit(blocks, at) == (word_bit(old blocks, at) and (is_word or not (start <= at < end)))
+  }
+
+  claim every at in 0..blocks.size * block_size {
+    compound_bit(blocks, at)
+      == (compound_bit(old blocks, at) and (is_compound or not (start <= at < end)))
+  }
+
+  bits.each_block(start, end, (index, span) => {
+    edit block = blocks[index]
+    if not is_word { block.word &= ~span }
+    if not is_compound { block.compound &= ~span }
+  })
+}
+
+inline fn mark_rare(edit blocks: [Block], at: Size) {
+  blocks[block_of(at)].rare |= bit(lane_of(at))
 }
 
 // Marks where words begin, and widens `kept` from each digit to the whole of its compound.
@@ -260,10 +312,10 @@ inline fn find_initials_and_codes(edit blocks: [Block]) {
 pub fn each_word(blocks: [Block], visit: fn(Size, Size)) {
   var start: Size = 0, last_word: u64 = 0
   for index, block in blocks {
-    bits.each_lane(block.word ^ advance(block.word, last_word), lane => {
+    for lane in bits.lanes(block.word ^ advance(block.word, last_word)) {
       at = index * block_size + lane
       if has(block.word, lane) { start = at } else { visit(start, at) }
-    })
+    }
 
     last_word = block.word
   }

@@ -120,3 +120,192 @@ proof fn first_pass(block: Block, row: Row, last_row: Row, last_word: u64, title
     has_bit(block.word, k) == (model.common_kind(row[k]) is :letter | :digit | :mark)
   }
 }
+
+// Whether the byte is in an uncommon character that starts at `done` or later.
+spec fn is_pending(title: Str, at: Int, done: Int) -> Bool {
+  model.is_uncommon(title, model.char_start(title, at)) and model.char_start(title, at) >= done
+}
+
+// The masks that `classify_char` corrects are right at `at`, but for the characters from `done` on.
+spec fn is_corrected_at(blocks: [Block], title: Str, at: Int, done: Int) -> Bool {
+  pending = is_pending(title, at, done)
+  word_bit(blocks, at) == (pending or model.in_word(title, at))
+    and compound_bit(blocks, at) == (pending or model.in_compound(title, at))
+    and kept_bit(blocks, at) == (not pending and model.kind_at(title, at) is :digit)
+    and rare_bit(blocks, at) == (model.is_rare(title, at) and not is_pending(title, at + 1, done))
+    and apostrophe_bit(blocks, at)
+      == ((not pending and model.ends_apostrophe(title, at))
+        or (byte_at(title, at) == '\'' and is_pending(title, at - 1, done)))
+}
+
+spec fn is_corrected(blocks: [Block], title: Str, done: Int) -> Bool {
+  opaque
+
+  every at in 0..blocks.size * block_size { is_corrected_at(blocks, title, at, done) }
+}
+
+spec fn has_same_letters(block: Block, was: Block) -> Bool {
+  block.upper == was.upper
+    and block.lower == was.lower
+    and block.any_i == was.any_i
+    and block.second == was.second
+    and block.unclassified == was.unclassified
+    and block.foreign == was.foreign
+}
+
+spec fn keeps_letters(blocks: [Block], was: [Block]) -> Bool {
+  blocks.size == was.size and every i in 0..blocks.size { has_same_letters(blocks[i], was[i]) }
+}
+
+proof fn first_pass_at(blocks: [Block], title: Str, at: Int) {
+  require 0 <= at < blocks.size * block_size,
+    is_first_pass(blocks[at / block_size], title, at / block_size)
+  claim is_corrected_at(blocks, title, at, 0)
+  claim unclassified_bit(blocks, at) == model.is_uncommon(title, at - 1)
+
+  block = blocks[at / block_size]
+  unfold is_first_pass(block, title, at / block_size)
+  prove marks_letter(block, at % block_size, byte_at(title, at - 1), byte_at(title, at))
+  prove marks_kind(
+    block,
+    at % block_size,
+    byte_at(title, at),
+    model.common_kind(byte_at(title, at - 1)) is :letter | :digit | :mark,
+  )
+  first_guess(title, at - 1)
+  first_guess(title, at)
+  model.utf8_around(title, at)
+  model.utf8_around(title, at + 1)
+}
+
+// The vector code takes an uncommon character for a letter, and is right about the others.
+proof fn first_guess(title: Str, at: Int) {
+  spec kind = model.common_kind(byte_at(title, at))
+
+  claim (kind is :letter | :digit | :mark) == (is_pending(title, at, 0) or model.in_word(title, at))
+  claim (kind is not :other) == (is_pending(title, at, 0) or model.in_compound(title, at))
+
+  model.utf8_around(title, at)
+  model.goes_with_its_start(title, at)
+}
+
+proof fn after_first_pass(blocks: [Block], title: Str) {
+  require every i in 0..blocks.size { is_first_pass(blocks[i], title, i) }
+  claim is_corrected(blocks, title, 0), marks_uncommon(blocks, title)
+  claim every i in 0..blocks.size { has_letters(blocks[i], title, i) and blocks[i].foreign == 0 }
+
+  prove every at in 0..blocks.size * block_size {
+    is_corrected_at(blocks, title, at, 0)
+      and unclassified_bit(blocks, at) == model.is_uncommon(title, at - 1)
+  } by {
+    first_pass_at(blocks, title, at)
+  }
+}
+
+spec fn marks_uncommon(blocks: [Block], title: Str) -> Bool {
+  every at in 0..blocks.size * block_size {
+    unclassified_bit(blocks, at) == model.is_uncommon(title, at - 1)
+  }
+}
+
+// There's nothing to correct where no uncommon character starts.
+proof fn pass_over(blocks: [Block], title: Str, done: Int, next: Int) {
+  require is_corrected(blocks, title, done), done <= next
+  require every at in done..next { not model.is_uncommon(title, at) }
+  claim is_corrected(blocks, title, next)
+
+  prove every at in -1..=blocks.size * block_size {
+    is_pending(title, at, done) == is_pending(title, at, next)
+  }
+}
+
+// All that `classify_char` does to the masks at `at`, for the character from `start` to `end`.
+spec fn is_correction_at(
+  blocks: [Block],
+  was: [Block],
+  title: Str,
+  start: Int,
+  end: Int,
+  at: Int,
+) -> Bool {
+  kind = model.kind_at(title, start)
+  is_inside = start <= at < end
+  word_bit(blocks, at) == (if is_inside { model.in_word(title, start) } else { word_bit(was, at) })
+    and compound_bit(blocks, at)
+      == (if is_inside { model.in_compound(title, start) } else { compound_bit(was, at) })
+    and kept_bit(blocks, at) == (kept_bit(was, at) or (at == start and kind is :digit))
+    and rare_bit(blocks, at)
+      == (rare_bit(was, at)
+        or (at == start and kind is :letter)
+        or (at == start - 1 and kind is :mark and byte_at(title, at) is 'i' | 'I'))
+    and apostrophe_bit(blocks, at)
+      == ((apostrophe_bit(was, at) and (at != end or model.in_word(title, start)))
+        or (at == end - 1 and kind is :apostrophe and model.in_word(title, start - 1)))
+}
+
+spec fn char_end(title: Str, start: Int) -> Int { start + utf8_width(byte_at(title, start)) }
+
+proof fn pending_char(title: Str, start: Int, at: Int) {
+  require model.is_uncommon(title, start)
+  claim is_pending(title, at, start)
+    == (is_pending(title, at, start + 1) or start <= at < char_end(title, start))
+  claim if start <= at < char_end(title, start) {
+    model.char_start(title, at) == start
+      and model.is_inner(title, at + 1) == (at + 1 < char_end(title, start))
+  }
+
+  model.utf8_around(title, start)
+  model.utf8_around(title, at)
+}
+
+// What `classify_char` finds in the masks.
+proof fn before_correction(blocks: [Block], title: Str, start: Int) {
+  require blocks.size == title.size / block_size + 1
+  require model.is_uncommon(title, start), is_corrected(blocks, title, start)
+  claim word_bit(blocks, start - 1) == model.in_word(title, start - 1)
+  claim compound_bit(blocks, start - 1) == model.in_compound(title, start - 1)
+  claim every at in start..char_end(title, start) {
+    word_bit(blocks, at) and compound_bit(blocks, at)
+  }
+
+  claim utf8_whole(title.bytes, start), char_end(title, start) <= title.size
+
+  model.utf8_around(title, start)
+  unfold is_corrected(blocks, title, start)
+  if start > 0 { prove is_corrected_at(blocks, title, start - 1, start) }
+  prove every at in start..char_end(title, start) {
+    word_bit(blocks, at) and compound_bit(blocks, at)
+  } by {
+    pending_char(title, start, at)
+    prove is_corrected_at(blocks, title, at, start)
+  }
+}
+
+proof fn corrected_at(blocks: [Block], was: [Block], title: Str, start: Int, at: Int) {
+  require model.is_uncommon(title, start), is_corrected_at(was, title, at, start)
+  require is_correction_at(blocks, was, title, start, char_end(title, start), at)
+  claim is_corrected_at(blocks, title, at, start + 1)
+
+  pending_char(title, start, at - 1)
+  pending_char(title, start, at)
+  pending_char(title, start, at + 1)
+  model.utf8_around(title, at)
+  model.goes_with_its_start(title, at)
+  model.goes_with_its_start(title, at - 1)
+}
+
+proof fn after_correction(blocks: [Block], was: [Block], title: Str, start: Int) {
+  require blocks.size == was.size, model.is_uncommon(title, start), is_corrected(was, title, start)
+  require every at in 0..blocks.size * block_size {
+    is_correction_at(blocks, was, title, start, char_end(title, start), at)
+  }
+
+  claim is_corrected(blocks, title, start + 1)
+
+  unfold is_corrected(was, title, start)
+  prove every at in 0..blocks.size * block_size {
+    is_corrected_at(blocks, title, at, start + 1)
+  } by {
+    corrected_at(blocks, was, title, start, at)
+  }
+}
