@@ -101,6 +101,31 @@ pub spec fn ends_apostrophe(title: Str, at: Int) -> Bool {
   not is_inner(title, at + 1) and kind_at(title, start) is :apostrophe and in_word(title, start - 1)
 }
 
+pub spec fn starts_word(title: Str, at: Int) -> Bool {
+  in_word(title, at) and not in_word(title, at - 1)
+}
+
+// Whether a word starts here that isn't a suffix.
+pub spec fn is_initial(title: Str, at: Int) -> Bool {
+  starts_word(title, at) and not ends_apostrophe(title, at - 1)
+}
+
+// Whether the byte's compound has a digit here or earlier.
+pub spec fn follows_digit(title: Str, at: Int) -> Bool {
+  0 <= at < title.size
+    and in_compound(title, at)
+    and (kind_at(title, at) is :digit or follows_digit(title, at - 1))
+}
+
+// Whether the byte's compound has a digit anywhere, which makes it a size or a stock code.
+pub spec fn in_code(title: Str, at: Int) -> Bool {
+  decreases title.size - at
+
+  0 <= at < title.size
+    and in_compound(title, at)
+    and (follows_digit(title, at) or in_code(title, at + 1))
+}
+
 proof fn whole_char(title: Str, at: Int) {
   require 0 <= at < title.size, not is_inner(title, at)
   claim utf8_whole(title.bytes, at), not is_inner(title, at + utf8_width(title.bytes[at]))

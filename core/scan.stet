@@ -27,17 +27,48 @@ pub data Block {
   changed: u64 = 0,       // The last byte of a common letter that's in the wrong case.
 }
 
+// The masks say what the model does. That leaves out `kept`, `foreign` and `changed`, which later
+// stages add to.
+pub spec fn is_scanned(blocks: [Block], title: Str) -> Bool {
+  blocks.size == title.size / block_size + 1
+    and every index in 0..blocks.size { describes(fixed_part(blocks[index]), title, index) }
+}
+
+// The sizes and stock codes are kept, and nothing else is marked yet.
+pub spec fn keeps_only_codes(blocks: [Block], title: Str) -> Bool {
+  (every at in 0..blocks.size * block_size { kept_bit(blocks, at) == model.in_code(title, at) })
+    and every index in 0..blocks.size { blocks[index].foreign == 0 }
+}
+
 // There's always a bit for the position after the title's last byte.
 pub inline fn block_count(title: Str) -> Size { block_of(title.size) + 1 }
 
 // Describes a title in `blocks`, and copies it to `bytes` with zeros to the end of the last block.
 pub inline fn read(title: Str, edit bytes: [u8], edit blocks: [Block]) {
   require blocks.size == block_count(title), bytes.size >= blocks.size * block_size
+  claim is_scanned(blocks, title), keeps_only_codes(blocks, title)
+  claim every at in 0..blocks.size * block_size { bytes[at] == byte_at(title, at) }
 
   unclassified = read_common(title, edit bytes, edit blocks)
   proof after_first_pass(blocks, title)
-  if unclassified != 0 { classify_rest(title, edit blocks) }
-  find_initials_and_codes(edit blocks)
+  if unclassified != 0 {
+    classify_rest(title, edit blocks)
+  } else {
+    proof nothing_to_look_up(blocks, title)
+  }
+
+  spec classified = blocks
+  late = find_initials_and_codes(edit blocks)
+  proof after_forward_fill(blocks, classified, title)
+
+  // Filling backward takes longer, and only a code that doesn't begin with a digit needs it.
+  spec filled = blocks
+  if late != 0 {
+    fill_codes_backward(edit blocks)
+    proof after_backward_fill(blocks, filled, title)
+  } else {
+    proof nothing_to_fill(blocks, title)
+  }
 }
 
 // Does the vector code's part. Returns 0 if it leaves no character to be looked up.
@@ -286,22 +317,57 @@ inline fn mark_rare(edit blocks: [Block], at: Size) {
   blocks[block_of(at)].rare |= bit(lane_of(at))
 }
 
-// Marks where words begin, and widens `kept` from each digit to the whole of its compound.
-inline fn find_initials_and_codes(edit blocks: [Block]) {
-  var last = Block {}, late_digits: u64 = 0
+// Marks where words begin, and widens `kept` from each digit to the end of its compound. Returns 0
+// if no compound has more before its first digit.
+inline fn find_initials_and_codes(edit blocks: [Block]) -> u64 {
+  claim every i in 0..blocks.size {
+    blocks[i] == filled_forward((old blocks)[i], block_before(blocks, i))
+  }
+
+  claim result != 0
+    or every i in 0..blocks.size { late_digits(blocks[i], block_before(blocks, i)) == 0 }
+
+  var last = Block {}, late: u64 = 0
   bits.each_index(blocks.size, index => {
+    invariant last == block_before(blocks, index)
+    invariant every i in index..blocks.size { blocks[i] == (old blocks)[i] }
+    invariant every i in 0..index {
+      blocks[i] == filled_forward((old blocks)[i], block_before(blocks, i))
+    }
+
+    invariant late != 0
+      or every i in 0..index { late_digits(blocks[i], block_before(blocks, i)) == 0 }
+
     edit block = blocks[index]
     block.start = block.word & ~advance(block.word, last.word)
     block.initial = block.start & ~advance(block.apostrophe, last.apostrophe)
     block.kept = bits.fill_forward(block.kept | (last.kept >> 63), block.compound)
-    late_digits |= block.kept & advance(block.compound & ~block.kept, last.compound & ~last.kept)
+    late |= late_digits(block, last)
     last = block
   })
 
-  // Filling backward takes longer, and only a code that doesn't begin with a digit needs it.
-  if late_digits == 0 { return }
+  late
+}
+
+// The kept bytes that follow one of their compound that isn't kept.
+inline fn late_digits(block: Block, last: Block) -> u64 {
+  block.kept & advance(block.compound & ~block.kept, last.compound & ~last.kept)
+}
+
+// Widens `kept` to the start of each compound.
+inline fn fill_codes_backward(edit blocks: [Block]) {
+  claim every i in 0..blocks.size {
+    blocks[i] == filled_backward((old blocks)[i], kept_after(blocks, i))
+  }
+
   var next_kept: u64 = 0
   bits.each_index(blocks.size, from_last => {
+    invariant next_kept == kept_after(blocks, blocks.size - 1 - from_last)
+    invariant every i in 0..blocks.size - from_last { blocks[i] == (old blocks)[i] }
+    invariant every i in blocks.size - from_last..blocks.size {
+      blocks[i] == filled_backward((old blocks)[i], kept_after(blocks, i))
+    }
+
     edit block = blocks[blocks.size - 1 - from_last]
     block.kept = bits.fill_backward(block.kept | (next_kept <<% 63), block.compound)
     next_kept = block.kept
@@ -323,6 +389,10 @@ pub fn each_word(blocks: [Block], visit: fn(Size, Size)) {
 
 // Sizes the lists for a title, with a block of `bytes` to spare, and reads it.
 pub simd fn read_any(title: Str, edit bytes: List<u8>, edit blocks: List<Block>) {
+  claim is_scanned(blocks, title), keeps_only_codes(blocks, title)
+  claim bytes.size >= (blocks.size + 1) * block_size
+  claim every at in 0..blocks.size * block_size { bytes[at] == byte_at(title, at) }
+
   count = block_count(title)
   bytes.grow_to((count + 1) * block_size, 0)
   blocks.grow_to(count, Block {})

@@ -309,3 +309,277 @@ proof fn after_correction(blocks: [Block], was: [Block], title: Str, start: Int)
     corrected_at(blocks, was, title, start, at)
   }
 }
+
+proof fn nothing_to_look_up(blocks: [Block], title: Str) {
+  require blocks.size == title.size / block_size + 1
+  require marks_uncommon(blocks, title), is_corrected(blocks, title, 0)
+  require every block in blocks { block.unclassified == 0 }
+  claim is_corrected(blocks, title, title.size)
+
+  prove every at in 0..title.size { not model.is_uncommon(title, at) } by {
+    prove not unclassified_bit(blocks, at + 1)
+  }
+
+  pass_over(blocks, title, 0, title.size)
+}
+
+pub spec fn fixed_part(block: Block) -> Block { Block { ..block, kept: 0, foreign: 0, changed: 0 } }
+
+pub spec fn describes_lane(block: Block, lane: Int, title: Str, at: Int) -> Bool {
+  marks_letter(block, lane, byte_at(title, at - 1), byte_at(title, at))
+    and has_bit(block.word, lane) == model.in_word(title, at)
+    and has_bit(block.start, lane) == model.starts_word(title, at)
+    and has_bit(block.initial, lane) == model.is_initial(title, at)
+    and has_bit(block.rare, lane) == model.is_rare(title, at)
+}
+
+pub spec fn describes(block: Block, title: Str, index: Int) -> Bool {
+  opaque
+
+  every lane in 0..block_size {
+    describes_lane(block, lane, title, index * block_size + lane)
+  }
+}
+
+// What a scanned title's masks say about one byte.
+pub proof fn scanned_at(blocks: [Block], title: Str, at: Int) {
+  require is_scanned(blocks, title), 0 <= at < blocks.size * block_size
+  claim describes_lane(blocks[at / block_size], at % block_size, title, at)
+
+  block = fixed_part(blocks[at / block_size])
+  unfold describes(block, title, at / block_size)
+  prove describes_lane(block, at % block_size, title, at)
+}
+
+spec fn block_before(blocks: [Block], index: Int) -> Block {
+  if 0 < index <= blocks.size { blocks[index - 1] } else { Block {} }
+}
+
+spec fn kept_after(blocks: [Block], index: Int) -> u64 {
+  if 0 <= index + 1 < blocks.size { blocks[index + 1].kept } else { 0 }
+}
+
+spec fn filled_forward(block: Block, last: Block) -> Block {
+  start = block.word & ~advance(block.word, last.word)
+  Block {
+    ..block,
+    start,
+    initial: start & ~advance(block.apostrophe, last.apostrophe),
+    kept: bits.fill_forward(block.kept | (last.kept >> 63), block.compound),
+  }
+}
+
+spec fn filled_backward(block: Block, next_kept: u64) -> Block {
+  Block { ..block, kept: bits.fill_backward(block.kept | (next_kept <<% 63), block.compound) }
+}
+
+proof fn forward_lane(block: Block, was: Block, last: Block, k: Lane64) {
+  require block == filled_forward(was, last)
+
+  spec before = if k == 0 { last } else { block }
+  spec j = if k == 0 { 63 } else { k - 1 }
+
+  claim has_bit(block.start, k) == (has_bit(block.word, k) and not has_bit(before.word, j))
+  claim has_bit(block.initial, k) == (has_bit(block.start, k) and not has_bit(before.apostrophe, j))
+  claim has_bit(block.kept, k)
+    == (has_bit(block.compound, k) and (has_bit(was.kept, k) or has_bit(before.kept, j)))
+}
+
+// The forward fill passes from each byte to the next, across a block's edge too.
+proof fn forward_at(blocks: [Block], was: [Block], at: Int) {
+  require blocks.size == was.size, 0 <= at < blocks.size * block_size
+  require blocks[at / block_size]
+    == filled_forward(was[at / block_size], block_before(blocks, at / block_size))
+  claim start_bit(blocks, at) == (word_bit(blocks, at) and not word_bit(blocks, at - 1))
+  claim initial_bit(blocks, at) == (start_bit(blocks, at) and not apostrophe_bit(blocks, at - 1))
+  claim kept_bit(blocks, at)
+    == (compound_bit(blocks, at) and (kept_bit(was, at) or kept_bit(blocks, at - 1)))
+
+  forward_lane(
+    blocks[at / block_size],
+    was[at / block_size],
+    block_before(blocks, at / block_size),
+    at % block_size,
+  )
+  cases at % block_size == 0
+}
+
+// What the masks hold between the two fills.
+spec fn is_filled_forward(blocks: [Block], title: Str) -> Bool {
+  is_scanned(blocks, title)
+    and (every index in 0..blocks.size { blocks[index].foreign == 0 })
+    and (every at in 0..blocks.size * block_size {
+      compound_bit(blocks, at) == model.in_compound(title, at)
+    })
+    and (every at in 0..blocks.size * block_size {
+      kept_bit(blocks, at) == model.follows_digit(title, at)
+    })
+}
+
+proof fn fully_corrected(blocks: [Block], title: Str, at: Int) {
+  require is_corrected(blocks, title, title.size), at < blocks.size * block_size
+  claim word_bit(blocks, at) == model.in_word(title, at)
+  claim compound_bit(blocks, at) == model.in_compound(title, at)
+  claim kept_bit(blocks, at) == (model.kind_at(title, at) is :digit)
+  claim rare_bit(blocks, at) == model.is_rare(title, at)
+  claim apostrophe_bit(blocks, at) == model.ends_apostrophe(title, at)
+
+  unfold is_corrected(blocks, title, title.size)
+  if at >= 0 { prove is_corrected_at(blocks, title, at, title.size) }
+}
+
+spec fn is_forward_fill(blocks: [Block], was: [Block]) -> Bool {
+  blocks.size == was.size
+    and every i in 0..blocks.size { blocks[i] == filled_forward(was[i], block_before(blocks, i)) }
+}
+
+proof fn kept_follows_digit(blocks: [Block], was: [Block], title: Str, at: Int) {
+  require is_forward_fill(blocks, was),
+    is_corrected(was, title, title.size),
+    at < blocks.size * block_size
+  decreases at
+  claim kept_bit(blocks, at) == model.follows_digit(title, at)
+  claim compound_bit(blocks, at) == model.in_compound(title, at)
+
+  if at >= 0 {
+    forward_at(blocks, was, at)
+    fully_corrected(was, title, at)
+    if at > 0 { kept_follows_digit(blocks, was, title, at - 1) }
+  }
+}
+
+proof fn described_at(blocks: [Block], was: [Block], title: Str, index: Int, lane: Lane64) {
+  require is_forward_fill(blocks, was),
+    is_corrected(was, title, title.size),
+    0 <= index < blocks.size
+  require has_letters(was[index], title, index)
+  claim describes_lane(fixed_part(blocks[index]), lane, title, index * block_size + lane)
+
+  at = index * block_size + lane
+  prove at / block_size == index, at % block_size == lane
+  forward_at(blocks, was, at)
+  fully_corrected(was, title, at)
+  fully_corrected(was, title, at - 1)
+  prove word_bit(blocks, at - 1) == word_bit(was, at - 1),
+    apostrophe_bit(blocks, at - 1) == apostrophe_bit(was, at - 1)
+  prove marks_letter(was[index], lane, byte_at(title, at - 1), byte_at(title, at))
+}
+
+proof fn after_forward_fill(blocks: [Block], was: [Block], title: Str) {
+  require blocks.size == title.size / block_size + 1
+  require is_forward_fill(blocks, was), is_corrected(was, title, title.size)
+  require every i in 0..was.size { has_letters(was[i], title, i) and was[i].foreign == 0 }
+  claim is_filled_forward(blocks, title)
+
+  prove every at in 0..blocks.size * block_size {
+    kept_bit(blocks, at) == model.follows_digit(title, at)
+      and compound_bit(blocks, at) == model.in_compound(title, at)
+  } by {
+    kept_follows_digit(blocks, was, title, at)
+  }
+
+  prove every index in 0..blocks.size { describes(fixed_part(blocks[index]), title, index) } by {
+    unfold describes(fixed_part(blocks[index]), title, index)
+    prove every lane in 0..block_size {
+      describes_lane(fixed_part(blocks[index]), lane, title, index * block_size + lane)
+    } by {
+      described_at(blocks, was, title, index, lane)
+    }
+  }
+}
+
+proof fn backward_lane(block: Block, was: Block, next_kept: u64, k: Lane64) {
+  require block == filled_backward(was, next_kept)
+  claim has_bit(block.kept, k)
+    == (has_bit(was.compound, k)
+      and (has_bit(was.kept, k)
+        or if k == 63 { has_bit(next_kept, 0) } else { has_bit(block.kept, k + 1) }))
+}
+
+spec fn is_backward_fill(blocks: [Block], was: [Block]) -> Bool {
+  blocks.size == was.size
+    and every i in 0..blocks.size { blocks[i] == filled_backward(was[i], kept_after(blocks, i)) }
+}
+
+// The backward fill passes from each byte to the one before, across a block's edge too.
+proof fn backward_at(blocks: [Block], was: [Block], at: Int) {
+  require is_backward_fill(blocks, was), 0 <= at < blocks.size * block_size
+  claim kept_bit(blocks, at)
+    == (compound_bit(was, at) and (kept_bit(was, at) or kept_bit(blocks, at + 1)))
+
+  backward_lane(
+    blocks[at / block_size],
+    was[at / block_size],
+    kept_after(blocks, at / block_size),
+    at % block_size,
+  )
+  cases at % block_size == 63
+}
+
+proof fn kept_is_code(blocks: [Block], was: [Block], title: Str, at: Int) {
+  require is_backward_fill(blocks, was),
+    is_filled_forward(was, title),
+    0 <= at <= blocks.size * block_size
+  decreases blocks.size * block_size - at
+  claim kept_bit(blocks, at) == model.in_code(title, at)
+
+  if at < blocks.size * block_size {
+    backward_at(blocks, was, at)
+    kept_is_code(blocks, was, title, at + 1)
+  }
+}
+
+proof fn after_backward_fill(blocks: [Block], was: [Block], title: Str) {
+  require is_backward_fill(blocks, was), is_filled_forward(was, title)
+  claim is_scanned(blocks, title), keeps_only_codes(blocks, title)
+
+  prove every i in 0..blocks.size { fixed_part(blocks[i]) == fixed_part(was[i]) }
+  prove every at in 0..blocks.size * block_size {
+    kept_bit(blocks, at) == model.in_code(title, at)
+  } by {
+    kept_is_code(blocks, was, title, at)
+  }
+}
+
+spec fn has_no_late_digits(blocks: [Block]) -> Bool {
+  every i in 0..blocks.size { late_digits(blocks[i], block_before(blocks, i)) == 0 }
+}
+
+proof fn late_lane(block: Block, last: Block, k: Lane64) {
+  require late_digits(block, last) == 0, has_bit(block.kept, k)
+  claim if k == 0 {
+    has_bit(last.kept, 63) or not has_bit(last.compound, 63)
+  } else {
+    has_bit(block.kept, k - 1) or not has_bit(block.compound, k - 1)
+  }
+}
+
+proof fn already_filled(blocks: [Block], title: Str, at: Int) {
+  require is_filled_forward(blocks, title), has_no_late_digits(blocks), at >= 0
+  decreases title.size - at
+  claim model.in_code(title, at) == model.follows_digit(title, at)
+
+  if at < title.size {
+    next = at + 1
+    already_filled(blocks, title, next)
+    if kept_bit(blocks, next) {
+      late_lane(
+        blocks[next / block_size],
+        block_before(blocks, next / block_size),
+        next % block_size,
+      )
+      prove kept_bit(blocks, at) or not compound_bit(blocks, at) by { cases next % block_size == 0 }
+    }
+  }
+}
+
+proof fn nothing_to_fill(blocks: [Block], title: Str) {
+  require is_filled_forward(blocks, title), has_no_late_digits(blocks)
+  claim keeps_only_codes(blocks, title)
+
+  prove every at in 0..blocks.size * block_size {
+    kept_bit(blocks, at) == model.in_code(title, at)
+  } by {
+    already_filled(blocks, title, at)
+  }
+}
