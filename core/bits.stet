@@ -89,7 +89,7 @@ pub Lanes is Iterator {
   }
 }
 
-proof fn lowest_lane(mask: u64) {
+pub proof fn lowest_lane(mask: u64) {
   spec (lane, rest) = (mask.trailing_zeros(), mask & (mask -% 1))
 
   claim if mask == 0 {

@@ -2,7 +2,7 @@
 //
 // Each function takes any offset, as if the title had zeros on both sides.
 
-import ./letters { Kind }
+import ./letters { Case, Kind }
 
 pub spec fn byte_at(title: Str, at: Int) -> u8 {
   if 0 <= at < title.size { title.bytes[at] } else { 0 }
@@ -126,6 +126,28 @@ pub spec fn in_code(title: Str, at: Int) -> Bool {
     and (follows_digit(title, at) or in_code(title, at + 1))
 }
 
+// Whether the letter that starts at `at` should be a capital.
+pub spec fn wants_capital(title: Str, at: Int, case: Case) -> Bool {
+  case is :upper or (case is :title and is_initial(title, at))
+}
+
+// Whether this is the last byte of a common letter that's in the wrong case.
+pub spec fn is_in_wrong_case(title: Str, at: Int, case: Case) -> Bool {
+  (before, byte) = (byte_at(title, at - 1), byte_at(title, at))
+  start = if byte < 0x80 { at } else { at - 1 }
+  not is_rare(title, at)
+    and if wants_capital(title, start, case) {
+      is_small(before, byte)
+    } else {
+      is_capital(before, byte)
+    }
+}
+
+// Whether the title's words have only ASCII and the common letters. Most Turkish titles do.
+pub spec fn is_ordinary(title: Str) -> Bool {
+  every at in 0..title.size { not (is_uncommon(title, at) and in_word(title, at)) }
+}
+
 proof fn whole_char(title: Str, at: Int) {
   require 0 <= at < title.size, not is_inner(title, at)
   claim utf8_whole(title.bytes, at), not is_inner(title, at + utf8_width(title.bytes[at]))
@@ -171,4 +193,14 @@ pub proof fn goes_with_its_start(title: Str, at: Int) {
 
 pub proof fn words_are_in_compounds(title: Str, at: Int) {
   claim if in_word(title, at) { in_compound(title, at) }
+}
+
+// A rare letter is in a word, and so are the bytes that go with it.
+pub proof fn rare_letters_are_in_words(title: Str, at: Int) {
+  claim if is_rare(title, at) {
+    in_word(title, at) and in_word(title, at + 1) and not is_ordinary(title)
+  }
+
+  utf8_around(title, at)
+  utf8_around(title, at + 1)
 }

@@ -3,7 +3,7 @@
 // Vector code classifies ASCII and the *common* two-byte letters, which are Turkish's and most of
 // Latin-1's. Any other character is looked up singly, and corrects the masks.
 
-part proofs/scan
+part proofs/scan, proofs/changes
 
 import masks { Lane64 }
 import ./bits { Row, advance, bit, block_of, block_size, has, lane_of }
@@ -116,12 +116,46 @@ inline fn row_at(title: Str, index: Size) -> Row {
 // `rare_letters`.
 pub type Work = nothing | letters_but_no_i | common_letters | rare_letters
 
+// `changed` has the common letters that are in the wrong case, unless they're in a code.
+pub spec fn marks_changes(blocks: [Block], title: Str, case: Case) -> Bool {
+  every at in 0..blocks.size * block_size {
+    changed_bit(blocks, at) == is_to_change(title, at, case)
+  }
+}
+
+pub spec fn is_to_change(title: Str, at: Int, case: Case) -> Bool {
+  model.is_in_wrong_case(title, at, case) and not model.in_code(title, at)
+}
+
+// No stage that's needed is skipped for this kind of work.
+pub spec fn is_enough(work: Work, title: Str, case: Case) -> Bool {
+  (work is :rare_letters) == not model.is_ordinary(title) and every at in 0..title.size {
+    if is_to_change(title, at, case) {
+      work is not :nothing and not (work is :letters_but_no_i and byte_at(title, at) is 'i' | 'I')
+    }
+  }
+}
+
 // Marks the common letters that are in the wrong case.
-pub inline fn find_changes(case: Case, edit blocks: [Block]) -> Work {
+pub inline fn find_changes(title: ProofOnly<Str>, case: Case, edit blocks: [Block]) -> Work {
+  proved require is_scanned(blocks, title), keeps_only_codes(blocks, title)
+  claim is_scanned(blocks, title), keeps_only_codes(blocks, title)
+  claim marks_changes(blocks, title, case), is_enough(result, title, case)
+
   everywhere = if case is :upper { ~u64(0) } else { 0 }
   at_initials = if case is :title { ~u64(0) } else { 0 }
   var any_changed: u64 = 0, any_i: u64 = 0, any_rare: u64 = 0, last_initial: u64 = 0
   bits.each_index(blocks.size, index => {
+    invariant last_initial == block_before(old blocks, index).initial
+    invariant every i in index..blocks.size { blocks[i] == (old blocks)[i] }
+    invariant every i in 0..index {
+      blocks[i] == with_changes((old blocks)[i], block_before(old blocks, i), case)
+    }
+
+    invariant any_changed != 0 or every i in 0..index { blocks[i].changed == 0 }
+    invariant any_i != 0 or every i in 0..index { changed_i(blocks[i]) == 0 }
+    invariant (any_rare == 0) == every i in 0..index { uncommon_in_words((old blocks)[i]) == 0 }
+
     edit block = blocks[index]
     initial_ends = block.initial | (advance(block.initial, last_initial) & block.second)
     capitals = everywhere | (at_initials & initial_ends)
@@ -133,6 +167,7 @@ pub inline fn find_changes(case: Case, edit blocks: [Block]) -> Work {
     last_initial = block.initial
   })
 
+  proof after_finding_changes(blocks, old blocks, title, case)
   if any_rare != 0 { return :rare_letters }
   if any_changed == 0 { return :nothing }
   if any_i == 0 { :letters_but_no_i } else { :common_letters }

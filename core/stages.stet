@@ -37,7 +37,7 @@ simd fn run_short(title: Str, case: Case, names: Lexicon, edit text: Text, edit 
   var room = [Block {}; max_short_blocks], bytes = [u8(0); (max_short_blocks + 1) * block_size]
   edit blocks = room[..scan.block_count(title)]
   scan.read(title, edit bytes, edit blocks)
-  work = scan.find_changes(case, edit blocks)
+  work = scan.find_changes(proof_only(title), case, edit blocks)
   map.reset(title.size)
   text.clear()
   if work is :nothing { return text.add(title) }
@@ -57,7 +57,7 @@ simd fn run_long(
   // The scan's copy of the title is finished with before `text` is written, so they share memory.
   var bytes = replace(edit text, "").into_bytes(), size: Size? = none
   scan.read_any(title, edit bytes, edit scratch.blocks)
-  work = scan.find_changes(case, edit scratch.blocks)
+  work = scan.find_changes(proof_only(title), case, edit scratch.blocks)
   map.reset(title.size)
   if work is not :nothing {
     scratch.rows.grow_to(2 * (scratch.blocks.size + 1) * block_size, 0)

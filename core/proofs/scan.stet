@@ -31,6 +31,10 @@ pub spec fn foreign_bit(blocks: [Block], at: Int) -> Bool {
   0 <= at < blocks.size * block_size and has_bit(blocks[at / block_size].foreign, at % block_size)
 }
 
+pub spec fn changed_bit(blocks: [Block], at: Int) -> Bool {
+  0 <= at < blocks.size * block_size and has_bit(blocks[at / block_size].changed, at % block_size)
+}
+
 pub spec fn rare_bit(blocks: [Block], at: Int) -> Bool {
   0 <= at < blocks.size * block_size and has_bit(blocks[at / block_size].rare, at % block_size)
 }

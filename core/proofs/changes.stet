@@ -1,0 +1,129 @@
+// Why `find_changes` marks the right letters, and asks for enough work.
+
+part of scan
+
+spec fn with_changes(block: Block, last: Block, case: Case) -> Block {
+  capitals = match case {
+    :upper => ~u64(0)
+    :lower => 0
+    :title => block.initial | (advance(block.initial, last.initial) & block.second)
+  }
+
+  wrong = (block.lower & capitals) | (block.upper & ~capitals)
+  Block { ..block, changed: wrong & ~(block.kept | block.rare) }
+}
+
+spec fn changed_i(block: Block) -> u64 { block.changed & block.any_i & ~block.second }
+
+spec fn uncommon_in_words(block: Block) -> u64 { block.unclassified & block.word }
+
+spec fn has_found_changes(blocks: [Block], was: [Block], title: Str, case: Case) -> Bool {
+  is_scanned(was, title)
+    and keeps_only_codes(was, title)
+    and blocks.size == was.size
+    and every i in 0..blocks.size {
+      blocks[i] == with_changes(was[i], block_before(was, i), case)
+    }
+}
+
+proof fn changed_lane(block: Block, last: Block, case: Case, k: Lane64) {
+  spec follows_initial = if k == 0 {
+    has_bit(last.initial, 63)
+  } else {
+    has_bit(block.initial, k - 1)
+  }
+
+  spec ends_initial = has_bit(block.initial, k) or (follows_initial and has_bit(block.second, k))
+  spec is_capital = case is :upper or (case is :title and ends_initial)
+
+  claim has_bit(with_changes(block, last, case).changed, k)
+      == (not has_bit(block.kept, k)
+        and not has_bit(block.rare, k)
+        and if is_capital { has_bit(block.lower, k) } else { has_bit(block.upper, k) }) by {
+    cases case
+  }
+}
+
+proof fn changed_at(blocks: [Block], was: [Block], title: Str, case: Case, at: Int) {
+  require has_found_changes(blocks, was, title, case), 0 <= at < blocks.size * block_size
+
+  spec (block, lane) = (blocks[at / block_size], at % block_size)
+
+  claim changed_bit(blocks, at) == is_to_change(title, at, case)
+  claim if changed_bit(blocks, at) {
+    block.changed != 0 and (changed_i(block) != 0 or byte_at(title, at) is not 'i' | 'I')
+  }
+
+  scanned_at(was, title, at)
+  if at > 0 { scanned_at(was, title, at - 1) }
+  changed_lane(was[at / block_size], block_before(was, at / block_size), case, lane)
+  prove kept_bit(was, at) == model.in_code(title, at)
+  prove initial_bit(was, at - 1) == model.is_initial(title, at - 1)
+  prove initial_bit(was, at - 1)
+    == if lane == 0 {
+      has_bit(block_before(was, at / block_size).initial, 63)
+    } else {
+      has_bit(block.initial, lane - 1)
+    }
+
+  prove not (model.is_inner(title, at) and model.is_initial(title, at))
+  prove has_bit(changed_i(block), lane)
+    == (changed_bit(blocks, at) and byte_at(title, at) is 'i' | 'I')
+}
+
+proof fn uncommon_at(blocks: [Block], title: Str, at: Int) {
+  require is_scanned(blocks, title), 0 <= at < blocks.size * block_size
+  claim has_bit(uncommon_in_words(blocks[at / block_size]), at % block_size)
+    == (model.is_uncommon(title, at - 1) and model.in_word(title, at - 1))
+
+  scanned_at(blocks, title, at)
+  model.utf8_around(title, at - 1)
+}
+
+proof fn ordinary_by_masks(blocks: [Block], title: Str) {
+  require is_scanned(blocks, title)
+  claim model.is_ordinary(title) == every i in 0..blocks.size { uncommon_in_words(blocks[i]) == 0 }
+
+  if model.is_ordinary(title) {
+    prove every i in 0..blocks.size { uncommon_in_words(blocks[i]) == 0 } by {
+      mask = uncommon_in_words(blocks[i])
+      bits.lowest_lane(mask)
+      if mask != 0 {
+        uncommon_at(blocks, title, i * block_size + mask.trailing_zeros())
+      }
+    }
+  } else {
+    prove every at in 0..title.size {
+      if model.is_uncommon(title, at) and model.in_word(title, at) {
+        uncommon_in_words(blocks[(at + 1) / block_size]) != 0
+      }
+    } by {
+      uncommon_at(blocks, title, at + 1)
+    }
+  }
+}
+
+proof fn after_finding_changes(blocks: [Block], was: [Block], title: Str, case: Case) {
+  require has_found_changes(blocks, was, title, case)
+  claim is_scanned(blocks, title),
+    keeps_only_codes(blocks, title),
+    marks_changes(blocks, title, case)
+  claim model.is_ordinary(title) == every i in 0..was.size { uncommon_in_words(was[i]) == 0 }
+  claim every at in 0..title.size {
+    block = blocks[at / block_size]
+    if is_to_change(title, at, case) {
+      block.changed != 0 and (changed_i(block) != 0 or byte_at(title, at) is not 'i' | 'I')
+    }
+  } by {
+    changed_at(blocks, was, title, case, at)
+  }
+
+  ordinary_by_masks(was, title)
+  prove every i in 0..blocks.size { fixed_part(blocks[i]) == fixed_part(was[i]) }
+  prove every at in 0..blocks.size * block_size { kept_bit(blocks, at) == kept_bit(was, at) }
+  prove every at in 0..blocks.size * block_size {
+    changed_bit(blocks, at) == is_to_change(title, at, case)
+  } by {
+    changed_at(blocks, was, title, case, at)
+  }
+}
