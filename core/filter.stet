@@ -6,7 +6,7 @@
 
 import random
 
-pub type Filter { cells: List<u32> }
+pub type Filter { cells: List<u32> } where cells.size > 0
 
 // Each has three bits.
 const patterns: List<u32> = {
@@ -21,12 +21,22 @@ pub fn Filter.new(phrase_count: Size) -> Filter {
 
 // Takes the hashes of a phrase's first word and, if it has more, its second.
 pub fn Filter.add(edit self, first: u64, second: u64?) {
+  // The phrase passes from now on, and so does whatever passed before.
+  claim @passes(pattern(first), second else first)
+  claim every bits: u32, hash: u64 {
+    if (old self).passes(bits, hash) { @passes(bits, hash) }
+  }
+
   @cells[@place(second else first)] |= pattern(first)
 }
 
 pub inline fn pattern(hash: u64) -> u32 { patterns[Int((hash >> 32) & 1023)] }
 
-inline fn Filter.place(self, hash: u64) -> Int { Int(hash.mul_high(u64(@cells.size))) }
+inline fn Filter.place(self, hash: u64) -> Int {
+  claim 0 <= result < @cells.size
+
+  Int(hash.mul_high(u64(@cells.size)))
+}
 
 // Whether a phrase may begin with the word whose pattern is `first`. `hash` is that of the next
 // word, or for a phrase of one word, its own.

@@ -1,0 +1,75 @@
+// Lemmas about words and their hashes.
+
+part of spaced
+
+// The number that a word's first `count` bytes make, lowest first.
+spec fn head(bytes: [u8], at: Int, count: Int) -> Int {
+  decreases count
+  claim result >= 0
+
+  if count <= 0 or byte_or_zero(bytes, at) == 0 { return 0 }
+  byte_or_zero(bytes, at) + 256 * head(bytes, at + 1, count - 1)
+}
+
+spec fn nth_byte(bytes: u64, n: Int) -> u64 {
+  if 0 <= n < 8 { (bytes >> (8 * n)) & 255 } else { 0 }
+}
+
+proof fn clears_from_the_first_zero(bytes: u64) {
+  claim before_zero(bytes)
+    == if nth_byte(bytes, 0) == 0 {
+      0
+    } else if nth_byte(bytes, 1) == 0 {
+      bytes & 0xff
+    } else if nth_byte(bytes, 2) == 0 {
+      bytes & 0xffff
+    } else if nth_byte(bytes, 3) == 0 {
+      bytes & 0xff_ffff
+    } else if nth_byte(bytes, 4) == 0 {
+      bytes & 0xffff_ffff
+    } else if nth_byte(bytes, 5) == 0 {
+      bytes & 0xff_ffff_ffff
+    } else if nth_byte(bytes, 6) == 0 {
+      bytes & 0xffff_ffff_ffff
+    } else if nth_byte(bytes, 7) == 0 {
+      bytes & 0xff_ffff_ffff_ffff
+    } else {
+      bytes
+    } by bits
+}
+
+proof fn loads_the_head(row: [u8], at: Size) {
+  require at + 8 <= row.size
+  claim before_zero(row.load_le64(at)) == head(row, at, 8)
+
+  bytes = row.load_le64(at)
+  loads_64(row, at)
+  clears_from_the_first_zero(bytes)
+  prove every n in 0..8 { nth_byte(bytes, n) == row[at + n] } by { cases n }
+  unfold head(row, at, 8) 9
+}
+
+// The word at `at` in `bytes` is the one at `other_at` in `other`.
+pub spec fn is_same_word(bytes: [u8], at: Int, other: [u8], other_at: Int) -> Bool {
+  every k in at..=word_end(bytes, at) {
+    byte_or_zero(bytes, k) == byte_or_zero(other, k - at + other_at)
+  }
+}
+
+proof fn same_head(bytes: [u8], at: Int, other: [u8], other_at: Int, count: Int) {
+  require is_same_word(bytes, at, other, other_at)
+  decreases count
+  claim head(bytes, at, count) == head(other, other_at, count)
+
+  if count > 0 and byte_or_zero(bytes, at) != 0 {
+    same_head(bytes, at + 1, other, other_at + 1, count - 1)
+  }
+}
+
+// A word gets the same hash wherever it stands, in a title or in a phrase.
+pub proof fn same_word_same_hash(bytes: [u8], at: Int, other: [u8], other_at: Int) {
+  require is_same_word(bytes, at, other, other_at)
+  claim word_hash(bytes, at) == word_hash(other, other_at)
+
+  same_head(bytes, at, other, other_at, 8)
+}
