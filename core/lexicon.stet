@@ -6,7 +6,7 @@
 import unicode
 import ./bits { block_size }
 import ./filter { Filter }
-import ./scan { Block, Work, each_word, is_initial, mark_listed, space_words }
+import ./scan { Block, Work, each_word, is_initial, mark_foreign, mark_kept, space_words }
 import ./spaced { hash_at, padding }
 import ./table { Table, Words, pair_key }
 
@@ -111,9 +111,9 @@ simd fn Lexicon.mark_entries(self, key: u64, rows: [u8], start: Size, edit block
   if not is_initial(blocks, start) { return }
   half = blocks.size * block_size
   words = Words { folded: rows[..half + padding], spelled: rows[half..][..half + padding] }
-  @phrases.each_match(key, words, start, (end, is_protected) => {
-    mark_listed(edit blocks, start, end, is_protected)
-  })
+  ends = @phrases.find(key, words, start)
+  mark_foreign(edit blocks, start, ends.foreign)
+  mark_kept(edit blocks, start, ends.protected)
 }
 
 // Folding an uncommon letter may change its size, so this folds the words into a row of their own.
@@ -144,9 +144,7 @@ fn Lexicon.mark_foreign_slowly(self, title: Str, rows: [u8], edit blocks: [Block
     for (cell_hash, key) in [(hash, hash), (next_hash, pair_key(hash, next_hash))] {
       if @filters[both_lists].passes(filter.pattern(hash), cell_hash)
           and is_initial(blocks, start) {
-        @phrases.each_match(key, words, at, (match_end, is_protected) => {
-          if not is_protected { foreign_end = max(foreign_end, match_end) }
-        })
+        foreign_end = max(foreign_end, @phrases.find(key, words, at).foreign)
       }
     }
 
@@ -154,5 +152,5 @@ fn Lexicon.mark_foreign_slowly(self, title: Str, rows: [u8], edit blocks: [Block
     at = next
   })
 
-  for (start, end) in found { mark_listed(edit blocks, start, end, is_protected: false) }
+  for (start, end) in found { mark_foreign(edit blocks, start, end) }
 }

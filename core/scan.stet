@@ -439,11 +439,10 @@ pub inline fn is_initial(blocks: [Block], at: Size) -> Bool {
   has(blocks[block_of(at)].initial, lane_of(at))
 }
 
-// A protected spelling is marked as foreign too, which does no harm and saves a branch.
-pub inline fn mark_listed(edit blocks: [Block], start: Size, end: Size, is_protected: Bool) {
-  kept = if is_protected { ~u64(0) } else { 0 }
-  bits.each_block(start, end, (index, span) => {
-    blocks[index].foreign |= span
-    blocks[index].kept |= span & kept
-  })
+pub inline fn mark_foreign(edit blocks: [Block], start: Size, end: Size) {
+  bits.each_block(start, end, (index, span) => { blocks[index].foreign |= span })
+}
+
+pub inline fn mark_kept(edit blocks: [Block], start: Size, end: Size) {
+  bits.each_block(start, end, (index, span) => { blocks[index].kept |= span })
 }

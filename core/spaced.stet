@@ -38,6 +38,32 @@ pub spec fn gap_end(words: [u8], at: Int) -> Int {
   if at >= words.size or byte_or_zero(words, at) != 0 { at } else { gap_end(words, at + 1) }
 }
 
+// A listed phrase, as its words with one zero between them.
+pub spec data Phrase { bytes: List<u8>, is_protected: Bool }
+
+// No word has a 1, so the table can end its records with that.
+pub spec fn is_phrase(bytes: [u8]) -> Bool {
+  bytes.size > 0 and bytes[0] != 0 and every k in 0..bytes.size {
+    bytes[k] != 1 and (bytes[k] != 0 or byte_or_zero(bytes, k + 1) != 0)
+  }
+}
+
+// Where the phrase ends if its bytes from `from` on are the words at `at`, and otherwise -1. Each
+// of its zeros matches a whole gap.
+pub spec fn phrase_end(phrase: [u8], from: Int, words: [u8], at: Int) -> Int {
+  decreases phrase.size - from
+  claim result == -1 or 0 <= at <= result < words.size
+
+  if not (0 <= at < words.size) or words[at] != byte_or_zero(phrase, from) { return -1 }
+  if from >= phrase.size { return at }
+  phrase_end(phrase, from + 1, words, if words[at] == 0 { gap_end(words, at) } else { at + 1 })
+}
+
+// A match that begins at `start` ends with a word. One that ends at `start` is no match.
+pub spec fn is_match_end(row: [u8], start: Int, end: Int) -> Bool {
+  0 <= start <= end < row.size - padding and (end == start or row[end] == 0)
+}
+
 // The hash of the word that starts at `at`. Nothing after the word affects it.
 pub spec fn word_hash(bytes: [u8], at: Int) -> u64 { u64.wrap(head(bytes, at, 8)) *% multiplier }
 

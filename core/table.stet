@@ -1,12 +1,18 @@
 // A hash table of both lists' phrases, keyed by how their first two words begin. A match usually
 // reads one line of slots and one record, and compares the whole phrase at once.
 
+part proofs/table
+
 import masks
-import ./spaced { padding }
+import ./bits
+import ./spaced { Phrase, is_match_end, is_phrase, is_row, padding, phrase_end, words_of }
 import ./trie { Trie }
 
 // A title's two rows of spaced words, case-folded and as they're typed.
 pub data Words { folded: [u8], spelled: [u8] }
+
+// Where the longest match in each list ends. With none, it's where the search began.
+pub data Ends { foreign: Size, protected: Size }
 
 pub type Table {
   // Each record is a phrase with a zero between its words, and then `record_end`.
@@ -20,6 +26,14 @@ pub type Table {
   more_foreign: Trie,
   more_protected: Trie,
 }
+  claim @groups.size > 0, @offset_mask < protected_bit
+  // The records have zeros on both sides, and each slot leads to a place among them.
+  claim @records.size > padding and @records[0] == 0
+  claim every at in @records.size - padding..@records.size { @records[at] == 0 }
+  claim every group in @groups {
+    every k in 0..slot_count { Int(group[k] & @offset_mask) < @records.size - padding }
+  }
+  claim (@offset_mask & (@offset_mask + 1)) == 0
 
 // A slot is 0 if it's free. Otherwise it has `protected_bit`, a tag from the key, and an offset.
 // The last item isn't a slot. It has a bit for each key of the group whose phrase is in a trie.
@@ -29,6 +43,18 @@ const slot_count = 15
 const max_alike = 4  // A match is compared with every record that has its tag.
 const protected_bit: u32 = 1 << 31
 const record_end: u8 = 1  // No word has this byte.
+
+// Whether the phrase has been added with this key.
+pub spec fn Table.holds(self, key: u64, phrase: Phrase) -> Bool {
+  opaque
+
+  group = @groups[@group_index(key)]
+  trie = if phrase.is_protected { @more_protected } else { @more_foreign }
+  is_phrase(phrase.bytes)
+    and ((any k in 0..slot_count { @is_in_slot(group[k], key, phrase) })
+      or ((group[slot_count] & overflow_bit(key, phrase.is_protected)) != 0
+        and trie.holds(phrase.bytes)))
+}
 
 // Takes a guess at the phrases' number and size. Too many, or four times the size, go in the tries.
 pub fn Table.new(phrase_count: Size, size: Size) -> Table {
@@ -46,7 +72,11 @@ pub fn Table.new(phrase_count: Size, size: Size) -> Table {
 // A phrase of one word has that word's hash as its key, and a longer one has this.
 pub inline fn pair_key(first: u64, second: u64) -> u64 { first +% second.rotate_left(29) }
 
-inline fn Table.group_index(self, key: u64) -> Int { Int(key.mul_high(u64(@groups.size))) }
+inline fn Table.group_index(self, key: u64) -> Int {
+  claim 0 <= result < @groups.size
+
+  Int(key.mul_high(u64(@groups.size)))
+}
 
 inline fn Table.tag(self, key: u64) -> u32 { u32.wrap(key >> 16) & ~(@offset_mask | protected_bit) }
 
@@ -56,61 +86,155 @@ inline fn overflow_bit(key: u64, is_protected: Bool) -> u32 {
 
 // Takes a phrase whose words have one zero between them. A foreign one has to be case-folded.
 pub fn Table.add(edit self, key: u64, phrase: [u8], is_protected: Bool) {
+  claim if is_phrase(phrase) { @holds(key, Phrase { bytes: phrase, is_protected }) }
+  claim every other_key: u64, other: Phrase {
+    if (old self).holds(other_key, other) { @holds(other_key, other) }
+  } by {
+    still_holds(self, old self, other_key, other)
+  }
+
   offset = @records.size - padding
-  label = @tag(key) | if is_protected { protected_bit } else { 0 }
-  edit group = @groups[@group_index(key)]
+  label = @label(key, is_protected)
+  index = @group_index(key)
   var alike = 0
-  for edit slot in group[..slot_count] {
+  for k in 0..slot_count {
+    slot = @groups[index][k]
     if slot == 0 and alike < max_alike and offset <= Int(@offset_mask) {
-      slot = label | u32(offset)
+      proof slot_parts(@offset_mask, key, is_protected, u32(offset))
+      @groups[index][k] = label | u32(offset)
       @records.grow_by(phrase.size + 1, 0)
       @records[offset..][..phrase.size].copy_from(phrase)
       @records[offset + phrase.size] = record_end
+      prove @is_in_slot(@groups[index][k], key, Phrase { bytes: phrase, is_protected })
+      prove @extends(old self)
       return
     }
 
     if (slot & ~@offset_mask) == label {
       rest = @records[Int(slot & @offset_mask)..].strip_prefix(phrase)
-      if rest?.first() == record_end { return }
+      if rest?.first() == record_end {
+        prove @is_in_slot(slot, key, Phrase { bytes: phrase, is_protected })
+        return
+      }
+
       alike += 1
     }
   }
 
-  group[slot_count] |= overflow_bit(key, is_protected)
+  @groups[index][slot_count] |= overflow_bit(key, is_protected)
   if is_protected { @more_protected.add(phrase) } else { @more_foreign.add(phrase) }
+  prove @extends(old self)
 }
 
-pub fn Table.shrink_to_fit(edit self) { @records.shrink_to_fit() }
+inline fn Table.label(self, key: u64, is_protected: Bool) -> u32 {
+  @tag(key) | if is_protected { protected_bit } else { 0 }
+}
 
-// Finds the phrases with this key that begin at `start`, and perhaps others that do. Calls `visit`
-// with where each ends and whether it's protected, or with `start` for some that don't match.
-pub inline fn Table.each_match(self, key: u64, words: Words, start: Size, visit: fn(Size, Bool)) {
-  group = @groups[@group_index(key)]
-  (tag, tag_mask) = (@tag(key), ~(@offset_mask | protected_bit))
-  var matches = u64(masks.bitmask_x16(k => (group[k] & tag_mask) == tag)) & ((1 << slot_count) - 1)
-  while matches != 0 {
-    slot = group[matches.trailing_zeros()]
-    matches &= matches - 1
-    is_protected = slot >= protected_bit
-    row = if is_protected { words.spelled } else { words.folded }
-    visit(match_end(@records[Int(slot & @offset_mask)..], row, start), is_protected)
+pub fn Table.shrink_to_fit(edit self) {
+  claim identical(self, old self)
+
+  @records.shrink_to_fit()
+}
+
+// Finds the phrases with this key that begin at `start`, and perhaps others that do.
+pub inline fn Table.find(self, key: u64, words: Words, start: Size) -> Ends {
+  proved require is_row(words.folded),
+    is_row(words.spelled),
+    words.folded.size == words.spelled.size
+  proved require start < words.folded.size - padding
+  claim is_match_end(words.folded, start, result.foreign),
+    is_match_end(words.spelled, start, result.protected)
+  claim every phrase: Phrase {
+    if @holds(key, phrase) { result.reaches(phrase, words, start) }
   }
 
-  if group[slot_count] == 0 { return }
+  group = @groups[@group_index(key)]
+  (tag, tag_mask) = (@tag(key), ~(@offset_mask | protected_bit))
+  matches = u64(masks.bitmask_x16(k => (group[k] & tag_mask) == tag)) & ((1 << slot_count) - 1)
+  prove every k in 0..64 {
+    has_bit(matches, k) == (k < slot_count and (group[k] & tag_mask) == tag)
+  }
+
+  var ends = Ends { foreign: start, protected: start }
+  for lane in bits.lanes(matches) {
+    invariant is_match_end(words.folded, start, ends.foreign),
+      is_match_end(words.spelled, start, ends.protected)
+    invariant every k in 0..min(_rest.lane(), slot_count) {
+      every phrase: Phrase {
+        if is_phrase(phrase.bytes) and has_bit(matches, k) and @is_in_slot(group[k], key, phrase) {
+          ends.reaches(phrase, words, start)
+        }
+      }
+    }
+
+    slot = group[lane]
+    is_protected = slot >= protected_bit
+    proof label_parts(@offset_mask, key, slot)
+    row = if is_protected { words.spelled } else { words.folded }
+    end = match_end(@records[Int(slot & @offset_mask)..], row, start)
+    prove every phrase: Phrase {
+      if @is_in_slot(slot, key, phrase) {
+        phrase.is_protected == is_protected
+          and is_record(@records[Int(slot & @offset_mask)..], phrase.bytes)
+      }
+    }
+
+    ends.foreign = max(ends.foreign, if is_protected { start } else { end })
+    ends.protected = max(ends.protected, if is_protected { end } else { start })
+  }
+
+  prove every k in 0..slot_count {
+    every phrase: Phrase {
+      if @is_in_slot(group[k], key, phrase) { has_bit(matches, k) }
+    }
+  } by {
+    label_parts(@offset_mask, key, group[k])
+  }
+
+  if group[slot_count] == 0 { return ends }
   if (group[slot_count] & overflow_bit(key, false)) != 0 {
-    visit(@more_foreign.match_end(words.folded, start), false)
+    ends.foreign = max(ends.foreign, @more_foreign.match_end(words.folded, start))
   }
 
   if (group[slot_count] & overflow_bit(key, true)) != 0 {
-    visit(@more_protected.match_end(words.spelled, start), true)
+    ends.protected = max(ends.protected, @more_protected.match_end(words.spelled, start))
+  }
+
+  ends
+}
+
+// If the phrase matches at `start`, its list's end is no earlier than its own.
+pub spec fn Ends.reaches(self, phrase: Phrase, words: Words, start: Int) -> Bool {
+  if phrase.is_protected {
+    phrase_end(phrase.bytes, 0, words_of(words.spelled), start) <= @protected
+  } else {
+    phrase_end(phrase.bytes, 0, words_of(words.folded), start) <= @foreign
   }
 }
 
 // Returns where a record's phrase ends, if it begins at `start`, and otherwise `start`.
 inline fn match_end(record: [u8], row: [u8], start: Size) -> Size {
+  proved require record.size >= padding, is_row(row), start < row.size - padding
+  claim is_match_end(row, start, result)
+  claim every phrase: Phrase {
+    if is_phrase(phrase.bytes) and is_record(record, phrase.bytes) {
+      phrase_end(phrase.bytes, 0, words_of(row), start) <= result
+    }
+  }
+
   (listed, typed) = (record[..32], row[start..][..32])
   size = masks.bitmask_x32(k => listed[k] != typed[k]).trailing_zeros()
   if size < 32 {
+    prove listed[size] != typed[size], every k in 0..size { record[k] == row[start + k] }
+    prove every phrase: Phrase {
+      end = phrase_end(phrase.bytes, 0, words_of(row), start)
+      if is_phrase(phrase.bytes) and is_record(record, phrase.bytes) and end >= 0 {
+        typed[size] == 0 and (listed[size] != record_end or end == start + size)
+      }
+    } by {
+      matches_after_equal_bytes(record, phrase.bytes, row, start, size)
+    }
+
     if typed[size] != 0 { return start }
     if listed[size] == record_end and start + size < row.size - padding { return start + size }
   }
@@ -120,8 +244,25 @@ inline fn match_end(record: [u8], row: [u8], start: Size) -> Size {
 
 // The same, for a phrase of any size, with any number of zeros between its words in the row.
 fn match_end_slowly(record: [u8], row: [u8], start: Size) -> Size {
+  proved require is_row(row), start < row.size - padding
+  claim is_match_end(row, start, result)
+  claim every phrase: Phrase {
+    if is_phrase(phrase.bytes) and is_record(record, phrase.bytes) {
+      phrase_end(phrase.bytes, 0, words_of(row), start) <= result
+    }
+  }
+
   var at = start
-  for byte in record {
+  for _from, byte in record {
+    invariant start <= at < row.size - padding
+    invariant every phrase: Phrase {
+      if is_phrase(phrase.bytes) and is_record(record, phrase.bytes) {
+        _from <= phrase.bytes.size
+          and phrase_end(phrase.bytes, 0, words_of(row), start)
+            == phrase_end(phrase.bytes, _from, words_of(row), at)
+      }
+    }
+
     if byte == record_end { break }
     if row[at] != byte { return start }
     at = if byte == 0 { spaced.next_word(row, at) else return start } else { at + 1 }

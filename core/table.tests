@@ -12,12 +12,8 @@ fn table_of(phrases: [Text], is_protected: Bool = false) -> Table {
 // Returns the longest phrase of one list that the text begins with. The row's padding repeats "b ".
 fn matched(table: Table, text: Str, in_protected: Bool = false) -> Text {
   row = "{text} {"b ".repeat(padding / 2)}".bytes.replace(" ", [0])
-  var longest = 0
-  table.each_match(key, Words { folded: row, spelled: row }, 0, (end, is_protected) => {
-    if is_protected == in_protected { longest = max(longest, end) }
-  })
-
-  text[..longest]
+  ends = table.find(key, Words { folded: row, spelled: row }, 0)
+  text[..if in_protected { ends.protected } else { ends.foreign }]
 }
 
 test "the longest phrase matches, whatever the gaps" {
@@ -58,12 +54,9 @@ test "phrases with different tags are found when their group is full" {
   for n, own_key in keys { table.add(own_key, "{n}", is_protected: n % 2 == 0) }
   for n, own_key in keys {
     row = concat(["{n}", [u8(0); 1 + padding]])
-    var found = List<Bool>()
-    table.each_match(own_key, Words { folded: row, spelled: row }, 0, (end, is_protected) => {
-      if end > 0 { found.push(is_protected) }
-    })
-
-    expect found == [n % 2 == 0]
+    ends = table.find(own_key, Words { folded: row, spelled: row }, 0)
+    size = "{n}".size
+    expect (ends.protected, ends.foreign) == if n % 2 == 0 { (size, 0) } else { (0, size) }
   }
 }
 

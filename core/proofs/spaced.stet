@@ -73,3 +73,18 @@ pub proof fn same_word_same_hash(bytes: [u8], at: Int, other: [u8], other_at: In
 
   same_head(bytes, at, other, other_at, 8)
 }
+
+// If a phrase matches, its next word is the one in the title, and the rest matches after that.
+pub proof fn matches_by_words(phrase: [u8], from: Int, words: [u8], at: Int) {
+  require 0 <= from <= phrase.size, phrase_end(phrase, from, words, at) >= 0
+  decreases phrase.size - from
+
+  spec to = word_end(phrase, from)
+  spec end = at + to - from
+
+  claim word_end(words, at) == end, end < words.size, is_same_word(phrase, from, words, at)
+  claim phrase_end(phrase, from, words, at)
+    == if to == phrase.size { end } else { phrase_end(phrase, to + 1, words, gap_end(words, end)) }
+
+  if byte_or_zero(phrase, from) != 0 { matches_by_words(phrase, from + 1, words, at + 1) }
+}

@@ -1,0 +1,100 @@
+// Why a phrase that's been added to the table is found.
+
+part of table
+
+// The bytes begin with this phrase's record.
+spec fn is_record(record: [u8], phrase: [u8]) -> Bool {
+  phrase.size < record.size
+    and record[phrase.size] == record_end
+    and every k in 0..phrase.size { record[k] == phrase[k] }
+}
+
+spec fn Table.is_in_slot(self, slot: u32, key: u64, phrase: Phrase) -> Bool {
+  offset = Int(slot & @offset_mask)
+  (slot & ~@offset_mask) == @label(key, phrase.is_protected)
+    and offset + phrase.bytes.size < @records.size - padding
+    and @records[offset + phrase.bytes.size] == record_end
+    and every k in 0..phrase.bytes.size { @records[offset + k] == phrase.bytes[k] }
+}
+
+spec fn label_of(offset_mask: u32, key: u64, is_protected: Bool) -> u32 {
+  (u32.wrap(key >> 16) & ~(offset_mask | protected_bit))
+    | if is_protected { protected_bit } else { 0 }
+}
+
+proof fn slot_parts(offset_mask: u32, key: u64, is_protected: Bool, offset: u32) {
+  require offset <= offset_mask < protected_bit, (offset_mask & (offset_mask + 1)) == 0
+
+  spec label = label_of(offset_mask, key, is_protected)
+
+  claim ((label | offset) & offset_mask) == offset,
+    ((label | offset) & ~offset_mask) == label by bits
+}
+
+proof fn label_parts(offset_mask: u32, key: u64, slot: u32) {
+  require offset_mask < protected_bit
+
+  spec tag_mask = ~(offset_mask | protected_bit)
+
+  claim if (slot & ~offset_mask) == label_of(offset_mask, key, true) {
+    slot >= protected_bit and (slot & tag_mask) == (u32.wrap(key >> 16) & tag_mask)
+  } by bits
+
+  claim if (slot & ~offset_mask) == label_of(offset_mask, key, false) {
+    slot < protected_bit and (slot & tag_mask) == (u32.wrap(key >> 16) & tag_mask)
+  } by bits
+}
+
+// Nothing that the table had has been moved or written over.
+spec fn Table.extends(self, was: Table) -> Bool {
+  @offset_mask == was.offset_mask
+    and @groups.size == was.groups.size
+    and @records.size >= was.records.size
+    and (every at in 0..was.records.size - padding { @records[at] == was.records[at] })
+    and (every i in 0..@groups.size, k in 0..slot_count {
+      was.groups[i][k] == 0 or @groups[i][k] == was.groups[i][k]
+    })
+    and (every i in 0..@groups.size { (was.groups[i][slot_count] & ~@groups[i][slot_count]) == 0 })
+    and (every phrase: Phrase {
+      if was.more_foreign.holds(phrase.bytes) { @more_foreign.holds(phrase.bytes) }
+    })
+    and (every phrase: Phrase {
+      if was.more_protected.holds(phrase.bytes) { @more_protected.holds(phrase.bytes) }
+    })
+}
+
+proof fn still_holds(table: Table, was: Table, key: u64, phrase: Phrase) {
+  require table.extends(was)
+  claim if was.holds(key, phrase) { table.holds(key, phrase) }
+
+  unfold was.holds(key, phrase)
+  unfold table.holds(key, phrase)
+  index = was.group_index(key)
+  prove index == table.group_index(key)
+  prove every k in 0..slot_count {
+    if is_phrase(phrase.bytes) and was.is_in_slot(was.groups[index][k], key, phrase) {
+      table.is_in_slot(table.groups[index][k], key, phrase)
+    }
+  }
+}
+
+// While a record and a row are the same, a match goes a byte at a time in both.
+proof fn matches_after_equal_bytes(record: [u8], phrase: [u8], row: [u8], start: Int, size: Int) {
+  require is_phrase(phrase),
+    is_record(record, phrase),
+    phrase_end(phrase, 0, words_of(row), start) >= 0
+  require 0 <= size < record.size,
+    start + size < row.size,
+    every k in 0..size { record[k] == row[start + k] }
+  decreases size
+
+  spec end = phrase_end(phrase, 0, words_of(row), start)
+
+  claim size <= phrase.size, start + size < row.size - padding
+  claim end == phrase_end(phrase, size, words_of(row), start + size)
+    or (size < phrase.size and phrase[size] != 0 and row[start + size] == 0)
+
+  if size > 0 {
+    matches_after_equal_bytes(record, phrase, row, start, size - 1)
+  }
+}

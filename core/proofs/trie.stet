@@ -1,0 +1,98 @@
+// Why a phrase that's been added to a trie is found.
+
+part of trie
+
+spec fn Trie.child(self, node: Size, word: [u8]) -> Size? {
+  @children.get((node, try @words.get(word)))
+}
+
+// The node that the phrase's words from `from` to `until` lead to.
+spec fn Trie.walk(self, phrase: [u8], from: Int, node: Size, until: Int) -> Size? {
+  decreases until - from
+
+  if from == until { return node }
+  if not (0 <= from < until) or from > phrase.size { return none }
+  to = word_end(phrase, from)
+  @walk(phrase, to + 1, try @child(node, phrase[from..to]), until)
+}
+
+spec fn Trie.leads_to_an_end(self, phrase: [u8], from: Int, node: Size) -> Bool {
+  @walk(phrase, from, node, phrase.size + 1) is some(last) and @phrase_ends.has(last)
+}
+
+spec fn Trie.extends(self, was: Trie) -> Bool {
+  (every word, number in was.words { @words.get(word) == number })
+    and (every step, node in was.children { @children.get(step) == node })
+    and (every node in was.phrase_ends { @phrase_ends.has(node) })
+}
+
+proof fn walk_survives(trie: Trie, was: Trie, phrase: [u8], from: Int, node: Size, until: Int) {
+  require trie.extends(was)
+  decreases until - from
+  claim if was.walk(phrase, from, node, until) is some(last) {
+    trie.walk(phrase, from, node, until) == last
+  }
+
+  if 0 <= from < until and from <= phrase.size {
+    to = word_end(phrase, from)
+    if was.child(node, phrase[from..to]) is some(next) {
+      prove trie.child(node, phrase[from..to]) == next
+      walk_survives(trie, was, phrase, to + 1, next, until)
+    }
+  }
+}
+
+proof fn walk_further(trie: Trie, phrase: [u8], from: Int, node: Size, until: Int) {
+  require 0 <= from <= until <= phrase.size
+  decreases until - from
+
+  spec end = word_end(phrase, until)
+
+  claim if trie.walk(phrase, from, node, until) is some(last) {
+    trie.walk(phrase, from, node, end + 1) == trie.child(last, phrase[until..end])
+  }
+
+  to = word_end(phrase, from)
+  if to < until and trie.child(node, phrase[from..to]) is some(next) {
+    walk_further(trie, phrase, to + 1, next, until)
+  }
+}
+
+// The rest of the phrase leads on from `node`, and matches the words from `at` to `end`.
+spec fn Trie.is_ahead(
+  self,
+  phrase: [u8],
+  from: Int,
+  node: Size,
+  words: [u8],
+  at: Int,
+  end: Int,
+) -> Bool {
+  0 <= from <= phrase.size
+    and @leads_to_an_end(phrase, from, node)
+    and 0 <= end == phrase_end(phrase, from, words, at)
+}
+
+proof fn step_toward(
+  trie: Trie,
+  phrase: [u8],
+  from: Int,
+  node: Size,
+  words: [u8],
+  at: Int,
+  end: Int,
+) {
+  require is_phrase(phrase), trie.is_ahead(phrase, from, node, words, at, end)
+
+  spec to = word_end(words, at)
+  spec next_at = spaced.gap_end(words, to)
+
+  claim trie.child(node, words[at..to]) is some(next)
+    and ((end == to and trie.phrase_ends.has(next))
+      or (end > to
+        and next_at < words.size
+        and trie.is_ahead(phrase, from + to - at + 1, next, words, next_at, end)))
+
+  spaced.matches_by_words(phrase, from, words, at)
+  prove words[at..to] == phrase[from..word_end(phrase, from)]
+}
