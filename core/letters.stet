@@ -59,6 +59,15 @@ pub fn change_case(letter: Char, case: Case, convention: Convention) -> Char {
   if case is :lower { small } else { capital }
 }
 
+// Case-folds a byte of a common letter, given the byte before it. İ stays apart from i.
+pub fn folded_byte(before: u8, byte: u8) -> u8 {
+  match (before, byte) {
+    (_, 'A'..='Z') | (0xc3, 0x80..=0x96 | 0x98..=0x9d) => byte + 0x20
+    (0xc4 | 0xc5, 0x9e) => 0x9f
+    else => byte
+  }
+}
+
 // Returns the character that starts at `at`, and its size.
 pub fn char_at(text: Str, at: Size) -> (Char, Size) {
   text.bytes.decode_char(at) else panic("a character starts here")

@@ -3,14 +3,28 @@
 // Most words aren't listed, and a filter turns them away. The few that pass are looked up in a
 // table. Both go by the hashes of words whose common letters are case-folded.
 
+part proofs/lexicon
+
 import unicode
 import ./bits { block_size }
 import ./filter { Filter }
-import ./scan { Block, Work, each_word, is_initial, mark_foreign, mark_kept, space_words }
-import ./spaced { hash_at, padding }
+import ./letters
+import ./model { occurrence_end }
+import ./scan { Block, Work, foreign_bit, is_initial, is_scanned, kept_bit }
+import ./spaced { Phrase, hash_at, is_phrase, padding, word_end, word_hash }
 import ./table { Table, Words, pair_key }
 
 pub type Lexicon { phrases: Table, filters: [Filter; 2] }
+
+// The table has the phrase, and each filter that a title may need it in lets it through.
+pub spec fn is_listed(names: Lexicon, phrase: Phrase) -> Bool {
+  opaque
+
+  is_phrase(phrase.bytes)
+    and names.phrases.holds(key_of(phrase), phrase)
+    and lets_through(names.filters[both_lists], phrase)
+    and (not phrase.is_protected or lets_through(names.filters[protected_only], phrase))
+}
 
 // These index `filters`, which lets a title choose one with no branch. Foreign words only matter
 // where an i changes.
@@ -46,32 +60,62 @@ fn estimate(entries: [Str], is_wanted: fn(Str) -> Bool) -> (Size, Size) {
   (count, size)
 }
 
-simd fn Lexicon.add(edit self, entries: [Str], is_protected: Bool) {
-  var bytes = List<u8>(), blocks = List<Block>(), phrase = "", rows = List<u8>()
+fn Lexicon.add(edit self, entries: [Str], is_protected: Bool) {
+  var bytes = List<u8>(), blocks = List<Block>(), phrase = ""
   for entry in entries {
     each_form(entry, form => {
-      scan.read_any(form, edit bytes, edit blocks)
-      phrase.clear()
-      each_word(blocks, (start, end) => {
-        if not phrase.is_empty() { phrase.push(0) }
-        for char in form[start..end].chars {
-          phrase.push_char(if is_protected { char } else { unicode.fold_char(char) })
-        }
-      })
+      spell(form, edit bytes, edit blocks, edit phrase)
+      if not is_protected { phrase = unicode.fold_simple(phrase) }
 
       // The conventions differ only for i, so a foreign entry without one would change nothing.
       if phrase.is_empty() or not (is_protected or phrase.has('i')) { return }
-
-      // The phrase is scanned as a title would be, so that it gets the same hashes.
-      scan.read_any(phrase, edit bytes, edit blocks)
-      rows.grow_to(2 * blocks.size * block_size, 0)
-      space_words(bytes, blocks, edit rows)
-      (first, second) = spaced.first_hashes(rows, phrase.size)
-      @filters[both_lists].add(first, second)
-      if is_protected { @filters[protected_only].add(first, second) }
-      @phrases.add(second.map(hash => pair_key(first, hash)) else first, phrase.bytes, is_protected)
+      @add_phrase(phrase.bytes, is_protected, edit bytes)
     })
   }
+}
+
+// Replaces `phrase` with an entry's words, and a zero between each two. The lists are scratch.
+fn spell(entry: Str, edit bytes: List<u8>, edit blocks: List<Block>, edit phrase: Text) {
+  scan.read_any(entry, edit bytes, edit blocks)
+  phrase.clear()
+  for index in 0..blocks.size {
+    proof scan.starts_by_mask(blocks, entry, index)
+    for lane in bits.lanes(blocks[index].start) {
+      start = index * block_size + lane
+      if not phrase.is_empty() { phrase.push(0) }
+      phrase.add(entry[start..scan.word_end(proof_only(entry), blocks, start)])
+    }
+  }
+}
+
+// Takes a phrase that's case-folded, unless it's protected. `row` is scratch.
+fn Lexicon.add_phrase(edit self, phrase: [u8], is_protected: Bool, edit row: List<u8>) {
+  spec added = Phrase { bytes: phrase, is_protected }
+
+  claim if is_phrase(phrase) { is_listed(self, added) }
+  claim every other: Phrase {
+    if is_listed(old self, other) { is_listed(self, other) }
+  }
+
+  // A title's words are hashed with their common letters folded, so the phrase's have to be too.
+  row.clear()
+  for at, byte in phrase {
+    invariant row == hashed_form(added)[..at]
+
+    before = if at == 0 { 0 } else { phrase[at - 1] }
+    row.push(if is_protected { letters.folded_byte(before, byte) } else { byte })
+  }
+
+  row.grow_by(padding, 0)
+  first = hash_at(row, 0)
+  first_end = phrase.find_or_end(0)
+  second = if first_end < phrase.size { hash_at(row, first_end + 1) } else { none }
+  prove first_end == word_end(phrase, 0)
+  proof spaced.same_word_same_hash(hashed_form(added), 0, row, 0)
+  proof spaced.same_word_same_hash(hashed_form(added), first_end + 1, row, first_end + 1)
+  @filters[both_lists].add(first, second)
+  if is_protected { @filters[protected_only].add(first, second) }
+  @phrases.add(second.map(hash => pair_key(first, hash)) else first, phrase, is_protected)
 }
 
 // Calls `visit` with an entry as it's listed, composed and decomposed.
@@ -83,74 +127,262 @@ fn each_form(entry: Str, visit: fn(Str)) {
   }
 }
 
+// Wherever the title has the phrase, it's kept if it's protected, and otherwise marked as foreign.
+pub spec fn is_marked(phrase: Phrase, title: Str, blocks: [Block]) -> Bool {
+  every start in 0..title.size { is_marked_at(phrase, title, blocks, start) }
+}
+
+pub spec fn is_marked_at(phrase: Phrase, title: Str, blocks: [Block], start: Int) -> Bool {
+  every at in start..occurrence_end(phrase, title, start) {
+    if phrase.is_protected { kept_bit(blocks, at) } else { foreign_bit(blocks, at) }
+  }
+}
+
+// The blocks differ from what they were only by more marks, and no word is partly kept.
+pub spec fn adds_marks(blocks: [Block], was: [Block], title: Str) -> Bool {
+  opaque
+
+  blocks.size == was.size
+    and (every i in 0..blocks.size {
+      blocks[i] == Block { ..was[i], kept: blocks[i].kept, foreign: blocks[i].foreign }
+    })
+    and (every at in 0..blocks.size * block_size { kept_bit(blocks, at) or not kept_bit(was, at) })
+    and (every at in 0..blocks.size * block_size {
+      foreign_bit(blocks, at) or not foreign_bit(was, at)
+    })
+    and (not scan.keeps_whole_words(was, title) or scan.keeps_whole_words(blocks, title))
+}
+
 // Adds the listed words of a title to its `foreign` and `kept` masks. `rows` has its spaced words.
 pub inline fn mark(lexicon: Lexicon, title: Str, work: Work, rows: [u8], edit blocks: [Block]) {
+  proved require is_scanned(blocks, title), has_rows(rows, title)
+  claim adds_marks(blocks, old blocks, title)
+
+  // No protected spelling is missed, and in a title of common letters no foreign word is.
+  claim every phrase: Phrase {
+    if is_listed(lexicon, phrase) and (phrase.is_protected or work is :common_letters) {
+      is_marked(phrase, title, blocks)
+    }
+  }
+
+  proof no_marks(blocks, title)
   if work is :rare_letters { lexicon.mark_foreign_slowly(title, rows, edit blocks) }
-  passing = lexicon.filters[if work is :common_letters { both_lists } else { protected_only }]
+  spec before = blocks
+  proof still_scanned(blocks, old blocks, title)
+  lexicon.mark_by_filter(
+    proof_only(title),
+    if work is :common_letters { both_lists } else { protected_only },
+    rows,
+    edit blocks,
+  )
+  proof more_marks(blocks, before, old blocks, title)
+}
 
-  // The first word has none before it. Only a full cell passes this pattern, which does no harm.
-  var last_start = 0, last_pattern = ~u32(0)
+// The first word has none before it. Only a full cell passes this pattern, which does no harm.
+type LastWord {
+  start: Size = 0,
+  pattern: u32 = ~u32(0),
+  known_start: ProofOnly<Int> = proof_only(-1),
+}
+
+// Looks up the words and the pairs of words that one of the filters passes.
+inline fn Lexicon.mark_by_filter(
+  self,
+  title: ProofOnly<Str>,
+  lists: Size,
+  rows: [u8],
+  edit blocks: [Block],
+) {
+  require lists <= both_lists
+  proved require is_scanned(blocks, title), has_rows(rows, title)
+  claim adds_marks(blocks, old blocks, title)
+  claim every phrase: Phrase {
+    if @seeks(lists, phrase) { is_marked(phrase, title, blocks) }
+  }
+
+  var last = LastWord {}
+  proof no_marks(blocks, title)
   bits.each_index(blocks.size, index => {
-    for lane in bits.lanes(blocks[index].start) {
-      start = index * block_size + lane
-      hash = hash_at(rows, start)
-      pattern = filter.pattern(hash)
-      if passing.passes(last_pattern, hash) {
-        key = pair_key(hash_at(rows, last_start), hash)
-        lexicon.mark_entries(key, rows, last_start, edit blocks)
-      }
+    invariant adds_marks(blocks, old blocks, title),
+      @has_found(lists, title, blocks, last.known_start)
+    invariant last.is_before(index * block_size, title, rows)
 
-      if passing.passes(pattern, hash) { lexicon.mark_entries(hash, rows, start, edit blocks) }
-      (last_start, last_pattern) = (start, pattern)
+    proof still_scanned(blocks, old blocks, title)
+    proof scan.starts_by_mask(blocks, title, index)
+    for lane in bits.lanes(blocks[index].start) {
+      invariant adds_marks(blocks, old blocks, title),
+        @has_found(lists, title, blocks, last.known_start)
+      invariant last.is_before(index * block_size + _rest.lane(), title, rows)
+
+      spec was = blocks
+      proof still_scanned(blocks, old blocks, title)
+      last = @mark_word(title, lists, rows, last, index * block_size + lane, edit blocks)
+      proof more_marks(blocks, was, old blocks, title)
     }
   })
+
+  proof found_all(self, lists, title, rows, blocks, last.known_start)
+}
+
+// Looks up the word at `start`, by itself and with the one before it.
+inline fn Lexicon.mark_word(
+  self,
+  title: ProofOnly<Str>,
+  lists: Size,
+  rows: [u8],
+  last: LastWord,
+  start: Size,
+  edit blocks: [Block],
+) -> LastWord {
+  require lists <= both_lists
+  proved require is_scanned(blocks, title), has_rows(rows, title), model.starts_word(title, start)
+  proved require last.is_before(start, title, rows),
+    @has_found(lists, title, blocks, last.known_start)
+  claim adds_marks(blocks, old blocks, title), @has_found(lists, title, blocks, start)
+  claim result.known_start == start, result.is_before(start + 1, title, rows)
+
+  passing = @filters[lists]
+  hash = hash_at(rows, start)
+  pattern = filter.pattern(hash)
+  proof no_marks(blocks, title)
+  if passing.passes(last.pattern, hash) {
+    key = pair_key(hash_at(rows, last.start), hash)
+    @mark_entries(title, key, rows, last.start, edit blocks)
+  }
+
+  spec between = blocks
+  proof still_scanned(blocks, old blocks, title)
+  proof no_marks(blocks, title)
+  if passing.passes(pattern, hash) { @mark_entries(title, hash, rows, start, edit blocks) }
+  proof found_up_to(self, lists, title, rows, old blocks, between, blocks, last.known_start, start)
+  proof more_marks(blocks, between, old blocks, title)
+  LastWord { start, pattern, known_start: proof_only(start) }
 }
 
 // Marks the entries with this key that begin at `start`.
-simd fn Lexicon.mark_entries(self, key: u64, rows: [u8], start: Size, edit blocks: [Block]) {
+simd fn Lexicon.mark_entries(
+  self,
+  title: ProofOnly<Str>,
+  key: u64,
+  rows: [u8],
+  start: Size,
+  edit blocks: [Block],
+) {
+  proved require is_scanned(blocks, title), has_rows(rows, title), start <= title.size
+  claim adds_marks(blocks, old blocks, title), @has_looked_up(key, title, blocks, start)
+
+  proof no_marks(blocks, title)
+  proof scan.scanned_at(blocks, title, start)
   if not is_initial(blocks, start) { return }
   half = blocks.size * block_size
   words = Words { folded: rows[..half + padding], spelled: rows[half..][..half + padding] }
+  prove spaced.words_of(words.spelled) == model.spelled_words(title)
+  prove spaced.words_of(words.folded) == model.folded(model.spelled_words(title))
   ends = @phrases.find(key, words, start)
-  mark_foreign(edit blocks, start, ends.foreign)
-  mark_kept(edit blocks, start, ends.protected)
+  scan.mark_foreign(edit blocks, start, ends.foreign)
+  spec foreign = blocks
+  scan.mark_kept(edit blocks, start, ends.protected)
+  prove every at in 0..half {
+    foreign_bit(blocks, at) == foreign_bit(foreign, at)
+      and kept_bit(foreign, at) == kept_bit(old blocks, at)
+  }
+
+  prove ends.protected == start or not model.in_word(title, ends.protected)
 }
 
 // Folding an uncommon letter may change its size, so this folds the words into a row of their own.
 fn Lexicon.mark_foreign_slowly(self, title: Str, rows: [u8], edit blocks: [Block]) {
+  proved require is_scanned(blocks, title), has_rows(rows, title)
+  claim adds_marks(blocks, old blocks, title)
+
+  proof no_marks(blocks, title)
   if blocks.all(block => (block.any_i & ~block.second) == 0) { return }
+  row = folded_row(title, rows, blocks)
+  var at: Size = 0, foreign_end = 0
+  spec var last = -1
+  for index in 0..blocks.size {
+    invariant is_scanned(blocks, title), adds_marks(blocks, old blocks, title)
+    invariant is_last_word(title, last, index * block_size), has_words_left(row, at, title, last)
+
+    proof scan.starts_by_mask(blocks, title, index)
+    for lane in bits.lanes(blocks[index].start) {
+      invariant is_scanned(blocks, title), adds_marks(blocks, old blocks, title)
+      invariant is_last_word(title, last, index * block_size + _rest.lane()),
+        has_words_left(row, at, title, last)
+
+      start = index * block_size + lane
+      proof no_start_between(title, last + 1, start)
+      proof first_zero(row, at)
+      next = at + row[at..].find_or_end(0) + 1
+      if is_initial(blocks, start) { foreign_end = max(foreign_end, @foreign_end(row, at, next)) }
+      spec was = blocks
+      if at < foreign_end {
+        scan.mark_foreign(edit blocks, start, scan.word_end(proof_only(title), blocks, start))
+      }
+
+      prove every k in 0..blocks.size * block_size { kept_bit(blocks, k) == kept_bit(was, k) }
+      proof more_marks(blocks, was, old blocks, title)
+      proof still_scanned(blocks, old blocks, title)
+      at = next
+      spec last = start
+    }
+  }
+}
+
+// Returns where the longest foreign phrase that begins at `at` in a folded row ends, or else `at`.
+// `next` is the next word's start.
+inline fn Lexicon.foreign_end(self, row: [u8], at: Size, next: Size) -> Size {
+  proved require spaced.is_row(row), at < next <= row.size - padding
+
+  words = Words { folded: row, spelled: row }
+  (hash, next_hash) = (hash_at(row, at), hash_at(row, next))
+  var end = at
+
+  // A phrase of one word may begin here, and so may a longer one.
+  for (cell_hash, key) in [(hash, hash), (next_hash, pair_key(hash, next_hash))] {
+    if @filters[both_lists].passes(filter.pattern(hash), cell_hash) {
+      end = max(end, @phrases.find(key, words, at).foreign)
+    }
+  }
+
+  end
+}
+
+// Returns the title's words, wholly case-folded, with a zero after each.
+fn folded_row(title: Str, rows: [u8], blocks: [Block]) -> List<u8> {
+  proved require is_scanned(blocks, title), has_rows(rows, title)
+  claim result.size == padding or spaced.is_row(result), has_words_left(result, 0, title, -1)
+
   var row = List<u8>()
   row.reserve(title.size + 1 + padding)
-  each_word(blocks, (start, end) => {
-    var rare: u64 = 0
-    bits.each_block(start, end, (index, span) => { rare |= blocks[index].unclassified & span })
-    if rare == 0 {
-      row.extend(rows[start..end])
-    } else {
-      row.extend(unicode.fold_simple(title[start..end]))
-    }
+  spec var last = -1
+  for index in 0..blocks.size {
+    invariant is_last_word(title, last, index * block_size), has_words_so_far(row, title, last)
 
-    row.push(0)
-  })
+    proof scan.starts_by_mask(blocks, title, index)
+    for lane in bits.lanes(blocks[index].start) {
+      invariant is_last_word(title, last, index * block_size + _rest.lane()),
+        has_words_so_far(row, title, last)
 
-  row.grow_by(padding, 0)
-  words = Words { folded: row, spelled: row }
-  var at = 0, foreign_end = 0, found = List<(Size, Size)>()
-  each_word(blocks, (start, end) => {
-    next = at + row[at..].find_or_end(0) + 1
-    (hash, next_hash) = (hash_at(row, at), hash_at(row, next))
-
-    // A phrase of one word may begin here, and so may a longer one.
-    for (cell_hash, key) in [(hash, hash), (next_hash, pair_key(hash, next_hash))] {
-      if @filters[both_lists].passes(filter.pattern(hash), cell_hash)
-          and is_initial(blocks, start) {
-        foreign_end = max(foreign_end, @phrases.find(key, words, at).foreign)
+      start = index * block_size + lane
+      end = scan.word_end(proof_only(title), blocks, start)
+      proof no_start_between(title, last + 1, start)
+      var rare: u64 = 0
+      bits.each_block(start, end, (other, span) => { rare |= blocks[other].unclassified & span })
+      if rare == 0 {
+        row.extend(rows[start..end])
+      } else {
+        row.extend(unicode.fold_simple(title[start..end]))
       }
+
+      row.push(0)
+      spec last = start
     }
+  }
 
-    if at < foreign_end { found.push((start, end)) }
-    at = next
-  })
-
-  for (start, end) in found { mark_foreign(edit blocks, start, end) }
+  proof no_start_between(title, last + 1, title.size)
+  spec words = row
+  row.grow_by(padding, 0)
+  prove row[..row.size - padding] == words
+  row
 }

@@ -2,7 +2,9 @@
 //
 // Each function takes any offset, as if the title had zeros on both sides.
 
+import ./bits { block_size }
 import ./letters { Case, Kind }
+import ./spaced { Phrase, byte_or_zero }
 
 pub spec fn byte_at(title: Str, at: Int) -> u8 {
   if 0 <= at < title.size { title.bytes[at] } else { 0 }
@@ -105,6 +107,14 @@ pub spec fn starts_word(title: Str, at: Int) -> Bool {
   in_word(title, at) and not in_word(title, at - 1)
 }
 
+// Whether the bytes from `start` to `end` are one whole word or suffix.
+pub spec fn is_word(title: Str, start: Int, end: Int) -> Bool {
+  0 <= start < end <= title.size
+    and not in_word(title, start - 1)
+    and not in_word(title, end)
+    and every at in start..end { in_word(title, at) }
+}
+
 // Whether a word starts here that isn't a suffix.
 pub spec fn is_initial(title: Str, at: Int) -> Bool {
   starts_word(title, at) and not ends_apostrophe(title, at - 1)
@@ -146,6 +156,39 @@ pub spec fn is_in_wrong_case(title: Str, at: Int, case: Case) -> Bool {
 // Whether the title's words have only ASCII and the common letters. Most Turkish titles do.
 pub spec fn is_ordinary(title: Str) -> Bool {
   every at in 0..title.size { not (is_uncommon(title, at) and in_word(title, at)) }
+}
+
+// The title with a zero for each byte that isn't in a word, and more up to a whole number of
+// blocks.
+pub spec fn spelled_words(title: Str) -> [u8] {
+  opaque
+
+  claim result.size == (title.size / block_size + 1) * block_size
+  claim every at in 0..result.size {
+    result[at] == if in_word(title, at) { byte_at(title, at) } else { 0 }
+  }
+
+  range_list(0, (title.size / block_size + 1) * block_size)
+    .map(at => if in_word(title, at) { byte_at(title, at) } else { 0 })
+}
+
+// The same bytes, with the common letters case-folded.
+pub spec fn folded(bytes: [u8]) -> [u8] {
+  opaque
+
+  claim result.size == bytes.size
+  claim every at in 0..bytes.size {
+    result[at] == letters.folded_byte(byte_or_zero(bytes, at - 1), bytes[at])
+  }
+
+  range_list(0, bytes.size)
+    .map(at => letters.folded_byte(byte_or_zero(bytes, at - 1), byte_or_zero(bytes, at)))
+}
+
+// Where a phrase ends if the title has it at `start`, and otherwise -1.
+pub spec fn occurrence_end(phrase: Phrase, title: Str, start: Int) -> Int {
+  words = if phrase.is_protected { spelled_words(title) } else { folded(spelled_words(title)) }
+  if is_initial(title, start) { spaced.phrase_end(phrase.bytes, 0, words, start) } else { -1 }
 }
 
 proof fn whole_char(title: Str, at: Int) {
@@ -203,4 +246,11 @@ pub proof fn rare_letters_are_in_words(title: Str, at: Int) {
 
   utf8_around(title, at)
   utf8_around(title, at + 1)
+}
+
+// A code takes in the whole of its compound.
+pub proof fn codes_are_whole(title: Str, at: Int) {
+  claim if in_compound(title, at - 1) and in_compound(title, at) {
+    in_code(title, at - 1) == in_code(title, at)
+  }
 }

@@ -3,7 +3,7 @@
 // Vector code classifies ASCII and the *common* two-byte letters, which are Turkish's and most of
 // Latin-1's. Any other character is looked up singly, and corrects the masks.
 
-part proofs/scan, proofs/changes
+part proofs/scan, proofs/changes, proofs/words
 
 import masks { Lane64 }
 import ./bits { Row, advance, bit, block_of, block_size, has, lane_of }
@@ -40,6 +40,20 @@ pub spec fn keeps_only_codes(blocks: [Block], title: Str) -> Bool {
     and every index in 0..blocks.size { blocks[index].foreign == 0 }
 }
 
+pub spec fn keeps_whole_words(blocks: [Block], title: Str) -> Bool {
+  every at in 1..title.size {
+    if model.in_word(title, at - 1) and model.in_word(title, at) {
+      kept_bit(blocks, at - 1) == kept_bit(blocks, at)
+    }
+  }
+}
+
+// The bytes begin with the title, and zeros to the end of its last block.
+pub spec fn is_copy(bytes: [u8], title: Str) -> Bool {
+  size = (title.size / block_size + 1) * block_size
+  bytes.size >= size and every at in 0..size { bytes[at] == byte_at(title, at) }
+}
+
 // There's always a bit for the position after the title's last byte.
 pub inline fn block_count(title: Str) -> Size { block_of(title.size) + 1 }
 
@@ -47,7 +61,7 @@ pub inline fn block_count(title: Str) -> Size { block_of(title.size) + 1 }
 pub inline fn read(title: Str, edit bytes: [u8], edit blocks: [Block]) {
   require blocks.size == block_count(title), bytes.size >= blocks.size * block_size
   claim is_scanned(blocks, title), keeps_only_codes(blocks, title)
-  claim every at in 0..blocks.size * block_size { bytes[at] == byte_at(title, at) }
+  claim is_copy(bytes, title)
 
   unclassified = read_common(title, edit bytes, edit blocks)
   proof after_first_pass(blocks, title)
@@ -74,7 +88,7 @@ pub inline fn read(title: Str, edit bytes: [u8], edit blocks: [Block]) {
 // Does the vector code's part. Returns 0 if it leaves no character to be looked up.
 inline fn read_common(title: Str, edit bytes: [u8], edit blocks: [Block]) -> u64 {
   require blocks.size == block_count(title), bytes.size >= blocks.size * block_size
-  claim every at in 0..blocks.size * block_size { bytes[at] == byte_at(title, at) }
+  claim is_copy(bytes, title)
   claim every i in 0..blocks.size { is_first_pass(blocks[i], title, i) }
   claim result != 0 or every block in blocks { block.unclassified == 0 }
 
@@ -173,24 +187,54 @@ pub inline fn find_changes(title: ProofOnly<Str>, case: Case, edit blocks: [Bloc
   if any_i == 0 { :letters_but_no_i } else { :common_letters }
 }
 
+// The rows have the title's folded words and then its spelled ones, each up to `done`.
+pub spec fn has_words(rows: [u8], title: Str, done: Int) -> Bool {
+  spelled = model.spelled_words(title)
+  done <= spelled.size
+    and rows.size >= 2 * spelled.size
+    and (every at in 0..done { rows[at] == model.folded(spelled)[at] })
+    and (every at in 0..done { rows[spelled.size + at] == spelled[at] })
+}
+
 // Copies the title's words to two rows, one after the other, in which the remaining bytes are zero.
 // In the first, the common letters are case-folded too.
-pub inline fn space_words(bytes: [u8], blocks: [Block], edit rows: [u8]) {
+pub inline fn space_words(title: ProofOnly<Str>, bytes: [u8], blocks: [Block], edit rows: [u8]) {
+  proved require is_scanned(blocks, title),
+    is_copy(bytes, title),
+    rows.size >= 2 * blocks.size * block_size
+  claim has_words(rows, title, blocks.size * block_size)
+
   bits.each_index(blocks.size, index => {
-    block = blocks[index]
-    source = bytes[index * block_size..][..block_size]
-    var row: Row = [0; block_size]
-    for k in 0..block_size {
-      row[k] = if has(block.word, k) { source[k] } else { 0 }
+    invariant has_words(rows, title, index * block_size)
+
+    (spelled, folded) = spaced_rows(blocks[index], bytes[index * block_size..][..block_size])
+    prove every at in index * block_size..(index + 1) * block_size {
+      spelled[at - index * block_size] == model.spelled_words(title)[at]
+        and folded[at - index * block_size] == model.folded(model.spelled_words(title))[at]
+    } by {
+      spaced_at(blocks, title, at)
     }
 
-    rows[(blocks.size + index) * block_size..][..block_size].copy_from(row)
-
-    // Folding is lowercasing, except that İ stays apart from i.
-    capitals = block.upper & ~(block.any_i & block.second)
-    for k in 0..block_size { row[k] = flipped(row[k], has(capitals, k)) }
-    rows[index * block_size..][..block_size].copy_from(row)
+    rows[(blocks.size + index) * block_size..][..block_size].copy_from(spelled)
+    rows[index * block_size..][..block_size].copy_from(folded)
   })
+}
+
+inline fn spaced_rows(block: Block, source: [u8]) -> (Row, Row) {
+  require source.size == block_size
+  claim every k in 0..block_size {
+    (result.0[k], result.1[k]) == spaced_bytes(block, k, source[k])
+  }
+
+  var spelled: Row = [0; block_size], folded: Row = [0; block_size]
+  for k in 0..block_size {
+    spelled[k] = if has(block.word, k) { source[k] } else { 0 }
+  }
+
+  // Folding is lowercasing, except that İ stays apart from i.
+  capitals = block.upper & ~(block.any_i & block.second)
+  for k in 0..block_size { folded[k] = flipped(spelled[k], has(capitals, k)) }
+  (spelled, folded)
 }
 
 inline fn is_between(byte: u8, low: u8, count: u8) -> Bool { byte -% low < count }
@@ -409,16 +453,29 @@ inline fn fill_codes_backward(edit blocks: [Block]) {
   })
 }
 
-// Calls `visit` with the start and end of each word and suffix.
-pub fn each_word(blocks: [Block], visit: fn(Size, Size)) {
-  var start: Size = 0, last_word: u64 = 0
-  for index, block in blocks {
-    for lane in bits.lanes(block.word ^ advance(block.word, last_word)) {
-      at = index * block_size + lane
-      if has(block.word, lane) { start = at } else { visit(start, at) }
+// Returns the end of the word or suffix that begins at `start`.
+pub inline fn word_end(title: ProofOnly<Str>, blocks: [Block], start: Size) -> Size {
+  proved require is_scanned(blocks, title), model.starts_word(title, start)
+  claim model.is_word(title, start, result), title.is_boundary(start), title.is_boundary(result)
+
+  proof words_by_mask(blocks, title)
+  var index = block_of(start)
+  var outside = ~blocks[index].word & ~bits.below(lane_of(start))
+  loop {
+    invariant block_of(start) <= index < blocks.size
+    invariant every at in start..index * block_size { model.in_word(title, at) }
+    invariant every at in index * block_size..(index + 1) * block_size {
+      has_bit(outside, at - index * block_size) == (at >= start and not word_bit(blocks, at))
     }
 
-    last_word = block.word
+    decreases blocks.size - index
+
+    proof bits.lowest_lane(outside)
+    if outside != 0 { return index * block_size + outside.trailing_zeros() }
+    prove not word_bit(blocks, title.size)
+    prove every at in start..(index + 1) * block_size { word_bit(blocks, at) }
+    index += 1
+    outside = ~blocks[index].word
   }
 }
 
@@ -426,7 +483,7 @@ pub fn each_word(blocks: [Block], visit: fn(Size, Size)) {
 pub simd fn read_any(title: Str, edit bytes: List<u8>, edit blocks: List<Block>) {
   claim is_scanned(blocks, title), keeps_only_codes(blocks, title)
   claim bytes.size >= (blocks.size + 1) * block_size
-  claim every at in 0..blocks.size * block_size { bytes[at] == byte_at(title, at) }
+  claim is_copy(bytes, title)
 
   count = block_count(title)
   bytes.grow_to((count + 1) * block_size, 0)
@@ -436,13 +493,62 @@ pub simd fn read_any(title: Str, edit bytes: List<u8>, edit blocks: List<Block>)
 }
 
 pub inline fn is_initial(blocks: [Block], at: Size) -> Bool {
+  proved require at < blocks.size * block_size
+  claim result == initial_bit(blocks, at)
+
   has(blocks[block_of(at)].initial, lane_of(at))
 }
 
 pub inline fn mark_foreign(edit blocks: [Block], start: Size, end: Size) {
-  bits.each_block(start, end, (index, span) => { blocks[index].foreign |= span })
+  proved require start <= end < blocks.size * block_size
+  claim every i in 0..blocks.size {
+    blocks[i] == Block { ..(old blocks)[i], foreign: blocks[i].foreign }
+  }
+
+  claim every at in 0..blocks.size * block_size {
+    foreign_bit(blocks, at) == (foreign_bit(old blocks, at) or start <= at < end)
+  }
+
+  bits.each_block(start, end, (index, span) => {
+    invariant every i in 0..blocks.size {
+      blocks[i] == Block { ..(old blocks)[i], foreign: blocks[i].foreign }
+    }
+
+    invariant every at in 0..blocks.size * block_size {
+      if foreign_bit(blocks, at) != foreign_bit(old blocks, at) {
+        start <= at < end and foreign_bit(blocks, at)
+      }
+    }
+
+    invariant every at in start..min(end, index * block_size) { foreign_bit(blocks, at) }
+
+    blocks[index].foreign |= span
+  })
 }
 
 pub inline fn mark_kept(edit blocks: [Block], start: Size, end: Size) {
-  bits.each_block(start, end, (index, span) => { blocks[index].kept |= span })
+  proved require start <= end < blocks.size * block_size
+  claim every i in 0..blocks.size {
+    blocks[i] == Block { ..(old blocks)[i], kept: blocks[i].kept }
+  }
+
+  claim every at in 0..blocks.size * block_size {
+    kept_bit(blocks, at) == (kept_bit(old blocks, at) or start <= at < end)
+  }
+
+  bits.each_block(start, end, (index, span) => {
+    invariant every i in 0..blocks.size {
+      blocks[i] == Block { ..(old blocks)[i], kept: blocks[i].kept }
+    }
+
+    invariant every at in 0..blocks.size * block_size {
+      if kept_bit(blocks, at) != kept_bit(old blocks, at) {
+        start <= at < end and kept_bit(blocks, at)
+      }
+    }
+
+    invariant every at in start..min(end, index * block_size) { kept_bit(blocks, at) }
+
+    blocks[index].kept |= span
+  })
 }

@@ -89,8 +89,3 @@ pub fn next_word(row: [u8], from: Size) -> Size? {
 
   from + try row[from..row.size - padding].find_where(byte => byte != 0)
 }
-
-// Returns the hashes of a phrase's first word and, if it has more, its second. It begins the row.
-pub fn first_hashes(row: [u8], size: Size) -> (u64, u64?) {
-  (hash_at(row, 0), row[..size].find(0).map(end => hash_at(row, end + 1)))
-}

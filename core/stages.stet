@@ -82,7 +82,7 @@ inline fn change(
   edit rows: [u8],
   edit map: OffsetMap,
 ) -> Size {
-  scan.space_words(bytes, blocks, edit rows)
+  scan.space_words(proof_only(title), bytes, blocks, edit rows)
   lexicon.mark(names, title, work, rows, edit blocks)
   rows.store_le64(0, lead_in)
   rewrite.write(title, case, work, blocks, edit bytes, edit rows[8..], edit map)

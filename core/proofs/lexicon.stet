@@ -1,0 +1,322 @@
+// Why a listed phrase gets through the filter, and is marked wherever a title has it.
+
+part of lexicon
+
+// The bytes that a phrase's hashes come from.
+spec fn hashed_form(phrase: Phrase) -> [u8] {
+  if phrase.is_protected { model.folded(phrase.bytes) } else { phrase.bytes }
+}
+
+spec fn has_two_words(phrase: Phrase) -> Bool { word_end(phrase.bytes, 0) < phrase.bytes.size }
+
+spec fn first_hash(phrase: Phrase) -> u64 { word_hash(hashed_form(phrase), 0) }
+
+spec fn second_hash(phrase: Phrase) -> u64 {
+  word_hash(hashed_form(phrase), word_end(phrase.bytes, 0) + 1)
+}
+
+spec fn key_of(phrase: Phrase) -> u64 {
+  if has_two_words(phrase) {
+    pair_key(first_hash(phrase), second_hash(phrase))
+  } else {
+    first_hash(phrase)
+  }
+}
+
+spec fn lets_through(passing: Filter, phrase: Phrase) -> Bool {
+  passing.passes(
+    filter.pattern(first_hash(phrase)),
+    if has_two_words(phrase) { second_hash(phrase) } else { first_hash(phrase) },
+  )
+}
+
+pub spec fn has_rows(rows: [u8], title: Str) -> Bool {
+  half = model.spelled_words(title).size
+  scan.has_words(rows, title, half) and rows.size >= 2 * half + padding
+}
+
+proof fn no_marks(blocks: [Block], title: Str) { claim adds_marks(blocks, blocks, title) }
+
+proof fn more_marks(blocks: [Block], between: [Block], was: [Block], title: Str) {
+  require adds_marks(blocks, between, title), adds_marks(between, was, title)
+  claim adds_marks(blocks, was, title)
+
+  unfold adds_marks(blocks, between, title)
+  unfold adds_marks(between, was, title)
+  unfold adds_marks(blocks, was, title)
+}
+
+pub proof fn still_scanned(blocks: [Block], was: [Block], title: Str) {
+  require adds_marks(blocks, was, title), is_scanned(was, title)
+  claim is_scanned(blocks, title)
+
+  unfold adds_marks(blocks, was, title)
+  prove every i in 0..blocks.size { scan.fixed_part(blocks[i]) == scan.fixed_part(was[i]) }
+}
+
+proof fn still_marked(phrase: Phrase, title: Str, blocks: [Block], was: [Block], start: Int) {
+  require adds_marks(blocks, was, title)
+  claim if is_marked_at(phrase, title, was, start) { is_marked_at(phrase, title, blocks, start) }
+
+  unfold adds_marks(blocks, was, title)
+}
+
+// A word of a phrase that matches has the hash of the title's word.
+proof fn word_hashes_agree(phrase: Phrase, from: Int, title: Str, rows: [u8], at: Int) {
+  spec spelled = model.spelled_words(title)
+  spec words = if phrase.is_protected { spelled } else { model.folded(spelled) }
+
+  require has_rows(rows, title),
+    0 <= from <= phrase.bytes.size,
+    spaced.phrase_end(phrase.bytes, from, words, at) >= 0
+  require spaced.byte_or_zero(phrase.bytes, from - 1) == 0, not model.in_word(title, at - 1)
+
+  claim word_hash(hashed_form(phrase), from) == word_hash(rows, at)
+
+  spaced.matches_by_words(phrase.bytes, from, words, at)
+  to = word_end(phrase.bytes, from)
+  prove every k in from..=to {
+    spaced.byte_or_zero(hashed_form(phrase), k) == model.folded(spelled)[k - from + at]
+  } by {
+    prove spaced.byte_or_zero(phrase.bytes, k) == words[k - from + at]
+    prove spaced.byte_or_zero(phrase.bytes, k - 1) == spaced.byte_or_zero(words, k - 1 - from + at)
+  }
+
+  prove spaced.byte_or_zero(hashed_form(phrase), to) == 0
+  prove word_end(hashed_form(phrase), from) <= to
+  spaced.same_word_same_hash(hashed_form(phrase), from, rows, at)
+}
+
+// Where the word after the one at `start` begins.
+spec fn next_start(title: Str, start: Int) -> Int {
+  spaced.gap_end(model.spelled_words(title), word_end(model.spelled_words(title), start))
+}
+
+// Wherever a phrase stands in a title, the words there have the phrase's hashes.
+proof fn hashes_agree(phrase: Phrase, title: Str, rows: [u8], start: Int) {
+  require has_rows(rows, title), is_phrase(phrase.bytes), occurrence_end(phrase, title, start) >= 0
+
+  spec next = next_start(title, start)
+
+  claim first_hash(phrase) == word_hash(rows, start)
+  claim if has_two_words(phrase) {
+    second_hash(phrase) == word_hash(rows, next)
+      and start < next
+      and model.starts_word(title, next)
+      and every at in start + 1..next { not model.starts_word(title, at) }
+  }
+
+  spelled = model.spelled_words(title)
+  words = if phrase.is_protected { spelled } else { model.folded(spelled) }
+  prove every at in 0..spelled.size {
+    (spelled[at] != 0) == model.in_word(title, at) and (words[at] != 0) == model.in_word(title, at)
+  }
+
+  word_hashes_agree(phrase, 0, title, rows, start)
+  spaced.matches_by_words(phrase.bytes, 0, words, start)
+  if has_two_words(phrase) {
+    end = word_end(words, start)
+    prove end == word_end(spelled, start)
+    prove next == spaced.gap_end(words, end), next > end
+    word_hashes_agree(phrase, word_end(phrase.bytes, 0) + 1, title, rows, next)
+  }
+}
+
+spec fn Lexicon.seeks(self, lists: Int, phrase: Phrase) -> Bool {
+  is_listed(self, phrase) and (phrase.is_protected or lists == both_lists)
+}
+
+spec fn Lexicon.has_looked_up(self, key: u64, title: Str, blocks: [Block], start: Int) -> Bool {
+  every phrase: Phrase {
+    if @phrases.holds(key, phrase) { is_marked_at(phrase, title, blocks, start) }
+  }
+}
+
+// `last` is where the last word before `done` starts, or -1.
+spec fn is_last_word(title: Str, last: Int, done: Int) -> Bool {
+  -1 <= last < min(done, title.size)
+    and every at in last + 1..done { not model.starts_word(title, at) }
+}
+
+spec fn LastWord.is_before(self, done: Int, title: Str, rows: [u8]) -> Bool {
+  is_last_word(title, @known_start, done)
+    and @start <= title.size
+    and (@known_start == -1
+      or (@start == @known_start and @pattern == filter.pattern(word_hash(rows, @start))))
+}
+
+// A phrase of several words isn't looked up until its second word.
+spec fn is_passed(phrase: Phrase, start: Int, last: Int) -> Bool {
+  start < last or (start == last and not has_two_words(phrase))
+}
+
+spec fn Lexicon.has_found(self, lists: Int, title: Str, blocks: [Block], last: Int) -> Bool {
+  opaque
+
+  every phrase: Phrase {
+    every start in 0..title.size {
+      if @seeks(lists, phrase) and is_passed(phrase, start, last) {
+        is_marked_at(phrase, title, blocks, start)
+      }
+    }
+  }
+}
+
+// The lookups for the word at `start` took the blocks from `first` to `second`, and on to `third`.
+spec fn Lexicon.takes_step(
+  self,
+  lists: Int,
+  title: Str,
+  rows: [u8],
+  first: [Block],
+  second: [Block],
+  third: [Block],
+  last: Int,
+  start: Int,
+) -> Bool {
+  (last_hash, hash) = (word_hash(rows, last), word_hash(rows, start))
+  0 <= lists <= both_lists
+    and has_rows(rows, title)
+    and @has_found(lists, title, first, last)
+    and is_last_word(title, last, start)
+    and model.starts_word(title, start)
+    and adds_marks(second, first, title)
+    and adds_marks(third, second, title)
+    and (last == -1
+      or not @filters[lists].passes(filter.pattern(last_hash), hash)
+      or @has_looked_up(pair_key(last_hash, hash), title, second, last))
+    and (not @filters[lists].passes(filter.pattern(hash), hash)
+      or @has_looked_up(hash, title, third, start))
+}
+
+proof fn found_at(
+  lexicon: Lexicon,
+  lists: Int,
+  title: Str,
+  rows: [u8],
+  first: [Block],
+  second: [Block],
+  third: [Block],
+  last: Int,
+  start: Int,
+  phrase: Phrase,
+  at: Int,
+) {
+  require lexicon.takes_step(lists, title, rows, first, second, third, last, start),
+    0 <= at < title.size
+  claim if lexicon.seeks(lists, phrase) and is_passed(phrase, at, start) {
+    is_marked_at(phrase, title, third, at)
+  }
+
+  if lexicon.seeks(lists, phrase)
+      and is_passed(phrase, at, start)
+      and occurrence_end(phrase, title, at) >= 0 {
+    unfold is_listed(lexicon, phrase)
+    unfold lexicon.has_found(lists, title, first, last)
+    hashes_agree(phrase, title, rows, at)
+    still_marked(phrase, title, second, first, at)
+    still_marked(phrase, title, third, second, at)
+    if not is_passed(phrase, at, last) and at != start {
+      prove at == last, next_start(title, at) == start
+    }
+  }
+}
+
+proof fn found_up_to(
+  lexicon: Lexicon,
+  lists: Int,
+  title: Str,
+  rows: [u8],
+  first: [Block],
+  second: [Block],
+  third: [Block],
+  last: Int,
+  start: Int,
+) {
+  require lexicon.takes_step(lists, title, rows, first, second, third, last, start)
+  claim lexicon.has_found(lists, title, third, start)
+
+  unfold lexicon.has_found(lists, title, third, start)
+  prove every phrase: Phrase {
+    every at in 0..title.size {
+      if lexicon.seeks(lists, phrase) and is_passed(phrase, at, start) {
+        is_marked_at(phrase, title, third, at)
+      }
+    }
+  } by {
+    found_at(lexicon, lists, title, rows, first, second, third, last, start, phrase, at)
+  }
+}
+
+proof fn found_all(
+  lexicon: Lexicon,
+  lists: Int,
+  title: Str,
+  rows: [u8],
+  blocks: [Block],
+  last: Int,
+) {
+  require has_rows(rows, title),
+    lexicon.has_found(lists, title, blocks, last),
+    is_last_word(title, last, title.size)
+  claim every phrase: Phrase {
+    if lexicon.seeks(lists, phrase) { is_marked(phrase, title, blocks) }
+  }
+
+  unfold lexicon.has_found(lists, title, blocks, last)
+  prove every phrase: Phrase {
+    every at in 0..title.size {
+      if lexicon.seeks(lists, phrase) and occurrence_end(phrase, title, at) >= 0 {
+        is_passed(phrase, at, last)
+      }
+    }
+  } by {
+    unfold is_listed(lexicon, phrase)
+    hashes_agree(phrase, title, rows, at)
+  }
+}
+
+spec fn words_from(title: Str, from: Int) -> Int {
+  decreases title.size - from
+  claim result >= 0
+
+  if from >= title.size {
+    0
+  } else {
+    Int(model.starts_word(title, from)) + words_from(title, from + 1)
+  }
+}
+
+proof fn no_start_between(title: Str, from: Int, to: Int) {
+  require from <= to, every at in from..to { not model.starts_word(title, at) }
+  decreases to - from
+  claim words_from(title, from) == words_from(title, to)
+
+  if from < to { no_start_between(title, from + 1, to) }
+}
+
+proof fn first_zero(row: [u8], at: Int) {
+  spec end = row.size - padding
+
+  require 0 <= at <= end, row[at..end].count_of(0) > 0
+
+  spec next = at + row[at..].find_or_end(0) + 1
+
+  claim next <= end, row[next..end].count_of(0) == row[at..end].count_of(0) - 1
+
+  prove next <= end
+  prove row[at..end] == row[at..next - 1] + [0] + row[next..end]
+  prove row[at..next - 1].count_of(0) == 0
+}
+
+// The row has a zero for each of the title's words up to the one at `last`, and ends with one.
+spec fn has_words_so_far(row: [u8], title: Str, last: Int) -> Bool {
+  (row.size == 0 or row[row.size - 1] == 0)
+    and row.count_of(0) + words_from(title, last + 1) >= words_from(title, 0)
+}
+
+// From `at` on, the row has a zero for each of the title's words after the one at `last`.
+spec fn has_words_left(row: [u8], at: Int, title: Str, last: Int) -> Bool {
+  0 <= at <= row.size - padding
+    and row[at..row.size - padding].count_of(0) >= words_from(title, last + 1)
+}

@@ -1,0 +1,41 @@
+// Why the rows of spaced words are the model's.
+
+part of scan
+
+spec fn spaced_bytes(block: Block, lane: Int, byte: u8) -> (u8, u8) {
+  spelled: u8 = if has_bit(block.word, lane) { byte } else { 0 }
+  is_wide_i = has_bit(block.any_i, lane) and has_bit(block.second, lane)
+  (spelled, flipped(spelled, has_bit(block.upper, lane) and not is_wide_i))
+}
+
+proof fn spaced_at(blocks: [Block], title: Str, at: Int) {
+  require is_scanned(blocks, title), 0 <= at < blocks.size * block_size
+
+  spec spelled = model.spelled_words(title)
+
+  claim spaced_bytes(blocks[at / block_size], at % block_size, byte_at(title, at))
+    == (spelled[at], model.folded(spelled)[at])
+
+  scanned_at(blocks, title, at)
+  model.utf8_around(title, at - 1)
+  prove model.in_word(title, at) or not model.is_capital(byte_at(title, at - 1), byte_at(title, at))
+  prove if model.is_inner(title, at) { model.in_word(title, at) == model.in_word(title, at - 1) }
+}
+
+pub proof fn words_by_mask(blocks: [Block], title: Str) {
+  require is_scanned(blocks, title)
+  claim every at in 0..blocks.size * block_size {
+    word_bit(blocks, at) == model.in_word(title, at)
+  } by {
+    scanned_at(blocks, title, at)
+  }
+}
+
+pub proof fn starts_by_mask(blocks: [Block], title: Str, index: Int) {
+  require is_scanned(blocks, title), 0 <= index < blocks.size
+  claim every at in index * block_size..(index + 1) * block_size {
+    has_bit(blocks[index].start, at - index * block_size) == model.starts_word(title, at)
+  } by {
+    scanned_at(blocks, title, at)
+  }
+}
