@@ -26,6 +26,13 @@ pub spec fn is_listed(names: Lexicon, phrase: Phrase) -> Bool {
     and (not phrase.is_protected or lets_through(names.filters[protected_only], phrase))
 }
 
+// The entry's phrase is listed, unless it has no word, or it's foreign and has no i.
+pub spec fn has_entry(names: Lexicon, entry: Str, is_protected: Bool) -> Bool {
+  phrase = model.phrase_of(entry, is_protected)
+  is_listed(names, phrase)
+    or not (is_phrase(phrase.bytes) and (is_protected or phrase.bytes.has('i')))
+}
+
 // These index `filters`, which lets a title choose one with no branch. Foreign words only matter
 // where an i changes.
 const protected_only = 0
@@ -34,6 +41,9 @@ const both_lists = 1
 // Each entry may be a word or a phrase. It matches whole words, whatever separates them. A foreign
 // entry matches in any case, and a protected one only as it's spelled.
 pub fn Lexicon.new(foreign: [Str] = [], protected: [Str] = []) -> Lexicon {
+  claim every entry in protected { has_entry(result, entry, is_protected: true) }
+  claim every entry in foreign { has_entry(result, entry, is_protected: false) }
+
   (foreign_count, foreign_size) = estimate(foreign, entry => entry.has('i') or entry.has('I'))
   (protected_count, protected_size) = estimate(protected, _ => true)
   count = foreign_count + protected_count
@@ -60,32 +70,70 @@ fn estimate(entries: [Str], is_wanted: fn(Str) -> Bool) -> (Size, Size) {
   (count, size)
 }
 
-fn Lexicon.add(edit self, entries: [Str], is_protected: Bool) {
-  var bytes = List<u8>(), blocks = List<Block>(), phrase = ""
-  for entry in entries {
-    each_form(entry, form => {
-      spell(form, edit bytes, edit blocks, edit phrase)
-      if not is_protected { phrase = unicode.fold_simple(phrase) }
+// The working memory for adding entries.
+type Scratch { bytes: List<u8> = [], blocks: List<Block> = [], phrase: Text = "" }
 
-      // The conventions differ only for i, so a foreign entry without one would change nothing.
-      if phrase.is_empty() or not (is_protected or phrase.has('i')) { return }
-      @add_phrase(phrase.bytes, is_protected, edit bytes)
-    })
+// Adds each entry as it's listed, composed and decomposed.
+fn Lexicon.add(edit self, entries: [Str], is_protected: Bool) {
+  claim every entry in entries { has_entry(self, entry, is_protected) }
+  claim forgets_nothing(self, old self)
+
+  var scratch = Scratch {}
+  for index, entry in entries {
+    invariant every i in 0..index { has_entry(self, entries[i], is_protected) }
+    invariant forgets_nothing(self, old self)
+
+    @add_form(entry, is_protected, edit scratch)
+    if entry.bytes.is_ascii() { continue }
+    for form in [unicode.nfc(entry), unicode.nfd(entry)] {
+      invariant every i in 0..=index { has_entry(self, entries[i], is_protected) }
+      invariant forgets_nothing(self, old self)
+
+      if form != entry { @add_form(form, is_protected, edit scratch) }
+    }
   }
 }
 
-// Replaces `phrase` with an entry's words, and a zero between each two. The lists are scratch.
-fn spell(entry: Str, edit bytes: List<u8>, edit blocks: List<Block>, edit phrase: Text) {
-  scan.read_any(entry, edit bytes, edit blocks)
+fn Lexicon.add_form(edit self, entry: Str, is_protected: Bool, edit scratch: Scratch) {
+  claim has_entry(self, entry, is_protected), forgets_nothing(self, old self)
+
+  scan.read_any(entry, edit scratch.bytes, edit scratch.blocks)
+  edit phrase = scratch.phrase
+  join_words(entry, scratch.blocks, edit phrase)
+  if not is_protected { phrase = unicode.fold_simple(phrase) }
+
+  // The conventions differ only for i, so a foreign entry without one would change nothing.
+  if phrase.is_empty() or not (is_protected or phrase.has('i')) { return }
+  @add_phrase(phrase.bytes, is_protected, edit scratch.bytes)
+}
+
+// Replaces `phrase` with an entry's words, and a zero between each two.
+fn join_words(entry: Str, blocks: [Block], edit phrase: Text) {
+  proved require is_scanned(blocks, entry)
+  claim phrase.bytes == model.joined_words(entry, entry.size)
+
   phrase.clear()
+  spec var done = 0
   for index in 0..blocks.size {
+    invariant phrase.bytes == model.joined_words(entry, done),
+      is_gap(entry, done, index * block_size)
+
     proof scan.starts_by_mask(blocks, entry, index)
     for lane in bits.lanes(blocks[index].start) {
+      invariant phrase.bytes == model.joined_words(entry, done),
+        is_gap(entry, done, index * block_size + _rest.lane())
+
       start = index * block_size + lane
+      end = scan.word_end(proof_only(entry), blocks, start)
+      proof joins_no_gap(entry, done, start)
+      proof joins_a_word(entry, start, end)
       if not phrase.is_empty() { phrase.push(0) }
-      phrase.add(entry[start..scan.word_end(proof_only(entry), blocks, start)])
+      phrase.add(entry[start..end])
+      spec done = end
     }
   }
+
+  proof joins_no_gap(entry, done, entry.size)
 }
 
 // Takes a phrase that's case-folded, unless it's protected. `row` is scratch.
@@ -93,9 +141,7 @@ fn Lexicon.add_phrase(edit self, phrase: [u8], is_protected: Bool, edit row: Lis
   spec added = Phrase { bytes: phrase, is_protected }
 
   claim if is_phrase(phrase) { is_listed(self, added) }
-  claim every other: Phrase {
-    if is_listed(old self, other) { is_listed(self, other) }
-  }
+  claim forgets_nothing(self, old self)
 
   // A title's words are hashed with their common letters folded, so the phrase's have to be too.
   row.clear()
@@ -116,15 +162,6 @@ fn Lexicon.add_phrase(edit self, phrase: [u8], is_protected: Bool, edit row: Lis
   @filters[both_lists].add(first, second)
   if is_protected { @filters[protected_only].add(first, second) }
   @phrases.add(second.map(hash => pair_key(first, hash)) else first, phrase, is_protected)
-}
-
-// Calls `visit` with an entry as it's listed, composed and decomposed.
-fn each_form(entry: Str, visit: fn(Str)) {
-  visit(entry)
-  if entry.bytes.is_ascii() { return }
-  for form in [unicode.nfc(entry), unicode.nfd(entry)] {
-    if form != entry { visit(form) }
-  }
 }
 
 // Wherever the title has the phrase, it's kept if it's protected, and otherwise marked as foreign.

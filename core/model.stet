@@ -2,6 +2,7 @@
 //
 // Each function takes any offset, as if the title had zeros on both sides.
 
+import unicode
 import ./bits { block_size }
 import ./letters { Case, Kind }
 import ./spaced { Phrase, byte_or_zero }
@@ -183,6 +184,26 @@ pub spec fn folded(bytes: [u8]) -> [u8] {
 
   range_list(0, bytes.size)
     .map(at => letters.folded_byte(byte_or_zero(bytes, at - 1), byte_or_zero(bytes, at)))
+}
+
+// The words in an entry's first `size` bytes, with a zero between each two.
+pub spec fn joined_words(entry: Str, size: Int) -> [u8] {
+  claim result.size == 0 or spaced.is_phrase(result)
+
+  if size <= 0 { return [] }
+  (before, at) = (joined_words(entry, size - 1), size - 1)
+  if not in_word(entry, at) { return before }
+  if starts_word(entry, at) and before.size > 0 {
+    before + [0, byte_at(entry, at)]
+  } else {
+    before + [byte_at(entry, at)]
+  }
+}
+
+// The phrase that a list's entry stands for. A foreign one is case-folded.
+pub spec fn phrase_of(entry: Str, is_protected: Bool) -> Phrase {
+  words = joined_words(entry, entry.size)
+  Phrase { bytes: if is_protected { words } else { unicode.folded(words) }, is_protected }
 }
 
 // Where a phrase ends if the title has it at `start`, and otherwise -1.

@@ -320,3 +320,41 @@ spec fn has_words_left(row: [u8], at: Int, title: Str, last: Int) -> Bool {
   0 <= at <= row.size - padding
     and row[at..row.size - padding].count_of(0) >= words_from(title, last + 1)
 }
+
+spec fn forgets_nothing(names: Lexicon, was: Lexicon) -> Bool {
+  every phrase: Phrase {
+    if is_listed(was, phrase) { is_listed(names, phrase) }
+  }
+}
+
+// The next word after `done` starts no earlier than `to`, and no word from `to` on is done.
+spec fn is_gap(entry: Str, done: Int, to: Int) -> Bool {
+  0 <= done <= entry.size
+    and (done == 0 or not model.in_word(entry, done))
+    and every at in min(done, to)..max(done, to) { not model.starts_word(entry, at) }
+}
+
+proof fn joins_no_gap(entry: Str, done: Int, to: Int) {
+  require 0 <= done <= to,
+    done == 0 or not model.in_word(entry, done),
+    every at in done..to { not model.starts_word(entry, at) }
+  decreases to - done
+  claim model.joined_words(entry, to) == model.joined_words(entry, done),
+    to == done or not model.in_word(entry, to - 1)
+
+  if done < to { joins_no_gap(entry, done, to - 1) }
+}
+
+proof fn joins_a_word(entry: Str, start: Int, end: Int) {
+  require 0 <= start < end <= entry.size,
+    model.starts_word(entry, start),
+    every at in start..end { model.in_word(entry, at) }
+  decreases end - start
+
+  spec before = model.joined_words(entry, start)
+
+  claim model.joined_words(entry, end)
+    == (if before.size > 0 { before + [0] } else { before }) + entry.bytes[start..end]
+
+  if end > start + 1 { joins_a_word(entry, start, end - 1) }
+}
