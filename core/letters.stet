@@ -45,6 +45,9 @@ pub fn change_case(letter: Char, case: Case, convention: Convention) -> Char {
     result == if case is :lower { 'i' } else { 'I' }
   }
 
+  // No letter grows by more than one byte.
+  claim result.utf8_size() <= letter.utf8_size() + 1 by { small_letters_stay_small(letter) }
+
   (small, capital): (Char, Char) = match letter {
     'i' | 'I' if convention is :foreign => ('i', 'I')
     'i' | 'İ' => ('i', 'İ')
@@ -59,6 +62,24 @@ pub fn change_case(letter: Char, case: Case, convention: Convention) -> Char {
   if case is :lower { small } else { capital }
 }
 
+spec fn grows_by_one_at_most(letter: Char) -> Bool {
+  limit = letter.utf8_size() + 1
+  unicode.upper_char(letter).utf8_size() <= limit
+    and unicode.lower_char(letter).utf8_size() <= limit
+    and unicode.title_char(letter).utf8_size() <= limit
+}
+
+// Only a character of one or two bytes has room to grow by two, so the prover tries all of those.
+proof fn small_letters_stay_small(letter: Char) {
+  claim grows_by_one_at_most(letter)
+
+  prove every code in 0..0x800 {
+    Char.of(u32(code)) is some(small) and grows_by_one_at_most(small)
+  }
+
+  if Int(letter) < 0x800 { prove Char.of(u32(Int(letter))) == letter }
+}
+
 // Case-folds a byte of a common letter, given the byte before it. İ stays apart from i.
 pub fn folded_byte(before: u8, byte: u8) -> u8 {
   match (before, byte) {
@@ -70,6 +91,8 @@ pub fn folded_byte(before: u8, byte: u8) -> u8 {
 
 // Returns the character that starts at `at`, and its size.
 pub fn char_at(text: Str, at: Size) -> (Char, Size) {
+  require at < text.size, text.is_boundary(at)
+
   text.bytes.decode_char(at) else panic("a character starts here")
 }
 
@@ -77,6 +100,10 @@ pub fn char_at(text: Str, at: Size) -> (Char, Size) {
 // Returns the new letter, and the number of bytes that it replaces.
 pub fn change_case_at(text: Str, at: Size, case: Case, convention: Convention) -> (Char, Size) {
   require at < text.size, text.is_boundary(at)
+  spec has_dot = text[at] is 'i' | 'I' and appears_at(text.bytes, "\u{307}", at + 1)
+
+  claim result.1 == if has_dot { 3 } else { utf8_width(text[at]) }
+  claim result.0.utf8_size() <= result.1 + 1
 
   (letter, size) = char_at(text, at)
   if letter is 'i' | 'I' and text.bytes.decode_char(at + size) is some((next, next_size)) {

@@ -98,6 +98,28 @@ pub spec fn char_start(title: Str, at: Int) -> Int {
   if not is_inner(title, at - 2) { at - 2 } else { at - 3 }
 }
 
+// Whether an i or I starts here that has a combining dot above. The two count as one letter.
+pub spec fn is_i_with_dot(title: Str, at: Int) -> Bool {
+  byte_at(title, at) < 0x80
+    and is_rare(title, at)
+    and byte_at(title, at + 1) == 0xcc
+    and byte_at(title, at + 2) == 0x87
+}
+
+// Any other character counts as a letter here, even if it's a space.
+pub spec fn letter_size(title: Str, at: Int) -> Int {
+  if is_i_with_dot(title, at) { 3 } else { utf8_width(byte_at(title, at)) }
+}
+
+pub spec fn letter_start(title: Str, at: Int) -> Int {
+  start = char_start(title, at)
+  if is_i_with_dot(title, start - 1) { start - 1 } else { start }
+}
+
+pub spec fn starts_letter(title: Str, at: Int) -> Bool {
+  0 <= at < title.size and letter_start(title, at) == at
+}
+
 // Whether this is the last byte of an apostrophe that follows a word.
 pub spec fn ends_apostrophe(title: Str, at: Int) -> Bool {
   start = char_start(title, at)
@@ -274,4 +296,20 @@ pub proof fn codes_are_whole(title: Str, at: Int) {
   claim if in_compound(title, at - 1) and in_compound(title, at) {
     in_code(title, at - 1) == in_code(title, at)
   }
+}
+
+// The letters follow one another, and each byte is in one.
+pub proof fn letter_around(title: Str, at: Int) {
+  require 0 <= at < title.size
+
+  spec start = letter_start(title, at)
+  spec end = start + letter_size(title, start)
+
+  claim starts_letter(title, start), not is_inner(title, start), start <= at < end <= title.size
+  claim end == title.size or starts_letter(title, end)
+  claim every other in start..end { letter_start(title, other) == start }
+
+  utf8_around(title, at)
+  utf8_around(title, start)
+  if is_i_with_dot(title, start) { utf8_around(title, start + 1) }
 }

@@ -60,6 +60,7 @@ pub spec fn is_map(changes: [Changes], source_size: Int) -> Bool {
       changes[index].start == changes[index - 1].counted(block_size)
     })
     and not is_dropped(changes, 0)
+    and (every at in 0..source_size { not (is_added(changes, at) and is_dropped(changes, at)) })
     and (every at in source_size..changes.size * block_size {
       width(changes, at) == 1 and not is_dropped(changes, at)
     })
@@ -111,6 +112,9 @@ inline fn Changes.place(self, lane: Lane64) -> Int {
 // Returns the offset of a byte of the letter that the byte at `at` is now part of.
 pub fn OffsetMap.to_output(self, at: Size) -> Int {
   require at <= @source_size
+  proved require @is_valid()
+  claim result == place(@blocks(), at) - Int(is_dropped(@blocks(), at))
+  claim 0 <= result <= @output_size() by { places_add_up(@blocks(), @source_size) }
 
   block = @blocks()[block_of(at)]
   block.place(lane_of(at)) - Int(has(block.dropped, lane_of(at)))
@@ -118,20 +122,39 @@ pub fn OffsetMap.to_output(self, at: Size) -> Int {
 
 // Returns the source offset of the letter that starts at `at` in the output.
 pub simd fn OffsetMap.to_source(self, at: Size) -> Int {
+  proved require @is_valid(), at <= @output_size()
+  claim 0 <= result <= @source_size
+  claim place(@blocks(), result) <= at < place(@blocks(), result) + width(@blocks(), result)
+
+  proof places_add_up(@blocks(), @source_size)
+
   // It's the last offset with no more than `at` bytes before it, which passes over dropped bytes.
   index = @block_at(at)
   block = @blocks()[index]
   var lane: Lane64 = 0
   for level in 0..6 {
+    invariant (lane & ((64 >> level) - 1)) == 0
+    invariant block.counted(lane) <= at < block.counted(lane + (64 >> level))
+
     later = lane | (32 >> level)
+    prove later == lane + (32 >> level),
+      64 >> level == 2 * (32 >> level),
+      64 >> (level + 1) == 32 >> level by bits
     lane = if block.place(later) <= at { later } else { lane }
   }
 
+  prove place(@blocks(), index * block_size + lane) == block.counted(lane)
+  prove width(@blocks(), index * block_size + lane) == block.width(lane)
   index * block_size + lane
 }
 
 // Returns the last block that starts no later than `at` in the output.
 inline fn OffsetMap.block_at(self, at: Size) -> Int {
+  proved require @is_valid(), at <= @output_size()
+  claim 0 <= result < @blocks().size
+  claim @blocks()[result].start <= at < @blocks()[result].counted(block_size)
+
+  proof ends_after_the_output(@blocks(), @source_size)
   last = block_of(@source_size)
   if last >= max_short_blocks { return @long.partition_point(block => block.start <= at) - 1 }
   var index = 0

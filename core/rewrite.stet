@@ -4,13 +4,15 @@
 // lies. Wherever a letter gains or loses a byte, the rest of the block is then copied out again,
 // one place further on or back. Rare letters are changed singly first, and resized in the same way.
 
-part proofs/layout
+part proofs/layout, proofs/rewrite
 
 import masks { Lane64 }
 import ./bits { Row, bit, block_of, block_size, has, lane_of }
 import ./letters { Case, Convention }
+import ./model { byte_at, letter_size, letter_start, starts_letter }
 import ./offsets { Changes, OffsetMap, is_added, is_dropped, place, width }
-import ./scan { Block, Work, flipped, is_in_word }
+import ./scan { Block, Work, flipped, foreign_bit, is_in_word, is_scanned, kept_bit }
+import ./spaced { byte_or_zero }
 
 // A byte that a rare letter gained, and the source offset of the byte that it goes before.
 type Addition { at: Size, byte: u8 }
@@ -27,6 +29,69 @@ const turkish_i_flips: Row = {
   flips
 }
 
+// What the letter that starts at `at` should become, given the marks in `blocks`.
+pub spec fn converted(title: Str, case: Case, blocks: [Block], at: Int) -> [u8] {
+  opaque
+
+  claim 1 <= result.size <= 4 or not starts_letter(title, at) by {
+    if starts_letter(title, at) { model.letter_around(title, at) }
+  }
+
+  last = at + letter_size(title, at) - 1
+  if not (0 <= at <= last < title.size) { return [] }
+  if kept_bit(blocks, at) { return title.bytes[at..=last] }
+  if model.is_rare(title, at) { return utf8_of(Int(rare_result(title, case, blocks, at))) }
+  if not model.is_in_wrong_case(title, last, case) { return title.bytes[at..=last] }
+  other_case(byte_at(title, last - 1), title.bytes[last], foreign_bit(blocks, at))
+}
+
+// The other case of a common letter, from its last byte and the one before it.
+pub spec fn other_case(before: u8, byte: u8, is_foreign: Bool) -> [u8] {
+  match (before, byte) {
+    (_, 'i') => if is_foreign { ['I'] } else { [0xc4, 0xb0] }  // İ
+    (_, 'I') => if is_foreign { ['i'] } else { [0xc4, 0xb1] }  // ı
+    (0xc4, 0xb0) => ['i']
+    (0xc4, 0xb1) => ['I']
+    (0xc4 | 0xc5, 0x9e | 0x9f) => [before, byte ^ 1]
+    else => if byte < 0x80 { [byte ^ 0x20] } else { [before, byte ^ 0x20] }
+  }
+}
+
+// The earlier stages are done with the blocks.
+pub spec fn is_ready(blocks: [Block], title: Str, case: Case) -> Bool {
+  is_scanned(blocks, title)
+    and scan.marks_changes(blocks, title, case)
+    and scan.keeps_whole_words(blocks, title)
+    and every at in 0..title.size { kept_bit(blocks, at) or not model.in_code(title, at) }
+}
+
+// The text has each letter's conversion, one after another, and the changes say where each is.
+pub spec fn is_output(
+  text: [u8],
+  changes: [Changes],
+  title: Str,
+  case: Case,
+  blocks: [Block],
+) -> Bool {
+  offsets.is_map(changes, title.size)
+    and place(changes, title.size) == text.size
+    and every at in 0..title.size {
+      if starts_letter(title, at) {
+        has_letter(text, changes, at, letter_size(title, at), converted(title, case, blocks, at))
+      }
+    }
+}
+
+// The `size` bytes at `at` in the source became these.
+pub spec fn has_letter(text: [u8], changes: [Changes], at: Int, size: Int, letter: [u8]) -> Bool {
+  appears_at(text, letter, place(changes, at))
+    and place(changes, at + size) == place(changes, at) + letter.size
+    and every inside in at..at + size {
+      place(changes, inside) == place(changes, at) + min(inside - at, letter.size)
+        and is_dropped(changes, inside) == (inside - at >= letter.size)
+    }
+}
+
 // Leaves the output at the start of `out`, and returns its size. It uses up `bytes`.
 pub inline fn write(
   title: Str,
@@ -40,15 +105,40 @@ pub inline fn write(
   // Each copy takes a whole block, and no block's output is more than twice its size.
   require bytes.size >= (blocks.size + 1) * block_size,
     out.size >= (2 * blocks.size + 1) * block_size
+  proved require is_ready(blocks, title, case),
+    scan.is_copy(bytes, title),
+    work is :rare_letters or model.is_ordinary(title)
+  proved require map.source_size == title.size, offsets.is_unchanged(map.blocks())
+  claim map.source_size == title.size,
+    result <= out.size,
+    is_output(out[..result], map.blocks(), title, case, blocks)
 
-  edit changes = map.blocks()
   var additions = List<Addition>()
+  proof nothing_staged(bytes, map.blocks(), title, case, blocks)
   if work is :rare_letters {
-    additions = change_rare_letters(title, case, blocks, edit bytes, edit changes)
+    additions = change_rare_letters(title, case, blocks, edit bytes, edit map.blocks())
+  } else {
+    prove every at in 0..title.size { not model.is_rare(title, at) } by {
+      model.rare_letters_are_in_words(title, at)
+    }
+
+    proof stage_past(bytes, map.blocks(), additions, title, case, blocks, 0, title.size)
   }
 
-  end = write_blocks(blocks, edit bytes, edit out, edit changes)
-  for addition in additions { out[map.to_output(addition.at)] = addition.byte }
+  spec (staged, rare) = (bytes, map.blocks())
+  proof ready_to_lay_out(staged, rare, additions, title, case, blocks)
+  end = write_blocks(blocks, edit bytes, edit out, edit map.blocks())
+  proof after_layout(out, staged, map.blocks(), rare, additions, title, case, blocks)
+  for _done, addition in additions {
+    invariant is_written(out, map.blocks(), additions[_done..], title, case, blocks)
+
+    spec was = out
+    proof addition_fits(out, map.blocks(), additions, _done, title, case, blocks)
+    out[map.to_output(addition.at)] = addition.byte
+    proof after_addition(out, was, map.blocks(), additions, _done, title, case, blocks)
+  }
+
+  proof all_written(out, map.blocks(), title, case, blocks)
   end - (blocks.size * block_size - title.size)
 }
 
@@ -159,32 +249,129 @@ fn change_rare_letters(
   edit bytes: [u8],
   edit changes: [Changes],
 ) -> List<Addition> {
+  proved require is_ready(blocks, title, case),
+    is_staged(bytes, changes, [], title, case, blocks, 0)
+  claim is_staged(bytes, changes, result, title, case, blocks, title.size)
+
   var additions = List<Addition>()
+  spec var done = 0
   for index in 0..blocks.size {
+    invariant is_staged(bytes, changes, additions, title, case, blocks, done),
+      has_none_to_stage(title, blocks, done, index * block_size)
+
+    proof rare_by_mask(blocks, title, index)
     for lane in bits.lanes(blocks[index].rare & ~blocks[index].kept) {
+      invariant is_staged(bytes, changes, additions, title, case, blocks, done),
+        has_none_to_stage(title, blocks, done, index * block_size + _rest.lane())
+
       at = index * block_size + lane
-      (letter, size) = rare_letter(title, at, case, blocks)
-      new_size = letter.utf8_size()
-      last = at + size - 1
-      for k in 0..min(size, new_size) - 1 { bytes[at + k] = utf8_byte(letter, k) }
-
-      // The last byte stays last, since a dropped byte is written over the one before it.
-      bytes[last] = utf8_byte(letter, new_size - 1)
-      for gone in at + new_size..=last { changes[block_of(gone)].dropped |= bit(lane_of(gone)) }
-
-      // No letter grows by more than one byte.
-      if new_size > size {
-        additions.push(Addition { at: last, byte: utf8_byte(letter, size - 1) })
-        changes[block_of(last)].added |= bit(lane_of(last))
-      }
+      proof stage_past(bytes, changes, additions, title, case, blocks, done, at)
+      change_rare_letter(title, at, case, blocks, edit bytes, edit changes, edit additions)
+      spec done = at + 1
     }
   }
 
+  proof stage_past(bytes, changes, additions, title, case, blocks, done, title.size)
   additions
+}
+
+inline fn change_rare_letter(
+  title: Str,
+  at: Size,
+  case: Case,
+  blocks: [Block],
+  edit bytes: [u8],
+  edit changes: [Changes],
+  edit additions: List<Addition>,
+) {
+  proved require is_ready(blocks, title, case),
+    is_single(title, blocks, at),
+    is_staged(bytes, changes, additions, title, case, blocks, at)
+  claim is_staged(bytes, changes, additions, title, case, blocks, at + 1) by {
+    stages_a_letter(
+      bytes,
+      changes,
+      additions,
+      old bytes,
+      old changes,
+      old additions,
+      title,
+      case,
+      blocks,
+      at,
+    )
+  }
+
+  proof before_staging(bytes, changes, additions, title, case, blocks, at)
+  (letter, size) = rare_letter(title, at, case, blocks)
+  prove converted(title, case, blocks, at) == utf8_of(Int(letter))
+  put_letter(letter, at, size, edit bytes, edit changes, edit additions)
+}
+
+// Writes a letter over the `size` bytes at `at`, and notes what it gains or loses.
+inline fn put_letter(
+  letter: Char,
+  at: Size,
+  size: Size,
+  edit bytes: [u8],
+  edit changes: [Changes],
+  edit additions: List<Addition>,
+) {
+  proved require 1 <= size <= 4,
+    letter.utf8_size() <= size + 1,
+    at + size <= min(bytes.size, changes.size * block_size)
+  claim puts_letter(
+    bytes,
+    changes,
+    additions,
+    old bytes,
+    old changes,
+    old additions,
+    at,
+    size,
+    utf8_of(Int(letter)),
+  )
+
+  new_size = letter.utf8_size()
+  last = at + size - 1
+  for k in 0..min(size, new_size) - 1 {
+    invariant every other in 0..bytes.size {
+      bytes[other]
+        == if at <= other < at + k { utf8_of(Int(letter))[other - at] } else { (old bytes)[other] }
+    }
+
+    bytes[at + k] = utf8_byte(letter, k)
+  }
+
+  // The last byte stays last, since a dropped byte is written over the one before it.
+  bytes[last] = utf8_byte(letter, new_size - 1)
+  for gone in at + min(new_size, size)..at + size {
+    invariant every other in 0..changes.size * block_size {
+      is_dropped(changes, other)
+        == (is_dropped(old changes, other) or at + new_size <= other < gone)
+    }
+
+    invariant every i in 0..changes.size { changes[i].added == (old changes)[i].added }
+
+    changes[block_of(gone)].dropped |= bit(lane_of(gone))
+  }
+
+  if new_size > size {
+    additions.push(Addition { at: last, byte: utf8_byte(letter, size - 1) })
+    changes[block_of(last)].added |= bit(lane_of(last))
+  }
 }
 
 // Returns what the rare letter at `at` becomes, and the number of bytes that it replaces.
 fn rare_letter(title: Str, at: Size, case: Case, blocks: [Block]) -> (Char, Size) {
+  require at < title.size < blocks.size * block_size, title.is_boundary(at)
+  claim result.0.utf8_size() <= result.1 + 1,
+    if model.is_rare(title, at) { result.1 == letter_size(title, at) }
+  claim never panics
+  claim terminates
+
+  proof model.utf8_around(title, at)
+  proof model.utf8_around(title, at + 1)
   block = blocks[block_of(at)]
   lane = lane_of(at)
   wanted = if case is :title and not has(block.initial, lane) { Case.lower } else { case }
@@ -196,6 +383,9 @@ fn rare_letter(title: Str, at: Size, case: Case, blocks: [Block]) -> (Char, Size
 }
 
 fn utf8_byte(char: Char, index: Size) -> u8 {
+  require index < char.utf8_size()
+  claim char.utf8_size() == utf8_of(Int(char)).size, result == utf8_of(Int(char))[index]
+
   size = char.utf8_size()
   shifted = Int(char) >> (6 * (size - 1 - index))
   prefixes: [u8; 4] = [0x00, 0xc0, 0xe0, 0xf0]

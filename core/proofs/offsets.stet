@@ -30,14 +30,14 @@ pub proof fn lanes_keep_their_order(block: Changes) {
   }
 }
 
-proof fn next_place(changes: [Changes], source_size: Int, at: Int) {
+pub proof fn next_place(changes: [Changes], source_size: Int, at: Int) {
   require is_map(changes, source_size), 0 <= at < changes.size * block_size - 1
   claim place(changes, at + 1) == place(changes, at) + width(changes, at)
 
   cases at % block_size == block_size - 1
 }
 
-proof fn later_place(changes: [Changes], source_size: Int, at: Int, later: Int) {
+pub proof fn later_place(changes: [Changes], source_size: Int, at: Int, later: Int) {
   require is_map(changes, source_size), 0 <= at < later < changes.size * block_size
   decreases later - at
   claim place(changes, at) + width(changes, at) <= place(changes, later)
@@ -63,4 +63,11 @@ pub proof fn places_add_up(changes: [Changes], source_size: Int) {
   } by {
     later_place(changes, source_size, at, later)
   }
+}
+
+proof fn ends_after_the_output(changes: [Changes], source_size: Int) {
+  require is_map(changes, source_size)
+  claim place(changes, source_size) < changes[changes.size - 1].counted(block_size)
+
+  lanes_keep_their_order(changes[changes.size - 1])
 }
