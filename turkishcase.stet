@@ -14,7 +14,8 @@ pub type Case = letters.Case
 pub type Lexicon = lexicon.Lexicon
 
 // A converted title, with the map between its byte offsets and those of its source.
-pub type Cased { pub readonly text: Text, offsets: OffsetMap }
+pub type Cased { pub readonly text: Text, offsets: OffsetMap, marks: stages.Marks = proof_only([]) }
+  claim @offsets.is_valid() and @offsets.output_size() == @text.size
 
 // Returns an empty one, for a Converter to fill.
 pub fn Cased.new() -> Cased { Cased { text: "", offsets: OffsetMap.new() } }
@@ -22,6 +23,9 @@ pub fn Cased.new() -> Cased { Cased { text: "", offsets: OffsetMap.new() } }
 // Returns where the letter at `offset` in the source starts in `text`. The source's end leads to
 // the end of `text`, and an offset outside the source gives none.
 pub fn Cased.to_output(self, offset: Int) -> Int? {
+  claim (result is not none) == (0 <= offset <= @offsets.source_size)
+  claim if result is some(at) { 0 <= at <= @text.size and @text.is_boundary(at) }
+
   if not (0 <= offset <= @offsets.source_size) { return none }
   @letter_start(@offsets.to_output(offset))
 }
@@ -29,6 +33,9 @@ pub fn Cased.to_output(self, offset: Int) -> Int? {
 // Returns where the letter at `offset` in `text` starts in the source. The end of `text` leads to
 // the source's end, and an offset outside `text` gives none.
 pub fn Cased.to_source(self, offset: Int) -> Int? {
+  claim (result is not none) == (0 <= offset <= @text.size)
+  claim if result is some(at) { 0 <= at <= @offsets.source_size }
+
   if not (0 <= offset <= @text.size) { return none }
   @offsets.to_source(@letter_start(offset))
 }
@@ -37,6 +44,8 @@ fn Cased.letter_start(self, offset: Size) -> Size { @text.first_bytes(offset).si
 
 // Converts one title. To convert many, a Converter is a little faster.
 pub fn convert(title: Str, case: Case, names: Lexicon) -> Cased {
+  claim stages.is_conversion(result.text.bytes, result.offsets, title, case, names, result.marks)
+
   var converter = Converter.new(), cased = Cased.new()
   converter.convert(title, case, names, edit cased)
   cased
@@ -49,5 +58,7 @@ pub fn Converter.new() -> Converter { Converter { scratch: Scratch {} } }
 
 // Replaces `cased` with what `convert` would return, and reuses its memory.
 pub fn Converter.convert(edit self, title: Str, case: Case, names: Lexicon, edit cased: Cased) {
-  stages.run(title, case, names, edit @scratch, edit cased.text, edit cased.offsets)
+  claim stages.is_conversion(cased.text.bytes, cased.offsets, title, case, names, cased.marks)
+
+  cased.marks = stages.run(title, case, names, edit @scratch, edit cased.text, edit cased.offsets)
 }

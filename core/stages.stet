@@ -1,11 +1,15 @@
 // Takes a title through the three stages. A short one's working memory is on the stack.
 
+part proofs/stages
+
 import ./bits { block_size }
 import ./letters { Case }
 import ./lexicon { Lexicon }
-import ./offsets { OffsetMap, max_short_blocks }
-import ./rewrite
+import ./model { letter_size, starts_letter }
+import ./offsets { Changes, OffsetMap, max_short_blocks, place }
+import ./rewrite { converted }
 import ./scan { Block, Work }
+import ./spaced { Phrase }
 
 // The working memory for a long title.
 pub data Scratch { blocks: List<Block> = [], rows: List<u8> = [] }
@@ -15,6 +19,51 @@ pub data Scratch { blocks: List<Block> = [], rows: List<u8> = [] }
 // ç.
 const lead_in: u64 = 0xa7c3_2020_2020_2020
 
+// The blocks as they ended up, which say what was kept and what was taken for foreign.
+pub type Marks = ProofOnly<List<Block>>
+
+// The text and the map are those of the title's conversion, which spares what's listed.
+pub spec fn is_conversion(
+  text: [u8],
+  map: OffsetMap,
+  title: Str,
+  case: Case,
+  names: Lexicon,
+  blocks: [Block],
+) -> Bool {
+  map.source_size == title.size
+    and rewrite.is_ready(blocks, title, case)
+    and rewrite.is_output(text, map.blocks(), title, case, blocks)
+    and spares(names, title, case, blocks)
+}
+
+spec fn spares(names: Lexicon, title: Str, case: Case, blocks: [Block]) -> Bool {
+  opaque
+
+  every phrase: Phrase {
+    every start in 0..title.size {
+      every at in start..model.occurrence_end(phrase, title, start) {
+        if lexicon.is_listed(names, phrase) and starts_letter(title, at) {
+          is_spared(phrase, title, case, blocks, at)
+        }
+      }
+    }
+  }
+}
+
+// A protected letter stays as it is, and in an ordinary title a foreign i or I stays in ASCII.
+pub spec fn is_spared(phrase: Phrase, title: Str, case: Case, blocks: [Block], at: Int) -> Bool {
+  letter = converted(title, case, blocks, at)
+  if phrase.is_protected { return is_unaltered(letter, title, at) }
+  not (model.is_ordinary(title) and model.byte_at(title, at) is 'i' | 'I')
+    or letter == ['i']
+    or letter == ['I']
+}
+
+pub spec fn is_unaltered(letter: [u8], title: Str, at: Int) -> Bool {
+  letter.size == letter_size(title, at) and appears_at(title.bytes, letter, at)
+}
+
 // Replaces `text` and `map` with the converted title's.
 pub inline fn run(
   title: Str,
@@ -23,7 +72,9 @@ pub inline fn run(
   edit scratch: Scratch,
   edit text: Text,
   edit map: OffsetMap,
-) {
+) -> Marks {
+  claim is_conversion(text.bytes, map, title, case, names, result)
+
   if scan.block_count(title) <= max_short_blocks {
     run_short(title, case, names, edit text, edit map)
   } else {
@@ -31,8 +82,15 @@ pub inline fn run(
   }
 }
 
-simd fn run_short(title: Str, case: Case, names: Lexicon, edit text: Text, edit map: OffsetMap) {
+simd fn run_short(
+  title: Str,
+  case: Case,
+  names: Lexicon,
+  edit text: Text,
+  edit map: OffsetMap,
+) -> Marks {
   require title.size < max_short_blocks * block_size
+  claim is_conversion(text.bytes, map, title, case, names, result)
 
   var room = [Block {}; max_short_blocks], bytes = [u8(0); (max_short_blocks + 1) * block_size]
   edit blocks = room[..scan.block_count(title)]
@@ -40,10 +98,16 @@ simd fn run_short(title: Str, case: Case, names: Lexicon, edit text: Text, edit 
   work = scan.find_changes(proof_only(title), case, edit blocks)
   map.reset(title.size)
   text.clear()
-  if work is :nothing { return text.add(title) }
+  if work is :nothing {
+    proof nothing_changes(map, title, case, names, blocks)
+    text.add(title)
+    return proof_only(blocks)
+  }
+
   var rows = [u8(0); 2 * (max_short_blocks + 1) * block_size]
   size = change(title, case, names, work, edit blocks, edit bytes, edit rows, edit map)
   text.add(output(rows, size))
+  proof_only(blocks)
 }
 
 simd fn run_long(
@@ -53,7 +117,9 @@ simd fn run_long(
   edit scratch: Scratch,
   edit text: Text,
   edit map: OffsetMap,
-) {
+) -> Marks {
+  claim is_conversion(text.bytes, map, title, case, names, result)
+
   // The scan's copy of the title is finished with before `text` is written, so they share memory.
   var bytes = replace(edit text, "").into_bytes(), size: Size? = none
   scan.read_any(title, edit bytes, edit scratch.blocks)
@@ -63,11 +129,14 @@ simd fn run_long(
     scratch.rows.grow_to(2 * (scratch.blocks.size + 1) * block_size, 0)
     size =
       change(title, case, names, work, edit scratch.blocks, edit bytes, edit scratch.rows, edit map)
+  } else {
+    proof nothing_changes(map, title, case, names, scratch.blocks)
   }
 
   bytes.clear()
   text = bytes.into_text() else panic("it's empty")
   text.add(if size is some(written) { output(scratch.rows, written) } else { title })
+  proof_only(scratch.blocks)
 }
 
 // `rows` holds the title's two rows of spaced words, and then the output in their place. Returns
@@ -82,12 +151,34 @@ inline fn change(
   edit rows: [u8],
   edit map: OffsetMap,
 ) -> Size {
+  proved require bytes.size >= (blocks.size + 1) * block_size,
+    rows.size >= 2 * (blocks.size + 1) * block_size
+  proved require has_found_changes(blocks, title, case, work), scan.is_copy(bytes, title)
+  proved require map.source_size == title.size, offsets.is_unchanged(map.blocks())
+  claim has_output(rows, result),
+    is_conversion(rows[8..8 + result], map, title, case, names, blocks)
+
   scan.space_words(proof_only(title), bytes, blocks, edit rows)
   lexicon.mark(names, title, work, rows, edit blocks)
+  proof after_marking(blocks, old blocks, title, case, names, work)
   rows.store_le64(0, lead_in)
-  rewrite.write(title, case, work, blocks, edit bytes, edit rows[8..], edit map)
+  prove rows[..8] == [' ', ' ', ' ', ' ', ' ', ' ', 0xc3, 0xa7]
+  size = rewrite.write(title, case, work, blocks, edit bytes, edit rows[8..], edit map)
+  prove rows[8..][..size] == rows[8..8 + size]
+  proof output_is_text(rows[8..8 + size], map.blocks(), title, case, blocks, 0)
+  prove is_utf8(rows[..8])
+  size
+}
+
+spec fn has_output(rows: [u8], size: Int) -> Bool {
+  0 <= size <= rows.size - 8 and is_utf8(rows[..8]) and is_utf8(rows[8..8 + size])
 }
 
 inline fn output(rows: [u8], size: Size) -> Str {
+  proved require has_output(rows, size)
+  claim result.bytes == rows[8..8 + size]
+
+  prove rows[..8 + size] == rows[..8] + rows[8..8 + size]
+  proof utf8_join(rows[..8], rows[8..8 + size])
   (rows[..8 + size].utf8() else panic("whole letters were written"))[8..]
 }

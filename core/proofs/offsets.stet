@@ -71,3 +71,24 @@ proof fn ends_after_the_output(changes: [Changes], source_size: Int) {
 
   lanes_keep_their_order(changes[changes.size - 1])
 }
+
+proof fn unchanged_lanes(block: Changes, lane: Int) {
+  require block.added == 0, block.dropped == 0, lane >= 0
+  claim block.counted(lane) == block.start + lane
+}
+
+pub proof fn unchanged_places(changes: [Changes], source_size: Int) {
+  require is_unchanged(changes), source_size >= 0, changes.size == source_size / block_size + 1
+  claim is_map(changes, source_size)
+  claim every at in 0..=source_size {
+    place(changes, at) == at and not is_dropped(changes, at)
+  } by {
+    unchanged_lanes(changes[at / block_size], at % block_size)
+  }
+
+  prove every index in 0..changes.size {
+    changes[index].counted(block_size) == (index + 1) * block_size
+  } by {
+    unchanged_lanes(changes[index], block_size)
+  }
+}

@@ -332,7 +332,7 @@ proof fn bulk_goal(title: Str, case: Case, blocks: [Block], at: Int) {
   }
 }
 
-proof fn wrong_case_ends_a_letter(title: Str, case: Case, blocks: [Block], at: Int) {
+pub proof fn wrong_case_ends_a_letter(title: Str, case: Case, blocks: [Block], at: Int) {
   require scan.keeps_whole_words(blocks, title), model.is_in_wrong_case(title, at, case)
 
   spec start = if byte_at(title, at) < 0x80 { at } else { at - 1 }

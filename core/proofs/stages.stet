@@ -1,0 +1,181 @@
+// How the stages' claims add up to a title's conversion.
+
+part of stages
+
+spec fn has_found_changes(blocks: [Block], title: Str, case: Case, work: Work) -> Bool {
+  scan.is_scanned(blocks, title)
+    and scan.keeps_only_codes(blocks, title)
+    and scan.marks_changes(blocks, title, case)
+    and scan.is_enough(work, title, case)
+}
+
+proof fn ready_with_codes(blocks: [Block], title: Str, case: Case, work: Work) {
+  require has_found_changes(blocks, title, case, work)
+  claim rewrite.is_ready(blocks, title, case)
+
+  prove every at in 1..title.size {
+    if model.in_word(title, at - 1) and model.in_word(title, at) {
+      model.in_code(title, at - 1) == model.in_code(title, at)
+    }
+  } by {
+    model.words_are_in_compounds(title, at - 1)
+    model.words_are_in_compounds(title, at)
+    model.codes_are_whole(title, at)
+  }
+}
+
+// A letter that's kept, or that isn't to change, comes out as it is.
+pub proof fn stays_unaltered(title: Str, case: Case, blocks: [Block], at: Int) {
+  require rewrite.is_ready(blocks, title, case), starts_letter(title, at)
+
+  spec last = at + letter_size(title, at) - 1
+
+  claim if scan.kept_bit(blocks, at)
+      or not (model.is_rare(title, at) or scan.is_to_change(title, last, case)) {
+    is_unaltered(converted(title, case, blocks, at), title, at)
+  }
+
+  model.letter_around(title, at)
+  unfold converted(title, case, blocks, at)
+  if model.is_in_wrong_case(title, last, case) {
+    rewrite.wrong_case_ends_a_letter(title, case, blocks, last)
+  }
+}
+
+proof fn spared_letter(
+  phrase: Phrase,
+  title: Str,
+  case: Case,
+  blocks: [Block],
+  work: Work,
+  at: Int,
+) {
+  require rewrite.is_ready(blocks, title, case),
+    scan.is_enough(work, title, case),
+    starts_letter(title, at)
+  require work is :nothing
+    or if phrase.is_protected {
+      scan.kept_bit(blocks, at)
+    } else {
+      work is not :common_letters or scan.foreign_bit(blocks, at)
+    }
+
+  claim is_spared(phrase, title, case, blocks, at)
+
+  model.letter_around(title, at)
+  model.rare_letters_are_in_words(title, at)
+  stays_unaltered(title, case, blocks, at)
+  unfold converted(title, case, blocks, at)
+}
+
+proof fn spares_what_is_marked(
+  names: Lexicon,
+  title: Str,
+  case: Case,
+  blocks: [Block],
+  work: Work,
+) {
+  require rewrite.is_ready(blocks, title, case), scan.is_enough(work, title, case)
+  require work is :nothing or every phrase: Phrase {
+    if lexicon.is_listed(names, phrase) and (phrase.is_protected or work is :common_letters) {
+      lexicon.is_marked(phrase, title, blocks)
+    }
+  }
+
+  claim spares(names, title, case, blocks)
+
+  unfold spares(names, title, case, blocks)
+  prove every phrase: Phrase {
+    every start in 0..title.size {
+      every at in start..model.occurrence_end(phrase, title, start) {
+        if lexicon.is_listed(names, phrase) and starts_letter(title, at) {
+          is_spared(phrase, title, case, blocks, at)
+        }
+      }
+    }
+  } by {
+    if work is not :nothing and (phrase.is_protected or work is :common_letters) {
+      prove lexicon.is_marked_at(phrase, title, blocks, start)
+    }
+
+    spared_letter(phrase, title, case, blocks, work, at)
+  }
+}
+
+proof fn after_marking(
+  blocks: [Block],
+  was: [Block],
+  title: Str,
+  case: Case,
+  names: Lexicon,
+  work: Work,
+) {
+  require has_found_changes(was, title, case, work), lexicon.adds_marks(blocks, was, title)
+  require every phrase: Phrase {
+    if lexicon.is_listed(names, phrase) and (phrase.is_protected or work is :common_letters) {
+      lexicon.is_marked(phrase, title, blocks)
+    }
+  }
+
+  claim rewrite.is_ready(blocks, title, case), spares(names, title, case, blocks)
+
+  ready_with_codes(was, title, case, work)
+  lexicon.still_scanned(blocks, was, title)
+  unfold lexicon.adds_marks(blocks, was, title)
+  prove every at in 0..blocks.size * block_size {
+    scan.changed_bit(blocks, at) == scan.changed_bit(was, at)
+  }
+
+  spares_what_is_marked(names, title, case, blocks, work)
+}
+
+proof fn nothing_changes(map: OffsetMap, title: Str, case: Case, names: Lexicon, blocks: [Block]) {
+  require has_found_changes(blocks, title, case, :nothing),
+    map.source_size == title.size,
+    offsets.is_unchanged(map.blocks())
+  claim is_conversion(title.bytes, map, title, case, names, blocks)
+
+  ready_with_codes(blocks, title, case, :nothing)
+  spares_what_is_marked(names, title, case, blocks, :nothing)
+  offsets.unchanged_places(map.blocks(), title.size)
+  prove every at in 0..title.size {
+    if starts_letter(title, at) {
+      rewrite.has_letter(
+        title.bytes,
+        map.blocks(),
+        at,
+        letter_size(title, at),
+        converted(title, case, blocks, at),
+      )
+    }
+  } by {
+    model.letter_around(title, at)
+    model.rare_letters_are_in_words(title, at)
+    stays_unaltered(title, case, blocks, at)
+  }
+}
+
+// From any letter on, the output is valid UTF-8.
+pub proof fn output_is_text(
+  text: [u8],
+  changes: [Changes],
+  title: Str,
+  case: Case,
+  blocks: [Block],
+  at: Int,
+) {
+  require rewrite.is_output(text, changes, title, case, blocks),
+    at == 0 or at == title.size or starts_letter(title, at)
+  decreases title.size - at
+  claim 0 <= place(changes, at) <= text.size, is_utf8(text[place(changes, at)..])
+
+  if at < title.size {
+    model.letter_around(title, at)
+    (next, letter) = (at + letter_size(title, at), converted(title, case, blocks, at))
+    prove rewrite.has_letter(text, changes, at, letter_size(title, at), letter)
+    output_is_text(text, changes, title, case, blocks, next)
+    rewrite.conversion_is_whole(title, case, blocks, at)
+    prove text[place(changes, at)..] == letter + text[place(changes, next)..]
+    utf8_join(letter, text[place(changes, next)..])
+  }
+}
