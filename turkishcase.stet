@@ -2,6 +2,9 @@
 
 pub module
 
+// One title that panicked would stop a whole feed.
+must only panic explicitly
+
 import ./core/letters
 import ./core/lexicon
 import ./core/offsets { OffsetMap }
@@ -25,6 +28,8 @@ pub fn Cased.new() -> Cased { Cased { text: "", offsets: OffsetMap.new() } }
 pub fn Cased.to_output(self, offset: Int) -> Int? {
   claim (result is not none) == (0 <= offset <= @offsets.source_size)
   claim if result is some(at) { 0 <= at <= @text.size and @text.is_boundary(at) }
+  claim never panics
+  claim terminates
 
   if not (0 <= offset <= @offsets.source_size) { return none }
   @letter_start(@offsets.to_output(offset))
@@ -35,6 +40,8 @@ pub fn Cased.to_output(self, offset: Int) -> Int? {
 pub fn Cased.to_source(self, offset: Int) -> Int? {
   claim (result is not none) == (0 <= offset <= @text.size)
   claim if result is some(at) { 0 <= at <= @offsets.source_size }
+  claim never panics
+  claim terminates
 
   if not (0 <= offset <= @text.size) { return none }
   @offsets.to_source(@letter_start(offset))
@@ -45,6 +52,8 @@ fn Cased.letter_start(self, offset: Size) -> Size { @text.first_bytes(offset).si
 // Converts one title. To convert many, a Converter is a little faster.
 pub fn convert(title: Str, case: Case, names: Lexicon) -> Cased {
   claim stages.is_conversion(result.text.bytes, result.offsets, title, case, names, result.marks)
+  claim never panics
+  claim terminates
 
   var converter = Converter.new(), cased = Cased.new()
   converter.convert(title, case, names, edit cased)
@@ -59,6 +68,8 @@ pub fn Converter.new() -> Converter { Converter { scratch: Scratch {} } }
 // Replaces `cased` with what `convert` would return, and reuses its memory.
 pub fn Converter.convert(edit self, title: Str, case: Case, names: Lexicon, edit cased: Cased) {
   claim stages.is_conversion(cased.text.bytes, cased.offsets, title, case, names, cased.marks)
+  claim never panics
+  claim terminates
 
   cased.marks = stages.run(title, case, names, edit @scratch, edit cased.text, edit cased.offsets)
 }

@@ -61,10 +61,12 @@ pub fn Lexicon.new(foreign: [Str] = [], protected: [Str] = []) -> Lexicon {
 // Guesses how many phrases a list gives, and their size. A wrong guess only costs time or memory.
 // An ASCII entry gives one if it's wanted, and any other usually gives a decomposed form too.
 fn estimate(entries: [Str], is_wanted: fn(Str) -> Bool) -> (Size, Size) {
+  claim result.1 <= table.max_size
+
   var count: Size = 0, size: Size = 0
   for entry in entries {
     forms = if entry.bytes.is_ascii() { Int(is_wanted(entry)) } else { 2 }
-    (count, size) = (count + forms, size + forms * (entry.size + 1))
+    (count, size) = (count + forms, min(size + forms * (entry.size + 1), table.max_size))
   }
 
   (count, size)
@@ -245,20 +247,42 @@ inline fn Lexicon.mark_by_filter(
     invariant last.is_before(index * block_size, title, rows)
 
     proof still_scanned(blocks, old blocks, title)
-    proof scan.starts_by_mask(blocks, title, index)
-    for lane in bits.lanes(blocks[index].start) {
-      invariant adds_marks(blocks, old blocks, title),
-        @has_found(lists, title, blocks, last.known_start)
-      invariant last.is_before(index * block_size + _rest.lane(), title, rows)
-
-      spec was = blocks
-      proof still_scanned(blocks, old blocks, title)
-      last = @mark_word(title, lists, rows, last, index * block_size + lane, edit blocks)
-      proof more_marks(blocks, was, old blocks, title)
-    }
+    spec was = blocks
+    @mark_block(title, lists, rows, index, edit last, edit blocks)
+    proof more_marks(blocks, was, old blocks, title)
   })
 
   proof found_all(self, lists, title, rows, blocks, last.known_start)
+}
+
+inline fn Lexicon.mark_block(
+  self,
+  title: ProofOnly<Str>,
+  lists: Size,
+  rows: [u8],
+  index: Size,
+  edit last: LastWord,
+  edit blocks: [Block],
+) {
+  require lists <= both_lists, index < blocks.size
+  proved require is_scanned(blocks, title), has_rows(rows, title)
+  proved require last.is_before(index * block_size, title, rows),
+    @has_found(lists, title, blocks, last.known_start)
+  claim adds_marks(blocks, old blocks, title), @has_found(lists, title, blocks, last.known_start)
+  claim last.is_before((index + 1) * block_size, title, rows)
+
+  proof no_marks(blocks, title)
+  proof scan.starts_by_mask(blocks, title, index)
+  for lane in bits.lanes(blocks[index].start) {
+    invariant adds_marks(blocks, old blocks, title),
+      @has_found(lists, title, blocks, last.known_start)
+    invariant last.is_before(index * block_size + _rest.lane(), title, rows)
+
+    spec was = blocks
+    proof still_scanned(blocks, old blocks, title)
+    last = @mark_word(title, lists, rows, last, index * block_size + lane, edit blocks)
+    proof more_marks(blocks, was, old blocks, title)
+  }
 }
 
 // Looks up the word at `start`, by itself and with the one before it.

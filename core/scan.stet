@@ -199,9 +199,8 @@ pub spec fn has_words(rows: [u8], title: Str, done: Int) -> Bool {
 // Copies the title's words to two rows, one after the other, in which the remaining bytes are zero.
 // In the first, the common letters are case-folded too.
 pub inline fn space_words(title: ProofOnly<Str>, bytes: [u8], blocks: [Block], edit rows: [u8]) {
-  proved require is_scanned(blocks, title),
-    is_copy(bytes, title),
-    rows.size >= 2 * blocks.size * block_size
+  require bytes.size >= blocks.size * block_size, rows.size >= 2 * blocks.size * block_size
+  proved require is_scanned(blocks, title), is_copy(bytes, title)
   claim has_words(rows, title, blocks.size * block_size)
 
   bits.each_index(blocks.size, index => {
@@ -493,14 +492,14 @@ pub simd fn read_any(title: Str, edit bytes: List<u8>, edit blocks: List<Block>)
 }
 
 pub inline fn is_initial(blocks: [Block], at: Size) -> Bool {
-  proved require at < blocks.size * block_size
+  require at < blocks.size * block_size
   claim result == initial_bit(blocks, at)
 
   has(blocks[block_of(at)].initial, lane_of(at))
 }
 
 pub inline fn mark_foreign(edit blocks: [Block], start: Size, end: Size) {
-  proved require start <= end < blocks.size * block_size
+  require start <= end < blocks.size * block_size
   claim every i in 0..blocks.size {
     blocks[i] == Block { ..(old blocks)[i], foreign: blocks[i].foreign }
   }
@@ -527,7 +526,7 @@ pub inline fn mark_foreign(edit blocks: [Block], start: Size, end: Size) {
 }
 
 pub inline fn mark_kept(edit blocks: [Block], start: Size, end: Size) {
-  proved require start <= end < blocks.size * block_size
+  require start <= end < blocks.size * block_size
   claim every i in 0..blocks.size {
     blocks[i] == Block { ..(old blocks)[i], kept: blocks[i].kept }
   }

@@ -39,6 +39,9 @@ pub type Table {
 // The last item isn't a slot. It has a bit for each key of the group whose phrase is in a trie.
 type Group = [u32; 16]
 
+// A slot's offset has at most 31 bits, so the records are never much larger than this.
+pub const max_size = 1 << 31
+
 const slot_count = 15
 const max_alike = 4  // A match is compared with every record that has its tag.
 const protected_bit: u32 = 1 << 31
