@@ -5,9 +5,15 @@ pub module
 // One title that panicked would stop a whole feed.
 must only panic explicitly
 
+part rules, core/proofs/cased
+
 import ./core/letters
 import ./core/lexicon
-import ./core/offsets { OffsetMap }
+import ./core/model
+import ./core/offsets { OffsetMap, place }
+import ./core/rewrite
+import ./core/scan
+import ./core/spaced
 import ./core/stages { Scratch }
 
 // This is `:upper`, `:lower` or `:title`.
@@ -47,11 +53,23 @@ pub fn Cased.to_source(self, offset: Int) -> Int? {
   @offsets.to_source(@letter_start(offset))
 }
 
-fn Cased.letter_start(self, offset: Size) -> Size { @text.first_bytes(offset).size }
+fn Cased.letter_start(self, offset: Size) -> Size {
+  require offset <= @text.size
+  claim result <= offset,
+    @text.is_boundary(result),
+    every at in result + 1..=offset { not @text.is_boundary(at) }
+
+  @text.first_bytes(offset).size
+}
+
+// What both ways of converting guarantee. rules.stet spells out what follows from it.
+spec fn is_result(cased: Cased, title: Str, case: Case, names: Lexicon) -> Bool {
+  stages.is_conversion(cased.text.bytes, cased.offsets, title, case, names, cased.marks)
+}
 
 // Converts one title. To convert many, a Converter is a little faster.
 pub fn convert(title: Str, case: Case, names: Lexicon) -> Cased {
-  claim stages.is_conversion(result.text.bytes, result.offsets, title, case, names, result.marks)
+  claim is_result(result, title, case, names)
   claim never panics
   claim terminates
 
@@ -67,7 +85,7 @@ pub fn Converter.new() -> Converter { Converter { scratch: Scratch {} } }
 
 // Replaces `cased` with what `convert` would return, and reuses its memory.
 pub fn Converter.convert(edit self, title: Str, case: Case, names: Lexicon, edit cased: Cased) {
-  claim stages.is_conversion(cased.text.bytes, cased.offsets, title, case, names, cased.marks)
+  claim is_result(cased, title, case, names)
   claim never panics
   claim terminates
 

@@ -313,3 +313,72 @@ pub proof fn letter_around(title: Str, at: Int) {
   utf8_around(title, start)
   if is_i_with_dot(title, start) { utf8_around(title, start + 1) }
 }
+
+pub proof fn digit_makes_a_code(title: Str, digit: Int, at: Int) {
+  require kind_at(title, digit) is :digit,
+    every other in min(at, digit)..=max(at, digit) { in_compound(title, other) }
+  decreases max(at - digit, digit - at)
+  claim in_code(title, at)
+
+  if at < digit { digit_makes_a_code(title, digit, at + 1) }
+  if at > digit {
+    digit_makes_a_code(title, digit, at - 1)
+    codes_are_whole(title, at)
+  }
+}
+
+// A foreign phrase that matches an i or I has an i of its own.
+pub proof fn phrase_has_the_i(phrase: [u8], from: Int, title: Str, start: Int, at: Int) {
+  spec words = folded(spelled_words(title))
+
+  require from >= 0,
+    start >= 0,
+    start <= at < spaced.phrase_end(phrase, from, words, start),
+    byte_at(title, at) is 'i' | 'I'
+  decreases phrase.size - from
+
+  claim phrase.has('i')
+
+  prove words[at] == 'i'
+  if start < at {
+    phrase_has_the_i(
+      phrase,
+      from + 1,
+      title,
+      if words[start] == 0 { spaced.gap_end(words, start) } else { start + 1 },
+      at,
+    )
+  }
+}
+
+proof fn joins_a_plain_word(entry: Str, size: Int) {
+  require 0 <= size <= entry.size, every byte in entry.bytes { byte.is_letter() }
+  decreases size
+  claim joined_words(entry, size) == entry.bytes[..size]
+
+  if size > 0 {
+    joins_a_plain_word(entry, size - 1)
+    prove in_word(entry, size - 1), size == 1 or in_word(entry, size - 2)
+  }
+}
+
+// A spelling of ASCII letters is found wherever it stands between spaces.
+pub proof fn finds_a_plain_word(entry: Str, title: Str, start: Int) {
+  spec end = start + entry.size
+
+  require entry.size > 0,
+    every byte in entry.bytes { byte.is_letter() },
+    appears_at(title.bytes, entry.bytes, start)
+  require start == 0 or title[start - 1] == ' ', end == title.size or title[end] == ' '
+
+  claim occurrence_end(phrase_of(entry, is_protected: true), title, start) == end
+
+  joins_a_plain_word(entry, entry.size)
+  prove phrase_of(entry, is_protected: true).bytes == entry.bytes
+  prove every at in start..end {
+    byte_at(title, at) == entry[at - start] and in_word(title, at)
+  }
+
+  prove is_initial(title, start), not in_word(title, end)
+  spaced.matches_a_whole_word(entry.bytes, 0, spelled_words(title), start)
+}

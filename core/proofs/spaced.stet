@@ -88,3 +88,15 @@ pub proof fn matches_by_words(phrase: [u8], from: Int, words: [u8], at: Int) {
 
   if byte_or_zero(phrase, from) != 0 { matches_by_words(phrase, from + 1, words, at + 1) }
 }
+
+pub proof fn matches_a_whole_word(word: [u8], from: Int, words: [u8], start: Int) {
+  require 0 <= from <= word.size,
+    0 <= start,
+    start + word.size < words.size,
+    words[start + word.size] == 0
+  require every k in 0..word.size { word[k] != 0 and words[start + k] == word[k] }
+  decreases word.size - from
+  claim phrase_end(word, from, words, start + from) == start + word.size
+
+  if from < word.size { matches_a_whole_word(word, from + 1, words, start) }
+}

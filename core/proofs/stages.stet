@@ -179,3 +179,22 @@ pub proof fn output_is_text(
     utf8_join(letter, text[place(changes, next)..])
   }
 }
+
+pub proof fn spares_letter(
+  names: Lexicon,
+  title: Str,
+  case: Case,
+  blocks: [Block],
+  phrase: Phrase,
+  start: Int,
+  at: Int,
+) {
+  require spares(names, title, case, blocks)
+  claim if lexicon.is_listed(names, phrase)
+      and starts_letter(title, at)
+      and start <= at < model.occurrence_end(phrase, title, start) {
+    is_spared(phrase, title, case, blocks, at)
+  }
+
+  unfold spares(names, title, case, blocks)
+}

@@ -1,0 +1,140 @@
+// Lemmas for the laws in rules.stet.
+
+part of turkishcase
+
+proof fn leads_to_its_place(cased: Cased, title: Str, case: Case, names: Lexicon, at: Int) {
+  require is_result(cased, title, case, names),
+    at == 0 or at == title.size or model.starts_letter(title, at)
+
+  spec changes = cased.offsets.blocks()
+
+  claim cased.to_output(at) == place(changes, at), cased.text.is_boundary(place(changes, at))
+  claim not offsets.is_dropped(changes, at)
+
+  stages.output_is_text(cased.text.bytes, changes, title, case, cased.marks, at)
+  if place(changes, at) < cased.text.size { utf8_rest(cased.text.bytes[place(changes, at)..]) }
+  if 0 < at < title.size {
+    prove rewrite.has_letter(
+      cased.text.bytes,
+      changes,
+      at,
+      model.letter_size(title, at),
+      rewrite.converted(title, case, cased.marks, at),
+    )
+  }
+}
+
+proof fn shows_the_conversion(cased: Cased, title: Str, case: Case, names: Lexicon, at: Int) {
+  require is_result(cased, title, case, names), model.starts_letter(title, at)
+
+  spec became = rewrite.converted(title, case, cased.marks, at)
+
+  claim cased.shows(at, became), cased.to_output(at) == place(cased.offsets.blocks(), at)
+  claim rewrite.has_letter(
+    cased.text.bytes,
+    cased.offsets.blocks(),
+    at,
+    model.letter_size(title, at),
+    became,
+  )
+
+  leads_to_its_place(cased, title, case, names, at)
+}
+
+spec fn is_unaltered(cased: Cased, title: Str, case: Case, at: Int) -> Bool {
+  stages.is_unaltered(rewrite.converted(title, case, cased.marks, at), title, at)
+}
+
+proof fn shows_unaltered_letters(
+  cased: Cased,
+  title: Str,
+  case: Case,
+  names: Lexicon,
+  start: Int,
+  end: Int,
+) {
+  require is_result(cased, title, case, names),
+    model.starts_letter(title, start),
+    start < end <= title.size
+  require every at in start..end {
+    if model.starts_letter(title, at) { is_unaltered(cased, title, case, at) }
+  }
+
+  decreases end - start
+  claim cased.shows(start, title.bytes[start..end]),
+    cased.to_output(start) == place(cased.offsets.blocks(), start)
+
+  next = start + model.letter_size(title, start)
+  output = place(cased.offsets.blocks(), start)
+  model.letter_around(title, start)
+  shows_the_conversion(cased, title, case, names, start)
+  prove appears_at(cased.text.bytes, title.bytes[start..next], output)
+  if next < end {
+    shows_unaltered_letters(cased, title, case, names, next, end)
+    prove appears_at(cased.text.bytes, title.bytes[next..end], output + next - start)
+  }
+
+  prove appears_at(cased.text.bytes, title.bytes[start..end], output)
+}
+
+// The character of one or two bytes that starts at `at`.
+spec fn common_letter(title: Str, at: Int) -> Char {
+  char_of(model.byte_at(title, at), model.byte_at(title, at + 1))
+}
+
+spec fn char_of(first: u8, second: u8) -> Char {
+  Char.of(u32(if first < 0x80 { Int(first) } else { 64 * (Int(first) % 32) + Int(second) % 64 }))
+    else ' '
+}
+
+// The bulk code's rule for the letter with this code, if it's a common one, is `change_case`'s.
+spec fn follows_change_case(code: Int, is_foreign: Bool) -> Bool {
+  require 0 <= code < 0x180
+
+  bytes = utf8_of(code)
+  (before, byte) = (spaced.byte_or_zero(bytes, bytes.size - 2), bytes[bytes.size - 1])
+  letter = Char.of(u32(code)) else ' '
+  convention = if is_foreign { letters.Convention.foreign } else { letters.Convention.turkish }
+  (upper, lower) = (
+    utf8_of(Int(letters.change_case(letter, :upper, convention))),
+    utf8_of(Int(letters.change_case(letter, :lower, convention))),
+  )
+  other = rewrite.other_case(before, byte, is_foreign)
+  (not model.is_small(before, byte) or (upper == other and lower == bytes))
+    and (not model.is_capital(before, byte) or (upper == bytes and lower == other))
+}
+
+proof fn common_letters_follow_change_case() {
+  claim every code in 0..0x180 {
+    follows_change_case(code, false) and follows_change_case(code, true)
+  }
+}
+
+proof fn common_letter_changes_case(title: Str, case: Case, blocks: [scan.Block], at: Int) {
+  require model.starts_letter(title, at),
+    not scan.kept_bit(blocks, at),
+    not model.is_rare(title, at),
+    model.kind_at(title, at) is :letter
+
+  spec wanted = if model.wants_capital(title, at, case) { Case.upper } else { Case.lower }
+  spec convention = if scan.foreign_bit(blocks, at) {
+    letters.Convention.foreign
+  } else {
+    letters.Convention.turkish
+  }
+
+  claim rewrite.converted(title, case, blocks, at)
+    == utf8_of(Int(letters.change_case(common_letter(title, at), wanted, convention)))
+
+  code = Int(common_letter(title, at))
+  model.letter_around(title, at)
+  common_letters_follow_change_case()
+  prove code < 0x180, utf8_of(code) == title.bytes[at..at + model.letter_size(title, at)]
+  prove follows_change_case(code, scan.foreign_bit(blocks, at))
+  unfold rewrite.converted(title, case, blocks, at)
+}
+
+proof fn letter_starts_keep_their_order(cased: Cased, earlier: Size, later: Size) {
+  require earlier <= later <= cased.text.size
+  claim cased.letter_start(earlier) <= cased.letter_start(later)
+}

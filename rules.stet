@@ -1,0 +1,248 @@
+// The rules in NOTES.md, as laws that hold for every title. Each is about any result of `convert`,
+// with a Converter or without. core/model.stet says what a word, a letter and a phrase are.
+
+part of turkishcase
+
+// The output has these bytes where the source's offset `at` leads.
+spec fn Cased.shows(self, at: Int, bytes: [u8]) -> Bool {
+  @to_output(at) is some(output) and appears_at(@text.bytes, bytes, output)
+}
+
+// Whether a byte was taken for part of a code or a protected spelling, or of a foreign word. That
+// this happens only where it should is tested, and not proved.
+spec fn Cased.keeps(self, at: Int) -> Bool { scan.kept_bit(@marks, at) }
+spec fn Cased.is_foreign(self, at: Int) -> Bool { scan.foreign_bit(@marks, at) }
+
+// In a Turkish word, a dotted i stays dotted and a dotless i stays dotless, in every case. This
+// leaves out an i or I with a combining mark.
+pub proof fn turkish_i_keeps_its_dot(
+  cased: Cased,
+  title: Str,
+  case: Case,
+  names: Lexicon,
+  at: Int,
+) {
+  require is_result(cased, title, case, names),
+    not cased.is_foreign(at),
+    not model.is_rare(title, at)
+
+  spec is_dotted = appears_at(title.bytes, "i", at) or appears_at(title.bytes, "İ", at)
+  spec is_dotless = appears_at(title.bytes, "ı", at) or appears_at(title.bytes, "I", at)
+  spec is_capital = model.wants_capital(title, at, case)
+
+  claim if is_dotted { cased.shows(at, "i") or cased.shows(at, "İ") }
+  claim if is_dotless { cased.shows(at, "ı") or cased.shows(at, "I") }
+  claim if is_dotted and not cased.keeps(at) {
+    if is_capital { cased.shows(at, "İ") } else { cased.shows(at, "i") }
+  }
+
+  claim if is_dotless and not cased.keeps(at) {
+    if is_capital { cased.shows(at, "I") } else { cased.shows(at, "ı") }
+  }
+
+  if is_dotted or is_dotless {
+    shows_the_conversion(cased, title, case, names, at)
+    unfold rewrite.converted(title, case, cased.marks, at)
+  }
+}
+
+// A listed foreign word never gains a Turkish İ or ı. This leaves out a title with an uncommon
+// letter.
+pub proof fn foreign_i_stays_foreign(
+  cased: Cased,
+  title: Str,
+  case: Case,
+  names: Lexicon,
+  entry: Str,
+  start: Int,
+  at: Int,
+) {
+  spec phrase = model.phrase_of(entry, is_protected: false)
+
+  require is_result(cased, title, case, names), lexicon.has_entry(names, entry, is_protected: false)
+  require model.is_ordinary(title), spaced.is_phrase(phrase.bytes)
+  require 0 <= start <= at < model.occurrence_end(phrase, title, start),
+    model.byte_at(title, at) is 'i' | 'I'
+
+  claim cased.shows(at, "i") or cased.shows(at, "I")
+
+  model.phrase_has_the_i(phrase.bytes, 0, title, start, at)
+  shows_the_conversion(cased, title, case, names, at)
+  stages.spares_letter(names, title, case, cased.marks, phrase, start, at)
+}
+
+// A protected spelling is never altered, wherever a title has its words.
+pub proof fn protected_spelling_is_unaltered(
+  cased: Cased,
+  title: Str,
+  case: Case,
+  names: Lexicon,
+  entry: Str,
+  start: Int,
+) {
+  spec phrase = model.phrase_of(entry, is_protected: true)
+  spec end = model.occurrence_end(phrase, title, start)
+
+  require is_result(cased, title, case, names), lexicon.has_entry(names, entry, is_protected: true)
+  require 0 <= start < end <= title.size
+
+  claim cased.shows(start, title.bytes[start..end])
+
+  prove every at in start..end {
+    if model.starts_letter(title, at) { is_unaltered(cased, title, case, at) }
+  } by {
+    stages.spares_letter(names, title, case, cased.marks, phrase, start, at)
+  }
+
+  shows_unaltered_letters(cased, title, case, names, start, end)
+}
+
+// The same for a spelling of ASCII letters between spaces, in terms that need no model.
+pub proof fn protected_word_is_unaltered(
+  cased: Cased,
+  title: Str,
+  case: Case,
+  names: Lexicon,
+  entry: Str,
+  start: Int,
+) {
+  spec end = start + entry.size
+
+  require is_result(cased, title, case, names), lexicon.has_entry(names, entry, is_protected: true)
+  require entry.size > 0,
+    every byte in entry.bytes { byte.is_letter() },
+    appears_at(title.bytes, entry.bytes, start)
+  require start == 0 or title[start - 1] == ' ', end == title.size or title[end] == ' '
+
+  claim cased.shows(start, entry.bytes)
+
+  model.finds_a_plain_word(entry, title, start)
+  protected_spelling_is_unaltered(cased, title, case, names, entry, start)
+  prove title.bytes[start..end] == entry.bytes
+}
+
+// A word that contains a digit is never altered, and nor are the words that are joined to it.
+pub proof fn code_is_unaltered(
+  cased: Cased,
+  title: Str,
+  case: Case,
+  names: Lexicon,
+  start: Int,
+  digit: Int,
+  end: Int,
+) {
+  require is_result(cased, title, case, names),
+    model.starts_letter(title, start),
+    start <= digit < end <= title.size
+  require model.kind_at(title, digit) is :digit,
+    every at in start..end { model.in_compound(title, at) }
+  claim cased.shows(start, title.bytes[start..end])
+
+  prove every at in start..end {
+    if model.starts_letter(title, at) { is_unaltered(cased, title, case, at) }
+  } by {
+    model.digit_makes_a_code(title, digit, at)
+    stages.stays_unaltered(title, case, cased.marks, at)
+  }
+
+  shows_unaltered_letters(cased, title, case, names, start, end)
+}
+
+// The same for a stock code in ASCII, in terms that need no model.
+pub proof fn stock_code_is_unaltered(
+  cased: Cased,
+  title: Str,
+  case: Case,
+  names: Lexicon,
+  start: Int,
+  digit: Int,
+  end: Int,
+) {
+  require is_result(cased, title, case, names),
+    0 <= start <= digit < end <= title.size,
+    title[digit].is_digit()
+  require every at in start..end {
+    title[at].is_letter() or title[at].is_digit() or title[at] is '-' | '_' | '/' | '.'
+  }
+
+  claim cased.shows(start, title.bytes[start..end])
+
+  code_is_unaltered(cased, title, case, names, start, digit, end)
+}
+
+// Nothing is added, lost or moved: the output is what each character became, in order. That's the
+// character itself, unless it's a letter. A common letter becomes what `change_case` makes of it.
+pub proof fn only_case_changes(cased: Cased, title: Str, case: Case, names: Lexicon, at: Int) {
+  require is_result(cased, title, case, names), model.starts_letter(title, at)
+
+  spec next = at + model.letter_size(title, at)
+  spec became = rewrite.converted(title, case, cased.marks, at)
+  spec wanted = if model.wants_capital(title, at, case) { Case.upper } else { Case.lower }
+  spec convention = if cased.is_foreign(at) {
+    letters.Convention.foreign
+  } else {
+    letters.Convention.turkish
+  }
+
+  claim cased.shows(at, became), cased.to_output(next) == (cased.to_output(at) else 0) + became.size
+  claim if cased.keeps(at) or model.kind_at(title, at) is not :letter {
+    became == title.bytes[at..next]
+  }
+
+  claim if not cased.keeps(at)
+      and not model.is_rare(title, at)
+      and model.kind_at(title, at) is :letter {
+    became == utf8_of(Int(letters.change_case(common_letter(title, at), wanted, convention)))
+  } by {
+    common_letter_changes_case(title, case, cased.marks, at)
+  }
+
+  model.letter_around(title, at)
+  shows_the_conversion(cased, title, case, names, at)
+  leads_to_its_place(cased, title, case, names, next)
+  unfold rewrite.converted(title, case, cased.marks, at)
+}
+
+// The two texts' starts lead to each other, and so do their ends and each letter's starts.
+pub proof fn offsets_lead_there_and_back(
+  cased: Cased,
+  title: Str,
+  case: Case,
+  names: Lexicon,
+  at: Int,
+) {
+  require is_result(cased, title, case, names), at == title.size or model.starts_letter(title, at)
+  claim cased.to_output(0) == 0, cased.to_output(title.size) == cased.text.size
+  claim cased.to_output(at) is some(output) and cased.to_source(output) == at
+
+  leads_to_its_place(cased, title, case, names, 0)
+  leads_to_its_place(cased, title, case, names, title.size)
+  leads_to_its_place(cased, title, case, names, at)
+  if at < title.size { shows_the_conversion(cased, title, case, names, at) }
+  offsets.places_add_up(cased.offsets.blocks(), title.size)
+}
+
+// Neither direction of the map ever puts two offsets in the opposite order.
+pub proof fn offsets_keep_their_order(cased: Cased, earlier: Int, later: Int) {
+  require earlier <= later
+  claim if cased.to_output(earlier) is some(first) and cased.to_output(later) is some(second) {
+    first <= second
+  }
+
+  claim if cased.to_source(earlier) is some(first) and cased.to_source(later) is some(second) {
+    first <= second
+  }
+
+  offsets.places_add_up(cased.offsets.blocks(), cased.offsets.source_size)
+  if 0 <= earlier < later <= cased.offsets.source_size {
+    letter_starts_keep_their_order(
+      cased,
+      cased.offsets.to_output(earlier),
+      cased.offsets.to_output(later),
+    )
+  }
+
+  if 0 <= earlier and later <= cased.text.size {
+    letter_starts_keep_their_order(cased, earlier, later)
+  }
+}
