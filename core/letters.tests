@@ -47,3 +47,14 @@ test change_case_at {
   "I\u{302}", 0, :lower, :turkish => ('i', 1)
   "i\u{ad}", 0, :upper, :turkish  => ('İ', 1)
 }
+
+test "the common letters fold as Unicode has them, and no other byte changes" {
+  common = "ÀÁÂÃÄÅÆÇÈÉÊËÌÍÎÏÐÑÒÓÔÕÖØÙÚÛÜÝĞİŞ".char_list()
+  for code in 0..0x800 {
+    char = Char.of(u32(code)) else continue
+    var bytes = copy "\u{0}{char}".bytes
+    bytes[bytes.size - 1] = folded_byte(bytes[bytes.size - 2], bytes[bytes.size - 1])
+    wanted = if code < 0x80 or common.has(char) { unicode.fold_char(char) } else { char }
+    expect bytes[1..] == "{wanted}".bytes
+  }
+}

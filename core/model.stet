@@ -382,3 +382,12 @@ pub proof fn finds_a_plain_word(entry: Str, title: Str, start: Int) {
   prove is_initial(title, start), not in_word(title, end)
   spaced.matches_a_whole_word(entry.bytes, 0, spelled_words(title), start)
 }
+
+// The tables above agree with `letters.kind`. No letter from U+0180 on is common.
+pub proof fn common_characters_have_their_kind() {
+  claim every code in 0..0x80 { common_kind(u8(code)) == letters.kind(Char(u8(code))) }
+  claim every code in 0x80..0x180 {
+    not is_second(u8(0xc0 + code / 64), u8(0x80 + code % 64))
+      or letters.kind(Char.of(u32(code)) else ' ') is :letter
+  }
+}

@@ -69,3 +69,43 @@ fn without_case(text: Str) -> Text {
 test "only the case of letters changes" (title: Text, case: Case) {
   expect without_case(turkishcase.convert(title, case, Lexicon.new()).text) == without_case(title)
 }
+
+test "a listed name is spared whatever letter it has, in either case" {
+  set_time_limit(120s)
+  var pairs = List<(Text, Text)>()
+  for code in 0..0x11_0000 {
+    letter = Char.of(u32(code)) else continue
+    folded = unicode.fold_char(letter)
+    if folded != letter and unicode.is_letter(letter) { pairs.push(("{letter}i", "{folded}i")) }
+  }
+
+  for (one, other) in pairs {
+    for (entry, typed) in [(one, other), (other, one)] {
+      expect turkishcase.convert(typed, :upper, Lexicon.new(foreign: [entry])).text.ends_with("I")
+      expect turkishcase.convert(entry, :upper, Lexicon.new(protected: [entry])).text == entry
+    }
+  }
+}
+
+// Spells a number in letters, since a word with a digit is kept anyway.
+fn made_up_name(number: Int) -> Text {
+  Text.from_chars(
+    "{number}".char_list().map(digit => "açeğkmöşuz".char_list()[Int(digit) - Int('0')])
+  )
+}
+
+// So many fill some of the table's groups, and some unlisted words get through the filter.
+test "long lists spare each of their names, and no other word" {
+  set_time_limit(120s)
+  stems = List.filled_by(4000, number => made_up_name(number))
+  foreign = stems.flat_map(stem => ["{stem}i", "{stem}x fit"])
+  protected = stems.map(stem => "i{stem}X")
+  names = Lexicon.new(foreign.map(name => name[..]), protected.map(name => name[..]))
+  rare = each("", " ẞ")
+  for stem in stems {
+    title = "{stem}i {stem}x - fit i{stem}X i{stem}x {stem}ii {stem}y fit{rare}"
+    big = unicode.upper(stem)
+    expect turkishcase.convert(title, :upper, names).text
+      == "{big}I {big}X - FIT i{stem}X İ{big}X {big}İİ {big}Y FİT{rare}"
+  }
+}
