@@ -67,7 +67,6 @@ pub proof fn foreign_i_stays_foreign(
   claim cased.shows(at, "i") or cased.shows(at, "I")
 
   model.phrase_has_the_i(phrase.bytes, 0, title, start, at)
-  shows_the_conversion(cased, title, case, names, at)
   stages.spares_letter(names, title, case, cased.marks, phrase, start, at)
 }
 
@@ -88,10 +87,9 @@ pub proof fn protected_spelling_is_unaltered(
 
   claim cased.shows(start, title.bytes[start..end])
 
+  // The phrase is listed, so each of its letters was spared.
   prove every at in start..end {
     if model.starts_letter(title, at) { is_unaltered(cased, title, case, at) }
-  } by {
-    stages.spares_letter(names, title, case, cased.marks, phrase, start, at)
   }
 
   shows_unaltered_letters(cased, title, case, names, start, end)
@@ -118,7 +116,6 @@ pub proof fn protected_word_is_unaltered(
 
   model.finds_a_plain_word(entry, title, start)
   protected_spelling_is_unaltered(cased, title, case, names, entry, start)
-  prove title.bytes[start..end] == entry.bytes
 }
 
 // A word that contains a digit is never altered, and nor are the words that are joined to it.
@@ -142,7 +139,6 @@ pub proof fn code_is_unaltered(
     if model.starts_letter(title, at) { is_unaltered(cased, title, case, at) }
   } by {
     model.digit_makes_a_code(title, digit, at)
-    stages.stays_unaltered(title, case, cased.marks, at)
   }
 
   shows_unaltered_letters(cased, title, case, names, start, end)
@@ -200,7 +196,6 @@ pub proof fn only_case_changes(cased: Cased, title: Str, case: Case, names: Lexi
   model.letter_around(title, at)
   shows_the_conversion(cased, title, case, names, at)
   leads_to_its_place(cased, title, case, names, next)
-  unfold rewrite.converted(title, case, cased.marks, at)
 }
 
 // The two texts' starts lead to each other, and so do their ends and each letter's starts.
@@ -215,10 +210,8 @@ pub proof fn offsets_lead_there_and_back(
   claim cased.to_output(0) == 0, cased.to_output(title.size) == cased.text.size
   claim cased.to_output(at) is some(output) and cased.to_source(output) == at
 
-  leads_to_its_place(cased, title, case, names, 0)
   leads_to_its_place(cased, title, case, names, title.size)
   leads_to_its_place(cased, title, case, names, at)
-  if at < title.size { shows_the_conversion(cased, title, case, names, at) }
   offsets.places_add_up(cased.offsets.blocks(), title.size)
 }
 
@@ -240,9 +233,5 @@ pub proof fn offsets_keep_their_order(cased: Cased, earlier: Int, later: Int) {
       cased.offsets.to_output(earlier),
       cased.offsets.to_output(later),
     )
-  }
-
-  if 0 <= earlier and later <= cased.text.size {
-    letter_starts_keep_their_order(cased, earlier, later)
   }
 }

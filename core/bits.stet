@@ -64,10 +64,7 @@ pub type Lanes { pub readonly left: u64, pub readonly mask: ProofOnly<u64> }
 // The next lane, or 64 if there's none.
 pub spec fn Lanes.lane(self) -> Int { @left.trailing_zeros() }
 
-pub inline fn lanes(mask: u64) -> Lanes {
-  proof lowest_lane(mask)
-  Lanes { left: mask, mask: proof_only(mask) }
-}
+pub inline fn lanes(mask: u64) -> Lanes { Lanes { left: mask, mask: proof_only(mask) } }
 
 pub Lanes is Iterator {
   inline fn next(edit self) -> Lane64? {

@@ -83,14 +83,10 @@ fn Lexicon.add(edit self, entries: [Str], is_protected: Bool) {
   var scratch = Scratch {}
   for index, entry in entries {
     invariant every i in 0..index { has_entry(self, entries[i], is_protected) }
-    invariant forgets_nothing(self, old self)
 
     @add_form(entry, is_protected, edit scratch)
     if entry.bytes.is_ascii() { continue }
     for form in [unicode.nfc(entry), unicode.nfd(entry)] {
-      invariant every i in 0..=index { has_entry(self, entries[i], is_protected) }
-      invariant forgets_nothing(self, old self)
-
       if form != entry { @add_form(form, is_protected, edit scratch) }
     }
   }
@@ -204,17 +200,13 @@ pub inline fn mark(lexicon: Lexicon, title: Str, work: Work, rows: [u8], edit bl
     }
   }
 
-  proof no_marks(blocks, title)
   if work is :rare_letters { lexicon.mark_foreign_slowly(title, rows, edit blocks) }
-  spec before = blocks
-  proof still_scanned(blocks, old blocks, title)
   lexicon.mark_by_filter(
     proof_only(title),
     if work is :common_letters { both_lists } else { protected_only },
     rows,
     edit blocks,
   )
-  proof more_marks(blocks, before, old blocks, title)
 }
 
 // The first word has none before it. Only a full cell passes this pattern, which does no harm.
@@ -240,16 +232,11 @@ inline fn Lexicon.mark_by_filter(
   }
 
   var last = LastWord {}
-  proof no_marks(blocks, title)
   bits.each_index(blocks.size, index => {
-    invariant adds_marks(blocks, old blocks, title),
-      @has_found(lists, title, blocks, last.known_start)
-    invariant last.is_before(index * block_size, title, rows)
+    // Every listed phrase is marked up to the last word, but for a longer one that begins there.
+    invariant @has_found(lists, title, blocks, last.known_start)
 
-    proof still_scanned(blocks, old blocks, title)
-    spec was = blocks
     @mark_block(title, lists, rows, index, edit last, edit blocks)
-    proof more_marks(blocks, was, old blocks, title)
   })
 
   proof found_all(self, lists, title, rows, blocks, last.known_start)
@@ -271,17 +258,11 @@ inline fn Lexicon.mark_block(
   claim adds_marks(blocks, old blocks, title), @has_found(lists, title, blocks, last.known_start)
   claim last.is_before((index + 1) * block_size, title, rows)
 
-  proof no_marks(blocks, title)
   proof scan.starts_by_mask(blocks, title, index)
   for lane in bits.lanes(blocks[index].start) {
-    invariant adds_marks(blocks, old blocks, title),
-      @has_found(lists, title, blocks, last.known_start)
     invariant last.is_before(index * block_size + _rest.lane(), title, rows)
 
-    spec was = blocks
-    proof still_scanned(blocks, old blocks, title)
     last = @mark_word(title, lists, rows, last, index * block_size + lane, edit blocks)
-    proof more_marks(blocks, was, old blocks, title)
   }
 }
 
@@ -312,11 +293,8 @@ inline fn Lexicon.mark_word(
   }
 
   spec between = blocks
-  proof still_scanned(blocks, old blocks, title)
-  proof no_marks(blocks, title)
   if passing.passes(pattern, hash) { @mark_entries(title, hash, rows, start, edit blocks) }
   proof found_up_to(self, lists, title, rows, old blocks, between, blocks, last.known_start, start)
-  proof more_marks(blocks, between, old blocks, title)
   LastWord { start, pattern, known_start: proof_only(start) }
 }
 
@@ -332,7 +310,6 @@ simd fn Lexicon.mark_entries(
   proved require is_scanned(blocks, title), has_rows(rows, title), start <= title.size
   claim adds_marks(blocks, old blocks, title), @has_looked_up(key, title, blocks, start)
 
-  proof no_marks(blocks, title)
   proof scan.scanned_at(blocks, title, start)
   if not is_initial(blocks, start) { return }
   half = blocks.size * block_size
@@ -356,7 +333,6 @@ fn Lexicon.mark_foreign_slowly(self, title: Str, rows: [u8], edit blocks: [Block
   proved require is_scanned(blocks, title), has_rows(rows, title)
   claim adds_marks(blocks, old blocks, title)
 
-  proof no_marks(blocks, title)
   if blocks.all(block => (block.any_i & ~block.second) == 0) { return }
   row = folded_row(title, rows, blocks)
   var at: Size = 0, foreign_end = 0
@@ -376,14 +352,10 @@ fn Lexicon.mark_foreign_slowly(self, title: Str, rows: [u8], edit blocks: [Block
       proof first_zero(row, at)
       next = at + row[at..].find_or_end(0) + 1
       if is_initial(blocks, start) { foreign_end = max(foreign_end, @foreign_end(row, at, next)) }
-      spec was = blocks
       if at < foreign_end {
         scan.mark_foreign(edit blocks, start, scan.word_end(proof_only(title), blocks, start))
       }
 
-      prove every k in 0..blocks.size * block_size { kept_bit(blocks, k) == kept_bit(was, k) }
-      proof more_marks(blocks, was, old blocks, title)
-      proof still_scanned(blocks, old blocks, title)
       at = next
       spec last = start
     }
@@ -442,8 +414,6 @@ fn folded_row(title: Str, rows: [u8], blocks: [Block]) -> List<u8> {
   }
 
   proof no_start_between(title, last + 1, title.size)
-  spec words = row
   row.grow_by(padding, 0)
-  prove row[..row.size - padding] == words
   row
 }

@@ -272,9 +272,6 @@ pub proof fn goes_with_its_start(title: Str, at: Int) {
 
   claim in_word(title, at) == in_word(title, start)
   claim in_compound(title, at) == in_compound(title, start)
-
-  unfold in_word(title, at) 4
-  unfold in_compound(title, at) 4
 }
 
 pub proof fn words_are_in_compounds(title: Str, at: Int) {
@@ -285,16 +282,6 @@ pub proof fn words_are_in_compounds(title: Str, at: Int) {
 pub proof fn rare_letters_are_in_words(title: Str, at: Int) {
   claim if is_rare(title, at) {
     in_word(title, at) and in_word(title, at + 1) and not is_ordinary(title)
-  }
-
-  utf8_around(title, at)
-  utf8_around(title, at + 1)
-}
-
-// A code takes in the whole of its compound.
-pub proof fn codes_are_whole(title: Str, at: Int) {
-  claim if in_compound(title, at - 1) and in_compound(title, at) {
-    in_code(title, at - 1) == in_code(title, at)
   }
 }
 
@@ -310,8 +297,6 @@ pub proof fn letter_around(title: Str, at: Int) {
   claim every other in start..end { letter_start(title, other) == start }
 
   utf8_around(title, at)
-  utf8_around(title, start)
-  if is_i_with_dot(title, start) { utf8_around(title, start + 1) }
 }
 
 pub proof fn digit_makes_a_code(title: Str, digit: Int, at: Int) {
@@ -321,10 +306,7 @@ pub proof fn digit_makes_a_code(title: Str, digit: Int, at: Int) {
   claim in_code(title, at)
 
   if at < digit { digit_makes_a_code(title, digit, at + 1) }
-  if at > digit {
-    digit_makes_a_code(title, digit, at - 1)
-    codes_are_whole(title, at)
-  }
+  if at > digit { digit_makes_a_code(title, digit, at - 1) }
 }
 
 // A foreign phrase that matches an i or I has an i of its own.
@@ -339,7 +321,6 @@ pub proof fn phrase_has_the_i(phrase: [u8], from: Int, title: Str, start: Int, a
 
   claim phrase.has('i')
 
-  prove words[at] == 'i'
   if start < at {
     phrase_has_the_i(
       phrase,
@@ -356,10 +337,7 @@ proof fn joins_a_plain_word(entry: Str, size: Int) {
   decreases size
   claim joined_words(entry, size) == entry.bytes[..size]
 
-  if size > 0 {
-    joins_a_plain_word(entry, size - 1)
-    prove in_word(entry, size - 1), size == 1 or in_word(entry, size - 2)
-  }
+  if size > 0 { joins_a_plain_word(entry, size - 1) }
 }
 
 // A spelling of ASCII letters is found wherever it stands between spaces.
@@ -374,12 +352,7 @@ pub proof fn finds_a_plain_word(entry: Str, title: Str, start: Int) {
   claim occurrence_end(phrase_of(entry, is_protected: true), title, start) == end
 
   joins_a_plain_word(entry, entry.size)
-  prove phrase_of(entry, is_protected: true).bytes == entry.bytes
-  prove every at in start..end {
-    byte_at(title, at) == entry[at - start] and in_word(title, at)
-  }
 
-  prove is_initial(title, start), not in_word(title, end)
   spaced.matches_a_whole_word(entry.bytes, 0, spelled_words(title), start)
 }
 

@@ -130,6 +130,7 @@ pub inline fn write(
   end = write_blocks(blocks, edit bytes, edit out, edit map.blocks())
   proof after_layout(out, staged, map.blocks(), rare, additions, title, case, blocks)
   for _done, addition in additions {
+    // Only the bytes that rare letters gained are still missing.
     invariant is_written(out, map.blocks(), additions[_done..], title, case, blocks)
 
     spec was = out
@@ -222,7 +223,9 @@ inline fn copy_block(changes: Changes, row: Row, source: [u8], edit out: [u8]) -
     invariant 0 <= done <= _rest.lane(), every k in done.._rest.lane() { is_unresized(changes, k) }
     invariant to + done == changes.counted(done),
       every k in done..block_size { out[to + k] == row[k] }
-    invariant keeps_earlier_bytes(out, old out, changes), is_copied(out, row, changes, done)
+
+    // The lanes that are done are in their places, and no later copy writes over them.
+    invariant is_copied(out, row, changes, done)
 
     proof copies_a_run(out, row, changes, done, lane)
     spec was = out
@@ -230,7 +233,6 @@ inline fn copy_block(changes: Changes, row: Row, source: [u8], edit out: [u8]) -
     // This is the first byte of İ and ı. If the letter shrinks, the copy writes over it.
     out[to + lane] = 0xc4
     to += 2 * Int((changes.added >> lane) & 1) - 1
-    prove to + lane + 1 == changes.counted(lane + 1)
     out[to + lane..][..block_size].copy_from(source[lane..][..block_size])
     proof copies_a_resized_byte(out, was, row, changes, lane)
     spec done = lane + 1
@@ -271,7 +273,6 @@ fn change_rare_letters(
     }
   }
 
-  proof stage_past(bytes, changes, additions, title, case, blocks, done, title.size)
   additions
 }
 
@@ -304,7 +305,6 @@ inline fn change_rare_letter(
 
   proof before_staging(bytes, changes, additions, title, case, blocks, at)
   (letter, size) = rare_letter(title, at, case, blocks)
-  prove converted(title, case, blocks, at) == utf8_of(Int(letter))
   put_letter(letter, at, size, edit bytes, edit changes, edit additions)
 }
 
@@ -350,8 +350,6 @@ inline fn put_letter(
       is_dropped(changes, other)
         == (is_dropped(old changes, other) or at + new_size <= other < gone)
     }
-
-    invariant every i in 0..changes.size { changes[i].added == (old changes)[i].added }
 
     changes[block_of(gone)].dropped |= bit(lane_of(gone))
   }

@@ -94,10 +94,7 @@ inline fn read_common(title: Str, edit bytes: [u8], edit blocks: [Block]) -> u64
 
   var last_row: Row = [0; block_size], last_word: u64 = 0, unclassified: u64 = 0
   bits.each_index(blocks.size, index => {
-    invariant every at in 0..index * block_size { bytes[at] == byte_at(title, at) }
-    invariant every i in 0..index { is_first_pass(blocks[i], title, i) }
     invariant unclassified != 0 or every i in 0..index { blocks[i].unclassified == 0 }
-    invariant leads_up_to(last_row, last_word, title, index)
 
     row = row_at(title, index)
     bytes[index * block_size..][..block_size].copy_from(row)
@@ -161,7 +158,6 @@ pub inline fn find_changes(title: ProofOnly<Str>, case: Case, edit blocks: [Bloc
   var any_changed: u64 = 0, any_i: u64 = 0, any_rare: u64 = 0, last_initial: u64 = 0
   bits.each_index(blocks.size, index => {
     invariant last_initial == block_before(old blocks, index).initial
-    invariant every i in index..blocks.size { blocks[i] == (old blocks)[i] }
     invariant every i in 0..index {
       blocks[i] == with_changes((old blocks)[i], block_before(old blocks, i), case)
     }
@@ -204,8 +200,6 @@ pub inline fn space_words(title: ProofOnly<Str>, bytes: [u8], blocks: [Block], e
   claim has_words(rows, title, blocks.size * block_size)
 
   bits.each_index(blocks.size, index => {
-    invariant has_words(rows, title, index * block_size)
-
     (spelled, folded) = spaced_rows(blocks[index], bytes[index * block_size..][..block_size])
     prove every at in index * block_size..(index + 1) * block_size {
       spelled[at - index * block_size] == model.spelled_words(title)[at]
@@ -300,8 +294,6 @@ fn classify_rest(title: Str, edit blocks: [Block]) {
 
   spec var done = 0
   for index in 0..blocks.size {
-    invariant keeps_letters(blocks, old blocks), is_corrected(blocks, title, done)
-    invariant 0 <= done <= max(index * block_size - 1, 0), done <= title.size
     invariant every at in done..index * block_size - 1 { not model.is_uncommon(title, at) }
 
     prove every k in 0..block_size {
@@ -312,7 +304,6 @@ fn classify_rest(title: Str, edit blocks: [Block]) {
     }
 
     for lane in bits.lanes(blocks[index].unclassified) {
-      invariant keeps_letters(blocks, old blocks), is_corrected(blocks, title, done)
       invariant 0 <= done <= max(index * block_size + _rest.lane() - 1, 0), done <= title.size
       invariant every at in done..index * block_size + _rest.lane() - 1 {
         not model.is_uncommon(title, at)
@@ -324,8 +315,6 @@ fn classify_rest(title: Str, edit blocks: [Block]) {
       spec done = at + 1
     }
   }
-
-  proof pass_over(blocks, title, done, title.size)
 }
 
 pub inline fn is_in_word(blocks: [Block], at: Size) -> Bool {
@@ -408,7 +397,6 @@ inline fn find_initials_and_codes(edit blocks: [Block]) -> u64 {
   var last = Block {}, late: u64 = 0
   bits.each_index(blocks.size, index => {
     invariant last == block_before(blocks, index)
-    invariant every i in index..blocks.size { blocks[i] == (old blocks)[i] }
     invariant every i in 0..index {
       blocks[i] == filled_forward((old blocks)[i], block_before(blocks, i))
     }
@@ -509,10 +497,6 @@ pub inline fn mark_foreign(edit blocks: [Block], start: Size, end: Size) {
   }
 
   bits.each_block(start, end, (index, span) => {
-    invariant every i in 0..blocks.size {
-      blocks[i] == Block { ..(old blocks)[i], foreign: blocks[i].foreign }
-    }
-
     invariant every at in 0..blocks.size * block_size {
       if foreign_bit(blocks, at) != foreign_bit(old blocks, at) {
         start <= at < end and foreign_bit(blocks, at)
@@ -536,10 +520,6 @@ pub inline fn mark_kept(edit blocks: [Block], start: Size, end: Size) {
   }
 
   bits.each_block(start, end, (index, span) => {
-    invariant every i in 0..blocks.size {
-      blocks[i] == Block { ..(old blocks)[i], kept: blocks[i].kept }
-    }
-
     invariant every at in 0..blocks.size * block_size {
       if kept_bit(blocks, at) != kept_bit(old blocks, at) {
         start <= at < end and kept_bit(blocks, at)

@@ -162,9 +162,7 @@ inline fn change(
   lexicon.mark(names, title, work, rows, edit blocks)
   proof after_marking(blocks, old blocks, title, case, names, work)
   rows.store_le64(0, lead_in)
-  prove rows[..8] == [' ', ' ', ' ', ' ', ' ', ' ', 0xc3, 0xa7]
   size = rewrite.write(title, case, work, blocks, edit bytes, edit rows[8..], edit map)
-  prove rows[8..][..size] == rows[8..8 + size]
   proof output_is_text(rows[8..8 + size], map.blocks(), title, case, blocks, 0)
   prove is_utf8(rows[..8])
   size
@@ -178,7 +176,5 @@ inline fn output(rows: [u8], size: Size) -> Str {
   proved require has_output(rows, size)
   claim result.bytes == rows[8..8 + size]
 
-  prove rows[..8 + size] == rows[..8] + rows[8..8 + size]
-  proof utf8_join(rows[..8], rows[8..8 + size])
   (rows[..8 + size].utf8() else panic("whole letters were written"))[8..]
 }

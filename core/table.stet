@@ -108,8 +108,6 @@ pub fn Table.add(edit self, key: u64, phrase: [u8], is_protected: Bool) {
       @records.grow_by(phrase.size + 1, 0)
       @records[offset..][..phrase.size].copy_from(phrase)
       @records[offset + phrase.size] = record_end
-      prove @is_in_slot(@groups[index][k], key, Phrase { bytes: phrase, is_protected })
-      prove @extends(old self)
       return
     }
 
@@ -154,14 +152,9 @@ pub inline fn Table.find(self, key: u64, words: Words, start: Size) -> Ends {
   group = @groups[@group_index(key)]
   (tag, tag_mask) = (@tag(key), ~(@offset_mask | protected_bit))
   matches = u64(masks.bitmask_x16(k => (group[k] & tag_mask) == tag)) & ((1 << slot_count) - 1)
-  prove every k in 0..64 {
-    has_bit(matches, k) == (k < slot_count and (group[k] & tag_mask) == tag)
-  }
 
   var ends = Ends { foreign: start, protected: start }
   for lane in bits.lanes(matches) {
-    invariant is_match_end(words.folded, start, ends.foreign),
-      is_match_end(words.spelled, start, ends.protected)
     invariant every k in 0..min(_rest.lane(), slot_count) {
       every phrase: Phrase {
         if is_phrase(phrase.bytes) and has_bit(matches, k) and @is_in_slot(group[k], key, phrase) {
@@ -175,12 +168,6 @@ pub inline fn Table.find(self, key: u64, words: Words, start: Size) -> Ends {
     proof label_parts(@offset_mask, key, slot)
     row = if is_protected { words.spelled } else { words.folded }
     end = match_end(@records[Int(slot & @offset_mask)..], row, start)
-    prove every phrase: Phrase {
-      if @is_in_slot(slot, key, phrase) {
-        phrase.is_protected == is_protected
-          and is_record(@records[Int(slot & @offset_mask)..], phrase.bytes)
-      }
-    }
 
     ends.foreign = max(ends.foreign, if is_protected { start } else { end })
     ends.protected = max(ends.protected, if is_protected { end } else { start })
@@ -228,7 +215,6 @@ inline fn match_end(record: [u8], row: [u8], start: Size) -> Size {
   (listed, typed) = (record[..32], row[start..][..32])
   size = masks.bitmask_x32(k => listed[k] != typed[k]).trailing_zeros()
   if size < 32 {
-    prove listed[size] != typed[size], every k in 0..size { record[k] == row[start + k] }
     prove every phrase: Phrase {
       end = phrase_end(phrase.bytes, 0, words_of(row), start)
       if is_phrase(phrase.bytes) and is_record(record, phrase.bytes) and end >= 0 {

@@ -13,15 +13,6 @@ proof fn leads_to_its_place(cased: Cased, title: Str, case: Case, names: Lexicon
 
   stages.output_is_text(cased.text.bytes, changes, title, case, cased.marks, at)
   if place(changes, at) < cased.text.size { utf8_rest(cased.text.bytes[place(changes, at)..]) }
-  if 0 < at < title.size {
-    prove rewrite.has_letter(
-      cased.text.bytes,
-      changes,
-      at,
-      model.letter_size(title, at),
-      rewrite.converted(title, case, cased.marks, at),
-    )
-  }
 }
 
 proof fn shows_the_conversion(cased: Cased, title: Str, case: Case, names: Lexicon, at: Int) {
@@ -65,16 +56,11 @@ proof fn shows_unaltered_letters(
     cased.to_output(start) == place(cased.offsets.blocks(), start)
 
   next = start + model.letter_size(title, start)
-  output = place(cased.offsets.blocks(), start)
   model.letter_around(title, start)
   shows_the_conversion(cased, title, case, names, start)
-  prove appears_at(cased.text.bytes, title.bytes[start..next], output)
   if next < end {
     shows_unaltered_letters(cased, title, case, names, next, end)
-    prove appears_at(cased.text.bytes, title.bytes[next..end], output + next - start)
   }
-
-  prove appears_at(cased.text.bytes, title.bytes[start..end], output)
 }
 
 // The character of one or two bytes that starts at `at`.

@@ -37,11 +37,9 @@ proof fn changed_lane(block: Block, last: Block, case: Case, k: Lane64) {
   spec is_capital = case is :upper or (case is :title and ends_initial)
 
   claim has_bit(with_changes(block, last, case).changed, k)
-      == (not has_bit(block.kept, k)
-        and not has_bit(block.rare, k)
-        and if is_capital { has_bit(block.lower, k) } else { has_bit(block.upper, k) }) by {
-    cases case
-  }
+    == (not has_bit(block.kept, k)
+      and not has_bit(block.rare, k)
+      and if is_capital { has_bit(block.lower, k) } else { has_bit(block.upper, k) })
 }
 
 proof fn changed_at(blocks: [Block], was: [Block], title: Str, case: Case, at: Int) {
@@ -57,16 +55,7 @@ proof fn changed_at(blocks: [Block], was: [Block], title: Str, case: Case, at: I
   scanned_at(was, title, at)
   if at > 0 { scanned_at(was, title, at - 1) }
   changed_lane(was[at / block_size], block_before(was, at / block_size), case, lane)
-  prove kept_bit(was, at) == model.in_code(title, at)
-  prove initial_bit(was, at - 1) == model.is_initial(title, at - 1)
-  prove initial_bit(was, at - 1)
-    == if lane == 0 {
-      has_bit(block_before(was, at / block_size).initial, 63)
-    } else {
-      has_bit(block.initial, lane - 1)
-    }
 
-  prove not (model.is_inner(title, at) and model.is_initial(title, at))
   prove has_bit(changed_i(block), lane)
     == (changed_bit(blocks, at) and byte_at(title, at) is 'i' | 'I')
 }
@@ -87,7 +76,6 @@ proof fn ordinary_by_masks(blocks: [Block], title: Str) {
   if model.is_ordinary(title) {
     prove every i in 0..blocks.size { uncommon_in_words(blocks[i]) == 0 } by {
       mask = uncommon_in_words(blocks[i])
-      bits.lowest_lane(mask)
       if mask != 0 {
         uncommon_at(blocks, title, i * block_size + mask.trailing_zeros())
       }
@@ -119,8 +107,6 @@ proof fn after_finding_changes(blocks: [Block], was: [Block], title: Str, case: 
   }
 
   ordinary_by_masks(was, title)
-  prove every i in 0..blocks.size { fixed_part(blocks[i]) == fixed_part(was[i]) }
-  prove every at in 0..blocks.size * block_size { kept_bit(blocks, at) == kept_bit(was, at) }
   prove every at in 0..blocks.size * block_size {
     changed_bit(blocks, at) == is_to_change(title, at, case)
   } by {

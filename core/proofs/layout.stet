@@ -50,11 +50,6 @@ proof fn copies_a_run(out: [u8], row: Row, changes: Changes, from: Int, to: Int)
 
   counts_a_run(changes, from, to)
   offsets.lanes_keep_their_order(changes)
-  unfold is_copied(out, row, changes, from)
-  unfold is_copied(out, row, changes, to)
-  prove every lane in 0..to { is_lane_copied(out, row, changes, lane, to) } by {
-    if lane < from { prove is_lane_copied(out, row, changes, lane, from) }
-  }
 }
 
 proof fn copies_a_resized_byte(out: [u8], was: [u8], row: Row, changes: Changes, lane: Lane64) {
@@ -73,15 +68,6 @@ proof fn copies_a_resized_byte(out: [u8], was: [u8], row: Row, changes: Changes,
   claim is_copied(out, row, changes, lane + 1)
 
   offsets.lanes_keep_their_order(changes)
-  unfold is_copied(was, row, changes, lane)
-  unfold is_copied(out, row, changes, lane + 1)
-  prove every k in 0..=lane { is_lane_copied(out, row, changes, k, lane + 1) } by {
-    if k < lane {
-      prove is_lane_copied(was, row, changes, k, lane)
-      prove changes.counted(k + 1) == changes.counted(k) + changes.width(k)
-      prove k + 1 == lane or changes.counted(k + 1) + changes.width(k + 1) <= at
-    }
-  }
 }
 
 // No byte is both added to and dropped, and the first isn't dropped.
@@ -163,14 +149,6 @@ proof fn earlier_byte_stays(
 
   block = changes[index]
   offsets.lanes_keep_their_order(block)
-  prove block.counted(0) + block.width(0) <= block.counted(block_size)
-  prove changes[at / block_size] == was[at / block_size]
-  prove is_dropped(changes, at + 1)
-    == if at + 1 == index * block_size {
-      has_bit(block.dropped, 0)
-    } else {
-      is_dropped(was, at + 1)
-    }
 }
 
 proof fn new_byte_is_placed(out: [u8], row: Row, changes: [Changes], index: Int, at: Int) {
@@ -187,13 +165,6 @@ proof fn new_byte_is_placed(out: [u8], row: Row, changes: [Changes], index: Int,
 
   (block, lane) = (changes[index], at % block_size)
   offsets.lanes_keep_their_order(block)
-  unfold is_copied(out, row, block, block_size)
-  prove at / block_size == index, is_lane_copied(out, row, block, lane, block_size)
-  prove block.counted(lane + 1) == block.counted(lane) + block.width(lane)
-  if lane < block_size - 1 {
-    prove is_dropped(changes, at + 1) == has_bit(block.dropped, lane + 1)
-    prove block.counted(lane + 1) + block.width(lane + 1) <= block.counted(block_size)
-  }
 }
 
 proof fn lays_out_a_block(
@@ -220,8 +191,6 @@ proof fn lays_out_a_block(
     is_copied(out, row, changes[index], block_size)
   claim is_laid_out(out, blocks, bytes, changes, index + 1)
 
-  unfold is_laid_out(was_out, blocks, bytes, was, index)
-  unfold is_laid_out(out, blocks, bytes, changes, index + 1)
   prove every at in 0..(index + 1) * block_size {
     is_placed(
       out,
@@ -236,7 +205,6 @@ proof fn lays_out_a_block(
       earlier_byte_stays(out, was_out, final_byte(blocks, bytes, at), changes, was, index, at)
     } else {
       new_byte_is_placed(out, row, changes, index, at)
-      prove row[at % block_size] == final_byte(blocks, bytes, at)
     }
   }
 }

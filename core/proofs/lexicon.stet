@@ -37,28 +37,9 @@ pub spec fn has_rows(rows: [u8], title: Str) -> Bool {
 
 proof fn no_marks(blocks: [Block], title: Str) { claim adds_marks(blocks, blocks, title) }
 
-proof fn more_marks(blocks: [Block], between: [Block], was: [Block], title: Str) {
-  require adds_marks(blocks, between, title), adds_marks(between, was, title)
-  claim adds_marks(blocks, was, title)
-
-  unfold adds_marks(blocks, between, title)
-  unfold adds_marks(between, was, title)
-  unfold adds_marks(blocks, was, title)
-}
-
-pub proof fn still_scanned(blocks: [Block], was: [Block], title: Str) {
-  require adds_marks(blocks, was, title), is_scanned(was, title)
-  claim is_scanned(blocks, title)
-
-  unfold adds_marks(blocks, was, title)
-  prove every i in 0..blocks.size { scan.fixed_part(blocks[i]) == scan.fixed_part(was[i]) }
-}
-
 proof fn still_marked(phrase: Phrase, title: Str, blocks: [Block], was: [Block], start: Int) {
   require adds_marks(blocks, was, title)
   claim if is_marked_at(phrase, title, was, start) { is_marked_at(phrase, title, blocks, start) }
-
-  unfold adds_marks(blocks, was, title)
 }
 
 // A word of a phrase that matches has the hash of the title's word.
@@ -74,16 +55,7 @@ proof fn word_hashes_agree(phrase: Phrase, from: Int, title: Str, rows: [u8], at
   claim word_hash(hashed_form(phrase), from) == word_hash(rows, at)
 
   spaced.matches_by_words(phrase.bytes, from, words, at)
-  to = word_end(phrase.bytes, from)
-  prove every k in from..=to {
-    spaced.byte_or_zero(hashed_form(phrase), k) == model.folded(spelled)[k - from + at]
-  } by {
-    prove spaced.byte_or_zero(phrase.bytes, k) == words[k - from + at]
-    prove spaced.byte_or_zero(phrase.bytes, k - 1) == spaced.byte_or_zero(words, k - 1 - from + at)
-  }
 
-  prove spaced.byte_or_zero(hashed_form(phrase), to) == 0
-  prove word_end(hashed_form(phrase), from) <= to
   spaced.same_word_same_hash(hashed_form(phrase), from, rows, at)
 }
 
@@ -211,14 +183,9 @@ proof fn found_at(
   if lexicon.seeks(lists, phrase)
       and is_passed(phrase, at, start)
       and occurrence_end(phrase, title, at) >= 0 {
-    unfold is_listed(lexicon, phrase)
-    unfold lexicon.has_found(lists, title, first, last)
     hashes_agree(phrase, title, rows, at)
     still_marked(phrase, title, second, first, at)
     still_marked(phrase, title, third, second, at)
-    if not is_passed(phrase, at, last) and at != start {
-      prove at == last, next_start(title, at) == start
-    }
   }
 }
 
@@ -236,7 +203,6 @@ proof fn found_up_to(
   require lexicon.takes_step(lists, title, rows, first, second, third, last, start)
   claim lexicon.has_found(lists, title, third, start)
 
-  unfold lexicon.has_found(lists, title, third, start)
   prove every phrase: Phrase {
     every at in 0..title.size {
       if lexicon.seeks(lists, phrase) and is_passed(phrase, at, start) {
@@ -263,7 +229,6 @@ proof fn found_all(
     if lexicon.seeks(lists, phrase) { is_marked(phrase, title, blocks) }
   }
 
-  unfold lexicon.has_found(lists, title, blocks, last)
   prove every phrase: Phrase {
     every at in 0..title.size {
       if lexicon.seeks(lists, phrase) and occurrence_end(phrase, title, at) >= 0 {
@@ -271,7 +236,6 @@ proof fn found_all(
       }
     }
   } by {
-    unfold is_listed(lexicon, phrase)
     hashes_agree(phrase, title, rows, at)
   }
 }
@@ -303,10 +267,6 @@ proof fn first_zero(row: [u8], at: Int) {
   spec next = at + row[at..].find_or_end(0) + 1
 
   claim next <= end, row[next..end].count_of(0) == row[at..end].count_of(0) - 1
-
-  prove next <= end
-  prove row[at..end] == row[at..next - 1] + [0] + row[next..end]
-  prove row[at..next - 1].count_of(0) == 0
 }
 
 // The row has a zero for each of the title's words up to the one at `last`, and ends with one.

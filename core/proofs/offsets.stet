@@ -85,10 +85,4 @@ pub proof fn unchanged_places(changes: [Changes], source_size: Int) {
   } by {
     unchanged_lanes(changes[at / block_size], at % block_size)
   }
-
-  prove every index in 0..changes.size {
-    changes[index].counted(block_size) == (index + 1) * block_size
-  } by {
-    unchanged_lanes(changes[index], block_size)
-  }
 }

@@ -110,8 +110,6 @@ proof fn nothing_staged(bytes: [u8], changes: [Changes], title: Str, case: Case,
     changes.size == blocks.size,
     offsets.is_unchanged(changes)
   claim is_staged(bytes, changes, [], title, case, blocks, 0)
-
-  unfold is_staged(bytes, changes, [], title, case, blocks, 0)
 }
 
 spec fn has_none_to_stage(title: Str, blocks: [Block], from: Int, to: Int) -> Bool {
@@ -131,12 +129,6 @@ proof fn stage_past(
   require is_staged(bytes, changes, additions, title, case, blocks, done),
     has_none_to_stage(title, blocks, done, next)
   claim is_staged(bytes, changes, additions, title, case, blocks, next)
-
-  unfold is_staged(bytes, changes, additions, title, case, blocks, done)
-  unfold is_staged(bytes, changes, additions, title, case, blocks, next)
-  prove every at in 0..blocks.size * block_size {
-    goal_so_far(title, case, blocks, at, done) == goal_so_far(title, case, blocks, at, next)
-  }
 }
 
 proof fn rare_by_mask(blocks: [Block], title: Str, index: Int) {
@@ -147,15 +139,6 @@ proof fn rare_by_mask(blocks: [Block], title: Str, index: Int) {
   } by {
     scan.scanned_at(blocks, title, at)
   }
-}
-
-proof fn rare_letter_is_whole(title: Str, start: Int) {
-  require model.is_rare(title, start)
-  claim starts_letter(title, start),
-    title.is_boundary(start),
-    start + letter_size(title, start) <= title.size
-
-  model.letter_around(title, start)
 }
 
 proof fn before_staging(
@@ -171,9 +154,6 @@ proof fn before_staging(
     is_single(title, blocks, start)
   claim changes.size == blocks.size, bytes.size >= blocks.size * block_size
   claim 0 <= start, title.is_boundary(start), start + letter_size(title, start) <= title.size
-
-  unfold is_staged(bytes, changes, additions, title, case, blocks, start)
-  rare_letter_is_whole(title, start)
 }
 
 // All that `put_letter` does.
@@ -230,11 +210,7 @@ proof fn goal_steps(title: Str, case: Case, blocks: [Block], start: Int, at: Int
     goal_so_far(title, case, blocks, at, start + 1) == goal_so_far(title, case, blocks, at, start)
   }
 
-  rare_letter_is_whole(title, start)
   model.letter_around(title, start)
-  if at < title.size { model.letter_around(title, at) }
-  prove (letter_start(title, at) == start) == (start <= at < start + size)
-  unfold goal(title, case, blocks, at)
 }
 
 proof fn stages_a_letter(
@@ -265,19 +241,13 @@ proof fn stages_a_letter(
   )
   claim is_staged(bytes, changes, additions, title, case, blocks, start + 1)
 
-  unfold is_staged(was_bytes, was_changes, was_additions, title, case, blocks, start)
-  unfold is_staged(bytes, changes, additions, title, case, blocks, start + 1)
-  rare_letter_is_whole(title, start)
   prove every at in 0..blocks.size * block_size {
     holds(bytes, changes, at, goal_so_far(title, case, blocks, at, start + 1))
   } by {
     goal_steps(title, case, blocks, start, at)
-    prove holds(was_bytes, was_changes, at, goal_so_far(title, case, blocks, at, start))
   }
 
   goal_steps(title, case, blocks, start, start + letter_size(title, start) - 1)
-  prove every addition in additions { is_gain(addition, title, case, blocks) }
-  prove every at in 0..title.size { not is_added(changes, at) or is_to_come(additions, at) }
 }
 
 // The vector code's bit flips give a common letter's other case.
@@ -332,20 +302,6 @@ proof fn bulk_goal(title: Str, case: Case, blocks: [Block], at: Int) {
   }
 }
 
-pub proof fn wrong_case_ends_a_letter(title: Str, case: Case, blocks: [Block], at: Int) {
-  require scan.keeps_whole_words(blocks, title), model.is_in_wrong_case(title, at, case)
-
-  spec start = if byte_at(title, at) < 0x80 { at } else { at - 1 }
-
-  claim 0 <= start,
-    at < title.size,
-    letter_start(title, at) == start,
-    letter_size(title, start) == at + 1 - start
-  claim not model.is_rare(title, start), kept_bit(blocks, start) == kept_bit(blocks, at)
-
-  if start < at { prove model.in_word(title, start), model.in_word(title, at) }
-}
-
 proof fn changed_letter(title: Str, case: Case, blocks: [Block], at: Int) {
   require scan.keeps_whole_words(blocks, title),
     model.is_in_wrong_case(title, at, case),
@@ -358,9 +314,6 @@ proof fn changed_letter(title: Str, case: Case, blocks: [Block], at: Int) {
     not model.is_rare(title, start)
   claim converted(title, case, blocks, start)
     == other_case(byte_at(title, at - 1), byte_at(title, at), foreign_bit(blocks, start))
-
-  wrong_case_ends_a_letter(title, case, blocks, at)
-  unfold converted(title, case, blocks, start)
 }
 
 proof fn unchanged_byte(title: Str, case: Case, blocks: [Block], at: Int) {
@@ -370,19 +323,8 @@ proof fn unchanged_byte(title: Str, case: Case, blocks: [Block], at: Int) {
   require kept_bit(blocks, at) or not model.is_in_wrong_case(title, at, case)
   claim goal(title, case, blocks, at) == unstaged(byte_at(title, at))
 
-  start = letter_start(title, at)
-  last = start + letter_size(title, start) - 1
   model.letter_around(title, at)
   unfold goal(title, case, blocks, at)
-  unfold converted(title, case, blocks, start)
-  if model.is_in_wrong_case(title, last, case) {
-    wrong_case_ends_a_letter(title, case, blocks, last)
-    flips_give_the_other_case(
-      byte_at(title, last - 1),
-      byte_at(title, last),
-      foreign_bit(blocks, start),
-    )
-  }
 }
 
 proof fn combined_at(
@@ -438,7 +380,6 @@ proof fn ready_to_lay_out(
   } by {
     both = with_common_letters(rare[i], blocks[i], 0).added
       & with_common_letters(rare[i], blocks[i], 0).dropped
-    bits.lowest_lane(both)
     if both != 0 {
       combined_at(
         bytes,
@@ -510,7 +451,6 @@ proof fn changes_meet_the_goal(
   claim at < title.size or not (wanted.is_added or wanted.is_dropped)
 
   combined_at(bytes, rare, additions, title, case, blocks, at)
-  if at >= title.size { unfold goal(title, case, blocks, at) }
 }
 
 proof fn after_layout(
@@ -541,7 +481,6 @@ proof fn after_layout(
     changes_meet_the_goal(bytes, changes, rare, additions, title, case, blocks, at)
   }
 
-  prove offsets.is_map(changes, title.size)
   prove every k in title.size % block_size..block_size {
     is_unresized(changes[blocks.size - 1], k)
   } by {
@@ -549,35 +488,11 @@ proof fn after_layout(
   }
 
   counts_a_run(changes[blocks.size - 1], title.size % block_size, block_size)
-  unfold is_laid_out(out, blocks, bytes, changes, blocks.size)
-  prove is_placed(
-    out,
-    final_byte(blocks, bytes, title.size),
-    changes,
-    title.size,
-    end,
-    start_of(changes, blocks.size),
-  )
   prove every at in 0..title.size {
     is_written_at(out, changes, additions, at, goal(title, case, blocks, at))
   } by {
-    changes_meet_the_goal(bytes, changes, rare, additions, title, case, blocks, at)
     combined_at(bytes, rare, additions, title, case, blocks, at)
-    prove is_placed(
-      out,
-      final_byte(blocks, bytes, at),
-      changes,
-      at,
-      end,
-      start_of(changes, blocks.size),
-    )
   }
-
-  prove every addition in additions { is_gain(addition, title, case, blocks) } by {
-    unfold is_staged(bytes, rare, additions, title, case, blocks, title.size)
-  }
-
-  unfold is_written(out, changes, additions, title, case, blocks)
 }
 
 proof fn addition_fits(
@@ -598,8 +513,6 @@ proof fn addition_fits(
   claim is_added(changes, at), not is_dropped(changes, at), 0 <= place(changes, at) < out.size
 
   unfold is_written(out, changes, additions[done..], title, case, blocks)
-  prove is_gain(additions[done..][0], title, case, blocks)
-  prove is_written_at(out, changes, additions[done..], at, goal(title, case, blocks, at))
   offsets.places_add_up(changes, title.size)
 }
 
@@ -624,15 +537,11 @@ proof fn after_addition(
 
   added = additions[done].at
   addition_fits(was, changes, additions, done, title, case, blocks)
-  unfold is_written(was, changes, additions[done..], title, case, blocks)
-  unfold is_written(out, changes, additions[done + 1..], title, case, blocks)
   prove every at in 0..title.size {
     is_written_at(out, changes, additions[done + 1..], at, goal(title, case, blocks, at))
   } by {
-    prove is_written_at(was, changes, additions[done..], at, goal(title, case, blocks, at))
     if at < added { offsets.later_place(changes, title.size, at, added) }
     if at > added { offsets.later_place(changes, title.size, added, at) }
-    prove at == added or is_to_come(additions[done..], at) == is_to_come(additions[done + 1..], at)
   }
 }
 
@@ -682,27 +591,6 @@ proof fn letter_from_parts(
     last,
     staged_part(letter, size, size - 1, byte_or_zero(bytes, last)),
   )
-  prove every k in 0..letter.size { has_byte(out, place(changes, start) + k, letter[k]) } by {
-    if k < min(size, letter.size) - 1 {
-      prove is_written_at(
-        out,
-        changes,
-        [],
-        start + k,
-        staged_part(letter, size, k, byte_or_zero(bytes, start + k)),
-      )
-      prove is_written_at(
-        out,
-        changes,
-        [],
-        start + k + 1,
-        staged_part(letter, size, k + 1, byte_or_zero(bytes, start + k + 1)),
-      )
-    }
-  }
-
-  prove has_byte(out, place(changes, start), letter[0]),
-    has_byte(out, place(changes, start) + letter.size - 1, letter[letter.size - 1])
 }
 
 // A conversion is whole characters, and at most one byte longer than its letter.
@@ -714,10 +602,7 @@ pub proof fn conversion_is_whole(title: Str, case: Case, blocks: [Block], at: In
   claim is_utf8(letter), letter.size <= letter_size(title, at) + 1
 
   last = at + letter_size(title, at) - 1
-  model.letter_around(title, at)
   if last + 1 < title.size { model.letter_around(title, last + 1) }
-  utf8_part(title.bytes, at, last + 1)
-  unfold converted(title, case, blocks, at)
   if model.is_rare(title, at) {
     utf8_one(Int(rare_result(title, case, blocks, at)))
   } else if model.is_in_wrong_case(title, last, case) {
@@ -731,9 +616,6 @@ proof fn other_case_is_whole(before: u8, byte: u8, is_foreign: Bool) {
   spec letter = other_case(before, byte, is_foreign)
 
   claim is_utf8(letter), letter.size <= 2
-
-  prove letter.size == 1 and letter[0] < 0x80
-    or letter.size == 2 and 0xc3 <= letter[0] <= 0xc5 and 0x80 <= letter[1] < 0xc0
 }
 
 proof fn letter_is_written(
@@ -754,27 +636,9 @@ proof fn letter_is_written(
   )
 
   (size, letter) = (letter_size(title, start), converted(title, case, blocks, start))
-  end = start + size
   unfold is_written(out, changes, [], title, case, blocks)
   model.letter_around(title, start)
   conversion_is_whole(title, case, blocks, start)
-  prove every at in start..end {
-    is_written_at(
-      out,
-      changes,
-      [],
-      at,
-      staged_part(letter, size, at - start, byte_or_zero(title.bytes, at)),
-    )
-  } by {
-    unfold goal(title, case, blocks, at)
-    prove is_written_at(out, changes, [], at, goal(title, case, blocks, at))
-  }
-
-  if end < title.size {
-    unfold goal(title, case, blocks, end)
-    prove is_written_at(out, changes, [], end, goal(title, case, blocks, end))
-  }
 
   letter_from_parts(out, changes, title.size, start, size, letter, title.bytes)
 }
@@ -784,10 +648,6 @@ proof fn all_written(out: [u8], changes: [Changes], title: Str, case: Case, bloc
   claim 0 <= place(changes, title.size) <= out.size,
     is_output(out[..place(changes, title.size)], changes, title, case, blocks)
 
-  prove offsets.is_map(changes, title.size), place(changes, title.size) <= out.size by {
-    unfold is_written(out, changes, [], title, case, blocks)
-  }
-
   text = out[..place(changes, title.size)]
   prove every at in 0..title.size {
     if starts_letter(title, at) {
@@ -795,7 +655,6 @@ proof fn all_written(out: [u8], changes: [Changes], title: Str, case: Case, bloc
     }
   } by {
     letter_is_written(out, changes, title, case, blocks, at)
-    model.letter_around(title, at)
     end = at + letter_size(title, at)
     if end < title.size { offsets.later_place(changes, title.size, end, title.size) }
   }

@@ -112,16 +112,10 @@ proof fn first_pass(block: Block, row: Row, last_row: Row, last_word: u64, title
   require every k in 0..block_size { row[k] == byte_at(title, index * block_size + k) }
   claim is_first_pass(block, title, index), leads_up_to(row, block.word, title, index + 1)
 
-  unfold is_classified(block, row, last_row[block_size - 1], has_bit(last_word, 63))
-  unfold is_first_pass(block, title, index)
   prove every k in 0..block_size {
     byte_at(title, index * block_size + k - 1) < 0xc0 or 0x80 <= row[k] < 0xc0
   } by {
     model.utf8_around(title, index * block_size + k - 1)
-  }
-
-  prove every k in 0..block_size {
-    has_bit(block.word, k) == (model.common_kind(row[k]) is :letter | :digit | :mark)
   }
 }
 
@@ -167,19 +161,8 @@ proof fn first_pass_at(blocks: [Block], title: Str, at: Int) {
   claim is_corrected_at(blocks, title, at, 0)
   claim unclassified_bit(blocks, at) == model.is_uncommon(title, at - 1)
 
-  block = blocks[at / block_size]
-  unfold is_first_pass(block, title, at / block_size)
-  prove marks_letter(block, at % block_size, byte_at(title, at - 1), byte_at(title, at))
-  prove marks_kind(
-    block,
-    at % block_size,
-    byte_at(title, at),
-    model.common_kind(byte_at(title, at - 1)) is :letter | :digit | :mark,
-  )
   first_guess(title, at - 1)
-  first_guess(title, at)
   model.utf8_around(title, at)
-  model.utf8_around(title, at + 1)
 }
 
 // The vector code takes an uncommon character for a letter, and is right about the others.
@@ -190,7 +173,6 @@ proof fn first_guess(title: Str, at: Int) {
   claim (kind is not :other) == (is_pending(title, at, 0) or model.in_compound(title, at))
 
   model.utf8_around(title, at)
-  model.goes_with_its_start(title, at)
 }
 
 proof fn after_first_pass(blocks: [Block], title: Str) {
@@ -217,10 +199,6 @@ proof fn pass_over(blocks: [Block], title: Str, done: Int, next: Int) {
   require is_corrected(blocks, title, done), done <= next
   require every at in done..next { not model.is_uncommon(title, at) }
   claim is_corrected(blocks, title, next)
-
-  prove every at in -1..=blocks.size * block_size {
-    is_pending(title, at, done) == is_pending(title, at, next)
-  }
 }
 
 // All that `classify_char` does to the masks at `at`, for the character from `start` to `end`.
@@ -259,7 +237,6 @@ proof fn pending_char(title: Str, start: Int, at: Int) {
   }
 
   model.utf8_around(title, start)
-  model.utf8_around(title, at)
 }
 
 // What `classify_char` finds in the masks.
@@ -276,12 +253,10 @@ proof fn before_correction(blocks: [Block], title: Str, start: Int) {
 
   model.utf8_around(title, start)
   unfold is_corrected(blocks, title, start)
-  if start > 0 { prove is_corrected_at(blocks, title, start - 1, start) }
   prove every at in start..char_end(title, start) {
     word_bit(blocks, at) and compound_bit(blocks, at)
   } by {
     pending_char(title, start, at)
-    prove is_corrected_at(blocks, title, at, start)
   }
 }
 
@@ -293,8 +268,6 @@ proof fn corrected_at(blocks: [Block], was: [Block], title: Str, start: Int, at:
   pending_char(title, start, at - 1)
   pending_char(title, start, at)
   pending_char(title, start, at + 1)
-  model.utf8_around(title, at)
-  model.goes_with_its_start(title, at)
   model.goes_with_its_start(title, at - 1)
 }
 
@@ -306,7 +279,6 @@ proof fn after_correction(blocks: [Block], was: [Block], title: Str, start: Int)
 
   claim is_corrected(blocks, title, start + 1)
 
-  unfold is_corrected(was, title, start)
   prove every at in 0..blocks.size * block_size {
     is_corrected_at(blocks, title, at, start + 1)
   } by {
@@ -323,8 +295,6 @@ proof fn nothing_to_look_up(blocks: [Block], title: Str) {
   prove every at in 0..title.size { not model.is_uncommon(title, at) } by {
     prove not unclassified_bit(blocks, at + 1)
   }
-
-  pass_over(blocks, title, 0, title.size)
 }
 
 pub spec fn fixed_part(block: Block) -> Block { Block { ..block, kept: 0, foreign: 0, changed: 0 } }
@@ -351,7 +321,6 @@ pub proof fn scanned_at(blocks: [Block], title: Str, at: Int) {
   claim describes_lane(blocks[at / block_size], at % block_size, title, at)
 
   block = fixed_part(blocks[at / block_size])
-  unfold describes(block, title, at / block_size)
   prove describes_lane(block, at % block_size, title, at)
 }
 
@@ -405,7 +374,6 @@ proof fn forward_at(blocks: [Block], was: [Block], at: Int) {
     block_before(blocks, at / block_size),
     at % block_size,
   )
-  cases at % block_size == 0
 }
 
 // What the masks hold between the two fills.
@@ -429,7 +397,6 @@ proof fn fully_corrected(blocks: [Block], title: Str, at: Int) {
   claim apostrophe_bit(blocks, at) == model.ends_apostrophe(title, at)
 
   unfold is_corrected(blocks, title, title.size)
-  if at >= 0 { prove is_corrected_at(blocks, title, at, title.size) }
 }
 
 spec fn is_forward_fill(blocks: [Block], was: [Block]) -> Bool {
@@ -483,7 +450,6 @@ proof fn after_forward_fill(blocks: [Block], was: [Block], title: Str) {
   }
 
   prove every index in 0..blocks.size { describes(fixed_part(blocks[index]), title, index) } by {
-    unfold describes(fixed_part(blocks[index]), title, index)
     prove every lane in 0..block_size {
       describes_lane(fixed_part(blocks[index]), lane, title, index * block_size + lane)
     } by {
@@ -517,7 +483,6 @@ proof fn backward_at(blocks: [Block], was: [Block], at: Int) {
     kept_after(blocks, at / block_size),
     at % block_size,
   )
-  cases at % block_size == 63
 }
 
 proof fn kept_is_code(blocks: [Block], was: [Block], title: Str, at: Int) {
@@ -537,7 +502,6 @@ proof fn after_backward_fill(blocks: [Block], was: [Block], title: Str) {
   require is_backward_fill(blocks, was), is_filled_forward(was, title)
   claim is_scanned(blocks, title), keeps_only_codes(blocks, title)
 
-  prove every i in 0..blocks.size { fixed_part(blocks[i]) == fixed_part(was[i]) }
   prove every at in 0..blocks.size * block_size {
     kept_bit(blocks, at) == model.in_code(title, at)
   } by {
@@ -572,7 +536,6 @@ proof fn already_filled(blocks: [Block], title: Str, at: Int) {
         block_before(blocks, next / block_size),
         next % block_size,
       )
-      prove kept_bit(blocks, at) or not compound_bit(blocks, at) by { cases next % block_size == 0 }
     }
   }
 }

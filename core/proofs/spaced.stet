@@ -43,10 +43,7 @@ proof fn loads_the_head(row: [u8], at: Size) {
   claim before_zero(row.load_le64(at)) == head(row, at, 8)
 
   bytes = row.load_le64(at)
-  loads_64(row, at)
   clears_from_the_first_zero(bytes)
-  prove every n in 0..8 { nth_byte(bytes, n) == row[at + n] } by { cases n }
-  unfold head(row, at, 8) 9
 }
 
 // The word at `at` in `bytes` is the one at `other_at` in `other`.

@@ -19,8 +19,6 @@ proof fn ready_with_codes(blocks: [Block], title: Str, case: Case, work: Work) {
     }
   } by {
     model.words_are_in_compounds(title, at - 1)
-    model.words_are_in_compounds(title, at)
-    model.codes_are_whole(title, at)
   }
 }
 
@@ -37,9 +35,6 @@ pub proof fn stays_unaltered(title: Str, case: Case, blocks: [Block], at: Int) {
 
   model.letter_around(title, at)
   unfold converted(title, case, blocks, at)
-  if model.is_in_wrong_case(title, last, case) {
-    rewrite.wrong_case_ends_a_letter(title, case, blocks, last)
-  }
 }
 
 proof fn spared_letter(
@@ -64,8 +59,6 @@ proof fn spared_letter(
 
   model.letter_around(title, at)
   model.rare_letters_are_in_words(title, at)
-  stays_unaltered(title, case, blocks, at)
-  unfold converted(title, case, blocks, at)
 }
 
 proof fn spares_what_is_marked(
@@ -84,7 +77,6 @@ proof fn spares_what_is_marked(
 
   claim spares(names, title, case, blocks)
 
-  unfold spares(names, title, case, blocks)
   prove every phrase: Phrase {
     every start in 0..title.size {
       every at in start..model.occurrence_end(phrase, title, start) {
@@ -94,10 +86,6 @@ proof fn spares_what_is_marked(
       }
     }
   } by {
-    if work is not :nothing and (phrase.is_protected or work is :common_letters) {
-      prove lexicon.is_marked_at(phrase, title, blocks, start)
-    }
-
     spared_letter(phrase, title, case, blocks, work, at)
   }
 }
@@ -120,11 +108,6 @@ proof fn after_marking(
   claim rewrite.is_ready(blocks, title, case), spares(names, title, case, blocks)
 
   ready_with_codes(was, title, case, work)
-  lexicon.still_scanned(blocks, was, title)
-  unfold lexicon.adds_marks(blocks, was, title)
-  prove every at in 0..blocks.size * block_size {
-    scan.changed_bit(blocks, at) == scan.changed_bit(was, at)
-  }
 
   spares_what_is_marked(names, title, case, blocks, work)
 }
@@ -149,7 +132,6 @@ proof fn nothing_changes(map: OffsetMap, title: Str, case: Case, names: Lexicon,
       )
     }
   } by {
-    model.letter_around(title, at)
     model.rare_letters_are_in_words(title, at)
     stays_unaltered(title, case, blocks, at)
   }
@@ -175,7 +157,6 @@ pub proof fn output_is_text(
     prove rewrite.has_letter(text, changes, at, letter_size(title, at), letter)
     output_is_text(text, changes, title, case, blocks, next)
     rewrite.conversion_is_whole(title, case, blocks, at)
-    prove text[place(changes, at)..] == letter + text[place(changes, next)..]
     utf8_join(letter, text[place(changes, next)..])
   }
 }
@@ -195,6 +176,4 @@ pub proof fn spares_letter(
       and start <= at < model.occurrence_end(phrase, title, start) {
     is_spared(phrase, title, case, blocks, at)
   }
-
-  unfold spares(names, title, case, blocks)
 }

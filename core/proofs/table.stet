@@ -67,8 +67,6 @@ proof fn still_holds(table: Table, was: Table, key: u64, phrase: Phrase) {
   require table.extends(was)
   claim if was.holds(key, phrase) { table.holds(key, phrase) }
 
-  unfold was.holds(key, phrase)
-  unfold table.holds(key, phrase)
   index = was.group_index(key)
   prove index == table.group_index(key)
   prove every k in 0..slot_count {

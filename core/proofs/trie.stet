@@ -36,7 +36,6 @@ proof fn walk_survives(trie: Trie, was: Trie, phrase: [u8], from: Int, node: Siz
   if 0 <= from < until and from <= phrase.size {
     to = word_end(phrase, from)
     if was.child(node, phrase[from..to]) is some(next) {
-      prove trie.child(node, phrase[from..to]) == next
       walk_survives(trie, was, phrase, to + 1, next, until)
     }
   }
@@ -94,5 +93,4 @@ proof fn step_toward(
         and trie.is_ahead(phrase, from + to - at + 1, next, words, next_at, end)))
 
   spaced.matches_by_words(phrase, from, words, at)
-  prove words[at..to] == phrase[from..word_end(phrase, from)]
 }

@@ -17,25 +17,18 @@ proof fn spaced_at(blocks: [Block], title: Str, at: Int) {
     == (spelled[at], model.folded(spelled)[at])
 
   scanned_at(blocks, title, at)
-  model.utf8_around(title, at - 1)
   prove model.in_word(title, at) or not model.is_capital(byte_at(title, at - 1), byte_at(title, at))
   prove if model.is_inner(title, at) { model.in_word(title, at) == model.in_word(title, at - 1) }
 }
 
 pub proof fn words_by_mask(blocks: [Block], title: Str) {
   require is_scanned(blocks, title)
-  claim every at in 0..blocks.size * block_size {
-    word_bit(blocks, at) == model.in_word(title, at)
-  } by {
-    scanned_at(blocks, title, at)
-  }
+  claim every at in 0..blocks.size * block_size { word_bit(blocks, at) == model.in_word(title, at) }
 }
 
 pub proof fn starts_by_mask(blocks: [Block], title: Str, index: Int) {
   require is_scanned(blocks, title), 0 <= index < blocks.size
   claim every at in index * block_size..(index + 1) * block_size {
     has_bit(blocks[index].start, at - index * block_size) == model.starts_word(title, at)
-  } by {
-    scanned_at(blocks, title, at)
   }
 }
