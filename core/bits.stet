@@ -86,6 +86,7 @@ pub Lanes is Iterator {
   }
 }
 
+// What counting the trailing zeros finds, and what's left once that bit is cleared.
 pub proof fn lowest_lane(mask: u64) {
   spec (lane, rest) = (mask.trailing_zeros(), mask & (mask -% 1))
 

@@ -213,7 +213,7 @@ pub inline fn mark(lexicon: Lexicon, title: Str, work: Work, rows: [u8], edit bl
 type LastWord {
   start: Size = 0,
   pattern: u32 = ~u32(0),
-  known_start: ProofOnly<Int> = proof_only(-1),
+  known_start: ProofOnly<Int> = proof_only(-1),  // The same as `start`, once there's been a word.
 }
 
 // Looks up the words and the pairs of words that one of the filters passes.
@@ -242,6 +242,7 @@ inline fn Lexicon.mark_by_filter(
   proof found_all(self, lists, title, rows, blocks, last.known_start)
 }
 
+// Looks up the words that start in one block.
 inline fn Lexicon.mark_block(
   self,
   title: ProofOnly<Str>,

@@ -276,6 +276,7 @@ fn change_rare_letters(
   additions
 }
 
+// Does that for the one at `at`.
 inline fn change_rare_letter(
   title: Str,
   at: Size,

@@ -33,7 +33,7 @@ pub fn Trie.add(edit self, phrase: [u8]) {
   while from <= phrase.size {
     invariant 0 <= from <= phrase.size + 1, @extends(old self), @walk(phrase, 0, 0, from) == node
 
-    spec (was, parent) = (self, node)
+    spec was = self
     to = from + phrase[from..].find_or_end(0)
     (unused_word, unused_node) = (@words.size, @children.size + 1)
     number = @words.get_or_insert(phrase[from..to], unused_word)
@@ -66,55 +66,14 @@ pub fn Trie.match_end(self, row: [u8], start: Size) -> Size {
     invariant longest <= from < row.size - padding,
       passed >= 0,
       spaced.is_match_end(row, start, longest)
-    invariant every phrase: Phrase {
-      if @holds(phrase.bytes)
-          and is_phrase(phrase.bytes)
-          and phrase_end(phrase.bytes, 0, words_of(row), start) > longest {
-        @is_ahead(
-          phrase.bytes,
-          passed,
-          node,
-          words_of(row),
-          from,
-          phrase_end(phrase.bytes, 0, words_of(row), start),
-        )
-      }
-    }
-
+    invariant @is_on_the_way(words_of(row), start, longest, passed, node, from)
     decreases row.size - from
 
     to = from + row[from..].find_or_end(0)
     prove to == word_end(words_of(row), from),
       to < row.size - padding,
       row[from..to] == words_of(row)[from..to]
-    prove every phrase: Phrase {
-      end = phrase_end(phrase.bytes, 0, words_of(row), start)
-      if @holds(phrase.bytes) and is_phrase(phrase.bytes) and end > longest {
-        @child(node, row[from..to]) is some(next)
-          and ((end == to and @phrase_ends.has(next))
-            or (end > to
-              and spaced.gap_end(words_of(row), to) < row.size - padding
-              and @is_ahead(
-                phrase.bytes,
-                passed + to - from + 1,
-                next,
-                words_of(row),
-                spaced.gap_end(words_of(row), to),
-                end,
-              )))
-      }
-    } by {
-      step_toward(
-        self,
-        phrase.bytes,
-        passed,
-        node,
-        words_of(row),
-        from,
-        phrase_end(phrase.bytes, 0, words_of(row), start),
-      )
-    }
-
+    proof takes_a_step(self, words_of(row), start, longest, passed, node, from)
     number = @words.get(row[from..to]) else return longest
     node = @children.get((node, number)) else return longest
     if @phrase_ends.has(node) { longest = to }

@@ -72,6 +72,26 @@ spec fn Trie.is_ahead(
     and 0 <= end == phrase_end(phrase, from, words, at)
 }
 
+// The word at `at` leads to a node, where the phrase ends or has more ahead.
+spec fn Trie.ends_or_goes_on(
+  self,
+  phrase: [u8],
+  from: Int,
+  node: Size,
+  words: [u8],
+  at: Int,
+  end: Int,
+) -> Bool {
+  to = word_end(words, at)
+  next_at = spaced.gap_end(words, to)
+  if not (0 <= at <= to <= words.size) { return false }
+  next = @child(node, words[at..to]) else return false
+  if end == to { return @phrase_ends.has(next) }
+  end > to
+    and next_at < words.size
+    and @is_ahead(phrase, from + to - at + 1, next, words, next_at, end)
+}
+
 proof fn step_toward(
   trie: Trie,
   phrase: [u8],
@@ -82,15 +102,52 @@ proof fn step_toward(
   end: Int,
 ) {
   require is_phrase(phrase), trie.is_ahead(phrase, from, node, words, at, end)
-
-  spec to = word_end(words, at)
-  spec next_at = spaced.gap_end(words, to)
-
-  claim trie.child(node, words[at..to]) is some(next)
-    and ((end == to and trie.phrase_ends.has(next))
-      or (end > to
-        and next_at < words.size
-        and trie.is_ahead(phrase, from + to - at + 1, next, words, next_at, end)))
+  claim trie.ends_or_goes_on(phrase, from, node, words, at, end)
 
   spaced.matches_by_words(phrase, from, words, at)
+}
+
+// Where the phrase ends, if the trie has it and it matches at `start`, and otherwise -1.
+spec fn Trie.end_of(self, phrase: Phrase, words: [u8], start: Int) -> Int {
+  if @holds(phrase.bytes) and is_phrase(phrase.bytes) {
+    phrase_end(phrase.bytes, 0, words, start)
+  } else {
+    -1
+  }
+}
+
+// Each phrase that would be a longer match has `passed` bytes behind it, and goes on from `node`.
+spec fn Trie.is_on_the_way(
+  self,
+  words: [u8],
+  start: Int,
+  longest: Int,
+  passed: Int,
+  node: Size,
+  at: Int,
+) -> Bool {
+  every phrase: Phrase {
+    end = @end_of(phrase, words, start)
+    if end > longest { @is_ahead(phrase.bytes, passed, node, words, at, end) }
+  }
+}
+
+proof fn takes_a_step(
+  trie: Trie,
+  words: [u8],
+  start: Int,
+  longest: Int,
+  passed: Int,
+  node: Size,
+  at: Int,
+) {
+  require longest >= 0, trie.is_on_the_way(words, start, longest, passed, node, at)
+  claim every phrase: Phrase {
+    end = trie.end_of(phrase, words, start)
+    if end > longest {
+      trie.ends_or_goes_on(phrase.bytes, passed, node, words, at, end)
+    }
+  } by {
+    step_toward(trie, phrase.bytes, passed, node, words, at, trie.end_of(phrase, words, start))
+  }
 }

@@ -1,0 +1,134 @@
+// Lemmas about the model.
+
+part of model
+
+proof fn whole_char(title: Str, at: Int) {
+  require 0 <= at < title.size, not is_inner(title, at)
+  claim utf8_whole(title.bytes, at), not is_inner(title, at + utf8_width(title.bytes[at]))
+
+  utf8_part(title.bytes, at, title.size)
+  utf8_rest(title.bytes[at..])
+}
+
+// What valid UTF-8 says about the bytes around an offset.
+pub proof fn utf8_around(title: Str, at: Int) {
+  spec start = char_start(title, at)
+
+  decreases at
+
+  claim if 0 <= at < title.size {
+    0 <= start <= at
+      and utf8_whole(title.bytes, start)
+      and at < start + utf8_width(title.bytes[start]) <= title.size
+      and not is_inner(title, start + utf8_width(title.bytes[start]))
+  }
+
+  if 0 <= at < title.size {
+    if not is_inner(title, at) {
+      whole_char(title, at)
+    } else {
+      utf8_rest(title.bytes)
+      utf8_around(title, at - 1)
+      prove start == char_start(title, at - 1)
+    }
+  }
+}
+
+// A character's bytes are all in a word or a compound, or none is.
+pub proof fn goes_with_its_start(title: Str, at: Int) {
+  spec start = char_start(title, at)
+
+  claim in_word(title, at) == in_word(title, start)
+  claim in_compound(title, at) == in_compound(title, start)
+}
+
+pub proof fn words_are_in_compounds(title: Str, at: Int) {
+  claim if in_word(title, at) { in_compound(title, at) }
+}
+
+// A rare letter is in a word, and so are the bytes that go with it.
+pub proof fn rare_letters_are_in_words(title: Str, at: Int) {
+  claim if is_rare(title, at) {
+    in_word(title, at) and in_word(title, at + 1) and not is_ordinary(title)
+  }
+}
+
+// The letters follow one another, and each byte is in one.
+pub proof fn letter_around(title: Str, at: Int) {
+  require 0 <= at < title.size
+
+  spec start = letter_start(title, at)
+  spec end = start + letter_size(title, start)
+
+  claim starts_letter(title, start), not is_inner(title, start), start <= at < end <= title.size
+  claim end == title.size or starts_letter(title, end)
+  claim every other in start..end { letter_start(title, other) == start }
+
+  utf8_around(title, at)
+}
+
+pub proof fn digit_makes_a_code(title: Str, digit: Int, at: Int) {
+  require kind_at(title, digit) is :digit,
+    every other in min(at, digit)..=max(at, digit) { in_compound(title, other) }
+  decreases max(at - digit, digit - at)
+  claim in_code(title, at)
+
+  if at < digit { digit_makes_a_code(title, digit, at + 1) }
+  if at > digit { digit_makes_a_code(title, digit, at - 1) }
+}
+
+// A foreign phrase that matches an i or I has an i of its own.
+pub proof fn phrase_has_the_i(phrase: [u8], from: Int, title: Str, start: Int, at: Int) {
+  spec words = folded(spelled_words(title))
+
+  require from >= 0,
+    start >= 0,
+    start <= at < spaced.phrase_end(phrase, from, words, start),
+    byte_at(title, at) is 'i' | 'I'
+  decreases phrase.size - from
+
+  claim phrase.has('i')
+
+  if start < at {
+    phrase_has_the_i(
+      phrase,
+      from + 1,
+      title,
+      if words[start] == 0 { spaced.gap_end(words, start) } else { start + 1 },
+      at,
+    )
+  }
+}
+
+proof fn joins_a_plain_word(entry: Str, size: Int) {
+  require 0 <= size <= entry.size, every byte in entry.bytes { byte.is_letter() }
+  decreases size
+  claim joined_words(entry, size) == entry.bytes[..size]
+
+  if size > 0 { joins_a_plain_word(entry, size - 1) }
+}
+
+// A spelling of ASCII letters is found wherever it stands between spaces.
+pub proof fn finds_a_plain_word(entry: Str, title: Str, start: Int) {
+  spec end = start + entry.size
+
+  require entry.size > 0,
+    every byte in entry.bytes { byte.is_letter() },
+    appears_at(title.bytes, entry.bytes, start)
+  require start == 0 or title[start - 1] == ' ', end == title.size or title[end] == ' '
+
+  claim occurrence_end(phrase_of(entry, is_protected: true), title, start) == end
+
+  joins_a_plain_word(entry, entry.size)
+
+  spaced.matches_a_whole_word(entry.bytes, 0, spelled_words(title), start)
+}
+
+// The tables above agree with `letters.kind`. No letter from U+0180 on is common.
+pub proof fn common_characters_have_their_kind() {
+  claim every code in 0..0x80 { common_kind(u8(code)) == letters.kind(Char(u8(code))) }
+  claim every code in 0x80..0x180 {
+    not is_second(u8(0xc0 + code / 64), u8(0x80 + code % 64))
+      or letters.kind(Char.of(u32(code)) else ' ') is :letter
+  }
+}
