@@ -67,6 +67,12 @@ test "a foreign word has no Turkish i, however it's written" {
   expect cases("ŠKODA CITIGO", ["škoda citigo"]) == "ŠKODA CITIGO | škoda citigo | Škoda Citigo"
 }
 
+test "an i before a soft hyphen follows its word's convention" {
+  title = "ni\u{ad}ke NI\u{ad}KE"
+  expect cases(title, ["Ni\u{ad}ke"]).starts_with("NI\u{ad}KE NI\u{ad}KE | ni\u{ad}ke ni\u{ad}ke |")
+  expect cases(title).starts_with("Nİ\u{ad}KE NI\u{ad}KE | ni\u{ad}ke nı\u{ad}ke |")
+}
+
 test "a foreign word's suffix is Turkish, even if that's listed too" {
   expect cases("Nike'in", ["nike", "in"]) == "NIKE'İN | nike'in | Nike'in"
 }
