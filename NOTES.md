@@ -7,6 +7,8 @@
   that all of "tsh-2041-blk" is kept. The price is that "siyah/38" and "3'lü" are kept too.
 - **Is "NİKE" or "nıke" the foreign word "Nike"?** No. A word with İ or ı isn't matched by an entry
   with i, or else listing "kit" would turn the Turkish "kıt" into a foreign word.
+- **Is a protected spelling kept straight after a word and an apostrophe?** No, since it's a suffix
+  there, or else listing the size "S" would keep the end of "LEVI'S". So "d'iPhone" is altered.
 
 ## Rules that must always hold
 1. In a Turkish word, a dotted i stays dotted and a dotless i stays dotless, in every case.

@@ -52,13 +52,25 @@ bench/main.stet converts a made-up nightly feed: five million titles of 30 to 15
 For a title of under 192 bytes with no uncommon letter, `convert` allocates only the text that it returns, so a Converter saves little. A longer text needs five to six times its size in memory while it's converted, and a Converter keeps that for the next. At worst, matching reads the length of the longest entry a few times for each word of the title.
 
 ## What's proved and what's tested
-**Proved:**
-- The rule for one letter (`change_case`) keeps a Turkish i dotted and a Turkish ı dotless in every case, and pairs a foreign i with I. The bulk code has its own table for these letters, which is only tested.
-- The two bit tricks that spread a digit over its stock code fill exactly to the ends of its run, within one block.
+**Proved,** of the tuned code, for titles of any length in all three cases. rules.stet states the rules, and core/model.stet says what a word and a phrase are. The *common* letters are ASCII's, Turkish's and most of Latin-1's.
+- Converting a title and mapping an offset never panic and always end, as long as there's memory. The output is valid UTF-8.
+- A dotted i stays dotted and a dotless i stays dotless, unless the lookup took its word for a foreign one. This leaves out an i or I that's followed by a combining mark or a soft hyphen.
+- A word that contains a digit is never altered, and nor are the words that are joined to it.
+- A protected spelling is never altered, wherever a title has its words as they were listed, beginning at a word that isn't a suffix. No filter, hash or full table can lose one.
+- An i or I in a listed foreign word or phrase comes out as i or I, if the title's words have only common letters and ASCII digits. This assumes that Unicode's case folding leaves the entry's words whole.
+- Nothing is added, lost or moved, and only letters change. A common letter gets the case that's asked for, unless it's in a code or the lookup took it for protected.
+- An offset at a letter's start leads to what that letter became, and back again. The same goes for the ends. Both directions stay inside the other text and keep their order.
 
-**Only tested:** everything about whole titles.
-- The text and every offset are compared with a plain version (plain.tests), on generated titles and lists, on titles like the benchmark's, on lists whose entries begin alike, on every character that has a case, and with a block's edge at each byte of some hard titles.
-- tests/rules.tests checks, without the plain version, that Turkish words keep their letters, foreign words gain no İ or ı, protected spellings and words with digits are never altered, and only case changes.
-- test/large.stet converts a 40 MB catalog.
+**Only tested:**
+- That the lookup marks nothing that isn't listed. The proofs would allow a Turkish word to be kept, or taken for a foreign one.
+- That a foreign word is found in a title with an uncommon letter, digit or mark in a word, and that an entry matches in its composed and decomposed forms.
+- Which letter an uncommon one becomes, or an i with a mark.
+- Which characters are letters, digits and marks. The model asks the same function as the code does (`letters.kind`), which is tested on every character.
+- That an offset inside a letter leads to that letter's start, and that a Converter gives just what `convert` does.
+- That `Lexicon.new` returns. Its own indexes and sums are proved safe.
 
-**Checked at run time:** indexes, and that the output is valid UTF-8. It isn't proved that these checks never fail.
+The tests compare the text and every offset with a plain version (plain.tests). They do so on generated titles and lists, on titles like the benchmark's, on lists whose entries begin alike, on every character that has a case and one of each Unicode category, and with a block's edge at each byte of some hard titles. tests/rules.tests checks the rules without the plain version, and that 12,000 names are all spared while words like them aren't. test/large.stet converts a 40 MB catalog.
+
+**Checked at run time:** no rule relies on that. Some indexes and the output's UTF-8 are still checked, and converting is proved never to fail those checks.
+
+The proofs assume the claims of std and of the unicode package. Their lemmas are in core/proofs/, and `stet prove` takes about two minutes the first time.
