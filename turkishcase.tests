@@ -48,6 +48,12 @@ test "marks stay with their letters" {
   expect convert("❤\u{fe0f}el\u{ad}bise", :title, Lexicon.new()).text == "❤\u{fe0f}El\u{ad}bise"
 }
 
+test "a Turkish i keeps its dot, and gains none, under a mark that isn't an accent" {
+  mark = each("\u{fe0f}", "\u{332}", "\u{336}")  // Half of an emoji, an underline and a stroke.
+  expect cases("ekoseli{mark}") == "EKOSELİ{mark} | ekoseli{mark} | Ekoseli{mark}"
+  expect cases("SARI{mark}") == "SARI{mark} | sarı{mark} | Sarı{mark}"
+}
+
 test "a mark of any kind stays in its word, and in its code" {
   mark = each("\u{301}", "\u{93e}", "\u{20e3}")  // Nonspacing, spacing and enclosing.
   expect cases("a{mark}b") == "A{mark}B | a{mark}b | A{mark}b"
