@@ -39,6 +39,24 @@ test "a Turkish word keeps its letters" (
   expect converted_word(before, typed, after, case, names) == wanted
 }
 
+fn first_letter(text: Str) -> Char { unicode.nfc(text).char_list()[0] }
+
+// Unicode's composed form says whether the marks make another letter of it, such as î.
+test "an i or I with marks changes as the letter that it spells would by itself" {
+  set_time_limit(120s)
+  names = Lexicon.new()
+  for code in 0..0x11_0000 {
+    mark = Char.of(u32(code)) else continue
+    if not unicode.category(mark).label.starts_with("M") { continue }
+    for typed in ["i{mark}", "I{mark}", "i\u{336}{mark}", "I\u{336}{mark}"] {
+      for case in Case.all {
+        alone = turkishcase.convert("{first_letter(typed)}", case, names).text
+        expect first_letter(turkishcase.convert(typed, case, names).text) == first_letter(alone)
+      }
+    }
+  }
+}
+
 test "a foreign word gains no İ or ı" (before: Text, word: List<Letter>, after: Text, case: Case) {
   typed = spelled(word, (_, letter) => letter.is_capital).replace("ı", "i").replace("İ", "I")
   cased = converted_word(before, typed, after, case, Lexicon.new(foreign: [unicode.upper(typed)]))
