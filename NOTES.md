@@ -23,8 +23,8 @@
 - A word is a run of letters and digits of any script. Any Unicode number, such as ² or ½, is a digit.
 - A combining mark or a soft hyphen belongs to the character before it, and never changes.
 - One letter becomes one letter, so ß and ligatures such as ﬁ stay as they are in uppercase.
-- An i or I with a combining dot above is one dotted i, which comes out as i or İ. With any other
-  combining mark it changes as î and Î do.
+- An i or I with a combining dot above is one dotted i, which comes out as i or İ. With an
+  accent that makes another letter of it, it changes as î and Î do. No other mark affects its dot.
 - A Greek Σ that ends a word of several letters becomes ς.
 - Title text capitalizes every word, including "ve" and "ile".
 - An entry matches in its composed and its decomposed form (NFC and NFD), as well as the listed one.

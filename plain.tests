@@ -77,6 +77,13 @@ fn in_codes(chars: [Char]) -> List<Bool> {
   found
 }
 
+fn marks_after(chars: [Char], at: Int) -> [Char] {
+  rest = chars[at + 1..]
+  rest[..rest.find_where(char => not is_mark(char)) else rest.size]
+}
+
+fn is_accent(mark: Char) -> Bool { not unicode.nfc("I{mark}").starts_with("I") }
+
 fn recased(letter: Char, case: Case, is_turkish: Bool) -> Char {
   if is_turkish and letter == 'i' and case is not :lower { return 'İ' }
   if is_turkish and letter == 'I' and case is :lower { return 'ı' }
@@ -110,7 +117,8 @@ pub fn convert(title: Str, case: Case, foreign: [Text], protected: [Text]) -> An
       } else if letter == 'Σ' and wanted is :lower and word.start < at and at == word.end - 1 {
         output[at] = 'ς'
       } else {
-        output[at] = recased(letter, wanted, not is_foreign[index] and not is_in(next, "M"))
+        has_accent = marks_after(chars, at).any(is_accent)
+        output[at] = recased(letter, wanted, not is_foreign[index] and not has_accent)
       }
     }
   }

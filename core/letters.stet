@@ -29,8 +29,16 @@ pub fn kind(char: Char) -> Kind {
   }
 }
 
-// Whether this is a mark that makes another letter of an i, as the circumflex does in î.
-pub fn is_accent(char: Char) -> Bool { char != soft_hyphen and kind(char) is :mark }
+// Returns the marks that a text begins with.
+pub fn leading_marks(text: Str) -> Str {
+  unicode.split_prefix_where(text, char => kind(char) is :mark).0
+}
+
+// Whether this mark makes another letter of an I, as the circumflex does in Î. The three that are
+// named stand for other accents, and only compose once they've been replaced by those.
+fn is_accent(mark: Char) -> Bool {
+  unicode.compose_chars('I', mark) is not none or mark is '\u{340}' | '\u{341}' | '\u{344}'
+}
 
 pub fn change_case(letter: Char, case: Case, convention: Convention) -> Char {
   claim if convention is :turkish and letter is 'i' | 'İ' {
@@ -96,7 +104,7 @@ pub fn char_at(text: Str, at: Size) -> (Char, Size) {
   text.bytes.decode_char(at) else panic("a character starts here")
 }
 
-// Changes the case of the letter at `at`, which for an i depends on the mark after it.
+// Changes the case of the letter at `at`, which for an i depends on the marks after it.
 // Returns the new letter, and the number of bytes that it replaces.
 pub fn change_case_at(text: Str, at: Size, case: Case, convention: Convention) -> (Char, Size) {
   require at < text.size, text.is_boundary(at)
@@ -111,7 +119,9 @@ pub fn change_case_at(text: Str, at: Size, case: Case, convention: Convention) -
       return (change_case('İ', case, convention), size + next_size)
     }
 
-    if is_accent(next) { return (change_case(letter, case, :foreign), size) }
+    if leading_marks(text[at + size..]).chars.any(is_accent) {
+      return (change_case(letter, case, :foreign), size)
+    }
   }
 
   (change_case(letter, case, convention), size)

@@ -41,11 +41,14 @@ test change_case {
 }
 
 test change_case_at {
-  "mi", 1, :upper, :turkish       => ('İ', 1)
-  "I\u{307}", 0, :lower, :turkish => ('i', 3)
-  "i\u{307}", 0, :upper, :turkish => ('İ', 3)
-  "I\u{302}", 0, :lower, :turkish => ('i', 1)
-  "i\u{ad}", 0, :upper, :turkish  => ('İ', 1)
+  "mi", 1, :upper, :turkish               => ('İ', 1)
+  "I\u{307}", 0, :lower, :turkish         => ('i', 3)
+  "i\u{307}", 0, :upper, :turkish         => ('İ', 3)
+  "I\u{302}", 0, :lower, :turkish         => ('i', 1)
+  "i\u{ad}", 0, :upper, :turkish          => ('İ', 1)
+  "i\u{332}", 0, :upper, :turkish         => ('İ', 1)
+  "i\u{332}\u{302}", 0, :upper, :turkish  => ('I', 1)
+  "i\u{332}e\u{302}", 0, :upper, :turkish => ('İ', 1)
 }
 
 test "the common letters fold as Unicode has them, and no other byte changes" {
