@@ -79,6 +79,15 @@ test "an i before a soft hyphen follows its word's convention" {
   expect cases(title).starts_with("Nİ\u{ad}KE NI\u{ad}KE | ni\u{ad}ke nı\u{ad}ke |")
 }
 
+test "a name is spared whatever decorates its letters" {
+  mark = each("\u{ad}", "\u{fe0f}", "\u{332}")
+  expect cases("TIM{mark}BERLAND", ["Timberland"]).contains("| tim{mark}berland |")
+  expect cases("nike{mark}", ["Nike"]).starts_with("NIKE{mark} |")
+  expect cases("nike", ["Nike{mark}"]).starts_with("NIKE |")
+  expect cases("iPhone{mark}", [], ["iPhone"]) == "iPhone{mark} | iPhone{mark} | iPhone{mark}"
+  expect cases("LC Wai{mark}kiki", [], ["LC Waikiki"]).starts_with("LC Wai{mark}kiki |")
+}
+
 test "a foreign word's suffix is Turkish, even if that's listed too" {
   expect cases("Nike'in", ["nike", "in"]) == "NIKE'İN | nike'in | Nike'in"
 }
