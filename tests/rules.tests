@@ -1,5 +1,6 @@
 // The harm that must never happen, tested as a caller sees it and without the plain version.
 
+import random
 import turkishcase { Case, Lexicon }
 import unicode
 
@@ -102,6 +103,54 @@ test "a listed name is spared whatever letter it has, in either case" {
       expect turkishcase.convert(typed, :upper, Lexicon.new(foreign: [entry])).text.ends_with("I")
       expect turkishcase.convert(entry, :upper, Lexicon.new(protected: [entry])).text == entry
     }
+  }
+}
+
+// A soft hyphen, a grapheme joiner, two variation selectors, three lines and a keycap.
+const decorations = "\u{ad}\u{34f}\u{fe0f}\u{e0100}\u{305}\u{332}\u{336}\u{20e3}"
+
+fn decorated(edit rng: random.Rng, text: Str) -> Text {
+  marks = decorations.char_list()
+  var result = ""
+  for char in text.chars {
+    result.push_char(char)
+    while rng.below(4) == 0 { result.push_char(marks[rng.below(marks.size)]) }
+  }
+
+  result
+}
+
+fn undecorated(text: Str) -> Text {
+  Text.from_chars(text.char_list().filter(char => not decorations.contains("{char}")))
+}
+
+fn any_phrase(edit rng: random.Rng, word_count: Int) -> Text {
+  words = "fit FIT in IN iPhone Işık Céline CE\u{301}LINE ΟΔΟΣ Σ TIMBERLAND 2xL".words().list()
+  gaps = [" ", " ", " ", "-", "'", "’", " ❤ "]
+  List
+    .filled_by(word_count, _ => words[rng.below(words.size)] + gaps[rng.below(gaps.size)])
+    .join("")
+}
+
+fn lexicon_of(foreign: [Text], protected: [Text]) -> Lexicon {
+  Lexicon.new(foreign.map(entry => entry[..]), protected.map(entry => entry[..]))
+}
+
+test "decorating a title or a list changes nothing else" (seed: u32, case: Case) {
+  var rng = random.new(seed)
+  title = any_phrase(edit rng, rng.below(30))
+  foreign = List.filled_by(6, _ => any_phrase(edit rng, 1 + rng.below(2)))
+  protected = List.filled_by(4, _ => any_phrase(edit rng, 1 + rng.below(2)))
+  names = lexicon_of(foreign, protected)
+  decorated_names = lexicon_of(
+    foreign.map(entry => decorated(edit rng, entry)),
+    protected.map(entry => decorated(edit rng, entry)),
+  )
+
+  wanted = turkishcase.convert(title, case, names).text
+  for typed in [title, decorated(edit rng, title)] {
+    expect undecorated(turkishcase.convert(typed, case, names).text) == wanted
+    expect undecorated(turkishcase.convert(typed, case, decorated_names).text) == wanted
   }
 }
 
