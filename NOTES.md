@@ -22,6 +22,8 @@
 ## Other rules
 - A word is a run of letters and digits of any script. Any Unicode number, such as ² or ½, is a digit.
 - A combining mark or a soft hyphen belongs to the character before it, and never changes.
+- A *decoration* is a mark that's invisible, such as a soft hyphen or U+FE0F, or that underlines,
+  overlines, strikes out or encloses a letter. Entries match whatever decorations either side has.
 - One letter becomes one letter, so ß and ligatures such as ﬁ stay as they are in uppercase.
 - An i or I with a combining dot above is one dotted i, which comes out as i or İ. With an
   accent that makes another letter of it, it changes as î and Î do. No other mark affects its dot.

@@ -38,20 +38,34 @@ fn runs(is_set: [Bool]) -> List<(Int, Int)> {
 fn is_alphanumeric(char: Char) -> Bool { is_in(char, "L") or is_in(char, "N") }
 
 fn words_of(chars: [Char]) -> List<Word> {
-  in_word = flags(chars, is_alphanumeric)
-  runs(in_word).map(((start, end)) => Word {
+  spans = runs(flags(chars, is_alphanumeric))
+  suffix_starts = spans.filter_map(((_, end)) => {
+    if chars.get(end) is some('\'' | '’') { end + 1 + marks_after(chars, end).size } else { none }
+  })
+
+  spans.map(((start, end)) => Word {
     start,
     end,
     text: Text.from_chars(chars[start..end]),
-    is_suffix: start >= 2 and chars[start - 1] is '\'' | '’' and in_word[start - 2],
+    is_suffix: suffix_starts.has(start),
   })
+}
+
+fn is_decoration(char: Char) -> Bool {
+  lines = "\u{305}\u{332}\u{333}\u{334}\u{335}\u{336}\u{337}\u{338}\u{33f}\u{35e}\u{35f}"
+  is_mark(char)
+    and (unicode.is_default_ignorable(char) or is_in(char, "Me") or lines.contains("{char}"))
+}
+
+fn undecorated(text: Str) -> Text {
+  Text.from_chars(text.char_list().filter(char => not is_decoration(char)))
 }
 
 // Says for each word whether it's part of an occurrence of some entry.
 fn listed(words: [Word], entries: [Text], key: fn(Str) -> Text) -> List<Bool> {
-  keys = words.map(word => key(word.text))
+  keys = words.map(word => key(undecorated(word.text)))
   var found = List.filled(words.size, false)
-  for entry in entries {
+  for entry in entries.map(entry => undecorated(entry)) {
     for form in [entry, unicode.nfc(entry), unicode.nfd(entry)] {
       wanted = words_of(form.char_list()).map(word => key(word.text))
       for first, word in words {
@@ -108,16 +122,17 @@ pub fn convert(title: Str, case: Case, foreign: [Text], protected: [Text]) -> An
     for at in word.start..word.end {
       letter = chars[at]
       if is_mark(letter) { continue }
-      next = chars.get(at + 1) else ' '
+      marks = marks_after(chars, at)
+      is_last = at + 1 + marks.size == word.end
       is_initial = at == word.start and not word.is_suffix
       wanted = if case is :title and not is_initial { Case.lower } else { case }
-      if letter is 'i' | 'I' and next == '\u{307}' {
+      if letter is 'i' | 'I' and marks.first() == '\u{307}' {
         output[at] = recased('İ', wanted, true)
         output[at + 1] = none
-      } else if letter == 'Σ' and wanted is :lower and word.start < at and at == word.end - 1 {
+      } else if letter == 'Σ' and wanted is :lower and word.start < at and is_last {
         output[at] = 'ς'
       } else {
-        has_accent = marks_after(chars, at).any(is_accent)
+        has_accent = marks.any(is_accent)
         output[at] = recased(letter, wanted, not is_foreign[index] and not has_accent)
       }
     }

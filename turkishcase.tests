@@ -60,6 +60,12 @@ test "a mark of any kind stays in its word, and in its code" {
   expect cases("1{mark}xL") == "1{mark}xL | 1{mark}xL | 1{mark}xL"
 }
 
+test "a mark doesn't part a suffix from its apostrophe, or keep a Σ from ending its word" {
+  mark = each("\u{ad}", "\u{fe0f}\u{332}")
+  expect cases("izmir'{mark}in").ends_with("| İzmir'{mark}in")
+  expect cases("ΟΔΟΣ{mark} ΟΣ{mark}Ο").contains("| οδος{mark} οσ{mark}ο |")
+}
+
 test "other alphabets follow Unicode" {
   expect cases("ΟΔΟΣ Σ шёлк") == "ΟΔΟΣ Σ ШЁЛК | οδος σ шёлк | Οδος Σ Шёлк"
   expect cases("Größe ǆÿ") == "GRÖßE ǄŸ | größe ǆÿ | Größe ǅÿ"
@@ -162,6 +168,12 @@ test "entries are found wherever a block ends" {
   )
 }
 
+test "a title's only decoration is found wherever a block ends" {
+  title = " ".repeat(each(0..=64)) + each("Ⱥ\u{ad}i", "Ⱥi\u{fe0f}")
+  expect convert(title, :upper, Lexicon.new(protected: ["Ⱥi"])).text == title
+  expect not convert(title, :upper, Lexicon.new(foreign: ["Ⱥi"])).text.contains("İ")
+}
+
 test "offsets follow letters that grow and shrink" {
   cased = convert("iki kış", :upper, Lexicon.new())
   expect cased.text == "İKİ KIŞ"
@@ -205,7 +217,7 @@ const common_pieces =
   "i I ı İ in IN fit Fit FIT şi Şİ Ği çiğ É é k K Timberland TIMBERLAND timberlake 7"
 
 const pieces_without_i = "ı İ şık Şık ŞAL ğ Ğ É é k K Pantolonu PANTOLONU pantolonlar 7"
-const rare_pieces = "Σ ς ß ẞ \u{212a} ſ Ⱥ ⱥ ǆ Þ 𐐨 語 \u{307} \u{302} \u{345} \u{ad} ² Ⅷ"
+const rare_pieces = "Σ ς ß ẞ \u{212a} ſ Ⱥ ⱥ ǆ Þ 𐐨 語 \u{307} \u{302} \u{345} \u{ad} \u{332} ² Ⅷ"
 const gaps = " | | | | ||||-|'|’|.|/|_|&|, |\n|\u{0}|×|\u{a0}|\u{2011}|❤\u{fe0f}|👗"
 
 fn any_words(edit rng: random.Rng, count: Int, pieces: [Str]) -> List<Text> {
@@ -276,6 +288,17 @@ fn one_of_each_category() -> List<Char> {
   }
 
   found
+}
+
+test "every mark matches the plain version, in a name and after an i" {
+  set_time_limit(120s)
+  names = Lexicon.new(["fit"], ["xL"])
+  for code in 0..0x11_0000 {
+    mark = Char.of(u32(code)) else continue
+    if letters.kind(mark) is not :mark { continue }
+    title = "fit{mark} x{mark}L i{mark}"
+    expect_plain(convert(title, :upper, names), plain.convert(title, :upper, ["fit"], ["xL"]))
+  }
 }
 
 test "a character of every category matches the plain version, wherever it is in a word" {

@@ -29,8 +29,34 @@ pub fn kind(char: Char) -> Kind {
   }
 }
 
+// Whether this is a mark that's no part of a word's spelling. It's invisible, or it draws a line
+// over, under or through its letter, or a shape around it.
+pub fn is_decoration(char: Char) -> Bool {
+  match unicode.category(char) {
+    :nonspacing_mark => unicode.is_default_ignorable(char) or is_line(char)
+    :enclosing_mark => true
+    else => char == soft_hyphen
+  }
+}
+
+fn is_line(mark: Char) -> Bool {
+  mark is '\u{305}' | '\u{332}'..='\u{338}' | '\u{33f}' | '\u{35e}' | '\u{35f}'
+}
+
+pub fn undecorated(text: Str) -> Text {
+  var bare = ""
+  bare.reserve(text.size)
+  for char in text.chars {
+    if not is_decoration(char) { bare.push_char(char) }
+  }
+
+  bare
+}
+
 // Returns the marks that a text begins with.
 pub fn leading_marks(text: Str) -> Str {
+  claim result.size <= text.size
+
   unicode.split_prefix_where(text, char => kind(char) is :mark).0
 }
 

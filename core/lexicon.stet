@@ -75,7 +75,7 @@ fn estimate(entries: [Str], is_wanted: fn(Str) -> Bool) -> (Size, Size) {
 // The working memory for adding entries.
 type Scratch { bytes: List<u8> = [], blocks: List<Block> = [], phrase: Text = "" }
 
-// Adds each entry as it's listed, composed and decomposed.
+// Adds each entry as it's listed, and without its decorations, also composed and decomposed.
 fn Lexicon.add(edit self, entries: [Str], is_protected: Bool) {
   claim every entry in entries { has_entry(self, entry, is_protected) }
   claim forgets_nothing(self, old self)
@@ -86,7 +86,8 @@ fn Lexicon.add(edit self, entries: [Str], is_protected: Bool) {
 
     @add_form(entry, is_protected, edit scratch)
     if entry.bytes.is_ascii() { continue }
-    for form in [unicode.nfc(entry), unicode.nfd(entry)] {
+    bare = letters.undecorated(entry)
+    for form in [unicode.nfc(bare), unicode.nfd(bare), bare] {
       if form != entry { @add_form(form, is_protected, edit scratch) }
     }
   }
@@ -200,7 +201,7 @@ pub inline fn mark(lexicon: Lexicon, title: Str, work: Work, rows: [u8], edit bl
     }
   }
 
-  if work is :rare_letters { lexicon.mark_foreign_slowly(title, rows, edit blocks) }
+  if work is :rare_letters { lexicon.mark_slowly(title, rows, edit blocks) }
   lexicon.mark_by_filter(
     proof_only(title),
     if work is :common_letters { both_lists } else { protected_only },
@@ -329,14 +330,53 @@ simd fn Lexicon.mark_entries(
   prove ends.protected == start or not model.in_word(title, ends.protected)
 }
 
-// Folding an uncommon letter may change its size, so this folds the words into a row of their own.
-fn Lexicon.mark_foreign_slowly(self, title: Str, rows: [u8], edit blocks: [Block]) {
+// Folding an uncommon letter may change a word's size, and so does leaving out a decoration. So
+// this copies the words to rows of their own.
+fn Lexicon.mark_slowly(self, title: Str, rows: [u8], edit blocks: [Block]) {
   proved require is_scanned(blocks, title), has_rows(rows, title)
   claim adds_marks(blocks, old blocks, title)
 
-  if blocks.all(block => (block.any_i & ~block.second) == 0) { return }
-  row = folded_row(title, rows, blocks)
-  var at: Size = 0, foreign_end = 0
+  is_decorated = blocks.any(may_have_mark) and title.chars.any(letters.is_decoration)
+  if blocks.any(block => (block.any_i & ~block.second) != 0) {
+    row = bare_row(title, rows, blocks, is_decorated, is_folded: true)
+    @mark_list(
+      proof_only(title),
+      Words { folded: row, spelled: row },
+      is_protected: false,
+      edit blocks,
+    )
+  }
+
+  if is_decorated {
+    row = bare_row(title, rows, blocks, is_decorated, is_folded: false)
+    folded = List.filled_by(
+      row.size,
+      at => letters.folded_byte(if at == 0 { 0 } else { row[at - 1] }, row[at]),
+    )
+    @mark_list(proof_only(title), Words { folded, spelled: row }, is_protected: true, edit blocks)
+  }
+}
+
+// A mark in a word is an uncommon character, but not a rare letter. A letter that lies across the
+// block's edge passes too, which only costs time.
+fn may_have_mark(block: Block) -> Bool {
+  (block.unclassified & block.word & ~(block.rare <<% 1)) != 0
+}
+
+// Marks one list's phrases. `words` has the title's words, with one zero after each.
+fn Lexicon.mark_list(
+  self,
+  title: ProofOnly<Str>,
+  words: Words,
+  is_protected: Bool,
+  edit blocks: [Block],
+) {
+  proved require is_scanned(blocks, title), has_words_left(words.spelled, 0, title, -1)
+  proved require words.spelled.size == padding or are_rows(words)
+  claim adds_marks(blocks, old blocks, title)
+
+  row = words.spelled
+  var at: Size = 0, listed_end = 0
   spec var last = -1
   for index in 0..blocks.size {
     invariant is_scanned(blocks, title), adds_marks(blocks, old blocks, title)
@@ -352,9 +392,17 @@ fn Lexicon.mark_foreign_slowly(self, title: Str, rows: [u8], edit blocks: [Block
       proof no_start_between(title, last + 1, start)
       proof first_zero(row, at)
       next = at + row[at..].find_or_end(0) + 1
-      if is_initial(blocks, start) { foreign_end = max(foreign_end, @foreign_end(row, at, next)) }
-      if at < foreign_end {
-        scan.mark_foreign(edit blocks, start, scan.word_end(proof_only(title), blocks, start))
+      if is_initial(blocks, start) {
+        listed_end = max(listed_end, @longest_match(words, is_protected, at, next))
+      }
+
+      if at < listed_end {
+        end = scan.word_end(title, blocks, start)
+        if is_protected {
+          scan.mark_kept(edit blocks, start, end)
+        } else {
+          scan.mark_foreign(edit blocks, start, end)
+        }
       }
 
       at = next
@@ -363,27 +411,39 @@ fn Lexicon.mark_foreign_slowly(self, title: Str, rows: [u8], edit blocks: [Block
   }
 }
 
-// Returns where the longest foreign phrase that begins at `at` in a folded row ends, or else `at`.
-// `next` is the next word's start.
-inline fn Lexicon.foreign_end(self, row: [u8], at: Size, next: Size) -> Size {
-  proved require spaced.is_row(row), at < next <= row.size - padding
+// Returns where one list's longest phrase that begins at `at` ends, or else `at`. `next` is the
+// next word's start.
+inline fn Lexicon.longest_match(
+  self,
+  words: Words,
+  is_protected: Bool,
+  at: Size,
+  next: Size,
+) -> Size {
+  proved require are_rows(words), at < next <= words.folded.size - padding
 
-  words = Words { folded: row, spelled: row }
-  (hash, next_hash) = (hash_at(row, at), hash_at(row, next))
+  (hash, next_hash) = (hash_at(words.folded, at), hash_at(words.folded, next))
   var end = at
 
   // A phrase of one word may begin here, and so may a longer one.
   for (cell_hash, key) in [(hash, hash), (next_hash, pair_key(hash, next_hash))] {
     if @filters[both_lists].passes(filter.pattern(hash), cell_hash) {
-      end = max(end, @phrases.find(key, words, at).foreign)
+      ends = @phrases.find(key, words, at)
+      end = max(end, if is_protected { ends.protected } else { ends.foreign })
     }
   }
 
   end
 }
 
-// Returns the title's words, wholly case-folded, with a zero after each.
-fn folded_row(title: Str, rows: [u8], blocks: [Block]) -> List<u8> {
+// Returns the title's words without their decorations, and with a zero after each.
+fn bare_row(
+  title: Str,
+  rows: [u8],
+  blocks: [Block],
+  is_decorated: Bool,
+  is_folded: Bool,
+) -> List<u8> {
   proved require is_scanned(blocks, title), has_rows(rows, title)
   claim result.size == padding or spaced.is_row(result), has_words_left(result, 0, title, -1)
 
@@ -404,9 +464,11 @@ fn folded_row(title: Str, rows: [u8], blocks: [Block]) -> List<u8> {
       var rare: u64 = 0
       bits.each_block(start, end, (other, span) => { rare |= blocks[other].unclassified & span })
       if rare == 0 {
-        row.extend(rows[start..end])
+        row.extend(if is_folded { rows[start..end] } else { title.bytes[start..end] })
       } else {
-        row.extend(unicode.fold_simple(title[start..end]))
+        bare = if is_decorated { letters.undecorated(title[start..end]) } else { "" }
+        word = if is_decorated { bare[..] } else { title[start..end] }
+        row.extend(if is_folded { unicode.fold_simple(word) } else { word })
       }
 
       row.push(0)

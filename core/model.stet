@@ -122,10 +122,14 @@ pub spec fn starts_letter(title: Str, at: Int) -> Bool {
   0 <= at < title.size and letter_start(title, at) == at
 }
 
-// Whether this is the last byte of an apostrophe that follows a word.
+// Whether this is the last byte of an apostrophe that follows a word, or of one of its marks.
 pub spec fn ends_apostrophe(title: Str, at: Int) -> Bool {
+  decreases max(at + 1, 0)
+
+  if not (0 <= at < title.size) or is_inner(title, at + 1) { return false }
   start = char_start(title, at)
-  not is_inner(title, at + 1) and kind_at(title, start) is :apostrophe and in_word(title, start - 1)
+  if kind_at(title, start) is :mark { return ends_apostrophe(title, start - 1) }
+  kind_at(title, start) is :apostrophe and in_word(title, start - 1)
 }
 
 pub spec fn starts_word(title: Str, at: Int) -> Bool {

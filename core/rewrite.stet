@@ -376,8 +376,11 @@ fn rare_letter(title: Str, at: Size, case: Case, blocks: [Block]) -> (Char, Size
   wanted = if case is :title and not has(block.initial, lane) { Case.lower } else { case }
   convention = if has(block.foreign, lane) { Convention.foreign } else { Convention.turkish }
   (letter, size) = letters.change_case_at(title, at, wanted, convention)
-  ends_word = at > 0 and is_in_word(blocks, at - 1) and not is_in_word(blocks, at + size)
-  if wanted is :lower and ends_word and title[at..at + size] == "Σ" { return ('ς', size) }
+  if wanted is :lower and title[at..at + size] == "Σ" {
+    next = at + size + letters.leading_marks(title[at + size..]).size
+    if at > 0 and is_in_word(blocks, at - 1) and not is_in_word(blocks, next) { return ('ς', size) }
+  }
+
   (letter, size)
 }
 

@@ -14,7 +14,7 @@ pub data Block {
   word: u64 = 0,          // Every byte of a word.
   start: u64 = 0,         // The first byte of a word.
   initial: u64 = 0,       // The first byte of a word, unless it's a suffix.
-  apostrophe: u64 = 0,    // The last byte of an apostrophe that follows a word.
+  apostrophe: u64 = 0,    // The last byte of an apostrophe that follows a word, or of its marks.
   compound: u64 = 0,      // Every byte of a word, a joiner or an apostrophe.
   kept: u64 = 0,          // The bytes that mustn't be altered.
   foreign: u64 = 0,       // The bytes that follow the foreign convention.
@@ -338,6 +338,7 @@ fn classify_char(title: Str, at: Size, edit blocks: [Block]) {
   if kind is :letter { return mark_rare(edit blocks, at) }
 
   follows_word = at > 0 and is_in_word(blocks, at - 1)
+  follows_apostrophe = at > 0 and has(blocks[block_of(at - 1)].apostrophe, lane_of(at - 1))
   (is_word, is_compound) = match kind {
     :letter | :digit => (true, true)
     :mark => (follows_word, at > 0 and has(blocks[block_of(at - 1)].compound, lane_of(at - 1)))
@@ -352,6 +353,7 @@ fn classify_char(title: Str, at: Size, edit blocks: [Block]) {
   match kind {
     :digit => blocks[block_of(at)].kept |= bit(lane_of(at))
     :apostrophe if follows_word => blocks[block_of(last)].apostrophe |= bit(lane_of(last))
+    :mark if follows_apostrophe => blocks[block_of(last)].apostrophe |= bit(lane_of(last))
     :mark if follows_word and title[at - 1] is 'i' | 'I' => mark_rare(edit blocks, at - 1)
     else => {}
   }

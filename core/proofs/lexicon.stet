@@ -281,6 +281,12 @@ spec fn has_words_left(row: [u8], at: Int, title: Str, last: Int) -> Bool {
     and row[at..row.size - padding].count_of(0) >= words_from(title, last + 1)
 }
 
+spec fn are_rows(words: Words) -> Bool {
+  spaced.is_row(words.folded)
+    and spaced.is_row(words.spelled)
+    and words.folded.size == words.spelled.size
+}
+
 spec fn forgets_nothing(names: Lexicon, was: Lexicon) -> Bool {
   every phrase: Phrase {
     if is_listed(was, phrase) { is_listed(names, phrase) }

@@ -222,7 +222,8 @@ spec fn is_correction_at(
         or (at == start - 1 and kind is :mark and byte_at(title, at) is 'i' | 'I'))
     and apostrophe_bit(blocks, at)
       == ((apostrophe_bit(was, at) and (at != end or model.in_word(title, start)))
-        or (at == end - 1 and kind is :apostrophe and model.in_word(title, start - 1)))
+        or (at == end - 1 and kind is :apostrophe and model.in_word(title, start - 1))
+        or (at == end - 1 and kind is :mark and model.ends_apostrophe(title, start - 1)))
 }
 
 spec fn char_end(title: Str, start: Int) -> Int { start + utf8_width(byte_at(title, start)) }
@@ -245,6 +246,7 @@ proof fn before_correction(blocks: [Block], title: Str, start: Int) {
   require model.is_uncommon(title, start), is_corrected(blocks, title, start)
   claim word_bit(blocks, start - 1) == model.in_word(title, start - 1)
   claim compound_bit(blocks, start - 1) == model.in_compound(title, start - 1)
+  claim apostrophe_bit(blocks, start - 1) == model.ends_apostrophe(title, start - 1)
   claim every at in start..char_end(title, start) {
     word_bit(blocks, at) and compound_bit(blocks, at)
   }
