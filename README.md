@@ -35,7 +35,7 @@ The first row that fits applies.
 | Is a foreign word, in any case | i pairs with I | NIKE |
 | Is anything else | i pairs with İ, and ı with I | İÇLİK, KIŞLIK |
 
-An entry matches whole words. It may be a phrase, such as "Tommy Hilfiger", "H&M" or "Levi's", and then the spaces and punctuation between its words don't matter. What follows a word and an apostrophe is a suffix. It's Turkish unless it's part of such a phrase, and title text doesn't capitalize it: NIKE'İN, Nike'in. NOTES.md has the finer points.
+An entry matches whole words. It may be a phrase, such as "Tommy Hilfiger", "H&M" or "Levi's", and then the spaces and punctuation between its words don't matter. Nor do soft hyphens, variation selectors or underlines in a word. What follows a word and an apostrophe is a suffix. It's Turkish unless it's part of such a phrase, and title text doesn't capitalize it: NIKE'İN, Nike'in. NOTES.md has the finer points.
 
 ## Speed
 Vector code describes each 64 bytes by masks (core/scan.stet), and a title in which nothing changes is just copied. A filter on pairs of words picks the few to look up (core/filter.stet), and a table matches a whole phrase at once (core/table.stet). Letters then change case a block at a time, and only those that aren't Turkish or Latin-1 are changed singly (core/rewrite.stet).
@@ -49,27 +49,29 @@ bench/main.stet converts a made-up nightly feed: five million titles of 30 to 15
 | A title that's all Cyrillic | About 1 µs |
 | Many titles as one text | About 300 MB/s |
 
-For a title of under 192 bytes with no uncommon letter, `convert` allocates only the text that it returns, so a Converter saves little. A longer text needs five to six times its size in memory while it's converted, and a Converter keeps that for the next. At worst, matching reads the length of the longest entry a few times for each word of the title.
+For a title of under 192 bytes with no uncommon letter or mark, `convert` allocates only the text that it returns, so a Converter saves little. A longer text needs five to six times its size in memory while it's converted, and a Converter keeps that for the next. At worst, matching reads the length of the longest entry a few times for each word of the title.
 
 ## What's proved and what's tested
 **Proved,** of the tuned code, for titles of any length in all three cases. rules.stet states the rules, and core/model.stet says what a word and a phrase are. The *common* letters are ASCII's, Turkish's and most of Latin-1's.
 - Converting a title and mapping an offset never panic and always end, as long as there's memory. The output is valid UTF-8.
 - A dotted i stays dotted and a dotless i stays dotless, unless the lookup took its word for a foreign one. This leaves out an i or I that's followed by a combining mark or a soft hyphen.
 - A word that contains a digit is never altered, and nor are the words that are joined to it.
-- A protected spelling is never altered, wherever a title has its words as they were listed, beginning at a word that isn't a suffix. No filter, hash or full table can lose one.
+- A protected spelling is never altered, wherever a title has its words exactly as they were listed. No filter, hash or full table can lose one.
 - An i or I in a listed foreign word or phrase comes out as i or I, if the title's words have only common letters and ASCII digits. This assumes that Unicode's case folding leaves the entry's words whole.
-- Nothing is added, lost or moved, and only letters change. A common letter gets the case that's asked for, unless it's in a code or the lookup took it for protected.
+- Nothing is added, lost or moved, and only letters change. An i or I with a combining dot above counts as one letter. A common letter gets the case that's asked for, unless it's in a code or the lookup took it for protected.
 - An offset at a letter's start leads to what that letter became, and back again. The same goes for the ends. Both directions stay inside the other text and keep their order.
+
+The two rules about names leave out one that begins straight after a word and an apostrophe. It's taken for a suffix, and isn't spared: "d'iPhone" becomes "D'İPHONE".
 
 **Only tested:**
 - That the lookup marks nothing that isn't listed. The proofs would allow a Turkish word to be kept, or taken for a foreign one.
-- That a foreign word is found in a title with an uncommon letter, digit or mark in a word, and that an entry matches in its composed and decomposed forms.
+- That a foreign word is found in a title with an uncommon letter, digit or mark in a word, and that an entry matches in its composed and decomposed forms, and past a soft hyphen or an underline.
 - Which letter an uncommon one becomes, or an i with a mark.
 - Which characters are letters, digits and marks. The model asks the same function as the code does (`letters.kind`), which is tested on every character.
 - That an offset inside a letter leads to that letter's start, and that a Converter gives just what `convert` does.
 - That `Lexicon.new` returns. Its own indexes and sums are proved safe.
 
-The tests compare the text and every offset with a plain version (plain.tests). They do so on generated titles and lists, on titles like the benchmark's, on lists whose entries begin alike, on every character that has a case and one of each Unicode category, and with a block's edge at each byte of some hard titles. tests/rules.tests checks the rules without the plain version, and that 12,000 names are all spared while words like them aren't. test/large.stet converts a 40 MB catalog.
+The tests compare the text and every offset with a plain version (plain.tests). They do so on generated titles and lists, on titles like the benchmark's, on lists whose entries begin alike, on every character that has a case, every mark and one character of each Unicode category, and with a block's edge at each byte of some hard titles. tests/rules.tests checks the rules without the plain version. It also checks an i with every mark, that invisible marks and underlines change nothing else, and that 12,000 names are all spared while words like them aren't. test/large.stet converts a 40 MB catalog.
 
 **Checked at run time:** no rule relies on that. Some indexes and the output's UTF-8 are still checked, and converting is proved never to fail those checks.
 
