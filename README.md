@@ -49,7 +49,7 @@ bench/main.stet converts a made-up nightly feed: five million titles of 30 to 15
 | A title that's all Cyrillic | About 1 µs |
 | Many titles as one text | About 300 MB/s |
 
-For a title of under 192 bytes with no uncommon letter or mark, `convert` allocates only the text that it returns, so a Converter saves little. A longer text needs five to six times its size in memory while it's converted, and a Converter keeps that for the next. At worst, matching reads the length of the longest entry a few times for each word of the title.
+For a title of under 192 bytes with no uncommon letter or mark, `convert` allocates only the text that it returns, so a Converter saves little. A longer text needs five to seven times its size in memory while it's converted, and a Converter keeps that for the next. At worst, matching reads the length of the longest entry a few times for each word of the title.
 
 ## What's proved and what's tested
 **Proved,** of the tuned code, for titles of any length in all three cases. rules.stet states the rules, and core/model.stet says what a word and a phrase are. The *common* letters are ASCII's, Turkish's and most of Latin-1's.
@@ -67,7 +67,7 @@ The two rules about names leave out one that begins straight after a word and an
 - That the lookup marks nothing that isn't listed. The proofs would allow a Turkish word to be kept, or taken for a foreign one.
 - That a foreign word is found in a title with an uncommon letter, digit or mark in a word, and that an entry matches in its composed and decomposed forms, and past a soft hyphen or an underline.
 - Which letter an uncommon one becomes, or an i with a mark.
-- Which characters are letters, digits and marks. The model asks the same function as the code does (`letters.kind`), which is tested on every character.
+- Which characters are letters, digits and marks, and which common letters count as the same in a foreign word. The model asks the same functions as the code does (`letters.kind` and `letters.folded_byte`), which are tested on every character that they apply to.
 - That an offset inside a letter leads to that letter's start, and that a Converter gives just what `convert` does.
 - That `Lexicon.new` returns. Its own indexes and sums are proved safe.
 
