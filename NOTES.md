@@ -1,21 +1,11 @@
 # Notes
 
 ## Open questions
-- **Does a protected spelling match in any case?** Only as it's listed, since the brand "Mavi" is
-  also the word "mavi" (blue). List a name as foreign too, to spare the i in its other spellings.
-- **How far does a word that contains digits reach?** Through `-`, `_`, `/`, `.` and apostrophes, so
-  that all of "tsh-2041-blk" is kept. The price is that "siyah/38" and "3'lü" are kept too.
-- **Is "NİKE" or "nıke" the foreign word "Nike"?** No. A word with İ or ı isn't matched by an entry
-  with i, or else listing "kit" would turn the Turkish "kıt" into a foreign word.
 - **Is a listed name spared straight after a word and an apostrophe?** No, since it's a suffix
   there, or else listing the size "S" would keep the end of "LEVI'S". So "d'iPhone" is altered, and
   "D'ITALIA" becomes "d'ıtalıa", unless the whole of it is listed. Rules 2 and 3 stop here.
-- **Should title text capitalize after the apostrophe in a foreign name?** It doesn't, so "O'Neill"
-  becomes "O'neill" unless it's protected. Otherwise "Levi's" would become "Levi'S".
 - **Which characters are apostrophes?** Only `'` and `’`. A `´`, a `‘` or a backtick just ends a word,
   so title text has "Nike´In". The look-alike U+02BC is a letter, so "iPhoneʼun" isn't spared.
-- **Does a foreign word match without its accents, or with SS for ß?** No, so "Céline" and "Weiß"
-  don't spare "CELINE" and "WEISS". List those too. Ignoring accents would confuse Turkish words.
 
 ## Rules that must always hold
 1. In a Turkish word, a dotted i stays dotted and a dotless i stays dotless, in every case.
@@ -27,6 +17,16 @@
 7. The text and the offsets are those of the plain version, wherever in a title a word falls.
 
 ## Other rules
+- A protected spelling matches only in its listed case, since the brand "Mavi" is also the word
+  "mavi" (blue). List a name as foreign too, to spare the i in its other spellings.
+- A digit keeps all that's joined to it by `-`, `_`, `/`, `.` and apostrophes. So all of
+  "tsh-2041-blk" is kept, and so are "siyah/38" and "3'lü".
+- A word with İ or ı isn't matched by an entry with i, so "NİKE" and "nıke" aren't the foreign
+  "Nike". Otherwise listing "kit" would turn the Turkish "kıt" into a foreign word.
+- A foreign word doesn't match without its accents, or with SS for ß, so "Céline" and "Weiß" don't
+  spare "CELINE" and "WEISS". Ignoring accents would confuse Turkish words.
+- Title text adds no capital after a word and an apostrophe, or else "Levi's" would become "Levi'S".
+  So it gives "O'neill", unless "O'Neill" is protected.
 - A word is a run of letters and digits of any script. Any Unicode number, such as ² or ½, is a digit.
 - A zero-width space or joiner ends a word, as a space does.
 - A combining mark or a soft hyphen belongs to the character before it, and never changes.
