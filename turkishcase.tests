@@ -98,6 +98,23 @@ test "a foreign word's suffix is Turkish, even if that's listed too" {
   expect cases("Nike'in", ["nike", "in"]) == "NIKE'İN | nike'in | Nike'in"
 }
 
+// The same as `cases`, with a perfume and fashion shop's lists.
+fn shop_cases(title: Str) -> Text {
+  cases(title, ["Issey", "Nike", "in", "in Italy", "Levi's"], ["Hermès", "iPhone", "S", "XL"])
+}
+
+test "a listed name is spared after an apostrophe, and gains no capital" {
+  expect shop_cases("Terre d'Hermès parfüm")
+    == "TERRE D'Hermès PARFÜM | terre d'Hermès parfüm | Terre D'Hermès Parfüm"
+  expect shop_cases("L'EAU D'ISSEY KADIN")
+    == "L'EAU D'ISSEY KADIN | l'eau d'issey kadın | L'eau D'issey Kadın"
+  expect shop_cases("l'eau d'issey").starts_with("L'EAU D'ISSEY |")
+}
+
+test "a phrase whose first word is short doesn't begin after an apostrophe" {
+  expect shop_cases("nike'in italy serisi").starts_with("NIKE'İN İTALY SERİSİ |")
+}
+
 test "an entry matches only whole words" {
   expect cases("fitil profit", ["fit"], ["til"]) == "FİTİL PROFİT | fitil profit | Fitil Profit"
   expect cases("TIMBERLANDI", ["Timberland"]).contains("tımberlandı")
