@@ -61,6 +61,10 @@ fn undecorated(text: Str) -> Text {
   Text.from_chars(text.char_list().filter(char => not is_decoration(char)))
 }
 
+fn may_begin_name(word: Word) -> Bool {
+  not word.is_suffix or word.text.char_list().count(char => not is_mark(char)) >= 4
+}
+
 // Says for each word whether it's part of an occurrence of some entry.
 fn listed(words: [Word], entries: [Text], key: fn(Str) -> Text) -> List<Bool> {
   keys = words.map(word => key(undecorated(word.text)))
@@ -70,7 +74,7 @@ fn listed(words: [Word], entries: [Text], key: fn(Str) -> Text) -> List<Bool> {
       wanted = words_of(form.char_list()).map(word => key(word.text))
       for first, word in words {
         end = first + wanted.size
-        if not word.is_suffix and end <= words.size and keys[first..end] == wanted {
+        if end <= words.size and keys[first..end] == wanted and may_begin_name(word) {
           found[first..end].fill(true)
         }
       }

@@ -95,7 +95,8 @@ pub proof fn protected_spelling_is_unaltered(
   shows_unaltered_letters(cased, title, case, names, start, end)
 }
 
-// The same for a spelling of ASCII letters between spaces, in terms that need no model.
+// The same for a spelling of ASCII letters, in terms that need no model. It stands between spaces,
+// or has four letters or more and follows an apostrophe.
 pub proof fn protected_word_is_unaltered(
   cased: Cased,
   title: Str,
@@ -110,7 +111,8 @@ pub proof fn protected_word_is_unaltered(
   require entry.size > 0,
     every byte in entry.bytes { byte.is_letter() },
     appears_at(title.bytes, entry.bytes, start)
-  require start == 0 or title[start - 1] == ' ', end == title.size or title[end] == ' '
+  require start == 0 or title[start - 1] == ' ' or (title[start - 1] == '\'' and entry.size >= 4)
+  require end == title.size or title[end] == ' '
 
   claim cased.shows(start, entry.bytes)
 

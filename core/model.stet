@@ -149,6 +149,21 @@ pub spec fn is_initial(title: Str, at: Int) -> Bool {
   starts_word(title, at) and not ends_apostrophe(title, at - 1)
 }
 
+// Whether a word has `count` more characters from `at` on, not counting marks.
+pub spec fn has_characters(title: Str, at: Int, count: Int) -> Bool {
+  decreases title.size - at
+
+  if count <= 0 { return true }
+  0 <= at < title.size
+    and in_word(title, at)
+    and has_characters(title, at + 1, count - Int(kind_at(title, at) is not :mark))
+}
+
+// Whether an entry may begin here. After an apostrophe, a short word is taken for a suffix.
+pub spec fn may_begin_name(title: Str, at: Int) -> Bool {
+  is_initial(title, at) or (starts_word(title, at) and has_characters(title, at, 4))
+}
+
 // Whether the byte's compound has a digit here or earlier.
 pub spec fn follows_digit(title: Str, at: Int) -> Bool {
   0 <= at < title.size
@@ -237,5 +252,5 @@ pub spec fn phrase_of(entry: Str, is_protected: Bool) -> Phrase {
 // Where a phrase ends if the title has it at `start`, and otherwise -1.
 pub spec fn occurrence_end(phrase: Phrase, title: Str, start: Int) -> Int {
   words = if phrase.is_protected { spelled_words(title) } else { folded(spelled_words(title)) }
-  if is_initial(title, start) { spaced.phrase_end(phrase.bytes, 0, words, start) } else { -1 }
+  if may_begin_name(title, start) { spaced.phrase_end(phrase.bytes, 0, words, start) } else { -1 }
 }

@@ -154,6 +154,30 @@ test "decorating a title or a list changes nothing else" (seed: u32, case: Case)
   }
 }
 
+// Has `size` characters, one of which is an i or I. The others may be of any width, and have marks.
+fn any_word(edit rng: random.Rng, size: Int) -> Text {
+  others = ["a", "B", "ş", "É", "ж", "ẞ", "語", "𐐨", "e\u{301}", "x\u{ad}", "K\u{332}\u{20e3}"]
+  kinds = if rng.below(2) == 0 { 4 } else { others.size }  // The first four are common letters.
+  var chars: List<Text> = List.filled_by(size, _ => "{others[rng.below(kinds)]}")
+  chars[rng.below(size)] = if rng.below(2) == 0 { "i" } else { "I" }
+  chars.join("")
+}
+
+test "only a first word of four characters or more lets a name follow an apostrophe" (seed: u32) {
+  var rng = random.new(seed)
+  margin = " ".repeat(rng.below(70))
+  for size in 1..=6 {
+    name = any_word(edit rng, size) + ["", " Italy", "'in"][rng.below(3)]
+    for names in [lexicon_of([name], []), lexicon_of([], [name])] {
+      for case in [Case.upper, Case.lower] {
+        apart = turkishcase.convert(name, case, if size >= 4 { names } else { Lexicon.new() })
+        joined = turkishcase.convert("{margin}語'{name}", case, names)
+        expect joined.text == "{margin}語'{apart.text}"
+      }
+    }
+  }
+}
+
 // Spells a number in letters, since a word with a digit is kept anyway.
 fn made_up_name(number: Int) -> Text {
   Text.from_chars(

@@ -108,18 +108,20 @@ proof fn joins_a_plain_word(entry: Str, size: Int) {
   if size > 0 { joins_a_plain_word(entry, size - 1) }
 }
 
-// A spelling of ASCII letters is found wherever it stands between spaces.
+// A spelling of ASCII letters is found between spaces, and after an apostrophe if it's long enough.
 pub proof fn finds_a_plain_word(entry: Str, title: Str, start: Int) {
   spec end = start + entry.size
 
   require entry.size > 0,
     every byte in entry.bytes { byte.is_letter() },
     appears_at(title.bytes, entry.bytes, start)
-  require start == 0 or title[start - 1] == ' ', end == title.size or title[end] == ' '
+  require start == 0 or title[start - 1] == ' ' or (title[start - 1] == '\'' and entry.size >= 4)
+  require end == title.size or title[end] == ' '
 
   claim occurrence_end(phrase_of(entry, is_protected: true), title, start) == end
 
   joins_a_plain_word(entry, entry.size)
+  if entry.size >= 4 { unfold has_characters(title, start, 4) 5 }
 
   spaced.matches_a_whole_word(entry.bytes, 0, spelled_words(title), start)
 }
