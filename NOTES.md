@@ -1,9 +1,9 @@
 # Notes
 
 ## Open questions
-- **Is a listed name spared straight after a word and an apostrophe?** No, since it's a suffix
-  there, or else listing the size "S" would keep the end of "LEVI'S". So "d'iPhone" is altered, and
-  "D'ITALIA" becomes "d'ıtalıa", unless the whole of it is listed. Rules 2 and 3 stop here.
+- **Where are a first word's four characters counted, if the entry and the title differ?** In the
+  title. They differ only for Hangul, whose syllables decompose into two or three letters, and for
+  the Greek mark U+0345, which matches the letter ι in a foreign word.
 - **Which characters are apostrophes?** Only `'` and `’`. A `´`, a `‘` or a backtick just ends a word,
   so title text has "Nike´In". The look-alike U+02BC is a letter, so "iPhoneʼun" isn't spared.
 
@@ -15,6 +15,8 @@
 5. Only the case of letters changes. Nothing else is added, lost or moved.
 6. An offset leads to the same letter in the other text, even when letters change their byte length.
 7. The text and the offsets are those of the plain version, wherever in a title a word falls.
+8. A listed name whose first word has four or more characters is spared wherever a title has it, also
+   after an apostrophe. A shorter one is taken for a suffix there, and rules 2 and 3 leave it out.
 
 ## Other rules
 - A protected spelling matches only in its listed case, since the brand "Mavi" is also the word

@@ -35,7 +35,9 @@ The first row that fits applies.
 | Is a foreign word, in any case | i pairs with I | NIKE |
 | Is anything else | i pairs with İ, and ı with I | İÇLİK, KIŞLIK |
 
-An entry matches whole words. It may be a phrase, such as "Tommy Hilfiger", "H&M" or "Levi's", and then the spaces and punctuation between its words don't matter. Nor do soft hyphens, variation selectors or underlines in a word. What follows a word and an apostrophe is a suffix. It's Turkish unless it's part of such a phrase, and title text doesn't capitalize it: NIKE'İN, Nike'in. NOTES.md has the finer points.
+An entry matches whole words. It may be a phrase, such as "Tommy Hilfiger", "H&M" or "Levi's", and then the spaces and punctuation between its words don't matter. Nor do soft hyphens, variation selectors or underlines in a word.
+
+What follows a word and an apostrophe is usually a suffix. It's Turkish unless it's part of such a phrase, and title text doesn't capitalize it: NIKE'İN, Nike'in. An entry may begin there only if its first word has four or more characters, not counting marks. So "Hermès" is spared in "Terre d'Hermès", and the size "S" doesn't keep the end of "LEVI'S". To spare a shorter name there, list it with the word before it. NOTES.md has the finer points.
 
 ## Speed
 Vector code describes each 64 bytes by masks (core/scan.stet), and a title in which nothing changes is just copied. A filter on pairs of words picks the few to look up (core/filter.stet), and a table matches a whole phrase at once (core/table.stet). Letters then change case a block at a time, and only those that aren't Turkish or Latin-1 are changed singly (core/rewrite.stet).
@@ -61,7 +63,7 @@ For a title of under 192 bytes with no uncommon letter or mark, `convert` alloca
 - Nothing is added, lost or moved, and only letters change. An i or I with a combining dot above counts as one letter. A common letter gets the case that's asked for, unless it's in a code or the lookup took it for protected.
 - An offset at a letter's start leads to what that letter became, and back again. The same goes for the ends. Both directions stay inside the other text and keep their order.
 
-The two rules about names leave out one that begins straight after a word and an apostrophe. It's taken for a suffix, and isn't spared: "d'iPhone" becomes "D'İPHONE".
+The two rules about names also hold straight after a word and an apostrophe, if the name's first word has four or more characters. A shorter one is taken for a suffix there, and isn't spared.
 
 **Only tested:**
 - That the lookup marks nothing that isn't listed. The proofs would allow a Turkish word to be kept, or taken for a foreign one.

@@ -10,7 +10,7 @@ import ./bits { block_size }
 import ./filter { Filter }
 import ./letters
 import ./model { occurrence_end }
-import ./scan { Block, Work, foreign_bit, is_initial, is_scanned, kept_bit }
+import ./scan { Block, Work, foreign_bit, is_scanned, kept_bit, may_begin_name }
 import ./spaced { Phrase, hash_at, is_phrase, padding, word_end, word_hash }
 import ./table { Table, Words, pair_key }
 
@@ -203,7 +203,7 @@ pub inline fn mark(lexicon: Lexicon, title: Str, work: Work, rows: [u8], edit bl
 
   if work is :rare_letters { lexicon.mark_slowly(title, rows, edit blocks) }
   lexicon.mark_by_filter(
-    proof_only(title),
+    title,
     if work is :common_letters { both_lists } else { protected_only },
     rows,
     edit blocks,
@@ -218,13 +218,7 @@ type LastWord {
 }
 
 // Looks up the words and the pairs of words that one of the filters passes.
-inline fn Lexicon.mark_by_filter(
-  self,
-  title: ProofOnly<Str>,
-  lists: Size,
-  rows: [u8],
-  edit blocks: [Block],
-) {
+inline fn Lexicon.mark_by_filter(self, title: Str, lists: Size, rows: [u8], edit blocks: [Block]) {
   require lists <= both_lists
   proved require is_scanned(blocks, title), has_rows(rows, title)
   claim adds_marks(blocks, old blocks, title)
@@ -246,7 +240,7 @@ inline fn Lexicon.mark_by_filter(
 // Looks up the words that start in one block.
 inline fn Lexicon.mark_block(
   self,
-  title: ProofOnly<Str>,
+  title: Str,
   lists: Size,
   rows: [u8],
   index: Size,
@@ -271,7 +265,7 @@ inline fn Lexicon.mark_block(
 // Looks up the word at `start`, by itself and with the one before it.
 inline fn Lexicon.mark_word(
   self,
-  title: ProofOnly<Str>,
+  title: Str,
   lists: Size,
   rows: [u8],
   last: LastWord,
@@ -303,7 +297,7 @@ inline fn Lexicon.mark_word(
 // Marks the entries with this key that begin at `start`.
 simd fn Lexicon.mark_entries(
   self,
-  title: ProofOnly<Str>,
+  title: Str,
   key: u64,
   rows: [u8],
   start: Size,
@@ -312,8 +306,7 @@ simd fn Lexicon.mark_entries(
   proved require is_scanned(blocks, title), has_rows(rows, title), start <= title.size
   claim adds_marks(blocks, old blocks, title), @has_looked_up(key, title, blocks, start)
 
-  proof scan.scanned_at(blocks, title, start)
-  if not is_initial(blocks, start) { return }
+  if not may_begin_name(title, blocks, start) { return }
   half = blocks.size * block_size
   words = Words { folded: rows[..half + padding], spelled: rows[half..][..half + padding] }
   prove spaced.words_of(words.spelled) == model.spelled_words(title)
@@ -339,12 +332,7 @@ fn Lexicon.mark_slowly(self, title: Str, rows: [u8], edit blocks: [Block]) {
   is_decorated = blocks.any(may_have_mark) and title.chars.any(letters.is_decoration)
   if blocks.any(block => (block.any_i & ~block.second) != 0) {
     row = bare_row(title, rows, blocks, is_decorated, is_folded: true)
-    @mark_list(
-      proof_only(title),
-      Words { folded: row, spelled: row },
-      is_protected: false,
-      edit blocks,
-    )
+    @mark_list(title, Words { folded: row, spelled: row }, is_protected: false, edit blocks)
   }
 
   if is_decorated {
@@ -353,7 +341,7 @@ fn Lexicon.mark_slowly(self, title: Str, rows: [u8], edit blocks: [Block]) {
       row.size,
       at => letters.folded_byte(if at == 0 { 0 } else { row[at - 1] }, row[at]),
     )
-    @mark_list(proof_only(title), Words { folded, spelled: row }, is_protected: true, edit blocks)
+    @mark_list(title, Words { folded, spelled: row }, is_protected: true, edit blocks)
   }
 }
 
@@ -364,13 +352,7 @@ fn may_have_mark(block: Block) -> Bool {
 }
 
 // Marks one list's phrases. `words` has the title's words, with one zero after each.
-fn Lexicon.mark_list(
-  self,
-  title: ProofOnly<Str>,
-  words: Words,
-  is_protected: Bool,
-  edit blocks: [Block],
-) {
+fn Lexicon.mark_list(self, title: Str, words: Words, is_protected: Bool, edit blocks: [Block]) {
   proved require is_scanned(blocks, title), has_words_left(words.spelled, 0, title, -1)
   proved require words.spelled.size == padding or are_rows(words)
   claim adds_marks(blocks, old blocks, title)
@@ -392,12 +374,12 @@ fn Lexicon.mark_list(
       proof no_start_between(title, last + 1, start)
       proof first_zero(row, at)
       next = at + row[at..].find_or_end(0) + 1
-      if is_initial(blocks, start) {
+      if may_begin_name(title, blocks, start) {
         listed_end = max(listed_end, @longest_match(words, is_protected, at, next))
       }
 
       if at < listed_end {
-        end = scan.word_end(title, blocks, start)
+        end = scan.word_end(proof_only(title), blocks, start)
         if is_protected {
           scan.mark_kept(edit blocks, start, end)
         } else {

@@ -481,11 +481,40 @@ pub simd fn read_any(title: Str, edit bytes: List<u8>, edit blocks: List<Block>)
   read(title, edit bytes, edit blocks)
 }
 
-pub inline fn is_initial(blocks: [Block], at: Size) -> Bool {
-  require at < blocks.size * block_size
-  claim result == initial_bit(blocks, at)
+// A shorter word after an apostrophe is taken for a suffix, whatever is listed.
+const min_name_length = 4
 
-  has(blocks[block_of(at)].initial, lane_of(at))
+// Whether an entry may begin at `at`.
+pub inline fn may_begin_name(title: Str, blocks: [Block], at: Size) -> Bool {
+  proved require is_scanned(blocks, title), at <= title.size
+  claim result == model.may_begin_name(title, at)
+
+  proof scanned_at(blocks, title, at)
+  (block, lane) = (blocks[block_of(at)], lane_of(at))
+  has(block.initial, lane) or (has(block.start, lane) and is_long_enough(title, blocks, at))
+}
+
+// Whether the word at `start` has enough characters for a name, not counting marks.
+fn is_long_enough(title: Str, blocks: [Block], start: Size) -> Bool {
+  proved require is_scanned(blocks, title), start <= title.size
+  claim result == model.has_characters(title, start, min_name_length)
+
+  proof words_by_mask(blocks, title)
+  var missing = min_name_length
+  for at in start..title.size {
+    invariant missing > 0
+    invariant model.has_characters(title, start, min_name_length)
+      == model.has_characters(title, at, missing)
+
+    if not is_in_word(blocks, at) { return false }
+    proof model.has_its_kind(title, at)
+    if title.bytes.decode_char(at) is some((char, _)) and letters.kind(char) is not :mark {
+      missing -= 1
+      if missing == 0 { return true }
+    }
+  }
+
+  false
 }
 
 pub inline fn mark_foreign(edit blocks: [Block], start: Size, end: Size) {

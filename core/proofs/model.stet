@@ -134,3 +134,13 @@ pub proof fn common_characters_have_their_kind() {
       or letters.kind(Char.of(u32(code)) else ' ') is :letter
   }
 }
+
+// A byte is a mark to the model if it's inside a character, or starts a mark.
+pub proof fn has_its_kind(title: Str, at: Int) {
+  require 0 <= at < title.size <= Size.max_items()
+  claim (kind_at(title, at) is not :mark)
+    == (title.bytes.decode_char(at) is some((char, _)) and letters.kind(char) is not :mark)
+
+  utf8_around(title, at)
+  common_characters_have_their_kind()
+}
