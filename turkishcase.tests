@@ -115,6 +115,24 @@ test "a phrase whose first word is short doesn't begin after an apostrophe" {
   expect shop_cases("nike'in italy serisi").starts_with("NIKE'İN İTALY SERİSİ |")
 }
 
+test "a mistyped apostrophe sets off a suffix" {
+  expect shop_cases("Nike´ın içliği") == "NIKE´IN İÇLİĞİ | nike´ın içliği | Nike´ın İçliği"
+  expect shop_cases("nike‘in").starts_with("NIKE‘İN |")
+  expect shop_cases("‘ipek’ şal").ends_with("| ‘İpek’ Şal")
+  expect shop_cases("LEVI‘S").contains("| levi‘s |")
+  expect shop_cases("LEVI`S S BEDEN") == "LEVI`S S BEDEN | levi`s S beden | Levi`s S Beden"
+}
+
+test "a mistyped apostrophe joins a code" {
+  expect shop_cases("3`lü çorap").ends_with("| 3`lü Çorap")
+}
+
+test "the apostrophe that Unicode calls a letter ends a name" {
+  cased = convert("iPhone\u{2bc}un kılıfı", :upper, Lexicon.new(protected: ["iPhone"]))
+  expect cased.text == "iPhone\u{2bc}UN KILIFI"
+  expect [11, 14, 20].filter_map(at => cased.to_output(at)) == [11, 13, 17]
+}
+
 test "an entry matches only whole words" {
   expect cases("fitil profit", ["fit"], ["til"]) == "FİTİL PROFİT | fitil profit | Fitil Profit"
   expect cases("TIMBERLANDI", ["Timberland"]).contains("tımberlandı")
