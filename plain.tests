@@ -35,12 +35,16 @@ fn runs(is_set: [Bool]) -> List<(Int, Int)> {
   found
 }
 
-fn is_alphanumeric(char: Char) -> Bool { is_in(char, "L") or is_in(char, "N") }
+fn is_apostrophe(char: Char) -> Bool { "'’`´‘\u{2bc}".contains("{char}") }
+
+fn is_alphanumeric(char: Char) -> Bool {
+  (is_in(char, "L") or is_in(char, "N")) and not is_apostrophe(char)
+}
 
 fn words_of(chars: [Char]) -> List<Word> {
   spans = runs(flags(chars, is_alphanumeric))
   suffix_starts = spans.filter_map(((_, end)) => {
-    if chars.get(end) is some('\'' | '’') { end + 1 + marks_after(chars, end).size } else { none }
+    if is_apostrophe(try chars.get(end)) { end + 1 + marks_after(chars, end).size } else { none }
   })
 
   spans.map(((start, end)) => Word {
@@ -86,9 +90,11 @@ fn listed(words: [Word], entries: [Text], key: fn(Str) -> Text) -> List<Bool> {
 
 // Says for each character whether it's in a size or a stock code.
 fn in_codes(chars: [Char]) -> List<Bool> {
-  joiners = "-_/.'’\u{2010}\u{2011}".char_list()
+  joiners = "-_/.\u{2010}\u{2011}".char_list()
+  is_joined =
+    flags(chars, char => is_alphanumeric(char) or is_apostrophe(char) or joiners.has(char))
   var found = List.filled(chars.size, false)
-  for (start, end) in runs(flags(chars, char => is_alphanumeric(char) or joiners.has(char))) {
+  for (start, end) in runs(is_joined) {
     found[start..end].fill(chars[start..end].any(char => is_in(char, "N")))
   }
 

@@ -222,6 +222,15 @@ test "it matches the plain version wherever a block ends" {
   expect_plain(convert(title, case, Lexicon.new()), plain.convert(title, case, [], []))
 }
 
+test "every apostrophe matches the plain version wherever a block ends" {
+  a = each("'", "’", "`", "´", "‘", "\u{2bc}")
+  title = " ".repeat(each(0..=64)) + "d{a}issey{a}in {a}ip{a}{a}ip ß{a}S ®{a}ip 3{a}lü ΑΣ{a}\u{ad}i"
+  names = Lexicon.new(["Issey", "in"], ["S"])
+  for case in Case.all {
+    expect_plain(convert(title, case, names), plain.convert(title, case, ["Issey", "in"], ["S"]))
+  }
+}
+
 test "it matches the plain version when every letter changes its size" {
   title = each("i", "I", "ı", "İ", "Ⱥ", "ⱥ", "\u{212a}", "I\u{307}").repeat(each(63, 64, 200))
   case = each(Case.all)
@@ -253,7 +262,7 @@ const common_pieces =
 
 const pieces_without_i = "ı İ şık Şık ŞAL ğ Ğ É é k K Pantolonu PANTOLONU pantolonlar 7"
 const rare_pieces = "Σ ς ß ẞ \u{212a} ſ Ⱥ ⱥ ǆ Þ 𐐨 語 \u{307} \u{302} \u{345} \u{ad} \u{332} ² Ⅷ"
-const gaps = " | | | | ||||-|'|’|.|/|_|&|, |\n|\u{0}|×|\u{a0}|\u{2011}|❤\u{fe0f}|👗"
+const gaps = " | | | | ||||-|'|’|`|´|‘|\u{2bc}|.|/|_|&|, |\n|\u{0}|×|\u{a0}|\u{2011}|❤\u{fe0f}|👗"
 
 fn any_words(edit rng: random.Rng, count: Int, pieces: [Str]) -> List<Text> {
   endings = gaps.split('|').list()

@@ -154,6 +154,44 @@ test "decorating a title or a list changes nothing else" (seed: u32, case: Case)
   }
 }
 
+const apostrophes = "'’`´‘\u{2bc}"
+
+// Types each apostrophe as any of the six.
+fn retyped(edit rng: random.Rng, text: Str) -> Text {
+  choices = apostrophes.char_list()
+  Text.from_chars(text.char_list().map(char => {
+    if choices.has(char) { choices[rng.below(choices.size)] } else { char }
+  }))
+}
+
+// Returns the apostrophes as they're typed, and the text with a ' for each.
+fn apostrophes_and_rest(text: Str) -> (List<Char>, Text) {
+  (chars, choices) = (text.char_list(), apostrophes.char_list())
+  rest = Text.from_chars(chars.map(char => if choices.has(char) { '\'' } else { char }))
+  (chars.filter(char => choices.has(char)), rest)
+}
+
+test "typing one apostrophe for another changes nothing else" (seed: u32, case: Case) {
+  var rng = random.new(seed)
+  quoted = "'{any_phrase(edit rng, 2)}' {decorated(edit rng, any_phrase(edit rng, rng.below(2)))}"
+  title = any_phrase(edit rng, rng.below(30)) + quoted
+  foreign = List.filled_by(6, _ => any_phrase(edit rng, 1 + rng.below(2)))
+  protected = List.filled_by(4, _ => any_phrase(edit rng, 1 + rng.below(2)))
+  names = lexicon_of(foreign, protected)
+  retyped_names = lexicon_of(
+    foreign.map(entry => retyped(edit rng, entry)),
+    protected.map(entry => retyped(edit rng, entry)),
+  )
+
+  (_, wanted) = apostrophes_and_rest(turkishcase.convert(title, case, names).text)
+  for typed in [title, retyped(edit rng, title)] {
+    for lists in [names, retyped_names] {
+      expect apostrophes_and_rest(turkishcase.convert(typed, case, lists).text)
+        == (apostrophes_and_rest(typed).0, wanted)
+    }
+  }
+}
+
 // Has `size` characters, one of which is an i or I. The others may be of any width, and have marks.
 fn any_word(edit rng: random.Rng, size: Int) -> Text {
   others = ["a", "B", "ş", "É", "ж", "ẞ", "語", "𐐨", "e\u{301}", "x\u{ad}", "K\u{332}\u{20e3}"]
@@ -170,9 +208,9 @@ test "only a first word of four characters or more lets a name follow an apostro
     name = any_word(edit rng, size) + ["", " Italy", "'in"][rng.below(3)]
     for names in [lexicon_of([name], []), lexicon_of([], [name])] {
       for case in [Case.upper, Case.lower] {
+        before = retyped(edit rng, "{margin}語'")
         apart = turkishcase.convert(name, case, if size >= 4 { names } else { Lexicon.new() })
-        joined = turkishcase.convert("{margin}語'{name}", case, names)
-        expect joined.text == "{margin}語'{apart.text}"
+        expect turkishcase.convert(before + name, case, names).text == before + apart.text
       }
     }
   }
