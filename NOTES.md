@@ -4,8 +4,6 @@
 - **Where are a first word's four characters counted, if the entry and the title differ?** In the
   title. They differ only for Hangul, whose syllables decompose into two or three letters, and for
   the Greek mark U+0345, which matches the letter ι in a foreign word.
-- **Which characters are apostrophes?** Only `'` and `’`. A `´`, a `‘` or a backtick just ends a word,
-  so title text has "Nike´In". The look-alike U+02BC is a letter, so "iPhoneʼun" isn't spared.
 
 ## Rules that must always hold
 1. In a Turkish word, a dotted i stays dotted and a dotless i stays dotless, in every case.
@@ -17,6 +15,7 @@
 7. The text and the offsets are those of the plain version, wherever in a title a word falls.
 8. A listed name whose first word has four or more characters is spared wherever a title has it, also
    after an apostrophe. A shorter one is taken for a suffix there, and rules 2 and 3 leave it out.
+9. Typing one of the six apostrophes for another changes nothing in the text but that character.
 
 ## Other rules
 - A protected spelling matches only in its listed case, since the brand "Mavi" is also the word

@@ -37,6 +37,8 @@ The first row that fits applies.
 
 An entry matches whole words. It may be a phrase, such as "Tommy Hilfiger", "H&M" or "Levi's", and then the spaces and punctuation between its words don't matter. Nor do soft hyphens, variation selectors or underlines in a word.
 
+There are six apostrophes: ', ’, the backtick (U+0060), ´ (U+00B4), ‘ (U+2018) and ʼ (U+02BC). Every rule treats them alike, in titles and in entries, and each stays as it was typed.
+
 What follows a word and an apostrophe is usually a suffix. It's Turkish unless it's part of such a phrase, and title text doesn't capitalize it: NIKE'İN, Nike'in. An entry may begin there only if its first word has four or more characters, not counting marks. So "Hermès" is spared in "Terre d'Hermès", and the size "S" doesn't keep the end of "LEVI'S". To spare a shorter name there, list it with the word before it. NOTES.md has the finer points.
 
 ## Speed
@@ -73,7 +75,7 @@ The two rules about names also hold straight after a word and an apostrophe, if 
 - That an offset inside a letter leads to that letter's start, and that a Converter gives just what `convert` does.
 - That `Lexicon.new` returns. Its own indexes and sums are proved safe.
 
-The tests compare the text and every offset with a plain version (plain.tests). They do so on generated titles and lists, on titles like the benchmark's, on lists whose entries begin alike, on every character that has a case, every mark and one character of each Unicode category, and with a block's edge at each byte of some hard titles. tests/rules.tests checks the rules without the plain version. It also checks an i with every mark, that invisible marks and underlines change nothing else, and that 12,000 names are all spared while words like them aren't. test/large.stet converts a 40 MB catalog.
+The tests compare the text and every offset with a plain version (plain.tests). They do so on generated titles and lists, on titles like the benchmark's, on lists whose entries begin alike, on every character that has a case, every mark and one character of each Unicode category, and with a block's edge at each byte of some hard titles. tests/rules.tests checks the rules without the plain version. It also checks an i with every mark, that invisible marks and underlines change nothing else, that typing one apostrophe for another doesn't either, and that 12,000 names are all spared while words like them aren't. test/large.stet converts a 40 MB catalog.
 
 **Checked at run time:** no rule relies on that. Some indexes and the output's UTF-8 are still checked, and converting is proved never to fail those checks.
 

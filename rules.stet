@@ -111,7 +111,9 @@ pub proof fn protected_word_is_unaltered(
   require entry.size > 0,
     every byte in entry.bytes { byte.is_letter() },
     appears_at(title.bytes, entry.bytes, start)
-  require start == 0 or title[start - 1] == ' ' or (title[start - 1] == '\'' and entry.size >= 4)
+  require start == 0
+    or title[start - 1] == ' '
+    or (title[start - 1] is '\'' | '`' and entry.size >= 4)
   require end == title.size or title[end] == ' '
 
   claim cased.shows(start, entry.bytes)

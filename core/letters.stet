@@ -17,7 +17,7 @@ const dot_above: Char = '\u{307}'
 
 pub fn kind(char: Char) -> Kind {
   match char {
-    '\'' | '’' => :apostrophe
+    '\'' | '’' | '`' | '´' | '‘' | '\u{2bc}' => :apostrophe     // The last is a letter to Unicode.
     '-' | '_' | '/' | '.' | '\u{2010}' | '\u{2011}' => :joiner  // The last two are hyphens too.
     else => match unicode.category(char) {
       :uppercase_letter | :lowercase_letter | :titlecase_letter => :letter

@@ -26,7 +26,7 @@ test "a character's kind follows the first letter of its Unicode category" {
     if kind(char) != usual { exceptions.push_char(char) }
   }
 
-  expect exceptions == "'-./_\u{ad}\u{2010}\u{2011}’"
+  expect exceptions == "'-./_`\u{ad}´\u{2bc}\u{2010}\u{2011}‘’"
 }
 
 test change_case {

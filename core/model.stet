@@ -51,7 +51,7 @@ pub spec fn common_kind(byte: u8) -> Kind {
     'a'..='z' | 'A'..='Z' | 0xc0..=0xff => :letter
     '0'..='9' => :digit
     '-' | '_' | '/' | '.' => :joiner
-    '\'' => :apostrophe
+    '\'' | '`' => :apostrophe
     0x80..=0xbf => :mark
     else => :other
   }

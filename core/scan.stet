@@ -259,7 +259,7 @@ inline fn classify_common(row: Row, last_row: Row, last_word: u64) -> Block {
   is_small = masks.bitmask_x64(k => (row[k] & if before[k] >= 0xc4 { u8(0x01) } else { 0x20 }) != 0)
   digit = masks.bitmask_x64(k => is_between(row[k], '0', 10))
   joiner = masks.bitmask_x64(k => is_between(row[k], '-', 3) | (row[k] == '_'))  // - . / _
-  apostrophe = masks.bitmask_x64(k => row[k] == '\'')
+  apostrophe = masks.bitmask_x64(k => (row[k] == '\'') | (row[k] == '`'))
   word = letter | digit | masks.bitmask_x64(k => row[k] >= 0x80)
   prove every k in 0..block_size {
     before[k] == (if k == 0 { last_row[block_size - 1] } else { row[k - 1] })

@@ -115,7 +115,9 @@ pub proof fn finds_a_plain_word(entry: Str, title: Str, start: Int) {
   require entry.size > 0,
     every byte in entry.bytes { byte.is_letter() },
     appears_at(title.bytes, entry.bytes, start)
-  require start == 0 or title[start - 1] == ' ' or (title[start - 1] == '\'' and entry.size >= 4)
+  require start == 0
+    or title[start - 1] == ' '
+    or (title[start - 1] is '\'' | '`' and entry.size >= 4)
   require end == title.size or title[end] == ' '
 
   claim occurrence_end(phrase_of(entry, is_protected: true), title, start) == end

@@ -133,7 +133,8 @@ spec fn is_corrected_at(blocks: [Block], title: Str, at: Int, done: Int) -> Bool
     and rare_bit(blocks, at) == (model.is_rare(title, at) and not is_pending(title, at + 1, done))
     and apostrophe_bit(blocks, at)
       == ((not pending and model.ends_apostrophe(title, at))
-        or (byte_at(title, at) == '\'' and is_pending(title, at - 1, done)))
+        or (model.common_kind(byte_at(title, at)) is :apostrophe
+          and is_pending(title, at - 1, done)))
 }
 
 spec fn is_corrected(blocks: [Block], title: Str, done: Int) -> Bool {
