@@ -193,6 +193,18 @@ test "entries are found when many begin alike" {
   expect_plain(convert(title, case, names), plain.convert(title, case, foreign, protected))
 }
 
+test "a long entry doesn't match a title that ends otherwise" {
+  foreign = ["Limited Edition Signature Collection Mini"]
+  expect cases("limited edition signature collection mavi", foreign)
+    .starts_with("LİMİTED EDİTİON SİGNATURE COLLECTİON MAVİ |")
+}
+
+test "a protected spelling matches only in its listed case when many begin alike" {
+  protected = ["a", "b", "c", "d", "e", "f"].map(last => "mavi jeans {last}")
+  expect cases("Mavi Jeans F", [], protected.map(entry => entry[..]))
+    == "MAVİ JEANS F | mavi jeans f | Mavi Jeans F"
+}
+
 test "entries are found wherever a block ends" {
   long = "Mi".repeat(70)
   title = " ".repeat(each(0..=64)) + "FIT Çiğli TIMBERLAND’in {long} x{long} Di\u{212a} LC Waikiki"

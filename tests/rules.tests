@@ -238,3 +238,56 @@ test "long lists spare each of their names, and no other word" {
       == "{big}I {big}X - FIT i{stem}X İ{big}X {big}İİ {big}Y FİT{rare}"
   }
 }
+
+// Each differs from the phrase at one place. A letter is changed, or a character is left out, or a
+// letter or a space is put in.
+fn near_misses(phrase: Str) -> List<Text> {
+  var found = List<Text>()
+  for (at, char) in unicode.char_indices(phrase) {
+    (before, after) = (phrase[..at], phrase[at + char.utf8_size()..])
+    found.push("{before}q{after}")
+    found.push("{before}{after}")
+    found.push("{before}{char}q{after}")
+    found.push("{before}q{char}{after}")
+    found.push("{before}{char} {after}")
+  }
+
+  found.filter(miss => miss.words().list() != phrase.words().list())
+}
+
+// Each differs from the phrase in the case of one letter.
+fn other_spellings(phrase: Str) -> List<Text> {
+  unicode.char_indices(phrase)
+    .map(((at, char)) => {
+      "{phrase[..at]}{unicode.upper_char(char)}{phrase[at + char.utf8_size()..]}"
+    })
+    .filter(spelling => spelling != phrase)
+}
+
+// A phrase is compared in other ways if it's long or its gaps are, if many others begin as it does,
+// and if the title has an uncommon letter or a decoration.
+test "an entry spares nothing that only nearly matches it" (seed: u32, is_protected: Bool) {
+  set_time_limit(120s)
+  var rng = random.new(seed)
+  words = "i şi fit mini limited édition collection timberlandçizmesi".words().list()
+  entry = List.filled_by(1 + rng.below(9), _ => words[rng.below(words.size)]).join(" ")
+  alike = List.filled_by(rng.below(2) * 6, number => "{entry} x {made_up_name(number)}")
+  entries = alike + [entry]
+  (names, no_names) =
+    (if is_protected { lexicon_of([], entries) } else { lexicon_of(entries, []) }, Lexicon.new())
+
+  gap = [" ", " ", " - "][rng.below(3)]
+  after = [" iI", " iI", " iI ẞ", " i\u{ad}I"][rng.below(4)]
+  for miss in near_misses(entry) + if is_protected { other_spellings(entry) } else { [] } {
+    if " {miss} ".contains(" {entry} ") { continue }
+    title = "Ii {miss.replace(" ", gap)}{after}"
+    expect turkishcase.convert(title, :upper, names).text
+      == turkishcase.convert(title, :upper, no_names).text
+  }
+
+  // The entry itself is spared, and the words around it aren't.
+  typed = entry.replace(" ", gap)
+  expect turkishcase.convert("Ii {typed}{after}", :upper, names).text
+    == "Iİ {if is_protected { typed } else { unicode.upper(typed) }}"
+      + turkishcase.convert(after, :upper, no_names).text
+}
