@@ -61,7 +61,7 @@ For a title of under 192 bytes with no uncommon letter or mark, `convert` alloca
 - A dotted i stays dotted and a dotless i stays dotless, unless the lookup took its word for a foreign one. This leaves out an i or I that's followed by a combining mark or a soft hyphen.
 - A word that contains a digit is never altered, and nor are the words that are joined to it.
 - A protected spelling is never altered, wherever a title has its words exactly as they were listed. No filter, hash or full table can lose one.
-- An i or I in a listed foreign word or phrase comes out as i or I, if the title's words have only common letters and ASCII digits. This assumes that Unicode's case folding leaves the entry's words whole.
+- An i or I in a listed foreign word or phrase comes out as i or I, if the title's words have only common letters and ASCII digits.
 - Nothing is added, lost or moved, and only letters change. An i or I with a combining dot above counts as one letter. A common letter gets the case that's asked for, unless it's in a code or the lookup took it for protected.
 - An offset at a letter's start leads to what that letter became, and back again. The same goes for the ends. Both directions stay inside the other text and keep their order.
 

@@ -60,7 +60,7 @@ pub proof fn foreign_i_stays_foreign(
   spec phrase = model.phrase_of(entry, is_protected: false)
 
   require is_result(cased, title, case, names), lexicon.has_entry(names, entry, is_protected: false)
-  require model.is_ordinary(title), spaced.is_phrase(phrase.bytes)
+  require model.is_ordinary(title)
   require 0 <= start <= at < model.occurrence_end(phrase, title, start),
     model.byte_at(title, at) is 'i' | 'I'
 

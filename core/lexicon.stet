@@ -29,8 +29,7 @@ pub spec fn is_listed(names: Lexicon, phrase: Phrase) -> Bool {
 // The entry's phrase is listed, unless it has no word, or it's foreign and has no i.
 pub spec fn has_entry(names: Lexicon, entry: Str, is_protected: Bool) -> Bool {
   phrase = model.phrase_of(entry, is_protected)
-  is_listed(names, phrase)
-    or not (is_phrase(phrase.bytes) and (is_protected or phrase.bytes.has('i')))
+  is_listed(names, phrase) or phrase.bytes.size == 0 or not (is_protected or phrase.bytes.has('i'))
 }
 
 // These index `filters`, which lets a title choose one with no branch. Foreign words only matter
@@ -99,7 +98,10 @@ fn Lexicon.add_form(edit self, entry: Str, is_protected: Bool, edit scratch: Scr
   scan.read_any(entry, edit scratch.bytes, edit scratch.blocks)
   edit phrase = scratch.phrase
   join_words(entry, scratch.blocks, edit phrase)
-  if not is_protected { phrase = unicode.fold_simple(phrase) }
+  if not is_protected {
+    phrase = unicode.fold_simple(phrase)
+    proof spaced.folding_keeps_a_phrase(model.joined_words(entry, entry.size))
+  }
 
   // The conventions differ only for i, so a foreign entry without one would change nothing.
   if phrase.is_empty() or not (is_protected or phrase.has('i')) { return }
@@ -139,8 +141,8 @@ fn join_words(entry: Str, blocks: [Block], edit phrase: Text) {
 fn Lexicon.add_phrase(edit self, phrase: [u8], is_protected: Bool, edit row: List<u8>) {
   spec added = Phrase { bytes: phrase, is_protected }
 
-  claim if is_phrase(phrase) { is_listed(self, added) }
-  claim forgets_nothing(self, old self)
+  proved require is_phrase(phrase)
+  claim is_listed(self, added), forgets_nothing(self, old self)
 
   // A title's words are hashed with their common letters folded, so the phrase's have to be too.
   row.clear()

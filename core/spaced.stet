@@ -3,6 +3,8 @@
 
 part proofs/spaced
 
+import unicode
+
 // A row has this many bytes after the zero that ends its words, so that no load has to stop short.
 // They may be anything.
 pub const padding = 32

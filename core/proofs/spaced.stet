@@ -97,3 +97,65 @@ pub proof fn matches_a_whole_word(word: [u8], from: Int, words: [u8], start: Int
 
   if from < word.size { matches_a_whole_word(word, from + 1, words, start) }
 }
+
+spec fn has_single_gaps(bytes: [u8]) -> Bool {
+  every k in 0..bytes.size { bytes[k] != 0 or byte_or_zero(bytes, k + 1) != 0 }
+}
+
+// Folding goes a character at a time and keeps each zero. So if it adds none, none has moved.
+proof fn folds_between_gaps(text: [u8]) {
+  require is_utf8(text)
+  decreases text.size
+
+  spec folded = unicode.folded(text)
+
+  claim folded.count_of(0) >= text.count_of(0)
+  claim if folded.count_of(0) == text.count_of(0) {
+    (byte_or_zero(folded, 0) == 0) == (byte_or_zero(text, 0) == 0)
+      and (has_single_gaps(folded) or not has_single_gaps(text))
+  }
+
+  if text.size == 0 {
+    unfold unicode.folded(text)
+  } else {
+    utf8_rest(text)
+    (first, rest) = (text[..utf8_width(text[0])], text[utf8_width(text[0])..])
+    folds_first_char(text)
+    folds_between_gaps(rest)
+    prove text == first + rest
+    prove first.count_of(0) == Int(text[0] == 0)
+    prove text.count_of(0) == first.count_of(0) + rest.count_of(0)
+    prove folded.count_of(0) == unicode.folded(first).count_of(0) + unicode.folded(rest).count_of(0)
+    prove if has_single_gaps(text) { has_single_gaps(rest) }
+  }
+}
+
+proof fn folds_first_char(text: [u8]) {
+  require is_utf8(text), text.size > 0
+
+  spec (first, rest) = (text[..utf8_width(text[0])], text[utf8_width(text[0])..])
+
+  claim unicode.folded(text) == unicode.folded(first) + unicode.folded(rest)
+  claim unicode.folded(first).size > 0, text[0] != 0 or unicode.folded(first) == [0]
+
+  utf8_rest(text)
+  unfold unicode.folded(text)
+  unfold unicode.folded(first)
+  unfold unicode.folded(rest)
+  prove utf8_chars(first).size == 1
+}
+
+// `fold_simple` claims that it adds no 0 or 1, and that's enough to leave a phrase's words whole.
+pub proof fn folding_keeps_a_phrase(text: [u8]) {
+  spec folded = unicode.folded(text)
+
+  require is_utf8(text),
+    folded.count_of(0) == text.count_of(0),
+    folded.count_of(1) == text.count_of(1)
+
+  claim if is_phrase(text) { is_phrase(folded) }
+  claim if text.size == 0 { folded.size == 0 }
+
+  folds_between_gaps(text)
+  if is_phrase(text) { prove text.count_of(1) == 0, has_single_gaps(text) }
+}
