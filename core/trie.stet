@@ -10,7 +10,13 @@ pub type Trie {
   words: Map<List<u8>, Size> = Map(),
   children: Map<(Size, Size), Size> = Map(),
   phrase_ends: Set<Size> = Set(),
+
+  // All that was added, and what each number stands for. A path has a zero after each word.
+  pub readonly added: ProofOnly<List<List<u8>>> = proof_only([]),
+  spellings: ProofOnly<List<List<u8>>> = proof_only([]),
+  paths: ProofOnly<List<List<u8>>> = proof_only([[]]),
 }
+  claim @is_numbered(), @ends_only_phrases()
 
 pub spec fn Trie.holds(self, phrase: [u8]) -> Bool {
   opaque
@@ -18,11 +24,20 @@ pub spec fn Trie.holds(self, phrase: [u8]) -> Bool {
   @leads_to_an_end(phrase, 0, 0)
 }
 
-pub fn Trie.new() -> Trie { Trie {} }
+// A phrase that was added begins at `start`, and ends at `end`.
+pub spec fn Trie.has_match(self, words: [u8], start: Int, end: Int) -> Bool {
+  any phrase in @added { phrase_end(phrase, 0, words, start) == end }
+}
+
+pub fn Trie.new() -> Trie {
+  claim result.added.size == 0
+
+  Trie {}
+}
 
 // Takes a phrase whose words have one zero between them.
 pub fn Trie.add(edit self, phrase: [u8]) {
-  claim @holds(phrase)
+  claim @holds(phrase), @added == old @added + [phrase]
   claim every other: Phrase {
     if (old self).holds(other.bytes) { @holds(other.bytes) }
   } by {
@@ -32,12 +47,19 @@ pub fn Trie.add(edit self, phrase: [u8]) {
   var node: Size = 0, from = 0
   while from <= phrase.size {
     invariant 0 <= from <= phrase.size + 1, @extends(old self), @walk(phrase, 0, 0, from) == node
+    invariant @is_numbered(), @ends_only_phrases(), @added == old @added
+    invariant node < @paths.size, @paths[node] == (phrase + [0])[..from]
 
     spec was = self
     to = from + phrase[from..].find_or_end(0)
     (unused_word, unused_node) = (@words.size, @children.size + 1)
     number = @words.get_or_insert(phrase[from..to], unused_word)
+    @spellings =
+      proof_only(if number == unused_word { @spellings + [phrase[from..to]] } else { @spellings })
     node = @children.get_or_insert((node, number), unused_node)
+    @paths =
+      proof_only(if node == unused_node { @paths + [(phrase + [0])[..to + 1]] } else { @paths })
+    prove (phrase + [0])[..to + 1] == (phrase + [0])[..from] + phrase[from..to] + [0]
     prove to == word_end(phrase, from)
     proof walk_survives(self, was, phrase, 0, 0, from)
     proof walk_further(self, phrase, 0, 0, from)
@@ -46,6 +68,7 @@ pub fn Trie.add(edit self, phrase: [u8]) {
 
   spec was = self
   @phrase_ends.add(node)
+  @added = proof_only(@added + [phrase])
   proof walk_survives(self, was, phrase, 0, 0, from)
 }
 
@@ -60,6 +83,8 @@ pub fn Trie.match_end(self, row: [u8], start: Size) -> Size {
     }
   }
 
+  claim result == start or @has_match(words_of(row), start, result)
+
   var node: Size = 0, from = start, longest = start
   spec var passed = 0
   loop {
@@ -67,6 +92,8 @@ pub fn Trie.match_end(self, row: [u8], start: Size) -> Size {
       passed >= 0,
       spaced.is_match_end(row, start, longest)
     invariant @is_on_the_way(words_of(row), start, longest, passed, node, from)
+    invariant longest == start or @has_match(words_of(row), start, longest)
+    invariant node < @paths.size, spaced.leads_to(@paths[node], words_of(row), start, from)
     decreases row.size - from
 
     to = from + row[from..].find_or_end(0)
@@ -75,7 +102,9 @@ pub fn Trie.match_end(self, row: [u8], start: Size) -> Size {
       row[from..to] == words_of(row)[from..to]
     proof takes_a_step(self, words_of(row), start, longest, passed, node, from)
     number = @words.get(row[from..to]) else return longest
+    spec parent = node
     node = @children.get((node, number)) else return longest
+    proof follows_a_path(self, words_of(row), start, from, parent, number, node)
     if @phrase_ends.has(node) { longest = to }
     spec passed += to - from + 1
     from = spaced.next_word(row, to) else return longest

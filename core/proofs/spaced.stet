@@ -159,3 +159,47 @@ pub proof fn folding_keeps_a_phrase(text: [u8]) {
   folds_between_gaps(text)
   if is_phrase(text) { prove text.count_of(1) == 0, has_single_gaps(text) }
 }
+
+// Any phrase that begins with `path` matches from `start` to `at`, and goes on from there.
+pub spec fn leads_to(path: [u8], words: [u8], start: Int, at: Int) -> Bool {
+  every phrase: Phrase {
+    if path.is_prefix_of(phrase.bytes) {
+      phrase_end(phrase.bytes, 0, words, start) == phrase_end(phrase.bytes, path.size, words, at)
+    }
+  }
+}
+
+proof fn skips_equal_bytes(phrase: [u8], from: Int, words: [u8], at: Int, count: Int) {
+  require from >= 0, at >= 0, count >= 0, from + count <= phrase.size, at + count < words.size
+  require every k in at..at + count { words[k] != 0 and words[k] == phrase[k - at + from] }
+  decreases count
+  claim phrase_end(phrase, from, words, at) == phrase_end(phrase, from + count, words, at + count)
+
+  if count > 0 {
+    skips_equal_bytes(phrase, from + 1, words, at + 1, count - 1)
+  }
+}
+
+pub proof fn leads_past_a_word(path: [u8], words: [u8], start: Int, at: Int) {
+  spec to = word_end(words, at)
+
+  require 0 <= at <= to < words.size, leads_to(path, words, start, at)
+
+  claim phrase_end(path + words[at..to], 0, words, start) == to
+  claim leads_to(path + words[at..to] + [0], words, start, gap_end(words, to))
+
+  whole = Phrase { bytes: path + words[at..to], is_protected: false }
+  prove path.is_prefix_of(whole.bytes)
+  skips_equal_bytes(whole.bytes, path.size, words, at, to - at)
+  longer = path + words[at..to] + [0]
+  prove every phrase: Phrase {
+    if longer.is_prefix_of(phrase.bytes) {
+      phrase_end(phrase.bytes, 0, words, start)
+        == phrase_end(phrase.bytes, longer.size, words, gap_end(words, to))
+    }
+  } by {
+    prove path.is_prefix_of(phrase.bytes)
+    prove phrase.bytes[longer.size - 1] == 0
+    skips_equal_bytes(phrase.bytes, path.size, words, at, to - at)
+  }
+}

@@ -1,4 +1,4 @@
-// Why a phrase that's been added to a trie is found.
+// Why a phrase that's been added to a trie is found, and no other is.
 
 part of trie
 
@@ -149,5 +149,56 @@ proof fn takes_a_step(
     }
   } by {
     step_toward(trie, phrase.bytes, passed, node, words, at, trie.end_of(phrase, words, start))
+  }
+}
+
+// A node's path is its parent's, and the word that leads from there.
+spec fn Trie.is_numbered(self) -> Bool {
+  @spellings.size == @words.size
+    and @paths.size == @children.size + 1
+    and @paths[0].size == 0
+    and (every word, number in @words { number < @spellings.size and @spellings[number] == word })
+    and every step, node in @children {
+      step.0 < @paths.size
+        and step.1 < @spellings.size
+        and node < @paths.size
+        and @paths[node] == @paths[step.0] + @spellings[step.1] + [0]
+    }
+}
+
+spec fn Trie.ends_only_phrases(self) -> Bool {
+  every node in @phrase_ends {
+    node < @paths.size and any phrase in @added { @paths[node] == phrase + [0] }
+  }
+}
+
+// The word at `at` leads from `parent` to `node`, so that node's path is the title's so far.
+proof fn follows_a_path(
+  trie: Trie,
+  words: [u8],
+  start: Int,
+  at: Int,
+  parent: Size,
+  number: Size,
+  node: Size,
+) {
+  spec to = word_end(words, at)
+
+  require 0 <= at <= to < words.size, parent < trie.paths.size
+  require spaced.leads_to(trie.paths[parent], words, start, at)
+  require trie.words.get(words[at..to]) == number, trie.children.get((parent, number)) == node
+
+  claim node < trie.paths.size,
+    spaced.leads_to(trie.paths[node], words, start, spaced.gap_end(words, to))
+  claim if trie.phrase_ends.has(node) { trie.has_match(words, start, to) }
+
+  prove trie.paths[node] == trie.paths[parent] + words[at..to] + [0]
+  spaced.leads_past_a_word(trie.paths[parent], words, start, at)
+  if trie.phrase_ends.has(node) {
+    prove every phrase in trie.added {
+      if trie.paths[node] == phrase + [0] { phrase_end(phrase, 0, words, start) == to }
+    } by {
+      prove phrase == trie.paths[parent] + words[at..to]
+    }
   }
 }
