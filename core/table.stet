@@ -25,6 +25,9 @@ pub type Table {
   // These have the phrases that found no room in their group.
   more_foreign: Trie,
   more_protected: Trie,
+
+  // All that was added.
+  pub readonly added: ProofOnly<List<Phrase>> = proof_only([]),
 }
   claim @groups.size > 0, @offset_mask < protected_bit
   // The records have zeros on both sides, and each slot leads to a place among them.
@@ -34,6 +37,10 @@ pub type Table {
     every k in 0..slot_count { Int(group[k] & @offset_mask) < @records.size - padding }
   }
   claim (@offset_mask & (@offset_mask + 1)) == 0
+  // The slots and the tries have nothing else.
+  claim slots_have_only(@added, @groups, @offset_mask, @records)
+  claim trie_has_only(@added, @more_foreign.added, is_protected: false)
+  claim trie_has_only(@added, @more_protected.added, is_protected: true)
 
 // A slot is 0 if it's free. Otherwise it has `protected_bit`, a tag from the key, and an offset.
 // The last item isn't a slot. It has a bit for each key of the group whose phrase is in a trie.
@@ -61,6 +68,8 @@ pub spec fn Table.holds(self, key: u64, phrase: Phrase) -> Bool {
 
 // Takes a guess at the phrases' number and size. Too many, or four times the size, go in the tries.
 pub fn Table.new(phrase_count: Size, size: Size) -> Table {
+  claim result.added.size == 0
+
   var records: List<u8> = List.filled(1 + padding, 0)
   records.reserve_exact(size)
   Table {
@@ -89,7 +98,10 @@ inline fn overflow_bit(key: u64, is_protected: Bool) -> u32 {
 
 // Takes a phrase whose words have one zero between them. A foreign one has to be case-folded.
 pub fn Table.add(edit self, key: u64, phrase: [u8], is_protected: Bool) {
-  claim if is_phrase(phrase) { @holds(key, Phrase { bytes: phrase, is_protected }) }
+  spec new = Phrase { bytes: phrase, is_protected }
+
+  proved require is_phrase(phrase)
+  claim @holds(key, new), @added == old @added or @added == old @added + [new]
   claim every other_key: u64, other: Phrase {
     if (old self).holds(other_key, other) { @holds(other_key, other) }
   } by {
@@ -108,13 +120,16 @@ pub fn Table.add(edit self, key: u64, phrase: [u8], is_protected: Bool) {
       @records.grow_by(phrase.size + 1, 0)
       @records[offset..][..phrase.size].copy_from(phrase)
       @records[offset + phrase.size] = record_end
+      @added = proof_only(@added + [new])
+      prove is_slot_of(@groups[index][k], @offset_mask, @records, new)
+      proof slots_gain_only(new, @groups, @records, old self)
       return
     }
 
     if (slot & ~@offset_mask) == label {
       rest = @records[Int(slot & @offset_mask)..].strip_prefix(phrase)
       if rest?.first() == record_end {
-        prove @is_in_slot(slot, key, Phrase { bytes: phrase, is_protected })
+        prove @is_in_slot(slot, key, new)
         return
       }
 
@@ -122,8 +137,11 @@ pub fn Table.add(edit self, key: u64, phrase: [u8], is_protected: Bool) {
     }
   }
 
+  proof keeps_its_bits(@groups[index][slot_count], overflow_bit(key, is_protected))
   @groups[index][slot_count] |= overflow_bit(key, is_protected)
   if is_protected { @more_protected.add(phrase) } else { @more_foreign.add(phrase) }
+  @added = proof_only(@added + [new])
+  proof slots_gain_only(new, @groups, @records, old self)
   prove @extends(old self)
 }
 
@@ -149,6 +167,10 @@ pub inline fn Table.find(self, key: u64, words: Words, start: Size) -> Ends {
     if @holds(key, phrase) { result.reaches(phrase, words, start) }
   }
 
+  // It finds nothing else, and compares each list with its own row.
+  claim @is_listed_up_to(words.folded, start, result.foreign, is_protected: false),
+    @is_listed_up_to(words.spelled, start, result.protected, is_protected: true)
+
   group = @groups[@group_index(key)]
   (tag, tag_mask) = (@tag(key), ~(@offset_mask | protected_bit))
   matches = u64(masks.bitmask_x16(k => (group[k] & tag_mask) == tag)) & ((1 << slot_count) - 1)
@@ -163,11 +185,15 @@ pub inline fn Table.find(self, key: u64, words: Words, start: Size) -> Ends {
       }
     }
 
+    invariant @is_listed_up_to(words.folded, start, ends.foreign, is_protected: false),
+      @is_listed_up_to(words.spelled, start, ends.protected, is_protected: true)
+
     slot = group[lane]
     is_protected = slot >= protected_bit
     proof label_parts(@offset_mask, key, slot)
     row = if is_protected { words.spelled } else { words.folded }
     end = match_end(@records[Int(slot & @offset_mask)..], row, start)
+    proof slot_matches_only_its_phrase(self, @group_index(key), lane, row, start, end)
 
     ends.foreign = max(ends.foreign, if is_protected { start } else { end })
     ends.protected = max(ends.protected, if is_protected { end } else { start })
@@ -193,6 +219,21 @@ pub inline fn Table.find(self, key: u64, words: Words, start: Size) -> Ends {
   ends
 }
 
+// Either nothing lies between `start` and `end`, or one of that list's phrases does.
+pub spec fn Table.is_listed_up_to(
+  self,
+  row: [u8],
+  start: Int,
+  end: Int,
+  is_protected: Bool,
+) -> Bool {
+  opaque
+
+  end == start or not spaced.has_word_at(row, start) or any phrase in @added {
+    phrase.is_protected == is_protected and phrase_end(phrase.bytes, 0, words_of(row), start) == end
+  }
+}
+
 // If the phrase matches at `start`, its list's end is no earlier than its own.
 pub spec fn Ends.reaches(self, phrase: Phrase, words: Words, start: Int) -> Bool {
   if phrase.is_protected {
@@ -212,6 +253,8 @@ inline fn match_end(record: [u8], row: [u8], start: Size) -> Size {
     }
   }
 
+  claim matches_only_its_phrase(record, row, start, result)
+
   (listed, typed) = (record[..32], row[start..][..32])
   size = masks.bitmask_x32(k => listed[k] != typed[k]).trailing_zeros()
   if size < 32 {
@@ -225,7 +268,10 @@ inline fn match_end(record: [u8], row: [u8], start: Size) -> Size {
     }
 
     if typed[size] != 0 { return start }
-    if listed[size] == record_end and start + size < row.size - padding { return start + size }
+    if listed[size] == record_end and start + size < row.size - padding {
+      proof equal_bytes_match(record, row, start, size)
+      return start + size
+    }
   }
 
   match_end_slowly(record, row, start)
@@ -241,9 +287,11 @@ fn match_end_slowly(record: [u8], row: [u8], start: Size) -> Size {
     }
   }
 
+  claim matches_only_its_phrase(record, row, start, result)
+
   var at = start
   for _from, byte in record {
-    invariant start <= at < row.size - padding
+    invariant start <= at < row.size - padding, _from == 0 or record[0] == row[start]
     invariant every phrase: Phrase {
       if is_phrase(phrase.bytes) and is_record(record, phrase.bytes) {
         _from <= phrase.bytes.size

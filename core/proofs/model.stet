@@ -125,7 +125,7 @@ pub proof fn finds_a_plain_word(entry: Str, title: Str, start: Int) {
   joins_a_plain_word(entry, entry.size)
   if entry.size >= 4 { unfold has_characters(title, start, 4) 5 }
 
-  spaced.matches_a_whole_word(entry.bytes, 0, spelled_words(title), start)
+  spaced.matches_itself(entry.bytes, 0, spelled_words(title), start)
 }
 
 // The tables above agree with `letters.kind`. No letter from U+0180 on is common.

@@ -86,16 +86,19 @@ pub proof fn matches_by_words(phrase: [u8], from: Int, words: [u8], at: Int) {
   if byte_or_zero(phrase, from) != 0 { matches_by_words(phrase, from + 1, words, at + 1) }
 }
 
-pub proof fn matches_a_whole_word(word: [u8], from: Int, words: [u8], start: Int) {
-  require 0 <= from <= word.size,
+pub proof fn matches_itself(phrase: [u8], from: Int, words: [u8], start: Int) {
+  require 0 <= from <= phrase.size,
     0 <= start,
-    start + word.size < words.size,
-    words[start + word.size] == 0
-  require every k in 0..word.size { word[k] != 0 and words[start + k] == word[k] }
-  decreases word.size - from
-  claim phrase_end(word, from, words, start + from) == start + word.size
+    start + phrase.size < words.size,
+    words[start + phrase.size] == 0
+  require is_phrase(phrase), every k in 0..phrase.size { words[start + k] == phrase[k] }
+  decreases phrase.size - from
+  claim phrase_end(phrase, from, words, start + from) == start + phrase.size
 
-  if from < word.size { matches_a_whole_word(word, from + 1, words, start) }
+  if from < phrase.size {
+    matches_itself(phrase, from + 1, words, start)
+    if phrase[from] == 0 { prove gap_end(words, start + from) == start + from + 1 }
+  }
 }
 
 spec fn has_single_gaps(bytes: [u8]) -> Bool {

@@ -1,4 +1,4 @@
-// Why a phrase that's been added to the table is found.
+// Why a phrase that's been added to the table is found, and no other is.
 
 part of table
 
@@ -29,6 +29,7 @@ proof fn slot_parts(offset_mask: u32, key: u64, is_protected: Bool, offset: u32)
 
   claim ((label | offset) & offset_mask) == offset,
     ((label | offset) & ~offset_mask) == label by bits
+  claim ((label | offset) >= protected_bit) == is_protected by bits
 }
 
 proof fn label_parts(offset_mask: u32, key: u64, slot: u32) {
@@ -43,6 +44,10 @@ proof fn label_parts(offset_mask: u32, key: u64, slot: u32) {
   claim if (slot & ~offset_mask) == label_of(offset_mask, key, false) {
     slot < protected_bit and (slot & tag_mask) == (u32.wrap(key >> 16) & tag_mask)
   } by bits
+}
+
+proof fn keeps_its_bits(mask: u32, more: u32) {
+  claim (mask & ~(mask | more)) == 0, ((mask | more) & more) == more by bits
 }
 
 // Nothing that the table had has been moved or written over.
@@ -94,5 +99,110 @@ proof fn matches_after_equal_bytes(record: [u8], phrase: [u8], row: [u8], start:
 
   if size > 0 {
     matches_after_equal_bytes(record, phrase, row, start, size - 1)
+  }
+}
+
+// The slot leads to this phrase's record, and says which list it's in.
+spec fn is_slot_of(slot: u32, offset_mask: u32, records: [u8], phrase: Phrase) -> Bool {
+  offset = Int(slot & offset_mask)
+  is_phrase(phrase.bytes)
+    and (slot >= protected_bit) == phrase.is_protected
+    and offset + phrase.bytes.size < records.size - padding
+    and records[offset + phrase.bytes.size] == record_end
+    and every k in 0..phrase.bytes.size { records[offset + k] == phrase.bytes[k] }
+}
+
+spec fn slots_have_only(added: [Phrase], groups: [Group], offset_mask: u32, records: [u8]) -> Bool {
+  opaque
+
+  every i in 0..groups.size, k in 0..slot_count {
+    groups[i][k] == 0
+      or any phrase in added { is_slot_of(groups[i][k], offset_mask, records, phrase) }
+  }
+}
+
+spec fn trie_has_only(added: [Phrase], listed: [List<u8>], is_protected: Bool) -> Bool {
+  every bytes in listed { added.has(Phrase { bytes, is_protected }) }
+}
+
+// Each slot is as it was, or is the new phrase's.
+proof fn slots_gain_only(new: Phrase, groups: [Group], records: [u8], was: Table) {
+  require groups.size == was.groups.size, records.size >= was.records.size
+  require every at in 0..was.records.size - padding { records[at] == was.records[at] }
+  require every i in 0..groups.size, k in 0..slot_count {
+    groups[i][k] == was.groups[i][k] or is_slot_of(groups[i][k], was.offset_mask, records, new)
+  }
+
+  spec added = was.added + [new]
+
+  claim slots_have_only(added, groups, was.offset_mask, records)
+
+  unfold slots_have_only(was.added, was.groups, was.offset_mask, was.records)
+  prove every i in 0..groups.size, k in 0..slot_count {
+    groups[i][k] == 0
+      or any phrase in added { is_slot_of(groups[i][k], was.offset_mask, records, phrase) }
+  } by {
+    prove added[was.added.size] == new
+    prove every n in 0..was.added.size {
+      if is_slot_of(groups[i][k], was.offset_mask, was.records, was.added[n]) {
+        is_slot_of(groups[i][k], was.offset_mask, records, added[n])
+      }
+    }
+  }
+}
+
+// A match with a record is one with its phrase. A free slot leads to a zero, which matches nothing.
+spec fn matches_only_its_phrase(record: [u8], row: [u8], start: Int, end: Int) -> Bool {
+  end == start
+    or not spaced.has_word_at(row, start)
+    or (spaced.byte_or_zero(record, 0) != 0 and every phrase: Phrase {
+      if is_phrase(phrase.bytes) and is_record(record, phrase.bytes) {
+        phrase_end(phrase.bytes, 0, words_of(row), start) == end
+      }
+    })
+}
+
+proof fn equal_bytes_match(record: [u8], row: [u8], start: Int, size: Int) {
+  require 0 <= size < record.size, start >= 0, start + size < row.size - padding
+  require every k in 0..size { record[k] == row[start + k] }
+  require record[size] == record_end, row[start + size] == 0
+  claim matches_only_its_phrase(record, row, start, start + size)
+
+  if spaced.has_word_at(row, start) {
+    prove every phrase: Phrase {
+      if is_phrase(phrase.bytes) and is_record(record, phrase.bytes) {
+        phrase_end(phrase.bytes, 0, words_of(row), start) == start + size
+      }
+    } by {
+      prove phrase.bytes.size <= size
+      prove phrase.bytes.size == size
+      spaced.matches_itself(phrase.bytes, 0, words_of(row), start)
+    }
+  }
+}
+
+proof fn slot_matches_only_its_phrase(
+  table: Table,
+  index: Int,
+  lane: Int,
+  row: [u8],
+  start: Int,
+  end: Int,
+) {
+  require 0 <= index < table.groups.size, 0 <= lane < slot_count
+
+  spec slot = table.groups[index][lane]
+  spec record = table.records[Int(slot & table.offset_mask)..]
+
+  require matches_only_its_phrase(record, row, start, end)
+
+  claim table.is_listed_up_to(row, start, end, is_protected: slot >= protected_bit)
+
+  unfold slots_have_only(table.added, table.groups, table.offset_mask, table.records)
+  unfold table.is_listed_up_to(row, start, end, is_protected: slot >= protected_bit)
+  prove every phrase in table.added {
+    if is_slot_of(slot, table.offset_mask, table.records, phrase) {
+      is_record(record, phrase.bytes)
+    }
   }
 }
