@@ -43,10 +43,21 @@ fn is_line(mark: Char) -> Bool {
   mark is '\u{305}' | '\u{332}'..='\u{338}' | '\u{33f}' | '\u{35e}' | '\u{35f}'
 }
 
+pub spec fn without_decorations(text: [u8]) -> [u8] {
+  utf8_chars(text).flat_map(code => match Char.of(u32.wrap(code)) {
+    some(char) if not is_decoration(char) => utf8_of(Int(char))
+    else => []
+  })
+}
+
 pub fn undecorated(text: Str) -> Text {
+  claim result.bytes == without_decorations(text.bytes)
+
   var bare = ""
   bare.reserve(text.size)
   for char in text.chars {
+    invariant bare.bytes + without_decorations(_rest.bytes) == without_decorations(text.bytes)
+
     if not is_decoration(char) { bare.push_char(char) }
   }
 

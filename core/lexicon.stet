@@ -32,6 +32,13 @@ pub spec fn has_entry(names: Lexicon, entry: Str, is_protected: Bool) -> Bool {
   is_listed(names, phrase) or phrase.bytes.size == 0 or not (is_protected or phrase.bytes.has('i'))
 }
 
+// Each of one list's phrases in the table comes from one of these entries.
+pub spec fn has_only(names: Lexicon, entries: [Str], is_protected: Bool) -> Bool {
+  every phrase in names.phrases.added {
+    phrase.is_protected != is_protected or any entry in entries { model.stands_for(entry, phrase) }
+  }
+}
+
 // These index `filters`, which lets a title choose one with no branch. Foreign words only matter
 // where an i changes.
 const protected_only = 0
@@ -42,6 +49,8 @@ const both_lists = 1
 pub fn Lexicon.new(foreign: [Str] = [], protected: [Str] = []) -> Lexicon {
   claim every entry in protected { has_entry(result, entry, is_protected: true) }
   claim every entry in foreign { has_entry(result, entry, is_protected: false) }
+  claim has_only(result, protected, is_protected: true),
+    has_only(result, foreign, is_protected: false)
 
   (foreign_count, foreign_size) = estimate(foreign, entry => entry.has('i') or entry.has('I'))
   (protected_count, protected_size) = estimate(protected, _ => true)
@@ -77,23 +86,32 @@ type Scratch { bytes: List<u8> = [], blocks: List<Block> = [], phrase: Text = ""
 // Adds each entry as it's listed, and without its decorations, also composed and decomposed.
 fn Lexicon.add(edit self, entries: [Str], is_protected: Bool) {
   claim every entry in entries { has_entry(self, entry, is_protected) }
-  claim forgets_nothing(self, old self)
+  claim forgets_nothing(self, old self), gains_only(self, old self, entries, is_protected)
 
   var scratch = Scratch {}
   for index, entry in entries {
     invariant every i in 0..index { has_entry(self, entries[i], is_protected) }
+    invariant gains_only(self, old self, entries, is_protected)
 
+    spec was = self
     @add_form(entry, is_protected, edit scratch)
+    proof gains_a_form(self, was, old self, entries, index, entry, is_protected)
     if entry.bytes.is_ascii() { continue }
     bare = letters.undecorated(entry)
     for form in [unicode.nfc(bare), unicode.nfd(bare), bare] {
-      if form != entry { @add_form(form, is_protected, edit scratch) }
+      invariant gains_only(self, old self, entries, is_protected)
+
+      if form == entry { continue }
+      spec before = self
+      @add_form(form, is_protected, edit scratch)
+      proof gains_a_form(self, before, old self, entries, index, form, is_protected)
     }
   }
 }
 
 fn Lexicon.add_form(edit self, entry: Str, is_protected: Bool, edit scratch: Scratch) {
   claim has_entry(self, entry, is_protected), forgets_nothing(self, old self)
+  claim gains_at_most(self, old self, model.phrase_of(entry, is_protected))
 
   scan.read_any(entry, edit scratch.bytes, edit scratch.blocks)
   edit phrase = scratch.phrase
@@ -142,7 +160,9 @@ fn Lexicon.add_phrase(edit self, phrase: [u8], is_protected: Bool, edit row: Lis
   spec added = Phrase { bytes: phrase, is_protected }
 
   proved require is_phrase(phrase)
-  claim is_listed(self, added), forgets_nothing(self, old self)
+  claim is_listed(self, added),
+    forgets_nothing(self, old self),
+    gains_at_most(self, old self, added)
 
   // A title's words are hashed with their common letters folded, so the phrase's have to be too.
   row.clear()

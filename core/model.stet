@@ -249,6 +249,23 @@ pub spec fn phrase_of(entry: Str, is_protected: Bool) -> Phrase {
   Phrase { bytes: if is_protected { words } else { unicode.folded(words) }, is_protected }
 }
 
+// The phrase is the entry's as it's listed, or without its decorations, or then composed or
+// decomposed.
+pub spec fn stands_for(entry: Str, phrase: Phrase) -> Bool {
+  opaque
+
+  any form: Text {
+    is_form_of(form, entry) and phrase == phrase_of(form, phrase.is_protected)
+  }
+}
+
+pub spec fn is_form_of(form: Str, entry: Str) -> Bool {
+  form == entry or any bare: Text {
+    bare.bytes == letters.without_decorations(entry.bytes)
+      and (form == bare or form == unicode.nfc(bare) or form == unicode.nfd(bare))
+  }
+}
+
 // Where a phrase ends if the title has it at `start`, and otherwise -1.
 pub spec fn occurrence_end(phrase: Phrase, title: Str, start: Int) -> Int {
   words = if phrase.is_protected { spelled_words(title) } else { folded(spelled_words(title)) }

@@ -293,6 +293,41 @@ spec fn forgets_nothing(names: Lexicon, was: Lexicon) -> Bool {
   }
 }
 
+spec fn gains_at_most(names: Lexicon, was: Lexicon, new: Phrase) -> Bool {
+  every phrase in names.phrases.added { phrase == new or was.phrases.added.has(phrase) }
+}
+
+spec fn gains_only(names: Lexicon, was: Lexicon, entries: [Str], is_protected: Bool) -> Bool {
+  every phrase in names.phrases.added {
+    was.phrases.added.has(phrase)
+      or (phrase.is_protected == is_protected
+        and any entry in entries { model.stands_for(entry, phrase) })
+  }
+}
+
+proof fn gains_a_form(
+  names: Lexicon,
+  before: Lexicon,
+  first: Lexicon,
+  entries: [Str],
+  index: Int,
+  form: Text,
+  is_protected: Bool,
+) {
+  spec phrase = model.phrase_of(form, is_protected)
+
+  require 0 <= index < entries.size,
+    form.size <= Size.max_items(),
+    model.is_form_of(form, entries[index])
+  require gains_only(before, first, entries, is_protected), gains_at_most(names, before, phrase)
+
+  claim gains_only(names, first, entries, is_protected)
+
+  prove model.stands_for(entries[index], phrase) by {
+    unfold model.stands_for(entries[index], phrase)
+  }
+}
+
 // The next word after `done` starts no earlier than `to`, and no word from `to` on is done.
 spec fn is_gap(entry: Str, done: Int, to: Int) -> Bool {
   0 <= done <= entry.size
