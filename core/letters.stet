@@ -52,11 +52,13 @@ pub spec fn without_decorations(text: [u8]) -> [u8] {
 
 pub fn undecorated(text: Str) -> Text {
   claim result.bytes == without_decorations(text.bytes)
+  claim every byte in result.bytes { text.bytes.has(byte) }
 
   var bare = ""
   bare.reserve(text.size)
   for char in text.chars {
     invariant bare.bytes + without_decorations(_rest.bytes) == without_decorations(text.bytes)
+    invariant every byte in bare.bytes + _rest.bytes { text.bytes.has(byte) }
 
     if not is_decoration(char) { bare.push_char(char) }
   }

@@ -196,6 +196,29 @@ pub spec fn is_marked_at(phrase: Phrase, title: Str, blocks: [Block], start: Int
   }
 }
 
+// One of a list's phrases stands in the title, and takes in the byte at `at`.
+pub spec fn has_phrase_at(names: Lexicon, title: Str, at: Int, is_protected: Bool) -> Bool {
+  opaque
+
+  any phrase in names.phrases.added {
+    phrase.is_protected == is_protected and model.covers(phrase, title, at)
+  }
+}
+
+// Only codes and protected phrases are kept, and only foreign ones are marked as foreign.
+pub spec fn marks_only_listed(names: Lexicon, title: Str, blocks: [Block]) -> Bool {
+  opaque
+
+  (every at in 0..blocks.size * block_size {
+    if kept_bit(blocks, at) {
+      model.in_code(title, at) or has_phrase_at(names, title, at, is_protected: true)
+    }
+  })
+    and every at in 0..blocks.size * block_size {
+      if foreign_bit(blocks, at) { has_phrase_at(names, title, at, is_protected: false) }
+    }
+}
+
 // The blocks differ from what they were only by more marks, and no word is partly kept.
 pub spec fn adds_marks(blocks: [Block], was: [Block], title: Str) -> Bool {
   opaque
@@ -214,7 +237,9 @@ pub spec fn adds_marks(blocks: [Block], was: [Block], title: Str) -> Bool {
 // Adds the listed words of a title to its `foreign` and `kept` masks. `rows` has its spaced words.
 pub inline fn mark(lexicon: Lexicon, title: Str, work: Work, rows: [u8], edit blocks: [Block]) {
   proved require is_scanned(blocks, title), has_rows(rows, title)
-  claim adds_marks(blocks, old blocks, title)
+  proved require marks_only_listed(lexicon, title, blocks),
+    (work is :rare_letters) == not model.is_ordinary(title)
+  claim adds_marks(blocks, old blocks, title), marks_only_listed(lexicon, title, blocks)
 
   // No protected spelling is missed, and in a title of common letters no foreign word is.
   claim every phrase: Phrase {
@@ -242,8 +267,10 @@ type LastWord {
 // Looks up the words and the pairs of words that one of the filters passes.
 inline fn Lexicon.mark_by_filter(self, title: Str, lists: Size, rows: [u8], edit blocks: [Block]) {
   require lists <= both_lists
-  proved require is_scanned(blocks, title), has_rows(rows, title)
-  claim adds_marks(blocks, old blocks, title)
+  proved require is_scanned(blocks, title),
+    has_rows(rows, title),
+    marks_only_listed(self, title, blocks)
+  claim adds_marks(blocks, old blocks, title), marks_only_listed(self, title, blocks)
   claim every phrase: Phrase {
     if @seeks(lists, phrase) { is_marked(phrase, title, blocks) }
   }
@@ -270,11 +297,14 @@ inline fn Lexicon.mark_block(
   edit blocks: [Block],
 ) {
   require lists <= both_lists, index < blocks.size
-  proved require is_scanned(blocks, title), has_rows(rows, title)
+  proved require is_scanned(blocks, title),
+    has_rows(rows, title),
+    marks_only_listed(self, title, blocks)
   proved require last.is_before(index * block_size, title, rows),
     @has_found(lists, title, blocks, last.known_start)
   claim adds_marks(blocks, old blocks, title), @has_found(lists, title, blocks, last.known_start)
-  claim last.is_before((index + 1) * block_size, title, rows)
+  claim last.is_before((index + 1) * block_size, title, rows),
+    marks_only_listed(self, title, blocks)
 
   proof scan.starts_by_mask(blocks, title, index)
   for lane in bits.lanes(blocks[index].start) {
@@ -298,7 +328,9 @@ inline fn Lexicon.mark_word(
   proved require is_scanned(blocks, title), has_rows(rows, title), model.starts_word(title, start)
   proved require last.is_before(start, title, rows),
     @has_found(lists, title, blocks, last.known_start)
+  proved require marks_only_listed(self, title, blocks)
   claim adds_marks(blocks, old blocks, title), @has_found(lists, title, blocks, start)
+  claim marks_only_listed(self, title, blocks)
   claim result.known_start == start, result.is_before(start + 1, title, rows)
 
   passing = @filters[lists]
@@ -326,7 +358,9 @@ simd fn Lexicon.mark_entries(
   edit blocks: [Block],
 ) {
   proved require is_scanned(blocks, title), has_rows(rows, title), start <= title.size
+  proved require marks_only_listed(self, title, blocks)
   claim adds_marks(blocks, old blocks, title), @has_looked_up(key, title, blocks, start)
+  claim marks_only_listed(self, title, blocks)
 
   if not may_begin_name(title, blocks, start) { return }
   half = blocks.size * block_size
@@ -334,6 +368,8 @@ simd fn Lexicon.mark_entries(
   prove spaced.words_of(words.spelled) == model.spelled_words(title)
   prove spaced.words_of(words.folded) == model.folded(model.spelled_words(title))
   ends = @phrases.find(key, words, start)
+  proof found_a_phrase(self, title, words.folded, start, ends.foreign, is_protected: false)
+  proof found_a_phrase(self, title, words.spelled, start, ends.protected, is_protected: true)
   scan.mark_foreign(edit blocks, start, ends.foreign)
   spec foreign = blocks
   scan.mark_kept(edit blocks, start, ends.protected)
@@ -348,13 +384,20 @@ simd fn Lexicon.mark_entries(
 // Folding an uncommon letter may change a word's size, and so does leaving out a decoration. So
 // this copies the words to rows of their own.
 fn Lexicon.mark_slowly(self, title: Str, rows: [u8], edit blocks: [Block]) {
-  proved require is_scanned(blocks, title), has_rows(rows, title)
-  claim adds_marks(blocks, old blocks, title)
+  proved require is_scanned(blocks, title), has_rows(rows, title), not model.is_ordinary(title)
+  proved require marks_only_listed(self, title, blocks)
+  claim adds_marks(blocks, old blocks, title), marks_only_listed(self, title, blocks)
 
   is_decorated = blocks.any(may_have_mark) and title.chars.any(letters.is_decoration)
   if blocks.any(block => (block.any_i & ~block.second) != 0) {
     row = bare_row(title, rows, blocks, is_decorated, is_folded: true)
-    @mark_list(title, Words { folded: row, spelled: row }, is_protected: false, edit blocks)
+    @mark_list(
+      title,
+      Words { folded: row, spelled: row },
+      proof_only(is_decorated),
+      is_protected: false,
+      edit blocks,
+    )
   }
 
   if is_decorated {
@@ -363,7 +406,13 @@ fn Lexicon.mark_slowly(self, title: Str, rows: [u8], edit blocks: [Block]) {
       row.size,
       at => letters.folded_byte(if at == 0 { 0 } else { row[at - 1] }, row[at]),
     )
-    @mark_list(title, Words { folded, spelled: row }, is_protected: true, edit blocks)
+    @mark_list(
+      title,
+      Words { folded, spelled: row },
+      proof_only(is_decorated),
+      is_protected: true,
+      edit blocks,
+    )
   }
 }
 
@@ -374,34 +423,54 @@ fn may_have_mark(block: Block) -> Bool {
 }
 
 // Marks one list's phrases. `words` has the title's words, with one zero after each.
-fn Lexicon.mark_list(self, title: Str, words: Words, is_protected: Bool, edit blocks: [Block]) {
-  proved require is_scanned(blocks, title), has_words_left(words.spelled, 0, title, -1)
-  proved require words.spelled.size == padding or are_rows(words)
-  claim adds_marks(blocks, old blocks, title)
+fn Lexicon.mark_list(
+  self,
+  title: Str,
+  words: Words,
+  is_bare: ProofOnly<Bool>,
+  is_protected: Bool,
+  edit blocks: [Block],
+) {
+  proved require is_scanned(blocks, title), not model.is_ordinary(title)
+  proved require is_bare_row(words.spelled, title, is_bare, not is_protected)
+  proved require words.spelled.size == padding or are_rows(words),
+    is_protected or words.folded == words.spelled
+  proved require marks_only_listed(self, title, blocks)
+  claim adds_marks(blocks, old blocks, title), marks_only_listed(self, title, blocks)
 
   row = words.spelled
   var at: Size = 0, listed_end = 0
   spec var last = -1
   for index in 0..blocks.size {
-    invariant is_scanned(blocks, title), adds_marks(blocks, old blocks, title)
-    invariant is_last_word(title, last, index * block_size), has_words_left(row, at, title, last)
+    invariant is_scanned(blocks, title),
+      adds_marks(blocks, old blocks, title),
+      marks_only_listed(self, title, blocks)
+    invariant is_last_word(title, last, index * block_size),
+      at == model.compared_words(title, last + 1, is_bare, not is_protected).size
+    invariant listed_end <= at or @has_phrase_up_to(listed_end, title, last, is_bare, is_protected)
 
     proof scan.starts_by_mask(blocks, title, index)
     for lane in bits.lanes(blocks[index].start) {
-      invariant is_scanned(blocks, title), adds_marks(blocks, old blocks, title)
+      invariant is_scanned(blocks, title),
+        adds_marks(blocks, old blocks, title),
+        marks_only_listed(self, title, blocks)
       invariant is_last_word(title, last, index * block_size + _rest.lane()),
-        has_words_left(row, at, title, last)
+        at == model.compared_words(title, last + 1, is_bare, not is_protected).size
+      invariant listed_end <= at
+        or @has_phrase_up_to(listed_end, title, last, is_bare, is_protected)
 
       start = index * block_size + lane
-      proof no_start_between(title, last + 1, start)
-      proof first_zero(row, at)
+      proof model.compares_no_gap(title, last + 1, start, is_bare, not is_protected)
+      proof word_in_row(row, title, start, is_bare, not is_protected)
       next = at + row[at..].find_or_end(0) + 1
       if may_begin_name(title, blocks, start) {
         listed_end = max(listed_end, @longest_match(words, is_protected, at, next))
       }
 
+      prove listed_end <= at or @has_phrase_up_to(listed_end, title, start, is_bare, is_protected)
       if at < listed_end {
         end = scan.word_end(proof_only(title), blocks, start)
+        proof word_in_phrase(self, row, title, start, end, listed_end, is_bare, is_protected)
         if is_protected {
           scan.mark_kept(edit blocks, start, end)
         } else {
@@ -425,6 +494,12 @@ inline fn Lexicon.longest_match(
   next: Size,
 ) -> Size {
   proved require are_rows(words), at < next <= words.folded.size - padding
+  claim @phrases.is_listed_up_to(
+    if is_protected { words.spelled } else { words.folded },
+    at,
+    result,
+    is_protected,
+  )
 
   (hash, next_hash) = (hash_at(words.folded, at), hash_at(words.folded, next))
   var end = at
@@ -449,38 +524,45 @@ fn bare_row(
   is_folded: Bool,
 ) -> List<u8> {
   proved require is_scanned(blocks, title), has_rows(rows, title)
-  claim result.size == padding or spaced.is_row(result), has_words_left(result, 0, title, -1)
+  claim result.size == padding or spaced.is_row(result),
+    is_bare_row(result, title, is_decorated, is_folded)
 
   var row = List<u8>()
   row.reserve(title.size + 1 + padding)
   spec var last = -1
   for index in 0..blocks.size {
-    invariant is_last_word(title, last, index * block_size), has_words_so_far(row, title, last)
+    invariant is_last_word(title, last, index * block_size),
+      has_words_so_far(row, title, last + 1, is_decorated, is_folded)
 
     proof scan.starts_by_mask(blocks, title, index)
     for lane in bits.lanes(blocks[index].start) {
       invariant is_last_word(title, last, index * block_size + _rest.lane()),
-        has_words_so_far(row, title, last)
+        has_words_so_far(row, title, last + 1, is_decorated, is_folded)
 
       start = index * block_size + lane
       end = scan.word_end(proof_only(title), blocks, start)
-      proof no_start_between(title, last + 1, start)
-      var rare: u64 = 0
-      bits.each_block(start, end, (other, span) => { rare |= blocks[other].unclassified & span })
-      if rare == 0 {
+      proof model.word_is_whole(title, start, end)
+      spec (was, compared) = (row, model.compared_word(title, start, is_decorated, is_folded))
+      if not scan.has_uncommon(proof_only(title), blocks, start, end) {
+        prove rows[start..end] == model.folded(model.spelled_words(title))[start..end]
         row.extend(if is_folded { rows[start..end] } else { title.bytes[start..end] })
       } else {
         bare = if is_decorated { letters.undecorated(title[start..end]) } else { "" }
         word = if is_decorated { bare[..] } else { title[start..end] }
+        prove spaced.is_whole_word(word.bytes)
         row.extend(if is_folded { unicode.fold_simple(word) } else { word })
+        prove compared.count_of(0) == word.bytes.count_of(0),
+          compared.count_of(1) == word.bytes.count_of(1)
       }
 
+      prove row == was + compared, spaced.is_whole_word(compared)
       row.push(0)
+      proof adds_a_word(was, title, last + 1, start, is_decorated, is_folded)
       spec last = start
     }
   }
 
-  proof no_start_between(title, last + 1, title.size)
+  proof model.compares_no_gap(title, last + 1, title.size, is_decorated, is_folded)
   row.grow_by(padding, 0)
   row
 }

@@ -271,3 +271,49 @@ pub spec fn occurrence_end(phrase: Phrase, title: Str, start: Int) -> Int {
   words = if phrase.is_protected { spelled_words(title) } else { folded(spelled_words(title)) }
   if may_begin_name(title, start) { spaced.phrase_end(phrase.bytes, 0, words, start) } else { -1 }
 }
+
+// The word at `start`, as it's compared in a title that isn't ordinary. `is_bare` leaves out its
+// decorations.
+pub spec fn compared_word(title: Str, start: Int, is_bare: Bool, is_folded: Bool) -> [u8] {
+  opaque
+
+  end = spaced.word_end(spelled_words(title), start)
+  if not (0 <= start <= end <= title.size) { return [] }
+  typed = title.bytes[start..end]
+  if every at in start..end { not is_uncommon(title, at) } {
+    return if is_folded { folded(spelled_words(title))[start..end] } else { typed }
+  }
+
+  word = if is_bare { letters.without_decorations(typed) } else { typed }
+  if is_folded { unicode.folded(word) } else { word }
+}
+
+// All such words that start in the title's first `size` bytes, with a zero after each.
+pub spec fn compared_words(title: Str, size: Int, is_bare: Bool, is_folded: Bool) -> [u8] {
+  if size <= 0 { return [] }
+  before = compared_words(title, size - 1, is_bare, is_folded)
+  if not starts_word(title, size - 1) { return before }
+  before + compared_word(title, size - 1, is_bare, is_folded) + [0]
+}
+
+// Those words have the phrase, from the one at `start` to the one that `at` is in, or further.
+pub spec fn reaches(phrase: Phrase, title: Str, start: Int, at: Int, is_bare: Bool) -> Bool {
+  is_folded = not phrase.is_protected
+  words = compared_words(title, title.size, is_bare, is_folded)
+  from = compared_words(title, start, is_bare, is_folded).size
+  to = compared_words(title, at + 1, is_bare, is_folded).size - 1
+  may_begin_name(title, start)
+    and in_word(title, at)
+    and to <= spaced.phrase_end(phrase.bytes, 0, words, from)
+}
+
+// The byte at `at` lies where the title has the phrase.
+pub spec fn covers(phrase: Phrase, title: Str, at: Int) -> Bool {
+  opaque
+
+  any start in 0..=at {
+    at < occurrence_end(phrase, title, start)
+      or (not is_ordinary(title)
+        and any is_bare: Bool { reaches(phrase, title, start, at, is_bare) })
+  }
+}

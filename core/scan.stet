@@ -468,6 +468,29 @@ pub inline fn word_end(title: ProofOnly<Str>, blocks: [Block], start: Size) -> S
   }
 }
 
+// Whether the word from `start` to `end` has a character that had to be looked up.
+pub fn has_uncommon(title: ProofOnly<Str>, blocks: [Block], start: Size, end: Size) -> Bool {
+  require start <= end < blocks.size * block_size
+  proved require is_scanned(blocks, title), model.is_word(title, start, end)
+  claim result == any at in start..end { model.is_uncommon(title, at) } by {
+    uncommon_by_mask(blocks, title, start, end)
+  }
+
+  var found: u64 = 0
+  bits.each_block(start, end, (index, span) => {
+    invariant found == 0 or any at in start..end { unclassified_bit(blocks, at) }
+    invariant found != 0
+      or every at in start..min(end, index * block_size) { not unclassified_bit(blocks, at) }
+
+    spec both = blocks[index].unclassified & span
+    proof bits.lowest_lane(both)
+    prove both == 0 or unclassified_bit(blocks, index * block_size + both.trailing_zeros())
+    found |= blocks[index].unclassified & span
+  })
+
+  found != 0
+}
+
 // Sizes the lists for a title, with a block of `bytes` to spare, and reads it.
 pub simd fn read_any(title: Str, edit bytes: List<u8>, edit blocks: List<Block>) {
   claim is_scanned(blocks, title), keeps_only_codes(blocks, title)

@@ -16,6 +16,10 @@ pub spec fn is_row(row: [u8]) -> Bool { row.size > padding and row[row.size - pa
 // A row's words, without its padding.
 pub spec fn words_of(row: [u8]) -> [u8] { row[..max(row.size - padding, 0)] }
 
+pub spec fn is_whole_word(bytes: [u8]) -> Bool {
+  bytes.size > 0 and not bytes.has(0) and not bytes.has(1)
+}
+
 // A word is at `at`, and none of the row's words has a 1.
 pub spec fn has_word_at(row: [u8], at: Int) -> Bool {
   byte_or_zero(row, at) != 0 and every k in 0..row.size - padding { row[k] != 1 }

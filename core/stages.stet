@@ -22,7 +22,8 @@ const lead_in: u64 = 0xa7c3_2020_2020_2020
 // The blocks as they ended up, which say what was kept and what was taken for foreign.
 pub type Marks = ProofOnly<List<Block>>
 
-// The text and the map are those of the title's conversion, which spares what's listed.
+// The text and the map are those of the title's conversion, which spares what's listed and nothing
+// else.
 pub spec fn is_conversion(
   text: [u8],
   map: OffsetMap,
@@ -35,6 +36,7 @@ pub spec fn is_conversion(
     and rewrite.is_ready(blocks, title, case)
     and rewrite.is_output(text, map.blocks(), title, case, blocks)
     and spares(names, title, case, blocks)
+    and lexicon.marks_only_listed(names, title, blocks)
 }
 
 spec fn spares(names: Lexicon, title: Str, case: Case, blocks: [Block]) -> Bool {
@@ -159,6 +161,7 @@ inline fn change(
     is_conversion(rows[8..8 + result], map, title, case, names, blocks)
 
   scan.space_words(proof_only(title), bytes, blocks, edit rows)
+  proof marks_only_codes(names, title, blocks)
   lexicon.mark(names, title, work, rows, edit blocks)
   proof after_marking(blocks, old blocks, title, case, names, work)
   rows.store_le64(0, lead_in)

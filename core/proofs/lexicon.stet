@@ -1,4 +1,5 @@
-// Why a listed phrase gets through the filter, and is marked wherever a title has it.
+// Why a listed phrase gets through the filter, and is marked wherever a title has it, and why
+// nothing else is.
 
 part of lexicon
 
@@ -240,45 +241,161 @@ proof fn found_all(
   }
 }
 
-spec fn words_from(title: Str, from: Int) -> Int {
-  decreases title.size - from
-  claim result >= 0
+// What the table found in one of the title's own rows.
+proof fn found_a_phrase(
+  names: Lexicon,
+  title: Str,
+  row: [u8],
+  start: Int,
+  end: Int,
+  is_protected: Bool,
+) {
+  spec spelled = model.spelled_words(title)
 
-  if from >= title.size {
-    0
-  } else {
-    Int(model.starts_word(title, from)) + words_from(title, from + 1)
+  require spaced.words_of(row) == if is_protected { spelled } else { model.folded(spelled) }
+  require model.may_begin_name(title, start),
+    names.phrases.is_listed_up_to(row, start, end, is_protected)
+
+  claim every at in start..end { has_phrase_at(names, title, at, is_protected) }
+
+  prove every at in 0..spelled.size { row[at] == spaced.words_of(row)[at] and spelled[at] != 1 }
+  prove spaced.has_word_at(row, start)
+  unfold names.phrases.is_listed_up_to(row, start, end, is_protected)
+  prove every at in start..end { has_phrase_at(names, title, at, is_protected) } by {
+    unfold has_phrase_at(names, title, at, is_protected)
+    prove every phrase in names.phrases.added {
+      if phrase.is_protected == is_protected
+          and spaced.phrase_end(phrase.bytes, 0, spaced.words_of(row), start) == end {
+        model.covers(phrase, title, at)
+      }
+    } by {
+      prove at < occurrence_end(phrase, title, start)
+      unfold model.covers(phrase, title, at)
+    }
   }
 }
 
-proof fn no_start_between(title: Str, from: Int, to: Int) {
-  require from <= to, every at in from..to { not model.starts_word(title, at) }
-  decreases to - from
-  claim words_from(title, from) == words_from(title, to)
-
-  if from < to { no_start_between(title, from + 1, to) }
+// The row has the words that start in the title's first `size` bytes, and each is whole.
+spec fn has_words_so_far(row: [u8], title: Str, size: Int, is_bare: Bool, is_folded: Bool) -> Bool {
+  row == model.compared_words(title, size, is_bare, is_folded)
+    and (row.size == 0 or row[row.size - 1] == 0)
+    and not row.has(1)
+    and every start in 0..size {
+      if model.starts_word(title, start) {
+        spaced.is_whole_word(model.compared_word(title, start, is_bare, is_folded))
+      }
+    }
 }
 
-proof fn first_zero(row: [u8], at: Int) {
-  spec end = row.size - padding
+spec fn is_bare_row(row: [u8], title: Str, is_bare: Bool, is_folded: Bool) -> Bool {
+  opaque
 
-  require 0 <= at <= end, row[at..end].count_of(0) > 0
-
-  spec next = at + row[at..].find_or_end(0) + 1
-
-  claim next <= end, row[next..end].count_of(0) == row[at..end].count_of(0) - 1
+  row.size >= padding
+    and has_words_so_far(spaced.words_of(row), title, title.size, is_bare, is_folded)
 }
 
-// The row has a zero for each of the title's words up to the one at `last`, and ends with one.
-spec fn has_words_so_far(row: [u8], title: Str, last: Int) -> Bool {
-  (row.size == 0 or row[row.size - 1] == 0)
-    and row.count_of(0) + words_from(title, last + 1) >= words_from(title, 0)
+proof fn adds_a_word(row: [u8], title: Str, size: Int, start: Int, is_bare: Bool, is_folded: Bool) {
+  spec word = model.compared_word(title, start, is_bare, is_folded)
+
+  require has_words_so_far(row, title, size, is_bare, is_folded), spaced.is_whole_word(word)
+  require size >= 0, is_last_word(title, size - 1, start), model.starts_word(title, start)
+
+  claim has_words_so_far(row + word + [0], title, start + 1, is_bare, is_folded)
+
+  model.compares_no_gap(title, size, start, is_bare, is_folded)
 }
 
-// From `at` on, the row has a zero for each of the title's words after the one at `last`.
-spec fn has_words_left(row: [u8], at: Int, title: Str, last: Int) -> Bool {
-  0 <= at <= row.size - padding
-    and row[at..row.size - padding].count_of(0) >= words_from(title, last + 1)
+// The word at `start` lies at `at` in the row, and the first zero from there on is its own.
+proof fn word_in_row(row: [u8], title: Str, start: Int, is_bare: Bool, is_folded: Bool) {
+  require is_bare_row(row, title, is_bare, is_folded), model.starts_word(title, start)
+
+  spec at = model.compared_words(title, start, is_bare, is_folded).size
+  spec next = model.compared_words(title, start + 1, is_bare, is_folded).size
+
+  claim at < next <= row.size - padding, spaced.has_word_at(row, at), row[next - 1] == 0
+  claim every k in at..next - 1 { row[k] != 0 }
+  claim spaced.words_of(row) == model.compared_words(title, title.size, is_bare, is_folded)
+
+  unfold is_bare_row(row, title, is_bare, is_folded)
+  model.compares_in_order(title, start + 1, title.size, is_bare, is_folded)
+  word = model.compared_word(title, start, is_bare, is_folded)
+  prove spaced.is_whole_word(word), next == at + word.size + 1
+  prove every k in at..next {
+    row[k] == model.compared_words(title, start + 1, is_bare, is_folded)[k]
+  }
+
+  prove every k in at..next - 1 { row[k] == word[k - at] }
+  prove every k in 0..row.size - padding { row[k] == spaced.words_of(row)[k] }
+}
+
+// One of a list's phrases begins with a word up to the one at `last`, and ends at `end` in the row.
+spec fn Lexicon.has_phrase_up_to(
+  self,
+  end: Int,
+  title: Str,
+  last: Int,
+  is_bare: Bool,
+  is_protected: Bool,
+) -> Bool {
+  any start in 0..=last { @has_phrase_from(start, end, title, is_bare, is_protected) }
+}
+
+spec fn Lexicon.has_phrase_from(
+  self,
+  start: Int,
+  end: Int,
+  title: Str,
+  is_bare: Bool,
+  is_protected: Bool,
+) -> Bool {
+  words = model.compared_words(title, title.size, is_bare, not is_protected)
+  from = model.compared_words(title, start, is_bare, not is_protected).size
+  model.may_begin_name(title, start) and any phrase in @phrases.added {
+    phrase.is_protected == is_protected and spaced.phrase_end(phrase.bytes, 0, words, from) == end
+  }
+}
+
+// A phrase ends at a zero, so if it ends after a word's start, it takes in the whole word.
+proof fn word_in_phrase(
+  names: Lexicon,
+  row: [u8],
+  title: Str,
+  start: Int,
+  end: Int,
+  listed_end: Int,
+  is_bare: Bool,
+  is_protected: Bool,
+) {
+  require is_bare_row(row, title, is_bare, not is_protected),
+    not model.is_ordinary(title),
+    model.is_word(title, start, end)
+  require model.compared_words(title, start, is_bare, not is_protected).size < listed_end
+  require names.has_phrase_up_to(listed_end, title, start, is_bare, is_protected)
+  claim every at in start..end { has_phrase_at(names, title, at, is_protected) }
+
+  word_in_row(row, title, start, is_bare, not is_protected)
+  prove every at in start..end { has_phrase_at(names, title, at, is_protected) } by {
+    model.compares_no_gap(title, start + 1, at + 1, is_bare, not is_protected)
+    prove every first in 0..=start {
+      if names.has_phrase_from(first, listed_end, title, is_bare, is_protected) {
+        has_phrase_at(names, title, at, is_protected)
+      }
+    } by {
+      from = model.compared_words(title, first, is_bare, not is_protected).size
+      unfold has_phrase_at(names, title, at, is_protected)
+      prove every phrase in names.phrases.added {
+        if phrase.is_protected == is_protected
+            and spaced.phrase_end(phrase.bytes, 0, spaced.words_of(row), from) == listed_end {
+          model.covers(phrase, title, at)
+        }
+      } by {
+        spaced.ends_at_a_zero(phrase.bytes, 0, spaced.words_of(row), from)
+        prove row[listed_end] == 0
+        prove model.reaches(phrase, title, first, at, is_bare)
+        unfold model.covers(phrase, title, at)
+      }
+    }
+  }
 }
 
 spec fn are_rows(words: Words) -> Bool {

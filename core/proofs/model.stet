@@ -146,3 +146,55 @@ pub proof fn has_its_kind(title: Str, at: Int) {
   utf8_around(title, at)
   common_characters_have_their_kind()
 }
+
+pub proof fn compares_no_gap(title: Str, from: Int, to: Int, is_bare: Bool, is_folded: Bool) {
+  require 0 <= from <= to, every at in from..to { not starts_word(title, at) }
+  decreases to - from
+  claim compared_words(title, to, is_bare, is_folded)
+    == compared_words(title, from, is_bare, is_folded)
+
+  if from < to { compares_no_gap(title, from, to - 1, is_bare, is_folded) }
+}
+
+pub proof fn compares_in_order(title: Str, from: Int, to: Int, is_bare: Bool, is_folded: Bool) {
+  require 0 <= from <= to
+  decreases to - from
+  claim compared_words(title, from, is_bare, is_folded)
+    .is_prefix_of(compared_words(title, to, is_bare, is_folded))
+
+  if from < to { compares_in_order(title, from, to - 1, is_bare, is_folded) }
+}
+
+// A word has no 0 or 1, and doesn't begin with a decoration.
+pub proof fn word_is_whole(title: Str, start: Int, end: Int) {
+  require is_word(title, start, end), title.size <= Size.max_items()
+
+  spec typed = title.bytes[start..end]
+
+  claim spaced.word_end(spelled_words(title), start) == end
+  claim spaced.is_whole_word(typed), spaced.is_whole_word(folded(spelled_words(title))[start..end])
+  claim letters.without_decorations(typed).size > 0
+
+  has_its_kind(title, start)
+  utf8_around(title, start)
+  utf8_around(title, end)
+  prove every at in start..end { title.bytes[at] > 1 }
+  prove start + utf8_width(title.bytes[start]) <= end
+  if title.bytes.decode_char(start) is some((first, _)) {
+    decoration_is_a_mark(first)
+    prove utf8_chars(typed)[0] == Int(first)
+    prove Char.of(u32.wrap(Int(first))) == first
+  }
+}
+
+proof fn decoration_is_a_mark(char: Char) {
+  claim if letters.is_decoration(char) { letters.kind(char) is :mark }
+
+  // The characters that `kind` names are all among these.
+  prove every code in 0..0x2020 {
+    Char.of(u32(code)) is some(other)
+      and (not letters.is_decoration(other) or letters.kind(other) is :mark)
+  }
+
+  if Int(char) < 0x2020 { prove Char.of(u32(Int(char))) == char }
+}

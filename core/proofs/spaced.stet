@@ -206,3 +206,18 @@ pub proof fn leads_past_a_word(path: [u8], words: [u8], start: Int, at: Int) {
     skips_equal_bytes(phrase.bytes, path.size, words, at, to - at)
   }
 }
+
+pub proof fn ends_at_a_zero(phrase: [u8], from: Int, words: [u8], at: Int) {
+  require from >= 0
+  decreases phrase.size - from
+  claim byte_or_zero(words, phrase_end(phrase, from, words, at)) == 0
+
+  if from < phrase.size and 0 <= at < words.size {
+    ends_at_a_zero(
+      phrase,
+      from + 1,
+      words,
+      if words[at] == 0 { gap_end(words, at) } else { at + 1 },
+    )
+  }
+}

@@ -32,3 +32,24 @@ pub proof fn starts_by_mask(blocks: [Block], title: Str, index: Int) {
     has_bit(blocks[index].start, at - index * block_size) == model.starts_word(title, at)
   }
 }
+
+// An uncommon character's bit is at its second byte, which is in the same word.
+proof fn uncommon_by_mask(blocks: [Block], title: Str, start: Int, end: Int) {
+  require is_scanned(blocks, title), model.is_word(title, start, end)
+  claim (any at in start..end { unclassified_bit(blocks, at) })
+    == any at in start..end { model.is_uncommon(title, at) }
+
+  prove every at in start..end {
+    if unclassified_bit(blocks, at) { start < at and model.is_uncommon(title, at - 1) }
+  } by {
+    scanned_at(blocks, title, at)
+    model.utf8_around(title, at - 1)
+  }
+
+  prove every at in start..end {
+    if model.is_uncommon(title, at) { at + 1 < end and unclassified_bit(blocks, at + 1) }
+  } by {
+    scanned_at(blocks, title, at + 1)
+    model.utf8_around(title, at)
+  }
+}
