@@ -16,6 +16,7 @@
 8. A listed name whose first word has four or more characters is spared wherever a title has it, also
    after an apostrophe. A shorter one is taken for a suffix there, and rules 2 and 3 leave it out.
 9. Typing one of the six apostrophes for another changes nothing in the text but that character.
+10. Only codes and listed spellings are kept, and only listed words are foreign.
 
 ## Other rules
 - A protected spelling matches only in its listed case, since the brand "Mavi" is also the word

@@ -58,24 +58,25 @@ For a title of under 192 bytes with no uncommon letter or mark, `convert` alloca
 ## What's proved and what's tested
 **Proved,** of the tuned code, for titles of any length in all three cases. rules.stet states the rules, and core/model.stet says what a word and a phrase are. The *common* letters are ASCII's, Turkish's and most of Latin-1's.
 - Converting a title and mapping an offset never panic and always end, as long as there's memory. The output is valid UTF-8.
-- A dotted i stays dotted and a dotless i stays dotless, unless the lookup took its word for a foreign one. This leaves out an i or I that's followed by a combining mark or a soft hyphen.
+- Only codes and listed spellings are kept, and only listed words are foreign. No hash, long entry or full table can make a false match.
+- A dotted i stays dotted and a dotless i stays dotless, unless its word is a listed foreign one. This leaves out an i or I that's followed by a combining mark or a soft hyphen.
 - A word that contains a digit is never altered, and nor are the words that are joined to it.
 - A protected spelling is never altered, wherever a title has its words exactly as they were listed. No filter, hash or full table can lose one.
 - An i or I in a listed foreign word or phrase comes out as i or I, if the title's words have only common letters and ASCII digits.
-- Nothing is added, lost or moved, and only letters change. An i or I with a combining dot above counts as one letter. A common letter gets the case that's asked for, unless it's in a code or the lookup took it for protected.
+- Nothing is added, lost or moved, and only letters change. An i or I with a combining dot above counts as one letter. A common letter gets the case that's asked for, unless it's in a code or a protected spelling.
 - An offset at a letter's start leads to what that letter became, and back again. The same goes for the ends. Both directions stay inside the other text and keep their order.
 
 The two rules about names also hold straight after a word and an apostrophe, if the name's first word has four or more characters. A shorter one is taken for a suffix there, and isn't spared.
 
 **Only tested:**
-- That the lookup marks nothing that isn't listed. The proofs would allow a Turkish word to be kept, or taken for a foreign one.
+- That typing one apostrophe for another changes nothing else.
 - That a foreign word is found in a title with an uncommon letter, digit or mark in a word, and that an entry matches in its composed and decomposed forms, and past a soft hyphen or an underline.
 - Which letter an uncommon one becomes, or an i with a mark.
-- Which characters are letters, digits and marks, and which common letters count as the same in a foreign word. The model asks the same functions as the code does (`letters.kind` and `letters.folded_byte`), which are tested on every character that they apply to.
+- Which characters are letters, digits, apostrophes, marks and decorations, and which common letters count as the same in a foreign word. The model asks the same functions as the code does (`letters.kind`, `letters.is_decoration` and `letters.folded_byte`), which are tested on every character that they apply to.
 - That an offset inside a letter leads to that letter's start, and that a Converter gives just what `convert` does.
 - That `Lexicon.new` returns. Its own indexes and sums are proved safe.
 
-The tests compare the text and every offset with a plain version (plain.tests). They do so on generated titles and lists, on titles like the benchmark's, on lists whose entries begin alike, on every character that has a case, every mark and one character of each Unicode category, and with a block's edge at each byte of some hard titles. tests/rules.tests checks the rules without the plain version. It also checks an i with every mark, that invisible marks and underlines change nothing else, that typing one apostrophe for another doesn't either, and that 12,000 names are all spared while words like them aren't. test/large.stet converts a 40 MB catalog.
+The tests compare the text and every offset with a plain version (plain.tests). They do so on generated titles and lists, on titles like the benchmark's, on lists whose entries begin alike, on every character that has a case, every mark and one character of each Unicode category, and with a block's edge at each byte of some hard titles. tests/rules.tests checks the rules without the plain version. It also checks an i with every mark, that invisible marks and underlines change nothing else, that typing one apostrophe for another doesn't either, that an entry spares nothing that differs from it in one place, and that 12,000 names are all spared while words like them aren't. test/large.stet converts a 40 MB catalog.
 
 **Checked at run time:** no rule relies on that. Some indexes and the output's UTF-8 are still checked, and converting is proved never to fail those checks.
 

@@ -8,10 +8,67 @@ spec fn Cased.shows(self, at: Int, bytes: [u8]) -> Bool {
   @to_output(at) is some(output) and appears_at(@text.bytes, bytes, output)
 }
 
-// Whether a byte was taken for part of a code or a protected spelling, or of a foreign word. That
-// this happens only where it should is tested, and not proved.
+// Whether a byte was taken for part of a code or a protected spelling, or of a foreign word.
 spec fn Cased.keeps(self, at: Int) -> Bool { scan.kept_bit(@marks, at) }
 spec fn Cased.is_foreign(self, at: Int) -> Bool { scan.foreign_bit(@marks, at) }
+
+// What `Lexicon.new(foreign, protected)` guarantees: it lists nothing but those entries.
+spec fn lists_only(names: Lexicon, foreign: [Str], protected: [Str]) -> Bool {
+  lexicon.has_only(names, foreign, is_protected: false)
+    and lexicon.has_only(names, protected, is_protected: true)
+}
+
+// Only codes and listed spellings are kept, and only listed words are foreign.
+pub proof fn only_listed_words_are_spared(
+  cased: Cased,
+  title: Str,
+  case: Case,
+  names: Lexicon,
+  foreign: [Str],
+  protected: [Str],
+  at: Int,
+) {
+  require is_result(cased, title, case, names), lists_only(names, foreign, protected)
+  claim if cased.keeps(at) {
+    model.in_code(title, at) or model.has_entry_at(protected, title, at, is_protected: true)
+  }
+
+  claim if cased.is_foreign(at) { model.has_entry_at(foreign, title, at, is_protected: false) }
+
+  unfold lexicon.marks_only_listed(names, title, cased.marks)
+  lexicon.phrase_has_an_entry(names, protected, title, at, is_protected: true)
+  lexicon.phrase_has_an_entry(names, foreign, title, at, is_protected: false)
+}
+
+// A word that isn't in a code, and that no entry matches, is Turkish and gets the case that's asked
+// for. This is about its common letters.
+pub proof fn unlisted_word_is_turkish(
+  cased: Cased,
+  title: Str,
+  case: Case,
+  names: Lexicon,
+  foreign: [Str],
+  protected: [Str],
+  at: Int,
+) {
+  require is_result(cased, title, case, names), lists_only(names, foreign, protected)
+  require model.starts_letter(title, at),
+    model.kind_at(title, at) is :letter,
+    not model.is_rare(title, at)
+  require not model.in_code(title, at),
+    not model.has_entry_at(protected, title, at, is_protected: true),
+    not model.has_entry_at(foreign, title, at, is_protected: false)
+
+  spec wanted = if model.wants_capital(title, at, case) { Case.upper } else { Case.lower }
+
+  claim cased.shows(
+    at,
+    utf8_of(Int(letters.change_case(common_letter(title, at), wanted, :turkish))),
+  )
+
+  only_listed_words_are_spared(cased, title, case, names, foreign, protected, at)
+  only_case_changes(cased, title, case, names, at)
+}
 
 // In a Turkish word, a dotted i stays dotted and a dotless i stays dotless, in every case. This
 // leaves out an i or I with a combining mark.

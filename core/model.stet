@@ -317,3 +317,14 @@ pub spec fn covers(phrase: Phrase, title: Str, at: Int) -> Bool {
         and any is_bare: Bool { reaches(phrase, title, start, at, is_bare) })
   }
 }
+
+// The byte at `at` lies where the title has one of a list's entries.
+pub spec fn has_entry_at(entries: [Str], title: Str, at: Int, is_protected: Bool) -> Bool {
+  any entry in entries {
+    any phrase: Phrase {
+      phrase.is_protected == is_protected
+        and stands_for(entry, phrase)
+        and covers(phrase, title, at)
+    }
+  }
+}

@@ -445,6 +445,21 @@ proof fn gains_a_form(
   }
 }
 
+pub proof fn phrase_has_an_entry(
+  names: Lexicon,
+  entries: [Str],
+  title: Str,
+  at: Int,
+  is_protected: Bool,
+) {
+  require has_only(names, entries, is_protected)
+  claim if has_phrase_at(names, title, at, is_protected) {
+    model.has_entry_at(entries, title, at, is_protected)
+  }
+
+  unfold has_phrase_at(names, title, at, is_protected)
+}
+
 // The next word after `done` starts no earlier than `to`, and no word from `to` on is done.
 spec fn is_gap(entry: Str, done: Int, to: Int) -> Bool {
   0 <= done <= entry.size
