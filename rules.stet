@@ -34,10 +34,6 @@ pub proof fn only_listed_words_are_spared(
   }
 
   claim if cased.is_foreign(at) { model.has_entry_at(foreign, title, at, is_protected: false) }
-
-  unfold lexicon.marks_only_listed(names, title, cased.marks)
-  lexicon.phrase_has_an_entry(names, protected, title, at, is_protected: true)
-  lexicon.phrase_has_an_entry(names, foreign, title, at, is_protected: false)
 }
 
 // A word that isn't in a code, and that no entry matches, is Turkish and gets the case that's asked

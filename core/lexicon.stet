@@ -93,14 +93,10 @@ fn Lexicon.add(edit self, entries: [Str], is_protected: Bool) {
     invariant every i in 0..index { has_entry(self, entries[i], is_protected) }
     invariant gains_only(self, old self, entries, is_protected)
 
-    spec was = self
     @add_form(entry, is_protected, edit scratch)
-    proof gains_a_form(self, was, old self, entries, index, entry, is_protected)
     if entry.bytes.is_ascii() { continue }
     bare = letters.undecorated(entry)
     for form in [unicode.nfc(bare), unicode.nfd(bare), bare] {
-      invariant gains_only(self, old self, entries, is_protected)
-
       if form == entry { continue }
       spec before = self
       @add_form(form, is_protected, edit scratch)
@@ -365,8 +361,6 @@ simd fn Lexicon.mark_entries(
   if not may_begin_name(title, blocks, start) { return }
   half = blocks.size * block_size
   words = Words { folded: rows[..half + padding], spelled: rows[half..][..half + padding] }
-  prove spaced.words_of(words.spelled) == model.spelled_words(title)
-  prove spaced.words_of(words.folded) == model.folded(model.spelled_words(title))
   ends = @phrases.find(key, words, start)
   proof found_a_phrase(self, title, words.folded, start, ends.foreign, is_protected: false)
   proof found_a_phrase(self, title, words.spelled, start, ends.protected, is_protected: true)
@@ -377,8 +371,6 @@ simd fn Lexicon.mark_entries(
     foreign_bit(blocks, at) == foreign_bit(foreign, at)
       and kept_bit(foreign, at) == kept_bit(old blocks, at)
   }
-
-  prove ends.protected == start or not model.in_word(title, ends.protected)
 }
 
 // Folding an uncommon letter may change a word's size, and so does leaving out a decoration. So

@@ -298,9 +298,6 @@ fn classify_rest(title: Str, edit blocks: [Block]) {
 
     prove every k in 0..block_size {
       has_bit(blocks[index].unclassified, k) == model.is_uncommon(title, index * block_size + k - 1)
-    } by {
-      prove unclassified_bit(old blocks, index * block_size + k)
-        == has_bit(blocks[index].unclassified, k)
     }
 
     for lane in bits.lanes(blocks[index].unclassified) {
@@ -512,7 +509,6 @@ pub inline fn may_begin_name(title: Str, blocks: [Block], at: Size) -> Bool {
   proved require is_scanned(blocks, title), at <= title.size
   claim result == model.may_begin_name(title, at)
 
-  proof scanned_at(blocks, title, at)
   (block, lane) = (blocks[block_of(at)], lane_of(at))
   has(block.initial, lane) or (has(block.start, lane) and is_long_enough(title, blocks, at))
 }

@@ -161,13 +161,11 @@ inline fn change(
     is_conversion(rows[8..8 + result], map, title, case, names, blocks)
 
   scan.space_words(proof_only(title), bytes, blocks, edit rows)
-  proof marks_only_codes(names, title, blocks)
   lexicon.mark(names, title, work, rows, edit blocks)
   proof after_marking(blocks, old blocks, title, case, names, work)
   rows.store_le64(0, lead_in)
   size = rewrite.write(title, case, work, blocks, edit bytes, edit rows[8..], edit map)
   proof output_is_text(rows[8..8 + size], map.blocks(), title, case, blocks, 0)
-  prove is_utf8(rows[..8])
   size
 }
 

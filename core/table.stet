@@ -122,16 +122,12 @@ pub fn Table.add(edit self, key: u64, phrase: [u8], is_protected: Bool) {
       @records[offset + phrase.size] = record_end
       @added = proof_only(@added + [new])
       prove is_slot_of(@groups[index][k], @offset_mask, @records, new)
-      proof slots_gain_only(new, @groups, @records, old self)
       return
     }
 
     if (slot & ~@offset_mask) == label {
       rest = @records[Int(slot & @offset_mask)..].strip_prefix(phrase)
-      if rest?.first() == record_end {
-        prove @is_in_slot(slot, key, new)
-        return
-      }
+      if rest?.first() == record_end { return }
 
       alike += 1
     }

@@ -91,9 +91,14 @@ pub fn Trie.match_end(self, row: [u8], start: Size) -> Size {
     invariant longest <= from < row.size - padding,
       passed >= 0,
       spaced.is_match_end(row, start, longest)
+
+    // Each longer match is still ahead.
     invariant @is_on_the_way(words_of(row), start, longest, passed, node, from)
-    invariant longest == start or @has_match(words_of(row), start, longest)
-    invariant node < @paths.size, spaced.leads_to(@paths[node], words_of(row), start, from)
+
+    // The words so far are the node's path, so only a phrase that was added can end here.
+    invariant longest == start or @has_match(words_of(row), start, longest),
+      node < @paths.size,
+      spaced.leads_to(@paths[node], words_of(row), start, from)
     decreases row.size - from
 
     to = from + row[from..].find_or_end(0)

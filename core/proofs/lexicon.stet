@@ -258,21 +258,7 @@ proof fn found_a_phrase(
 
   claim every at in start..end { has_phrase_at(names, title, at, is_protected) }
 
-  prove every at in 0..spelled.size { row[at] == spaced.words_of(row)[at] and spelled[at] != 1 }
   prove spaced.has_word_at(row, start)
-  unfold names.phrases.is_listed_up_to(row, start, end, is_protected)
-  prove every at in start..end { has_phrase_at(names, title, at, is_protected) } by {
-    unfold has_phrase_at(names, title, at, is_protected)
-    prove every phrase in names.phrases.added {
-      if phrase.is_protected == is_protected
-          and spaced.phrase_end(phrase.bytes, 0, spaced.words_of(row), start) == end {
-        model.covers(phrase, title, at)
-      }
-    } by {
-      prove at < occurrence_end(phrase, title, start)
-      unfold model.covers(phrase, title, at)
-    }
-  }
 }
 
 // The row has the words that start in the title's first `size` bytes, and each is whole.
@@ -316,16 +302,7 @@ proof fn word_in_row(row: [u8], title: Str, start: Int, is_bare: Bool, is_folded
   claim every k in at..next - 1 { row[k] != 0 }
   claim spaced.words_of(row) == model.compared_words(title, title.size, is_bare, is_folded)
 
-  unfold is_bare_row(row, title, is_bare, is_folded)
   model.compares_in_order(title, start + 1, title.size, is_bare, is_folded)
-  word = model.compared_word(title, start, is_bare, is_folded)
-  prove spaced.is_whole_word(word), next == at + word.size + 1
-  prove every k in at..next {
-    row[k] == model.compared_words(title, start + 1, is_bare, is_folded)[k]
-  }
-
-  prove every k in at..next - 1 { row[k] == word[k - at] }
-  prove every k in 0..row.size - padding { row[k] == spaced.words_of(row)[k] }
 }
 
 // One of a list's phrases begins with a word up to the one at `last`, and ends at `end` in the row.
@@ -382,7 +359,6 @@ proof fn word_in_phrase(
       }
     } by {
       from = model.compared_words(title, first, is_bare, not is_protected).size
-      unfold has_phrase_at(names, title, at, is_protected)
       prove every phrase in names.phrases.added {
         if phrase.is_protected == is_protected
             and spaced.phrase_end(phrase.bytes, 0, spaced.words_of(row), from) == listed_end {
@@ -390,8 +366,6 @@ proof fn word_in_phrase(
         }
       } by {
         spaced.ends_at_a_zero(phrase.bytes, 0, spaced.words_of(row), from)
-        prove row[listed_end] == 0
-        prove model.reaches(phrase, title, first, at, is_bare)
         unfold model.covers(phrase, title, at)
       }
     }
@@ -439,25 +413,6 @@ proof fn gains_a_form(
   require gains_only(before, first, entries, is_protected), gains_at_most(names, before, phrase)
 
   claim gains_only(names, first, entries, is_protected)
-
-  prove model.stands_for(entries[index], phrase) by {
-    unfold model.stands_for(entries[index], phrase)
-  }
-}
-
-pub proof fn phrase_has_an_entry(
-  names: Lexicon,
-  entries: [Str],
-  title: Str,
-  at: Int,
-  is_protected: Bool,
-) {
-  require has_only(names, entries, is_protected)
-  claim if has_phrase_at(names, title, at, is_protected) {
-    model.has_entry_at(entries, title, at, is_protected)
-  }
-
-  unfold has_phrase_at(names, title, at, is_protected)
 }
 
 // The next word after `done` starts no earlier than `to`, and no word from `to` on is done.

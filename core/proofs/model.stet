@@ -195,6 +195,4 @@ proof fn decoration_is_a_mark(char: Char) {
     Char.of(u32(code)) is some(other)
       and (not letters.is_decoration(other) or letters.kind(other) is :mark)
   }
-
-  if Int(char) < 0x2020 { prove Char.of(u32(Int(char))) == char }
 }

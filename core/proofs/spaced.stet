@@ -95,10 +95,7 @@ pub proof fn matches_itself(phrase: [u8], from: Int, words: [u8], start: Int) {
   decreases phrase.size - from
   claim phrase_end(phrase, from, words, start + from) == start + phrase.size
 
-  if from < phrase.size {
-    matches_itself(phrase, from + 1, words, start)
-    if phrase[from] == 0 { prove gap_end(words, start + from) == start + from + 1 }
-  }
+  if from < phrase.size { matches_itself(phrase, from + 1, words, start) }
 }
 
 spec fn has_single_gaps(bytes: [u8]) -> Bool {
@@ -118,14 +115,10 @@ proof fn folds_between_gaps(text: [u8]) {
       and (has_single_gaps(folded) or not has_single_gaps(text))
   }
 
-  if text.size == 0 {
-    unfold unicode.folded(text)
-  } else {
-    utf8_rest(text)
+  if text.size > 0 {
     (first, rest) = (text[..utf8_width(text[0])], text[utf8_width(text[0])..])
     folds_first_char(text)
     folds_between_gaps(rest)
-    prove text == first + rest
     prove first.count_of(0) == Int(text[0] == 0)
     prove text.count_of(0) == first.count_of(0) + rest.count_of(0)
     prove folded.count_of(0) == unicode.folded(first).count_of(0) + unicode.folded(rest).count_of(0)
@@ -140,12 +133,6 @@ proof fn folds_first_char(text: [u8]) {
 
   claim unicode.folded(text) == unicode.folded(first) + unicode.folded(rest)
   claim unicode.folded(first).size > 0, text[0] != 0 or unicode.folded(first) == [0]
-
-  utf8_rest(text)
-  unfold unicode.folded(text)
-  unfold unicode.folded(first)
-  unfold unicode.folded(rest)
-  prove utf8_chars(first).size == 1
 }
 
 // `fold_simple` claims that it adds no 0 or 1, and that's enough to leave a phrase's words whole.
@@ -160,7 +147,6 @@ pub proof fn folding_keeps_a_phrase(text: [u8]) {
   claim if text.size == 0 { folded.size == 0 }
 
   folds_between_gaps(text)
-  if is_phrase(text) { prove text.count_of(1) == 0, has_single_gaps(text) }
 }
 
 // Any phrase that begins with `path` matches from `start` to `at`, and goes on from there.
@@ -192,7 +178,6 @@ pub proof fn leads_past_a_word(path: [u8], words: [u8], start: Int, at: Int) {
   claim leads_to(path + words[at..to] + [0], words, start, gap_end(words, to))
 
   whole = Phrase { bytes: path + words[at..to], is_protected: false }
-  prove path.is_prefix_of(whole.bytes)
   skips_equal_bytes(whole.bytes, path.size, words, at, to - at)
   longer = path + words[at..to] + [0]
   prove every phrase: Phrase {
@@ -201,8 +186,6 @@ pub proof fn leads_past_a_word(path: [u8], words: [u8], start: Int, at: Int) {
         == phrase_end(phrase.bytes, longer.size, words, gap_end(words, to))
     }
   } by {
-    prove path.is_prefix_of(phrase.bytes)
-    prove phrase.bytes[longer.size - 1] == 0
     skips_equal_bytes(phrase.bytes, path.size, words, at, to - at)
   }
 }

@@ -112,11 +112,6 @@ proof fn after_marking(
   spares_what_is_marked(names, title, case, blocks, work)
 }
 
-proof fn marks_only_codes(names: Lexicon, title: Str, blocks: [Block]) {
-  require scan.keeps_only_codes(blocks, title)
-  claim lexicon.marks_only_listed(names, title, blocks)
-}
-
 proof fn nothing_changes(map: OffsetMap, title: Str, case: Case, names: Lexicon, blocks: [Block]) {
   require has_found_changes(blocks, title, case, :nothing),
     map.source_size == title.size,
@@ -124,7 +119,6 @@ proof fn nothing_changes(map: OffsetMap, title: Str, case: Case, names: Lexicon,
   claim is_conversion(title.bytes, map, title, case, names, blocks)
 
   ready_with_codes(blocks, title, case, :nothing)
-  marks_only_codes(names, title, blocks)
   spares_what_is_marked(names, title, case, blocks, :nothing)
   offsets.unchanged_places(map.blocks(), title.size)
   prove every at in 0..title.size {

@@ -136,19 +136,6 @@ proof fn slots_gain_only(new: Phrase, groups: [Group], records: [u8], was: Table
   spec added = was.added + [new]
 
   claim slots_have_only(added, groups, was.offset_mask, records)
-
-  unfold slots_have_only(was.added, was.groups, was.offset_mask, was.records)
-  prove every i in 0..groups.size, k in 0..slot_count {
-    groups[i][k] == 0
-      or any phrase in added { is_slot_of(groups[i][k], was.offset_mask, records, phrase) }
-  } by {
-    prove added[was.added.size] == new
-    prove every n in 0..was.added.size {
-      if is_slot_of(groups[i][k], was.offset_mask, was.records, was.added[n]) {
-        is_slot_of(groups[i][k], was.offset_mask, records, added[n])
-      }
-    }
-  }
 }
 
 // A match with a record is one with its phrase. A free slot leads to a zero, which matches nothing.
@@ -174,8 +161,6 @@ proof fn equal_bytes_match(record: [u8], row: [u8], start: Int, size: Int) {
         phrase_end(phrase.bytes, 0, words_of(row), start) == start + size
       }
     } by {
-      prove phrase.bytes.size <= size
-      prove phrase.bytes.size == size
       spaced.matches_itself(phrase.bytes, 0, words_of(row), start)
     }
   }
@@ -199,10 +184,4 @@ proof fn slot_matches_only_its_phrase(
   claim table.is_listed_up_to(row, start, end, is_protected: slot >= protected_bit)
 
   unfold slots_have_only(table.added, table.groups, table.offset_mask, table.records)
-  unfold table.is_listed_up_to(row, start, end, is_protected: slot >= protected_bit)
-  prove every phrase in table.added {
-    if is_slot_of(slot, table.offset_mask, table.records, phrase) {
-      is_record(record, phrase.bytes)
-    }
-  }
 }

@@ -192,13 +192,5 @@ proof fn follows_a_path(
     spaced.leads_to(trie.paths[node], words, start, spaced.gap_end(words, to))
   claim if trie.phrase_ends.has(node) { trie.has_match(words, start, to) }
 
-  prove trie.paths[node] == trie.paths[parent] + words[at..to] + [0]
   spaced.leads_past_a_word(trie.paths[parent], words, start, at)
-  if trie.phrase_ends.has(node) {
-    prove every phrase in trie.added {
-      if trie.paths[node] == phrase + [0] { phrase_end(phrase, 0, words, start) == to }
-    } by {
-      prove phrase == trie.paths[parent] + words[at..to]
-    }
-  }
 }
