@@ -2,8 +2,8 @@
 
 ## Open questions
 - **Where are a first word's four characters counted, if the entry and the title differ?** In the
-  title. They differ only for Hangul, whose syllables decompose into two or three letters, and for
-  the Greek mark U+0345, which matches the letter ι in a foreign word.
+  title. The counts differ only where a letter decomposes into several, as a Hangul syllable does,
+  and for the Greek mark U+0345, which matches the letter ι in a foreign word.
 
 ## Rules that must always hold
 1. In a Turkish word, a dotted i stays dotted and a dotless i stays dotless, in every case.

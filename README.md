@@ -39,7 +39,7 @@ An entry matches whole words. It may be a phrase, such as "Tommy Hilfiger", "H&M
 
 There are six apostrophes: ', ’, the backtick (U+0060), ´ (U+00B4), ‘ (U+2018) and ʼ (U+02BC). Every rule treats them alike, in titles and in entries, and each stays as it was typed.
 
-What follows a word and an apostrophe is usually a suffix. It's Turkish unless it's part of such a phrase, and title text doesn't capitalize it: NIKE'İN, Nike'in. An entry may begin there only if its first word has four or more characters, not counting marks. So "Hermès" is spared in "Terre d'Hermès", and the size "S" doesn't keep the end of "LEVI'S". To spare a shorter name there, list it with the word before it. NOTES.md has the finer points.
+What follows a word and an apostrophe is usually a suffix. It's Turkish unless it's part of a listed phrase, and title text doesn't capitalize it: NIKE'İN, Nike'in. An entry may begin there only if its first word has four or more characters, not counting marks. So "Hermès" is spared in "Terre d'Hermès", and the size "S" doesn't keep the end of "LEVI'S". To spare a shorter name there, list it with the word before it. NOTES.md has the finer points.
 
 ## Speed
 Vector code describes each 64 bytes by masks (core/scan.stet), and a title in which nothing changes is just copied. A filter on pairs of words picks the few to look up (core/filter.stet), and a table matches a whole phrase at once (core/table.stet). Letters then change case a block at a time, and only those that aren't Turkish or Latin-1 are changed singly (core/rewrite.stet).
@@ -80,4 +80,4 @@ The tests compare the text and every offset with a plain version (plain.tests). 
 
 **Checked at run time:** no rule relies on that. Some indexes and the output's UTF-8 are still checked, and converting is proved never to fail those checks.
 
-The proofs assume the claims of std and of the unicode package. Their lemmas are in core/proofs/, and `stet prove` takes about two minutes the first time.
+The proofs assume the claims of std and of the unicode package, and that composing or decomposing an entry returns. The lemmas are in core/proofs/, and `stet prove` takes about two minutes the first time.
