@@ -1,34 +1,41 @@
 # Notes
 
 ## Open questions
-- **Where are a first word's four characters counted, if the entry and the title differ?** In the
-  title. The counts differ only where a letter decomposes into several, as a Hangul syllable does,
-  and for the Greek mark U+0345, which matches the letter ι in a foreign word.
+- **Does a house spelling's ẞ make a capital of a typed ß?** In title text it does, since that's the
+  listed capital. In uppercase ß still stays as it is.
+- **Is a combining dot above part of an İ or an ı too?** No, only of an i or I, as the ticket says.
+  After İ or ı it's one more mark, so "adı\u{307}das" doesn't match the house spelling "adidas".
 
 ## Rules that must always hold
-1. In a Turkish word, a dotted i stays dotted and a dotless i stays dotless, in every case.
+1. In a Turkish word, a dotted i stays dotted and a dotless i stays dotless, in every case. A word
+   that goes by a foreign house spelling isn't Turkish.
 2. A listed foreign word never gains a Turkish İ or ı.
 3. A protected spelling is never altered.
 4. A word that contains a digit is never altered.
-5. Only the case of letters changes. Nothing else is added, lost or moved.
+5. Only the case of letters changes. Nothing else is added, lost or moved, except that every i of a
+   foreign house spelling comes out as plain i or I.
 6. An offset leads to the same letter in the other text, even when letters change their byte length.
 7. The text and the offsets are those of the plain version, wherever in a title a word falls.
 8. A listed name whose first word has four or more characters is spared wherever a title has it, also
    after an apostrophe. A shorter one is taken for a suffix there, and rules 2 and 3 leave it out.
+   The characters are counted in the title.
 9. Typing one of the six apostrophes for another changes nothing in the text but that character.
 10. Only codes and listed spellings are kept, and only listed words are foreign.
+11. However a house spelling was typed, title text gives it the listed capitals, and a foreign one
+    has no İ or ı in any case. Only a code, a protected spelling or a match that wins overrides that.
+12. A word that no house spelling matches comes out exactly as it would without those lists.
 
 ## Other rules
 - A protected spelling matches only in its listed case, since the brand "Mavi" is also the word
   "mavi" (blue). List a name as foreign too, to spare the i in its other spellings.
 - A digit keeps all that's joined to it by `-`, `_`, `/`, `.` and apostrophes. So all of
   "tsh-2041-blk" is kept, and so are "siyah/38" and "3'lü".
-- A word with İ or ı isn't matched by an entry with i, so "NİKE" and "nıke" aren't the foreign
-  "Nike". Otherwise listing "kit" would turn the Turkish "kıt" into a foreign word.
-- A foreign word doesn't match without its accents, or with SS for ß, so "Céline" and "Weiß" don't
-  spare "CELINE" and "WEISS". Ignoring accents would confuse Turkish words.
+- On the foreign list, an entry with i doesn't match a word with İ or ı, so "NİKE" and "nıke" aren't
+  the foreign "Nike". Otherwise listing "kit" would turn the Turkish "kıt" into a foreign word.
+- A foreign word or a house spelling doesn't match without its accents, or with SS for ß, so "Céline"
+  and "Weiß" don't spare "CELINE" and "WEISS". Ignoring accents would confuse Turkish words.
 - Title text adds no capital after a word and an apostrophe, or else "Levi's" would become "Levi'S".
-  So it gives "O'neill", unless "O'Neill" is protected.
+  So it gives "O'neill", unless "O'Neill" is a house spelling or protected.
 - A word is a run of letters and digits of any script. Any Unicode number, such as ² or ½, is a digit.
 - A zero-width space or joiner ends a word, as a space does.
 - A combining mark or a soft hyphen belongs to the character before it, and never changes.
@@ -38,7 +45,12 @@
 - An i or I with a combining dot above is one dotted i, which comes out as i or İ. With an
   accent that makes another letter of it, it changes as î and Î do. No other mark affects its dot.
 - A Greek Σ that ends a word of several letters becomes ς.
-- Title text capitalizes every word, including "ve" and "ile".
+- Title text capitalizes every word, including "ve" and "ile", unless it's a house spelling.
 - An entry matches in its composed and its decomposed form (NFC and NFD), as well as the listed one.
 - An entry with no word in it, such as a blank line, is ignored.
 - Entries may overlap, and each one counts. A word that's both protected and foreign is protected.
+- Codes and protected spellings come before house spellings, word by word, and go by what was typed.
+  The other words of the match are still restored.
+- A word of a Turkish house spelling keeps its convention, so it's foreign if the foreign list has it.
+- A dot above still belongs to its i or I if only decorations part them, as in an underlined İ that's
+  decomposed. A foreign house spelling loses that dot too, and its offset leads to the mark before it.
