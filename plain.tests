@@ -118,25 +118,106 @@ fn recased(letter: Char, case: Case, is_turkish: Bool) -> Char {
   }
 }
 
-pub fn convert(title: Str, case: Case, foreign: [Text], protected: [Text]) -> Answer {
+// Whether this is a dot above that follows an i or I, with nothing but decorations between them.
+fn is_dot_of_i(chars: [Char], at: Int) -> Bool {
+  chars[at] == '\u{307}'
+    and chars[..at].last_where(char => not is_decoration(char)) is some('i' | 'I')
+}
+
+// The positions of the characters that count when a word is compared with a house spelling's.
+fn compared_places(chars: [Char], word: Word) -> List<Int> {
+  List
+    .filled_by(word.end - word.start, offset => word.start + offset)
+    .filter(at => not is_decoration(chars[at]) and not is_dot_of_i(chars, at))
+}
+
+fn house_key(chars: [Char], word: Word, is_foreign: Bool) -> List<Char> {
+  compared_places(chars, word).map(at => match chars[at] {
+    'i' | 'I' | 'İ' | 'ı' if is_foreign => 'i'
+    'I' => if marks_after(chars, at).any(is_accent) { 'i' } else { 'ı' }
+    'İ' => 'i'
+    else => unicode.fold_char(chars[at])
+  })
+}
+
+// A house spelling covers a word, and has these letters for it. The lowest rank wins.
+data Cover { rank: (Int, Int, Bool, Int), is_foreign: Bool, letters: List<Char> }
+
+// Adds every occurrence of each of one list's house spellings to the covers of its words.
+fn add_covers(
+  chars: [Char],
+  words: [Word],
+  entries: [Text],
+  is_foreign: Bool,
+  edit covers: [List<Cover>],
+) {
+  keys = words.map(word => house_key(chars, word, is_foreign))
+  for number, entry in entries.map(entry => undecorated(entry)) {
+    for form in [entry, unicode.nfc(entry), unicode.nfd(entry)].map(form => form.char_list()) {
+      entry_words = words_of(form)
+      wanted = entry_words.map(word => house_key(form, word, is_foreign))
+      for first, word in words {
+        end = first + wanted.size
+        if end > words.size or keys[first..end] != wanted or not may_begin_name(word) { continue }
+        for offset, entry_word in entry_words {
+          covers[first + offset].push(Cover {
+            rank: (first, -wanted.size, is_foreign, number),
+            is_foreign,
+            letters: compared_places(form, entry_word).map(at => form[at]),
+          })
+        }
+      }
+    }
+  }
+}
+
+fn case_of(letter: Char) -> Case {
+  if is_in(letter, "Lu") { :upper } else if is_in(letter, "Lt") { :title } else { :lower }
+}
+
+pub fn convert(
+  title: Str,
+  case: Case,
+  foreign: [Text],
+  protected: [Text],
+  foreign_house: [Text] = [],
+  turkish_house: [Text] = [],
+) -> Answer {
   chars = title.char_list()
   words = words_of(chars)
   is_foreign = listed(words, foreign, unicode.fold_simple)
   is_protected = listed(words, protected, text => "{text}")
   is_code = in_codes(chars)
+  var covers = List.filled(words.size, List<Cover>())
+  add_covers(chars, words, foreign_house, is_foreign: true, edit covers)
+  add_covers(chars, words, turkish_house, is_foreign: false, edit covers)
 
   // What each character becomes. It's none for a dot above that became part of its i.
   var output: List<Char?> = chars.map(char => some(char))
   for index, word in words {
     if is_protected[index] or is_code[word.start] { continue }
+    cover = covers[index].min_by(cover => cover.rank)
+    has_plain_i = cover?.is_foreign else false
+    places = if cover is none { [] } else { compared_places(chars, word) }
     for at in word.start..word.end {
       letter = chars[at]
+      if has_plain_i and is_dot_of_i(chars, at) { output[at] = none }
       if is_mark(letter) { continue }
       marks = marks_after(chars, at)
       is_last = at + 1 + marks.size == word.end
       is_initial = at == word.start and not word.is_suffix
-      wanted = if case is :title and not is_initial { Case.lower } else { case }
-      if letter is 'i' | 'I' and marks.first() == '\u{307}' {
+      var wanted = if case is :title and not is_initial { Case.lower } else { case }
+      var house_letter: Char? = none
+      if case is :title and cover is some(winner) {
+        model = winner.letters[places.find(at) else panic("every letter is compared")]
+        (wanted, house_letter) = (case_of(model), model)
+      }
+
+      if has_plain_i and letter is 'i' | 'I' | 'İ' | 'ı' {
+        output[at] = if wanted is :lower { 'i' } else { 'I' }
+      } else if house_letter == 'ẞ' {
+        output[at] = 'ẞ'
+      } else if letter is 'i' | 'I' and marks.first() == '\u{307}' {
         output[at] = recased('İ', wanted, true)
         output[at + 1] = none
       } else if letter == 'Σ' and wanted is :lower and word.start < at and is_last {
@@ -175,4 +256,15 @@ test "the plain version follows each convention, and spares brands and codes" {
 test "the plain version's offsets follow letters that change their size" {
   expect convert("iıa", :upper, [], []).places == [(0, 0), (1, 2), (3, 3), (4, 4)]
   expect convert("I\u{307}A", :lower, [], []).places == [(0, 0), (3, 1), (4, 2)]
+}
+
+test "the plain version restores house spellings, and each word goes by one match" {
+  title = "NİKE AIR WINFLO İLE ILE nıke XL"
+  house: List<Text> = ["AIR Winflo", "NIKE", "Nike Air", "nike air", "xl"]
+  cased = Case.all.map(case => convert(title, case, [], ["XL"], house, ["ile"]).text)
+  expect cased == [
+    "NIKE AIR WINFLO İLE ILE NIKE XL",
+    "nike air winflo ile ıle nike XL",
+    "Nike Air Winflo ile Ile NIKE XL",
+  ]
 }
