@@ -165,3 +165,25 @@ pub fn change_case_at(text: Str, at: Size, case: Case, convention: Convention) -
 
   (change_case(letter, case, convention), size)
 }
+
+// Whether a dot above is at `at` that belongs to an i or I. Only decorations may part them.
+pub fn is_dot_of_i(text: Str, at: Size) -> Bool {
+  require at < text.size, text.is_boundary(at)
+
+  char_at(text, at).0 == dot_above
+    and unicode.split_suffix_where(text[..at], is_decoration).0.bytes.last() is some('i' | 'I')
+}
+
+// Returns what's compared with a house spelling for the character at `at`, if anything is. That's
+// its folded form, except that every dotted i gives i, and every dotless one gives I.
+pub fn key_char(text: Str, at: Size) -> Char? {
+  require at < text.size, text.is_boundary(at)
+
+  match char_at(text, at).0 {
+    'i' | 'İ' => 'i'
+    'ı' => 'I'
+    'I' => if change_case_at(text, at, :lower, :turkish).0 == 'i' { 'i' } else { 'I' }
+    char if is_decoration(char) or is_dot_of_i(text, at) => none
+    char => unicode.fold_char(char)
+  }
+}
