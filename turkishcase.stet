@@ -19,7 +19,8 @@ import ./core/stages { Scratch }
 // This is `:upper`, `:lower` or `:title`.
 pub type Case = letters.Case
 
-// The foreign words and protected spellings. Build it once, with `Lexicon.new(foreign, protected)`.
+// The foreign words, protected spellings and house spellings. Build it once, with
+// `Lexicon.new(foreign, protected, foreign_house, turkish_house)`.
 pub type Lexicon = lexicon.Lexicon
 
 // A converted title, with the map between its byte offsets and those of its source.

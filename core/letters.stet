@@ -79,6 +79,15 @@ fn is_accent(mark: Char) -> Bool {
   unicode.compose_chars('I', mark) is not none or mark is '\u{340}' | '\u{341}' | '\u{344}'
 }
 
+// A character that has no case counts as small.
+pub fn case_of(char: Char) -> Case {
+  match unicode.category(char) {
+    :uppercase_letter => :upper
+    :titlecase_letter => :title
+    else => :lower
+  }
+}
+
 pub fn change_case(letter: Char, case: Case, convention: Convention) -> Char {
   claim if convention is :turkish and letter is 'i' | 'İ' {
     result == if case is :lower { 'i' } else { 'İ' }

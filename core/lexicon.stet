@@ -8,13 +8,14 @@ part proofs/lexicon
 import unicode
 import ./bits { block_size }
 import ./filter { Filter }
+import ./house { House }
 import ./letters
 import ./model { occurrence_end }
 import ./scan { Block, Work, foreign_bit, is_scanned, kept_bit, may_begin_name }
 import ./spaced { Phrase, hash_at, is_phrase, padding, word_end, word_hash }
 import ./table { Table, Words, pair_key }
 
-pub type Lexicon { phrases: Table, filters: [Filter; 2] }
+pub type Lexicon { phrases: Table, filters: [Filter; 2], internal readonly house: House? }
 
 // The table has the phrase, and each filter that a title may need it in lets it through.
 pub spec fn is_listed(names: Lexicon, phrase: Phrase) -> Bool {
@@ -45,39 +46,36 @@ const protected_only = 0
 const both_lists = 1
 
 // Each entry may be a word or a phrase. It matches whole words, whatever separates them. A foreign
-// entry matches in any case, and a protected one only as it's spelled.
-pub fn Lexicon.new(foreign: [Str] = [], protected: [Str] = []) -> Lexicon {
+// entry matches in any case, and a protected one only as it's spelled. A house spelling matches in
+// any case, and title text gives it the entry's capitals.
+pub fn Lexicon.new(
+  foreign: [Str] = [],
+  protected: [Str] = [],
+  foreign_house: [Str] = [],
+  turkish_house: [Str] = [],
+) -> Lexicon {
   claim every entry in protected { has_entry(result, entry, is_protected: true) }
   claim every entry in foreign { has_entry(result, entry, is_protected: false) }
   claim has_only(result, protected, is_protected: true),
     has_only(result, foreign, is_protected: false)
 
-  (foreign_count, foreign_size) = estimate(foreign, entry => entry.has('i') or entry.has('I'))
-  (protected_count, protected_size) = estimate(protected, _ => true)
+  (foreign_count, foreign_size) = table.estimate(foreign, entry => entry.has('i') or entry.has('I'))
+  (protected_count, protected_size) = table.estimate(protected, _ => true)
   count = foreign_count + protected_count
   var lexicon = Lexicon {
     phrases: Table.new(count, foreign_size + protected_size),
     filters: [Filter.new(protected_count), Filter.new(count)],
+    house: if foreign_house.is_empty() and turkish_house.is_empty() {
+      none
+    } else {
+      House.new(foreign_house, turkish_house)
+    },
   }
 
   lexicon.add(foreign, is_protected: false)
   lexicon.add(protected, is_protected: true)
   lexicon.phrases.shrink_to_fit()
   lexicon
-}
-
-// Guesses how many phrases a list gives, and their size. A wrong guess only costs time or memory.
-// An ASCII entry gives one if it's wanted, and any other usually gives a decomposed form too.
-fn estimate(entries: [Str], is_wanted: fn(Str) -> Bool) -> (Size, Size) {
-  claim result.1 <= table.max_size
-
-  var count: Size = 0, size: Size = 0
-  for entry in entries {
-    forms = if entry.bytes.is_ascii() { Int(is_wanted(entry)) } else { 2 }
-    (count, size) = (count + forms, min(size + forms * (entry.size + 1), table.max_size))
-  }
-
-  (count, size)
 }
 
 // The working memory for adding entries.

@@ -373,9 +373,12 @@ fn rare_letter(title: Str, at: Size, case: Case, blocks: [Block]) -> (Char, Size
   proof model.utf8_around(title, at + 1)
   block = blocks[block_of(at)]
   lane = lane_of(at)
-  wanted = if case is :title and not has(block.initial, lane) { Case.lower } else { case }
+  wanted = if case is :title { scan.marked_case(title, blocks, at) } else { case }
   convention = if has(block.foreign, lane) { Convention.foreign } else { Convention.turkish }
   (letter, size) = letters.change_case_at(title, at, wanted, convention)
+
+  // Only a house spelling that has ẞ asks for this.
+  if case is :title and wanted is :upper and title[at..at + size] == "ß" { return ('ẞ', size) }
   if wanted is :lower and title[at..at + size] == "Σ" {
     next = at + size + letters.leading_marks(title[at + size..]).size
     if at > 0 and is_in_word(blocks, at - 1) and not is_in_word(blocks, next) { return ('ς', size) }

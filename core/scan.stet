@@ -18,6 +18,7 @@ pub data Block {
   compound: u64 = 0,      // Every byte of a word, a joiner or an apostrophe.
   kept: u64 = 0,          // The bytes that mustn't be altered.
   foreign: u64 = 0,       // The bytes that follow the foreign convention.
+  capital: u64 = 0,       // The first byte of a letter that's a capital in title text.
   upper: u64 = 0,         // The last byte of a common capital.
   lower: u64 = 0,         // The last byte of a common small letter.
   any_i: u64 = 0,         // The last byte of an i, I, ı or İ.
@@ -154,10 +155,10 @@ pub inline fn find_changes(title: ProofOnly<Str>, case: Case, edit blocks: [Bloc
   claim marks_changes(blocks, title, case), is_enough(result, title, case)
 
   everywhere = if case is :upper { ~u64(0) } else { 0 }
-  at_initials = if case is :title { ~u64(0) } else { 0 }
-  var any_changed: u64 = 0, any_i: u64 = 0, any_rare: u64 = 0, last_initial: u64 = 0
+  in_title = if case is :title { ~u64(0) } else { 0 }
+  var any_changed: u64 = 0, any_i: u64 = 0, any_rare: u64 = 0, last_capital: u64 = 0
   bits.each_index(blocks.size, index => {
-    invariant last_initial == block_before(old blocks, index).initial
+    invariant last_capital == block_before(old blocks, index).capital
     invariant every i in 0..index {
       blocks[i] == with_changes((old blocks)[i], block_before(old blocks, i), case)
     }
@@ -167,20 +168,24 @@ pub inline fn find_changes(title: ProofOnly<Str>, case: Case, edit blocks: [Bloc
     invariant (any_rare == 0) == every i in 0..index { uncommon_in_words((old blocks)[i]) == 0 }
 
     edit block = blocks[index]
-    initial_ends = block.initial | (advance(block.initial, last_initial) & block.second)
-    capitals = everywhere | (at_initials & initial_ends)
+    capitals = everywhere | (in_title & capital_ends(block, last_capital))
     wrong = (block.lower & capitals) | (block.upper & ~capitals)
     block.changed = wrong & ~(block.kept | block.rare)
     any_changed |= block.changed
     any_i |= block.changed & block.any_i & ~block.second
     any_rare |= block.unclassified & block.word
-    last_initial = block.initial
+    last_capital = block.capital
   })
 
   proof after_finding_changes(blocks, old blocks, title, case)
   if any_rare != 0 { return :rare_letters }
   if any_changed == 0 { return :nothing }
   if any_i == 0 { :letters_but_no_i } else { :common_letters }
+}
+
+// Moves each common letter's bit in `capital` to its last byte.
+inline fn capital_ends(block: Block, last_capital: u64) -> u64 {
+  (block.capital & ~block.second) | (advance(block.capital, last_capital) & block.second)
 }
 
 // The rows have the title's folded words and then its spelled ones, each up to `done`.
@@ -406,6 +411,7 @@ inline fn find_initials_and_codes(edit blocks: [Block]) -> u64 {
     edit block = blocks[index]
     block.start = block.word & ~advance(block.word, last.word)
     block.initial = block.start & ~advance(block.apostrophe, last.apostrophe)
+    block.capital = block.initial
     block.kept = bits.fill_forward(block.kept | (last.kept >> 63), block.compound)
     late |= late_digits(block, last)
     last = block
@@ -580,4 +586,29 @@ pub inline fn mark_kept(edit blocks: [Block], start: Size, end: Size) {
 
     blocks[index].kept |= span
   })
+}
+
+pub inline fn clear_capitals(edit blocks: [Block], start: Size, end: Size) {
+  require start <= end < blocks.size * block_size
+
+  bits.each_block(start, end, (index, span) => { blocks[index].capital &= ~span })
+}
+
+// A few letters beyond ASCII have two capitals, as ǆ has ǅ and Ǆ. The uppercase one is asked for by
+// marking the letter's second byte too.
+pub inline fn mark_capital(title: Str, edit blocks: [Block], at: Size, case: Case) {
+  require at < title.size < blocks.size * block_size
+
+  second = at + Int(case is :upper and title[at] >= 0x80)
+  blocks[block_of(at)].capital |= bit(lane_of(at))
+  blocks[block_of(second)].capital |= bit(lane_of(second))
+}
+
+// Returns the case that the letter at `at` takes in title text.
+pub inline fn marked_case(title: Str, blocks: [Block], at: Size) -> Case {
+  require at < title.size < blocks.size * block_size
+
+  if not has(blocks[block_of(at)].capital, lane_of(at)) { return :lower }
+  is_upper = title[at] >= 0x80 and has(blocks[block_of(at + 1)].capital, lane_of(at + 1))
+  if is_upper { :upper } else { :title }
 }

@@ -3,6 +3,7 @@
 part proofs/stages
 
 import ./bits { block_size }
+import ./keys { Keys }
 import ./letters { Case }
 import ./lexicon { Lexicon }
 import ./model { letter_size, starts_letter }
@@ -11,8 +12,8 @@ import ./rewrite { converted }
 import ./scan { Block, Work }
 import ./spaced { Phrase }
 
-// The working memory for a long title.
-pub data Scratch { blocks: List<Block> = [], rows: List<u8> = [] }
+// The working memory for a long title, and for finding house spellings.
+pub data Scratch { blocks: List<Block> = [], rows: List<u8> = [], keys: Keys = Keys.new() }
 
 // The standard check for UTF-8 begins by searching for a byte beyond ASCII, which costs a wrongly
 // predicted branch. So the output is checked behind these eight bytes, which are six spaces and a
@@ -78,7 +79,7 @@ pub inline fn run(
   claim is_conversion(text.bytes, map, title, case, names, result)
 
   if scan.block_count(title) <= max_short_blocks {
-    run_short(title, case, names, edit text, edit map)
+    run_short(title, case, names, edit scratch.keys, edit text, edit map)
   } else {
     run_long(title, case, names, edit scratch, edit text, edit map)
   }
@@ -88,6 +89,7 @@ simd fn run_short(
   title: Str,
   case: Case,
   names: Lexicon,
+  edit keys: Keys,
   edit text: Text,
   edit map: OffsetMap,
 ) -> Marks {
@@ -97,6 +99,7 @@ simd fn run_short(
   var room = [Block {}; max_short_blocks], bytes = [u8(0); (max_short_blocks + 1) * block_size]
   edit blocks = room[..scan.block_count(title)]
   scan.read(title, edit bytes, edit blocks)
+  if names.house is some(house) { house.mark(title, case, edit keys, edit blocks) }
   work = scan.find_changes(proof_only(title), case, edit blocks)
   map.reset(title.size)
   text.clear()
@@ -125,6 +128,10 @@ simd fn run_long(
   // The scan's copy of the title is finished with before `text` is written, so they share memory.
   var bytes = replace(edit text, "").into_bytes(), size: Size? = none
   scan.read_any(title, edit bytes, edit scratch.blocks)
+  if names.house is some(house) {
+    house.mark(title, case, edit scratch.keys, edit scratch.blocks)
+  }
+
   work = scan.find_changes(proof_only(title), case, edit scratch.blocks)
   map.reset(title.size)
   if work is not :nothing {

@@ -47,7 +47,7 @@ pub type Table {
 type Group = [u32; 16]
 
 // A slot's offset has at most 31 bits, so the records are never much larger than this.
-pub const max_size = 1 << 31
+const max_size = 1 << 31
 
 const slot_count = 15
 const max_alike = 4  // A match is compared with every record that has its tag.
@@ -79,6 +79,20 @@ pub fn Table.new(phrase_count: Size, size: Size) -> Table {
     more_foreign: Trie.new(),
     more_protected: Trie.new(),
   }
+}
+
+// Guesses how many phrases a list gives, and their size. A wrong guess only costs time or memory.
+// An ASCII entry gives one if it's wanted, and any other usually gives a decomposed form too.
+pub fn estimate(entries: [Str], is_wanted: fn(Str) -> Bool) -> (Size, Size) {
+  claim result.1 <= max_size
+
+  var count: Size = 0, size: Size = 0
+  for entry in entries {
+    forms = if entry.bytes.is_ascii() { Int(is_wanted(entry)) } else { 2 }
+    (count, size) = (count + forms, min(size + forms * (entry.size + 1), max_size))
+  }
+
+  (count, size)
 }
 
 // A phrase of one word has that word's hash as its key, and a longer one has this.
