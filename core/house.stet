@@ -141,6 +141,7 @@ fn House.restore(
   edit blocks: [Block],
 ) {
   (start, end) = (keys.sources[from], keys.sources[found.end])
+  if not found.is_turkish { scan.mark_plain_i(edit blocks, start, end) }
   if case is not :title { return }
 
   capitals = if found.is_turkish {

@@ -6,7 +6,8 @@ import unicode
 pub type Case = upper | lower | title
 
 // Turkish pairs i with İ and ı with I. The foreign convention is Unicode's, which pairs i with I.
-pub type Convention = turkish | foreign
+// In a foreign house spelling, İ and ı are taken for that pair too.
+pub type Convention = turkish | foreign | plain_i
 
 // A `mark` belongs to the character before it. A `joiner` holds the parts of a stock code together,
 // and so does an `apostrophe`, which also sets a suffix off from a name.
@@ -101,11 +102,16 @@ pub fn change_case(letter: Char, case: Case, convention: Convention) -> Char {
     result == if case is :lower { 'i' } else { 'I' }
   }
 
+  claim if convention is :plain_i and letter is 'i' | 'I' | 'İ' | 'ı' {
+    result == if case is :lower { 'i' } else { 'I' }
+  }
+
   // No letter grows by more than one byte.
   claim result.utf8_size() <= letter.utf8_size() + 1 by { small_letters_stay_small(letter) }
 
   (small, capital): (Char, Char) = match letter {
     'i' | 'I' if convention is :foreign => ('i', 'I')
+    'i' | 'I' | 'İ' | 'ı' if convention is :plain_i => ('i', 'I')
     'i' | 'İ' => ('i', 'İ')
     'ı' | 'I' => ('ı', 'I')
     else => return match case {

@@ -35,6 +35,8 @@ test change_case {
   'i', :upper, :foreign => 'I'
   'I', :lower, :foreign => 'i'
   'İ', :lower, :foreign => 'i'
+  'İ', :upper, :plain_i => 'I'
+  'ı', :lower, :plain_i => 'i'
   'ğ', :title, :turkish => 'Ğ'
   'ǆ', :title, :turkish => 'ǅ'
   'ß', :upper, :foreign => 'ß'

@@ -177,24 +177,29 @@ inline fn write_blocks(
   to
 }
 
-// The last bytes of the i's that change between i and İ, or between ı and I.
+// The last bytes of the i's that change their size: those that change between i and İ or between ı
+// and I, and every İ and ı of a foreign house spelling.
 inline fn resized(block: Block) -> u64 {
-  block.changed & ~block.kept & block.any_i & (block.second | ~block.foreign)
+  shrinking = block.second & (block.changed | block.plain_i)
+  growing = block.changed & ~(block.second | block.foreign | block.plain_i)
+  (shrinking | growing) & block.any_i & ~block.kept
 }
 
-// Changes the last byte of each common letter that's in the wrong case.
+// Changes the last byte of each common letter that's in the wrong case, or that changes its size.
 inline fn changed_row(block: Block, source: [u8]) -> Row {
   require source.size == block_size
   claim every k in 0..block_size { result[k] == changed_byte(block, k, source[k]) }
 
-  (changed, turkish_i) = (block.changed & ~block.kept, resized(block))
+  // Resizing an i changes its case, so one that was in the right case is then flipped back.
+  turkish_i = resized(block)
+  to_flip = (block.changed & ~block.kept) ^ turkish_i
   var row: Row = [0; block_size], others: Row = [0; block_size]
   for k in 0..block_size { others[k] = source[k] ^ turkish_i_flips[Int(source[k] & 63)] }
-  for k in 0..block_size { row[k] = flipped(source[k], has(changed, k)) }
   for k in 0..block_size {
-    row[k] = if has(turkish_i, k) { others[k] } else { row[k] }
+    row[k] = if has(turkish_i, k) { others[k] } else { source[k] }
   }
 
+  for k in 0..block_size { row[k] = flipped(row[k], has(to_flip, k)) }
   row
 }
 
@@ -374,7 +379,14 @@ fn rare_letter(title: Str, at: Size, case: Case, blocks: [Block]) -> (Char, Size
   block = blocks[block_of(at)]
   lane = lane_of(at)
   wanted = if case is :title { scan.marked_case(title, blocks, at) } else { case }
-  convention = if has(block.foreign, lane) { Convention.foreign } else { Convention.turkish }
+  convention = if has(block.plain_i, lane) {
+    Convention.plain_i
+  } else if has(block.foreign, lane) {
+    Convention.foreign
+  } else {
+    Convention.turkish
+  }
+
   (letter, size) = letters.change_case_at(title, at, wanted, convention)
 
   // Only a house spelling that has ẞ asks for this.

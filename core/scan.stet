@@ -18,6 +18,7 @@ pub data Block {
   compound: u64 = 0,      // Every byte of a word, a joiner or an apostrophe.
   kept: u64 = 0,          // The bytes that mustn't be altered.
   foreign: u64 = 0,       // The bytes that follow the foreign convention.
+  plain_i: u64 = 0,       // The bytes of a foreign house spelling, whose İ and ı become i or I.
   capital: u64 = 0,       // The first byte of a letter that's a capital in title text.
   upper: u64 = 0,         // The last byte of a common capital.
   lower: u64 = 0,         // The last byte of a common small letter.
@@ -171,7 +172,7 @@ pub inline fn find_changes(title: ProofOnly<Str>, case: Case, edit blocks: [Bloc
     capitals = everywhere | (in_title & capital_ends(block, last_capital))
     wrong = (block.lower & capitals) | (block.upper & ~capitals)
     block.changed = wrong & ~(block.kept | block.rare)
-    any_changed |= block.changed
+    any_changed |= block.changed | block.plain_i
     any_i |= block.changed & block.any_i & ~block.second
     any_rare |= block.unclassified & block.word
     last_capital = block.capital
@@ -586,6 +587,12 @@ pub inline fn mark_kept(edit blocks: [Block], start: Size, end: Size) {
 
     blocks[index].kept |= span
   })
+}
+
+pub inline fn mark_plain_i(edit blocks: [Block], start: Size, end: Size) {
+  require start <= end < blocks.size * block_size
+
+  bits.each_block(start, end, (index, span) => { blocks[index].plain_i |= span })
 }
 
 pub inline fn clear_capitals(edit blocks: [Block], start: Size, end: Size) {

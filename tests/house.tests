@@ -18,8 +18,66 @@ fn cases(title: Str, names: Lexicon) -> Text {
   Case.all.map(case => copy turkishcase.convert(title, case, names).text).join(" | ")
 }
 
+// Each offset in the title leads to the one that's paired with it, and back again.
+fn expect_offsets(title: Str, case: Case, pairs: [(Int, Int)]) {
+  cased = turkishcase.convert(title, case, shop())
+  for (source, output) in pairs {
+    expect cased.to_output(source) == output and cased.to_source(output) == source
+  }
+}
+
+test "a foreign house spelling has a plain i, however it was typed" {
+  title = each("LC WAİKİKİ SLIM FIT GÖMLEK VE KEMER", "lc waıkıkı slim fit gömlek ve kemer")
+  expect cases(title, shop())
+    == "LC WAIKIKI SLIM FIT GÖMLEK VE KEMER | lc waikiki slim fit gömlek ve kemer"
+      + " | LC Waikiki Slim Fit Gömlek ve Kemer"
+}
+
+test "a foreign house spelling has a plain i, however it was listed" {
+  (listed, typed) = (each("İ", "I", "I\u{307}"), each("i", "I", "İ", "ı", "i\u{307}", "I\u{307}"))
+  names = Lexicon.new(foreign_house: ["{listed}kı"])
+  expect cases("{typed}K{typed}", names) == "IKI | iki | Iki"
+}
+
+test "a house spelling's suffix is treated as any other" {
+  expect cases("İPHONE'UN KILIFI İLE usb kablo", shop())
+    == "IPHONE'UN KILIFI İLE USB KABLO | iphone'un kılıfı ile usb kablo"
+      + " | iPhone'un Kılıfı ile USB Kablo"
+  expect title_text("ADIDAS'S s beden", shop()) == "adidas's S Beden"
+}
+
+test "offsets follow a restored letter that changes its size" {
+  expect_offsets("İPHONE'UN KILIFI İLE usb kablo", :title, [(2, 1), (18, 20), (32, 33)])
+  expect turkishcase.convert("İPHONE'UN KILIFI İLE usb kablo", :title, shop()).to_output(1) == 0
+}
+
+test "a foreign house spelling loses a combining dot above" {
+  expect cases("ADI\u{307}DAS TAYT", shop()) == "ADIDAS TAYT | adidas tayt | adidas Tayt"
+  expect_offsets("ADI\u{307}DAS TAYT", each(Case.all), [(5, 3)])
+}
+
+test "codes and protected spellings come first, word by word" {
+  expect cases("İPHONE-15 50ML xl XL", shop())
+    == "İPHONE-15 50ML XL XL | İPHONE-15 50ML xl XL | İPHONE-15 50ML XL XL"
+  expect title_text("lc WAİKİKİ", shop(protected: ["XL", "WAİKİKİ"])) == "LC WAİKİKİ"
+  expect title_text("İPHONE 15 pro", Lexicon.new(foreign_house: ["iPhone 15 PRO"]))
+    == "iPhone 15 PRO"
+}
+
+test "a foreign house spelling takes a Turkish word, unless that's a house spelling too" {
+  expect title_text("kıt kit KIT", Lexicon.new(foreign_house: ["Kit"])) == "Kit Kit Kit"
+  expect cases("kıt kit KIT", Lexicon.new(foreign_house: ["Kit"], turkish_house: ["Kıt"]))
+    == "KIT KIT KIT | kıt kit kıt | Kıt Kit Kıt"
+}
+
+test "matches may overlap, and each counts" {
+  names = Lexicon.new(foreign_house: ["AIR Winflo", "NIKE", "Nike Air", "nike air"])
+  expect title_text("NIKE AIR WINFLO nıke", names) == "Nike Air Winflo NIKE"
+}
+
 test "title text has the listed capitals, and the title's own punctuation" {
   expect title_text("TERRE D'HERMÈS 50 ML", shop()) == "Terre D'Hermès 50 ml"
+  expect title_text("o´neıll mayo", shop()) == "O´Neill Mayo"
   expect title_text("lc-waikiki", shop()) == "LC-Waikiki"
   expect title_text("HERME\u{300}S", shop()) == "Herme\u{300}s"
   expect title_text("Usb Ve Kablo", shop()) == "USB ve Kablo"
