@@ -189,6 +189,11 @@ pub fn is_dot_of_i(text: Str, at: Size) -> Bool {
     and unicode.split_suffix_where(text[..at], is_decoration).0.bytes.last() is some('i' | 'I')
 }
 
+// Whether such a dot is at `at`, and something does part it from its i. It takes any offset.
+pub fn is_parted_dot(text: Str, at: Size) -> Bool {
+  0 < at < text.size and text[at] == 0xcc and text[at - 1] >= 0x80 and is_dot_of_i(text, at)
+}
+
 // Returns what's compared with a house spelling for the character at `at`, if anything is. That's
 // its folded form, except that every dotted i gives i, and every dotless one gives I.
 pub fn key_char(text: Str, at: Size) -> Char? {

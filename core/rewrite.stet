@@ -247,8 +247,9 @@ inline fn copy_block(changes: Changes, row: Row, source: [u8], edit out: [u8]) -
   to + block_size
 }
 
-// Changes each rare letter in `bytes`, and marks those whose size changes in `changes`. Returns the
-// bytes that there wasn't room for.
+// Changes each rare letter in `bytes`, and marks those whose size changes in `changes`. It also
+// drops the dots that a foreign house spelling still has. Returns the bytes that there wasn't room
+// for.
 fn change_rare_letters(
   title: Str,
   case: Case,
@@ -267,13 +268,19 @@ fn change_rare_letters(
       has_none_to_stage(title, blocks, done, index * block_size)
 
     proof rare_by_mask(blocks, title, index)
-    for lane in bits.lanes(blocks[index].rare & ~blocks[index].kept) {
+    block = blocks[index]
+    for lane in bits.lanes((block.rare | block.plain_i) & ~block.kept) {
       invariant is_staged(bytes, changes, additions, title, case, blocks, done),
         has_none_to_stage(title, blocks, done, index * block_size + _rest.lane())
 
       at = index * block_size + lane
       proof stage_past(bytes, changes, additions, title, case, blocks, done, at)
-      change_rare_letter(title, at, case, blocks, edit bytes, edit changes, edit additions)
+      if has(block.rare, lane) {
+        change_rare_letter(title, at, case, blocks, edit bytes, edit changes, edit additions)
+      } else if letters.is_parted_dot(title, at) {
+        drop_dot(title, at, edit bytes, edit changes)
+      }
+
       spec done = at + 1
     }
   }
@@ -364,6 +371,13 @@ inline fn put_letter(
     additions.push(Addition { at: last, byte: utf8_byte(letter, size - 1) })
     changes[block_of(last)].added |= bit(lane_of(last))
   }
+}
+
+// Drops the two bytes of the dot above at `at`.
+fn drop_dot(title: Str, at: Size, edit bytes: [u8], edit changes: [Changes]) {
+  // Both are written over the byte before them, so the last has to put that back.
+  bytes[at + 1] = title[at - 1]
+  for gone in at..at + 2 { changes[block_of(gone)].dropped |= bit(lane_of(gone)) }
 }
 
 // Returns what the rare letter at `at` becomes, and the number of bytes that it replaces.

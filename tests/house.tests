@@ -56,6 +56,16 @@ test "a foreign house spelling loses a combining dot above" {
   expect_offsets("ADI\u{307}DAS TAYT", each(Case.all), [(5, 3)])
 }
 
+// Decomposing an underlined İ puts the underline before the dot.
+test "a foreign house spelling loses a dot that a decoration parts from its i" {
+  mark = each("\u{332}", "\u{ad}\u{e0100}")
+  title = "ADI{mark}\u{307}DAS"
+  expect cases(title, shop()) == "ADI{mark}DAS | adi{mark}das | adi{mark}das"
+  expect_offsets(title, each(Case.all), [(3, 3), (5 + mark.size, 3 + mark.size)])
+  expect cases(title, shop(protected: ["ADİDAS"])) == "{title} | {title} | {title}"
+  expect title_text("I{mark}\u{307}LE", shop()) == "i{mark}\u{307}le"
+}
+
 test "codes and protected spellings come first, word by word" {
   expect cases("İPHONE-15 50ML xl XL", shop())
     == "İPHONE-15 50ML XL XL | İPHONE-15 50ML xl XL | İPHONE-15 50ML XL XL"
