@@ -307,6 +307,92 @@ test "generated titles and entries match the plain version" (seed: u32, count: u
   }
 }
 
+// The same for a house spelling, in which each letter may have another case, and each i another
+// dot.
+fn any_house_entry(edit rng: random.Rng, words: [Text]) -> Text {
+  any_i = ["i", "I", "İ", "ı", "I\u{307}"]
+  var entry = ""
+  for char in any_entry(edit rng, words).chars {
+    match rng.below(6) {
+      0 => entry.push_char(unicode.upper_char(char))
+      1 => entry.push_char(unicode.lower_char(char))
+      2 => entry.push_char(unicode.title_char(char))
+      3 if char is 'i' | 'I' | 'İ' | 'ı' => entry.add(any_i[rng.below(any_i.size)])
+      else => entry.push_char(char)
+    }
+  }
+
+  entry
+}
+
+fn strs(entries: [Text]) -> List<Str> { entries.map(entry => entry[..]) }
+
+// Compares a title's three cases with the plain version's. `lists` has the four of a Lexicon.
+fn expect_plain_with(title: Str, lists: [List<Text>; 4], edit converter: Converter) {
+  names = Lexicon.new(strs(lists[0]), strs(lists[1]), strs(lists[2]), strs(lists[3]))
+  var cased = Cased.new()
+  for case in Case.all {
+    converter.convert(title, case, names, edit cased)
+    expect_plain(cased, plain.convert(title, case, lists[0], lists[1], lists[2], lists[3]))
+  }
+}
+
+test "generated titles and house spellings match the plain version" (seed: u32, count: u8) {
+  set_time_limit(120s)
+  var rng = random.new(seed), converter = Converter.new()
+  dotted = "i\u{307} I\u{307}n I\u{332}\u{307} i\u{ad}\u{307}"
+
+  // With very few pieces, the matches often overlap and tie.
+  for pieces in [
+    "a ı i",
+    "{pieces_without_i}",
+    "{common_pieces}",
+    "{common_pieces} {dotted} {rare_pieces}",
+  ] {
+    words = any_words(edit rng, 1 + count % 60, pieces.words().list())
+    lists = [
+      List.filled_by(rng.below(4), _ => any_entry(edit rng, words)),
+      List.filled_by(rng.below(3), _ => any_entry(edit rng, words)),
+      List.filled_by(rng.below(8), _ => any_house_entry(edit rng, words)),
+      List.filled_by(rng.below(8), _ => any_house_entry(edit rng, words)),
+    ]
+
+    trace((words.join(""), lists))
+    expect_plain_with(words.join(""), lists, edit converter)
+  }
+}
+
+test "house spellings match the plain version wherever a block ends" {
+  long = "mİ".repeat(50)
+  words =
+    each("LC  WAİKİKİ'Yİ çığ İLE d’ıphone {long}", "ǆǆ I\u{307}I\u{332}\u{307}ı groß ⱥ\u{212a}")
+  foreign: List<Text> = ["LC Waikiki", "iPhone", "Mi".repeat(50), "iIi", "Ⱥk"]
+  turkish: List<Text> = ["ÇıĞ", "ile", "Ǆǅ", "GROẞ"]
+  var converter = Converter.new()
+  expect_plain_with(" ".repeat(each(0..=64)) + words, [[], [], foreign, turkish], edit converter)
+}
+
+test "house spellings match the plain version when many begin alike" {
+  foreign = List.filled_by(30, size => "Calvin KLEIN {"iI".repeat(size + 1)}")
+  turkish = List.filled_by(30, size => "calvin klein {"Iı".repeat(2 * size + 1)}")
+  title = "CALVİN - KLEİN {each("I", "İ").repeat(each(2, 4, 58, 60, 62))}"
+  var converter = Converter.new()
+  expect_plain_with(title, [[], [], foreign, turkish], edit converter)
+}
+
+test "every character that has a case matches the plain version in a house spelling" {
+  set_time_limit(120s)
+  var converter = Converter.new()
+  for code in 0..0x11_0000 {
+    char = Char.of(u32(code)) else continue
+    (upper, lower) = (unicode.upper_char(char), unicode.lower_char(char))
+    if upper == char and lower == char and char != 'ß' { continue }
+    title = "{char}{char}ı {upper}{lower}ı x{char}{char}"
+    lists: [List<Text>; 4] = [[], [], ["{char}{lower}i"], ["x{upper}{char}"]]
+    expect_plain_with(title, lists, edit converter)
+  }
+}
+
 test "a marketplace's titles match the plain version" {
   set_time_limit(120s)
   var feed = Feed.new(1, protected_count: 10, word_count: 100)

@@ -125,3 +125,9 @@ test "a house spelling with no word is ignored" {
   names = Lexicon.new(foreign_house: ["", "&"], turkish_house: [" ", "\u{301}"])
   expect cases("bir & iki", names) == cases("bir & iki", Lexicon.new())
 }
+
+test "a long house spelling that overlaps itself doesn't take long to match" {
+  entry = "Zi zI ".repeat(500)
+  expect title_text("zİ ".repeat(3000), Lexicon.new(foreign_house: [entry]))
+    == entry + "zI ".repeat(2000)
+}

@@ -291,3 +291,90 @@ test "an entry spares nothing that only nearly matches it" (seed: u32, is_protec
     == "Iİ {if is_protected { typed } else { unicode.upper(typed) }}"
       + turkishcase.convert(after, :upper, no_names).text
 }
+
+// Types each letter in either case. With `is_foreign`, it also types each i with any dot or none.
+fn mistyped(edit rng: random.Rng, text: Str, is_foreign: Bool) -> Text {
+  var typed = ""
+  for char in text.chars {
+    choices: List<Text> = match char {
+      'i' | 'I' | 'İ' | 'ı' if is_foreign => ["i", "I", "İ", "ı", "i\u{307}", "I\u{307}"]
+      'i' | 'İ' => ["i", "İ", "I\u{307}"]
+      'ı' | 'I' => ["ı", "I"]
+      else => ["{unicode.upper_char(char)}", "{unicode.lower_char(char)}"]
+    }
+
+    typed.add(choices[rng.below(choices.size)])
+  }
+
+  typed
+}
+
+test "however a house spelling was typed, it comes out as listed" (
+  before: Text,
+  word: List<Letter>,
+  after: Text,
+  seed: u32,
+) {
+  var rng = random.new(seed)
+  entry = spelled(word, (_, letter) => letter.is_capital)
+  typed = mistyped(edit rng, entry, is_foreign: false)
+  expect converted_word(before, typed, after, :title, Lexicon.new(turkish_house: [entry])) == entry
+
+  names = Lexicon.new(foreign_house: [entry])
+  wanted = entry.replace("İ", "I").replace("ı", "i")
+  foreign = decorated(edit rng, mistyped(edit rng, entry, is_foreign: true))
+  expect Case.all.map(case => undecorated(converted_word(before, foreign, after, case, names)))
+    == [unicode.upper(wanted), unicode.lower(wanted), wanted]
+}
+
+test "a word that no house spelling matches comes out as it would without them" (
+  seed: u32,
+  case: Case,
+) {
+  var rng = random.new(seed)
+  (foreign, protected) = (["fit in", "Céline"], ["iPhone"])
+  names = Lexicon.new(foreign, protected, ["aDIDAS", "fit xx", "TIMBERLAN"], ["ve", "Işik"])
+  (before, after) = (any_phrase(edit rng, rng.below(20)), any_phrase(edit rng, rng.below(20)))
+  without = [before, after].map(
+    part => copy turkishcase.convert(part, case, Lexicon.new(foreign, protected)).text
+  )
+  restored = turkishcase.convert("ADİDAS VE", case, names).text
+  expect turkishcase.convert("{before} ADİDAS VE {after}", case, names).text
+    == without.join(" {restored} ")
+}
+
+test "a house spelling restores nothing that only nearly matches it" (seed: u32, is_foreign: Bool) {
+  set_time_limit(120s)
+  var rng = random.new(seed)
+  words = "i şİ fIt mini LIMITED éditıon collectioN timberlandÇizmesi".words().list()
+  entry = List.filled_by(1 + rng.below(9), _ => words[rng.below(words.size)]).join(" ")
+  entries = List.filled_by(rng.below(2) * 6, number => "{entry} x {made_up_name(number)}") + [entry]
+  listed = entries.map(text => text[..])
+  names = if is_foreign {
+    Lexicon.new(foreign_house: listed)
+  } else {
+    Lexicon.new(turkish_house: listed)
+  }
+
+  for miss in near_misses(entry) {
+    if " {without_case(miss)} ".contains(" {without_case(entry)} ") { continue }
+    expect turkishcase.convert(miss, :title, names).text
+      == turkishcase.convert(miss, :title, Lexicon.new()).text
+  }
+}
+
+test "25,000 house spellings are each restored, and no word that's like them" {
+  set_time_limit(120s)
+  stems = List.filled_by(12_500, number => made_up_name(number))
+  (foreign, turkish) = (stems.map(stem => "i{stem}X"), stems.map(stem => "ı{stem} İLE"))
+  names = Lexicon.new(
+    foreign_house: foreign.map(name => name[..]),
+    turkish_house: turkish.map(name => name[..]),
+  )
+
+  for stem in stems {
+    big = unicode.upper(stem)
+    expect turkishcase.convert("İ{big}X I{big} ile İ{big}Y İ{big} ile", :title, names).text
+      == "i{stem}X ı{stem} İLE İ{stem}y İ{stem} İle"
+  }
+}
