@@ -70,19 +70,32 @@ fn time_text(label: Str, text: Str, names: Lexicon) {
 fn main() {
   count = Env.args().first()?.to_int() else 5_000_000
   var feed = Feed.new(1)
+  (foreign_names, protected_names) = (copy feed.foreign, copy feed.protected)
+  (foreign, protected) =
+    (foreign_names.map(name => name[..]), protected_names.map(name => name[..]))
   start = Clock.monotonic()
-  names = Lexicon.new(feed.foreign.map(name => name[..]), feed.protected.map(name => name[..]))
+  names = Lexicon.new(foreign, protected)
   Console.print("Lexicon.new: {Clock.monotonic() - start}")
 
+  // Every listed name is a house spelling too, so nine titles in ten have one to restore.
+  house_start = Clock.monotonic()
+  house_names = Lexicon.new(foreign, protected, foreign + protected, ["ve", "ile", "için"])
+  Console.print("Lexicon.new, with house spellings: {Clock.monotonic() - house_start}")
+
+  var house_reused = Score {}, house_fresh = Score {}
   var reused = Score {}, fresh = Score {}, titles = List<Title>()
   for done in 0..count by batch_size {
     titles = List.filled_by(min(batch_size, count - done), _ => feed.title())
     reused.add(() => with_converter(titles, names))
     fresh.add(() => without_converter(titles, names))
+    house_reused.add(() => with_converter(titles, house_names))
+    house_fresh.add(() => without_converter(titles, house_names))
   }
 
   reused.print("the feed, with a Converter", 3 * count)
   fresh.print("the feed, with convert", 3 * count)
+  house_reused.print("the feed with house spellings, with a Converter", 3 * count)
+  house_fresh.print("the feed with house spellings, with convert", 3 * count)
   time_text("one word", "ipek", names)
   time_text("Cyrillic", "Женское шёлковое платье с длинным рукавом", names)
   time_text("decomposed", "I\u{307}nce c\u{327}izgili go\u{308}mlek, Größe 38, GROẞ", names)
