@@ -60,7 +60,7 @@ fn House.add(edit self, entries: [Str], is_turkish: Bool) {
 fn House.add_form(edit self, entry: Str, is_turkish: Bool, edit scratch: Scratch) {
   scan.read_any(entry, edit scratch.bytes, edit scratch.blocks)
   edit keys = scratch.keys
-  keys.read(entry, scratch.blocks)
+  keys.read(entry, scratch.bytes, scratch.blocks)
   if keys.sources.is_empty() { return }
 
   row = if is_turkish { keys.turkish[..] } else { keys.foreign[..] }
@@ -91,10 +91,17 @@ fn capitals_of(entry: Str, keys: Keys) -> List<Capital> {
 type Match { start: Size, end: Size, is_turkish: Bool }
 
 // Changes the title's masks wherever it has a house spelling. `keys` is scratch.
-pub simd fn House.mark(self, title: Str, case: Case, edit keys: Keys, edit blocks: [Block]) {
+pub simd fn House.mark(
+  self,
+  title: Str,
+  case: Case,
+  bytes: [u8],
+  edit keys: Keys,
+  edit blocks: [Block],
+) {
   proved require is_scanned(blocks, title)
 
-  keys.read(title, blocks)
+  keys.read(title, bytes, blocks)
 
   // The words before `done` go by a match that starts earlier.
   var at: Size = 0, done: Size = 0

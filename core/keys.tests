@@ -7,14 +7,14 @@ fn keys_of(text: Str) -> (Text, Text, List<Int>) {
   moved = " ".repeat(margin) + text
   var bytes = List<u8>(), blocks = List<Block>(), keys = Keys.new()
   scan.read_any(moved, edit bytes, edit blocks)
-  keys.read(moved, blocks)
+  keys.read(moved, bytes, blocks)
   (shown(keys.turkish), shown(keys.foreign), keys.sources.map(at => at - margin))
 }
 
 fn shown(row: [u8]) -> Text { row[..row.size - padding].replace([0], " ").utf8_lossy() }
 
 test "each word is folded, and has one zero after it" {
-  expect keys_of("Aş – É'2") == ("aş é 2 ", "aş é 2 ", [0, 1, 1, 3, 8, 8, 10, 11, 12])
+  expect keys_of("Aş – É'2") == ("aş é 2 ", "aş é 2 ", [0, 1, 2, 3, 8, 9, 10, 11, 12])
 }
 
 test "every i is one byte, and only the Turkish row tells dotted from dotless" {

@@ -158,6 +158,16 @@ pub fn char_at(text: Str, at: Size) -> (Char, Size) {
   text.bytes.decode_char(at) else panic("a character starts here")
 }
 
+pub fn utf8_byte(char: Char, index: Size) -> u8 {
+  require index < char.utf8_size()
+  claim char.utf8_size() == utf8_of(Int(char)).size, result == utf8_of(Int(char))[index]
+
+  size = char.utf8_size()
+  shifted = Int(char) >> (6 * (size - 1 - index))
+  prefixes: [u8; 4] = [0x00, 0xc0, 0xe0, 0xf0]
+  if index == 0 { prefixes[size - 1] | u8(shifted) } else { 0x80 | u8(shifted & 0x3f) }
+}
+
 // Changes the case of the letter at `at`, which for an i depends on the marks after it.
 // Returns the new letter, and the number of bytes that it replaces.
 pub fn change_case_at(text: Str, at: Size, case: Case, convention: Convention) -> (Char, Size) {

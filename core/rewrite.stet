@@ -353,11 +353,11 @@ inline fn put_letter(
         == if at <= other < at + k { utf8_of(Int(letter))[other - at] } else { (old bytes)[other] }
     }
 
-    bytes[at + k] = utf8_byte(letter, k)
+    bytes[at + k] = letters.utf8_byte(letter, k)
   }
 
   // The last byte stays last, since a dropped byte is written over the one before it.
-  bytes[last] = utf8_byte(letter, new_size - 1)
+  bytes[last] = letters.utf8_byte(letter, new_size - 1)
   for gone in at + min(new_size, size)..at + size {
     invariant every other in 0..changes.size * block_size {
       is_dropped(changes, other)
@@ -368,7 +368,7 @@ inline fn put_letter(
   }
 
   if new_size > size {
-    additions.push(Addition { at: last, byte: utf8_byte(letter, size - 1) })
+    additions.push(Addition { at: last, byte: letters.utf8_byte(letter, size - 1) })
     changes[block_of(last)].added |= bit(lane_of(last))
   }
 }
@@ -411,14 +411,4 @@ fn rare_letter(title: Str, at: Size, case: Case, blocks: [Block]) -> (Char, Size
   }
 
   (letter, size)
-}
-
-fn utf8_byte(char: Char, index: Size) -> u8 {
-  require index < char.utf8_size()
-  claim char.utf8_size() == utf8_of(Int(char)).size, result == utf8_of(Int(char))[index]
-
-  size = char.utf8_size()
-  shifted = Int(char) >> (6 * (size - 1 - index))
-  prefixes: [u8; 4] = [0x00, 0xc0, 0xe0, 0xf0]
-  if index == 0 { prefixes[size - 1] | u8(shifted) } else { 0x80 | u8(shifted & 0x3f) }
 }

@@ -219,7 +219,7 @@ pub inline fn space_words(title: ProofOnly<Str>, bytes: [u8], blocks: [Block], e
   })
 }
 
-inline fn spaced_rows(block: Block, source: [u8]) -> (Row, Row) {
+pub inline fn spaced_rows(block: Block, source: [u8]) -> (Row, Row) {
   require source.size == block_size
   claim every k in 0..block_size {
     (result.0[k], result.1[k]) == spaced_bytes(block, k, source[k])

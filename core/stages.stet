@@ -99,7 +99,7 @@ simd fn run_short(
   var room = [Block {}; max_short_blocks], bytes = [u8(0); (max_short_blocks + 1) * block_size]
   edit blocks = room[..scan.block_count(title)]
   scan.read(title, edit bytes, edit blocks)
-  if names.house is some(house) { house.mark(title, case, edit keys, edit blocks) }
+  if names.house is some(house) { house.mark(title, case, bytes, edit keys, edit blocks) }
   work = scan.find_changes(proof_only(title), case, edit blocks)
   map.reset(title.size)
   text.clear()
@@ -129,7 +129,7 @@ simd fn run_long(
   var bytes = replace(edit text, "").into_bytes(), size: Size? = none
   scan.read_any(title, edit bytes, edit scratch.blocks)
   if names.house is some(house) {
-    house.mark(title, case, edit scratch.keys, edit scratch.blocks)
+    house.mark(title, case, bytes, edit scratch.keys, edit scratch.blocks)
   }
 
   work = scan.find_changes(proof_only(title), case, edit scratch.blocks)
