@@ -90,28 +90,37 @@ fn capitals_of(entry: Str, keys: Keys) -> List<Capital> {
 // A house spelling that lies from `start` to `end` in a title's keys.
 type Match { start: Size, end: Size, is_turkish: Bool }
 
-// Changes the title's masks wherever it has a house spelling. `keys` is scratch.
-pub simd fn House.mark(
+// Changes the title's masks wherever it has a house spelling. `bytes` is the scan's copy of it.
+pub inline fn House.mark(
   self,
   title: Str,
   case: Case,
   bytes: [u8],
-  edit keys: Keys,
+  edit scratch: Keys?,
   edit blocks: [Block],
 ) {
   proved require is_scanned(blocks, title)
 
+  // A caller who lists none doesn't even pay for empty keys.
+  if @foreign.is_empty() and @turkish.is_empty() { return }
+  if scratch is none { scratch = Keys.new() }
+  edit keys = scratch else panic("they were just made")
   keys.read(title, bytes, blocks)
+  @mark_matches(title, case, keys, edit blocks)
+}
+
+simd fn House.mark_matches(self, title: Str, case: Case, keys: Keys, edit blocks: [Block]) {
+  proved require is_scanned(blocks, title)
 
   // The words before `done` go by a match that starts earlier.
   var at: Size = 0, done: Size = 0
   while at < keys.sources.size {
     next = at + keys.foreign[at..].find_or_end(0) + 1
     found = @longest_match(keys, at, next)
-    done = max(done, at)
-    if found.end > done and scan.may_begin_name(title, blocks, keys.sources[at]) {
-      @restore(title, case, keys, found, done, edit blocks)
-      done = found.end + 1
+    from = max(done, at)
+    if found.end > from and scan.may_begin_name(title, blocks, keys.sources[at]) {
+      @restore(title, case, keys, found, from, edit blocks)
+      done = found.end
     }
 
     at = next

@@ -212,7 +212,7 @@ pub fn key_char(text: Str, at: Size) -> Char? {
   match char_at(text, at).0 {
     'i' | 'İ' => 'i'
     'ı' => 'I'
-    'I' => if change_case_at(text, at, :lower, :turkish).0 == 'i' { 'i' } else { 'I' }
+    'I' => if leading_marks(text[at + 1..]).chars.any(is_accent) { 'i' } else { 'I' }
     char if is_decoration(char) or is_dot_of_i(text, at) => none
     char => unicode.fold_char(char)
   }

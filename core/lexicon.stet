@@ -15,7 +15,7 @@ import ./scan { Block, Work, foreign_bit, is_scanned, kept_bit, may_begin_name }
 import ./spaced { Phrase, hash_at, is_phrase, padding, word_end, word_hash }
 import ./table { Table, Words, pair_key }
 
-pub type Lexicon { phrases: Table, filters: [Filter; 2], internal readonly house: House? }
+pub type Lexicon { phrases: Table, filters: [Filter; 2], internal readonly house: House }
 
 // The table has the phrase, and each filter that a title may need it in lets it through.
 pub spec fn is_listed(names: Lexicon, phrase: Phrase) -> Bool {
@@ -65,11 +65,7 @@ pub fn Lexicon.new(
   var lexicon = Lexicon {
     phrases: Table.new(count, foreign_size + protected_size),
     filters: [Filter.new(protected_count), Filter.new(count)],
-    house: if foreign_house.is_empty() and turkish_house.is_empty() {
-      none
-    } else {
-      House.new(foreign_house, turkish_house)
-    },
+    house: House.new(foreign_house, turkish_house),
   }
 
   lexicon.add(foreign, is_protected: false)

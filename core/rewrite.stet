@@ -190,16 +190,16 @@ inline fn changed_row(block: Block, source: [u8]) -> Row {
   require source.size == block_size
   claim every k in 0..block_size { result[k] == changed_byte(block, k, source[k]) }
 
-  // Resizing an i changes its case, so one that was in the right case is then flipped back.
+  // Resizing an i changes its case, so one that's in the right case is flipped as well.
   turkish_i = resized(block)
   to_flip = (block.changed & ~block.kept) ^ turkish_i
   var row: Row = [0; block_size], others: Row = [0; block_size]
-  for k in 0..block_size { others[k] = source[k] ^ turkish_i_flips[Int(source[k] & 63)] }
+  for k in 0..block_size { row[k] = flipped(source[k], has(to_flip, k)) }
+  for k in 0..block_size { others[k] = row[k] ^ turkish_i_flips[Int(source[k] & 63)] }
   for k in 0..block_size {
-    row[k] = if has(turkish_i, k) { others[k] } else { source[k] }
+    row[k] = if has(turkish_i, k) { others[k] } else { row[k] }
   }
 
-  for k in 0..block_size { row[k] = flipped(row[k], has(to_flip, k)) }
   row
 }
 
@@ -404,8 +404,8 @@ fn rare_letter(title: Str, at: Size, case: Case, blocks: [Block]) -> (Char, Size
   (letter, size) = letters.change_case_at(title, at, wanted, convention)
 
   // Only a house spelling that has ẞ asks for this.
-  if case is :title and wanted is :upper and title[at..at + size] == "ß" { return ('ẞ', size) }
-  if wanted is :lower and title[at..at + size] == "Σ" {
+  if letter == 'ß' and case is :title and wanted is :upper { return ('ẞ', size) }
+  if letter == 'σ' and title[at..at + size] == "Σ" {
     next = at + size + letters.leading_marks(title[at + size..]).size
     if at > 0 and is_in_word(blocks, at - 1) and not is_in_word(blocks, next) { return ('ς', size) }
   }

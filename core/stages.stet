@@ -13,7 +13,7 @@ import ./scan { Block, Work }
 import ./spaced { Phrase }
 
 // The working memory for a long title, and for finding house spellings.
-pub data Scratch { blocks: List<Block> = [], rows: List<u8> = [], keys: Keys = Keys.new() }
+pub data Scratch { blocks: List<Block> = [], rows: List<u8> = [], keys: Keys? = none }
 
 // The standard check for UTF-8 begins by searching for a byte beyond ASCII, which costs a wrongly
 // predicted branch. So the output is checked behind these eight bytes, which are six spaces and a
@@ -89,7 +89,7 @@ simd fn run_short(
   title: Str,
   case: Case,
   names: Lexicon,
-  edit keys: Keys,
+  edit keys: Keys?,
   edit text: Text,
   edit map: OffsetMap,
 ) -> Marks {
@@ -99,7 +99,7 @@ simd fn run_short(
   var room = [Block {}; max_short_blocks], bytes = [u8(0); (max_short_blocks + 1) * block_size]
   edit blocks = room[..scan.block_count(title)]
   scan.read(title, edit bytes, edit blocks)
-  if names.house is some(house) { house.mark(title, case, bytes, edit keys, edit blocks) }
+  names.house.mark(title, case, bytes, edit keys, edit blocks)
   work = scan.find_changes(proof_only(title), case, edit blocks)
   map.reset(title.size)
   text.clear()
@@ -128,10 +128,7 @@ simd fn run_long(
   // The scan's copy of the title is finished with before `text` is written, so they share memory.
   var bytes = replace(edit text, "").into_bytes(), size: Size? = none
   scan.read_any(title, edit bytes, edit scratch.blocks)
-  if names.house is some(house) {
-    house.mark(title, case, bytes, edit scratch.keys, edit scratch.blocks)
-  }
-
+  names.house.mark(title, case, bytes, edit scratch.keys, edit scratch.blocks)
   work = scan.find_changes(proof_only(title), case, edit scratch.blocks)
   map.reset(title.size)
   if work is not :nothing {
