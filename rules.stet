@@ -12,6 +12,21 @@ spec fn Cased.shows(self, at: Int, bytes: [u8]) -> Bool {
 spec fn Cased.keeps(self, at: Int) -> Bool { scan.kept_bit(@marks, at) }
 spec fn Cased.is_foreign(self, at: Int) -> Bool { scan.foreign_bit(@marks, at) }
 
+// Whether a byte was taken for part of a foreign house spelling, and its letter for a capital.
+spec fn Cased.has_plain_i(self, at: Int) -> Bool { scan.plain_i_bit(@marks, at) }
+
+spec fn Cased.wants_capital(self, at: Int, case: Case) -> Bool {
+  scan.wants_capital(@marks, at, case)
+}
+
+// Whether a dot above starts here that's dropped, though a decoration parts it from its i.
+spec fn Cased.drops(self, title: Str, at: Int) -> Bool { rewrite.drops_dot(title, @marks, at) }
+
+// No house spelling's match takes in the byte at `at`.
+spec fn is_unmatched(names: Lexicon, title: Str, at: Int) -> Bool {
+  every found: Occurrence { not house_of(names).covers(title, found, at) }
+}
+
 // What `Lexicon.new(foreign, protected)` guarantees: it lists nothing but those entries.
 spec fn lists_only(names: Lexicon, foreign: [Str], protected: [Str]) -> Bool {
   lexicon.has_only(names, foreign, is_protected: false)
@@ -53,7 +68,8 @@ pub proof fn unlisted_word_is_turkish(
     not model.is_rare(title, at)
   require not model.in_code(title, at),
     not model.has_entry_at(protected, title, at, is_protected: true),
-    not model.has_entry_at(foreign, title, at, is_protected: false)
+    not model.has_entry_at(foreign, title, at, is_protected: false),
+    is_unmatched(names, title, at)
 
   spec wanted = if model.wants_capital(title, at, case) { Case.upper } else { Case.lower }
 
@@ -63,6 +79,7 @@ pub proof fn unlisted_word_is_turkish(
   )
 
   only_listed_words_are_spared(cased, title, case, names, foreign, protected, at)
+  unmatched_word_is_not_restored(cased, title, case, names, at)
   only_case_changes(cased, title, case, names, at)
 }
 
@@ -77,11 +94,12 @@ pub proof fn turkish_i_keeps_its_dot(
 ) {
   require is_result(cased, title, case, names),
     not cased.is_foreign(at),
+    not cased.has_plain_i(at),
     not model.is_rare(title, at)
 
   spec is_dotted = appears_at(title.bytes, "i", at) or appears_at(title.bytes, "İ", at)
   spec is_dotless = appears_at(title.bytes, "ı", at) or appears_at(title.bytes, "I", at)
-  spec is_capital = model.wants_capital(title, at, case)
+  spec is_capital = cased.wants_capital(at, case)
 
   claim if is_dotted { cased.shows(at, "i") or cased.shows(at, "İ") }
   claim if is_dotless { cased.shows(at, "ı") or cased.shows(at, "I") }
@@ -223,23 +241,168 @@ pub proof fn stock_code_is_unaltered(
   code_is_unaltered(cased, title, case, names, start, digit, end)
 }
 
+// A word that no house spelling matches has its usual capitals and dots, and loses nothing. So the
+// other laws say just the same of it as they do with no house spellings.
+pub proof fn unmatched_word_is_not_restored(
+  cased: Cased,
+  title: Str,
+  case: Case,
+  names: Lexicon,
+  at: Int,
+) {
+  require is_result(cased, title, case, names), 0 <= at < title.size, is_unmatched(names, title, at)
+  claim not cased.has_plain_i(at), not cased.drops(title, at)
+  claim cased.wants_capital(at, case) == model.wants_capital(title, at, case)
+
+  unfold house_of(names)
+    .is_settled(title, case, at, cased.has_plain_i(at), scan.capital_bit(cased.marks, at))
+}
+
+// Wherever a title has the words of a listed house spelling, that's a match.
+pub proof fn house_spelling_matches(
+  names: Lexicon,
+  foreign: [Str],
+  turkish: [Str],
+  entry: Str,
+  title: Str,
+  start: Int,
+  end: Int,
+  is_turkish: Bool,
+) {
+  spec found = Occurrence { start, end, is_turkish }
+
+  require house_of(names).lists(foreign, turkish),
+    (if is_turkish { turkish } else { foreign }).has(entry)
+  require found.fits(title),
+    found.phrase(title).size > 0,
+    found.phrase(title) == model.house_phrase(entry, is_turkish)
+
+  claim house_of(names).matches(title, found)
+}
+
+// Each match has the words of some form of a listed house spelling, and that form's capitals.
+pub proof fn only_house_spellings_match(
+  names: Lexicon,
+  foreign: [Str],
+  turkish: [Str],
+  title: Str,
+  start: Int,
+  end: Int,
+  is_turkish: Bool,
+) {
+  spec found = Occurrence { start, end, is_turkish }
+
+  require house_of(names).lists(foreign, turkish), house_of(names).matches(title, found)
+
+  claim found.fits(title)
+  claim any entry in (if is_turkish { turkish } else { foreign }) {
+    any form: Text {
+      model.is_house_form(form, entry)
+        and found.phrase(title) == model.house_phrase(form, is_turkish)
+        and house_of(names).has_capitals_like(form, title, found)
+    }
+  }
+
+  house.match_has_an_entry(
+    house_of(names),
+    if is_turkish { turkish } else { foreign },
+    title,
+    found,
+  )
+}
+
+// A letter goes by the match that wins there, and in title text it takes that one's capitals.
+pub proof fn winning_match_is_restored(
+  cased: Cased,
+  title: Str,
+  case: Case,
+  names: Lexicon,
+  start: Int,
+  end: Int,
+  is_turkish: Bool,
+  at: Int,
+) {
+  spec found = Occurrence { start, end, is_turkish }
+
+  require is_result(cased, title, case, names),
+    0 <= at < title.size,
+    house_of(names).wins(title, found, at)
+
+  claim cased.has_plain_i(at) == not is_turkish
+  claim if case is :title and model.kind_at(title, at) is :letter {
+    cased.wants_capital(at, case) == house_of(names).capitalizes(title, found, at)
+  }
+
+  unfold house_of(names)
+    .is_settled(title, case, at, cased.has_plain_i(at), scan.capital_bit(cased.marks, at))
+}
+
+// A foreign house spelling has no İ or ı in any case, unless it's in a code or a protected
+// spelling, or a Turkish house spelling matches there too.
+pub proof fn foreign_house_i_is_plain(
+  cased: Cased,
+  title: Str,
+  case: Case,
+  names: Lexicon,
+  start: Int,
+  end: Int,
+  is_turkish: Bool,
+  at: Int,
+) {
+  spec found = Occurrence { start, end, is_turkish }
+
+  require is_result(cased, title, case, names),
+    house_of(names).covers(title, found, at),
+    not cased.keeps(at)
+  require every other: Occurrence {
+    not (other.is_turkish and house_of(names).covers(title, other, at))
+  }
+
+  spec is_i = model.byte_at(title, at) is 'i' | 'I'
+    or appears_at(title.bytes, "İ", at)
+    or appears_at(title.bytes, "ı", at)
+
+  claim if is_i {
+    rewrite.converted(title, case, cased.marks, at)
+      == if cased.wants_capital(at, case) { ['I'] } else { ['i'] }
+  }
+
+  claim if is_i {
+    if cased.wants_capital(at, case) { cased.shows(at, "I") } else { cased.shows(at, "i") }
+  }
+
+  claim if model.is_parted_dot(title, at) { cased.drops(title, at) }
+
+  prove 0 <= at < title.size by { unfold house_of(names).matches(title, found) }
+  prove cased.has_plain_i(at) by {
+    unfold house_of(names)
+      .is_settled(title, case, at, cased.has_plain_i(at), scan.capital_bit(cased.marks, at))
+  }
+
+  if is_i {
+    if model.is_parted_dot(title, at) { model.around_a_parted_dot(title, at) }
+    model.letter_around(title, at)
+    shows_the_conversion(cased, title, case, names, at)
+    unfold rewrite.converted(title, case, cased.marks, at)
+  }
+}
+
 // Nothing is added, lost or moved: the output is what each character became, in order. That's the
 // character itself, unless it's a letter. A common letter becomes what `change_case` makes of it.
 pub proof fn only_case_changes(cased: Cased, title: Str, case: Case, names: Lexicon, at: Int) {
-  require is_result(cased, title, case, names), model.starts_letter(title, at)
+  require is_result(cased, title, case, names),
+    model.starts_letter(title, at),
+    not cased.drops(title, at)
 
-  spec next = at + model.letter_size(title, at)
+  spec end = at + model.letter_size(title, at)
+  spec next = if cased.drops(title, end) { end + 2 } else { end }
   spec became = rewrite.converted(title, case, cased.marks, at)
-  spec wanted = if model.wants_capital(title, at, case) { Case.upper } else { Case.lower }
-  spec convention = if cased.is_foreign(at) {
-    letters.Convention.foreign
-  } else {
-    letters.Convention.turkish
-  }
+  spec wanted = if cased.wants_capital(at, case) { Case.upper } else { Case.lower }
+  spec convention = rewrite.convention_at(cased.marks, at)
 
   claim cased.shows(at, became), cased.to_output(next) == (cased.to_output(at) else 0) + became.size
   claim if cased.keeps(at) or model.kind_at(title, at) is not :letter {
-    became == title.bytes[at..next]
+    became == title.bytes[at..end]
   }
 
   claim if not cased.keeps(at)
@@ -252,6 +415,7 @@ pub proof fn only_case_changes(cased: Cased, title: Str, case: Case, names: Lexi
 
   model.letter_around(title, at)
   shows_the_conversion(cased, title, case, names, at)
+  if cased.drops(title, end) { passes_a_dot(cased, title, case, names, end) }
   leads_to_its_place(cased, title, case, names, next)
 }
 
@@ -264,6 +428,7 @@ pub proof fn offsets_lead_there_and_back(
   at: Int,
 ) {
   require is_result(cased, title, case, names), at == title.size or model.starts_letter(title, at)
+  require not cased.drops(title, at)
   claim cased.to_output(0) == 0, cased.to_output(title.size) == cased.text.size
   claim cased.to_output(at) is some(output) and cased.to_source(output) == at
 

@@ -7,9 +7,10 @@ must only panic explicitly
 
 part rules, core/proofs/cased
 
+import ./core/house
 import ./core/letters
-import ./core/lexicon
-import ./core/model
+import ./core/lexicon { house_of }
+import ./core/model { Occurrence }
 import ./core/offsets { OffsetMap, place }
 import ./core/rewrite
 import ./core/scan

@@ -3,13 +3,16 @@
 // It has a filter and a table of its own, like the Lexicon's. They're given the title's keys, since
 // a house spelling's i may have been typed with any number of bytes.
 
+part proofs/house
+
 import unicode
 import ./bits { block_size }
 import ./filter { Filter }
-import ./keys { Keys }
+import ./keys as key_rows { Keys, is_spaced }
 import ./letters { Case }
-import ./scan { Block, is_scanned }
-import ./spaced { hash_at, padding }
+import ./model { Occurrence, key_offset }
+import ./scan { Block, capital_bit, is_scanned, plain_i_bit }
+import ./spaced { Phrase, byte_or_zero, hash_at, is_phrase, padding, word_end, word_hash }
 import ./table { Table, Words, pair_key }
 
 // A capital of a house spelling, by its offset in the phrase. Its case is `:title` for one like ǅ.
@@ -25,8 +28,118 @@ pub type House {
   foreign: Capitals = Map(),
   turkish: Capitals = Map(),
 }
+  // The table has just the phrases that have capitals, and the filter lets each of them through.
+  claim every phrase in @phrases.added {
+    if phrase.is_protected { @turkish.has(phrase.bytes) } else { @foreign.has(phrase.bytes) }
+  }
+
+  claim can_find_all(@phrases, @filter, @foreign, is_turkish: false)
+  claim can_find_all(@phrases, @filter, @turkish, is_turkish: true)
+
+spec fn House.list(self, is_turkish: Bool) -> read Capitals {
+  if is_turkish { @turkish } else { @foreign }
+}
+
+// It has these two lists' entries, and no others.
+pub spec fn House.lists(self, foreign: [Str], turkish: [Str]) -> Bool {
+  (every entry in foreign { @has_entry(entry, is_turkish: false) })
+    and (every entry in turkish { @has_entry(entry, is_turkish: true) })
+    and @has_only(foreign, is_turkish: false)
+    and @has_only(turkish, is_turkish: true)
+}
+
+// The entry's phrase is listed, unless it has no word.
+pub spec fn House.has_entry(self, entry: Str, is_turkish: Bool) -> Bool {
+  model.house_words(entry, is_turkish).size == 0
+    or @list(is_turkish).has(model.house_phrase(entry, is_turkish))
+}
+
+// Each of one list's phrases comes from one of these entries, and has its capitals.
+pub spec fn House.has_only(self, entries: [Str], is_turkish: Bool) -> Bool {
+  every phrase, capitals in @list(is_turkish) { comes_from(entries, phrase, capitals, is_turkish) }
+}
+
+// The title has a listed phrase there.
+pub spec fn House.matches(self, title: Str, place: Occurrence) -> Bool {
+  opaque
+
+  place.fits(title) and @list(place.is_turkish).has(place.phrase(title))
+}
+
+pub spec fn House.covers(self, title: Str, place: Occurrence, at: Int) -> Bool {
+  @matches(title, place) and place.start <= at < place.end
+}
+
+// Of the matches that cover the byte at `at`, this is the one that it goes by.
+pub spec fn House.wins(self, title: Str, place: Occurrence, at: Int) -> Bool {
+  @covers(title, place, at) and every other: Occurrence {
+    if @covers(title, other, at) { not other.beats(place) }
+  }
+}
+
+// The phrase has a capital for the title's letter at `at`.
+pub spec fn House.capitalizes(self, title: Str, place: Occurrence, at: Int) -> Bool {
+  opaque
+
+  @list(place.is_turkish).get(place.phrase(title)) is some(capitals)
+    and has_capital(capitals, key_offset(title, at) - key_offset(title, place.start))
+}
+
+// Each letter of the match is a capital just if the form's letter in the same place is.
+pub spec fn House.has_capitals_like(self, form: Str, title: Str, place: Occurrence) -> Bool {
+  every at in place.start..place.end {
+    every listed in 0..form.size {
+      if model.kind_at(form, listed) is :letter
+          and key_offset(form, listed) == key_offset(title, at) - key_offset(title, place.start) {
+        @capitalizes(title, place, at) == model.is_capital_at(form, listed)
+      }
+    }
+  }
+}
+
+// Each byte is marked as the match that wins there says, and with no match it's left as it was.
+pub spec fn House.has_marked(self, title: Str, case: Case, blocks: [Block]) -> Bool {
+  every at in 0..title.size {
+    @is_settled(title, case, at, plain_i_bit(blocks, at), capital_bit(blocks, at))
+  }
+}
+
+pub spec fn House.is_settled(
+  self,
+  title: Str,
+  case: Case,
+  at: Int,
+  has_plain_i: Bool,
+  is_capital: Bool,
+) -> Bool {
+  opaque
+
+  (not has_plain_i
+      and is_capital == model.is_initial(title, at)
+      and every place: Occurrence { not @covers(title, place, at) })
+    or any place: Occurrence {
+      @wins(title, place, at) and @goes_by(title, case, place, at, has_plain_i, is_capital)
+    }
+}
+
+pub spec fn House.goes_by(
+  self,
+  title: Str,
+  case: Case,
+  place: Occurrence,
+  at: Int,
+  has_plain_i: Bool,
+  is_capital: Bool,
+) -> Bool {
+  has_plain_i != place.is_turkish
+    and (case is not :title
+      or model.kind_at(title, at) is not :letter
+      or is_capital == @capitalizes(title, place, at))
+}
 
 pub fn House.new(foreign: [Str], turkish: [Str]) -> House {
+  claim result.lists(foreign, turkish)
+
   (foreign_count, foreign_size) = table.estimate(foreign, _ => true)
   (turkish_count, turkish_size) = table.estimate(turkish, _ => true)
   count = foreign_count + turkish_count
@@ -46,46 +159,83 @@ type Scratch { bytes: List<u8> = [], blocks: List<Block> = [], keys: Keys = Keys
 
 // Adds each entry as it's listed, and also composed and decomposed.
 fn House.add(edit self, entries: [Str], is_turkish: Bool) {
+  proved require @list(is_turkish).is_empty()
+  claim every entry in entries { @has_entry(entry, is_turkish) }
+  claim @has_only(entries, is_turkish),
+    identical(@list(not is_turkish), (old self).list(not is_turkish))
+
   var scratch = Scratch {}
-  for entry in entries {
+  for index, entry in entries {
+    invariant every i in 0..index { @has_entry(entries[i], is_turkish) }
+    invariant @has_only(entries, is_turkish),
+      identical(@list(not is_turkish), (old self).list(not is_turkish))
+
     @add_form(entry, is_turkish, edit scratch)
     if entry.bytes.is_ascii() { continue }
     bare = letters.undecorated(entry)
     for form in [unicode.nfc(bare), unicode.nfd(bare)] {
-      if form != entry { @add_form(form, is_turkish, edit scratch) }
+      if form == entry { continue }
+      spec before = self
+      @add_form(form, is_turkish, edit scratch)
+      proof gains_a_form(self, before, entries, index, form, is_turkish)
     }
   }
 }
 
 fn House.add_form(edit self, entry: Str, is_turkish: Bool, edit scratch: Scratch) {
+  claim @has_entry(entry, is_turkish), gains_at_most(self, old self, entry, is_turkish)
+
   scan.read_any(entry, edit scratch.bytes, edit scratch.blocks)
   edit keys = scratch.keys
   keys.read(entry, scratch.bytes, scratch.blocks)
+  proof key_rows.rows_have_the_words(keys, entry)
+  proof key_rows.rows_are_spaced(keys, entry)
   if keys.sources.is_empty() { return }
 
-  row = if is_turkish { keys.turkish[..] } else { keys.foreign[..] }
-  phrase = row[..keys.sources.size - 1]
-  edit capitals = if is_turkish { @turkish } else { @foreign }
-  _ = capitals.get_or_insert_by(phrase, () => capitals_of(entry, keys))
+  phrase = row_of(keys, is_turkish)[..keys.sources.size - 1]
+  prove phrase == model.house_phrase(entry, is_turkish), is_phrase(phrase)
+  if (if is_turkish { @turkish.has(phrase) } else { @foreign.has(phrase) }) { return }
 
   // Both lists go by the foreign row's hashes, so a title's words are hashed only once.
   first = hash_at(keys.foreign, 0)
   first_end = phrase.find_or_end(0)
   second = if first_end < phrase.size { hash_at(keys.foreign, first_end + 1) } else { none }
+  prove first_end == word_end(phrase, 0)
+  proof hashes_agree(phrase, keys.foreign, 0)
   @filter.add(first, second)
   @phrases.add(second.map(hash => pair_key(first, hash)) else first, phrase, is_turkish)
+  capitals = capitals_of(entry, keys)
+  prove can_find(@phrases, @filter, Phrase { bytes: phrase, is_protected: is_turkish }, capitals)
+  if is_turkish { @turkish[phrase] = capitals } else { @foreign[phrase] = capitals }
+}
+
+inline fn row_of(keys: Keys, is_turkish: Bool) -> [u8] {
+  if is_turkish { keys.turkish[..] } else { keys.foreign[..] }
 }
 
 fn capitals_of(entry: Str, keys: Keys) -> List<Capital> {
+  proved require keys.are_of(entry)
+  claim has_capitals_of(entry, result)
+  claim every capital in result { is_capital_key(entry, keys, capital.offset) }
+
   var capitals = List<Capital>()
   for offset, at in keys.sources {
-    if keys.foreign[offset] is 0 | 0x80..=0xbf { continue }
+    invariant every capital in capitals { is_capital_key(entry, keys, capital.offset) }
+    invariant every k in 0..offset {
+      has_capital(capitals, k) or not is_capital_key(entry, keys, k)
+    }
+
+    proof key_rows.byte_has_its_source(keys, entry, offset)
+    if not starts_character(keys.foreign[offset]) { continue }
     case = letters.case_of(letters.char_at(entry, at).0)
     if case is not :lower { capitals.push(Capital { offset, case }) }
   }
 
+  proof found_the_capitals(entry, keys, capitals)
   capitals
 }
+
+inline fn starts_character(byte: u8) -> Bool { byte is not 0 | 0x80..=0xbf }
 
 // A house spelling that lies from `start` to `end` in a title's keys.
 type Match { start: Size, end: Size, is_turkish: Bool }
@@ -99,10 +249,22 @@ pub inline fn House.mark(
   edit scratch: Keys?,
   edit blocks: [Block],
 ) {
-  proved require is_scanned(blocks, title)
+  require bytes.size > blocks.size * block_size
+  proved require is_scanned(blocks, title),
+    scan.has_no_house_marks(blocks),
+    scan.is_copy(bytes, title)
+  claim scan.differ_by_house_marks(blocks, old blocks), scan.marks_whole_characters(blocks, title)
+  claim @has_marked(title, case, blocks)
+
+  proof nothing_marked(title, blocks)
 
   // A caller who lists none doesn't even pay for empty keys.
-  if @foreign.is_empty() and @turkish.is_empty() { return }
+  if @foreign.is_empty() and @turkish.is_empty() {
+    prove every place: Occurrence { not @matches(title, place) }
+    proof settles_a_gap(self, title, case, blocks, 0, title.size)
+    return
+  }
+
   if scratch is none { scratch = Keys.new() }
   edit keys = scratch else panic("they were just made")
   keys.read(title, bytes, blocks)
@@ -110,40 +272,86 @@ pub inline fn House.mark(
 }
 
 simd fn House.mark_matches(self, title: Str, case: Case, keys: Keys, edit blocks: [Block]) {
-  proved require is_scanned(blocks, title)
+  proved require is_scanned(blocks, title), keys.are_of(title)
+  proved require is_unmarked_from(0, title, blocks), scan.marks_whole_characters(blocks, title)
+  claim scan.differ_by_house_marks(blocks, old blocks), scan.marks_whole_characters(blocks, title)
+  claim @has_marked(title, case, blocks)
 
-  // The words before `done` go by a match that starts earlier.
+  proof key_rows.rows_are_spaced(keys, title)
+
+  // The words before `done` go by a match that starts earlier. It's at `limit` in the title.
   var at: Size = 0, done: Size = 0
+  spec var limit = 0
   while at < keys.sources.size {
+    invariant at <= keys.sources.size, byte_or_zero(keys.foreign, at - 1) == 0
+    invariant is_scanned(blocks, title), scan.differ_by_house_marks(blocks, old blocks)
+    invariant @is_marked_up_to(limit, title, case, blocks), is_at(done, limit, keys, title)
+    invariant @has_passed(at, limit, title)
+    decreases keys.sources.size - at
+
     next = at + keys.foreign[at..].find_or_end(0) + 1
+    prove is_word(keys.foreign, keys.sources.size, at, next)
     found = @longest_match(keys, at, next)
     from = max(done, at)
+    proof key_rows.byte_has_its_source(keys, title, at)
     if found.end > from and scan.may_begin_name(title, blocks, keys.sources[at]) {
+      spec was = blocks
+      proof match_in_title(self, title, keys, found)
+      proof bounds_in_title(self, title, keys, found, done, limit)
       @restore(title, case, keys, found, from, edit blocks)
+      proof after_restoring(self, title, case, keys, blocks, was, found, limit)
       done = found.end
+      spec limit = keys.sources[found.end]
     }
 
+    proof passes_a_word(self, title, keys, found, next, done, limit)
     at = next
   }
+
+  proof passed_all(self, title, case, keys, blocks, limit)
 }
 
 // Returns the match with most words that begins at `start`, and of two the Turkish one. With none,
 // it's empty. `next` is the next word's start.
 inline fn House.longest_match(self, keys: Keys, start: Size, next: Size) -> Match {
+  proved require are_rows(keys), is_word(keys.foreign, keys.sources.size, start, next)
+  claim result.start == start, @is_longest(keys, result)
+
   words = Words { folded: keys.foreign, spelled: keys.turkish }
   (hash, next_hash) = (hash_at(keys.foreign, start), hash_at(keys.foreign, next))
-  var foreign_end = start, turkish_end = start
 
   // A phrase of one word may begin here, and so may a longer one.
-  for (cell_hash, key) in [(hash, hash), (next_hash, pair_key(hash, next_hash))] {
-    if @filter.passes(filter.pattern(hash), cell_hash) {
-      ends = @phrases.find(key, words, start)
-      (foreign_end, turkish_end) =
-        (max(foreign_end, ends.foreign), max(turkish_end, ends.protected))
-    }
+  alone = @look_up(words, start, hash, hash, hash)
+  longer = @look_up(words, start, hash, next_hash, pair_key(hash, next_hash))
+  (foreign_end, turkish_end) =
+    (max(alone.foreign, longer.foreign), max(alone.protected, longer.protected))
+  proof found_a_phrase(self, keys, start, foreign_end, is_turkish: false)
+  proof found_a_phrase(self, keys, start, turkish_end, is_turkish: true)
+  prove every end in start..keys.sources.size {
+    (end <= foreign_end or not @has_phrase(keys, start, end, is_turkish: false))
+      and (end <= turkish_end or not @has_phrase(keys, start, end, is_turkish: true))
+  } by {
+    if @has_phrase(keys, start, end, false) { is_looked_up(self, keys, start, next, end, false) }
+    if @has_phrase(keys, start, end, true) { is_looked_up(self, keys, start, next, end, true) }
   }
 
   Match { start, end: max(foreign_end, turkish_end), is_turkish: turkish_end >= foreign_end }
+}
+
+// Finds the phrases with this key, if the filter passes the hashes of their first two words.
+inline fn House.look_up(
+  self,
+  words: Words,
+  start: Size,
+  first: u64,
+  second: u64,
+  key: u64,
+) -> table.Ends {
+  if not @filter.passes(filter.pattern(first), second) {
+    return table.Ends { foreign: start, protected: start }
+  }
+
+  @phrases.find(key, words, start)
 }
 
 // Marks a match's words from `from` on.
@@ -156,19 +364,53 @@ fn House.restore(
   from: Size,
   edit blocks: [Block],
 ) {
+  proved require keys.are_of(title), title.size < blocks.size * block_size
+  proved require found.start <= from < found.end, @is_match(title, keys, found)
+  proved require key_offset(title, keys.sources[from]) == from
+  claim scan.differ_by_house_marks(blocks, old blocks)
+  claim @has_restored(title, case, place_of(keys, found), keys.sources[from], blocks, old blocks)
+
+  proof key_rows.rows_are_spaced(keys, title)
+  proof key_rows.byte_has_its_source(keys, title, found.end)
+  proof key_rows.sources_keep_their_order(keys, title, from, keys.sources[found.end])
   (start, end) = (keys.sources[from], keys.sources[found.end])
   if not found.is_turkish { scan.mark_plain_i(edit blocks, start, end) }
   if case is not :title { return }
 
-  capitals = if found.is_turkish {
-    @turkish.get(keys.turkish[found.start..found.end])
-  } else {
-    @foreign.get(keys.foreign[found.start..found.end])
-  }
-
+  phrase = row_of(keys, found.is_turkish)[found.start..found.end]
+  listed = if found.is_turkish { @turkish.get(phrase) } else { @foreign.get(phrase) }
+  capitals = listed else panic("each phrase in the table has its capitals")
+  prove can_find(
+    @phrases,
+    @filter,
+    Phrase { bytes: phrase, is_protected: found.is_turkish },
+    capitals,
+  )
+  spec plain = blocks
   scan.clear_capitals(edit blocks, start, end)
-  for capital in capitals else panic("each phrase in the table has its capitals") {
-    if found.start + capital.offset < from { continue }
-    scan.mark_capital(title, edit blocks, keys.sources[found.start + capital.offset], capital.case)
+  for _done, capital in capitals {
+    invariant blocks.size == plain.size,
+      every i in 0..blocks.size {
+        blocks[i] == Block { ..plain[i], capital: blocks[i].capital }
+      }
+
+    invariant every at in 0..blocks.size * block_size {
+      start <= at < end or capital_bit(blocks, at) == capital_bit(plain, at)
+    }
+
+    invariant every at in start..end {
+      if model.kind_at(title, at) is :letter {
+        capital_bit(blocks, at)
+          == has_capital(capitals[.._done], key_offset(title, at) - found.start)
+      }
+    }
+
+    offset = found.start + capital.offset
+    prove offset < found.end, starts_character(keys.foreign[offset])
+    proof capital_in_title(title, keys, offset, start, end)
+    proof one_more_capital(capitals, _done)
+    if offset >= from {
+      scan.mark_capital(title, edit blocks, keys.sources[offset], capital.case)
+    }
   }
 }

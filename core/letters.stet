@@ -154,18 +154,12 @@ pub fn folded_byte(before: u8, byte: u8) -> u8 {
 // Returns the character that starts at `at`, and its size.
 pub fn char_at(text: Str, at: Size) -> (Char, Size) {
   require at < text.size, text.is_boundary(at)
+  claim text.bytes.decode_char(at) == result
+  claim never panics
 
+  proof utf8_part(text.bytes, at, text.size)
+  proof utf8_rest(text.bytes[at..])
   text.bytes.decode_char(at) else panic("a character starts here")
-}
-
-pub fn utf8_byte(char: Char, index: Size) -> u8 {
-  require index < char.utf8_size()
-  claim char.utf8_size() == utf8_of(Int(char)).size, result == utf8_of(Int(char))[index]
-
-  size = char.utf8_size()
-  shifted = Int(char) >> (6 * (size - 1 - index))
-  prefixes: [u8; 4] = [0x00, 0xc0, 0xe0, 0xf0]
-  if index == 0 { prefixes[size - 1] | u8(shifted) } else { 0x80 | u8(shifted & 0x3f) }
 }
 
 // Changes the case of the letter at `at`, which for an i depends on the marks after it.
@@ -176,6 +170,9 @@ pub fn change_case_at(text: Str, at: Size, case: Case, convention: Convention) -
 
   claim result.1 == if has_dot { 3 } else { utf8_width(text[at]) }
   claim result.0.utf8_size() <= result.1 + 1
+  claim if convention is :plain_i and text[at] is 'i' | 'I' {
+    result.0 == if case is :lower { 'i' } else { 'I' }
+  }
 
   (letter, size) = char_at(text, at)
   if letter is 'i' | 'I' and text.bytes.decode_char(at + size) is some((next, next_size)) {
@@ -194,26 +191,49 @@ pub fn change_case_at(text: Str, at: Size, case: Case, convention: Convention) -
 // Whether a dot above is at `at` that belongs to an i or I. Only decorations may part them.
 pub fn is_dot_of_i(text: Str, at: Size) -> Bool {
   require at < text.size, text.is_boundary(at)
+  claim if result { char_at(text, at).0 == dot_above }
+  claim every before in 0..at {
+    if result and text.bytes.decode_char(before) is some((char, size)) and before + size == at {
+      is_decoration(char) or char is 'i' | 'I'
+    }
+  }
 
-  char_at(text, at).0 == dot_above
-    and unicode.split_suffix_where(text[..at], is_decoration).0.bytes.last() is some('i' | 'I')
+  if char_at(text, at).0 != dot_above { return false }
+  for before in reverse 0..at {
+    invariant every later in before..at {
+      if text.bytes.decode_char(later) is some((char, _)) { is_decoration(char) }
+    }
+
+    if text.bytes.decode_char(before) is some((char, _)) and not is_decoration(char) {
+      return char is 'i' | 'I'
+    }
+  }
+
+  false
 }
 
 // Whether such a dot is at `at`, and something does part it from its i. It takes any offset.
 pub fn is_parted_dot(text: Str, at: Size) -> Bool {
+  claim never panics
+  claim terminates
+
   0 < at < text.size and text[at] == 0xcc and text[at - 1] >= 0x80 and is_dot_of_i(text, at)
 }
 
-// Returns what's compared with a house spelling for the character at `at`, if anything is. That's
-// its folded form, except that every dotted i gives i, and every dotless one gives I.
-pub fn key_char(text: Str, at: Size) -> Char? {
+// Whether the character at `at` is left out when a word is compared with a house spelling.
+pub fn is_ignored(text: Str, at: Size) -> Bool {
   require at < text.size, text.is_boundary(at)
+  claim never panics
+  claim terminates
 
-  match char_at(text, at).0 {
-    'i' | 'İ' => 'i'
-    'ı' => 'I'
-    'I' => if leading_marks(text[at + 1..]).chars.any(is_accent) { 'i' } else { 'I' }
-    char if is_decoration(char) or is_dot_of_i(text, at) => none
-    char => unicode.fold_char(char)
-  }
+  is_decoration(char_at(text, at).0) or is_dot_of_i(text, at)
+}
+
+// Whether the i or I at `at` is a dotted one, as it is to Turkish lowercase.
+pub fn is_dotted(text: Str, at: Size) -> Bool {
+  require at < text.size, text.is_boundary(at + 1)
+  claim never panics
+  claim terminates
+
+  text[at] == 'i' or leading_marks(text[at + 1..]).chars.any(is_accent)
 }

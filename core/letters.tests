@@ -53,17 +53,18 @@ test change_case_at {
   "i\u{332}e\u{302}", 0, :upper, :turkish => ('İ', 1)
 }
 
-test key_char {
-  "Ş", 0               => 'ş'
-  "İ", 0               => 'i'
-  "ı", 0               => 'I'
-  "I\u{332}", 0        => 'I'
-  "I\u{302}", 0        => 'i'
-  "I\u{302}", 1        => '\u{302}'
-  "I\u{332}\u{307}", 0 => 'i'
-  "I\u{332}\u{307}", 1 => none
-  "I\u{332}\u{307}", 3 => none
-  "z\u{307}", 1        => '\u{307}'
+test is_dotted {
+  "i\u{332}", 0        => true
+  "I\u{332}", 0        => false
+  "I\u{302}", 0        => true
+  "I\u{332}\u{307}", 0 => true
+}
+
+test is_ignored {
+  "I\u{302}", 1        => false
+  "I\u{332}\u{307}", 1 => true
+  "I\u{332}\u{307}", 3 => true
+  "z\u{307}", 1        => false
 }
 
 test "the common letters fold as Unicode has them, and no other byte changes" {

@@ -17,6 +17,8 @@ import ./table { Table, Words, pair_key }
 
 pub type Lexicon { phrases: Table, filters: [Filter; 2], internal readonly house: House }
 
+pub spec fn house_of(names: Lexicon) -> read House { names.house }
+
 // The table has the phrase, and each filter that a title may need it in lets it through.
 pub spec fn is_listed(names: Lexicon, phrase: Phrase) -> Bool {
   opaque
@@ -58,6 +60,7 @@ pub fn Lexicon.new(
   claim every entry in foreign { has_entry(result, entry, is_protected: false) }
   claim has_only(result, protected, is_protected: true),
     has_only(result, foreign, is_protected: false)
+  claim result.house.lists(foreign_house, turkish_house)
 
   (foreign_count, foreign_size) = table.estimate(foreign, entry => entry.has('i') or entry.has('I'))
   (protected_count, protected_size) = table.estimate(protected, _ => true)
@@ -81,6 +84,7 @@ type Scratch { bytes: List<u8> = [], blocks: List<Block> = [], phrase: Text = ""
 fn Lexicon.add(edit self, entries: [Str], is_protected: Bool) {
   claim every entry in entries { has_entry(self, entry, is_protected) }
   claim forgets_nothing(self, old self), gains_only(self, old self, entries, is_protected)
+  claim identical(@house, old @house)
 
   var scratch = Scratch {}
   for index, entry in entries {

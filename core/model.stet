@@ -180,21 +180,19 @@ pub spec fn in_code(title: Str, at: Int) -> Bool {
     and (follows_digit(title, at) or in_code(title, at + 1))
 }
 
-// Whether the letter that starts at `at` should be a capital.
+// Whether the letter that starts at `at` should be a capital, unless it's in a house spelling.
 pub spec fn wants_capital(title: Str, at: Int, case: Case) -> Bool {
   case is :upper or (case is :title and is_initial(title, at))
 }
 
-// Whether this is the last byte of a common letter that's in the wrong case.
-pub spec fn is_in_wrong_case(title: Str, at: Int, case: Case) -> Bool {
-  (before, byte) = (byte_at(title, at - 1), byte_at(title, at))
-  start = if byte < 0x80 { at } else { at - 1 }
-  not is_rare(title, at)
-    and if wants_capital(title, start, case) {
-      is_small(before, byte)
-    } else {
-      is_capital(before, byte)
-    }
+// Whether a dot above starts here that a decoration parts from its i or I.
+pub spec fn is_parted_dot(title: Str, at: Int) -> Bool {
+  opaque
+
+  0 <= at < title.size <= Size.max_items()
+    and in_word(title, at)
+    and not is_rare(title, at)
+    and letters.is_parted_dot(title, at)
 }
 
 // Whether the title's words have only ASCII and the common letters. Most Turkish titles do.
@@ -327,4 +325,109 @@ pub spec fn has_entry_at(entries: [Str], title: Str, at: Int, is_protected: Bool
         and covers(phrase, title, at)
     }
   }
+}
+
+// What the byte at `at` adds to the *key* by which a text is compared with house spellings. A word
+// is case-folded and has a zero after it. A dotted i gives i, and a dotless one gives I.
+pub spec fn key_part(text: Str, at: Int) -> [u8] {
+  opaque
+
+  (before, byte, next) = (byte_at(text, at - 1), byte_at(text, at), byte_at(text, at + 1))
+  if not in_word(text, at) {
+    return if in_word(text, at - 1) { [0] } else { [] }
+  }
+
+  if is_rare(text, at) or is_uncommon(text, at) { return looked_up_key(text, at) }
+  if is_inner(text, at) and (is_any_i(before, byte) or not is_second(before, byte)) { return [] }
+  if byte == 'I' or (byte == 0xc4 and next == 0xb1) { return ['I'] }
+  if byte == 0xc4 and next == 0xb0 { ['i'] } else { [letters.folded_byte(before, byte)] }
+}
+
+pub spec fn looked_up_key(text: Str, at: Int) -> [u8] {
+  (byte, end) = (byte_at(text, at), at + utf8_width(byte_at(text, at)))
+  if not (0 <= at < end <= text.size <= Size.max_items()) { return [] }
+  if not (text.is_boundary(at) and text.is_boundary(end)) { return [] }
+  if byte is 'i' | 'I' {
+    return if letters.is_dotted(text, at) { ['i'] } else { ['I'] }
+  }
+
+  if letters.is_ignored(text, at) { [] } else { unicode.folded(text.bytes[at..end]) }
+}
+
+// The key of a text's first `size` bytes.
+pub spec fn key(text: Str, size: Int) -> [u8] {
+  if size <= 0 { [] } else { key(text, size - 1) + key_part(text, size - 1) }
+}
+
+// Where the part for the byte at `at` begins in the text's key.
+pub spec fn key_offset(text: Str, at: Int) -> Int {
+  opaque
+
+  claim result >= 0
+
+  key(text, at).size
+}
+
+// A foreign house spelling makes no difference between the two i's.
+pub spec fn dotted(bytes: [u8]) -> [u8] {
+  opaque
+
+  claim result.size == bytes.size
+  claim every at in 0..bytes.size {
+    result[at] == if bytes[at] == 'I' { 'i' } else { bytes[at] }
+  }
+
+  bytes.map(byte => if byte == 'I' { 'i' } else { byte })
+}
+
+// All of a text's words, as one of the two lists of house spellings compares them.
+pub spec fn house_words(text: Str, is_turkish: Bool) -> [u8] {
+  whole = key(text, text.size + 1)
+  if is_turkish { whole } else { dotted(whole) }
+}
+
+// A house spelling is compared in the same forms as any other entry.
+pub spec fn is_house_form(form: Str, entry: Str) -> Bool {
+  opaque
+
+  is_form_of(form, entry)
+}
+
+// The phrase that a house spelling stands for, which leaves out the last zero.
+pub spec fn house_phrase(entry: Str, is_turkish: Bool) -> [u8] {
+  words = house_words(entry, is_turkish)
+  words[..max(words.size - 1, 0)]
+}
+
+// Some of a title's bytes, taken for a house spelling of one of the two lists.
+pub spec data Occurrence { start: Int, end: Int, is_turkish: Bool }
+
+// It has whole words, and an entry may begin with the first.
+pub spec fn Occurrence.fits(self, title: Str) -> Bool {
+  0 <= @start < @end <= title.size
+    and may_begin_name(title, @start)
+    and in_word(title, @end - 1)
+    and not in_word(title, @end)
+}
+
+// Its words, in the form of a house spelling's phrase.
+pub spec fn Occurrence.phrase(self, title: Str) -> [u8] {
+  opaque
+
+  (words, from, to) =
+    (house_words(title, @is_turkish), key_offset(title, @start), key_offset(title, @end))
+  if from <= to <= words.size { words[from..to] } else { [] }
+}
+
+// It starts first, or else has more words, or else is the Turkish one.
+pub spec fn Occurrence.beats(self, other: Occurrence) -> Bool {
+  if @start != other.start { return @start < other.start }
+  if @end != other.end { @end > other.end } else { @is_turkish and not other.is_turkish }
+}
+
+// Whether the character at `at` is a capital.
+pub spec fn is_capital_at(text: Str, at: Int) -> Bool {
+  0 <= at < text.size <= Size.max_items()
+    and text.bytes.decode_char(at) is some((char, _))
+    and letters.case_of(char) is not :lower
 }

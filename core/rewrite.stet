@@ -11,7 +11,7 @@ import ./bits { Row, bit, block_of, block_size, has, lane_of }
 import ./letters { Case, Convention }
 import ./model { byte_at, letter_size, letter_start, starts_letter }
 import ./offsets { Changes, OffsetMap, is_added, is_dropped, place, width }
-import ./scan { Block, Work, flipped, foreign_bit, is_in_word, is_scanned, kept_bit }
+import ./scan { Block, Work, flipped, foreign_bit, is_in_word, is_scanned, kept_bit, plain_i_bit }
 import ./spaced { byte_or_zero }
 
 // A byte that a rare letter gained, and the source offset of the byte that it goes before.
@@ -33,7 +33,7 @@ const turkish_i_flips: Row = {
 pub spec fn converted(title: Str, case: Case, blocks: [Block], at: Int) -> [u8] {
   opaque
 
-  claim 1 <= result.size <= 4 or not starts_letter(title, at) by {
+  claim 1 <= result.size <= 4 or not starts_letter(title, at) or drops_dot(title, blocks, at) by {
     if starts_letter(title, at) { model.letter_around(title, at) }
   }
 
@@ -41,8 +41,29 @@ pub spec fn converted(title: Str, case: Case, blocks: [Block], at: Int) -> [u8] 
   if not (0 <= at <= last < title.size) { return [] }
   if kept_bit(blocks, at) { return title.bytes[at..=last] }
   if model.is_rare(title, at) { return utf8_of(Int(rare_result(title, case, blocks, at))) }
-  if not model.is_in_wrong_case(title, last, case) { return title.bytes[at..=last] }
+  if drops_dot(title, blocks, at) { return [] }
+  if plain_i_bit(blocks, at) and model.is_any_i(byte_at(title, last - 1), title.bytes[last]) {
+    return if scan.wants_capital(blocks, at, case) { ['I'] } else { ['i'] }
+  }
+
+  if not scan.is_in_wrong_case(title, last, case, blocks) { return title.bytes[at..=last] }
   other_case(byte_at(title, last - 1), title.bytes[last], foreign_bit(blocks, at))
+}
+
+// Whether a dot above starts here that a foreign house spelling loses, though it's a letter of its
+// own.
+pub spec fn drops_dot(title: Str, blocks: [Block], at: Int) -> Bool {
+  plain_i_bit(blocks, at) and not kept_bit(blocks, at) and model.is_parted_dot(title, at)
+}
+
+pub spec fn convention_at(blocks: [Block], at: Int) -> Convention {
+  if plain_i_bit(blocks, at) {
+    :plain_i
+  } else if foreign_bit(blocks, at) {
+    :foreign
+  } else {
+    :turkish
+  }
 }
 
 // The other case of a common letter, from its last byte and the one before it.
@@ -62,6 +83,7 @@ pub spec fn is_ready(blocks: [Block], title: Str, case: Case) -> Bool {
   is_scanned(blocks, title)
     and scan.marks_changes(blocks, title, case)
     and scan.keeps_whole_words(blocks, title)
+    and scan.marks_whole_characters(blocks, title)
     and every at in 0..title.size { kept_bit(blocks, at) or not model.in_code(title, at) }
 }
 
@@ -118,8 +140,9 @@ pub inline fn write(
   if work is :rare_letters {
     additions = change_rare_letters(title, case, blocks, edit bytes, edit map.blocks())
   } else {
-    prove every at in 0..title.size { not model.is_rare(title, at) } by {
+    prove every at in 0..title.size { not is_single(title, blocks, at) } by {
       model.rare_letters_are_in_words(title, at)
+      if model.is_parted_dot(title, at) { model.around_a_parted_dot(title, at) }
     }
 
     proof stage_past(bytes, map.blocks(), additions, title, case, blocks, 0, title.size)
@@ -269,7 +292,7 @@ fn change_rare_letters(
 
     proof rare_by_mask(blocks, title, index)
     block = blocks[index]
-    for lane in bits.lanes((block.rare | block.plain_i) & ~block.kept) {
+    for lane in bits.lanes(maybe_single(block)) {
       invariant is_staged(bytes, changes, additions, title, case, blocks, done),
         has_none_to_stage(title, blocks, done, index * block_size + _rest.lane())
 
@@ -278,7 +301,14 @@ fn change_rare_letters(
       if has(block.rare, lane) {
         change_rare_letter(title, at, case, blocks, edit bytes, edit changes, edit additions)
       } else if letters.is_parted_dot(title, at) {
+        spec (was_bytes, was_changes) = (bytes, changes)
+        proof before_staging(bytes, changes, additions, title, case, blocks, at)
         drop_dot(title, at, edit bytes, edit changes)
+        proof stages_a_dot(
+          bytes, changes, was_bytes, was_changes, additions, title, case, blocks, at,
+        )
+      } else {
+        proof stage_past(bytes, changes, additions, title, case, blocks, at, at + 1)
       }
 
       spec done = at + 1
@@ -288,7 +318,11 @@ fn change_rare_letters(
   additions
 }
 
-// Does that for the one at `at`.
+inline fn maybe_single(block: Block) -> u64 {
+  (block.rare | (block.plain_i & block.word)) & ~block.kept
+}
+
+// Does that for the rare letter at `at`.
 inline fn change_rare_letter(
   title: Str,
   at: Size,
@@ -300,6 +334,7 @@ inline fn change_rare_letter(
 ) {
   proved require is_ready(blocks, title, case),
     is_single(title, blocks, at),
+    model.is_rare(title, at),
     is_staged(bytes, changes, additions, title, case, blocks, at)
   claim is_staged(bytes, changes, additions, title, case, blocks, at + 1) by {
     stages_a_letter(
@@ -353,11 +388,11 @@ inline fn put_letter(
         == if at <= other < at + k { utf8_of(Int(letter))[other - at] } else { (old bytes)[other] }
     }
 
-    bytes[at + k] = letters.utf8_byte(letter, k)
+    bytes[at + k] = utf8_byte(letter, k)
   }
 
   // The last byte stays last, since a dropped byte is written over the one before it.
-  bytes[last] = letters.utf8_byte(letter, new_size - 1)
+  bytes[last] = utf8_byte(letter, new_size - 1)
   for gone in at + min(new_size, size)..at + size {
     invariant every other in 0..changes.size * block_size {
       is_dropped(changes, other)
@@ -368,16 +403,20 @@ inline fn put_letter(
   }
 
   if new_size > size {
-    additions.push(Addition { at: last, byte: letters.utf8_byte(letter, size - 1) })
+    additions.push(Addition { at: last, byte: utf8_byte(letter, size - 1) })
     changes[block_of(last)].added |= bit(lane_of(last))
   }
 }
 
 // Drops the two bytes of the dot above at `at`.
 fn drop_dot(title: Str, at: Size, edit bytes: [u8], edit changes: [Changes]) {
+  proved require 0 < at, at + 2 <= min(title.size, min(bytes.size, changes.size * block_size))
+  claim drops_two_bytes(bytes, changes, old bytes, old changes, title, at)
+
   // Both are written over the byte before them, so the last has to put that back.
   bytes[at + 1] = title[at - 1]
-  for gone in at..at + 2 { changes[block_of(gone)].dropped |= bit(lane_of(gone)) }
+  changes[block_of(at)].dropped |= bit(lane_of(at))
+  changes[block_of(at + 1)].dropped |= bit(lane_of(at + 1))
 }
 
 // Returns what the rare letter at `at` becomes, and the number of bytes that it replaces.
@@ -385,6 +424,10 @@ fn rare_letter(title: Str, at: Size, case: Case, blocks: [Block]) -> (Char, Size
   require at < title.size < blocks.size * block_size, title.is_boundary(at)
   claim result.0.utf8_size() <= result.1 + 1,
     if model.is_rare(title, at) { result.1 == letter_size(title, at) }
+  claim if plain_i_bit(blocks, at) and title[at] is 'i' | 'I' {
+    result.0 == if scan.wants_capital(blocks, at, case) { 'I' } else { 'i' }
+  }
+
   claim never panics
   claim terminates
 
@@ -411,4 +454,14 @@ fn rare_letter(title: Str, at: Size, case: Case, blocks: [Block]) -> (Char, Size
   }
 
   (letter, size)
+}
+
+fn utf8_byte(char: Char, index: Size) -> u8 {
+  require index < char.utf8_size()
+  claim char.utf8_size() == utf8_of(Int(char)).size, result == utf8_of(Int(char))[index]
+
+  size = char.utf8_size()
+  shifted = Int(char) >> (6 * (size - 1 - index))
+  prefixes: [u8; 4] = [0x00, 0xc0, 0xe0, 0xf0]
+  if index == 0 { prefixes[size - 1] | u8(shifted) } else { 0x80 | u8(shifted & 0x3f) }
 }

@@ -29,8 +29,8 @@ pub data Block {
   changed: u64 = 0,       // The last byte of a common letter that's in the wrong case.
 }
 
-// The masks say what the model does. That leaves out `kept`, `foreign` and `changed`, which later
-// stages add to.
+// The masks say what the model does. That leaves out `kept`, `foreign`, `plain_i`, `capital` and
+// `changed`, which later stages alter.
 pub spec fn is_scanned(blocks: [Block], title: Str) -> Bool {
   blocks.size == title.size / block_size + 1
     and every index in 0..blocks.size { describes(fixed_part(blocks[index]), title, index) }
@@ -40,6 +40,31 @@ pub spec fn is_scanned(blocks: [Block], title: Str) -> Bool {
 pub spec fn keeps_only_codes(blocks: [Block], title: Str) -> Bool {
   (every at in 0..blocks.size * block_size { kept_bit(blocks, at) == model.in_code(title, at) })
     and every index in 0..blocks.size { blocks[index].foreign == 0 }
+}
+
+pub spec fn has_no_house_marks(blocks: [Block]) -> Bool {
+  every index in 0..blocks.size {
+    blocks[index].plain_i == 0 and blocks[index].capital == blocks[index].initial
+  }
+}
+
+// The blocks differ at most in the masks that house spellings set.
+pub spec fn differ_by_house_marks(blocks: [Block], was: [Block]) -> Bool {
+  blocks.size == was.size and every i in 0..blocks.size {
+    blocks[i] == Block { ..was[i], plain_i: blocks[i].plain_i, capital: blocks[i].capital }
+  }
+}
+
+pub spec fn has_same_house_marks(blocks: [Block], was: [Block]) -> Bool {
+  blocks.size == was.size and every i in 0..blocks.size {
+    blocks[i].plain_i == was[i].plain_i and blocks[i].capital == was[i].capital
+  }
+}
+
+pub spec fn marks_whole_characters(blocks: [Block], title: Str) -> Bool {
+  every at in 1..title.size {
+    if model.is_inner(title, at) { plain_i_bit(blocks, at - 1) == plain_i_bit(blocks, at) }
+  }
 }
 
 pub spec fn keeps_whole_words(blocks: [Block], title: Str) -> Bool {
@@ -62,7 +87,7 @@ pub inline fn block_count(title: Str) -> Size { block_of(title.size) + 1 }
 // Describes a title in `blocks`, and copies it to `bytes` with zeros to the end of the last block.
 pub inline fn read(title: Str, edit bytes: [u8], edit blocks: [Block]) {
   require blocks.size == block_count(title), bytes.size >= blocks.size * block_size
-  claim is_scanned(blocks, title), keeps_only_codes(blocks, title)
+  claim is_scanned(blocks, title), keeps_only_codes(blocks, title), has_no_house_marks(blocks)
   claim is_copy(bytes, title)
 
   unclassified = read_common(title, edit bytes, edit blocks)
@@ -132,28 +157,48 @@ pub type Work = nothing | letters_but_no_i | common_letters | rare_letters
 // `changed` has the common letters that are in the wrong case, unless they're in a code.
 pub spec fn marks_changes(blocks: [Block], title: Str, case: Case) -> Bool {
   every at in 0..blocks.size * block_size {
-    changed_bit(blocks, at) == is_to_change(title, at, case)
+    changed_bit(blocks, at) == is_to_change(title, at, case, blocks)
   }
 }
 
-pub spec fn is_to_change(title: Str, at: Int, case: Case) -> Bool {
-  model.is_in_wrong_case(title, at, case) and not model.in_code(title, at)
+// Whether the letter that starts at `at` should be a capital.
+pub spec fn wants_capital(blocks: [Block], at: Int, case: Case) -> Bool {
+  case is :upper or (case is :title and capital_bit(blocks, at))
+}
+
+// Whether this is the last byte of a common letter that's in the wrong case.
+pub spec fn is_in_wrong_case(title: Str, at: Int, case: Case, blocks: [Block]) -> Bool {
+  (before, byte) = (byte_at(title, at - 1), byte_at(title, at))
+  start = if byte < 0x80 { at } else { at - 1 }
+  not model.is_rare(title, at)
+    and if wants_capital(blocks, start, case) {
+      model.is_small(before, byte)
+    } else {
+      model.is_capital(before, byte)
+    }
+}
+
+pub spec fn is_to_change(title: Str, at: Int, case: Case, blocks: [Block]) -> Bool {
+  is_in_wrong_case(title, at, case, blocks) and not model.in_code(title, at)
 }
 
 // No stage that's needed is skipped for this kind of work.
-pub spec fn is_enough(work: Work, title: Str, case: Case) -> Bool {
-  (work is :rare_letters) == not model.is_ordinary(title) and every at in 0..title.size {
-    if is_to_change(title, at, case) {
-      work is not :nothing and not (work is :letters_but_no_i and byte_at(title, at) is 'i' | 'I')
+pub spec fn is_enough(work: Work, title: Str, case: Case, blocks: [Block]) -> Bool {
+  (work is :rare_letters) == not model.is_ordinary(title)
+    and (work is not :nothing or every i in 0..blocks.size { blocks[i].plain_i == 0 })
+    and every at in 0..title.size {
+      if is_to_change(title, at, case, blocks) {
+        work is not :nothing and not (work is :letters_but_no_i and byte_at(title, at) is 'i' | 'I')
+      }
     }
-  }
 }
 
 // Marks the common letters that are in the wrong case.
 pub inline fn find_changes(title: ProofOnly<Str>, case: Case, edit blocks: [Block]) -> Work {
   proved require is_scanned(blocks, title), keeps_only_codes(blocks, title)
   claim is_scanned(blocks, title), keeps_only_codes(blocks, title)
-  claim marks_changes(blocks, title, case), is_enough(result, title, case)
+  claim marks_changes(blocks, title, case), is_enough(result, title, case, blocks)
+  claim has_same_house_marks(blocks, old blocks)
 
   everywhere = if case is :upper { ~u64(0) } else { 0 }
   in_title = if case is :title { ~u64(0) } else { 0 }
@@ -164,7 +209,8 @@ pub inline fn find_changes(title: ProofOnly<Str>, case: Case, edit blocks: [Bloc
       blocks[i] == with_changes((old blocks)[i], block_before(old blocks, i), case)
     }
 
-    invariant any_changed != 0 or every i in 0..index { blocks[i].changed == 0 }
+    invariant any_changed != 0
+      or every i in 0..index { blocks[i].changed == 0 and blocks[i].plain_i == 0 }
     invariant any_i != 0 or every i in 0..index { changed_i(blocks[i]) == 0 }
     invariant (any_rare == 0) == every i in 0..index { uncommon_in_words((old blocks)[i]) == 0 }
 
@@ -497,7 +543,7 @@ pub fn has_uncommon(title: ProofOnly<Str>, blocks: [Block], start: Size, end: Si
 
 // Sizes the lists for a title, with a block of `bytes` to spare, and reads it.
 pub simd fn read_any(title: Str, edit bytes: List<u8>, edit blocks: List<Block>) {
-  claim is_scanned(blocks, title), keeps_only_codes(blocks, title)
+  claim is_scanned(blocks, title), keeps_only_codes(blocks, title), has_no_house_marks(blocks)
   claim bytes.size >= (blocks.size + 1) * block_size
   claim is_copy(bytes, title)
 
@@ -591,14 +637,48 @@ pub inline fn mark_kept(edit blocks: [Block], start: Size, end: Size) {
 
 pub inline fn mark_plain_i(edit blocks: [Block], start: Size, end: Size) {
   require start <= end < blocks.size * block_size
+  claim every i in 0..blocks.size {
+    blocks[i] == Block { ..(old blocks)[i], plain_i: blocks[i].plain_i }
+  }
 
-  bits.each_block(start, end, (index, span) => { blocks[index].plain_i |= span })
+  claim every at in 0..blocks.size * block_size {
+    plain_i_bit(blocks, at) == (plain_i_bit(old blocks, at) or start <= at < end)
+  }
+
+  bits.each_block(start, end, (index, span) => {
+    invariant every at in 0..blocks.size * block_size {
+      if plain_i_bit(blocks, at) != plain_i_bit(old blocks, at) {
+        start <= at < end and plain_i_bit(blocks, at)
+      }
+    }
+
+    invariant every at in start..min(end, index * block_size) { plain_i_bit(blocks, at) }
+
+    blocks[index].plain_i |= span
+  })
 }
 
 pub inline fn clear_capitals(edit blocks: [Block], start: Size, end: Size) {
   require start <= end < blocks.size * block_size
+  claim every i in 0..blocks.size {
+    blocks[i] == Block { ..(old blocks)[i], capital: blocks[i].capital }
+  }
 
-  bits.each_block(start, end, (index, span) => { blocks[index].capital &= ~span })
+  claim every at in 0..blocks.size * block_size {
+    capital_bit(blocks, at) == (capital_bit(old blocks, at) and not (start <= at < end))
+  }
+
+  bits.each_block(start, end, (index, span) => {
+    invariant every at in 0..blocks.size * block_size {
+      if capital_bit(blocks, at) != capital_bit(old blocks, at) {
+        start <= at < end and not capital_bit(blocks, at)
+      }
+    }
+
+    invariant every at in start..min(end, index * block_size) { not capital_bit(blocks, at) }
+
+    blocks[index].capital &= ~span
+  })
 }
 
 // A few letters beyond ASCII have two capitals, as ǆ has ǅ and Ǆ. The uppercase one is asked for by
@@ -606,7 +686,17 @@ pub inline fn clear_capitals(edit blocks: [Block], start: Size, end: Size) {
 pub inline fn mark_capital(title: Str, edit blocks: [Block], at: Size, case: Case) {
   require at < title.size < blocks.size * block_size
 
-  second = at + Int(case is :upper and title[at] >= 0x80)
+  spec last = at + Int(case is :upper and title[at] >= 0xc0)
+
+  claim every i in 0..blocks.size {
+    blocks[i] == Block { ..(old blocks)[i], capital: blocks[i].capital }
+  }
+
+  claim every other in 0..blocks.size * block_size {
+    capital_bit(blocks, other) == (capital_bit(old blocks, other) or at <= other <= last)
+  }
+
+  second = at + Int(case is :upper and title[at] >= 0xc0)
   blocks[block_of(at)].capital |= bit(lane_of(at))
   blocks[block_of(second)].capital |= bit(lane_of(second))
 }
@@ -616,6 +706,6 @@ pub inline fn marked_case(title: Str, blocks: [Block], at: Size) -> Case {
   require at < title.size < blocks.size * block_size
 
   if not has(blocks[block_of(at)].capital, lane_of(at)) { return :lower }
-  is_upper = title[at] >= 0x80 and has(blocks[block_of(at + 1)].capital, lane_of(at + 1))
+  is_upper = title[at] >= 0xc0 and has(blocks[block_of(at + 1)].capital, lane_of(at + 1))
   if is_upper { :upper } else { :title }
 }

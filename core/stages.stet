@@ -20,11 +20,11 @@ pub data Scratch { blocks: List<Block> = [], rows: List<u8> = [], keys: Keys? = 
 // ç.
 const lead_in: u64 = 0xa7c3_2020_2020_2020
 
-// The blocks as they ended up, which say what was kept and what was taken for foreign.
+// The blocks as they ended up, which say what was kept, restored or taken for foreign.
 pub type Marks = ProofOnly<List<Block>>
 
-// The text and the map are those of the title's conversion, which spares what's listed and nothing
-// else.
+// The text and the map are those of the title's conversion, which spares or restores what's listed
+// and nothing else.
 pub spec fn is_conversion(
   text: [u8],
   map: OffsetMap,
@@ -38,6 +38,7 @@ pub spec fn is_conversion(
     and rewrite.is_output(text, map.blocks(), title, case, blocks)
     and spares(names, title, case, blocks)
     and lexicon.marks_only_listed(names, title, blocks)
+    and names.house.has_marked(title, case, blocks)
 }
 
 spec fn spares(names: Lexicon, title: Str, case: Case, blocks: [Block]) -> Bool {
@@ -99,8 +100,7 @@ simd fn run_short(
   var room = [Block {}; max_short_blocks], bytes = [u8(0); (max_short_blocks + 1) * block_size]
   edit blocks = room[..scan.block_count(title)]
   scan.read(title, edit bytes, edit blocks)
-  names.house.mark(title, case, bytes, edit keys, edit blocks)
-  work = scan.find_changes(proof_only(title), case, edit blocks)
+  work = prepare(title, case, names, bytes, edit keys, edit blocks)
   map.reset(title.size)
   text.clear()
   if work is :nothing {
@@ -128,8 +128,7 @@ simd fn run_long(
   // The scan's copy of the title is finished with before `text` is written, so they share memory.
   var bytes = replace(edit text, "").into_bytes(), size: Size? = none
   scan.read_any(title, edit bytes, edit scratch.blocks)
-  names.house.mark(title, case, bytes, edit scratch.keys, edit scratch.blocks)
-  work = scan.find_changes(proof_only(title), case, edit scratch.blocks)
+  work = prepare(title, case, names, bytes, edit scratch.keys, edit scratch.blocks)
   map.reset(title.size)
   if work is not :nothing {
     scratch.rows.grow_to(2 * (scratch.blocks.size + 1) * block_size, 0)
@@ -143,6 +142,28 @@ simd fn run_long(
   text = bytes.into_text() else panic("it's empty")
   text.add(if size is some(written) { output(scratch.rows, written) } else { title })
   proof_only(scratch.blocks)
+}
+
+// Marks the house spellings, and then the letters that are in the wrong case by their capitals.
+inline fn prepare(
+  title: Str,
+  case: Case,
+  names: Lexicon,
+  bytes: [u8],
+  edit keys: Keys?,
+  edit blocks: [Block],
+) -> Work {
+  proved require bytes.size > blocks.size * block_size, scan.is_copy(bytes, title)
+  proved require scan.is_scanned(blocks, title),
+    scan.keeps_only_codes(blocks, title),
+    scan.has_no_house_marks(blocks)
+  claim has_found_changes(blocks, title, case, names, result)
+
+  names.house.mark(title, case, bytes, edit keys, edit blocks)
+  spec restored = blocks
+  work = scan.find_changes(proof_only(title), case, edit blocks)
+  proof scan.same_house_bits(blocks, restored)
+  work
 }
 
 // `rows` holds the title's two rows of spaced words, and then the output in their place. Returns
@@ -159,7 +180,7 @@ inline fn change(
 ) -> Size {
   proved require bytes.size >= (blocks.size + 1) * block_size,
     rows.size >= 2 * (blocks.size + 1) * block_size
-  proved require has_found_changes(blocks, title, case, work), scan.is_copy(bytes, title)
+  proved require has_found_changes(blocks, title, case, names, work), scan.is_copy(bytes, title)
   proved require map.source_size == title.size, offsets.is_unchanged(map.blocks())
   claim has_output(rows, result),
     is_conversion(rows[8..8 + result], map, title, case, names, blocks)

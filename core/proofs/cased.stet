@@ -4,7 +4,8 @@ part of turkishcase
 
 proof fn leads_to_its_place(cased: Cased, title: Str, case: Case, names: Lexicon, at: Int) {
   require is_result(cased, title, case, names),
-    at == 0 or at == title.size or model.starts_letter(title, at)
+    at == 0 or at == title.size or model.starts_letter(title, at),
+    not cased.drops(title, at)
 
   spec changes = cased.offsets.blocks()
 
@@ -16,7 +17,9 @@ proof fn leads_to_its_place(cased: Cased, title: Str, case: Case, names: Lexicon
 }
 
 proof fn shows_the_conversion(cased: Cased, title: Str, case: Case, names: Lexicon, at: Int) {
-  require is_result(cased, title, case, names), model.starts_letter(title, at)
+  require is_result(cased, title, case, names),
+    model.starts_letter(title, at),
+    not cased.drops(title, at)
 
   spec became = rewrite.converted(title, case, cased.marks, at)
 
@@ -30,6 +33,18 @@ proof fn shows_the_conversion(cased: Cased, title: Str, case: Case, names: Lexic
   )
 
   leads_to_its_place(cased, title, case, names, at)
+}
+
+// A dropped dot has no place of its own, and a letter that does follows it.
+proof fn passes_a_dot(cased: Cased, title: Str, case: Case, names: Lexicon, at: Int) {
+  require is_result(cased, title, case, names), cased.drops(title, at)
+  claim at + 2 == title.size or model.starts_letter(title, at + 2), not cased.drops(title, at + 2)
+  claim place(cased.offsets.blocks(), at + 2) == place(cased.offsets.blocks(), at)
+
+  model.around_a_parted_dot(title, at)
+  model.letter_around(title, at)
+  if cased.drops(title, at + 2) { model.around_a_parted_dot(title, at + 2) }
+  unfold rewrite.converted(title, case, cased.marks, at)
 }
 
 spec fn is_unaltered(cased: Cased, title: Str, case: Case, at: Int) -> Bool {
@@ -57,6 +72,10 @@ proof fn shows_unaltered_letters(
 
   next = start + model.letter_size(title, start)
   model.letter_around(title, start)
+  prove not cased.drops(title, start) by {
+    unfold rewrite.converted(title, case, cased.marks, start)
+  }
+
   shows_the_conversion(cased, title, case, names, start)
   if next < end {
     shows_unaltered_letters(cased, title, case, names, next, end)
@@ -74,25 +93,30 @@ spec fn char_of(first: u8, second: u8) -> Char {
 }
 
 // The bulk code's rule for the letter with this code, if it's a common one, is `change_case`'s.
-spec fn follows_change_case(code: Int, is_foreign: Bool) -> Bool {
+spec fn follows_change_case(code: Int, convention: letters.Convention) -> Bool {
   require 0 <= code < 0x180
 
   bytes = utf8_of(code)
   (before, byte) = (spaced.byte_or_zero(bytes, bytes.size - 2), bytes[bytes.size - 1])
   letter = Char.of(u32(code)) else ' '
-  convention = if is_foreign { letters.Convention.foreign } else { letters.Convention.turkish }
   (upper, lower) = (
     utf8_of(Int(letters.change_case(letter, :upper, convention))),
     utf8_of(Int(letters.change_case(letter, :lower, convention))),
   )
-  other = rewrite.other_case(before, byte, is_foreign)
+  if convention is :plain_i and model.is_any_i(before, byte) {
+    return upper == ['I'] and lower == ['i']
+  }
+
+  other = rewrite.other_case(before, byte, convention is :foreign)
   (not model.is_small(before, byte) or (upper == other and lower == bytes))
     and (not model.is_capital(before, byte) or (upper == bytes and lower == other))
 }
 
 proof fn common_letters_follow_change_case() {
   claim every code in 0..0x180 {
-    follows_change_case(code, false) and follows_change_case(code, true)
+    follows_change_case(code, :turkish)
+      and follows_change_case(code, :foreign)
+      and follows_change_case(code, :plain_i)
   }
 }
 
@@ -102,12 +126,8 @@ proof fn common_letter_changes_case(title: Str, case: Case, blocks: [scan.Block]
     not model.is_rare(title, at),
     model.kind_at(title, at) is :letter
 
-  spec wanted = if model.wants_capital(title, at, case) { Case.upper } else { Case.lower }
-  spec convention = if scan.foreign_bit(blocks, at) {
-    letters.Convention.foreign
-  } else {
-    letters.Convention.turkish
-  }
+  spec wanted = if scan.wants_capital(blocks, at, case) { Case.upper } else { Case.lower }
+  spec convention = rewrite.convention_at(blocks, at)
 
   claim rewrite.converted(title, case, blocks, at)
     == utf8_of(Int(letters.change_case(common_letter(title, at), wanted, convention)))
@@ -116,7 +136,8 @@ proof fn common_letter_changes_case(title: Str, case: Case, blocks: [scan.Block]
   model.letter_around(title, at)
   common_letters_follow_change_case()
   prove code < 0x180, utf8_of(code) == title.bytes[at..at + model.letter_size(title, at)]
-  prove follows_change_case(code, scan.foreign_bit(blocks, at))
+  prove follows_change_case(code, convention)
+  if model.is_parted_dot(title, at) { model.around_a_parted_dot(title, at) }
   unfold rewrite.converted(title, case, blocks, at)
 }
 

@@ -6,7 +6,7 @@ spec fn with_changes(block: Block, last: Block, case: Case) -> Block {
   capitals = match case {
     :upper => ~u64(0)
     :lower => 0
-    :title => block.initial | (advance(block.initial, last.initial) & block.second)
+    :title => capital_ends(block, last.capital)
   }
 
   wrong = (block.lower & capitals) | (block.upper & ~capitals)
@@ -27,14 +27,19 @@ spec fn has_found_changes(blocks: [Block], was: [Block], title: Str, case: Case)
 }
 
 proof fn changed_lane(block: Block, last: Block, case: Case, k: Lane64) {
-  spec follows_initial = if k == 0 {
-    has_bit(last.initial, 63)
+  spec follows_capital = if k == 0 {
+    has_bit(last.capital, 63)
   } else {
-    has_bit(block.initial, k - 1)
+    has_bit(block.capital, k - 1)
   }
 
-  spec ends_initial = has_bit(block.initial, k) or (follows_initial and has_bit(block.second, k))
-  spec is_capital = case is :upper or (case is :title and ends_initial)
+  spec ends_capital = if has_bit(block.second, k) {
+    follows_capital
+  } else {
+    has_bit(block.capital, k)
+  }
+
+  spec is_capital = case is :upper or (case is :title and ends_capital)
 
   claim has_bit(with_changes(block, last, case).changed, k)
     == (not has_bit(block.kept, k)
@@ -47,7 +52,7 @@ proof fn changed_at(blocks: [Block], was: [Block], title: Str, case: Case, at: I
 
   spec (block, lane) = (blocks[at / block_size], at % block_size)
 
-  claim changed_bit(blocks, at) == is_to_change(title, at, case)
+  claim changed_bit(blocks, at) == is_to_change(title, at, case, blocks)
   claim if changed_bit(blocks, at) {
     block.changed != 0 and (changed_i(block) != 0 or byte_at(title, at) is not 'i' | 'I')
   }
@@ -99,7 +104,7 @@ proof fn after_finding_changes(blocks: [Block], was: [Block], title: Str, case: 
   claim model.is_ordinary(title) == every i in 0..was.size { uncommon_in_words(was[i]) == 0 }
   claim every at in 0..title.size {
     block = blocks[at / block_size]
-    if is_to_change(title, at, case) {
+    if is_to_change(title, at, case, blocks) {
       block.changed != 0 and (changed_i(block) != 0 or byte_at(title, at) is not 'i' | 'I')
     }
   } by {
@@ -108,7 +113,7 @@ proof fn after_finding_changes(blocks: [Block], was: [Block], title: Str, case: 
 
   ordinary_by_masks(was, title)
   prove every at in 0..blocks.size * block_size {
-    changed_bit(blocks, at) == is_to_change(title, at, case)
+    changed_bit(blocks, at) == is_to_change(title, at, case, blocks)
   } by {
     changed_at(blocks, was, title, case, at)
   }

@@ -3,8 +3,13 @@
 part of rewrite
 
 spec fn changed_byte(block: Block, lane: Int, byte: u8) -> u8 {
-  if has_bit(resized(block), lane) { return byte ^ turkish_i_flips[Int(byte & 63)] }
-  flipped(byte, has_bit(block.changed & ~block.kept, lane))
+  is_resized = has_bit(resized(block), lane)
+  flipped_byte(byte, has_bit(block.changed & ~block.kept, lane), is_resized)
+}
+
+spec fn flipped_byte(byte: u8, is_changed: Bool, is_resized: Bool) -> u8 {
+  flipped(byte, is_changed != is_resized)
+    ^ if is_resized { turkish_i_flips[Int(byte & 63)] } else { 0 }
 }
 
 spec fn is_unresized(changes: Changes, lane: Int) -> Bool {

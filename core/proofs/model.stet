@@ -196,3 +196,98 @@ proof fn decoration_is_a_mark(char: Char) {
       and (not letters.is_decoration(other) or letters.kind(other) is :mark)
   }
 }
+
+// A parted dot has two bytes, and follows a whole decoration.
+pub proof fn around_a_parted_dot(title: Str, at: Int) {
+  require is_parted_dot(title, at)
+
+  spec before = letter_start(title, at - 1)
+
+  claim at > 0, starts_letter(title, at), letter_size(title, at) == 2, not is_rare(title, at)
+  claim byte_at(title, at) == 0xcc, byte_at(title, at + 1) == 0x87, not is_ordinary(title)
+  claim starts_letter(title, before), before + letter_size(title, before) == at
+  claim is_uncommon(title, before), not is_rare(title, before), not is_parted_dot(title, before)
+
+  unfold is_parted_dot(title, at)
+  utf8_around(title, at)
+  utf8_around(title, at - 1)
+  letter_around(title, at - 1)
+  start = char_start(title, at - 1)
+  has_its_kind(title, start)
+  if title.bytes.decode_char(start) is some((char, _)) {
+    prove letters.is_decoration(char)
+    decoration_is_a_mark(char)
+    prove char != '\u{307}'
+  }
+}
+
+// The byte that's `k`th in the part for `at` is a zero only between words, and it's inside a
+// character of the key just if it's inside one of the text.
+pub spec fn is_key_byte(text: Str, at: Int, k: Int, byte: u8) -> Bool {
+  byte != 1
+    and (byte != 0) == in_word(text, at)
+    and (byte != 0 or (in_word(text, at - 1) and k == 0))
+    and (0x80 <= byte < 0xc0) == (k > 0 or (in_word(text, at) and is_inner(text, at)))
+}
+
+proof fn about_looked_up_key(text: Str, at: Int) {
+  require text.size <= Size.max_items(), is_rare(text, at) or is_uncommon(text, at)
+
+  spec part = looked_up_key(text, at)
+
+  claim every k in 0..part.size { (0x80 <= part[k] < 0xc0) == (k > 0) }
+  claim kind_at(text, at) is :mark or part.size > 0
+
+  utf8_around(text, at)
+  has_its_kind(text, at)
+  if text.bytes.decode_char(at) is some((char, size)) {
+    decoration_is_a_mark(char)
+    prove letters.kind('\u{307}') is :mark
+    prove text.bytes[at..at + size] == utf8_of(Int(char))
+    utf8_one(Int(char))
+    prove unicode.folded(utf8_of(Int(char))) == utf8_of(Int(unicode.fold_char(char)))
+  }
+}
+
+// Only `fold_simple` knows that folding gives no 0 or 1, so this has to be told.
+pub proof fn about_key_part(text: Str, at: Int) {
+  spec part = key_part(text, at)
+
+  require text.size <= Size.max_items()
+  require not (in_word(text, at) and is_uncommon(text, at)) or not (part.has(0) or part.has(1))
+
+  claim every k in 0..part.size { is_key_byte(text, at, k, part[k]) }
+
+  unfold key_part(text, at)
+  if is_rare(text, at) or is_uncommon(text, at) { about_looked_up_key(text, at) }
+}
+
+// Each letter adds to the key, and so do a word's start and its end.
+pub proof fn key_part_size(text: Str, at: Int) {
+  require text.size <= Size.max_items()
+  claim in_word(text, at) or key_part(text, at) == if in_word(text, at - 1) { [0] } else { [] }
+  claim if starts_word(text, at) or kind_at(text, at) is :letter { key_part(text, at).size > 0 }
+  claim at < 0 or key_offset(text, at + 1) == key_offset(text, at) + key_part(text, at).size
+
+  unfold key_part(text, at)
+  if is_rare(text, at) or is_uncommon(text, at) { about_looked_up_key(text, at) }
+}
+
+pub proof fn key_grows(text: Str, size: Int, later: Int) {
+  require size <= later
+  decreases later - size
+  claim key(text, size).is_prefix_of(key(text, later)),
+    key_offset(text, size) <= key_offset(text, later)
+
+  if size < later { key_grows(text, size, later - 1) }
+}
+
+// Between words, the key so far ends with a zero.
+pub proof fn key_ends_a_word(text: Str, size: Int) {
+  require not in_word(text, size - 1)
+  decreases size
+  claim spaced.byte_or_zero(key(text, size), key_offset(text, size) - 1) == 0
+
+  unfold key_part(text, size - 1)
+  if size > 0 and not in_word(text, size - 2) { key_ends_a_word(text, size - 1) }
+}

@@ -40,12 +40,18 @@ spec fn unstaged(byte: u8) -> Staged {
   Staged { byte, is_added: false, is_dropped: false, gained: 0 }
 }
 
+// A byte of the dot that's dropped at `start`. The last one repeats the byte before the dot.
+spec fn dropped_part(title: Str, start: Int, at: Int) -> Staged {
+  Staged { ..unstaged(byte_at(title, if at == start { at } else { start - 1 })), is_dropped: true }
+}
+
 // What a byte should be once every letter is staged.
 spec fn goal(title: Str, case: Case, blocks: [Block], at: Int) -> Staged {
   opaque
 
   if not (0 <= at < title.size) { return unstaged(0) }
   start = letter_start(title, at)
+  if drops_dot(title, blocks, start) { return dropped_part(title, start, at) }
   staged_part(
     converted(title, case, blocks, start),
     letter_size(title, start),
@@ -56,7 +62,7 @@ spec fn goal(title: Str, case: Case, blocks: [Block], at: Int) -> Staged {
 
 // Whether a letter starts here that's changed singly.
 spec fn is_single(title: Str, blocks: [Block], at: Int) -> Bool {
-  model.is_rare(title, at) and not kept_bit(blocks, at)
+  (model.is_rare(title, at) and not kept_bit(blocks, at)) or drops_dot(title, blocks, at)
 }
 
 // What a byte should be once the rare letters that start before `done` are staged.
@@ -134,10 +140,18 @@ proof fn stage_past(
 proof fn rare_by_mask(blocks: [Block], title: Str, index: Int) {
   require is_scanned(blocks, title), 0 <= index < blocks.size
   claim every at in index * block_size..(index + 1) * block_size {
-    has_bit(blocks[index].rare & ~blocks[index].kept, at - index * block_size)
-      == is_single(title, blocks, at)
+    lane = at - index * block_size
+    if has_bit(maybe_single(blocks[index]), lane) {
+      at < title.size
+        and has_bit(blocks[index].rare, lane) == model.is_rare(title, at)
+        and is_single(title, blocks, at)
+          == (model.is_rare(title, at) or letters.is_parted_dot(title, at))
+    } else {
+      not is_single(title, blocks, at)
+    }
   } by {
     scan.scanned_at(blocks, title, at)
+    unfold model.is_parted_dot(title, at)
   }
 }
 
@@ -154,6 +168,9 @@ proof fn before_staging(
     is_single(title, blocks, start)
   claim changes.size == blocks.size, bytes.size >= blocks.size * block_size
   claim 0 <= start, title.is_boundary(start), start + letter_size(title, start) <= title.size
+  claim model.is_rare(title, start) or (start > 0 and letter_size(title, start) == 2)
+
+  if drops_dot(title, blocks, start) { model.around_a_parted_dot(title, start) }
 }
 
 // All that `put_letter` does.
@@ -205,11 +222,16 @@ proof fn goal_steps(title: Str, case: Case, blocks: [Block], start: Int, at: Int
     goal_so_far(title, case, blocks, at, start) == unstaged(byte_at(title, at))
       and goal_so_far(title, case, blocks, at, start + 1) == goal(title, case, blocks, at)
       and goal(title, case, blocks, at)
-        == staged_part(converted(title, case, blocks, start), size, at - start, byte_at(title, at))
+        == if model.is_rare(title, start) {
+          staged_part(converted(title, case, blocks, start), size, at - start, byte_at(title, at))
+        } else {
+          dropped_part(title, start, at)
+        }
   } else {
     goal_so_far(title, case, blocks, at, start + 1) == goal_so_far(title, case, blocks, at, start)
   }
 
+  if drops_dot(title, blocks, start) { model.around_a_parted_dot(title, start) }
   model.letter_around(title, start)
 }
 
@@ -227,7 +249,8 @@ proof fn stages_a_letter(
 ) {
   require is_scanned(blocks, title),
     is_staged(was_bytes, was_changes, was_additions, title, case, blocks, start),
-    is_single(title, blocks, start)
+    is_single(title, blocks, start),
+    model.is_rare(title, start)
   require puts_letter(
     bytes,
     changes,
@@ -250,18 +273,82 @@ proof fn stages_a_letter(
   goal_steps(title, case, blocks, start, start + letter_size(title, start) - 1)
 }
 
-// The vector code's bit flips give a common letter's other case.
-proof fn flips_give_the_other_case(before: u8, byte: u8, is_foreign: Bool) {
-  require model.is_capital(before, byte) or model.is_small(before, byte)
+// All that `drop_dot` does.
+spec fn drops_two_bytes(
+  bytes: [u8],
+  changes: [Changes],
+  was_bytes: [u8],
+  was_changes: [Changes],
+  title: Str,
+  start: Int,
+) -> Bool {
+  bytes.size == was_bytes.size
+    and changes.size == was_changes.size
+    and (every at in 0..bytes.size {
+      bytes[at] == if at == start + 1 { byte_at(title, start - 1) } else { was_bytes[at] }
+    })
+    and (every at in 0..changes.size * block_size {
+      is_dropped(changes, at) == (is_dropped(was_changes, at) or start <= at < start + 2)
+    })
+    and (every at in 0..changes.size * block_size {
+      is_added(changes, at) == is_added(was_changes, at)
+    })
+}
 
-  spec is_resized = model.is_any_i(before, byte) and (byte >= 0x80 or not is_foreign)
-  spec letter = other_case(before, byte, is_foreign)
+proof fn stages_a_dot(
+  bytes: [u8],
+  changes: [Changes],
+  was_bytes: [u8],
+  was_changes: [Changes],
+  additions: [Addition],
+  title: Str,
+  case: Case,
+  blocks: [Block],
+  start: Int,
+) {
+  require is_scanned(blocks, title),
+    is_staged(was_bytes, was_changes, additions, title, case, blocks, start),
+    drops_dot(title, blocks, start)
+  require drops_two_bytes(bytes, changes, was_bytes, was_changes, title, start)
+  claim is_staged(bytes, changes, additions, title, case, blocks, start + 1)
+
+  model.around_a_parted_dot(title, start)
+  prove every at in 0..blocks.size * block_size {
+    holds(bytes, changes, at, goal_so_far(title, case, blocks, at, start + 1))
+  } by {
+    goal_steps(title, case, blocks, start, at)
+  }
+}
+
+// What the vector code makes of a common letter, from its last byte and the one before it.
+spec fn bulk_letter(before: u8, byte: u8, is_changed: Bool, convention: Convention) -> [u8] {
+  if convention is :plain_i and model.is_any_i(before, byte) {
+    return if model.is_capital(before, byte) != is_changed { ['I'] } else { ['i'] }
+  }
+
+  other_case(before, byte, convention is :foreign)
+}
+
+// The vector code's bit flips give that letter.
+proof fn flips_give_the_letter(before: u8, byte: u8, is_changed: Bool, convention: Convention) {
+  require model.is_capital(before, byte) or model.is_small(before, byte)
+  require is_changed or (convention is :plain_i and model.is_any_i(before, byte) and byte >= 0x80)
+
+  spec is_resized = model.is_any_i(before, byte) and (byte >= 0x80 or convention is :turkish)
+  spec letter = bulk_letter(before, byte, is_changed, convention)
   spec size = if byte < 0x80 { 1 } else { 2 }
 
   claim letter.size == if is_resized { 3 - size } else { size }
-  claim letter[letter.size - 1]
-    == if is_resized { byte ^ turkish_i_flips[Int(byte & 63)] } else { flipped(byte, true) }
+  claim letter[letter.size - 1] == flipped_byte(byte, is_changed, is_resized)
   claim letter.size == 1 or letter[0] == if byte < 0x80 { 0xc4 } else { before }
+}
+
+// Whether this is the last byte of a letter that the vector code alters.
+spec fn is_altered(title: Str, case: Case, blocks: [Block], at: Int) -> Bool {
+  is_wide_i =
+    byte_at(title, at) >= 0x80 and model.is_any_i(byte_at(title, at - 1), byte_at(title, at))
+  not kept_bit(blocks, at)
+    and (scan.is_in_wrong_case(title, at, case, blocks) or (plain_i_bit(blocks, at) and is_wide_i))
 }
 
 // The vector code stages every letter but the rare ones, and leaves those alone.
@@ -281,20 +368,23 @@ proof fn bulk_goal(title: Str, case: Case, blocks: [Block], at: Int) {
 
   scan.scanned_at(blocks, title, at)
   unfold goal(title, case, blocks, at)
-  is_changed = model.is_in_wrong_case(title, at, case) and not kept_bit(blocks, at)
-  prove scan.changed_bit(blocks, at) == scan.is_to_change(title, at, case)
+  is_changed = scan.is_in_wrong_case(title, at, case, blocks) and not kept_bit(blocks, at)
+  prove scan.changed_bit(blocks, at) == scan.is_to_change(title, at, case, blocks)
   prove has_bit(block.changed & ~block.kept, lane) == is_changed
   prove is_resized
-    == (is_changed and has_bit(block.any_i, lane) and (is_second or not foreign_bit(blocks, at)))
+    == (is_altered(title, case, blocks, at)
+      and has_bit(block.any_i, lane)
+      and (is_second or convention_at(blocks, at) is :turkish))
   if at < title.size {
     start = letter_start(title, at)
     model.letter_around(title, at)
-    if is_changed {
-      changed_letter(title, case, blocks, at)
-      flips_give_the_other_case(
+    if is_altered(title, case, blocks, at) {
+      altered_letter(title, case, blocks, at)
+      flips_give_the_letter(
         byte_at(title, at - 1),
         byte_at(title, at),
-        foreign_bit(blocks, start),
+        is_changed,
+        convention_at(blocks, start),
       )
     } else if not is_single(title, blocks, start) {
       unchanged_byte(title, case, blocks, at)
@@ -302,25 +392,34 @@ proof fn bulk_goal(title: Str, case: Case, blocks: [Block], at: Int) {
   }
 }
 
-proof fn changed_letter(title: Str, case: Case, blocks: [Block], at: Int) {
+proof fn altered_letter(title: Str, case: Case, blocks: [Block], at: Int) {
   require scan.keeps_whole_words(blocks, title),
-    model.is_in_wrong_case(title, at, case),
-    not kept_bit(blocks, at)
+    scan.marks_whole_characters(blocks, title),
+    is_altered(title, case, blocks, at)
 
   spec start = if byte_at(title, at) < 0x80 { at } else { at - 1 }
 
   claim letter_start(title, at) == start,
     letter_size(title, start) == at + 1 - start,
-    not model.is_rare(title, start)
-  claim converted(title, case, blocks, start)
-    == other_case(byte_at(title, at - 1), byte_at(title, at), foreign_bit(blocks, start))
+    not is_single(title, blocks, start)
+  claim plain_i_bit(blocks, start) == plain_i_bit(blocks, at)
+  claim converted(title, case, blocks, start) == bulk_letter(
+    byte_at(title, at - 1),
+    byte_at(title, at),
+    scan.is_in_wrong_case(title, at, case, blocks),
+    convention_at(blocks, start),
+  )
+
+  if drops_dot(title, blocks, start) { model.around_a_parted_dot(title, start) }
+  unfold converted(title, case, blocks, start)
 }
 
 proof fn unchanged_byte(title: Str, case: Case, blocks: [Block], at: Int) {
   require scan.keeps_whole_words(blocks, title),
+    scan.marks_whole_characters(blocks, title),
     0 <= at < title.size,
     not is_single(title, blocks, letter_start(title, at))
-  require kept_bit(blocks, at) or not model.is_in_wrong_case(title, at, case)
+  require not is_altered(title, case, blocks, at)
   claim goal(title, case, blocks, at) == unstaged(byte_at(title, at))
 
   model.letter_around(title, at)
@@ -570,7 +669,9 @@ proof fn letter_from_parts(
     )
   }
 
+  // If the next letter is dropped, it has put this one's last byte back.
   require not is_dropped(changes, start + size)
+    or (letter.size == size and has_byte(out, place(changes, start + size) - 1, letter[size - 1]))
   claim has_letter(out, changes, start, size, letter)
 
   prove every at in start..start + size {
@@ -605,7 +706,7 @@ pub proof fn conversion_is_whole(title: Str, case: Case, blocks: [Block], at: In
   if last + 1 < title.size { model.letter_around(title, last + 1) }
   if model.is_rare(title, at) {
     utf8_one(Int(rare_result(title, case, blocks, at)))
-  } else if model.is_in_wrong_case(title, last, case) {
+  } else if scan.is_in_wrong_case(title, last, case, blocks) {
     other_case_is_whole(byte_at(title, last - 1), byte_at(title, last), foreign_bit(blocks, at))
   }
 }
@@ -640,7 +741,54 @@ proof fn letter_is_written(
   model.letter_around(title, start)
   conversion_is_whole(title, case, blocks, start)
 
-  letter_from_parts(out, changes, title.size, start, size, letter, title.bytes)
+  if drops_dot(title, blocks, start) {
+    dot_is_dropped(out, changes, title, case, blocks, start)
+  } else {
+    if drops_dot(title, blocks, start + size) {
+      dot_is_dropped(out, changes, title, case, blocks, start + size)
+    }
+
+    letter_from_parts(out, changes, title.size, start, size, letter, title.bytes)
+  }
+}
+
+// A dropped dot leaves nothing, and the decoration before it stays whole.
+proof fn dot_is_dropped(
+  out: [u8],
+  changes: [Changes],
+  title: Str,
+  case: Case,
+  blocks: [Block],
+  start: Int,
+) {
+  require is_written(out, changes, [], title, case, blocks), drops_dot(title, blocks, start)
+
+  spec before = letter_start(title, start - 1)
+
+  claim 0 <= before < start < title.size
+  claim has_letter(
+    out,
+    changes,
+    start,
+    letter_size(title, start),
+    converted(title, case, blocks, start),
+  )
+  claim converted(title, case, blocks, before) == title.bytes[before..start]
+  claim has_byte(out, place(changes, start) - 1, byte_at(title, start - 1))
+
+  unfold is_written(out, changes, [], title, case, blocks)
+  model.around_a_parted_dot(title, start)
+  model.letter_around(title, start)
+  if drops_dot(title, blocks, start + 2) { model.around_a_parted_dot(title, start + 2) }
+  prove goal(title, case, blocks, start) == dropped_part(title, start, start)
+  prove goal(title, case, blocks, start + 1) == dropped_part(title, start, start + 1)
+  prove start + 2 == title.size or not goal(title, case, blocks, start + 2).is_dropped
+  prove not is_dropped(changes, start + 2)
+  offsets.next_place(changes, title.size, start)
+  offsets.next_place(changes, title.size, start + 1)
+  offsets.places_add_up(changes, title.size)
+  unfold converted(title, case, blocks, start)
+  unfold converted(title, case, blocks, before)
 }
 
 proof fn all_written(out: [u8], changes: [Changes], title: Str, case: Case, blocks: [Block]) {

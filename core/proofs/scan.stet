@@ -31,6 +31,14 @@ pub spec fn foreign_bit(blocks: [Block], at: Int) -> Bool {
   0 <= at < blocks.size * block_size and has_bit(blocks[at / block_size].foreign, at % block_size)
 }
 
+pub spec fn plain_i_bit(blocks: [Block], at: Int) -> Bool {
+  0 <= at < blocks.size * block_size and has_bit(blocks[at / block_size].plain_i, at % block_size)
+}
+
+pub spec fn capital_bit(blocks: [Block], at: Int) -> Bool {
+  0 <= at < blocks.size * block_size and has_bit(blocks[at / block_size].capital, at % block_size)
+}
+
 pub spec fn changed_bit(blocks: [Block], at: Int) -> Bool {
   0 <= at < blocks.size * block_size and has_bit(blocks[at / block_size].changed, at % block_size)
 }
@@ -42,6 +50,14 @@ pub spec fn rare_bit(blocks: [Block], at: Int) -> Bool {
 pub spec fn unclassified_bit(blocks: [Block], at: Int) -> Bool {
   0 <= at < blocks.size * block_size
     and has_bit(blocks[at / block_size].unclassified, at % block_size)
+}
+
+pub proof fn same_house_bits(blocks: [Block], was: [Block]) {
+  require has_same_house_marks(blocks, was)
+  claim every at in -1..blocks.size * block_size {
+    plain_i_bit(blocks, at) == plain_i_bit(was, at)
+      and capital_bit(blocks, at) == capital_bit(was, at)
+  }
 }
 
 // The masks that depend only on a byte and the one before it.
@@ -69,13 +85,15 @@ spec fn has_letters(block: Block, title: Str, index: Int) -> Bool {
   }
 }
 
+spec fn is_unmarked(block: Block) -> Bool { block.foreign == 0 and block.plain_i == 0 }
+
 // A block as `classify_common` leaves it.
 spec fn is_first_pass(block: Block, title: Str, index: Int) -> Bool {
   opaque
 
   has_letters(block, title, index)
     and block.rare == 0
-    and block.foreign == 0
+    and is_unmarked(block)
     and every lane in 0..block_size {
       at = index * block_size + lane
       marks_kind(
@@ -90,7 +108,7 @@ spec fn is_first_pass(block: Block, title: Str, index: Int) -> Bool {
 spec fn is_classified(block: Block, row: Row, last_byte: u8, was_word: Bool) -> Bool {
   opaque
 
-  block.rare == 0 and block.foreign == 0 and every k in 0..block_size {
+  block.rare == 0 and is_unmarked(block) and every k in 0..block_size {
     before = if k == 0 { last_byte } else { row[k - 1] }
     follows_word = if k == 0 { was_word } else { has_bit(block.word, k - 1) }
     if before < 0xc0 or 0x80 <= row[k] < 0xc0 {
@@ -150,6 +168,7 @@ spec fn has_same_letters(block: Block, was: Block) -> Bool {
     and block.second == was.second
     and block.unclassified == was.unclassified
     and block.foreign == was.foreign
+    and block.plain_i == was.plain_i
 }
 
 spec fn keeps_letters(blocks: [Block], was: [Block]) -> Bool {
@@ -179,7 +198,7 @@ proof fn first_guess(title: Str, at: Int) {
 proof fn after_first_pass(blocks: [Block], title: Str) {
   require every i in 0..blocks.size { is_first_pass(blocks[i], title, i) }
   claim is_corrected(blocks, title, 0), marks_uncommon(blocks, title)
-  claim every i in 0..blocks.size { has_letters(blocks[i], title, i) and blocks[i].foreign == 0 }
+  claim every i in 0..blocks.size { has_letters(blocks[i], title, i) and is_unmarked(blocks[i]) }
 
   prove every at in 0..blocks.size * block_size {
     is_corrected_at(blocks, title, at, 0)
@@ -300,7 +319,9 @@ proof fn nothing_to_look_up(blocks: [Block], title: Str) {
   }
 }
 
-pub spec fn fixed_part(block: Block) -> Block { Block { ..block, kept: 0, foreign: 0, changed: 0 } }
+pub spec fn fixed_part(block: Block) -> Block {
+  Block { ..block, kept: 0, foreign: 0, plain_i: 0, capital: 0, changed: 0 }
+}
 
 pub spec fn describes_lane(block: Block, lane: Int, title: Str, at: Int) -> Bool {
   marks_letter(block, lane, byte_at(title, at - 1), byte_at(title, at))
@@ -337,10 +358,12 @@ spec fn kept_after(blocks: [Block], index: Int) -> u64 {
 
 spec fn filled_forward(block: Block, last: Block) -> Block {
   start = block.word & ~advance(block.word, last.word)
+  initial = start & ~advance(block.apostrophe, last.apostrophe)
   Block {
     ..block,
     start,
-    initial: start & ~advance(block.apostrophe, last.apostrophe),
+    initial,
+    capital: initial,
     kept: bits.fill_forward(block.kept | (last.kept >> 63), block.compound),
   }
 }
@@ -382,6 +405,7 @@ proof fn forward_at(blocks: [Block], was: [Block], at: Int) {
 // What the masks hold between the two fills.
 spec fn is_filled_forward(blocks: [Block], title: Str) -> Bool {
   is_scanned(blocks, title)
+    and has_no_house_marks(blocks)
     and (every index in 0..blocks.size { blocks[index].foreign == 0 })
     and (every at in 0..blocks.size * block_size {
       compound_bit(blocks, at) == model.in_compound(title, at)
@@ -442,7 +466,7 @@ proof fn described_at(blocks: [Block], was: [Block], title: Str, index: Int, lan
 proof fn after_forward_fill(blocks: [Block], was: [Block], title: Str) {
   require blocks.size == title.size / block_size + 1
   require is_forward_fill(blocks, was), is_corrected(was, title, title.size)
-  require every i in 0..was.size { has_letters(was[i], title, i) and was[i].foreign == 0 }
+  require every i in 0..was.size { has_letters(was[i], title, i) and is_unmarked(was[i]) }
   claim is_filled_forward(blocks, title)
 
   prove every at in 0..blocks.size * block_size {
@@ -503,7 +527,7 @@ proof fn kept_is_code(blocks: [Block], was: [Block], title: Str, at: Int) {
 
 proof fn after_backward_fill(blocks: [Block], was: [Block], title: Str) {
   require is_backward_fill(blocks, was), is_filled_forward(was, title)
-  claim is_scanned(blocks, title), keeps_only_codes(blocks, title)
+  claim is_scanned(blocks, title), keeps_only_codes(blocks, title), has_no_house_marks(blocks)
 
   prove every at in 0..blocks.size * block_size {
     kept_bit(blocks, at) == model.in_code(title, at)

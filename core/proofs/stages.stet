@@ -2,15 +2,23 @@
 
 part of stages
 
-spec fn has_found_changes(blocks: [Block], title: Str, case: Case, work: Work) -> Bool {
+spec fn has_found_changes(
+  blocks: [Block],
+  title: Str,
+  case: Case,
+  names: Lexicon,
+  work: Work,
+) -> Bool {
   scan.is_scanned(blocks, title)
     and scan.keeps_only_codes(blocks, title)
     and scan.marks_changes(blocks, title, case)
-    and scan.is_enough(work, title, case)
+    and scan.is_enough(work, title, case, blocks)
+    and scan.marks_whole_characters(blocks, title)
+    and names.house.has_marked(title, case, blocks)
 }
 
-proof fn ready_with_codes(blocks: [Block], title: Str, case: Case, work: Work) {
-  require has_found_changes(blocks, title, case, work)
+proof fn ready_with_codes(blocks: [Block], title: Str, case: Case, names: Lexicon, work: Work) {
+  require has_found_changes(blocks, title, case, names, work)
   claim rewrite.is_ready(blocks, title, case)
 
   prove every at in 1..title.size {
@@ -29,7 +37,9 @@ pub proof fn stays_unaltered(title: Str, case: Case, blocks: [Block], at: Int) {
   spec last = at + letter_size(title, at) - 1
 
   claim if scan.kept_bit(blocks, at)
-      or not (model.is_rare(title, at) or scan.is_to_change(title, last, case)) {
+      or not (model.is_rare(title, at)
+        or scan.plain_i_bit(blocks, at)
+        or scan.is_to_change(title, last, case, blocks)) {
     is_unaltered(converted(title, case, blocks, at), title, at)
   }
 
@@ -46,7 +56,7 @@ proof fn spared_letter(
   at: Int,
 ) {
   require rewrite.is_ready(blocks, title, case),
-    scan.is_enough(work, title, case),
+    scan.is_enough(work, title, case, blocks),
     starts_letter(title, at)
   require work is :nothing
     or if phrase.is_protected {
@@ -59,6 +69,7 @@ proof fn spared_letter(
 
   model.letter_around(title, at)
   model.rare_letters_are_in_words(title, at)
+  if model.is_parted_dot(title, at) { model.around_a_parted_dot(title, at) }
 }
 
 proof fn spares_what_is_marked(
@@ -68,7 +79,7 @@ proof fn spares_what_is_marked(
   blocks: [Block],
   work: Work,
 ) {
-  require rewrite.is_ready(blocks, title, case), scan.is_enough(work, title, case)
+  require rewrite.is_ready(blocks, title, case), scan.is_enough(work, title, case, blocks)
   require work is :nothing or every phrase: Phrase {
     if lexicon.is_listed(names, phrase) and (phrase.is_protected or work is :common_letters) {
       lexicon.is_marked(phrase, title, blocks)
@@ -98,7 +109,7 @@ proof fn after_marking(
   names: Lexicon,
   work: Work,
 ) {
-  require has_found_changes(was, title, case, work), lexicon.adds_marks(blocks, was, title)
+  require has_found_changes(was, title, case, names, work), lexicon.adds_marks(blocks, was, title)
   require every phrase: Phrase {
     if lexicon.is_listed(names, phrase) and (phrase.is_protected or work is :common_letters) {
       lexicon.is_marked(phrase, title, blocks)
@@ -106,19 +117,24 @@ proof fn after_marking(
   }
 
   claim rewrite.is_ready(blocks, title, case), spares(names, title, case, blocks)
+  claim names.house.has_marked(title, case, blocks)
 
-  ready_with_codes(was, title, case, work)
+  ready_with_codes(was, title, case, names, work)
+  scan.same_house_bits(blocks, was)
+  prove every at in 0..blocks.size * block_size {
+    scan.is_to_change(title, at, case, blocks) == scan.is_to_change(title, at, case, was)
+  }
 
   spares_what_is_marked(names, title, case, blocks, work)
 }
 
 proof fn nothing_changes(map: OffsetMap, title: Str, case: Case, names: Lexicon, blocks: [Block]) {
-  require has_found_changes(blocks, title, case, :nothing),
+  require has_found_changes(blocks, title, case, names, :nothing),
     map.source_size == title.size,
     offsets.is_unchanged(map.blocks())
   claim is_conversion(title.bytes, map, title, case, names, blocks)
 
-  ready_with_codes(blocks, title, case, :nothing)
+  ready_with_codes(blocks, title, case, names, :nothing)
   spares_what_is_marked(names, title, case, blocks, :nothing)
   offsets.unchanged_places(map.blocks(), title.size)
   prove every at in 0..title.size {

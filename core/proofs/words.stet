@@ -2,13 +2,13 @@
 
 part of scan
 
-spec fn spaced_bytes(block: Block, lane: Int, byte: u8) -> (u8, u8) {
+pub spec fn spaced_bytes(block: Block, lane: Int, byte: u8) -> (u8, u8) {
   spelled: u8 = if has_bit(block.word, lane) { byte } else { 0 }
   is_wide_i = has_bit(block.any_i, lane) and has_bit(block.second, lane)
   (spelled, flipped(spelled, has_bit(block.upper, lane) and not is_wide_i))
 }
 
-proof fn spaced_at(blocks: [Block], title: Str, at: Int) {
+pub proof fn spaced_at(blocks: [Block], title: Str, at: Int) {
   require is_scanned(blocks, title), 0 <= at < blocks.size * block_size
 
   spec spelled = model.spelled_words(title)
