@@ -1,4 +1,5 @@
-// Converts a catalog of about 40 MB as one text, with a list of 50,000 names.
+// Converts a catalog of about 40 MB as one text, with a list of 50,000 names, and again with as
+// many house spellings.
 
 import turkishcase { Case, Lexicon }
 
@@ -13,22 +14,39 @@ table converted_line(case: Case) -> Str {
   :title => "Timberland'in Kışlık İçlik iPhone tsh-41-Blk Ⱥ👗 Şık!\n"
 }
 
+table restored_line(case: Case) -> Str {
+  :upper => "TIMBERLAND'İN KIŞLIK IÇLIK iPhone tsh-41-Blk Ⱥ👗 ŞIK!\n"
+  :lower => "timberland'in kışlık içlik iPhone tsh-41-Blk ⱥ👗 şık!\n"
+  :title => "TimberLand'in kışlık içlIk iPhone tsh-41-Blk ⱥ👗 ŞIK!\n"
+}
+
 type Mismatch = text(Case) | offset(Case, Int)
+
+fn check(catalog: Str, case: Case, names: Lexicon, wanted: Str) {
+  cased = turkishcase.convert(catalog, case, names)
+  if cased.text != wanted.repeat(line_count) { fail Mismatch.text(case) }
+  for number in 0..=line_count {
+    (source, output) = (number * line.size, number * wanted.size)
+    if cased.to_output(source) != output or cased.to_source(output) != source {
+      fail Mismatch.offset(case, source)
+    }
+  }
+}
 
 fn main() {
   // The others share their first eight bytes with the name that's in the catalog.
   others = List.filled_by(50_000, number => "Timberland{number}")
-  names = Lexicon.new(others.map(name => name[..]) + ["Timberland"], ["iPhone"])
+  alike = others.map(name => name[..])
+  names = Lexicon.new(alike + ["Timberland"], ["iPhone"])
+  house_names = Lexicon.new(
+    protected: ["iPhone"],
+    foreign_house: alike + ["TimberLand", "içlIk", "IPHONE"],
+    turkish_house: ["kışlık", "ⱥ ŞIK"],
+  )
+
   catalog = line.repeat(line_count)
   for case in Case.all {
-    wanted = converted_line(case)
-    cased = turkishcase.convert(catalog, case, names)
-    if cased.text != wanted.repeat(line_count) { fail Mismatch.text(case) }
-    for number in 0..=line_count {
-      (source, output) = (number * line.size, number * wanted.size)
-      if cased.to_output(source) != output or cased.to_source(output) != source {
-        fail Mismatch.offset(case, source)
-      }
-    }
+    check(catalog, case, names, converted_line(case))
+    check(catalog, case, house_names, restored_line(case))
   }
 }
