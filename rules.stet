@@ -373,18 +373,12 @@ pub proof fn foreign_house_i_is_plain(
 
   claim if model.is_parted_dot(title, at) { cased.drops(title, at) }
 
-  prove 0 <= at < title.size by { unfold house_of(names).matches(title, found) }
   prove cased.has_plain_i(at) by {
     unfold house_of(names)
       .is_settled(title, case, at, cased.has_plain_i(at), scan.capital_bit(cased.marks, at))
   }
 
-  if is_i {
-    if model.is_parted_dot(title, at) { model.around_a_parted_dot(title, at) }
-    model.letter_around(title, at)
-    shows_the_conversion(cased, title, case, names, at)
-    unfold rewrite.converted(title, case, cased.marks, at)
-  }
+  if is_i { shows_the_conversion(cased, title, case, names, at) }
 }
 
 // Nothing is added, lost or moved: the output is what each character became, in order. That's the

@@ -220,12 +220,6 @@ fn capitals_of(entry: Str, keys: Keys) -> List<Capital> {
 
   var capitals = List<Capital>()
   for offset, at in keys.sources {
-    invariant every capital in capitals { is_capital_key(entry, keys, capital.offset) }
-    invariant every k in 0..offset {
-      has_capital(capitals, k) or not is_capital_key(entry, keys, k)
-    }
-
-    proof key_rows.byte_has_its_source(keys, entry, offset)
     if not starts_character(keys.foreign[offset]) { continue }
     case = letters.case_of(letters.char_at(entry, at).0)
     if case is not :lower { capitals.push(Capital { offset, case }) }
@@ -261,7 +255,6 @@ pub inline fn House.mark(
   // A caller who lists none doesn't even pay for empty keys.
   if @foreign.is_empty() and @turkish.is_empty() {
     prove every place: Occurrence { not @matches(title, place) }
-    proof settles_a_gap(self, title, case, blocks, 0, title.size)
     return
   }
 
@@ -284,13 +277,13 @@ simd fn House.mark_matches(self, title: Str, case: Case, keys: Keys, edit blocks
   spec var limit = 0
   while at < keys.sources.size {
     invariant at <= keys.sources.size, byte_or_zero(keys.foreign, at - 1) == 0
-    invariant is_scanned(blocks, title), scan.differ_by_house_marks(blocks, old blocks)
+
+    // The marks up to `limit` are final, and no match that starts before this word goes further.
     invariant @is_marked_up_to(limit, title, case, blocks), is_at(done, limit, keys, title)
     invariant @has_passed(at, limit, title)
     decreases keys.sources.size - at
 
     next = at + keys.foreign[at..].find_or_end(0) + 1
-    prove is_word(keys.foreign, keys.sources.size, at, next)
     found = @longest_match(keys, at, next)
     from = max(done, at)
     proof key_rows.byte_has_its_source(keys, title, at)
@@ -325,6 +318,8 @@ inline fn House.longest_match(self, keys: Keys, start: Size, next: Size) -> Matc
   longer = @look_up(words, start, hash, next_hash, pair_key(hash, next_hash))
   (foreign_end, turkish_end) =
     (max(alone.foreign, longer.foreign), max(alone.protected, longer.protected))
+
+  // Each list's end is that of one of its phrases, and none of its phrases ends later.
   proof found_a_phrase(self, keys, start, foreign_end, is_turkish: false)
   proof found_a_phrase(self, keys, start, turkish_end, is_turkish: true)
   prove every end in start..keys.sources.size {

@@ -46,13 +46,10 @@ pub simd fn Keys.read(edit self, text: Str, bytes: [u8], blocks: [Block]) {
   sources.clear()
   sources.reserve(text.size + 1)
   for index in 0..blocks.size {
+    // The row is the key of the blocks before this one.
     invariant is_key(row, sources, text, index * block_size)
 
     read_block(text, bytes, blocks, index, edit row, edit sources)
-  }
-
-  prove every at in text.size + 1..blocks.size * block_size { key_part(text, at).size == 0 } by {
-    model.key_part_size(text, at)
   }
 
   proof adds_nothing(text, text.size + 1, blocks.size * block_size)
@@ -177,13 +174,11 @@ fn push_key(text: Str, at: Size, edit row: List<u8>, edit sources: List<Size>) {
   claim text[at] <= 1 or not (part.has(0) or part.has(1))
 
   if not text.is_boundary(at) { return }
-  proof model.utf8_around(text, at)
   if text[at] is 'i' | 'I' {
     row.push(if letters.is_dotted(text, at) { 'i' } else { 'I' })
   } else if not letters.is_ignored(text, at) {
     char = text[at..at + letters.char_at(text, at).1]
     row.extend(unicode.fold_simple(char))
-    prove text[at] <= 1 or (char.bytes.count_of(0) == 0 and char.bytes.count_of(1) == 0)
   }
 
   sources.grow_to(row.size, at)

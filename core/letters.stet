@@ -158,7 +158,6 @@ pub fn char_at(text: Str, at: Size) -> (Char, Size) {
   claim never panics
 
   proof utf8_part(text.bytes, at, text.size)
-  proof utf8_rest(text.bytes[at..])
   text.bytes.decode_char(at) else panic("a character starts here")
 }
 

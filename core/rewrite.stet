@@ -186,6 +186,8 @@ inline fn write_blocks(
     invariant every at in index * block_size..bytes.size { bytes[at] == (old bytes)[at] }
     invariant has_changes(changes, old changes, blocks, index), to == start_of(changes, index)
     invariant to <= 2 * index * block_size, index == 0 or to > 0
+
+    // The blocks before this one are in their places.
     invariant is_laid_out(out, blocks, old bytes, changes, index)
 
     edit source = bytes[index * block_size..][..2 * block_size]
@@ -307,8 +309,6 @@ fn change_rare_letters(
         proof stages_a_dot(
           bytes, changes, was_bytes, was_changes, additions, title, case, blocks, at,
         )
-      } else {
-        proof stage_past(bytes, changes, additions, title, case, blocks, at, at + 1)
       }
 
       spec done = at + 1
@@ -431,8 +431,6 @@ fn rare_letter(title: Str, at: Size, case: Case, blocks: [Block]) -> (Char, Size
   claim never panics
   claim terminates
 
-  proof model.utf8_around(title, at)
-  proof model.utf8_around(title, at + 1)
   block = blocks[block_of(at)]
   lane = lane_of(at)
   wanted = if case is :title { scan.marked_case(title, blocks, at) } else { case }

@@ -72,9 +72,6 @@ proof fn shows_unaltered_letters(
 
   next = start + model.letter_size(title, start)
   model.letter_around(title, start)
-  prove not cased.drops(title, start) by {
-    unfold rewrite.converted(title, case, cased.marks, start)
-  }
 
   shows_the_conversion(cased, title, case, names, start)
   if next < end {

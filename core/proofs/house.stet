@@ -74,10 +74,8 @@ proof fn letter_has_a_key(text: Str, keys: Keys, at: Int) {
     keys.sources[k] == at,
     starts_character(keys.foreign[k])
 
-  key_rows.rows_have_the_words(keys, text)
   model.key_part_size(text, at)
   key_rows.part_leads_back(keys, text, at, k)
-  key_rows.byte_has_its_source(keys, text, k)
 }
 
 proof fn found_the_capitals(entry: Str, keys: Keys, capitals: [Capital]) {
@@ -141,14 +139,10 @@ proof fn hashes_agree(phrase: [u8], row: [u8], start: Int) {
   claim if has_two_words(phrase) { second_hash(phrase) == word_hash(row, start + end + 1) }
 
   dotted = model.dotted(phrase)
-  prove every k in 0..=phrase.size { byte_or_zero(row, start + k) == byte_or_zero(dotted, k) }
   spaced.same_word_same_hash(dotted, 0, row, start)
   if has_two_words(phrase) {
     spaced.same_word_same_hash(dotted, end + 1, row, start + end + 1)
   }
-
-  prove byte_or_zero(row, start + end) == 0
-  prove byte_or_zero(phrase, word_end(row, start) - start) == 0
 }
 
 spec fn are_rows(keys: Keys) -> Bool {
@@ -193,10 +187,7 @@ proof fn matches_exactly(phrase: [u8], from: Int, row: [u8], size: Int, at: Int)
   claim end == at + phrase.size - from, end < size, row[end] == 0
   claim every k in at..end { row[k] == phrase[k - at + from] }
 
-  if from < phrase.size {
-    prove row[at] != 0 or spaced.gap_end(spaced.words_of(row), at) == at + 1
-    matches_exactly(phrase, from + 1, row, size, at + 1)
-  }
+  if from < phrase.size { matches_exactly(phrase, from + 1, row, size, at + 1) }
 }
 
 proof fn found_a_phrase(house: House, keys: Keys, start: Int, end: Int, is_turkish: Bool) {
@@ -207,7 +198,6 @@ proof fn found_a_phrase(house: House, keys: Keys, start: Int, end: Int, is_turki
 
   claim end == start or house.has_phrase(keys, start, end, is_turkish)
 
-  prove spaced.has_word_at(row, start)
   prove every phrase in house.phrases.added {
     if end > start
         and phrase.is_protected == is_turkish
@@ -216,7 +206,6 @@ proof fn found_a_phrase(house: House, keys: Keys, start: Int, end: Int, is_turki
     }
   } by {
     matches_exactly(phrase.bytes, 0, row, keys.sources.size, start)
-    prove row[start..end] == phrase.bytes
   }
 }
 
@@ -280,10 +269,7 @@ proof fn match_in_title(house: House, title: Str, keys: Keys, found: Match) {
     key_rows.byte_has_its_source(keys, title, found.start - 1)
   }
 
-  prove key_offset(title, place.start) == found.start, key_offset(title, place.end) == found.end
   key_rows.sources_keep_their_order(keys, title, found.start, place.end)
-  prove place.fits(title)
-  prove place.phrase(title) == row_of(keys, found.is_turkish)[found.start..found.end]
 }
 
 proof fn match_in_keys(house: House, title: Str, keys: Keys, place: Occurrence) {
@@ -299,12 +285,10 @@ proof fn match_in_keys(house: House, title: Str, keys: Keys, place: Occurrence) 
   key_rows.rows_have_the_words(keys, title)
   model.key_part_size(title, place.start)
   model.key_part_size(title, place.end)
-  model.key_grows(title, place.start + 1, place.end)
   key_rows.part_leads_back(keys, title, place.start, start)
   key_rows.part_leads_back(keys, title, place.end, end)
   key_rows.byte_has_its_source(keys, title, end)
   key_rows.gap_has_a_zero(keys, title, place.start)
-  prove place.phrase(title) == row_of(keys, place.is_turkish)[start..end]
 }
 
 spec fn is_unmarked_from(limit: Int, title: Str, blocks: [Block]) -> Bool {
@@ -316,12 +300,6 @@ spec fn is_unmarked_from(limit: Int, title: Str, blocks: [Block]) -> Bool {
 proof fn nothing_marked(title: Str, blocks: [Block]) {
   require is_scanned(blocks, title), scan.has_no_house_marks(blocks)
   claim is_unmarked_from(0, title, blocks), scan.marks_whole_characters(blocks, title)
-
-  prove every at in 0..title.size {
-    not plain_i_bit(blocks, at) and capital_bit(blocks, at) == model.is_initial(title, at)
-  } by {
-    scan.scanned_at(blocks, title, at)
-  }
 }
 
 spec fn House.is_settled_from(
@@ -394,8 +372,6 @@ proof fn bounds_in_title(
     key_rows.sources_keep_their_order(keys, title, done, place.start)
     key_rows.sources_keep_their_order(keys, title, done, place.end)
   }
-
-  model.utf8_around(title, limit)
 }
 
 // All that `restore` does.
@@ -480,11 +456,9 @@ proof fn after_restoring(
     house.is_settled(title, case, at, plain_i_bit(blocks, at), capital_bit(blocks, at))
   } by {
     prove house.wins(title, place, at)
-    prove house.goes_by(title, case, place, at, plain_i_bit(blocks, at), capital_bit(blocks, at))
   }
 
   prove house.is_settled_from(0, start, title, case, blocks)
-  prove not model.is_inner(title, place.start), not model.is_inner(title, place.end)
   prove scan.marks_whole_characters(blocks, title)
 }
 
@@ -511,9 +485,6 @@ proof fn passes_a_word(
     }
   } by {
     match_in_keys(house, title, keys, place)
-    key_rows.rows_are_spaced(keys, title)
-    prove key_offset(title, place.start) == found.start
-    prove key_offset(title, place.end) <= found.end
     key_rows.sources_keep_their_order(keys, title, done, place.end)
   }
 }
@@ -525,11 +496,7 @@ proof fn passed_all(house: House, title: Str, case: Case, keys: Keys, blocks: [B
 
   prove every place: Occurrence {
     if house.matches(title, place) { place.end <= limit }
-  } by {
-    match_in_keys(house, title, keys, place)
   }
-
-  settles_a_gap(house, title, case, blocks, limit, title.size)
 }
 
 // The character at `offset` in the keys came from one in the title, and from no other letter.
@@ -550,7 +517,6 @@ proof fn capital_in_title(title: Str, keys: Keys, offset: Int, start: Int, end: 
   key_rows.byte_has_its_source(keys, title, offset)
   key_rows.sources_keep_their_order(keys, title, offset, start)
   key_rows.sources_keep_their_order(keys, title, offset, end)
-  model.utf8_around(title, source)
 }
 
 proof fn one_more_capital(capitals: [Capital], done: Int) {
@@ -571,9 +537,7 @@ pub proof fn match_has_an_entry(house: House, entries: [Str], title: Str, place:
     }
   }
 
-  unfold house.matches(title, place)
   if house.list(place.is_turkish).get(place.phrase(title)) is some(capitals) {
-    prove comes_from(entries, place.phrase(title), capitals, place.is_turkish)
     prove every form: Text {
       if has_capitals_of(form, capitals) { house.has_capitals_like(form, title, place) }
     }

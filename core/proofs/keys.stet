@@ -49,10 +49,6 @@ proof fn adds_a_part(
   claim is_key(row, sources, text, at + 1)
 
   model.about_key_part(text, at)
-  prove key_offset(text, at) == was_row.size, key_offset(text, at + 1) == row.size
-  prove every k in was_row.size..row.size { comes_from(text, k, row[k], at) } by {
-    prove model.is_key_byte(text, at, k - was_row.size, part[k - was_row.size])
-  }
 }
 
 proof fn adds_nothing(text: Str, from: Int, to: Int) {
@@ -94,31 +90,6 @@ proof fn masks_by_lane(
         and not is_first))
 }
 
-// The same as `Lanes.describes`, in the model's terms.
-proof fn part_by_kind(text: Str, at: Int) {
-  spec (before, byte, next) = (byte_at(text, at - 1), byte_at(text, at), byte_at(text, at + 1))
-  spec is_keyed = (model.in_word(text, at) or model.in_word(text, at - 1))
-    and not (model.is_any_i(before, byte) and model.is_second(before, byte))
-  spec is_looked_up = model.is_rare(text, at)
-    or (model.in_word(text, at)
-      and byte >= 0x80
-      and not model.is_second(before, byte)
-      and not model.is_second(byte, next))
-
-  claim if not is_keyed {
-    key_part(text, at).size == 0
-  } else if is_looked_up {
-    at < text.size and key_part(text, at) == model.looked_up_key(text, at)
-  } else if model.in_word(text, at) {
-    key_part(text, at) == [common_key(byte, letters.folded_byte(before, byte), next)]
-  } else {
-    key_part(text, at) == [0]
-  }
-
-  model.rare_letters_are_in_words(text, at)
-  unfold key_part(text, at)
-}
-
 proof fn sorted_lane(
   lanes: Lanes,
   text: Str,
@@ -149,8 +120,6 @@ proof fn sorted_lane(
   if at > 0 { scan.scanned_at(blocks, text, at - 1) }
   if at + 1 < blocks.size * block_size { scan.scanned_at(blocks, text, at + 1) }
   scan.spaced_at(blocks, text, at)
-  prove (if lane == 0 { has_bit(last_word, 63) } else { has_bit(block.word, lane - 1) })
-    == model.in_word(text, at - 1)
   prove (if lane == 63 { has_bit(next_second, 0) } else { has_bit(block.second, lane + 1) })
     == model.is_second(byte_at(text, at), byte_at(text, at + 1))
   prove if model.in_word(text, at) {
@@ -162,7 +131,6 @@ proof fn sorted_lane(
   }
 
   masks_by_lane(block, last_word, beyond_ascii, next_second, lane)
-  part_by_kind(text, at)
 }
 
 // Where one byte of the rows came from.
@@ -177,9 +145,6 @@ pub proof fn byte_has_its_source(keys: Keys, text: Str, k: Int) {
   claim key_offset(text, at) <= k < key_offset(text, at + 1)
   claim model.is_key_byte(text, at, k - key_offset(text, at), keys.turkish[k])
   claim model.is_key_byte(text, at, k - key_offset(text, at), keys.foreign[k])
-
-  unfold keys.are_of(text)
-  prove comes_from(text, k, keys.turkish[k], at)
 }
 
 // The byte at `k` came from before `at` just if it lies before that offset's part.
@@ -187,8 +152,9 @@ pub proof fn sources_keep_their_order(keys: Keys, text: Str, k: Int, at: Int) {
   require keys.are_of(text), 0 <= k < keys.sources.size
   claim (keys.sources[k] < at) == (k < key_offset(text, at))
 
-  byte_has_its_source(keys, text, k)
   source = keys.sources[k]
+
+  // The key only grows, so the earlier offset has the earlier part.
   if source < at {
     model.key_grows(text, source + 1, at)
   } else {
@@ -206,8 +172,6 @@ pub proof fn rows_have_the_words(keys: Keys, text: Str) {
   claim keys.turkish.size == size + padding, keys.foreign == model.dotted(keys.turkish)
   claim keys.turkish[..size] == model.house_words(text, is_turkish: true)
   claim keys.foreign[..size] == model.house_words(text, is_turkish: false)
-
-  unfold keys.are_of(text)
 }
 
 // Each byte of an offset's part leads back to it.
@@ -215,7 +179,6 @@ pub proof fn part_leads_back(keys: Keys, text: Str, at: Int, k: Int) {
   require keys.are_of(text), at <= text.size, key_offset(text, at) <= k < key_offset(text, at + 1)
   claim k < keys.sources.size, keys.sources[k] == at
 
-  rows_have_the_words(keys, text)
   model.key_grows(text, at + 1, text.size + 1)
   sources_keep_their_order(keys, text, k, at)
   sources_keep_their_order(keys, text, k, at + 1)
@@ -230,13 +193,11 @@ proof fn word_has_a_key(keys: Keys, text: Str, at: Int) {
 
   claim 0 <= last < keys.turkish.size and keys.turkish[last] != 0
 
-  rows_have_the_words(keys, text)
   model.key_part_size(text, at - 1)
   if key_part(text, at - 1).size == 0 {
     word_has_a_key(keys, text, at - 1)
   } else {
     part_leads_back(keys, text, at - 1, last)
-    byte_has_its_source(keys, text, last)
   }
 }
 
@@ -245,7 +206,7 @@ pub proof fn gap_has_a_zero(keys: Keys, text: Str, at: Int) {
   require keys.are_of(text), at <= text.size + 1, not model.in_word(text, at - 1)
   claim spaced.byte_or_zero(keys.turkish, key_offset(text, at) - 1) == 0
 
-  rows_have_the_words(keys, text)
+  // The key up to there ends so, and the row begins with that key.
   model.key_ends_a_word(text, at)
   model.key_grows(text, at, text.size + 1)
 }
@@ -265,12 +226,10 @@ pub proof fn rows_are_spaced(keys: Keys, text: Str) {
   claim is_spaced(keys.turkish, keys.sources.size), is_spaced(keys.foreign, keys.sources.size)
   claim keys.foreign == model.dotted(keys.turkish)
 
-  rows_have_the_words(keys, text)
   gap_has_a_zero(keys, text, text.size + 1)
   prove every k in 0..keys.sources.size {
     keys.turkish[k] != 1 and (keys.turkish[k] != 0 or spaced.byte_or_zero(keys.turkish, k - 1) != 0)
   } by {
-    byte_has_its_source(keys, text, k)
     if keys.turkish[k] == 0 { word_has_a_key(keys, text, keys.sources[k]) }
   }
 }

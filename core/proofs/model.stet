@@ -208,7 +208,6 @@ pub proof fn around_a_parted_dot(title: Str, at: Int) {
   claim starts_letter(title, before), before + letter_size(title, before) == at
   claim is_uncommon(title, before), not is_rare(title, before), not is_parted_dot(title, before)
 
-  unfold is_parted_dot(title, at)
   utf8_around(title, at)
   utf8_around(title, at - 1)
   letter_around(title, at - 1)
@@ -258,7 +257,6 @@ pub proof fn about_key_part(text: Str, at: Int) {
 
   claim every k in 0..part.size { is_key_byte(text, at, k, part[k]) }
 
-  unfold key_part(text, at)
   if is_rare(text, at) or is_uncommon(text, at) { about_looked_up_key(text, at) }
 }
 
@@ -269,7 +267,6 @@ pub proof fn key_part_size(text: Str, at: Int) {
   claim if starts_word(text, at) or kind_at(text, at) is :letter { key_part(text, at).size > 0 }
   claim at < 0 or key_offset(text, at + 1) == key_offset(text, at) + key_part(text, at).size
 
-  unfold key_part(text, at)
   if is_rare(text, at) or is_uncommon(text, at) { about_looked_up_key(text, at) }
 }
 
@@ -288,6 +285,5 @@ pub proof fn key_ends_a_word(text: Str, size: Int) {
   decreases size
   claim spaced.byte_or_zero(key(text, size), key_offset(text, size) - 1) == 0
 
-  unfold key_part(text, size - 1)
   if size > 0 and not in_word(text, size - 2) { key_ends_a_word(text, size - 1) }
 }

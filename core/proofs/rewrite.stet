@@ -151,7 +151,6 @@ proof fn rare_by_mask(blocks: [Block], title: Str, index: Int) {
     }
   } by {
     scan.scanned_at(blocks, title, at)
-    unfold model.is_parted_dot(title, at)
   }
 }
 
@@ -169,8 +168,6 @@ proof fn before_staging(
   claim changes.size == blocks.size, bytes.size >= blocks.size * block_size
   claim 0 <= start, title.is_boundary(start), start + letter_size(title, start) <= title.size
   claim model.is_rare(title, start) or (start > 0 and letter_size(title, start) == 2)
-
-  if drops_dot(title, blocks, start) { model.around_a_parted_dot(title, start) }
 }
 
 // All that `put_letter` does.
@@ -313,11 +310,6 @@ proof fn stages_a_dot(
   claim is_staged(bytes, changes, additions, title, case, blocks, start + 1)
 
   model.around_a_parted_dot(title, start)
-  prove every at in 0..blocks.size * block_size {
-    holds(bytes, changes, at, goal_so_far(title, case, blocks, at, start + 1))
-  } by {
-    goal_steps(title, case, blocks, start, at)
-  }
 }
 
 // What the vector code makes of a common letter, from its last byte and the one before it.
@@ -367,9 +359,7 @@ proof fn bulk_goal(title: Str, case: Case, blocks: [Block], at: Int) {
   claim not (wanted.is_added and wanted.is_dropped), not (wanted.is_dropped and at == 0)
 
   scan.scanned_at(blocks, title, at)
-  unfold goal(title, case, blocks, at)
   is_changed = scan.is_in_wrong_case(title, at, case, blocks) and not kept_bit(blocks, at)
-  prove scan.changed_bit(blocks, at) == scan.is_to_change(title, at, case, blocks)
   prove has_bit(block.changed & ~block.kept, lane) == is_changed
   prove is_resized
     == (is_altered(title, case, blocks, at)
@@ -411,7 +401,6 @@ proof fn altered_letter(title: Str, case: Case, blocks: [Block], at: Int) {
   )
 
   if drops_dot(title, blocks, start) { model.around_a_parted_dot(title, start) }
-  unfold converted(title, case, blocks, start)
 }
 
 proof fn unchanged_byte(title: Str, case: Case, blocks: [Block], at: Int) {
@@ -423,7 +412,6 @@ proof fn unchanged_byte(title: Str, case: Case, blocks: [Block], at: Int) {
   claim goal(title, case, blocks, at) == unstaged(byte_at(title, at))
 
   model.letter_around(title, at)
-  unfold goal(title, case, blocks, at)
 }
 
 proof fn combined_at(
@@ -453,10 +441,8 @@ proof fn combined_at(
   claim not wanted.is_added or wanted.gained == 0xc4 or is_to_come(additions, at)
   claim not (wanted.is_added and wanted.is_dropped), not (wanted.is_dropped and at == 0)
 
-  unfold is_staged(bytes, rare, additions, title, case, blocks, title.size)
   prove holds(bytes, rare, at, goal_so_far(title, case, blocks, at, title.size))
   bulk_goal(title, case, blocks, at)
-  if at >= title.size { unfold goal(title, case, blocks, at) }
 }
 
 proof fn ready_to_lay_out(
@@ -611,7 +597,6 @@ proof fn addition_fits(
   claim offsets.is_map(changes, title.size), is_gain(additions[done], title, case, blocks)
   claim is_added(changes, at), not is_dropped(changes, at), 0 <= place(changes, at) < out.size
 
-  unfold is_written(out, changes, additions[done..], title, case, blocks)
   offsets.places_add_up(changes, title.size)
 }
 
@@ -705,6 +690,7 @@ pub proof fn conversion_is_whole(title: Str, case: Case, blocks: [Block], at: In
   last = at + letter_size(title, at) - 1
   if last + 1 < title.size { model.letter_around(title, last + 1) }
   if model.is_rare(title, at) {
+    // It becomes one character.
     utf8_one(Int(rare_result(title, case, blocks, at)))
   } else if scan.is_in_wrong_case(title, last, case, blocks) {
     other_case_is_whole(byte_at(title, last - 1), byte_at(title, last), foreign_bit(blocks, at))
@@ -782,12 +768,9 @@ proof fn dot_is_dropped(
   if drops_dot(title, blocks, start + 2) { model.around_a_parted_dot(title, start + 2) }
   prove goal(title, case, blocks, start) == dropped_part(title, start, start)
   prove goal(title, case, blocks, start + 1) == dropped_part(title, start, start + 1)
-  prove start + 2 == title.size or not goal(title, case, blocks, start + 2).is_dropped
   prove not is_dropped(changes, start + 2)
   offsets.next_place(changes, title.size, start)
   offsets.next_place(changes, title.size, start + 1)
-  offsets.places_add_up(changes, title.size)
-  unfold converted(title, case, blocks, start)
   unfold converted(title, case, blocks, before)
 }
 

@@ -69,7 +69,6 @@ proof fn spared_letter(
 
   model.letter_around(title, at)
   model.rare_letters_are_in_words(title, at)
-  if model.is_parted_dot(title, at) { model.around_a_parted_dot(title, at) }
 }
 
 proof fn spares_what_is_marked(
@@ -170,7 +169,6 @@ pub proof fn output_is_text(
   if at < title.size {
     model.letter_around(title, at)
     (next, letter) = (at + letter_size(title, at), converted(title, case, blocks, at))
-    prove rewrite.has_letter(text, changes, at, letter_size(title, at), letter)
     output_is_text(text, changes, title, case, blocks, next)
     rewrite.conversion_is_whole(title, case, blocks, at)
     utf8_join(letter, text[place(changes, next)..])
