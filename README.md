@@ -1,5 +1,5 @@
 # turkishcase
-Changes the case of Turkish product text. It pairs i with İ and ı with I, spares foreign brand names, sizes and stock codes, and returns a map between the two texts' byte offsets.
+Changes the case of Turkish product text. It pairs i with İ and ı with I, spares foreign brand names, sizes and stock codes, restores house spellings, and returns a map between the two texts' byte offsets.
 
 Add it to a program with `stet add PATH/TO/THIS/FOLDER shop/turkishcase`.
 
@@ -16,7 +16,7 @@ demo/main.stet is a longer example. Build it with `stet build demo/main.stet -o 
 
 | Call | What it does |
 |-|-|
-| `Lexicon.new(foreign, protected)` | Prepares two lists of `Str`, such as a file's `lines()`. Either may be left out. Build it once. |
+| `Lexicon.new(foreign, protected, foreign_house, turkish_house)` | Prepares four lists of `Str`, such as a file's `lines()`. Any may be left out. Build it once. |
 | `convert(title, case, names)` | Returns a `Cased`. `case` is `:upper`, `:lower` or `:title`. |
 | `cased.text` | The converted title. |
 | `cased.to_output(offset)` | Maps a byte offset in the title to one in `text`, in constant time. |
@@ -25,6 +25,16 @@ demo/main.stet is a longer example. Build it with `stet build demo/main.stet -o 
 
 An offset inside a letter leads to that letter's start. One text's end leads to the other's, and an offset outside the text gives none.
 
+## Which list to use
+| List | Use it for | It matches | For example |
+|-|-|-|-|
+| `foreign` | A foreign word that needs only the usual capitals, or that's like a Turkish word | In any case, but its i isn't İ or ı | "slim fit", "kit" |
+| `protected` | A spelling that mustn't change even in uppercase or lowercase | Only as it's listed | "XL" |
+| `foreign_house` | A foreign name or unit that should be mended however it was typed | In any case, and with any i | "LC Waikiki", "iPhone", "ml" |
+| `turkish_house` | A Turkish word with capitals of its own in title text, or none | In any case, if the dots agree | "ve", "ile", "İGS" |
+
+A title can't tell a mistyped name from a Turkish word, so the foreign house spelling "Kit" also takes "kıt". To keep that word, list "Kıt" as a Turkish house spelling too. "KIT" is then taken for it as well.
+
 ## How each word is treated
 The first row that fits applies.
 
@@ -32,17 +42,20 @@ The first row that fits applies.
 |-|-|-|
 | Contains a digit, or is joined to one by `-`, `_`, `/`, `.` or an apostrophe | It's kept | 2xL, tsh-41-Blk |
 | Is a protected spelling, in exactly the listed case | It's kept | iPhone |
+| Goes by a foreign house spelling | Every i, I, İ and ı becomes i or I | ADIDAS, from ADİDAS |
 | Is a foreign word, in any case | i pairs with I | NIKE |
 | Is anything else | i pairs with İ, and ı with I | İÇLİK, KIŞLIK |
+
+In title text, each letter of a house spelling takes the case that it has in the entry, unless its word is kept. So with the lists above, "İPHONE'UN KILIFI İLE LC-WAİKİKİ" gives "iPhone'un Kılıfı ile LC-Waikiki". Nothing but case is taken from the entry, and a word of a Turkish house spelling is still foreign if the foreign list has it. House spellings may overlap. A word then goes by the match that starts first, then the one with most words, then a Turkish one, then the first listed.
 
 An entry matches whole words. It may be a phrase, such as "Tommy Hilfiger", "H&M" or "Levi's", and then the spaces and punctuation between its words don't matter. Nor do soft hyphens, variation selectors or underlines in a word.
 
 There are six apostrophes: ', ’, the backtick (U+0060), ´ (U+00B4), ‘ (U+2018) and ʼ (U+02BC). Every rule treats them alike, in titles and in entries, and each stays as it was typed.
 
-What follows a word and an apostrophe is usually a suffix. It's Turkish unless it's part of a listed phrase, and title text doesn't capitalize it: NIKE'İN, Nike'in. An entry may begin there only if its first word has four or more characters, not counting marks. So "Hermès" is spared in "Terre d'Hermès", and the size "S" doesn't keep the end of "LEVI'S". To spare a shorter name there, list it with the word before it. NOTES.md has the finer points.
+What follows a word and an apostrophe is usually a suffix. It's Turkish unless it's part of a listed phrase, and title text doesn't capitalize it unless a house spelling does: NIKE'İN, Nike'in. An entry may begin there only if its first word has four or more characters in the title, not counting marks. So "Hermès" is spared in "Terre d'Hermès", and the size "S" doesn't keep the end of "LEVI'S". To spare a shorter name there, list it with the word before it. NOTES.md has the finer points.
 
 ## Speed
-Vector code describes each 64 bytes by masks (core/scan.stet), and a title in which nothing changes is just copied. A filter on pairs of words picks the few to look up (core/filter.stet), and a table matches a whole phrase at once (core/table.stet). Letters then change case a block at a time, and only those that aren't Turkish or Latin-1 are changed singly (core/rewrite.stet).
+Vector code describes each 64 bytes by masks (core/scan.stet), and a title in which nothing changes is just copied. A filter on pairs of words picks the few to look up (core/filter.stet), and a table matches a whole phrase at once (core/table.stet). Letters then change case a block at a time, and only those that aren't Turkish or Latin-1 are changed singly (core/rewrite.stet). If there are house spellings, each title's words are first copied with one byte for every i (core/keys.stet), and looked up by a second filter and table (core/house.stet).
 
 bench/main.stet converts a made-up nightly feed: five million titles of 30 to 150 bytes, each to all three cases, with 25,000 names listed and some offsets mapped. These times are from one core of a shared virtual Xeon, and vary by a third with its load.
 
@@ -50,34 +63,41 @@ bench/main.stet converts a made-up nightly feed: five million titles of 30 to 15
 |-|-|
 | The whole feed | 4 s, or 0.27 µs a call. Without AVX-512, 0.31 µs |
 | Its Lexicon | 5 ms to build, and 0.6 MB to keep |
+| The feed, if its 25,000 names are house spellings too | 14 s, or 0.9 µs a call. Nine titles in ten then have a name to restore |
+| That Lexicon | 13 ms to build, and 5.5 MB to keep |
 | A title that's all Cyrillic | About 1 µs |
 | Many titles as one text | About 300 MB/s |
 
-For a title of under 192 bytes with no uncommon letter or mark, `convert` allocates only the text that it returns, so a Converter saves little. A longer text needs five to seven times its size in memory while it's converted, and a Converter keeps that for the next. At worst, matching reads the length of the longest entry a few times for each word of the title.
+For a title of under 192 bytes with no uncommon letter or mark, `convert` allocates only the text that it returns, so a Converter saves little. A longer text needs five to seven times its size in memory while it's converted, and a Converter keeps that for the next. House spellings add ten times a title's size, which a Converter keeps too. At worst, matching reads the length of the longest entry a few times for each word of the title.
 
 ## What's proved and what's tested
-**Proved,** of the tuned code, for titles of any length in all three cases. rules.stet states the rules, and core/model.stet says what a word and a phrase are. The *common* letters are ASCII's, Turkish's and most of Latin-1's.
+**Proved,** of the tuned code, for titles of any length in all three cases. rules.stet states the rules, and core/model.stet says what a word and a phrase are, and core/house.stet which house spelling wins. The *common* letters are ASCII's, Turkish's and most of Latin-1's.
 - Converting a title and mapping an offset never panic and always end, as long as there's memory. The output is valid UTF-8.
 - Only codes and listed spellings are kept, and only listed words are foreign. No hash, long entry or full table can make a false match.
-- A dotted i stays dotted and a dotless i stays dotless, unless its word is a listed foreign one. This leaves out an i or I that's followed by a combining mark or a soft hyphen.
+- A dotted i stays dotted and a dotless i stays dotless, unless its word is a listed foreign one or goes by a foreign house spelling. This leaves out an i or I that's followed by a combining mark or a soft hyphen.
 - A word that contains a digit is never altered, and nor are the words that are joined to it.
 - A protected spelling is never altered, wherever a title has its words exactly as they were listed. No filter, hash or full table can lose one.
 - An i or I in a listed foreign word or phrase comes out as i or I, if the title's words have only common letters and ASCII digits.
-- Nothing is added, lost or moved, and only letters change. An i or I with a combining dot above counts as one letter. A common letter gets the case that's asked for, unless it's in a code or a protected spelling.
-- An offset at a letter's start leads to what that letter became, and back again. The same goes for the ends. Both directions stay inside the other text and keep their order.
+- A house spelling matches wherever a title has its words, and nothing else does. Of the matches that cover a word, it goes by the one that starts first, then the longest, then a Turkish one.
+- In title text, a common letter of that match is a capital just if it is one in an entry with those words, unless it's in a code or a protected spelling.
+- If that match is a foreign one, each i, I, İ and ı comes out as i or I in every case, with the same exceptions. An i or I loses its combining dot above.
+- A word that no house spelling matches gets no capital, small letter or plain i from those lists.
+- Nothing is added, lost or moved, and only letters change, but for that dot. An i or I with a combining dot above counts as one letter. A common letter gets the case that's asked for, unless it's in a code or a protected spelling, or in title text a house spelling.
+- An offset at a letter's start leads to what that letter became, and back again, even if it was restored. The same goes for the ends. Both directions stay inside the other text and keep their order.
 
-The two rules about names also hold straight after a word and an apostrophe, if the name's first word has four or more characters. A shorter one is taken for a suffix there, and isn't spared.
+The rules about names and house spellings also hold straight after a word and an apostrophe, if the name's first word has four or more characters. A shorter one is taken for a suffix there, and isn't spared.
 
 **Only tested:**
 - That typing one apostrophe for another changes nothing else.
 - That a foreign word is found in a title with an uncommon letter, digit or mark in a word, and that an entry matches in its composed and decomposed forms, and past a soft hyphen or an underline.
-- Which letter an uncommon one becomes, or an i with a mark.
-- Which characters are letters, digits, apostrophes, marks and decorations, and which common letters count as the same in a foreign word. The model asks the same functions as the code does (`letters.kind`, `letters.is_decoration` and `letters.folded_byte`), which are tested on every character that they apply to.
+- That the first listed of two house spellings with the same words wins, and that a word which none matches is kept or taken for foreign just as it would be without those lists.
+- Which letter an uncommon one becomes, or an i with a mark. So a house spelling's capitals are only tested for those letters.
+- Which characters are letters, digits, apostrophes, marks and decorations, and which common letters count as the same in a foreign word. The model asks the same functions as the code does (`letters.kind`, `letters.is_decoration` and `letters.folded_byte`), which are tested on every character that they apply to. For house spellings it also asks the code which letters are capitals, whether an I with marks is dotted, and which dot above belongs to an i (`letters.case_of`, `letters.is_dotted` and `letters.is_dot_of_i`).
 - That an offset inside a letter leads to that letter's start, and that a Converter gives just what `convert` does.
 - That `Lexicon.new` returns. Its own indexes and sums are proved safe.
 
-The tests compare the text and every offset with a plain version (plain.tests). They do so on generated titles and lists, on titles like the benchmark's, on lists whose entries begin alike, on every character that has a case, every mark and one character of each Unicode category, and with a block's edge at each byte of some hard titles. tests/rules.tests checks the rules without the plain version. It also checks an i with every mark, that invisible marks and underlines change nothing else, that typing one apostrophe for another doesn't either, that an entry spares nothing that differs from it in one place, and that 12,000 names are all spared while words like them aren't. test/large.stet converts a 40 MB catalog.
+The tests compare the text and every offset with a plain version (plain.tests). They do so on generated titles and lists, on titles like the benchmark's, on lists whose entries begin alike, on every character that has a case, every mark and one character of each Unicode category, and with a block's edge at each byte of some hard titles. tests/rules.tests checks the rules without the plain version. It also checks an i with every mark, that invisible marks and underlines change nothing else, that typing one apostrophe for another doesn't either, that an entry spares nothing that differs from it in one place, and that 12,000 names are all spared while words like them aren't. It does the same for 25,000 house spellings, and checks that one comes out as listed however it was typed. tests/house.tests has examples of those. test/large.stet converts a 40 MB catalog, with house spellings and without.
 
 **Checked at run time:** no rule relies on that. Some indexes and the output's UTF-8 are still checked, and converting is proved never to fail those checks.
 
-The proofs assume the claims of std and of the unicode package, and that composing or decomposing an entry returns. The lemmas are in core/proofs/, and `stet prove` takes about two minutes the first time.
+The proofs assume the claims of std and of the unicode package, and that composing or decomposing an entry returns. The lemmas are in core/proofs/, and `stet prove` takes about three minutes the first time.

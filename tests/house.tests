@@ -89,6 +89,7 @@ test "title text has the listed capitals, and the title's own punctuation" {
   expect title_text("TERRE D'HERMÈS 50 ML", shop()) == "Terre D'Hermès 50 ml"
   expect title_text("o´neıll mayo", shop()) == "O´Neill Mayo"
   expect title_text("lc-waikiki", shop()) == "LC-Waikiki"
+  expect title_text("İPHONE'UN KILIFI İLE LC-WAİKİKİ", shop()) == "iPhone'un Kılıfı ile LC-Waikiki"
   expect title_text("HERME\u{300}S", shop()) == "Herme\u{300}s"
   expect title_text("Usb Ve Kablo", shop()) == "USB ve Kablo"
 }
