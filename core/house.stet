@@ -185,9 +185,8 @@ fn House.add(edit self, entries: [Str], is_turkish: Bool) {
 fn House.add_form(edit self, entry: Str, is_turkish: Bool, edit scratch: Scratch) {
   claim @has_entry(entry, is_turkish), gains_at_most(self, old self, entry, is_turkish)
 
-  scan.read_any(entry, edit scratch.bytes, edit scratch.blocks)
   edit keys = scratch.keys
-  keys.read(entry, scratch.bytes, scratch.blocks)
+  keys.scan(entry, edit scratch.bytes, edit scratch.blocks)
   proof key_rows.rows_have_the_words(keys, entry)
   proof key_rows.rows_are_spaced(keys, entry)
   if keys.sources.is_empty() { return }

@@ -63,6 +63,14 @@ pub simd fn Keys.read(edit self, text: Str, bytes: [u8], blocks: [Block]) {
   (@turkish, @sources) = (row, sources)
 }
 
+// The same, for a text that hasn't been scanned. `bytes` and `blocks` are scratch.
+pub fn Keys.scan(edit self, text: Str, edit bytes: List<u8>, edit blocks: List<Block>) {
+  claim @are_of(text)
+
+  scan.read_any(text, edit bytes, edit blocks)
+  @read(text, bytes, blocks)
+}
+
 inline fn read_block(
   text: Str,
   bytes: [u8],

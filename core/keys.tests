@@ -6,8 +6,7 @@ fn keys_of(text: Str) -> (Text, Text, List<Int>) {
   margin = each(0..=block_size)
   moved = " ".repeat(margin) + text
   var bytes = List<u8>(), blocks = List<Block>(), keys = Keys.new()
-  scan.read_any(moved, edit bytes, edit blocks)
-  keys.read(moved, bytes, blocks)
+  keys.scan(moved, edit bytes, edit blocks)
   (shown(keys.turkish), shown(keys.foreign), keys.sources.map(at => at - margin))
 }
 
