@@ -1,10 +1,9 @@
 # Notes
 
 ## Open questions
-- **Does a house spelling's ẞ make a capital of a typed ß?** In title text it does, since that's the
-  listed capital. In uppercase ß still stays as it is.
-- **Is a combining dot above part of an İ or an ı too?** No, only of an i or I, as the ticket says.
-  After İ or ı it's one more mark, so "adı\u{307}das" doesn't match the house spelling "adidas".
+- **Should an abbreviation outrank a house spelling?** The ticket on abbreviations wants all their
+  letters to be capitals, but doesn't name rule 11. So that rule holds, and with "ml" listed,
+  "50 ML" still gives "50 ml".
 
 ## Rules that must always hold
 1. In a Turkish word, a dotted i stays dotted and a dotless i stays dotless, in every case. A word
@@ -24,6 +23,8 @@
 11. However a house spelling was typed, title text gives it the listed capitals, and a foreign one
     has no İ or ı in any case. Only a code, a protected spelling or a match that wins overrides that.
 12. A word that no house spelling matches comes out exactly as it would without those lists.
+13. In title text, every letter of an abbreviation is a capital, unless a house spelling matches it.
+    The rule for abbreviations changes no other word, and nothing in uppercase or lowercase.
 
 ## Other rules
 - A protected spelling matches only in its listed case, since the brand "Mavi" is also the word
@@ -45,6 +46,10 @@
 - An i or I with a combining dot above is one dotted i, which comes out as i or İ. With an
   accent that makes another letter of it, it changes as î and Î do. No other mark affects its dot.
 - A Greek Σ that ends a word of several letters becomes ς.
+- Any mark is passed over in an abbreviation, but no letter is taken apart. So "ŠKD" is one if its Š
+  is typed as S and U+030C, and isn't if that's one character.
+- What follows a word and an apostrophe is no abbreviation however long it is, so "L'XXXL" gives
+  "L'xxxl".
 - Title text capitalizes every word, including "ve" and "ile", unless it's a house spelling.
 - An entry matches in its composed and its decomposed form (NFC and NFD), as well as the listed one.
 - An entry with no word in it, such as a blank line, is ignored.
@@ -54,3 +59,6 @@
 - A word of a Turkish house spelling keeps its convention, so it's foreign if the foreign list has it.
 - A dot above still belongs to its i or I if only decorations part them, as in an underlined İ that's
   decomposed. A foreign house spelling loses that dot too, and its offset leads to the mark before it.
+- A house spelling's ẞ makes a capital of a typed ß, in title text only.
+- A combining dot above is part of an i or I only. After İ or ı it's one more mark, so
+  "adı\u{307}das" doesn't match the house spelling "adidas".
