@@ -69,6 +69,12 @@ fn may_begin_name(word: Word) -> Bool {
   not word.is_suffix or word.text.char_list().count(char => not is_mark(char)) >= 4
 }
 
+fn is_abbreviation(word: Word) -> Bool {
+  consonants = "BCÇDFGĞHJKLMNPQRSŞTVWXZ".char_list()
+  typed = word.text.char_list().filter(char => not is_mark(char))
+  not word.is_suffix and typed.size >= 2 and typed.all(char => consonants.has(char))
+}
+
 // Says for each word whether it's part of an occurrence of some entry.
 fn listed(words: [Word], entries: [Text], key: fn(Str) -> Text) -> List<Bool> {
   keys = words.map(word => key(undecorated(word.text)))
@@ -199,6 +205,7 @@ pub fn convert(
     cover = covers[index].min_by(cover => cover.rank)
     has_plain_i = cover?.is_foreign else false
     places = if cover is none { [] } else { compared_places(chars, word) }
+    is_all_capitals = is_abbreviation(word)
     for at in word.start..word.end {
       letter = chars[at]
       if has_plain_i and is_dot_of_i(chars, at) { output[at] = none }
@@ -207,6 +214,7 @@ pub fn convert(
       is_last = at + 1 + marks.size == word.end
       is_initial = at == word.start and not word.is_suffix
       var wanted = if case is :title and not is_initial { Case.lower } else { case }
+      if case is :title and is_all_capitals { wanted = :upper }
       var house_letter: Char? = none
       if case is :title and cover is some(winner) {
         model = winner.letters[places.find(at) else panic("every letter is compared")]

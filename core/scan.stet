@@ -19,7 +19,7 @@ pub data Block {
   kept: u64 = 0,          // The bytes that mustn't be altered.
   foreign: u64 = 0,       // The bytes that follow the foreign convention.
   plain_i: u64 = 0,       // The bytes of a foreign house spelling, whose İ and ı become i or I.
-  capital: u64 = 0,       // The first byte of a letter that's a capital in title text.
+  capital: u64 = 0,       // At least the first byte of a letter that's a capital in title text.
   upper: u64 = 0,         // The last byte of a common capital.
   lower: u64 = 0,         // The last byte of a common small letter.
   any_i: u64 = 0,         // The last byte of an i, I, ı or İ.

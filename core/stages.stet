@@ -2,6 +2,7 @@
 
 part proofs/stages
 
+import ./abbreviations
 import ./bits { block_size }
 import ./keys { Keys }
 import ./letters { Case }
@@ -144,7 +145,8 @@ simd fn run_long(
   proof_only(scratch.blocks)
 }
 
-// Marks the house spellings, and then the letters that are in the wrong case by their capitals.
+// Marks the abbreviations, then the house spellings, which override them, and then the letters that
+// are in the wrong case by their capitals.
 inline fn prepare(
   title: Str,
   case: Case,
@@ -159,6 +161,7 @@ inline fn prepare(
     scan.has_no_house_marks(blocks)
   claim has_found_changes(blocks, title, case, names, result)
 
+  if case is :title { abbreviations.mark(bytes, edit blocks) }
   names.house.mark(title, case, bytes, edit keys, edit blocks)
   spec restored = blocks
   work = scan.find_changes(proof_only(title), case, edit blocks)

@@ -36,7 +36,9 @@ test "a Turkish word keeps its letters" (
 ) {
   names = Lexicon.new(foreign: ["Nike", "slim fit"], protected: ["iPhone"])
   typed = spelled(word, (_, letter) => letter.is_capital)
-  wanted = spelled(word, (at, _) => case is :upper or (case is :title and at == 0))
+  is_abbreviation = typed.chars.all(char => char is 'Ç' | 'Ğ' | 'Ş' | 'K')
+  wanted =
+    spelled(word, (at, _) => case is :upper or (case is :title and (at == 0 or is_abbreviation)))
   expect converted_word(before, typed, after, case, names) == wanted
 }
 
