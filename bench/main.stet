@@ -54,6 +54,15 @@ fn without_converter(titles: [Title], names: Lexicon) -> Int {
   sum
 }
 
+fn in_one_case(titles: [Title], case: Case, names: Lexicon) -> Int {
+  var sum = 0
+  for number, title in titles {
+    sum += checksum(number, title, turkishcase.convert(title.text, case, names))
+  }
+
+  sum
+}
+
 fn time_text(label: Str, text: Str, names: Lexicon) {
   titles = [Title { text, start: 0, end: text.size }]
   count = 1 + 4_000_000 / (text.size + 16)
@@ -84,16 +93,25 @@ fn main() {
 
   var house_reused = Score {}, house_fresh = Score {}
   var reused = Score {}, fresh = Score {}, titles = List<Title>()
+  var by_case = List.filled(Case.all.size, Score {})
   for done in 0..count by batch_size {
     titles = List.filled_by(min(batch_size, count - done), _ => feed.title())
     reused.add(() => with_converter(titles, names))
     fresh.add(() => without_converter(titles, names))
+    for case in Case.all {
+      by_case[Int(case)].add(() => in_one_case(titles, case, names))
+    }
+
     house_reused.add(() => with_converter(titles, house_names))
     house_fresh.add(() => without_converter(titles, house_names))
   }
 
   reused.print("the feed, with a Converter", 3 * count)
   fresh.print("the feed, with convert", 3 * count)
+  for case in Case.all {
+    by_case[Int(case)].print("the feed, {case.name} alone", count)
+  }
+
   house_reused.print("the feed with house spellings, with a Converter", 3 * count)
   house_fresh.print("the feed with house spellings, with convert", 3 * count)
   time_text("one word", "ipek", names)
