@@ -8,7 +8,8 @@ import ./bits { block_size }
 import ./scan { Block }
 
 // Adds every byte of each abbreviation to `capital`. `bytes` is the scan's copy of the title.
-pub inline fn mark(bytes: [u8], edit blocks: [Block]) {
+// It isn't inlined, since that slows uppercase and lowercase.
+pub simd fn mark(bytes: [u8], edit blocks: [Block]) {
   require bytes.size >= blocks.size * block_size
 
   // Filling backward takes longer, and most titles have nothing to fill.
