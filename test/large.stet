@@ -1,4 +1,4 @@
-// Converts a catalog of about 40 MB as one text, with a list of 50,000 names, and again with as
+// Converts a catalog of over 40 MB as one text, with a list of 50,000 names, and again with as
 // many house spellings.
 
 import turkishcase { Case, Lexicon }
@@ -6,18 +6,18 @@ import turkishcase { Case, Lexicon }
 const line_count = 600_000
 
 // Its size is odd, so each of its letters comes to lie across the edge of a block.
-const line = "TIMBERLAND'in kışlık İÇLİK iPhone tsh-41-Blk Ⱥ👗 şık!\n"
+const line = "TIMBERLAND'in kışlık İÇLİK ŞRJL iPhone tsh-41-Blk Ⱥ👗 şık!\n"
 
 table converted_line(case: Case) -> Str {
-  :upper => "TIMBERLAND'İN KIŞLIK İÇLİK iPhone tsh-41-Blk Ⱥ👗 ŞIK!\n"
-  :lower => "timberland'in kışlık içlik iPhone tsh-41-Blk ⱥ👗 şık!\n"
-  :title => "Timberland'in Kışlık İçlik iPhone tsh-41-Blk Ⱥ👗 Şık!\n"
+  :upper => "TIMBERLAND'İN KIŞLIK İÇLİK ŞRJL iPhone tsh-41-Blk Ⱥ👗 ŞIK!\n"
+  :lower => "timberland'in kışlık içlik şrjl iPhone tsh-41-Blk ⱥ👗 şık!\n"
+  :title => "Timberland'in Kışlık İçlik ŞRJL iPhone tsh-41-Blk Ⱥ👗 Şık!\n"
 }
 
 table restored_line(case: Case) -> Str {
-  :upper => "TIMBERLAND'İN KIŞLIK IÇLIK iPhone tsh-41-Blk Ⱥ👗 ŞIK!\n"
-  :lower => "timberland'in kışlık içlik iPhone tsh-41-Blk ⱥ👗 şık!\n"
-  :title => "TimberLand'in kışlık içlIk iPhone tsh-41-Blk ⱥ👗 ŞIK!\n"
+  :upper => "TIMBERLAND'İN KIŞLIK IÇLIK ŞRJL iPhone tsh-41-Blk Ⱥ👗 ŞIK!\n"
+  :lower => "timberland'in kışlık içlik şrjl iPhone tsh-41-Blk ⱥ👗 şık!\n"
+  :title => "TimberLand'in kışlık içlIk ŞRJL iPhone tsh-41-Blk ⱥ👗 ŞIK!\n"
 }
 
 type Mismatch = text(Case) | offset(Case, Int)
