@@ -393,6 +393,31 @@ test "every character that has a case matches the plain version in a house spell
   }
 }
 
+test "generated abbreviations match the plain version" (seed: u32, count: u8) {
+  set_time_limit(120s)
+  var rng = random.new(seed), converter = Converter.new()
+  consonants = "B TV PVC Ç Ğ Ş ŞRJ {"XL".repeat(20)}"
+  for pieces in [
+    "{consonants} A Y İ Ö k ş 7",
+    "{consonants} S\u{327} V\u{ad} I\u{307} \u{332} Ñ Š Þ ẞ \u{212a} ²",
+  ] {
+    words = any_words(edit rng, 1 + count % 60, pieces.words().list())
+    entries = List.filled_by(4, _ => List.filled_by(rng.below(3), _ => any_entry(edit rng, words)))
+    trace((words.join(""), entries))
+    for lists in [[[], [], [], []], [entries[0], entries[1], entries[2], entries[3]]] {
+      expect_plain_with(words.join(""), lists, edit converter)
+    }
+  }
+}
+
+test "abbreviations match the plain version wherever a block ends" {
+  long = "ŞR".repeat(50)
+  words =
+    each("TV", "ÇĞŞ BÇ BÖ BÇa aBÇ TV'LL S\u{327}R\u{ad} BCẞ", "{long} {long}A A{long} a'{long}")
+  title = " ".repeat(each(0..=64)) + words
+  expect_plain(convert(title, :title, Lexicon.new()), plain.convert(title, :title, [], []))
+}
+
 test "a marketplace's titles match the plain version" {
   set_time_limit(120s)
   var feed = Feed.new(1, protected_count: 10, word_count: 100)

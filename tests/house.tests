@@ -66,6 +66,11 @@ test "a foreign house spelling loses a dot that a decoration parts from its i" {
   expect title_text("I{mark}\u{307}LE", shop()) == "i{mark}\u{307}le"
 }
 
+test "a dot above after İ or ı is one more mark" {
+  title = each("adı\u{307}das", "ADİ\u{307}DAS")
+  expect cases(title, shop()) == cases(title, Lexicon.new())
+}
+
 test "codes and protected spellings come first, word by word" {
   expect cases("İPHONE-15 50ML xl XL", shop())
     == "İPHONE-15 50ML XL XL | İPHONE-15 50ML xl XL | İPHONE-15 50ML XL XL"

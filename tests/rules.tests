@@ -380,3 +380,42 @@ test "25,000 house spellings are each restored, and no word that's like them" {
       == "i{stem}X ı{stem} İLE İ{stem}y İ{stem} İle"
   }
 }
+
+// The first B is a capital either way, and the last stays one only in an abbreviation.
+test "only the 23 consonants make an abbreviation" {
+  set_time_limit(120s)
+  names = Lexicon.new()
+  var consonants = ""
+  for code in 0..0x11_0000 {
+    letter = Char.of(u32(code)) else continue
+    if not unicode.is_letter(letter) { continue }
+    if turkishcase.convert("B{letter}B", :title, names).text.ends_with("B") {
+      consonants.push_char(letter)
+    }
+  }
+
+  expect consonants == "BCDFGHJKLMNPQRSTVWXZÇĞŞ"
+}
+
+// Any other word comes out as it does if it was typed in small letters.
+test "an abbreviation is unaltered, and a word that's nearly one loses its capitals" (
+  before: Text,
+  after: Text,
+  size: u8,
+  seed: u32,
+) {
+  var rng = random.new(seed)
+  names = Lexicon.new()
+  consonants = "BCÇDFGĞHJKLMNPQRSŞTVWXZ".char_list()
+  var word = List.filled_by(2 + Int(size), _ => consonants[rng.below(consonants.size)])
+  typed = decorated(edit rng, Text.from_chars(word))
+  expect converted_word(before, typed, after, :title, names) == typed
+  expect converted_word(before, "a'{typed}", after, :title, names) == "A'{unicode.lower(typed)}"
+
+  others = "AEIİOÖUÜYÉÑŠЖbçğş".char_list()
+  word[rng.below(word.size)] = others[rng.below(others.size)]
+  near = decorated(edit rng, Text.from_chars(word))
+  lowercase = turkishcase.convert(near, :lower, names).text
+  expect converted_word(before, near, after, :title, names)
+    == turkishcase.convert(lowercase, :title, names).text
+}
