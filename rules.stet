@@ -258,6 +258,82 @@ pub proof fn unmatched_word_is_not_restored(
     .is_settled(title, case, at, cased.has_plain_i(at), scan.capital_bit(cased.marks, at))
 }
 
+// In title text an abbreviation is as it was typed, all in capitals, unless it's a house spelling.
+pub proof fn abbreviation_keeps_its_capitals(
+  cased: Cased,
+  title: Str,
+  names: Lexicon,
+  start: Int,
+  end: Int,
+) {
+  require is_result(cased, title, :title, names), model.is_abbreviation(title, start, end)
+  require every at in start..end { is_unmatched(names, title, at) }
+  claim cased.shows(start, title.bytes[start..end])
+
+  prove every at in start..end {
+    if model.starts_letter(title, at) { is_unaltered(cased, title, :title, at) }
+  } by {
+    model.goes_by_its_word(title, start, end, at)
+    unmatched_word_is_not_restored(cased, title, :title, names, at)
+    if model.starts_letter(title, at) {
+      model.letter_around(title, at)
+      stages.stays_unaltered(title, :title, cased.marks, at)
+    }
+  }
+
+  shows_unaltered_letters(cased, title, :title, names, start, end)
+}
+
+// The same for an abbreviation in ASCII between spaces, in terms that need no model.
+pub proof fn ascii_abbreviation_keeps_its_capitals(
+  cased: Cased,
+  title: Str,
+  names: Lexicon,
+  start: Int,
+  end: Int,
+) {
+  require is_result(cased, title, :title, names), 0 <= start, start + 2 <= end <= title.size
+  require start == 0 or title[start - 1] == ' ', end == title.size or title[end] == ' '
+  require every at in start..end {
+    title[at] is 'A'..='Z'
+      and title[at] is not 'A' | 'E' | 'I' | 'O' | 'U' | 'Y'
+      and is_unmatched(names, title, at)
+  }
+
+  claim cased.shows(start, title.bytes[start..end])
+
+  prove model.is_consonant(title, start + 1)
+
+  abbreviation_keeps_its_capitals(cased, title, names, start, end)
+}
+
+// In title text any other word has a capital only at its start, and a suffix has none, unless it's
+// a code or a house spelling.
+pub proof fn other_word_has_only_its_initial(
+  cased: Cased,
+  title: Str,
+  names: Lexicon,
+  start: Int,
+  end: Int,
+  at: Int,
+) {
+  require is_result(cased, title, :title, names), model.is_word(title, start, end)
+  require not model.is_abbreviation(title, start, end), not model.in_code(title, at)
+  require start <= at < end, model.kind_at(title, at) is :letter, is_unmatched(names, title, at)
+  claim cased.wants_capital(at, :title) == (at == start and model.is_initial(title, start))
+
+  prove every other in start..end { model.in_compound(title, other) } by {
+    model.words_are_in_compounds(title, other)
+  }
+
+  prove every other in start..end { model.kind_at(title, other) is not :digit } by {
+    if model.kind_at(title, other) is :digit { model.digit_makes_a_code(title, other, at) }
+  }
+
+  model.goes_by_its_word(title, start, end, at)
+  unmatched_word_is_not_restored(cased, title, :title, names, at)
+}
+
 // Wherever a title has the words of a listed house spelling, that's a match.
 pub proof fn house_spelling_matches(
   names: Lexicon,

@@ -115,7 +115,7 @@ pub spec fn House.is_settled(
   opaque
 
   (not has_plain_i
-      and is_capital == model.is_initial(title, at)
+      and is_capital == model.is_usual_capital(title, at, case)
       and every place: Occurrence { not @covers(title, place, at) })
     or any place: Occurrence {
       @wins(title, place, at) and @goes_by(title, case, place, at, has_plain_i, is_capital)
@@ -243,13 +243,13 @@ pub inline fn House.mark(
   edit blocks: [Block],
 ) {
   require bytes.size > blocks.size * block_size
-  proved require is_scanned(blocks, title),
-    scan.has_no_house_marks(blocks),
-    scan.is_copy(bytes, title)
+  proved require is_scanned(blocks, title), scan.is_copy(bytes, title)
+  proved require scan.has_usual_capitals(blocks, title, case),
+    every block in blocks { block.plain_i == 0 }
   claim scan.differ_by_house_marks(blocks, old blocks), scan.marks_whole_characters(blocks, title)
   claim @has_marked(title, case, blocks)
 
-  proof nothing_marked(title, blocks)
+  proof nothing_marked(title, case, blocks)
 
   // A caller who lists none doesn't even pay for empty keys.
   if @foreign.is_empty() and @turkish.is_empty() {
@@ -265,7 +265,8 @@ pub inline fn House.mark(
 
 simd fn House.mark_matches(self, title: Str, case: Case, keys: Keys, edit blocks: [Block]) {
   proved require is_scanned(blocks, title), keys.are_of(title)
-  proved require is_unmarked_from(0, title, blocks), scan.marks_whole_characters(blocks, title)
+  proved require is_unmarked_from(0, title, case, blocks),
+    scan.marks_whole_characters(blocks, title)
   claim scan.differ_by_house_marks(blocks, old blocks), scan.marks_whole_characters(blocks, title)
   claim @has_marked(title, case, blocks)
 

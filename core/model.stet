@@ -180,9 +180,50 @@ pub spec fn in_code(title: Str, at: Int) -> Bool {
     and (follows_digit(title, at) or in_code(title, at + 1))
 }
 
+// Whether a consonant starts here, typed as a capital.
+pub spec fn is_consonant(title: Str, at: Int) -> Bool {
+  match (byte_at(title, at), byte_at(title, at + 1)) {
+    ('B' | 'C' | 'D' | 'F' | 'G' | 'H' | 'J' | 'K' | 'L' | 'M', _) => true
+    ('N' | 'P' | 'Q' | 'R' | 'S' | 'T' | 'V' | 'W' | 'X' | 'Z', _) => true
+    (0xc3, 0x87) | (0xc4 | 0xc5, 0x9e) => true  // Ç, Ğ and Ş.
+    else => false
+  }
+}
+
+// A word that isn't a suffix has two or more such consonants, and nothing else but marks.
+pub spec fn is_abbreviation(title: Str, start: Int, end: Int) -> Bool {
+  is_word(title, start, end)
+    and is_initial(title, start)
+    and (every at in start..end { is_consonant(title, at) or kind_at(title, at) is :mark })
+    and any at in start + 1..end { is_consonant(title, at) }
+}
+
+pub spec fn has_only_consonants(title: Str, start: Int, end: Int) -> Bool {
+  every at in start..end { is_consonant(title, at) or kind_at(title, at) is not :letter }
+}
+
+// That's an abbreviation, or else it has one letter or a digit, and comes out as typed anyway.
+pub spec fn is_consonant_word(title: Str, start: Int, end: Int) -> Bool {
+  is_word(title, start, end) and is_initial(title, start) and has_only_consonants(title, start, end)
+}
+
+pub spec fn in_consonant_word(title: Str, at: Int) -> Bool {
+  opaque
+
+  any start in 0..=at {
+    any end in at + 1..=title.size { is_consonant_word(title, start, end) }
+  }
+}
+
+// Whether a byte is marked as a capital, unless it's in a house spelling. Only title text looks for
+// abbreviations.
+pub spec fn is_usual_capital(title: Str, at: Int, case: Case) -> Bool {
+  is_initial(title, at) or (case is :title and in_consonant_word(title, at))
+}
+
 // Whether the letter that starts at `at` should be a capital, unless it's in a house spelling.
 pub spec fn wants_capital(title: Str, at: Int, case: Case) -> Bool {
-  case is :upper or (case is :title and is_initial(title, at))
+  case is :upper or (case is :title and is_usual_capital(title, at, case))
 }
 
 // Whether a dot above starts here that a decoration parts from its i or I.

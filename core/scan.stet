@@ -48,6 +48,12 @@ pub spec fn has_no_house_marks(blocks: [Block]) -> Bool {
   }
 }
 
+pub spec fn has_usual_capitals(blocks: [Block], title: Str, case: Case) -> Bool {
+  every at in 0..title.size {
+    capital_bit(blocks, at) == model.is_usual_capital(title, at, case)
+  }
+}
+
 // The blocks differ at most in the masks that house spellings set.
 pub spec fn differ_by_house_marks(blocks: [Block], was: [Block]) -> Bool {
   blocks.size == was.size and every i in 0..blocks.size {

@@ -291,15 +291,16 @@ proof fn match_in_keys(house: House, title: Str, keys: Keys, place: Occurrence) 
   key_rows.gap_has_a_zero(keys, title, place.start)
 }
 
-spec fn is_unmarked_from(limit: Int, title: Str, blocks: [Block]) -> Bool {
+spec fn is_unmarked_from(limit: Int, title: Str, case: Case, blocks: [Block]) -> Bool {
   every at in limit..title.size {
-    not plain_i_bit(blocks, at) and capital_bit(blocks, at) == model.is_initial(title, at)
+    not plain_i_bit(blocks, at)
+      and capital_bit(blocks, at) == model.is_usual_capital(title, at, case)
   }
 }
 
-proof fn nothing_marked(title: Str, blocks: [Block]) {
-  require is_scanned(blocks, title), scan.has_no_house_marks(blocks)
-  claim is_unmarked_from(0, title, blocks), scan.marks_whole_characters(blocks, title)
+proof fn nothing_marked(title: Str, case: Case, blocks: [Block]) {
+  require scan.has_usual_capitals(blocks, title, case), every block in blocks { block.plain_i == 0 }
+  claim is_unmarked_from(0, title, case, blocks), scan.marks_whole_characters(blocks, title)
 }
 
 spec fn House.is_settled_from(
@@ -318,7 +319,7 @@ spec fn House.is_settled_from(
 // The title's first `limit` bytes have their final marks, and the others have none.
 spec fn House.is_marked_up_to(self, limit: Int, title: Str, case: Case, blocks: [Block]) -> Bool {
   @is_settled_from(0, limit, title, case, blocks)
-    and is_unmarked_from(limit, title, blocks)
+    and is_unmarked_from(limit, title, case, blocks)
     and scan.marks_whole_characters(blocks, title)
 }
 
@@ -341,7 +342,7 @@ spec fn House.has_passed(self, at: Int, limit: Int, title: Str) -> Bool {
 
 // No match covers the bytes from `from` to `to`, so they need no marks.
 proof fn settles_a_gap(house: House, title: Str, case: Case, blocks: [Block], from: Int, to: Int) {
-  require to <= title.size, is_unmarked_from(from, title, blocks)
+  require to <= title.size, is_unmarked_from(from, title, case, blocks)
   require every place: Occurrence {
     if house.matches(title, place) { place.end <= from or to <= place.start }
   }

@@ -77,6 +77,20 @@ pub proof fn digit_makes_a_code(title: Str, digit: Int, at: Int) {
   if at > digit { digit_makes_a_code(title, digit, at - 1) }
 }
 
+// A byte is in only one word.
+pub proof fn goes_by_its_word(title: Str, start: Int, end: Int, at: Int) {
+  require is_word(title, start, end), start <= at < end
+  claim in_consonant_word(title, at) == is_consonant_word(title, start, end)
+
+  prove every from in 0..=at {
+    every to in at + 1..=title.size {
+      if is_word(title, from, to) { from == start and to == end }
+    }
+  }
+
+  unfold in_consonant_word(title, at)
+}
+
 // A foreign phrase that matches an i or I has an i of its own.
 pub proof fn phrase_has_the_i(phrase: [u8], from: Int, title: Str, start: Int, at: Int) {
   spec words = folded(spelled_words(title))
