@@ -44,9 +44,7 @@ inline fn mark_ends(title: ProofOnly<Str>, bytes: [u8], edit blocks: [Block]) ->
   var last_run: u64 = 0, added: u64 = 0
   bits.each_index(blocks.size, index => {
     invariant differ_by_capitals(blocks, old blocks), has_ends(blocks, title, index)
-    invariant every i in index..blocks.size { blocks[i] == (old blocks)[i] }
     invariant has_bit(last_run, 63) == in_run(title, index * block_size - 1)
-    invariant added != 0 or every i in 0..index { blocks[i].capital == blocks[i].initial }
 
     next_word = if index + 1 < blocks.size { blocks[index + 1].word } else { 0 }
     edit block = blocks[index]

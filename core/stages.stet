@@ -162,7 +162,6 @@ inline fn prepare(
   claim has_found_changes(blocks, title, case, names, result)
 
   if case is :title { abbreviations.mark(proof_only(title), bytes, edit blocks) }
-  proof ready_for_house_spellings(blocks, old blocks, title, case)
   names.house.mark(title, case, bytes, edit keys, edit blocks)
   spec restored = blocks
   work = scan.find_changes(proof_only(title), case, edit blocks)

@@ -58,14 +58,6 @@ spec fn has_ends(blocks: [Block], title: Str, count: Int) -> Bool {
   count <= blocks.size and every i in 0..count { marks_ends(blocks[i].capital, title, i) }
 }
 
-proof fn forward_lane(initial: u64, word: u64, others: u64, last_run: u64, run: u64, k: Lane64) {
-  require run == bits.fill_forward(initial | (last_run >> 63), word & ~others)
-  claim has_bit(run, k)
-    == (has_bit(word, k)
-      and not has_bit(others, k)
-      and (has_bit(initial, k) or if k == 0 { has_bit(last_run, 63) } else { has_bit(run, k - 1) }))
-}
-
 // The masks that `mark_ends` works out for one block.
 spec fn is_forward_fill(
   block: Block,
@@ -97,22 +89,13 @@ proof fn run_at(
   claim has_bit(run, k) == in_run(title, index * block_size + k)
 
   at = index * block_size + k
-  prove at / block_size == index, at % block_size == k
   scan.scanned_at(blocks, title, at)
   prove has_bit(others, k) == is_other(title, at)
-  forward_lane(blocks[index].initial, blocks[index].word, others, last_run, run, k)
   if k > 0 { run_at(blocks, title, index, others, last_run, run, k - 1) }
 }
 
 spec fn with_ends(block: Block, run: u64, next_word: u64) -> u64 {
   block.initial | (run & ~((block.word >> 1) | (next_word <<% 63)))
-}
-
-proof fn end_lane(block: Block, run: u64, next_word: u64, k: Lane64) {
-  spec goes_on = if k == 63 { has_bit(next_word, 0) } else { has_bit(block.word, k + 1) }
-
-  claim has_bit(with_ends(block, run, next_word), k)
-    == (has_bit(block.initial, k) or (has_bit(run, k) and not goes_on))
 }
 
 proof fn ends_in_block(
@@ -139,8 +122,6 @@ proof fn ends_in_block(
     has_bit(capital, k) == (model.is_initial(title, at) or ends_word_and_run(title, at))
   } by {
     run_at(blocks, title, index, others, last_run, run, k)
-    end_lane(blocks[index], run, next_word, k)
-    scan.scanned_at(blocks, title, index * block_size + k)
     if k < 63 or index + 1 < blocks.size {
       scan.scanned_at(blocks, title, index * block_size + k + 1)
     }
@@ -150,8 +131,6 @@ proof fn ends_in_block(
 proof fn ends_at(blocks: [Block], title: Str, at: Int) {
   require has_ends(blocks, title, blocks.size), 0 <= at < blocks.size * block_size
   claim capital_bit(blocks, at) == (model.is_initial(title, at) or ends_word_and_run(title, at))
-
-  unfold marks_ends(blocks[at / block_size].capital, title, at / block_size)
 }
 
 spec fn capital_after(blocks: [Block], index: Int) -> u64 {
@@ -194,8 +173,6 @@ proof fn filled_at(blocks: [Block], was: [Block], title: Str, at: Int) {
 
   if at < blocks.size * block_size {
     backward_at(blocks, was, at)
-    ends_at(was, title, at)
-    scan.scanned_at(was, title, at)
     filled_at(blocks, was, title, at + 1)
   }
 }
@@ -220,7 +197,6 @@ proof fn already_filled(blocks: [Block], title: Str, at: Int) {
 
   if at < title.size {
     ends_at(blocks, title, at)
-    scan.scanned_at(blocks, title, at)
     already_filled(blocks, title, at + 1)
   }
 }
@@ -233,7 +209,6 @@ proof fn nothing_to_fill(blocks: [Block], title: Str) {
   prove every at in 0..title.size {
     capital_bit(blocks, at) == model.is_usual_capital(title, at, :title)
   } by {
-    scan.scanned_at(blocks, title, at)
     already_filled(blocks, title, at)
     whole_runs_are_consonants(title, at)
   }
@@ -306,8 +281,5 @@ proof fn whole_runs_are_consonants(title: Str, at: Int) {
   if model.in_word(title, at) {
     (start, end) = (word_start(title, at), word_end(title, at))
     whole_run_in_word(title, start, end, at)
-    model.goes_by_its_word(title, start, end, at)
-  } else {
-    unfold model.in_consonant_word(title, at)
   }
 }

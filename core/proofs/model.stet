@@ -81,14 +81,6 @@ pub proof fn digit_makes_a_code(title: Str, digit: Int, at: Int) {
 pub proof fn goes_by_its_word(title: Str, start: Int, end: Int, at: Int) {
   require is_word(title, start, end), start <= at < end
   claim in_consonant_word(title, at) == is_consonant_word(title, start, end)
-
-  prove every from in 0..=at {
-    every to in at + 1..=title.size {
-      if is_word(title, from, to) { from == start and to == end }
-    }
-  }
-
-  unfold in_consonant_word(title, at)
 }
 
 // A foreign phrase that matches an i or I has an i of its own.

@@ -17,16 +17,6 @@ spec fn has_found_changes(
     and names.house.has_marked(title, case, blocks)
 }
 
-proof fn ready_for_house_spellings(blocks: [Block], was: [Block], title: Str, case: Case) {
-  require scan.is_scanned(was, title),
-    scan.keeps_only_codes(was, title),
-    scan.has_no_house_marks(was)
-  require abbreviations.differ_by_capitals(blocks, was)
-  require if case is :title { scan.has_usual_capitals(blocks, title, case) } else { blocks == was }
-  claim scan.is_scanned(blocks, title), scan.keeps_only_codes(blocks, title)
-  claim scan.has_usual_capitals(blocks, title, case), every block in blocks { block.plain_i == 0 }
-}
-
 proof fn ready_with_codes(blocks: [Block], title: Str, case: Case, names: Lexicon, work: Work) {
   require has_found_changes(blocks, title, case, names, work)
   claim rewrite.is_ready(blocks, title, case)
