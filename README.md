@@ -1,5 +1,5 @@
 # turkishcase
-Changes the case of Turkish product text. It pairs i with İ and ı with I, spares foreign brand names, sizes and stock codes, restores house spellings, and returns a map between the two texts' byte offsets.
+Changes the case of Turkish product text. It pairs i with İ and ı with I, spares foreign brand names, sizes and stock codes, restores house spellings, leaves abbreviations their capitals, and returns a map between the two texts' byte offsets.
 
 Add it to a program with `stet add PATH/TO/THIS/FOLDER shop/turkishcase`.
 
@@ -48,6 +48,10 @@ The first row that fits applies.
 
 In title text, each letter of a house spelling takes the case that it has in the entry, unless its word is kept. So with the lists above, "İPHONE'UN KILIFI İLE LC-WAİKİKİ" gives "iPhone'un Kılıfı ile LC-Waikiki". Nothing but case is taken from the entry, and a word of a Turkish house spelling is still foreign if the foreign list has it. House spellings may overlap. A word then goes by the match that starts first, then the one with most words, then a Turkish one, then the first listed.
 
+In title text, an *abbreviation* keeps all its capitals, with nothing listed: "LCD TV ASKI" gives "LCD TV Askı", and "TSH-MOR" gives "TSH-Mor". It's a word of two or more letters that are all consonants, and all typed as capitals. The consonants are B, C, Ç, D, F, G, Ğ, H, J, K, L, M, N, P, Q, R, S, Ş, T, V, W, X and Z, but not Y. Combining marks and soft hyphens are passed over, and what follows a word and an apostrophe isn't an abbreviation.
+
+That rule is a guess. It misses an abbreviation with a vowel, such as "LED", and it takes the "DR" of "DR. OETKER" for one. A house spelling comes first, so listing "LED" and "Dr. Oetker" mends both.
+
 An entry matches whole words. It may be a phrase, such as "Tommy Hilfiger", "H&M" or "Levi's", and then the spaces and punctuation between its words don't matter. Nor do soft hyphens, variation selectors or underlines in a word.
 
 There are six apostrophes: ', ’, the backtick (U+0060), ´ (U+00B4), ‘ (U+2018) and ʼ (U+02BC). Every rule treats them alike, in titles and in entries, and each stays as it was typed.
@@ -55,7 +59,7 @@ There are six apostrophes: ', ’, the backtick (U+0060), ´ (U+00B4), ‘ (U+20
 What follows a word and an apostrophe is usually a suffix. It's Turkish unless it's part of a listed phrase, and title text doesn't capitalize it unless a house spelling does: NIKE'İN, Nike'in. An entry may begin there only if its first word has four or more characters in the title, not counting marks. So "Hermès" is spared in "Terre d'Hermès", and the size "S" doesn't keep the end of "LEVI'S". To spare a shorter name there, list it with the word before it. NOTES.md has the finer points.
 
 ## Speed
-Vector code describes each 64 bytes by masks (core/scan.stet), and a title in which nothing changes is just copied. A filter on pairs of words picks the few to look up (core/filter.stet), and a table matches a whole phrase at once (core/table.stet). Letters then change case a block at a time, and only those that aren't Turkish or Latin-1 are changed singly (core/rewrite.stet). If there are house spellings, each title's words are first copied with one byte for every i (core/keys.stet), and looked up by a second filter and table (core/house.stet).
+Vector code describes each 64 bytes by masks (core/scan.stet), and a title in which nothing changes is just copied. A filter on pairs of words picks the few to look up (core/filter.stet), and a table matches a whole phrase at once (core/table.stet). Letters then change case a block at a time, and only those that aren't Turkish or Latin-1 are changed singly (core/rewrite.stet). For title text, a few more masks find the abbreviations (core/abbreviations.stet), which adds about a tenth to its time. If there are house spellings, each title's words are first copied with one byte for every i (core/keys.stet), and looked up by a second filter and table (core/house.stet).
 
 bench/main.stet converts a made-up nightly feed: five million titles of 30 to 150 bytes, each to all three cases, with 25,000 names listed and some offsets mapped. These times are from one core of a shared virtual Xeon, and vary by a third with its load.
 
@@ -71,7 +75,7 @@ bench/main.stet converts a made-up nightly feed: five million titles of 30 to 15
 For a title of under 192 bytes with no uncommon letter or mark, `convert` allocates only the text that it returns, so a Converter saves little. A longer text needs five to seven times its size in memory while it's converted, and a Converter keeps that for the next. House spellings add ten times a title's size, which a Converter keeps too. At worst, matching reads the length of the longest entry a few times for each word of the title.
 
 ## What's proved and what's tested
-**Proved,** of the tuned code, for titles of any length in all three cases. rules.stet states the rules, and core/model.stet says what a word and a phrase are, and core/house.stet which house spelling wins. The *common* letters are ASCII's, Turkish's and most of Latin-1's.
+**Proved,** of the tuned code, for titles of any length in all three cases. rules.stet states the rules, and core/model.stet says what a word, an abbreviation and a phrase are, and core/house.stet which house spelling wins. The *common* letters are ASCII's, Turkish's and most of Latin-1's.
 - Converting a title and mapping an offset never panic and always end, as long as there's memory. The output is valid UTF-8.
 - Only codes and listed spellings are kept, and only listed words are foreign. No hash, long entry or full table can make a false match.
 - A dotted i stays dotted and a dotless i stays dotless, unless its word is a listed foreign one or goes by a foreign house spelling. This leaves out an i or I that's followed by a combining mark or a soft hyphen.
@@ -82,6 +86,7 @@ For a title of under 192 bytes with no uncommon letter or mark, `convert` alloca
 - In title text, a common letter of that match is a capital just if it is one in an entry with those words, unless it's in a code or a protected spelling.
 - If that match is a foreign one, each i, I, İ and ı comes out as i or I in every case, with the same exceptions. An i or I loses its combining dot above.
 - A word that no house spelling matches gets no capital, small letter or plain i from those lists.
+- In title text, an abbreviation that no house spelling matches comes out as it was typed, in capitals. Any other word has a capital only at its start, and a suffix has none, unless it's in a code, a protected spelling or a house spelling. That last rule is about common letters.
 - Nothing is added, lost or moved, and only letters change, but for that dot. An i or I with a combining dot above counts as one letter. A common letter gets the case that's asked for, unless it's in a code or a protected spelling, or in title text a house spelling.
 - An offset at a letter's start leads to what that letter became, and back again, even if it was restored. The same goes for the ends. Both directions stay inside the other text and keep their order.
 
@@ -96,7 +101,7 @@ The rules about names and house spellings also hold straight after a word and an
 - That an offset inside a letter leads to that letter's start, and that a Converter gives just what `convert` does.
 - That `Lexicon.new` returns. Its own indexes and sums are proved safe.
 
-The tests compare the text and every offset with a plain version (plain.tests). They do so on generated titles and lists, on titles like the benchmark's, on lists whose entries begin alike, on every character that has a case, every mark and one character of each Unicode category, and with a block's edge at each byte of some hard titles. tests/rules.tests checks the rules without the plain version. It also checks an i with every mark, that invisible marks and underlines change nothing else, that typing one apostrophe for another doesn't either, that an entry spares nothing that differs from it in one place, and that 12,000 names are all spared while words like them aren't. It does the same for 25,000 house spellings, and checks that one comes out as listed however it was typed. tests/house.tests has examples of those. test/large.stet converts a 40 MB catalog, with house spellings and without.
+The tests compare the text and every offset with a plain version (plain.tests). They do so on generated titles and lists, on generated abbreviations, on titles like the benchmark's, on lists whose entries begin alike, on every character that has a case, every mark and one character of each Unicode category, and with a block's edge at each byte of some hard titles. tests/rules.tests checks the rules without the plain version. It also checks an i with every mark, that invisible marks and underlines change nothing else, that typing one apostrophe for another doesn't either, that an entry spares nothing that differs from it in one place, and that 12,000 names are all spared while words like them aren't. It does the same for 25,000 house spellings, and checks that one comes out as listed however it was typed. It tries every letter in an abbreviation, and checks that a word which is nearly one comes out as if typed in small letters. tests/house.tests and tests/abbreviations.tests have examples. test/large.stet converts a catalog of over 40 MB, with house spellings and without.
 
 **Checked at run time:** no rule relies on that. Some indexes and the output's UTF-8 are still checked, and converting is proved never to fail those checks.
 
