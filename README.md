@@ -75,29 +75,33 @@ bench/main.stet converts a made-up nightly feed: five million titles of 30 to 15
 For a title of under 192 bytes with no uncommon letter or mark, `convert` allocates only the text that it returns, so a Converter saves little. A longer text needs five to seven times its size in memory while it's converted, and a Converter keeps that for the next. House spellings add ten times a title's size, which a Converter keeps too. At worst, matching reads the length of the longest entry a few times for each word of the title.
 
 ## What's proved and what's tested
-**Proved,** of the tuned code, for titles of any length in all three cases. rules.stet states the rules, and core/model.stet says what a word, an abbreviation and a phrase are, and core/house.stet which house spelling wins. The *common* letters are ASCII's, Turkish's and most of Latin-1's.
+**Proved,** for titles of any length in all three cases, within the two limits that follow the list. rules.stet states the rules, in terms from core/model.stet and core/house.stet.
 - Converting a title and mapping an offset never panic and always end, as long as there's memory. The output is valid UTF-8.
-- Only codes and listed spellings are kept, and only listed words are foreign. No hash, long entry or full table can make a false match.
-- A dotted i stays dotted and a dotless i stays dotless, unless its word is a listed foreign one or goes by a foreign house spelling. This leaves out an i or I that's followed by a combining mark or a soft hyphen.
-- A word that contains a digit is never altered, and nor are the words that are joined to it.
-- A protected spelling is never altered, wherever a title has its words exactly as they were listed. No filter, hash or full table can lose one.
-- An i or I in a listed foreign word or phrase comes out as i or I, if the title's words have only common letters and ASCII digits.
-- A house spelling matches wherever a title has its words, and nothing else does. Of the matches that cover a word, it goes by the one that starts first, then the longest, then a Turkish one.
-- In title text, a common letter of that match is a capital just if it is one in an entry with those words, unless it's in a code or a protected spelling.
-- If that match is a foreign one, each i, I, İ and ı comes out as i or I in every case, with the same exceptions. An i or I loses its combining dot above.
+- Only letters change, and each becomes one character. An i or I with a combining dot above counts as one letter. Nothing is added, lost or moved, except that a foreign house spelling loses such a dot.
+- A *code* is never altered. That's a word with a digit, and all that's joined to it by `-`, `_`, `/`, `.` or an apostrophe.
+- A protected spelling is never altered, wherever a title has its words exactly as they were listed.
+- Only codes and protected spellings are *kept*, or left unconverted. Every other letter gets the case that's asked for, and only listed words are taken for foreign.
+- A dotted i stays dotted and a dotless i stays dotless, unless its word is a listed foreign one or goes by a foreign house spelling.
+- An i or I in a listed foreign word or phrase comes out as i or I, if all the title's words have only common letters and ASCII digits.
+- A house spelling matches wherever a title has its words, and nowhere else. Where matches overlap, a word goes by the one that starts first, then the longest, then a Turkish one.
+- In title text, a word that goes by a house spelling gets the listed capitals, unless it's kept.
+- In a word that goes by a foreign house spelling, each i, I, İ and ı comes out as plain i or I, unless the word is kept.
 - A word that no house spelling matches gets no capital, small letter or plain i from those lists.
-- In title text, an abbreviation that no house spelling matches comes out as it was typed, in capitals. Any other word has a capital only at its start, and a suffix has none, unless it's in a code, a protected spelling or a house spelling. That last rule is about common letters.
-- Nothing is added, lost or moved, and only letters change, but for that dot. An i or I with a combining dot above counts as one letter. A common letter gets the case that's asked for, unless it's in a code or a protected spelling, or in title text a house spelling.
-- An offset at a letter's start leads to what that letter became, and back again, even if it was restored. The same goes for the ends. Both directions stay inside the other text and keep their order.
+- In title text, an abbreviation keeps its capitals, a suffix has none, and any other word has one only at its start. This leaves out kept words and house spellings.
+- An offset at a letter's start leads to what that letter became, and back again. The two texts' ends lead to each other. Both directions stay inside the other text and keep their order.
 
-The rules about names and house spellings also hold straight after a word and an apostrophe, if the name's first word has four or more characters. A shorter one is taken for a suffix there, and isn't spared.
+The two limits:
+- **Letters.** Which letter comes out is proved for the *common* letters, which are ASCII's, Turkish's and most of Latin-1's (not ß or µ). It's only tested for the others, and for an i or I that's followed by a combining mark or a soft hyphen.
+- **Suffixes.** A *suffix* is what follows an apostrophe that comes straight after a word. So the ending of "A.Ş.'nin" or "Nike®'ın" doesn't count as one, and title text gives it a capital (see REVIEWS.md). An entry of any list can begin at a suffix only if its first word has four or more characters. A shorter one isn't spared or restored there.
 
 **Only tested:**
 - That typing one apostrophe for another changes nothing else.
-- That a foreign word is found in a title with an uncommon letter, digit or mark in a word, and that an entry matches in its composed and decomposed forms, and past a soft hyphen or an underline.
-- That the first listed of two house spellings with the same words wins, and that a word which none matches is kept or taken for foreign just as it would be without those lists.
-- Which letter an uncommon one becomes, or an i with a mark. So a house spelling's capitals are only tested for those letters.
-- Which characters are letters, digits, apostrophes, marks and decorations, and which common letters count as the same in a foreign word. The model asks the same functions as the code does (`letters.kind`, `letters.is_decoration` and `letters.folded_byte`), which are tested on every character that they apply to. For house spellings it also asks the code which letters are capitals, whether an I with marks is dotted, and which dot above belongs to an i (`letters.case_of`, `letters.is_dotted` and `letters.is_dot_of_i`).
+- That a foreign word is found when any word of the title has an uncommon letter, a digit such as ² or a mark.
+- That an entry matches in its composed and decomposed forms, and past a soft hyphen or an underline.
+- That the first listed of two house spellings with the same words wins.
+- That house spellings don't affect which other words are kept or taken for foreign.
+- Which characters are letters, digits, apostrophes, marks and decorations, and which common letters count as the same when case is ignored. The rules ask the same functions as the code does (`letters.kind`, `letters.is_decoration` and `letters.folded_byte`), which are tested on every character that they apply to.
+- In a house spelling, which letters are capitals, whether an I with marks is dotted, and which dot above belongs to an i. The rules share those functions with the code too (`letters.case_of`, `letters.is_dotted` and `letters.is_dot_of_i`).
 - That an offset inside a letter leads to that letter's start, and that a Converter gives just what `convert` does.
 - That `Lexicon.new` returns. Its own indexes and sums are proved safe.
 
