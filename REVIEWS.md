@@ -38,3 +38,27 @@ Earlier tickets settled these, which can hurt too:
 - A digit keeps all that's joined to it, so "KIRMIZI/SİYAH/38" is never lowered, and the house spelling "adidas" doesn't mend "ADİDAS-42".
 - A short name after an apostrophe isn't spared, so with "Eau" protected, "L'Eau" gives "L'eau" in title text.
 - A name typed without its accents isn't matched, so with "Céline" foreign, "CELINE" lowers to "celıne".
+
+## 2027-01-07, a second review, at 61fc8ab
+
+### What was tried
+This looked where the first review didn't, through callers that aren't committed.
+- **Other builds.** 20,000 generated titles, with all four lists, gave the same text and offsets with and without AVX-512, in `--dev` and `--min` builds, and as JavaScript and Wasm. An arm64 build compiled, but wasn't run. `stet release --scripts` passes.
+- **An outside answer.** With nothing listed, 20,000 titles of Turkish and accented letters, composed and decomposed, agreed with ICU 72's Turkish casing in all three cases, apart from abbreviations and the form that an accent comes out in.
+- **Earlier versions.** On generated titles, house spellings changed nothing for a caller who lists none, and the rule for abbreviations changed no other word.
+- **Changing one thing.** Listing each entry twice, decomposing the lists, or adding an unrelated word at either end of a title changed no other word. Decomposing a title only differed as NOTES.md says of "ŠKD". Converting an answer again only changed it where a word was both foreign and in a Turkish house spelling.
+- **Ways of calling.** A Cased converted into itself, a copied one, a Lexicon as a constant, one shared by threads and by tasks, and extreme offsets all worked.
+- **README.md's costs.** The benchmark met its times. Texts of 50 MB took 5.5 to 7.4 times their size in memory, and up to ten more with house spellings. One made only of ɐ, which grows, took 9.5 times.
+
+### Bugs
+No new one was found. The first review's bug is still there. It also shows after a closing quote or a doubled apostrophe: title text gives "“Bahar”In" for "“Bahar”ın", and "Nike''In" for "Nike''ın".
+
+### For the owner to decide
+Each of these could hurt a seller, and the first review doesn't list it.
+- **A foreign entry with İ or ı silently misses its other cases.** With "TOMMY HİLFİGER" listed, as a Turkish keyboard types it, "TOMMY HILFIGER" lowers to "tommy hılfıger". With "Nike Kadın" listed, "Nike Kadın" rises to "NIKE KADIN", which lowers to "nıke kadın". README.md says that an entry matches "in any case", and gives an exception only for an entry's i. But a match would spoil "kadın", so it isn't plain what's right. Listing "Nike" by itself works.
+- **A Roman numeral is taken for a Turkish word.** "Canon Mark II" gives "Canon Mark Iı" in title text, "III" gives "Iıı", and "XII" lowers to "xıı", though "XV" stays in title text. Each numeral has to be listed.
+- **A unit as a house spelling takes a size, or part of a code.** README.md suggests "ml". With it, "TSH-ML-BLK" gives "TSH-ml-BLK" in title text, which bears on NOTES.md's open question. With "m" and "l", "M BEDEN" gives "m Beden", unless "M" is protected. Likewise "Levi's" turns "Levi S Beden" into "Levi s Beden".
+- **A suffix of four letters can be taken for a name.** With the foreign house spellings "Lara" and "Sina", "Samsung'lara" gives "Samsung'Lara" in title text, and "Puma'sına" lowers to "puma'sina". The limit of four was settled before house spellings, which also change a suffix's capitals and its ı.
+- **HTML entities and addresses are converted as words.** `H&amp;M` rises to `H&AMP;M` even with "H&M" protected, `&nbsp;` becomes `&NBSP;`, which is no entity, and "www.site.com" becomes "WWW.SİTE.COM". README.md doesn't say that a feed has to be decoded first.
+- **A house spelling with a digit in its word does nothing.** With "PS5" and "B12" listed, "ps5" and "b12" stay as typed in every case, since codes come first.
+- **A ligature is never a capital.** "ﬁyonklu etek", as it may be pasted from a PDF, gives "ﬁYONKLU ETEK" and "ﬁyonklu Etek".
