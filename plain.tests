@@ -42,12 +42,16 @@ fn is_alphanumeric(char: Char) -> Bool {
 }
 
 fn words_of(chars: [Char]) -> List<Word> {
-  spans = runs(flags(chars, is_alphanumeric))
-  suffix_starts = spans.filter_map(((_, end)) => {
-    if is_apostrophe(try chars.get(end)) { end + 1 + marks_after(chars, end).size } else { none }
-  })
+  may_take_suffix =
+    flags(chars, char => is_alphanumeric(char) or ".!+%°®™©₺$€£)”".contains("{char}"))
+  var suffix_starts = Set<Int>()
+  for at in 1..chars.size {
+    if is_apostrophe(chars[at]) and may_take_suffix[at - 1] {
+      suffix_starts.add(at + 1 + marks_after(chars, at).size)
+    }
+  }
 
-  spans.map(((start, end)) => Word {
+  runs(flags(chars, is_alphanumeric)).map(((start, end)) => Word {
     start,
     end,
     text: Text.from_chars(chars[start..end]),

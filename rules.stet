@@ -334,6 +334,28 @@ pub proof fn other_word_has_only_its_initial(
   unmatched_word_is_not_restored(cased, title, :title, names, at)
 }
 
+// The same for a suffix after one of the fourteen characters, whatever stands before that.
+pub proof fn suffix_after_a_closer_has_no_capital(
+  cased: Cased,
+  title: Str,
+  names: Lexicon,
+  closer: Char,
+  start: Int,
+  end: Int,
+  at: Int,
+) {
+  require is_result(cased, title, :title, names), model.is_word(title, start, end)
+  require closer is '.' | '!' | '+' | '%' | '°' | '®' | '™' | '©' | '₺' | '$' | '€' | '£' | ')'
+    | '”'
+  require appears_at(title.bytes, utf8_of(Int(closer)), start - 1 - closer.utf8_size()),
+    model.byte_at(title, start - 1) == '\''
+  require start <= at < end, model.kind_at(title, at) is :letter
+  require not model.in_code(title, at), is_unmatched(names, title, at)
+  claim not cased.wants_capital(at, :title)
+
+  other_word_has_only_its_initial(cased, title, names, start, end, at)
+}
+
 // Wherever a title has the words of a listed house spelling, that's a match.
 pub proof fn house_spelling_matches(
   names: Lexicon,

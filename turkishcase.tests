@@ -243,6 +243,14 @@ test "every apostrophe matches the plain version wherever a block ends" {
   }
 }
 
+test "a suffix after a symbol matches the plain version wherever a block ends" {
+  a = each("'", "’")
+  title = " ".repeat(each(0..=64))
+    + "a.{a}in ₺{a}issey %\u{332}{a}S ®\u{fe0f}\u{332}{a}\u{ad}TV ×\u{332}{a}in !{a}{a}in ”é{a}in"
+  var converter = Converter.new()
+  expect_plain_with(title, [["Issey", "in"], ["S"], [], []], edit converter)
+}
+
 test "it matches the plain version when every letter changes its size" {
   title = each("i", "I", "ı", "İ", "Ⱥ", "ⱥ", "\u{212a}", "I\u{307}").repeat(each(63, 64, 200))
   case = each(Case.all)
@@ -274,7 +282,9 @@ const common_pieces =
 
 const pieces_without_i = "ı İ şık Şık ŞAL ğ Ğ É é k K Pantolonu PANTOLONU pantolonlar 7"
 const rare_pieces = "Σ ς ß ẞ \u{212a} ſ Ⱥ ⱥ ǆ Þ 𐐨 語 \u{307} \u{302} \u{345} \u{ad} \u{332} ² Ⅷ"
+
 const gaps = " | | | | ||||-|'|’|`|´|‘|\u{2bc}|.|/|_|&|, |\n|\u{0}|×|\u{a0}|\u{2011}|❤\u{fe0f}|👗"
+  + "|.'|)’|™\u{fe0f}'|''"
 
 fn any_words(edit rng: random.Rng, count: Int, pieces: [Str]) -> List<Text> {
   endings = gaps.split('|').list()

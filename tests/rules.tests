@@ -218,6 +218,41 @@ test "only a first word of four characters or more lets a name follow an apostro
   }
 }
 
+const closers = "!$%)+.£©®°”€₺™"
+
+test "a suffix is treated alike after a word and after each of the fourteen characters" (
+  before: Text,
+  seed: u32,
+  case: Case,
+) {
+  var rng = random.new(seed)
+  names = Lexicon.new(["in", "fit", "Timberland"], ["iPhone", "Σ"], ["Céline", "Tv"], ["IŞIK"])
+  for suffix in ["IN", "TV", any_word(edit rng, 1 + rng.below(5)), any_phrase(edit rng, 1)] {
+    ending = decorated(edit rng, retyped(edit rng, "'{suffix} {any_phrase(edit rng, 2)}"))
+    after_word = turkishcase.convert("語{ending}", case, names).text["語".size..]
+    for closer in closers.chars {
+      // The space keeps the suffix out of any code that `before` ends with.
+      stem = "{before} {["", "a", "(", "'"][rng.below(4)]}{decorated(edit rng, "{closer}")}"
+      cased = turkishcase.convert(stem + ending, case, names)
+      start = cased.to_output(stem.size) else panic("the ending is in the title")
+      expect cased.text[start..] == after_word
+    }
+  }
+}
+
+test "outside a word, only the fourteen characters take a suffix" {
+  set_time_limit(120s)
+  names = Lexicon.new()
+  var found = ""
+  for code in 0..0x11_0000 {
+    char = Char.of(u32(code)) else continue
+    if unicode.category(char).label[0] is 'L' | 'N' { continue }
+    if turkishcase.convert("{char}'a", :title, names).text.ends_with("a") { found.push_char(char) }
+  }
+
+  expect found == closers
+}
+
 // Spells a number in letters, since a word with a digit is kept anyway.
 fn made_up_name(number: Int) -> Text {
   Text.from_chars(
