@@ -25,6 +25,8 @@
 12. A word that no house spelling matches comes out exactly as it would without those lists.
 13. In title text, every letter of an abbreviation is a capital, unless a house spelling matches it.
     The rule for abbreviations changes no other word, and nothing in uppercase or lowercase.
+14. A suffix is treated alike whether its apostrophe follows a word or one of README.md's fourteen
+    characters, unless it's in a code.
 
 ## Other rules
 - A protected spelling matches only in its listed case, since the brand "Mavi" is also the word
@@ -48,8 +50,7 @@
 - A Greek Σ that ends a word of several letters becomes ς.
 - Any mark is passed over in an abbreviation, but no letter is taken apart. So "ŠKD" is one if its Š
   is typed as S and U+030C, and isn't if that's one character.
-- What follows a word and an apostrophe is no abbreviation however long it is, so "L'XXXL" gives
-  "L'xxxl".
+- A suffix is no abbreviation however long it is, so "L'XXXL" gives "L'xxxl".
 - Title text capitalizes every word, including "ve" and "ile", unless it's a house spelling.
 - An entry matches in its composed and its decomposed form (NFC and NFD), as well as the listed one.
 - An entry with no word in it, such as a blank line, is ignored.

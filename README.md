@@ -48,7 +48,7 @@ The first row that fits applies.
 
 In title text, each letter of a house spelling takes the case that it has in the entry, unless its word is kept. So with the lists above, "İPHONE'UN KILIFI İLE LC-WAİKİKİ" gives "iPhone'un Kılıfı ile LC-Waikiki". Nothing but case is taken from the entry, and a word of a Turkish house spelling is still foreign if the foreign list has it. House spellings may overlap. A word then goes by the match that starts first, then the one with most words, then a Turkish one, then the first listed.
 
-In title text, an *abbreviation* keeps all its capitals, with nothing listed: "LCD TV ASKI" gives "LCD TV Askı", and "TSH-MOR" gives "TSH-Mor". It's a word of two or more letters that are all consonants, and all typed as capitals. The consonants are B, C, Ç, D, F, G, Ğ, H, J, K, L, M, N, P, Q, R, S, Ş, T, V, W, X and Z, but not Y. Combining marks and soft hyphens are passed over, and what follows a word and an apostrophe isn't an abbreviation.
+In title text, an *abbreviation* keeps all its capitals, with nothing listed: "LCD TV ASKI" gives "LCD TV Askı", and "TSH-MOR" gives "TSH-Mor". It's a word of two or more letters that are all consonants, and all typed as capitals. The consonants are B, C, Ç, D, F, G, Ğ, H, J, K, L, M, N, P, Q, R, S, Ş, T, V, W, X and Z, but not Y. Combining marks and soft hyphens are passed over, and a suffix isn't an abbreviation.
 
 That rule is a guess. It misses an abbreviation with a vowel, such as "LED", and it takes the "DR" of "DR. OETKER" for one. A house spelling comes first, so listing "LED" and "Dr. Oetker" mends both.
 
@@ -56,7 +56,13 @@ An entry matches whole words. It may be a phrase, such as "Tommy Hilfiger", "H&M
 
 There are six apostrophes: ', ’, the backtick (U+0060), ´ (U+00B4), ‘ (U+2018) and ʼ (U+02BC). Every rule treats them alike, in titles and in entries, and each stays as it was typed.
 
-What follows a word and an apostrophe is usually a suffix. It's Turkish unless it's part of a listed phrase, and title text doesn't capitalize it unless a house spelling does: NIKE'İN, Nike'in. An entry may begin there only if its first word has four or more characters in the title, not counting marks. So "Hermès" is spared in "Terre d'Hermès", and the size "S" doesn't keep the end of "LEVI'S". To spare a shorter name there, list it with the word before it. NOTES.md has the finer points.
+A word is a *suffix* if it follows an apostrophe that comes straight after a word, or after one of these fourteen characters. Marks are passed over, and what stands before the character doesn't matter.
+
+    . ! + % ° ® ™ © ₺ $ € £ ) ”
+
+A suffix is Turkish unless it's part of a listed phrase, and title text doesn't capitalize it unless a house spelling does: NIKE'İN, Nike'in, Koton A.Ş.'nin, Nike®'ın. An entry may begin there only if its first word has four or more characters in the title, not counting marks. So "Hermès" is spared in "Terre d'Hermès", and the size "S" doesn't keep the end of "LEVI'S". To spare a shorter name there, list it with the word before it. NOTES.md has the finer points.
+
+A title can't tell that apostrophe from an opening quote. So a quote that opens straight after one of the fourteen is misread, and "şal.'yeni'" gives "Şal.'yeni'". A suffix after a doubled apostrophe, or none, is missed, and gets a capital: "Nike''In", "“Bahar”In".
 
 ## Speed
 Vector code describes each 64 bytes by masks (core/scan.stet), and a title in which nothing changes is just copied. A filter on pairs of words picks the few to look up (core/filter.stet), and a table matches a whole phrase at once (core/table.stet). Letters then change case a block at a time, and only those that aren't Turkish or Latin-1 are changed singly (core/rewrite.stet). For title text, a few more masks find the abbreviations (core/abbreviations.stet), which adds about a tenth to its time. If there are house spellings, each title's words are first copied with one byte for every i (core/keys.stet), and looked up by a second filter and table (core/house.stet).
@@ -92,7 +98,7 @@ For a title of under 192 bytes with no uncommon letter or mark, `convert` alloca
 
 The two limits:
 - **Letters.** Which letter comes out is proved for the *common* letters, which are ASCII's, Turkish's and most of Latin-1's (not ß or µ). It's only tested for the others, and for an i or I that's followed by a combining mark or a soft hyphen.
-- **Suffixes.** A *suffix* is what follows an apostrophe that comes straight after a word. So the ending of "A.Ş.'nin" or "Nike®'ın" doesn't count as one, and title text gives it a capital (see REVIEWS.md). An entry of any list can begin at a suffix only if its first word has four or more characters. A shorter one isn't spared or restored there.
+- **Suffixes.** An entry of any list can begin at a suffix only if its first word has four or more characters. A shorter one isn't spared or restored there.
 
 **Only tested:**
 - That typing one apostrophe for another changes nothing else.
@@ -100,7 +106,7 @@ The two limits:
 - That an entry matches in its composed and decomposed forms, and past a soft hyphen or an underline.
 - That the first listed of two house spellings with the same words wins.
 - That house spellings don't affect which other words are kept or taken for foreign.
-- Which characters are letters, digits, apostrophes, marks and decorations, and which common letters count as the same when case is ignored. The rules ask the same functions as the code does (`letters.kind`, `letters.is_decoration` and `letters.folded_byte`), which are tested on every character that they apply to.
+- Which characters are letters, digits, apostrophes, marks and decorations, that no more than the fourteen take a suffix, and which common letters count as the same when case is ignored. The rules ask the same functions as the code does (`letters.kind`, `letters.is_decoration`, `letters.is_closer` and `letters.folded_byte`), which are tested on every character that they apply to.
 - In a house spelling, which letters are capitals, whether an I with marks is dotted, and which dot above belongs to an i. The rules share those functions with the code too (`letters.case_of`, `letters.is_dotted` and `letters.is_dot_of_i`).
 - That an offset inside a letter leads to that letter's start, and that a Converter gives just what `convert` does.
 - That `Lexicon.new` returns. Its own indexes and sums are proved safe.

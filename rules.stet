@@ -353,6 +353,8 @@ pub proof fn suffix_after_a_closer_has_no_capital(
   require not model.in_code(title, at), is_unmatched(names, title, at)
   claim not cased.wants_capital(at, :title)
 
+  model.closer_is_a_stem(title, closer, start - 1)
+  prove model.ends_apostrophe(title, start - 1)
   other_word_has_only_its_initial(cased, title, names, start, end, at)
 }
 

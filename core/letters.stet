@@ -30,6 +30,11 @@ pub fn kind(char: Char) -> Kind {
   }
 }
 
+// A *closer* takes a suffix as a word does, as in "A.Ş.'nin" and "Nike®'ın".
+pub fn is_closer(char: Char) -> Bool {
+  char is '.' | '!' | '+' | '%' | '$' | ')' | '°' | '®' | '™' | '©' | '₺' | '€' | '£' | '”'
+}
+
 // Whether this is a mark that's no part of a word's spelling. It's invisible, or it draws a line
 // over, under or through its letter, or a shape around it.
 pub fn is_decoration(char: Char) -> Bool {

@@ -77,6 +77,35 @@ pub spec fn in_word(title: Str, at: Int) -> Bool {
   }
 }
 
+pub spec fn is_ascii_closer(byte: u8) -> Bool { byte is '.' | '!' | '+' | '%' | '$' | ')' }
+
+// Whether one of the fourteen characters starts here that take a suffix as a word does.
+pub spec fn is_closer(title: Str, at: Int) -> Bool {
+  if is_uncommon(title, at) {
+    is_looked_up_closer(title, at)
+  } else {
+    is_ascii_closer(byte_at(title, at))
+  }
+}
+
+pub spec fn is_looked_up_closer(title: Str, at: Int) -> Bool {
+  opaque
+
+  0 <= at < title.size <= Size.max_items()
+    and title.bytes.decode_char(at) is some((char, _))
+    and letters.is_closer(char)
+}
+
+// A stem is a word or a closer, with its marks.
+pub spec fn in_stem(title: Str, at: Int) -> Bool {
+  if not (0 <= at < title.size) { return false }
+  if kind_at(title, at) is :mark {
+    in_stem(title, at - 1)
+  } else {
+    kind_at(title, at) is :letter | :digit or is_closer(title, at)
+  }
+}
+
 // A compound is a run of words, joiners and apostrophes.
 pub spec fn in_compound(title: Str, at: Int) -> Bool {
   if not (0 <= at < title.size) { return false }
@@ -122,14 +151,14 @@ pub spec fn starts_letter(title: Str, at: Int) -> Bool {
   0 <= at < title.size and letter_start(title, at) == at
 }
 
-// Whether this is the last byte of an apostrophe that follows a word, or of one of its marks.
+// Whether this is the last byte of an apostrophe that follows a stem, or of one of its marks.
 pub spec fn ends_apostrophe(title: Str, at: Int) -> Bool {
   decreases max(at + 1, 0)
 
   if not (0 <= at < title.size) or is_inner(title, at + 1) { return false }
   start = char_start(title, at)
   if kind_at(title, start) is :mark { return ends_apostrophe(title, start - 1) }
-  kind_at(title, start) is :apostrophe and in_word(title, start - 1)
+  kind_at(title, start) is :apostrophe and in_stem(title, start - 1)
 }
 
 pub spec fn starts_word(title: Str, at: Int) -> Bool {

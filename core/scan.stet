@@ -14,7 +14,7 @@ pub data Block {
   word: u64 = 0,          // Every byte of a word.
   start: u64 = 0,         // The first byte of a word.
   initial: u64 = 0,       // The first byte of a word, unless it's a suffix.
-  apostrophe: u64 = 0,    // The last byte of an apostrophe that follows a word, or of its marks.
+  apostrophe: u64 = 0,    // The last byte of an apostrophe that follows a stem, or of its marks.
   compound: u64 = 0,      // Every byte of a word, a joiner or an apostrophe.
   kept: u64 = 0,          // The bytes that mustn't be altered.
   foreign: u64 = 0,       // The bytes that follow the foreign convention.
@@ -318,6 +318,7 @@ inline fn classify_common(row: Row, last_row: Row, last_word: u64) -> Block {
   digit = masks.bitmask_x64(k => is_between(row[k], '0', 10))
   joiner = masks.bitmask_x64(k => is_between(row[k], '-', 3) | (row[k] == '_'))  // - . / _
   apostrophe = masks.bitmask_x64(k => (row[k] == '\'') | (row[k] == '`'))
+  after_closer = masks.bitmask_x64(k => before[k] is '.' | '!' | '+' | '%' | '$' | ')')
   word = letter | digit | masks.bitmask_x64(k => row[k] >= 0x80)
   prove every k in 0..block_size {
     before[k] == (if k == 0 { last_row[block_size - 1] } else { row[k - 1] })
@@ -334,7 +335,7 @@ inline fn classify_common(row: Row, last_row: Row, last_word: u64) -> Block {
 
   Block {
     word,
-    apostrophe: apostrophe & advance(word, last_word),
+    apostrophe: apostrophe & (advance(word, last_word) | after_closer),
     compound: word | joiner | apostrophe,
     kept: digit,
     upper: letter & ~is_small,
@@ -404,14 +405,35 @@ fn classify_char(title: Str, at: Size, edit blocks: [Block]) {
   prove is_word == model.in_word(title, at), is_compound == model.in_compound(title, at)
   (last, next) = (at + size - 1, at + size)
   narrow(edit blocks, at, next, is_word, is_compound)
-  if not is_word { blocks[block_of(next)].apostrophe &= ~bit(lane_of(next)) }
+  if has(blocks[block_of(next)].apostrophe, lane_of(next)) and not follows_stem(title, next) {
+    blocks[block_of(next)].apostrophe &= ~bit(lane_of(next))
+  }
+
   match kind {
     :digit => blocks[block_of(at)].kept |= bit(lane_of(at))
-    :apostrophe if follows_word => blocks[block_of(last)].apostrophe |= bit(lane_of(last))
+    :apostrophe if follows_stem(title, at) =>
+      blocks[block_of(last)].apostrophe |= bit(lane_of(last))
     :mark if follows_apostrophe => blocks[block_of(last)].apostrophe |= bit(lane_of(last))
     :mark if follows_word and title[at - 1] is 'i' | 'I' => mark_rare(edit blocks, at - 1)
     else => {}
   }
+}
+
+// Whether a *stem* ends at `end`. That's a word or a closer, with any marks after it.
+fn follows_stem(title: Str, end: Size) -> Bool {
+  require end <= title.size
+  claim result == model.in_stem(title, end - 1)
+
+  for at in reverse 0..end {
+    invariant model.in_stem(title, end - 1) == model.in_stem(title, at - 1)
+
+    proof model.has_its_kind(title, at)
+    if title.bytes.decode_char(at) is some((char, _)) and letters.kind(char) is not :mark {
+      return letters.kind(char) is :letter | :digit or letters.is_closer(char)
+    }
+  }
+
+  false
 }
 
 // Takes one character out of its word or its compound, unless it belongs there.

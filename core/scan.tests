@@ -19,8 +19,8 @@ test "a suffix has no initial, and a quoted word has one" {
   expect drawn("a'b ç’d 'e-f", block => block.initial) == "^...^.......^.^"
 }
 
-test "an apostrophe after a symbol begins no suffix, and one after a rare letter does" {
-  expect drawn("a®'b ß'c d’'e", block => block.initial) == "^...^.^....^....^"
+test "an apostrophe begins a suffix after a closer or a rare letter, and after no other symbol" {
+  expect drawn("a®'b ß'c d’'e a×'b", block => block.initial) == "^.....^....^....^.^...^"
 }
 
 test "a digit keeps its whole compound" {

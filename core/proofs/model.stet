@@ -34,11 +34,12 @@ pub proof fn utf8_around(title: Str, at: Int) {
   }
 }
 
-// A character's bytes are all in a word or a compound, or none is.
+// A character's bytes are all in a word, a stem or a compound, or none is.
 pub proof fn goes_with_its_start(title: Str, at: Int) {
   spec start = char_start(title, at)
 
   claim in_word(title, at) == in_word(title, start)
+  claim in_stem(title, at) == in_stem(title, start)
   claim in_compound(title, at) == in_compound(title, start)
 }
 
@@ -134,23 +135,51 @@ pub proof fn finds_a_plain_word(entry: Str, title: Str, start: Int) {
   spaced.matches_itself(entry.bytes, 0, spelled_words(title), start)
 }
 
-// The tables above agree with `letters.kind`. No letter from U+0180 on is common.
+// The tables above agree with `letters`. No letter from U+0180 on is common.
 pub proof fn common_characters_have_their_kind() {
   claim every code in 0..0x80 { common_kind(u8(code)) == letters.kind(Char(u8(code))) }
+  claim every code in 0..0x80 {
+    is_ascii_closer(u8(code)) == letters.is_closer(Char(u8(code)))
+  }
+
   claim every code in 0x80..0x180 {
     not is_second(u8(0xc0 + code / 64), u8(0x80 + code % 64))
       or letters.kind(Char.of(u32(code)) else ' ') is :letter
   }
 }
 
-// A byte is a mark to the model if it's inside a character, or starts a mark.
+// A byte is a mark to the model if it's inside a character. Otherwise it goes by its character.
 pub proof fn has_its_kind(title: Str, at: Int) {
   require 0 <= at < title.size <= Size.max_items()
   claim (kind_at(title, at) is not :mark)
     == (title.bytes.decode_char(at) is some((char, _)) and letters.kind(char) is not :mark)
+  claim if title.bytes.decode_char(at) is some((char, _)) {
+    kind_at(title, at) == letters.kind(char) and is_closer(title, at) == letters.is_closer(char)
+  }
 
   utf8_around(title, at)
   common_characters_have_their_kind()
+}
+
+pub proof fn closer_is_a_stem(title: Str, closer: Char, end: Int) {
+  spec start = end - closer.utf8_size()
+
+  require title.size <= Size.max_items(), letters.is_closer(closer)
+  require appears_at(title.bytes, utf8_of(Int(closer)), start)
+
+  claim in_stem(title, end - 1)
+
+  prove title.bytes.decode_char(start) == (closer, closer.utf8_size())
+  prove letters.kind(closer) is not :mark by {
+    prove every code in 0..0x2123 {
+      Char.of(u32(code)) is some(other)
+        and (not letters.is_closer(other) or letters.kind(other) is not :mark)
+    }
+  }
+
+  has_its_kind(title, start)
+  prove char_start(title, end - 1) == start
+  goes_with_its_start(title, end - 1)
 }
 
 pub proof fn compares_no_gap(title: Str, from: Int, to: Int, is_bare: Bool, is_folded: Bool) {

@@ -70,12 +70,13 @@ spec fn marks_letter(block: Block, lane: Int, before: u8, byte: u8) -> Bool {
 }
 
 // The other masks, as the vector code leaves them.
-spec fn marks_kind(block: Block, lane: Int, byte: u8, follows_word: Bool) -> Bool {
+spec fn marks_kind(block: Block, lane: Int, before: u8, byte: u8, follows_word: Bool) -> Bool {
   kind = model.common_kind(byte)
   has_bit(block.word, lane) == (kind is :letter | :digit | :mark)
     and has_bit(block.compound, lane) == (kind is not :other)
     and has_bit(block.kept, lane) == (kind is :digit)
-    and has_bit(block.apostrophe, lane) == (kind is :apostrophe and follows_word)
+    and has_bit(block.apostrophe, lane)
+      == (kind is :apostrophe and (follows_word or model.is_ascii_closer(before)))
 }
 
 spec fn has_letters(block: Block, title: Str, index: Int) -> Bool {
@@ -99,6 +100,7 @@ spec fn is_first_pass(block: Block, title: Str, index: Int) -> Bool {
       marks_kind(
         block,
         lane,
+        byte_at(title, at - 1),
         byte_at(title, at),
         model.common_kind(byte_at(title, at - 1)) is :letter | :digit | :mark,
       )
@@ -112,7 +114,7 @@ spec fn is_classified(block: Block, row: Row, last_byte: u8, was_word: Bool) -> 
     before = if k == 0 { last_byte } else { row[k - 1] }
     follows_word = if k == 0 { was_word } else { has_bit(block.word, k - 1) }
     if before < 0xc0 or 0x80 <= row[k] < 0xc0 {
-      marks_letter(block, k, before, row[k]) and marks_kind(block, k, row[k], follows_word)
+      marks_letter(block, k, before, row[k]) and marks_kind(block, k, before, row[k], follows_word)
     }
   }
 }
@@ -190,6 +192,8 @@ proof fn first_guess(title: Str, at: Int) {
   spec kind = model.common_kind(byte_at(title, at))
 
   claim (kind is :letter | :digit | :mark) == (is_pending(title, at, 0) or model.in_word(title, at))
+  claim (kind is :letter | :digit | :mark or model.is_ascii_closer(byte_at(title, at)))
+    == (is_pending(title, at, 0) or model.in_stem(title, at))
   claim (kind is not :other) == (is_pending(title, at, 0) or model.in_compound(title, at))
 
   model.utf8_around(title, at)
@@ -241,8 +245,8 @@ spec fn is_correction_at(
         or (at == start and kind is :letter)
         or (at == start - 1 and kind is :mark and byte_at(title, at) is 'i' | 'I'))
     and apostrophe_bit(blocks, at)
-      == ((apostrophe_bit(was, at) and (at != end or model.in_word(title, start)))
-        or (at == end - 1 and kind is :apostrophe and model.in_word(title, start - 1))
+      == ((apostrophe_bit(was, at) and (at != end or model.in_stem(title, start)))
+        or (at == end - 1 and kind is :apostrophe and model.in_stem(title, start - 1))
         or (at == end - 1 and kind is :mark and model.ends_apostrophe(title, start - 1)))
 }
 
@@ -272,7 +276,10 @@ proof fn before_correction(blocks: [Block], title: Str, start: Int) {
   }
 
   claim utf8_whole(title.bytes, start), char_end(title, start) <= title.size
+  claim model.in_stem(title, char_end(title, start) - 1) == model.in_stem(title, start)
 
+  pending_char(title, start, char_end(title, start) - 1)
+  model.goes_with_its_start(title, char_end(title, start) - 1)
   model.utf8_around(title, start)
   unfold is_corrected(blocks, title, start)
   prove every at in start..char_end(title, start) {
