@@ -225,7 +225,12 @@ pub fn convert(
         (wanted, house_letter) = (case_of(model), model)
       }
 
-      if has_plain_i and letter is 'i' | 'I' | 'İ' | 'ı' {
+      next_letter = chars[at + 1..word.end].first_where(char => not is_mark(char))
+      is_micro =
+        letter == '\u{b5}' or (letter == '\u{3bc}' and next_letter is some('a'..='z' | 'A'..='Z'))
+      if is_micro and house_letter != '\u{39c}' {
+        output[at] = letter
+      } else if has_plain_i and letter is 'i' | 'I' | 'İ' | 'ı' {
         output[at] = if wanted is :lower { 'i' } else { 'I' }
       } else if house_letter == 'ẞ' {
         output[at] = 'ẞ'

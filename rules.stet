@@ -481,6 +481,19 @@ pub proof fn foreign_house_i_is_plain(
   if is_i { shows_the_conversion(cased, title, case, names, at) }
 }
 
+// A micro sign stays as it is, unless this is title text and a house spelling has a capital for it.
+pub proof fn micro_sign_stays_small(cased: Cased, title: Str, case: Case, names: Lexicon, at: Int) {
+  require is_result(cased, title, case, names), appears_at(title.bytes, "\u{b5}", at)
+  require case is not :title or every found: Occurrence {
+    not (house_of(names).wins(title, found, at) and house_of(names).capitalizes(title, found, at))
+  }
+
+  claim cased.shows(at, "\u{b5}")
+
+  shows_the_conversion(cased, title, case, names, at)
+  unfold rewrite.converted(title, case, cased.marks, at)
+}
+
 // Nothing is added, lost or moved: the output is what each character became, in order. That's the
 // character itself, unless it's a letter. A common letter becomes what `change_case` makes of it.
 pub proof fn only_case_changes(cased: Cased, title: Str, case: Case, names: Lexicon, at: Int) {

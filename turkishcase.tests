@@ -281,7 +281,9 @@ const common_pieces =
   "i I ı İ in IN fit Fit FIT şi Şİ Ği çiğ É é k K Timberland TIMBERLAND timberlake 7"
 
 const pieces_without_i = "ı İ şık Şık ŞAL ğ Ğ É é k K Pantolonu PANTOLONU pantolonlar 7"
+
 const rare_pieces = "Σ ς ß ẞ \u{212a} ſ Ⱥ ⱥ ǆ Þ 𐐨 語 \u{307} \u{302} \u{345} \u{ad} \u{332} ² Ⅷ"
+  + " \u{b5} \u{3bc} \u{39c}"
 
 const gaps = " | | | | ||||-|'|’|`|´|‘|\u{2bc}|.|/|_|&|, |\n|\u{0}|×|\u{a0}|\u{2011}|❤\u{fe0f}|👗"
   + "|.'|)’|™\u{fe0f}'|''"
@@ -374,10 +376,12 @@ test "generated titles and house spellings match the plain version" (seed: u32, 
 
 test "house spellings match the plain version wherever a block ends" {
   long = "mİ".repeat(50)
-  words =
-    each("LC  WAİKİKİ'Yİ çığ İLE d’ıphone {long}", "ǆǆ I\u{307}I\u{332}\u{307}ı groß ⱥ\u{212a}")
+  words = each(
+    "LC  WAİKİKİ'Yİ çığ İLE d’ıphone {long}",
+    "ǆǆ I\u{307}I\u{332}\u{307}ı groß ⱥ\u{212a} \u{b5}\u{b5}g \u{3bc}g",
+  )
   foreign: List<Text> = ["LC Waikiki", "iPhone", "Mi".repeat(50), "iIi", "Ⱥk"]
-  turkish: List<Text> = ["ÇıĞ", "ile", "Ǆǅ", "GROẞ"]
+  turkish: List<Text> = ["ÇıĞ", "ile", "Ǆǅ", "GROẞ", "\u{39c}\u{b5}G"]
   var converter = Converter.new()
   expect_plain_with(" ".repeat(each(0..=64)) + words, [[], [], foreign, turkish], edit converter)
 }

@@ -454,3 +454,33 @@ test "an abbreviation is unaltered, and a word that's nearly one loses its capit
   expect converted_word(before, near, after, :title, names)
     == turkishcase.convert(lowercase, :title, names).text
 }
+
+// The word may be a suffix or on any list, so long as no house spelling has a capital for the sign.
+test "a micro sign never becomes a capital" (before: Text, after: Text, seed: u32, case: Case) {
+  var rng = random.new(seed)
+  left = ["", "", "TV", any_word(edit rng, 1 + rng.below(3))][rng.below(4)]
+  right = ["", "g", "G", "π", any_word(edit rng, 1 + rng.below(3))][rng.below(5)]
+  entry = "{unicode.upper(left)}{["\u{b5}", "\u{3bc}"][rng.below(2)]}{unicode.upper(right)}"
+  lists = List.filled_by(4, _ => List.filled(rng.below(2), entry[..]))
+  start = "{before} {["", "a'", "a-"][rng.below(3)]}{left}"
+  title = start + decorated(edit rng, "\u{b5}{right} ") + after
+  cased = turkishcase.convert(title, case, Lexicon.new(lists[0], lists[1], lists[2], lists[3]))
+  at = cased.to_output(start.size) else panic("the sign is in the title")
+  expect cased.text[at..].starts_with("\u{b5}")
+}
+
+test "a Greek mu stays small just before an ASCII letter, past any marks" {
+  set_time_limit(120s)
+  names = Lexicon.new()
+  marks = each("", "\u{301}\u{ad}")
+  var found = ""
+  for code in 0..0x11_0000 {
+    next = Char.of(u32(code)) else continue
+    if unicode.category(next).label[0] == 'N' { continue }  // That makes a code, which is kept.
+    if turkishcase.convert("\u{3bc}{marks}{next} a", :upper, names).text.starts_with("\u{3bc}") {
+      found.push_char(next)
+    }
+  }
+
+  expect found == "ABCDEFGHIJKLMNOPQRSTUVWXYZabcdefghijklmnopqrstuvwxyz"
+}
