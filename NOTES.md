@@ -27,6 +27,7 @@
     The rule for abbreviations changes no other word, and nothing in uppercase or lowercase.
 14. A suffix is treated alike whether its apostrophe follows a word or one of README.md's fourteen
     characters, unless it's in a code.
+15. A micro sign never becomes a capital, unless a house spelling lists one.
 
 ## Other rules
 - A protected spelling matches only in its listed case, since the brand "Mavi" is also the word
@@ -47,6 +48,8 @@
 - One letter becomes one letter, so ß and ligatures such as ﬁ stay as they are in uppercase.
 - An i or I with a combining dot above is one dotted i, which comes out as i or İ. With an
   accent that makes another letter of it, it changes as î and Î do. No other mark affects its dot.
+- A micro sign is still its word's first letter, so title text gives "µg" and not "µG". The letter
+  after a Greek μ is judged without its marks, so a decomposed é or İ counts as ASCII there.
 - A Greek Σ that ends a word of several letters becomes ς.
 - Any mark is passed over in an abbreviation, but no letter is taken apart. So "ŠKD" is one if its Š
   is typed as S and U+030C, and isn't if that's one character.

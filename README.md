@@ -52,6 +52,8 @@ In title text, an *abbreviation* keeps all its capitals, with nothing listed: "L
 
 That rule is a guess. It misses an abbreviation with a vowel, such as "LED", and it takes the "DR" of "DR. OETKER" for one. A house spelling comes first, so listing "LED" and "Dr. Oetker" mends both.
 
+The micro sign µ (U+00B5) stays as it was typed, since its capital looks like M: "1000 µg" gives "1000 µG" in uppercase. So does the Greek μ (U+03BC), if the next letter of its word is an ASCII one, past any marks. Only a house spelling that lists a capital there gives it one, in title text.
+
 An entry matches whole words. It may be a phrase, such as "Tommy Hilfiger", "H&M" or "Levi's", and then the spaces and punctuation between its words don't matter. Nor do soft hyphens, variation selectors or underlines in a word.
 
 There are six apostrophes: ', ’, the backtick (U+0060), ´ (U+00B4), ‘ (U+2018) and ʼ (U+02BC). Every rule treats them alike, in titles and in entries, and each stays as it was typed.
@@ -86,7 +88,7 @@ For a title of under 192 bytes with no uncommon letter or mark, `convert` alloca
 - Only letters change, and each becomes one character. An i or I with a combining dot above counts as one letter. Nothing is added, lost or moved, except that a foreign house spelling loses such a dot.
 - A *code* is never altered. That's a word with a digit, and all that's joined to it by `-`, `_`, `/`, `.` or an apostrophe.
 - A protected spelling is never altered, wherever a title has its words exactly as they were listed.
-- Only codes and protected spellings are *kept*, or left unconverted. Every other letter gets the case that's asked for, and only listed words are taken for foreign.
+- Only codes and protected spellings are *kept*, or left unconverted. Every other common letter gets the case that's asked for, and only listed words are taken for foreign.
 - A dotted i stays dotted and a dotless i stays dotless, unless its word is a listed foreign one or goes by a foreign house spelling.
 - An i or I in a listed foreign word or phrase comes out as i or I, if all the title's words have only common letters and ASCII digits.
 - A house spelling matches wherever a title has its words, and nowhere else. Where matches overlap, a word goes by the one that starts first, then the longest, then a Turkish one.
@@ -94,10 +96,11 @@ For a title of under 192 bytes with no uncommon letter or mark, `convert` alloca
 - In a word that goes by a foreign house spelling, each i, I, İ and ı comes out as plain i or I, unless the word is kept.
 - A word that no house spelling matches gets no capital, small letter or plain i from those lists.
 - In title text, an abbreviation keeps its capitals, a suffix has none, and any other word has one only at its start. This leaves out kept words and house spellings.
+- A micro sign (U+00B5) is never altered, except in title text where a house spelling has a capital for it.
 - An offset at a letter's start leads to what that letter became, and back again. The two texts' ends lead to each other. Both directions stay inside the other text and keep their order.
 
 The two limits:
-- **Letters.** Which letter comes out is proved for the *common* letters, which are ASCII's, Turkish's and most of Latin-1's (not ß or µ). It's only tested for the others, and for an i or I that's followed by a combining mark or a soft hyphen.
+- **Letters.** Which letter comes out is proved for the *common* letters, which are ASCII's, Turkish's and most of Latin-1's (not ß or µ). Apart from the rule for µ, it's only tested for the others, the Greek μ among them, and for an i or I that's followed by a combining mark or a soft hyphen.
 - **Suffixes.** An entry of any list can begin at a suffix only if its first word has four or more characters. A shorter one isn't spared or restored there.
 
 **Only tested:**

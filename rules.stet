@@ -490,6 +490,19 @@ pub proof fn micro_sign_stays_small(cased: Cased, title: Str, case: Case, names:
 
   claim cased.shows(at, "\u{b5}")
 
+  prove not model.is_usual_capital(title, at + 1, case) by { model.micro_sign_is_rare(title, at) }
+  prove case is not :title
+      or not (scan.capital_bit(cased.marks, at) and scan.capital_bit(cased.marks, at + 1)) by {
+    model.micro_sign_is_rare(title, at)
+    unfold house_of(names)
+      .is_settled(title, case, at, cased.has_plain_i(at), scan.capital_bit(cased.marks, at))
+    if is_unmatched(names, title, at) {
+      prove is_unmatched(names, title, at + 1)
+      unmatched_word_is_not_restored(cased, title, case, names, at + 1)
+    }
+  }
+
+  model.micro_sign_is_rare(title, at)
   shows_the_conversion(cased, title, case, names, at)
   unfold rewrite.converted(title, case, cased.marks, at)
 }

@@ -15,6 +15,9 @@ pub type Kind = letter | digit | mark | joiner | apostrophe | other
 
 const soft_hyphen: Char = '\u{ad}'
 const dot_above: Char = '\u{307}'
+const micro_sign: Char = '\u{b5}'
+const small_mu: Char = '\u{3bc}'
+pub const capital_mu: Char = '\u{39c}'  // It's the capital of both, and looks like M.
 
 pub fn kind(char: Char) -> Kind {
   match char {
@@ -240,4 +243,15 @@ pub fn is_dotted(text: Str, at: Size) -> Bool {
   claim terminates
 
   text[at] == 'i' or leading_marks(text[at + 1..]).chars.any(is_accent)
+}
+
+// Whether the letter at `at` stands for a millionth, as in "µg". A Greek mu is often typed for the
+// sign, and is taken for it before an ASCII letter.
+pub fn is_micro(text: Str, at: Size) -> Bool {
+  require at < text.size, text.is_boundary(at)
+
+  (letter, size) = char_at(text, at)
+  if letter != small_mu { return letter == micro_sign }
+  next = at + size + leading_marks(text[at + size..]).size
+  next < text.size and text[next].is_letter()
 }

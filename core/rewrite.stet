@@ -428,6 +428,13 @@ fn rare_letter(title: Str, at: Size, case: Case, blocks: [Block]) -> (Char, Size
     result.0 == if scan.wants_capital(blocks, at, case) { 'I' } else { 'i' }
   }
 
+  claim if appears_at(title.bytes, "\u{b5}", at)
+      and not (case is :title
+        and scan.capital_bit(blocks, at)
+        and scan.capital_bit(blocks, at + 1)) {
+    result.0 == '\u{b5}'
+  }
+
   claim never panics
   claim terminates
 
@@ -444,8 +451,13 @@ fn rare_letter(title: Str, at: Size, case: Case, blocks: [Block]) -> (Char, Size
 
   (letter, size) = letters.change_case_at(title, at, wanted, convention)
 
-  // Only a house spelling that has ẞ asks for this.
-  if letter == 'ß' and case is :title and wanted is :upper { return ('ẞ', size) }
+  // Only a house spelling asks for this, and nothing else makes a capital of ß or a micro sign.
+  is_listed_capital = case is :title and wanted is :upper
+  if letter == 'ß' and is_listed_capital { return ('ẞ', size) }
+  if letter == letters.capital_mu and not is_listed_capital and letters.is_micro(title, at) {
+    return letters.char_at(title, at)
+  }
+
   if letter == 'σ' and title[at..at + size] == "Σ" {
     next = at + size + letters.leading_marks(title[at + size..]).size
     if at > 0 and is_in_word(blocks, at - 1) and not is_in_word(blocks, next) { return ('ς', size) }

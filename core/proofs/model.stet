@@ -182,6 +182,17 @@ pub proof fn closer_is_a_stem(title: Str, closer: Char, end: Int) {
   goes_with_its_start(title, end - 1)
 }
 
+pub proof fn micro_sign_is_rare(title: Str, at: Int) {
+  require title.size <= Size.max_items(), appears_at(title.bytes, "\u{b5}", at)
+  claim starts_letter(title, at), is_rare(title, at), kind_at(title, at) is :letter
+  claim in_word(title, at), in_word(title, at + 1), not in_consonant_word(title, at + 1)
+
+  prove title.bytes.decode_char(at) == ('\u{b5}', 2)
+  prove letters.kind('\u{b5}') is :letter
+
+  has_its_kind(title, at)
+}
+
 pub proof fn compares_no_gap(title: Str, from: Int, to: Int, is_bare: Bool, is_folded: Bool) {
   require 0 <= from <= to, every at in from..to { not starts_word(title, at) }
   decreases to - from
