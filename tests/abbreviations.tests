@@ -61,3 +61,29 @@ test "a house spelling outranks an abbreviation, and a foreign entry doesn't" {
   expect title_text("50 ML PVC ŞT MR BIG", names) == "50 ml PVC Şt MR Big"
   expect title_text("DR. OETKER LED DR. NO", names) == "Dr. Oetker LED DR. No"
 }
+
+test "a Roman numeral is an abbreviation" {
+  title = "CANON MARK II"
+  expect title_text(title) == "Canon Mark II"
+  expect turkishcase.convert(title, :lower, Lexicon.new()).text == "canon mark ıı"
+  expect turkishcase.convert(title, :upper, Lexicon.new()).text == title
+  expect title_text("XVIII. YÜZYIL") == "XVIII. Yüzyıl"
+  expect title_text("IV'ÜN") == "IV'ün"
+}
+
+test "a numeral has only the capitals I, V and X, and is no suffix" {
+  expect title_text("KIVI MIX V{each("İ", "I\u{307}")} vii") == "Kıvı Mıx Vi Vii"
+  expect title_text("XLII ii A'II") == "Xlıı İi A'ıı"
+}
+
+test "a numeral's I may have decorations, and no other mark" {
+  expect title_text("X\u{332}I\u{332}I\u{ad}\u{fe0f}") == "X\u{332}I\u{332}I\u{ad}\u{fe0f}"
+  expect title_text("VI\u{302} VI\u{332}\u{302}I") == "Vi\u{302} Vi\u{332}\u{302}ı"
+  expect title_text("IV\u{301}") == "IV\u{301}"
+}
+
+test "a house spelling outranks a numeral, and a foreign entry only mends its lowercase" {
+  expect title_text("MARK II", Lexicon.new(foreign_house: ["ii"])) == "Mark ii"
+  expect title_text("MARK II", Lexicon.new(["II"])) == "Mark II"
+  expect turkishcase.convert("MARK II", :lower, Lexicon.new(["II"])).text == "mark ii"
+}
