@@ -73,10 +73,21 @@ fn may_begin_name(word: Word) -> Bool {
   not word.is_suffix or word.text.char_list().count(char => not is_mark(char)) >= 4
 }
 
+fn is_numeral(word: Word) -> Bool {
+  chars = undecorated(word.text).char_list()
+  for at, char in chars {
+    if char == 'I' and not marks_after(chars, at).is_empty() { return false }
+  }
+
+  chars.all(char => is_mark(char) or char is 'I' | 'V' | 'X')
+}
+
 fn is_abbreviation(word: Word) -> Bool {
   consonants = "BCÇDFGĞHJKLMNPQRSŞTVWXZ".char_list()
   typed = word.text.char_list().filter(char => not is_mark(char))
-  not word.is_suffix and typed.size >= 2 and typed.all(char => consonants.has(char))
+  not word.is_suffix
+    and typed.size >= 2
+    and (typed.all(char => consonants.has(char)) or is_numeral(word))
 }
 
 // Says for each word whether it's part of an occurrence of some entry.

@@ -307,6 +307,25 @@ pub proof fn ascii_abbreviation_keeps_its_capitals(
   abbreviation_keeps_its_capitals(cased, title, names, start, end)
 }
 
+// The same for a Roman numeral between spaces.
+pub proof fn numeral_keeps_its_capitals(
+  cased: Cased,
+  title: Str,
+  names: Lexicon,
+  start: Int,
+  end: Int,
+) {
+  require is_result(cased, title, :title, names), 0 <= start, start + 2 <= end <= title.size
+  require start == 0 or title[start - 1] == ' ', end == title.size or title[end] == ' '
+  require every at in start..end {
+    title[at] is 'I' | 'V' | 'X' and is_unmatched(names, title, at)
+  }
+
+  claim cased.shows(start, title.bytes[start..end])
+
+  abbreviation_keeps_its_capitals(cased, title, names, start, end)
+}
+
 // In title text any other word has a capital only at its start, and a suffix has none, unless it's
 // a code or a house spelling.
 pub proof fn other_word_has_only_its_initial(

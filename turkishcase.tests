@@ -414,6 +414,7 @@ test "generated abbreviations match the plain version" (seed: u32, count: u8) {
   for pieces in [
     "{consonants} A Y İ Ö k ş 7",
     "{consonants} S\u{327} V\u{ad} I\u{307} \u{332} Ñ Š Þ ẞ \u{212a} ²",
+    "I II V X {"XI".repeat(20)} L İ i I\u{332} I\u{307} \u{ad} \u{302} Ⅷ",
   ] {
     words = any_words(edit rng, 1 + count % 60, pieces.words().list())
     entries = List.filled_by(4, _ => List.filled_by(rng.below(3), _ => any_entry(edit rng, words)))
@@ -428,6 +429,17 @@ test "abbreviations match the plain version wherever a block ends" {
   long = "ŞR".repeat(50)
   words =
     each("TV", "ÇĞŞ BÇ BÖ BÇa aBÇ TV'LL S\u{327}R\u{ad} BCẞ", "{long} {long}A A{long} a'{long}")
+  title = " ".repeat(each(0..=64)) + words
+  expect_plain(convert(title, :title, Lexicon.new()), plain.convert(title, :title, [], []))
+}
+
+test "numerals match the plain version wherever a block ends" {
+  long = "XI".repeat(50)
+  words = each(
+    "II",
+    "VII VIİ IIL LII IIı II'II XI\u{332}I XI\u{332}\u{302}I IV\u{301} IIẞ",
+    "{long} {long}L L{long} a'{long} {long}\u{302}",
+  )
   title = " ".repeat(each(0..=64)) + words
   expect_plain(convert(title, :title, Lexicon.new()), plain.convert(title, :title, [], []))
 }

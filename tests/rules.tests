@@ -36,7 +36,8 @@ test "a Turkish word keeps its letters" (
 ) {
   names = Lexicon.new(foreign: ["Nike", "slim fit"], protected: ["iPhone"])
   typed = spelled(word, (_, letter) => letter.is_capital)
-  is_abbreviation = typed.chars.all(char => char is 'Ç' | 'Ğ' | 'Ş' | 'K')
+  is_abbreviation =
+    typed.chars.all(char => char is 'Ç' | 'Ğ' | 'Ş' | 'K') or typed.chars.all(char => char == 'I')
   wanted =
     spelled(word, (at, _) => case is :upper or (case is :title and (at == 0 or is_abbreviation)))
   expect converted_word(before, typed, after, case, names) == wanted
@@ -450,6 +451,48 @@ test "an abbreviation is unaltered, and a word that's nearly one loses its capit
   others = "AEIİOÖUÜYÉÑŠЖbçğş".char_list()
   word[rng.below(word.size)] = others[rng.below(others.size)]
   near = decorated(edit rng, Text.from_chars(word))
+  lowercase = turkishcase.convert(near, :lower, names).text
+  expect converted_word(before, near, after, :title, names)
+    == turkishcase.convert(lowercase, :title, names).text
+}
+
+test "only I, V and X make a numeral, and only a decoration may follow its I" {
+  set_time_limit(120s)
+  names = Lexicon.new()
+  var found = ""
+  for code in 0..0x11_0000 {
+    char = Char.of(u32(code)) else continue
+    group = unicode.category(char).label[0]
+    if group is not 'L' | 'M' { continue }
+    keeps_capital = turkishcase.convert("XI{char}V", :title, names).text.ends_with("V")
+    if keeps_capital and group == 'L' { found.push_char(char) }
+
+    // A decoration is a mark that doesn't keep an entry from matching.
+    if group == 'M' {
+      expect keeps_capital
+        == turkishcase.convert("x{char}i", :upper, Lexicon.new(["xi"])).text.ends_with("I")
+    }
+  }
+
+  expect found == "IVX"
+}
+
+test "a numeral is unaltered, and a word that's nearly one loses its capitals" (
+  before: Text,
+  after: Text,
+  size: u8,
+  seed: u32,
+) {
+  var rng = random.new(seed)
+  names = Lexicon.new()
+  var word: List<Str> = List.filled_by(1 + Int(size), _ => ["I", "V", "X"][rng.below(3)])
+  word.insert(rng.below(word.size + 1), "I")
+  typed = decorated(edit rng, word.join(""))
+  expect converted_word(before, typed, after, :title, names) == typed
+
+  others = "L M A İ Î I\u{307} I\u{302} I\u{332}\u{301} i ı v x".words().list()
+  word.insert(rng.below(word.size + 1), others[rng.below(others.size)])
+  near = word.join("")
   lowercase = turkishcase.convert(near, :lower, names).text
   expect converted_word(before, near, after, :title, names)
     == turkishcase.convert(lowercase, :title, names).text
