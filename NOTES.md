@@ -51,8 +51,8 @@
 - A micro sign is still its word's first letter, so title text gives "µg" and not "µG". The letter
   after a Greek μ is judged without its marks, so a decomposed é or İ counts as ASCII there.
 - A Greek Σ that ends a word of several letters becomes ς.
-- Any mark is passed over in an abbreviation, but no letter is taken apart. So "ŠKD" is one if its Š
-  is typed as S and U+030C, and isn't if that's one character.
+- Any mark on a consonant is passed over in an abbreviation, also on a numeral's V or X, but no letter
+  is taken apart. So "ŠKD" is one if its Š is typed as S and U+030C, and isn't if that's one character.
 - A suffix is no abbreviation however long it is, so "L'XXXL" gives "L'xxxl".
 - Title text capitalizes every word, including "ve" and "ile", unless it's a house spelling.
 - An entry matches in its composed and its decomposed form (NFC and NFD), as well as the listed one.

@@ -50,7 +50,9 @@ In title text, each letter of a house spelling takes the case that it has in the
 
 In title text, an *abbreviation* keeps all its capitals, with nothing listed: "LCD TV ASKI" gives "LCD TV Askı", and "TSH-MOR" gives "TSH-Mor". It's a word of two or more letters that are all consonants, and all typed as capitals. The consonants are B, C, Ç, D, F, G, Ğ, H, J, K, L, M, N, P, Q, R, S, Ş, T, V, W, X and Z, but not Y. Combining marks and soft hyphens are passed over, and a suffix isn't an abbreviation.
 
-That rule is a guess. It misses an abbreviation with a vowel, such as "LED", and it takes the "DR" of "DR. OETKER" for one. A house spelling comes first, so listing "LED" and "Dr. Oetker" mends both.
+A Roman numeral is an abbreviation too: "CANON MARK II" gives "Canon Mark II". It's a word of two or more letters that are all I, V or X, typed as capitals. Soft hyphens, underlines and other decorations are passed over, but an I with any other mark doesn't count.
+
+Both rules are guesses. The first misses an abbreviation with a vowel, such as "LED", and it takes the "DR" of "DR. OETKER" for one. A house spelling comes first, so listing "LED" and "Dr. Oetker" mends both. The second misses "XLII" and "ii". Neither affects uppercase or lowercase, so "II" lowers to "ıı" unless it's listed.
 
 The micro sign µ (U+00B5) stays as it was typed, since its capital looks like M: "1000 µg" gives "1000 µG" in uppercase. So does the Greek μ (U+03BC), if the next letter of its word is an ASCII one, past any marks. Only a house spelling that lists a capital there gives it one, in title text.
 
@@ -95,7 +97,7 @@ For a title of under 192 bytes with no uncommon letter or mark, `convert` alloca
 - In title text, a word that goes by a house spelling gets the listed capitals, unless it's kept.
 - In a word that goes by a foreign house spelling, each i, I, İ and ı comes out as plain i or I, unless the word is kept.
 - A word that no house spelling matches gets no capital, small letter or plain i from those lists.
-- In title text, an abbreviation keeps its capitals, a suffix has none, and any other word has one only at its start. This leaves out kept words and house spellings.
+- In title text, an abbreviation or a numeral keeps its capitals, a suffix has none, and any other word has one only at its start. This leaves out kept words and house spellings.
 - A micro sign (U+00B5) is never altered, except in title text where a house spelling has a capital for it.
 - An offset at a letter's start leads to what that letter became, and back again. The two texts' ends lead to each other. Both directions stay inside the other text and keep their order.
 
@@ -111,6 +113,7 @@ The two limits:
 - That house spellings don't affect which other words are kept or taken for foreign.
 - Which characters are letters, digits, apostrophes, marks and decorations, that no more than the fourteen take a suffix, and which common letters count as the same when case is ignored. The rules ask the same functions as the code does (`letters.kind`, `letters.is_decoration`, `letters.is_closer` and `letters.folded_byte`), which are tested on every character that they apply to.
 - In a house spelling, which letters are capitals, whether an I with marks is dotted, and which dot above belongs to an i. The rules share those functions with the code too (`letters.case_of`, `letters.is_dotted` and `letters.is_dot_of_i`).
+- In a numeral, whether an I's marks are all decorations (`letters.is_only_decorated`).
 - That an offset inside a letter leads to that letter's start, and that a Converter gives just what `convert` does.
 - That `Lexicon.new` returns. Its own indexes and sums are proved safe.
 

@@ -275,10 +275,7 @@ pub proof fn abbreviation_keeps_its_capitals(
   } by {
     model.goes_by_its_word(title, start, end, at)
     unmatched_word_is_not_restored(cased, title, :title, names, at)
-    if model.starts_letter(title, at) {
-      model.letter_around(title, at)
-      stages.stays_unaltered(title, :title, cased.marks, at)
-    }
+    if model.starts_letter(title, at) { capital_is_unaltered(title, cased.marks, at) }
   }
 
   shows_unaltered_letters(cased, title, :title, names, start, end)

@@ -82,6 +82,20 @@ pub fn leading_marks(text: Str) -> Str {
   unicode.split_prefix_where(text, char => kind(char) is :mark).0
 }
 
+// Whether the marks of the ASCII letter at `at` are all decorations.
+pub fn is_only_decorated(text: Str, at: Size) -> Bool {
+  require at < text.size, text.is_boundary(at + 1)
+  claim if result { not appears_at(text.bytes, "\u{307}", at + 1) }
+  claim never panics
+  claim terminates
+
+  for char in text[at + 1..].chars {
+    if not is_decoration(char) { return kind(char) is not :mark }
+  }
+
+  true
+}
+
 // Whether this mark makes another letter of an I, as the circumflex does in Î. The three that are
 // named stand for other accents, and only compose once they've been replaced by those.
 fn is_accent(mark: Char) -> Bool {
@@ -180,6 +194,8 @@ pub fn change_case_at(text: Str, at: Size, case: Case, convention: Convention) -
   claim if convention is :plain_i and text[at] is 'i' | 'I' {
     result.0 == if case is :lower { 'i' } else { 'I' }
   }
+
+  claim if text[at] == 'I' and not has_dot and case is not :lower { result.0 == 'I' }
 
   (letter, size) = char_at(text, at)
   if letter is 'i' | 'I' and text.bytes.decode_char(at + size) is some((next, next_size)) {

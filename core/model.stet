@@ -219,35 +219,64 @@ pub spec fn is_consonant(title: Str, at: Int) -> Bool {
   }
 }
 
-// A word that isn't a suffix has two or more such consonants, and nothing else but marks.
+// Whether a capital V or X is here, or an I whose marks are all decorations.
+pub spec fn is_numeral(title: Str, at: Int) -> Bool {
+  byte_at(title, at) is 'V' | 'X'
+    or (byte_at(title, at) == 'I' and (not is_rare(title, at) or is_only_decorated(title, at)))
+}
+
+pub spec fn is_only_decorated(title: Str, at: Int) -> Bool {
+  opaque
+
+  0 <= at < title.size <= Size.max_items()
+    and title.is_boundary(at + 1)
+    and letters.is_only_decorated(title, at)
+}
+
+// An abbreviation takes all its letters from one of these.
+pub spec type Alphabet = consonants | numerals
+
+pub spec fn Alphabet.has(self, title: Str, at: Int) -> Bool {
+  if self is :consonants { is_consonant(title, at) } else { is_numeral(title, at) }
+}
+
+// A word that isn't a suffix has two or more letters of one alphabet, and nothing else but marks.
 pub spec fn is_abbreviation(title: Str, start: Int, end: Int) -> Bool {
   is_word(title, start, end)
     and is_initial(title, start)
-    and (every at in start..end { is_consonant(title, at) or kind_at(title, at) is :mark })
-    and any at in start + 1..end { is_consonant(title, at) }
+    and (is_spelled_in(title, start, end, :consonants)
+      or is_spelled_in(title, start, end, :numerals))
 }
 
-pub spec fn has_only_consonants(title: Str, start: Int, end: Int) -> Bool {
-  every at in start..end { is_consonant(title, at) or kind_at(title, at) is not :letter }
+pub spec fn is_spelled_in(title: Str, start: Int, end: Int, alphabet: Alphabet) -> Bool {
+  (every at in start..end { alphabet.has(title, at) or kind_at(title, at) is :mark })
+    and any at in start + 1..end { alphabet.has(title, at) }
+}
+
+pub spec fn has_no_other_letter(title: Str, start: Int, end: Int, alphabet: Alphabet) -> Bool {
+  every at in start..end { alphabet.has(title, at) or kind_at(title, at) is not :letter }
 }
 
 // That's an abbreviation, or else it has one letter or a digit, and comes out as typed anyway.
-pub spec fn is_consonant_word(title: Str, start: Int, end: Int) -> Bool {
-  is_word(title, start, end) and is_initial(title, start) and has_only_consonants(title, start, end)
+pub spec fn is_capital_word(title: Str, start: Int, end: Int) -> Bool {
+  is_word(title, start, end)
+    and is_initial(title, start)
+    and (has_no_other_letter(title, start, end, :consonants)
+      or has_no_other_letter(title, start, end, :numerals))
 }
 
-pub spec fn in_consonant_word(title: Str, at: Int) -> Bool {
+pub spec fn in_capital_word(title: Str, at: Int) -> Bool {
   opaque
 
   any start in 0..=at {
-    any end in at + 1..=title.size { is_consonant_word(title, start, end) }
+    any end in at + 1..=title.size { is_capital_word(title, start, end) }
   }
 }
 
 // Whether a byte is marked as a capital, unless it's in a house spelling. Only title text looks for
 // abbreviations.
 pub spec fn is_usual_capital(title: Str, at: Int, case: Case) -> Bool {
-  is_initial(title, at) or (case is :title and in_consonant_word(title, at))
+  is_initial(title, at) or (case is :title and in_capital_word(title, at))
 }
 
 // Whether the letter that starts at `at` should be a capital, unless it's in a house spelling.

@@ -428,6 +428,10 @@ fn rare_letter(title: Str, at: Size, case: Case, blocks: [Block]) -> (Char, Size
     result.0 == if scan.wants_capital(blocks, at, case) { 'I' } else { 'i' }
   }
 
+  claim if title[at] == 'I' and result.1 == 1 and scan.wants_capital(blocks, at, case) {
+    result.0 == 'I'
+  }
+
   claim if appears_at(title.bytes, "\u{b5}", at)
       and not (case is :title
         and scan.capital_bit(blocks, at)

@@ -161,7 +161,7 @@ inline fn prepare(
     scan.has_no_house_marks(blocks)
   claim has_found_changes(blocks, title, case, names, result)
 
-  if case is :title { abbreviations.mark(proof_only(title), bytes, edit blocks) }
+  if case is :title { abbreviations.mark(title, bytes, edit blocks) }
   names.house.mark(title, case, bytes, edit keys, edit blocks)
   spec restored = blocks
   work = scan.find_changes(proof_only(title), case, edit blocks)

@@ -452,8 +452,9 @@ test "an abbreviation is unaltered, and a word that's nearly one loses its capit
   word[rng.below(word.size)] = others[rng.below(others.size)]
   near = decorated(edit rng, Text.from_chars(word))
   lowercase = turkishcase.convert(near, :lower, names).text
+  is_numeral = word.all(letter => letter is 'I' | 'V' | 'X')
   expect converted_word(before, near, after, :title, names)
-    == turkishcase.convert(lowercase, :title, names).text
+    == if is_numeral { near } else { turkishcase.convert(lowercase, :title, names).text }
 }
 
 test "only I, V and X make a numeral, and only a decoration may follow its I" {

@@ -1,4 +1,4 @@
-// Why the two fills mark just the words whose letters are all capital consonants.
+// Why the two fills mark just the words whose letters are all of one alphabet.
 
 part of abbreviations
 
@@ -7,32 +7,54 @@ pub spec fn differ_by_capitals(blocks: [Block], was: [Block]) -> Bool {
     and every i in 0..blocks.size { blocks[i] == Block { ..was[i], capital: blocks[i].capital } }
 }
 
-spec fn is_other_lane(block: Block, lane: Int, byte: u8) -> Bool {
+spec fn is_non_consonant(block: Block, lane: Int, byte: u8) -> Bool {
   has_bit(block.lower, lane)
     or has_bit(block.rare, lane)
     or byte is 'A' | 'E' | 'I' | 'O' | 'U' | 'Y'
     or (has_bit(block.upper, lane) and has_bit(block.second, lane) and byte is not 0x87 | 0x9e)
 }
 
-// Whether `other_letters` has this byte.
-spec fn is_other(title: Str, at: Int) -> Bool {
+// Whether `non_consonants` or `non_numerals` has this byte.
+spec fn is_other(title: Str, at: Int, alphabet: Alphabet) -> Bool {
   (before, byte) = (byte_at(title, at - 1), byte_at(title, at))
+  if alphabet is :numerals {
+    return (model.is_small(before, byte)
+        or model.is_capital(before, byte)
+        or model.is_rare(title, at))
+      and not model.is_numeral(title, at)
+  }
+
   model.is_small(before, byte)
     or model.is_rare(title, at)
     or byte is 'A' | 'E' | 'I' | 'O' | 'U' | 'Y'
     or (model.is_capital(before, byte) and byte >= 0x80 and byte is not 0x87 | 0x9e)
 }
 
+spec fn marks_others(mask: u64, title: Str, index: Int, alphabet: Alphabet) -> Bool {
+  every k in 0..block_size {
+    has_bit(mask, k) == is_other(title, index * block_size + k, alphabet)
+  }
+}
+
+// These are the masks and the bytes of one of the title's blocks.
+spec fn is_block_of(title: Str, index: Int, block: Block, source: [u8]) -> Bool {
+  source.size == block_size and every k in 0..block_size {
+    at = index * block_size + k
+    scan.describes_lane(block, k, title, at) and source[k] == byte_at(title, at)
+  }
+}
+
 // A run goes from an initial up to the word's first other letter.
-spec fn in_run(title: Str, at: Int) -> Bool {
+spec fn in_run(title: Str, at: Int, alphabet: Alphabet) -> Bool {
   0 <= at < title.size
     and model.in_word(title, at)
-    and not is_other(title, at)
-    and (model.is_initial(title, at) or in_run(title, at - 1))
+    and not is_other(title, at, alphabet)
+    and (model.is_initial(title, at) or in_run(title, at - 1, alphabet))
 }
 
 spec fn ends_word_and_run(title: Str, at: Int) -> Bool {
-  in_run(title, at) and not model.in_word(title, at + 1)
+  (in_run(title, at, :consonants) or in_run(title, at, :numerals))
+    and not model.in_word(title, at + 1)
 }
 
 // The byte's word is one run.
@@ -58,20 +80,22 @@ spec fn has_ends(blocks: [Block], title: Str, count: Int) -> Bool {
   count <= blocks.size and every i in 0..count { marks_ends(blocks[i].capital, title, i) }
 }
 
-// The masks that `mark_ends` works out for one block.
-spec fn is_forward_fill(
-  block: Block,
+spec fn marks_runs(mask: u64, title: Str, index: Int, alphabet: Alphabet) -> Bool {
+  every k in 0..block_size {
+    has_bit(mask, k) == in_run(title, index * block_size + k, alphabet)
+  }
+}
+
+// What `runs` is given for one block.
+spec fn are_bounds(
   title: Str,
   index: Int,
   others: u64,
-  last_run: u64,
-  run: u64,
+  last_runs: u64,
+  alphabet: Alphabet,
 ) -> Bool {
-  has_bit(last_run, 63) == in_run(title, index * block_size - 1)
-    and run == bits.fill_forward(block.initial | (last_run >> 63), block.word & ~others)
-    and every k in 0..block_size {
-      has_bit(others, k) == is_other_lane(block, k, byte_at(title, index * block_size + k))
-    }
+  has_bit(last_runs, 63) == in_run(title, index * block_size - 1, alphabet)
+    and marks_others(others, title, index, alphabet)
 }
 
 proof fn run_at(
@@ -79,19 +103,43 @@ proof fn run_at(
   title: Str,
   index: Int,
   others: u64,
-  last_run: u64,
-  run: u64,
+  last_runs: u64,
+  alphabet: Alphabet,
   k: Lane64,
 ) {
   require is_scanned(blocks, title), 0 <= index < blocks.size
-  require is_forward_fill(blocks[index], title, index, others, last_run, run)
+  require are_bounds(title, index, others, last_runs, alphabet)
   decreases k
-  claim has_bit(run, k) == in_run(title, index * block_size + k)
+  claim has_bit(runs(blocks[index], others, last_runs), k)
+    == in_run(title, index * block_size + k, alphabet)
 
-  at = index * block_size + k
-  scan.scanned_at(blocks, title, at)
-  prove has_bit(others, k) == is_other(title, at)
-  if k > 0 { run_at(blocks, title, index, others, last_run, run, k - 1) }
+  scan.scanned_at(blocks, title, index * block_size + k)
+  if k > 0 {
+    run_at(blocks, title, index, others, last_runs, alphabet, k - 1)
+  }
+}
+
+proof fn runs_in_block(
+  blocks: [Block],
+  title: Str,
+  index: Int,
+  others: u64,
+  last_runs: u64,
+  alphabet: Alphabet,
+) {
+  require is_scanned(blocks, title), 0 <= index < blocks.size
+  require are_bounds(title, index, others, last_runs, alphabet)
+
+  spec mask = runs(blocks[index], others, last_runs)
+
+  claim marks_runs(mask, title, index, alphabet)
+  claim has_bit(mask, 63) == in_run(title, (index + 1) * block_size - 1, alphabet)
+
+  prove every k in 0..block_size {
+    has_bit(mask, k) == in_run(title, index * block_size + k, alphabet)
+  } by {
+    run_at(blocks, title, index, others, last_runs, alphabet, k)
+  }
 }
 
 spec fn with_ends(block: Block, run: u64, next_word: u64) -> u64 {
@@ -102,26 +150,24 @@ proof fn ends_in_block(
   blocks: [Block],
   title: Str,
   index: Int,
-  others: u64,
-  last_run: u64,
-  run: u64,
+  consonants: u64,
+  numerals: u64,
   next_word: u64,
 ) {
   require is_scanned(blocks, title), 0 <= index < blocks.size
-  require is_forward_fill(blocks[index], title, index, others, last_run, run)
+  require marks_runs(consonants, title, index, :consonants),
+    marks_runs(numerals, title, index, :numerals)
   require next_word == if index + 1 < blocks.size { blocks[index + 1].word } else { 0 }
 
-  spec capital = with_ends(blocks[index], run, next_word)
+  spec capital = with_ends(blocks[index], consonants | numerals, next_word)
 
   claim marks_ends(capital, title, index)
-  claim has_bit(run, 63) == in_run(title, (index + 1) * block_size - 1)
 
-  run_at(blocks, title, index, others, last_run, run, 63)
   prove every k in 0..block_size {
     at = index * block_size + k
     has_bit(capital, k) == (model.is_initial(title, at) or ends_word_and_run(title, at))
   } by {
-    run_at(blocks, title, index, others, last_run, run, k)
+    scan.scanned_at(blocks, title, index * block_size + k)
     if k < 63 or index + 1 < blocks.size {
       scan.scanned_at(blocks, title, index * block_size + k + 1)
     }
@@ -185,7 +231,7 @@ proof fn after_filling(blocks: [Block], was: [Block], title: Str) {
     capital_bit(blocks, at) == model.is_usual_capital(title, at, :title)
   } by {
     filled_at(blocks, was, title, at)
-    whole_runs_are_consonants(title, at)
+    whole_runs_are_capital_words(title, at)
   }
 }
 
@@ -210,28 +256,26 @@ proof fn nothing_to_fill(blocks: [Block], title: Str) {
     capital_bit(blocks, at) == model.is_usual_capital(title, at, :title)
   } by {
     already_filled(blocks, title, at)
-    whole_runs_are_consonants(title, at)
+    whole_runs_are_capital_words(title, at)
   }
 }
 
 // The mask has a common letter's last byte, where the model goes by its first.
-proof fn others_are_no_consonants(title: Str, start: Int, end: Int) {
+proof fn others_are_outside(title: Str, start: Int, end: Int, alphabet: Alphabet) {
   require model.is_word(title, start, end)
-  claim model.has_only_consonants(title, start, end)
-    == every at in start..end { not is_other(title, at) }
+  claim model.has_no_other_letter(title, start, end, alphabet)
+    == every at in start..end { not is_other(title, at, alphabet) }
 
   prove every at in start..end {
     first = if model.is_inner(title, at) { at - 1 } else { at }
-    if is_other(title, at) {
-      start <= first
-        and model.kind_at(title, first) is :letter
-        and not model.is_consonant(title, first)
+    if is_other(title, at, alphabet) {
+      start <= first and model.kind_at(title, first) is :letter and not alphabet.has(title, first)
     }
   }
 
   prove every at in start..end {
-    if model.kind_at(title, at) is :letter and not model.is_consonant(title, at) {
-      is_other(title, at) or (at + 1 < end and is_other(title, at + 1))
+    if model.kind_at(title, at) is :letter and not alphabet.has(title, at) {
+      is_other(title, at, alphabet) or (at + 1 < end and is_other(title, at + 1, alphabet))
     }
   }
 }
@@ -252,31 +296,34 @@ spec fn word_end(title: Str, at: Int) -> Int {
   if at < title.size and model.in_word(title, at) { word_end(title, at + 1) } else { at }
 }
 
-proof fn run_in_word(title: Str, start: Int, end: Int, at: Int) {
+proof fn run_in_word(title: Str, start: Int, end: Int, at: Int, alphabet: Alphabet) {
   require model.is_word(title, start, end), start <= at < end
   decreases at - start
-  claim in_run(title, at)
-    == (model.is_initial(title, start) and every k in start..=at { not is_other(title, k) })
+  claim in_run(title, at, alphabet)
+    == (model.is_initial(title, start)
+      and every k in start..=at { not is_other(title, k, alphabet) })
 
-  if start < at { run_in_word(title, start, end, at - 1) }
+  if start < at { run_in_word(title, start, end, at - 1, alphabet) }
 }
 
 proof fn whole_run_in_word(title: Str, start: Int, end: Int, at: Int) {
   require model.is_word(title, start, end), start <= at < end
   decreases end - at
-  claim in_whole_run(title, at) == model.is_consonant_word(title, start, end)
+  claim in_whole_run(title, at) == model.is_capital_word(title, start, end)
 
   if at + 1 < end {
     whole_run_in_word(title, start, end, at + 1)
   } else {
-    run_in_word(title, start, end, at)
-    others_are_no_consonants(title, start, end)
+    run_in_word(title, start, end, at, :consonants)
+    others_are_outside(title, start, end, :consonants)
+    run_in_word(title, start, end, at, :numerals)
+    others_are_outside(title, start, end, :numerals)
   }
 }
 
-proof fn whole_runs_are_consonants(title: Str, at: Int) {
+proof fn whole_runs_are_capital_words(title: Str, at: Int) {
   require 0 <= at < title.size
-  claim in_whole_run(title, at) == model.in_consonant_word(title, at)
+  claim in_whole_run(title, at) == model.in_capital_word(title, at)
 
   if model.in_word(title, at) {
     (start, end) = (word_start(title, at), word_end(title, at))

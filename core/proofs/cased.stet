@@ -79,6 +79,31 @@ proof fn shows_unaltered_letters(
   }
 }
 
+// An abbreviation's letter is a capital already, and its marks stay.
+proof fn capital_is_unaltered(title: Str, blocks: [scan.Block], at: Int) {
+  require title.size <= Size.max_items(),
+    rewrite.is_ready(blocks, title, :title),
+    model.starts_letter(title, at)
+  require model.is_consonant(title, at)
+    or model.is_numeral(title, at)
+    or model.kind_at(title, at) is :mark
+  require scan.capital_bit(blocks, at), not scan.plain_i_bit(blocks, at)
+  claim stages.is_unaltered(rewrite.converted(title, :title, blocks, at), title, at)
+
+  model.letter_around(title, at)
+  if model.is_rare(title, at) {
+    prove model.byte_at(title, at) == 'I', model.is_only_decorated(title, at)
+    unfold model.is_only_decorated(title, at)
+    prove letters.is_only_decorated(title, at)
+    prove not appears_at(title.bytes, "\u{307}", at + 1)
+    prove title.bytes[at + 1] != 0xcc or title.bytes[at + 2] != 0x87
+    prove model.letter_size(title, at) == 1
+    unfold rewrite.converted(title, :title, blocks, at)
+  } else {
+    stages.stays_unaltered(title, :title, blocks, at)
+  }
+}
+
 // The character of one or two bytes that starts at `at`.
 spec fn common_letter(title: Str, at: Int) -> Char {
   char_of(model.byte_at(title, at), model.byte_at(title, at + 1))
