@@ -142,6 +142,28 @@ test "a word with İ or ı isn't taken for a foreign one" {
   expect cases("kıtIr KİLIT", ["kitir", "kilit"]) == "KITIR KİLIT | kıtır kilıt | Kıtır Kilıt"
 }
 
+test "a foreign entry with İ also counts as that entry with i" {
+  i = each("İ", "I\u{307}", "İ\u{332}", "I\u{332}\u{307}")
+  entry = "TOMMY H{i}LF{i}GER"
+  expect cases(each("TOMMY HILFIGER", "Tommy Hilfiger"), [entry])
+    == "TOMMY HILFIGER | tommy hilfiger | Tommy Hilfiger"
+  expect cases("TOMMY HİLFİGER", [entry]).starts_with("TOMMY HİLFİGER |")
+  expect cases("kıt", ["K{i}T"]) == "KIT | kıt | Kıt"
+}
+
+test "a foreign entry with İ still matches as it's listed" {
+  expect cases("TOMMY HİLFIGER", ["Tommy Hİlfiger"]).contains("| tommy hilfiger |")
+}
+
+test "a foreign entry's ı matches only ı" {
+  expect cases("NIKE KADIN", ["NİKE Kadın"]).contains("| nıke kadın |")
+  expect cases("NIKE Kadın", ["NİKE Kadın"]).contains("| nike kadın |")
+}
+
+test "a protected spelling's İ matches only İ" {
+  expect cases("KiT", [], ["KİT"]) == "KİT | kit | Kit"
+}
+
 test "a protected spelling is never altered, and other spellings are" {
   expect cases("Mavi mavi", [], ["Mavi"]) == "Mavi MAVİ | Mavi mavi | Mavi Mavi"
   expect cases("iPhone'un", ["iphone"], ["iPhone"]) == "iPhone'UN | iPhone'un | iPhone'un"
