@@ -145,6 +145,22 @@ fn is_dot_of_i(chars: [Char], at: Int) -> Bool {
     and chars[..at].last_where(char => not is_decoration(char)) is some('i' | 'I')
 }
 
+// Has i for every İ, whole or decomposed.
+fn with_plain_i(entry: Text) -> Text {
+  var chars = List<Char>(), last = ' '
+  for char in undecorated(entry).chars {
+    if last == 'I' and char == '\u{307}' {
+      chars[chars.size - 1] = 'i'
+    } else {
+      chars.push(if char == 'İ' { 'i' } else { char })
+    }
+
+    last = char
+  }
+
+  Text.from_chars(chars)
+}
+
 // The positions of the characters that count when a word is compared with a house spelling's.
 fn compared_places(chars: [Char], word: Word) -> List<Int> {
   List
@@ -206,7 +222,7 @@ pub fn convert(
 ) -> Answer {
   chars = title.char_list()
   words = words_of(chars)
-  is_foreign = listed(words, foreign, unicode.fold_simple)
+  is_foreign = listed(words, foreign + foreign.map(with_plain_i), unicode.fold_simple)
   is_protected = listed(words, protected, text => "{text}")
   is_code = in_codes(chars)
   var covers = List.filled(words.size, List<Cover>())

@@ -318,9 +318,11 @@ fn any_words(edit rng: random.Rng, count: Int, pieces: [Str]) -> List<Text> {
 // Takes up to three words of the title, so that the entry is likely to match.
 fn any_entry(edit rng: random.Rng, words: [Text]) -> Text {
   phrase = words[rng.below(words.size)..].first_items(1 + rng.below(3)).join("")
-  match rng.below(4) {
+  match rng.below(6) {
     0 => unicode.upper(phrase)
     1 => unicode.lower(phrase)
+    2 => phrase.replace("i", "İ")
+    3 => unicode.upper(phrase).replace("I", "I\u{307}")
     else => phrase
   }
 }

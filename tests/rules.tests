@@ -67,6 +67,23 @@ test "a foreign word gains no İ or ı" (before: Text, word: List<Letter>, after
   expect not cased.contains("İ") and not cased.contains("ı")
 }
 
+test "a foreign name is spared whichever dotted i its entry was typed with" (seed: u32) {
+  var rng = random.new(seed)
+  name = List.filled_by(1 + rng.below(3), _ => any_word(edit rng, 1 + rng.below(9))).join(" ")
+  any_i = ["i", "I", "İ", "I\u{307}"]
+  var entry = ""
+  for char in name.chars {
+    if char is 'i' | 'I' { entry.add(any_i[rng.below(any_i.size)]) } else { entry.push_char(char) }
+  }
+
+  names = Lexicon.new(foreign: [decorated(edit rng, entry)])
+  for typed in [name, unicode.nfc(name), unicode.nfd(name)] {
+    expect turkishcase.convert(unicode.lower(typed), :upper, names).text
+      == unicode.upper(unicode.lower(typed))
+    expect turkishcase.convert(unicode.upper(typed), :lower, names).text == unicode.lower(typed)
+  }
+}
+
 test "a protected spelling is never altered" (before: Text, name: Text, after: Text, case: Case) {
   names = Lexicon.new(foreign: [name, before], protected: [after, name])
   expect converted_word(before, name, after, case, names) == name
