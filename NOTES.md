@@ -36,6 +36,8 @@
   "tsh-2041-blk" is kept, and so are "siyah/38" and "3'lü".
 - On the foreign list, an entry with i doesn't match a word with İ or ı, so "NİKE" and "nıke" aren't
   the foreign "Nike". Otherwise listing "kit" would turn the Turkish "kıt" into a foreign word.
+- A foreign entry counts with i for all its İ's or for none, so "HİLFİGER" doesn't match "HİLFIGER".
+  A decomposed İ is a capital I and a dot above, with at most decorations between them.
 - A foreign word or a house spelling doesn't match without its accents, or with SS for ß, so "Céline"
   and "Weiß" don't spare "CELINE" and "WEISS". Ignoring accents would confuse Turkish words.
 - Title text adds no capital after a word and an apostrophe, or else "Levi's" would become "Levi'S".

@@ -28,10 +28,12 @@ An offset inside a letter leads to that letter's start. One text's end leads to 
 ## Which list to use
 | List | Use it for | It matches | For example |
 |-|-|-|-|
-| `foreign` | A foreign word that needs only the usual capitals, or that's like a Turkish word | In any case, but its i isn't İ or ı | "slim fit", "kit" |
+| `foreign` | A foreign word that needs only the usual capitals, or that's like a Turkish word | In any case. Its İ may be i, but its i isn't İ or ı | "slim fit", "kit" |
 | `protected` | A spelling that mustn't change even in uppercase or lowercase | Only as it's listed | "XL" |
 | `foreign_house` | A foreign name or unit that should be mended however it was typed | In any case, and with any i | "LC Waikiki", "iPhone", "ml" |
 | `turkish_house` | A Turkish word with capitals of its own in title text, or none | In any case, if the dots agree | "ve", "ile", "İGS" |
+
+A foreign entry with İ, whole or decomposed, also counts as that entry with i for every İ. So "TOMMY HİLFİGER", as a Turkish keyboard types it, spares "TOMMY HILFIGER". An entry's ı matches only ı, so list "Nike" alone, and not "Nike Kadın", which misses "NIKE KADIN".
 
 A title can't tell a mistyped name from a Turkish word, so the foreign house spelling "Kit" also takes "kıt". To keep that word, list "Kıt" as a Turkish house spelling too. "KIT" is then taken for it as well.
 
@@ -108,6 +110,7 @@ The two limits:
 **Only tested:**
 - That typing one apostrophe for another changes nothing else.
 - That a foreign word is found when any word of the title has an uncommon letter, a digit such as ² or a mark.
+- What a foreign entry with İ becomes with i (`letters.with_plain_i`). The rules hold for that spelling as if it were listed.
 - That an entry matches in its composed and decomposed forms, and past a soft hyphen or an underline.
 - That the first listed of two house spellings with the same words wins.
 - That house spellings don't affect which other words are kept or taken for foreign.
@@ -121,4 +124,4 @@ The tests compare the text and every offset with a plain version (plain.tests). 
 
 **Checked at run time:** no rule relies on that. Some indexes and the output's UTF-8 are still checked, and converting is proved never to fail those checks.
 
-The proofs assume the claims of std and of the unicode package, and that composing or decomposing an entry returns. The lemmas are in core/proofs/, and `stet prove` takes about three minutes the first time.
+The proofs assume the claims of std and of the unicode package, and that composing or decomposing an entry, or replacing its İ, returns. The lemmas are in core/proofs/, and `stet prove` takes about three minutes the first time.

@@ -75,6 +75,15 @@ pub fn undecorated(text: Str) -> Text {
   bare
 }
 
+// Returns a text with i for every İ, whole or decomposed, and without its decorations. It's none if
+// there's no İ.
+pub fn with_plain_i(text: Str) -> Text? {
+  if text.bytes.is_ascii() { return none }
+  bare = undecorated(text)
+  plain = bare.replace("İ", "i").replace("I\u{307}", "i")
+  if plain == bare { none } else { plain }
+}
+
 // Returns the marks that a text begins with.
 pub fn leading_marks(text: Str) -> Str {
   claim result.size <= text.size

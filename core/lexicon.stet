@@ -35,6 +35,14 @@ pub spec fn has_entry(names: Lexicon, entry: Str, is_protected: Bool) -> Bool {
   is_listed(names, phrase) or phrase.bytes.size == 0 or not (is_protected or phrase.bytes.has('i'))
 }
 
+// If a foreign entry has an İ, the same goes for that entry with i.
+pub spec fn has_plain_entry(names: Lexicon, entry: Str) -> Bool {
+  entry.size > Size.max_items()
+    or if letters.with_plain_i(entry) is some(plain) {
+      has_entry(names, plain, is_protected: false)
+    }
+}
+
 // Each of one list's phrases in the table comes from one of these entries.
 pub spec fn has_only(names: Lexicon, entries: [Str], is_protected: Bool) -> Bool {
   every phrase in names.phrases.added {
@@ -48,8 +56,8 @@ const protected_only = 0
 const both_lists = 1
 
 // Each entry may be a word or a phrase. It matches whole words, whatever separates them. A foreign
-// entry matches in any case, and a protected one only as it's spelled. A house spelling matches in
-// any case, and title text gives it the entry's capitals.
+// entry matches in any case, and also with i for its İ. A protected one matches only as it's
+// spelled. A house spelling matches in any case, and title text gives it the entry's capitals.
 pub fn Lexicon.new(
   foreign: [Str] = [],
   protected: [Str] = [],
@@ -58,6 +66,7 @@ pub fn Lexicon.new(
 ) -> Lexicon {
   claim every entry in protected { has_entry(result, entry, is_protected: true) }
   claim every entry in foreign { has_entry(result, entry, is_protected: false) }
+  claim every entry in foreign { has_plain_entry(result, entry) }
   claim has_only(result, protected, is_protected: true),
     has_only(result, foreign, is_protected: false)
   claim result.house.lists(foreign_house, turkish_house)
@@ -80,26 +89,39 @@ pub fn Lexicon.new(
 // The working memory for adding entries.
 type Scratch { bytes: List<u8> = [], blocks: List<Block> = [], phrase: Text = "" }
 
-// Adds each entry as it's listed, and without its decorations, also composed and decomposed.
+// A foreign entry with İ, as a Turkish keyboard types it, also counts as that entry with i.
 fn Lexicon.add(edit self, entries: [Str], is_protected: Bool) {
   claim every entry in entries { has_entry(self, entry, is_protected) }
+  claim is_protected or every entry in entries { has_plain_entry(self, entry) }
   claim forgets_nothing(self, old self), gains_only(self, old self, entries, is_protected)
   claim identical(@house, old @house)
 
   var scratch = Scratch {}
   for index, entry in entries {
     invariant every i in 0..index { has_entry(self, entries[i], is_protected) }
+    invariant is_protected or every i in 0..index { has_plain_entry(self, entries[i]) }
     invariant gains_only(self, old self, entries, is_protected)
 
-    @add_form(entry, is_protected, edit scratch)
-    if entry.bytes.is_ascii() { continue }
-    bare = letters.undecorated(entry)
-    for form in [unicode.nfc(bare), unicode.nfd(bare), bare] {
-      if form == entry { continue }
-      spec before = self
-      @add_form(form, is_protected, edit scratch)
-      proof gains_a_form(self, before, old self, entries, index, form, is_protected)
+    @add_entry(entry, is_protected, edit scratch)
+    if not is_protected and letters.with_plain_i(entry) is some(plain) {
+      @add_entry(plain, is_protected, edit scratch)
     }
+  }
+}
+
+// Adds an entry as it's listed, and without its decorations, also composed and decomposed.
+fn Lexicon.add_entry(edit self, entry: Str, is_protected: Bool, edit scratch: Scratch) {
+  claim has_entry(self, entry, is_protected), forgets_nothing(self, old self)
+  claim gains_only_forms(self, old self, entry, is_protected), identical(@house, old @house)
+
+  @add_form(entry, is_protected, edit scratch)
+  if entry.bytes.is_ascii() { return }
+  bare = letters.undecorated(entry)
+  for form in [unicode.nfc(bare), unicode.nfd(bare), bare] {
+    if form == entry { continue }
+    spec before = self
+    @add_form(form, is_protected, edit scratch)
+    proof gains_a_form(self, before, old self, entry, form, is_protected)
   }
 }
 

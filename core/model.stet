@@ -346,9 +346,20 @@ pub spec fn phrase_of(entry: Str, is_protected: Bool) -> Phrase {
   Phrase { bytes: if is_protected { words } else { unicode.folded(words) }, is_protected }
 }
 
+// The phrase is one of the entry's, or if it's foreign, one of that entry's with i for İ.
+pub spec fn stands_for(entry: Str, phrase: Phrase) -> Bool {
+  opaque
+
+  has_form(entry, phrase)
+    or (not phrase.is_protected
+      and entry.size <= Size.max_items()
+      and letters.with_plain_i(entry) is some(plain)
+      and has_form(plain, phrase))
+}
+
 // The phrase is the entry's as it's listed, or without its decorations, or then composed or
 // decomposed.
-pub spec fn stands_for(entry: Str, phrase: Phrase) -> Bool {
+pub spec fn has_form(entry: Str, phrase: Phrase) -> Bool {
   opaque
 
   any form: Text {

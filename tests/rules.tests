@@ -78,9 +78,10 @@ test "a foreign name is spared whichever dotted i its entry was typed with" (see
 
   names = Lexicon.new(foreign: [decorated(edit rng, entry)])
   for typed in [name, unicode.nfc(name), unicode.nfd(name)] {
-    expect turkishcase.convert(unicode.lower(typed), :upper, names).text
-      == unicode.upper(unicode.lower(typed))
-    expect turkishcase.convert(unicode.upper(typed), :lower, names).text == unicode.lower(typed)
+    lower = unicode.lower(typed)
+    upper = Text.from_chars(lower.char_list().map(unicode.upper_char))  // This leaves ß as it is.
+    expect turkishcase.convert(lower, :upper, names).text == upper
+    expect turkishcase.convert(upper, :lower, names).text == lower
   }
 }
 

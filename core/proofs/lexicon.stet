@@ -396,23 +396,27 @@ spec fn gains_only(names: Lexicon, was: Lexicon, entries: [Str], is_protected: B
   }
 }
 
+spec fn gains_only_forms(names: Lexicon, was: Lexicon, entry: Str, is_protected: Bool) -> Bool {
+  every phrase in names.phrases.added {
+    was.phrases.added.has(phrase)
+      or (phrase.is_protected == is_protected and model.has_form(entry, phrase))
+  }
+}
+
 proof fn gains_a_form(
   names: Lexicon,
   before: Lexicon,
   first: Lexicon,
-  entries: [Str],
-  index: Int,
+  entry: Str,
   form: Text,
   is_protected: Bool,
 ) {
   spec phrase = model.phrase_of(form, is_protected)
 
-  require 0 <= index < entries.size,
-    form.size <= Size.max_items(),
-    model.is_form_of(form, entries[index])
-  require gains_only(before, first, entries, is_protected), gains_at_most(names, before, phrase)
+  require form.size <= Size.max_items(), model.is_form_of(form, entry)
+  require gains_only_forms(before, first, entry, is_protected), gains_at_most(names, before, phrase)
 
-  claim gains_only(names, first, entries, is_protected)
+  claim gains_only_forms(names, first, entry, is_protected)
 }
 
 // The next word after `done` starts no earlier than `to`, and no word from `to` on is done.
