@@ -54,6 +54,21 @@ test "a Turkish i keeps its dot, and gains none, under a mark that isn't an acce
   expect cases("SARI{mark}") == "SARI{mark} | sarı{mark} | Sarı{mark}"
 }
 
+test "an underlined İ that's decomposed has only one dot as a small letter" {
+  title = "DI\u{332}\u{307}Z"
+  expect cases(title) == "{title} | di\u{332}z | Di\u{332}z"
+  cased = convert(title, :lower, Lexicon.new())
+  expect [4, 6, 7].filter_map(at => cased.to_output(at)) == [2, 4, 5]
+  expect [2, 4, 5].filter_map(at => cased.to_source(at)) == [2, 6, 7]
+}
+
+test "a dot that's parted from its i stays on a capital, and in a word that's kept" {
+  dotted = "\u{332}\u{307}"
+  expect cases("i{dotted}z") == "I{dotted}Z | i\u{332}z | I{dotted}z"
+  expect cases("i{dotted}z-1") == "i{dotted}z-1 | i{dotted}z-1 | i{dotted}z-1"
+  expect cases("i{dotted}z", [], ["i\u{307}z"]) == "i{dotted}z | i{dotted}z | i{dotted}z"
+}
+
 test "a mark of any kind stays in its word, and in its code" {
   mark = each("\u{301}", "\u{93e}", "\u{20e3}")  // Nonspacing, spacing and enclosing.
   expect cases("a{mark}b") == "A{mark}B | a{mark}b | A{mark}b"
