@@ -239,7 +239,11 @@ pub fn convert(
     is_all_capitals = is_abbreviation(word)
     for at in word.start..word.end {
       letter = chars[at]
-      if has_plain_i and is_dot_of_i(chars, at) { output[at] = none }
+      if is_dot_of_i(chars, at) {
+        owner = chars[..at].find_last_where(char => not is_mark(char)) else panic("it has an i")
+        if has_plain_i or output[owner] == 'i' { output[at] = none }
+      }
+
       if is_mark(letter) { continue }
       marks = marks_after(chars, at)
       is_last = at + 1 + marks.size == word.end

@@ -271,6 +271,14 @@ test "it matches the plain version wherever a block ends" {
   expect_plain(convert(title, case, Lexicon.new()), plain.convert(title, case, [], []))
 }
 
+test "a dot that's parted from its i matches the plain version wherever a block ends" {
+  dot = each("\u{332}", "\u{ad}\u{e0100}", "\u{336}".repeat(40)) + "\u{307}"
+  title =
+    " ".repeat(each(0..=64)) + "I{dot}I{dot}{dot} a'i{dot} ı{dot} I\u{307}{dot} fi{dot}t xi{dot}"
+  var converter = Converter.new()
+  expect_plain_with(title, [["fi\u{307}t"], [], [], ["xİ"]], edit converter)
+}
+
 test "every apostrophe matches the plain version wherever a block ends" {
   a = each("'", "’", "`", "´", "‘", "\u{2bc}")
   title = " ".repeat(each(0..=64)) + "d{a}issey{a}in {a}ip{a}{a}ip ß{a}S ®{a}ip 3{a}lü ΑΣ{a}\u{ad}i"
@@ -320,7 +328,7 @@ const common_pieces =
 const pieces_without_i = "ı İ şık Şık ŞAL ğ Ğ É é k K Pantolonu PANTOLONU pantolonlar 7"
 
 const rare_pieces = "Σ ς ß ẞ \u{212a} ſ Ⱥ ⱥ ǆ Þ 𐐨 語 \u{307} \u{302} \u{345} \u{ad} \u{332} ² Ⅷ"
-  + " \u{b5} \u{3bc} \u{39c}"
+  + " \u{b5} \u{3bc} \u{39c} I\u{332}\u{307} i\u{ad}\u{fe0f}\u{307}"
 
 const gaps = " | | | | ||||-|'|’|`|´|‘|\u{2bc}|.|/|_|&|, |\n|\u{0}|×|\u{a0}|\u{2011}|❤\u{fe0f}|👗"
   + "|.'|)’|™\u{fe0f}'|''"

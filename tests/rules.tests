@@ -175,6 +175,35 @@ test "decorating a title or a list changes nothing else" (seed: u32, case: Case)
   }
 }
 
+test "decorations between an i and its dot change nothing else about a small letter" (
+  before: Text,
+  word: List<Letter>,
+  after: Text,
+  seed: u32,
+  case: Case,
+) {
+  var rng = random.new(seed)
+  whole = spelled(word, (_, letter) => letter.is_capital)
+  names = Lexicon.new(
+    turkish_house: List.filled(rng.below(2), spelled(word, (_, _) => rng.below(2) == 0)[..])
+  )
+  var typed = "", wanted = ""
+  letters = converted_word(before, whole, after, case, names).char_list()
+  for at, letter in whole.char_list() {
+    if letter is not 'i' | 'İ' {
+      typed.push_char(letter)
+      wanted.push_char(letters[at])
+      continue
+    }
+
+    marks = decorated(edit rng, "{decorations.char_list()[rng.below(decorations.char_count())]}")
+    typed.add("{["i", "I"][rng.below(2)]}{marks}\u{307}")
+    wanted.add(if letters[at] == 'i' { "i{marks}" } else { "I{marks}\u{307}" })
+  }
+
+  expect converted_word(before, typed, after, case, names) == wanted
+}
+
 const apostrophes = "'’`´‘\u{2bc}"
 
 // Types each apostrophe as any of the six.
