@@ -12,7 +12,8 @@
 3. A protected spelling is never altered.
 4. A word that contains a digit is never altered.
 5. Only the case of letters changes. Nothing else is added, lost or moved, except that every i of a
-   foreign house spelling comes out as plain i or I.
+   foreign house spelling comes out as plain i or I, and a small i loses a dot above that only
+   decorations part from it.
 6. An offset leads to the same letter in the other text, even when letters change their byte length.
 7. The text and the offsets are those of the plain version, wherever in a title a word falls.
 8. A listed name whose first word has four or more characters is spared wherever a title has it, also
@@ -64,7 +65,8 @@
   The other words of the match are still restored.
 - A word of a Turkish house spelling keeps its convention, so it's foreign if the foreign list has it.
 - A dot above still belongs to its i or I if only decorations part them, as in an underlined İ that's
-  decomposed. A foreign house spelling loses that dot too, and its offset leads to the mark before it.
+  decomposed. A small i loses that dot, and so does any i of a foreign house spelling, unless the word
+  is kept. The dot's offset then leads to the mark before it. Any other capital is I and keeps the dot.
 - A house spelling's ẞ makes a capital of a typed ß, in title text only.
 - A combining dot above is part of an i or I only. After İ or ı it's one more mark, so
   "adı\u{307}das" doesn't match the house spelling "adidas".

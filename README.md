@@ -58,6 +58,8 @@ Both rules are guesses. The first misses an abbreviation with a vowel, such as "
 
 The micro sign µ (U+00B5) stays as it was typed, since its capital looks like M: "1000 µg" gives "1000 µG" in uppercase. So does the Greek μ (U+03BC), if the next letter of its word is an ASCII one, past any marks. Only a house spelling that lists a capital there gives it one, in title text.
 
+A small i has only one dot. So an underlined İ that's decomposed, as I, U+0332 and U+0307, lowers to i and the underline, as the whole İ does.
+
 An entry matches whole words. It may be a phrase, such as "Tommy Hilfiger", "H&M" or "Levi's", and then the spaces and punctuation between its words don't matter. Nor do soft hyphens, variation selectors or underlines in a word.
 
 There are six apostrophes: ', ’, the backtick (U+0060), ´ (U+00B4), ‘ (U+2018) and ʼ (U+02BC). Every rule treats them alike, in titles and in entries, and each stays as it was typed.
@@ -89,7 +91,7 @@ For a title of under 192 bytes with no uncommon letter or mark, `convert` alloca
 ## What's proved and what's tested
 **Proved,** for titles of any length in all three cases, within the two limits that follow the list. rules.stet states the rules, in terms from core/model.stet and core/house.stet.
 - Converting a title and mapping an offset never panic and always end, as long as there's memory. The output is valid UTF-8.
-- Only letters change, and each becomes one character. An i or I with a combining dot above counts as one letter. Nothing is added, lost or moved, except that a foreign house spelling loses such a dot.
+- Only letters change, and each becomes one character. An i or I with a combining dot above counts as one letter. Nothing is added, lost or moved, except such a dot. If decorations part it from its letter, it's lost just where that letter is to be small or is in a foreign house spelling, and isn't kept. Its offset then leads to the mark before it.
 - A *code* is never altered. That's a word with a digit, and all that's joined to it by `-`, `_`, `/`, `.` or an apostrophe.
 - A protected spelling is never altered, wherever a title has its words exactly as they were listed.
 - Only codes and protected spellings are *kept*, or left unconverted. Every other common letter gets the case that's asked for, and only listed words are taken for foreign.
@@ -115,7 +117,7 @@ The two limits:
 - That the first listed of two house spellings with the same words wins.
 - That house spellings don't affect which other words are kept or taken for foreign.
 - Which characters are letters, digits, apostrophes, marks and decorations, that no more than the fourteen take a suffix, and which common letters count as the same when case is ignored. The rules ask the same functions as the code does (`letters.kind`, `letters.is_decoration`, `letters.is_closer` and `letters.folded_byte`), which are tested on every character that they apply to.
-- In a house spelling, which letters are capitals, whether an I with marks is dotted, and which dot above belongs to an i. The rules share those functions with the code too (`letters.case_of`, `letters.is_dotted` and `letters.is_dot_of_i`).
+- Which dot above belongs to which i, and in a house spelling, which letters are capitals and whether an I with marks is dotted. The rules share those functions with the code too (`letters.i_of_dot`, `letters.case_of` and `letters.is_dotted`).
 - In a numeral, whether an I's marks are all decorations (`letters.is_only_decorated`).
 - That an offset inside a letter leads to that letter's start, and that a Converter gives just what `convert` does.
 - That `Lexicon.new` returns. Its own indexes and sums are proved safe.

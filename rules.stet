@@ -20,7 +20,9 @@ spec fn Cased.wants_capital(self, at: Int, case: Case) -> Bool {
 }
 
 // Whether a dot above starts here that's dropped, though a decoration parts it from its i.
-spec fn Cased.drops(self, title: Str, at: Int) -> Bool { rewrite.drops_dot(title, @marks, at) }
+spec fn Cased.drops(self, title: Str, case: Case, at: Int) -> Bool {
+  rewrite.drops_dot(title, case, @marks, at)
+}
 
 // No house spelling's match takes in the byte at `at`.
 spec fn is_unmatched(names: Lexicon, title: Str, at: Int) -> Bool {
@@ -241,8 +243,8 @@ pub proof fn stock_code_is_unaltered(
   code_is_unaltered(cased, title, case, names, start, digit, end)
 }
 
-// A word that no house spelling matches has its usual capitals and dots, and loses nothing. So the
-// other laws say just the same of it as they do with no house spellings.
+// A word that no house spelling matches has its usual capitals and dots. So the other laws say just
+// the same of it as they do with no house spellings.
 pub proof fn unmatched_word_is_not_restored(
   cased: Cased,
   title: Str,
@@ -251,7 +253,7 @@ pub proof fn unmatched_word_is_not_restored(
   at: Int,
 ) {
   require is_result(cased, title, case, names), 0 <= at < title.size, is_unmatched(names, title, at)
-  claim not cased.has_plain_i(at), not cased.drops(title, at)
+  claim not cased.has_plain_i(at)
   claim cased.wants_capital(at, case) == model.wants_capital(title, at, case)
 
   unfold house_of(names)
@@ -275,6 +277,13 @@ pub proof fn abbreviation_keeps_its_capitals(
   } by {
     model.goes_by_its_word(title, start, end, at)
     unmatched_word_is_not_restored(cased, title, :title, names, at)
+    if model.is_parted_dot(title, at) {
+      i = model.i_of_parted_dot(title, at)
+      model.dot_is_in_the_word_of_its_i(title, start, end, at)
+      model.goes_by_its_word(title, start, end, i)
+      unmatched_word_is_not_restored(cased, title, :title, names, i)
+    }
+
     if model.starts_letter(title, at) { capital_is_unaltered(title, cased.marks, at) }
   }
 
@@ -487,7 +496,7 @@ pub proof fn foreign_house_i_is_plain(
     if cased.wants_capital(at, case) { cased.shows(at, "I") } else { cased.shows(at, "i") }
   }
 
-  claim if model.is_parted_dot(title, at) { cased.drops(title, at) }
+  claim if model.is_parted_dot(title, at) { cased.drops(title, case, at) }
 
   prove cased.has_plain_i(at) by {
     unfold house_of(names)
@@ -523,15 +532,44 @@ pub proof fn micro_sign_stays_small(cased: Cased, title: Str, case: Case, names:
   unfold rewrite.converted(title, case, cased.marks, at)
 }
 
-// Nothing is added, lost or moved: the output is what each character became, in order. That's the
-// character itself, unless it's a letter. A common letter becomes what `change_case` makes of it.
+// All that's ever lost is a dot above that decorations part from its i or I. It goes just if that
+// letter is small or in a foreign house spelling, and isn't kept. Its offset then leads to the mark
+// before it, and what followed the dot follows that mark.
+pub proof fn only_a_spare_dot_is_lost(
+  cased: Cased,
+  title: Str,
+  case: Case,
+  names: Lexicon,
+  at: Int,
+) {
+  require is_result(cased, title, case, names)
+
+  spec is_small = not cased.wants_capital(model.i_of_parted_dot(title, at), case)
+  spec mark = model.letter_start(title, at - 1)
+
+  claim cased.drops(title, case, at)
+    == (model.is_parted_dot(title, at)
+      and not cased.keeps(at)
+      and (is_small or cased.has_plain_i(at)))
+  claim if cased.drops(title, case, at) {
+    cased.to_output(mark) is some(output)
+      and cased.to_output(at) == output
+      and cased.to_output(at + 2) == output + at - mark
+  }
+
+  if cased.drops(title, case, at) { dot_leads_to_its_mark(cased, title, case, names, at) }
+}
+
+// Nothing else is added, lost or moved: the output is what each character became, in order. That's
+// the character itself, unless it's a letter. A common letter becomes what `change_case` makes of
+// it.
 pub proof fn only_case_changes(cased: Cased, title: Str, case: Case, names: Lexicon, at: Int) {
   require is_result(cased, title, case, names),
     model.starts_letter(title, at),
-    not cased.drops(title, at)
+    not cased.drops(title, case, at)
 
   spec end = at + model.letter_size(title, at)
-  spec next = if cased.drops(title, end) { end + 2 } else { end }
+  spec next = if cased.drops(title, case, end) { end + 2 } else { end }
   spec became = rewrite.converted(title, case, cased.marks, at)
   spec wanted = if cased.wants_capital(at, case) { Case.upper } else { Case.lower }
   spec convention = rewrite.convention_at(cased.marks, at)
@@ -551,7 +589,7 @@ pub proof fn only_case_changes(cased: Cased, title: Str, case: Case, names: Lexi
 
   model.letter_around(title, at)
   shows_the_conversion(cased, title, case, names, at)
-  if cased.drops(title, end) { passes_a_dot(cased, title, case, names, end) }
+  if cased.drops(title, case, end) { passes_a_dot(cased, title, case, names, end) }
   leads_to_its_place(cased, title, case, names, next)
 }
 
@@ -564,7 +602,7 @@ pub proof fn offsets_lead_there_and_back(
   at: Int,
 ) {
   require is_result(cased, title, case, names), at == title.size or model.starts_letter(title, at)
-  require not cased.drops(title, at)
+  require not cased.drops(title, case, at)
   claim cased.to_output(0) == 0, cased.to_output(title.size) == cased.text.size
   claim cased.to_output(at) is some(output) and cased.to_source(output) == at
 

@@ -220,36 +220,43 @@ pub fn change_case_at(text: Str, at: Size, case: Case, convention: Convention) -
   (change_case(letter, case, convention), size)
 }
 
-// Whether a dot above is at `at` that belongs to an i or I. Only decorations may part them.
-pub fn is_dot_of_i(text: Str, at: Size) -> Bool {
+// If a dot above is at `at` that belongs to an i or I, returns where that letter is. Only
+// decorations may part them.
+pub fn i_of_dot(text: Str, at: Size) -> Size? {
   require at < text.size, text.is_boundary(at)
-  claim if result { char_at(text, at).0 == dot_above }
-  claim every before in 0..at {
-    if result and text.bytes.decode_char(before) is some((char, size)) and before + size == at {
-      is_decoration(char) or char is 'i' | 'I'
-    }
+  claim if result is some(i) {
+    char_at(text, at).0 == dot_above
+      and i < at
+      and text[i] is 'i' | 'I'
+      and every later in i + 1..at {
+        if text.bytes.decode_char(later) is some((char, _)) { is_decoration(char) }
+      }
   }
 
-  if char_at(text, at).0 != dot_above { return false }
+  if char_at(text, at).0 != dot_above { return none }
   for before in reverse 0..at {
     invariant every later in before..at {
       if text.bytes.decode_char(later) is some((char, _)) { is_decoration(char) }
     }
 
     if text.bytes.decode_char(before) is some((char, _)) and not is_decoration(char) {
-      return char is 'i' | 'I'
+      return if char is 'i' | 'I' { before } else { none }
     }
   }
 
-  false
+  none
 }
 
-// Whether such a dot is at `at`, and something does part it from its i. It takes any offset.
-pub fn is_parted_dot(text: Str, at: Size) -> Bool {
+// The same, if something does part the dot from its i. It takes any offset.
+pub fn i_of_parted_dot(text: Str, at: Size) -> Size? {
   claim never panics
   claim terminates
 
-  0 < at < text.size and text[at] == 0xcc and text[at - 1] >= 0x80 and is_dot_of_i(text, at)
+  if 0 < at < text.size and text[at] == 0xcc and text[at - 1] >= 0x80 {
+    i_of_dot(text, at)
+  } else {
+    none
+  }
 }
 
 // Whether the character at `at` is left out when a word is compared with a house spelling.
@@ -258,7 +265,7 @@ pub fn is_ignored(text: Str, at: Size) -> Bool {
   claim never panics
   claim terminates
 
-  is_decoration(char_at(text, at).0) or is_dot_of_i(text, at)
+  is_decoration(char_at(text, at).0) or i_of_dot(text, at) is not none
 }
 
 // Whether the i or I at `at` is a dotted one, as it is to Turkish lowercase.

@@ -291,7 +291,18 @@ pub spec fn is_parted_dot(title: Str, at: Int) -> Bool {
   0 <= at < title.size <= Size.max_items()
     and in_word(title, at)
     and not is_rare(title, at)
-    and letters.is_parted_dot(title, at)
+    and letters.i_of_parted_dot(title, at) is not none
+}
+
+// Where such a dot's i or I is.
+pub spec fn i_of_parted_dot(title: Str, at: Int) -> Int {
+  opaque
+
+  if 0 <= at < title.size <= Size.max_items() {
+    letters.i_of_parted_dot(title, at) else at
+  } else {
+    at
+  }
 }
 
 // Whether the title's words have only ASCII and the common letters. Most Turkish titles do.

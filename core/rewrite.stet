@@ -33,7 +33,9 @@ const turkish_i_flips: Row = {
 pub spec fn converted(title: Str, case: Case, blocks: [Block], at: Int) -> [u8] {
   opaque
 
-  claim 1 <= result.size <= 4 or not starts_letter(title, at) or drops_dot(title, blocks, at) by {
+  claim 1 <= result.size <= 4
+      or not starts_letter(title, at)
+      or drops_dot(title, case, blocks, at) by {
     if starts_letter(title, at) { model.letter_around(title, at) }
   }
 
@@ -41,7 +43,7 @@ pub spec fn converted(title: Str, case: Case, blocks: [Block], at: Int) -> [u8] 
   if not (0 <= at <= last < title.size) { return [] }
   if kept_bit(blocks, at) { return title.bytes[at..=last] }
   if model.is_rare(title, at) { return utf8_of(Int(rare_result(title, case, blocks, at))) }
-  if drops_dot(title, blocks, at) { return [] }
+  if drops_dot(title, case, blocks, at) { return [] }
   if plain_i_bit(blocks, at) and model.is_any_i(byte_at(title, last - 1), title.bytes[last]) {
     return if scan.wants_capital(blocks, at, case) { ['I'] } else { ['i'] }
   }
@@ -50,10 +52,13 @@ pub spec fn converted(title: Str, case: Case, blocks: [Block], at: Int) -> [u8] 
   other_case(byte_at(title, last - 1), title.bytes[last], foreign_bit(blocks, at))
 }
 
-// Whether a dot above starts here that a foreign house spelling loses, though it's a letter of its
-// own.
-pub spec fn drops_dot(title: Str, blocks: [Block], at: Int) -> Bool {
-  plain_i_bit(blocks, at) and not kept_bit(blocks, at) and model.is_parted_dot(title, at)
+// Whether a dot above starts here that's lost, though it's a letter of its own. A small i has a dot
+// already, and a foreign house spelling has none to add.
+pub spec fn drops_dot(title: Str, case: Case, blocks: [Block], at: Int) -> Bool {
+  model.is_parted_dot(title, at)
+    and not kept_bit(blocks, at)
+    and (plain_i_bit(blocks, at)
+      or not scan.wants_capital(blocks, model.i_of_parted_dot(title, at), case))
 }
 
 pub spec fn convention_at(blocks: [Block], at: Int) -> Convention {
@@ -140,7 +145,7 @@ pub inline fn write(
   if work is :rare_letters {
     additions = change_rare_letters(title, case, blocks, edit bytes, edit map.blocks())
   } else {
-    prove every at in 0..title.size { not is_single(title, blocks, at) } by {
+    prove every at in 0..title.size { not is_single(title, case, blocks, at) } by {
       model.rare_letters_are_in_words(title, at)
       if model.is_parted_dot(title, at) { model.around_a_parted_dot(title, at) }
     }
@@ -273,8 +278,8 @@ inline fn copy_block(changes: Changes, row: Row, source: [u8], edit out: [u8]) -
 }
 
 // Changes each rare letter in `bytes`, and marks those whose size changes in `changes`. It also
-// drops the dots that a foreign house spelling still has. Returns the bytes that there wasn't room
-// for.
+// drops the dots that are parted from their i and not wanted. Returns the bytes that there wasn't
+// room for.
 fn change_rare_letters(
   title: Str,
   case: Case,
@@ -290,19 +295,19 @@ fn change_rare_letters(
   spec var done = 0
   for index in 0..blocks.size {
     invariant is_staged(bytes, changes, additions, title, case, blocks, done),
-      has_none_to_stage(title, blocks, done, index * block_size)
+      has_none_to_stage(title, case, blocks, done, index * block_size)
 
-    proof rare_by_mask(blocks, title, index)
+    proof rare_by_mask(blocks, title, case, index)
     block = blocks[index]
     for lane in bits.lanes(maybe_single(block)) {
       invariant is_staged(bytes, changes, additions, title, case, blocks, done),
-        has_none_to_stage(title, blocks, done, index * block_size + _rest.lane())
+        has_none_to_stage(title, case, blocks, done, index * block_size + _rest.lane())
 
       at = index * block_size + lane
       proof stage_past(bytes, changes, additions, title, case, blocks, done, at)
       if has(block.rare, lane) {
         change_rare_letter(title, at, case, blocks, edit bytes, edit changes, edit additions)
-      } else if letters.is_parted_dot(title, at) {
+      } else if is_spare_dot(title, at, case, blocks) {
         spec (was_bytes, was_changes) = (bytes, changes)
         proof before_staging(bytes, changes, additions, title, case, blocks, at)
         drop_dot(title, at, edit bytes, edit changes)
@@ -318,8 +323,22 @@ fn change_rare_letters(
   additions
 }
 
+// A dot is an uncommon character in a word. Only the next block says whether one starts in the last
+// lane, so that's always tried.
 inline fn maybe_single(block: Block) -> u64 {
-  (block.rare | (block.plain_i & block.word)) & ~block.kept
+  (block.rare | (block.word & ((block.unclassified >> 1) | bit(63)))) & ~block.kept
+}
+
+// Whether a parted dot is at `at`, and its i comes out small or is in a foreign house spelling.
+inline fn is_spare_dot(title: Str, at: Size, case: Case, blocks: [Block]) -> Bool {
+  require at < title.size < blocks.size * block_size
+  claim if model.in_word(title, at) and not model.is_rare(title, at) and not kept_bit(blocks, at) {
+    result == drops_dot(title, case, blocks, at)
+  }
+
+  i = letters.i_of_parted_dot(title, at) else return false
+  is_small = case is :lower or (case is :title and scan.marked_case(title, blocks, i) is :lower)
+  is_small or has(blocks[block_of(at)].plain_i, lane_of(at))
 }
 
 // Does that for the rare letter at `at`.
@@ -333,7 +352,7 @@ inline fn change_rare_letter(
   edit additions: List<Addition>,
 ) {
   proved require is_ready(blocks, title, case),
-    is_single(title, blocks, at),
+    is_single(title, case, blocks, at),
     model.is_rare(title, at),
     is_staged(bytes, changes, additions, title, case, blocks, at)
   claim is_staged(bytes, changes, additions, title, case, blocks, at + 1) by {

@@ -63,7 +63,7 @@ test "a foreign house spelling loses a dot that a decoration parts from its i" {
   expect cases(title, shop()) == "ADI{mark}DAS | adi{mark}das | adi{mark}das"
   expect_offsets(title, each(Case.all), [(3, 3), (5 + mark.size, 3 + mark.size)])
   expect cases(title, shop(protected: ["ADİDAS"])) == "{title} | {title} | {title}"
-  expect title_text("I{mark}\u{307}LE", shop()) == "i{mark}\u{307}le"
+  expect title_text("I{mark}\u{307}LE", shop()) == "i{mark}le"
 }
 
 test "a dot above after İ or ı is one more mark" {

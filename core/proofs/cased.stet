@@ -5,7 +5,7 @@ part of turkishcase
 proof fn leads_to_its_place(cased: Cased, title: Str, case: Case, names: Lexicon, at: Int) {
   require is_result(cased, title, case, names),
     at == 0 or at == title.size or model.starts_letter(title, at),
-    not cased.drops(title, at)
+    not cased.drops(title, case, at)
 
   spec changes = cased.offsets.blocks()
 
@@ -19,7 +19,7 @@ proof fn leads_to_its_place(cased: Cased, title: Str, case: Case, names: Lexicon
 proof fn shows_the_conversion(cased: Cased, title: Str, case: Case, names: Lexicon, at: Int) {
   require is_result(cased, title, case, names),
     model.starts_letter(title, at),
-    not cased.drops(title, at)
+    not cased.drops(title, case, at)
 
   spec became = rewrite.converted(title, case, cased.marks, at)
 
@@ -37,14 +37,44 @@ proof fn shows_the_conversion(cased: Cased, title: Str, case: Case, names: Lexic
 
 // A dropped dot has no place of its own, and a letter that does follows it.
 proof fn passes_a_dot(cased: Cased, title: Str, case: Case, names: Lexicon, at: Int) {
-  require is_result(cased, title, case, names), cased.drops(title, at)
-  claim at + 2 == title.size or model.starts_letter(title, at + 2), not cased.drops(title, at + 2)
+  require is_result(cased, title, case, names), cased.drops(title, case, at)
+  claim at + 2 == title.size or model.starts_letter(title, at + 2),
+    not cased.drops(title, case, at + 2)
   claim place(cased.offsets.blocks(), at + 2) == place(cased.offsets.blocks(), at)
 
   model.around_a_parted_dot(title, at)
   model.letter_around(title, at)
-  if cased.drops(title, at + 2) { model.around_a_parted_dot(title, at + 2) }
+  if cased.drops(title, case, at + 2) { model.around_a_parted_dot(title, at + 2) }
   unfold rewrite.converted(title, case, cased.marks, at)
+}
+
+proof fn dot_leads_to_its_mark(cased: Cased, title: Str, case: Case, names: Lexicon, at: Int) {
+  require is_result(cased, title, case, names), cased.drops(title, case, at)
+
+  spec mark = model.letter_start(title, at - 1)
+  spec output = place(cased.offsets.blocks(), mark)
+
+  claim cased.to_output(mark) == output, cased.to_output(at) == output
+  claim cased.to_output(at + 2) == output + at - mark
+
+  changes = cased.offsets.blocks()
+  model.around_a_parted_dot(title, at)
+  shows_the_conversion(cased, title, case, names, mark)
+  prove rewrite.converted(title, case, cased.marks, mark) == title.bytes[mark..at] by {
+    unfold rewrite.converted(title, case, cased.marks, mark)
+  }
+
+  passes_a_dot(cased, title, case, names, at)
+  leads_to_its_place(cased, title, case, names, at + 2)
+  prove offsets.is_dropped(changes, at) by {
+    unfold rewrite.converted(title, case, cased.marks, at)
+  }
+
+  prove cased.offsets.to_output(at) == output + at - mark - 1
+  model.letter_around(title, mark)
+  prove every inside in mark + 1..at { model.is_inner(title, inside) }
+  prove every inside in output + 1..output + at - mark { not cased.text.is_boundary(inside) }
+  leads_to_its_place(cased, title, case, names, mark)
 }
 
 spec fn is_unaltered(cased: Cased, title: Str, case: Case, at: Int) -> Bool {
@@ -87,7 +117,9 @@ proof fn capital_is_unaltered(title: Str, blocks: [scan.Block], at: Int) {
   require model.is_consonant(title, at)
     or model.is_numeral(title, at)
     or model.kind_at(title, at) is :mark
-  require scan.capital_bit(blocks, at), not scan.plain_i_bit(blocks, at)
+  require scan.capital_bit(blocks, at),
+    not scan.plain_i_bit(blocks, at),
+    not rewrite.drops_dot(title, :title, blocks, at)
   claim stages.is_unaltered(rewrite.converted(title, :title, blocks, at), title, at)
 
   model.letter_around(title, at)

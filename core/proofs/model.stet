@@ -266,6 +266,19 @@ pub proof fn around_a_parted_dot(title: Str, at: Int) {
   }
 }
 
+// Only marks lie between a parted dot and its i, so they're in the same word.
+pub proof fn dot_is_in_the_word_of_its_i(title: Str, start: Int, end: Int, at: Int) {
+  require is_parted_dot(title, at), is_word(title, start, end), start <= at < end
+  claim start <= i_of_parted_dot(title, at) < at
+
+  unfold is_parted_dot(title, at)
+  unfold i_of_parted_dot(title, at)
+  has_its_kind(title, start)
+  prove kind_at(title, start) is not :mark
+  if title.bytes.decode_char(start) is some((char, _)) { decoration_is_a_mark(char) }
+  prove letters.kind('\u{307}') is :mark
+}
+
 // The byte that's `k`th in the part for `at` is a zero only between words, and it's inside a
 // character of the key just if it's inside one of the text.
 pub spec fn is_key_byte(text: Str, at: Int, k: Int, byte: u8) -> Bool {

@@ -51,7 +51,7 @@ spec fn goal(title: Str, case: Case, blocks: [Block], at: Int) -> Staged {
 
   if not (0 <= at < title.size) { return unstaged(0) }
   start = letter_start(title, at)
-  if drops_dot(title, blocks, start) { return dropped_part(title, start, at) }
+  if drops_dot(title, case, blocks, start) { return dropped_part(title, start, at) }
   staged_part(
     converted(title, case, blocks, start),
     letter_size(title, start),
@@ -61,14 +61,14 @@ spec fn goal(title: Str, case: Case, blocks: [Block], at: Int) -> Staged {
 }
 
 // Whether a letter starts here that's changed singly.
-spec fn is_single(title: Str, blocks: [Block], at: Int) -> Bool {
-  (model.is_rare(title, at) and not kept_bit(blocks, at)) or drops_dot(title, blocks, at)
+spec fn is_single(title: Str, case: Case, blocks: [Block], at: Int) -> Bool {
+  (model.is_rare(title, at) and not kept_bit(blocks, at)) or drops_dot(title, case, blocks, at)
 }
 
 // What a byte should be once the rare letters that start before `done` are staged.
 spec fn goal_so_far(title: Str, case: Case, blocks: [Block], at: Int, done: Int) -> Staged {
   start = letter_start(title, at)
-  if start < done and is_single(title, blocks, start) {
+  if start < done and is_single(title, case, blocks, start) {
     goal(title, case, blocks, at)
   } else {
     unstaged(byte_at(title, at))
@@ -118,8 +118,9 @@ proof fn nothing_staged(bytes: [u8], changes: [Changes], title: Str, case: Case,
   claim is_staged(bytes, changes, [], title, case, blocks, 0)
 }
 
-spec fn has_none_to_stage(title: Str, blocks: [Block], from: Int, to: Int) -> Bool {
-  0 <= from <= min(to, title.size) and every at in from..to { not is_single(title, blocks, at) }
+spec fn has_none_to_stage(title: Str, case: Case, blocks: [Block], from: Int, to: Int) -> Bool {
+  0 <= from <= min(to, title.size)
+    and every at in from..to { not is_single(title, case, blocks, at) }
 }
 
 proof fn stage_past(
@@ -133,24 +134,33 @@ proof fn stage_past(
   next: Int,
 ) {
   require is_staged(bytes, changes, additions, title, case, blocks, done),
-    has_none_to_stage(title, blocks, done, next)
+    has_none_to_stage(title, case, blocks, done, next)
   claim is_staged(bytes, changes, additions, title, case, blocks, next)
 }
 
-proof fn rare_by_mask(blocks: [Block], title: Str, index: Int) {
+proof fn rare_by_mask(blocks: [Block], title: Str, case: Case, index: Int) {
   require is_scanned(blocks, title), 0 <= index < blocks.size
   claim every at in index * block_size..(index + 1) * block_size {
     lane = at - index * block_size
     if has_bit(maybe_single(blocks[index]), lane) {
       at < title.size
         and has_bit(blocks[index].rare, lane) == model.is_rare(title, at)
-        and is_single(title, blocks, at)
-          == (model.is_rare(title, at) or letters.is_parted_dot(title, at))
+        and model.in_word(title, at)
+        and not kept_bit(blocks, at)
     } else {
-      not is_single(title, blocks, at)
+      not is_single(title, case, blocks, at)
     }
   } by {
     scan.scanned_at(blocks, title, at)
+    model.rare_letters_are_in_words(title, at)
+    if model.is_parted_dot(title, at) {
+      model.around_a_parted_dot(title, at)
+      scan.scanned_at(blocks, title, at + 1)
+      (block, lane) = (blocks[index], at - index * block_size)
+      prove lane == 63 or has_bit(block.unclassified, lane + 1)
+      prove has_bit((block.unclassified >> 1) | bit(63), lane)
+      prove model.in_word(title, at), has_bit(block.word, lane)
+    }
   }
 }
 
@@ -164,7 +174,7 @@ proof fn before_staging(
   start: Int,
 ) {
   require is_staged(bytes, changes, additions, title, case, blocks, start),
-    is_single(title, blocks, start)
+    is_single(title, case, blocks, start)
   claim changes.size == blocks.size, bytes.size >= blocks.size * block_size
   claim 0 <= start, title.is_boundary(start), start + letter_size(title, start) <= title.size
   claim model.is_rare(title, start) or (start > 0 and letter_size(title, start) == 2)
@@ -211,7 +221,7 @@ spec fn puts_letter(
 }
 
 proof fn goal_steps(title: Str, case: Case, blocks: [Block], start: Int, at: Int) {
-  require is_single(title, blocks, start), at >= 0
+  require is_single(title, case, blocks, start), at >= 0
 
   spec size = letter_size(title, start)
 
@@ -228,7 +238,7 @@ proof fn goal_steps(title: Str, case: Case, blocks: [Block], start: Int, at: Int
     goal_so_far(title, case, blocks, at, start + 1) == goal_so_far(title, case, blocks, at, start)
   }
 
-  if drops_dot(title, blocks, start) { model.around_a_parted_dot(title, start) }
+  if drops_dot(title, case, blocks, start) { model.around_a_parted_dot(title, start) }
   model.letter_around(title, start)
 }
 
@@ -246,7 +256,7 @@ proof fn stages_a_letter(
 ) {
   require is_scanned(blocks, title),
     is_staged(was_bytes, was_changes, was_additions, title, case, blocks, start),
-    is_single(title, blocks, start),
+    is_single(title, case, blocks, start),
     model.is_rare(title, start)
   require puts_letter(
     bytes,
@@ -305,7 +315,7 @@ proof fn stages_a_dot(
 ) {
   require is_scanned(blocks, title),
     is_staged(was_bytes, was_changes, additions, title, case, blocks, start),
-    drops_dot(title, blocks, start)
+    drops_dot(title, case, blocks, start)
   require drops_two_bytes(bytes, changes, was_bytes, was_changes, title, start)
   claim is_staged(bytes, changes, additions, title, case, blocks, start + 1)
 
@@ -376,7 +386,7 @@ proof fn bulk_goal(title: Str, case: Case, blocks: [Block], at: Int) {
         is_changed,
         convention_at(blocks, start),
       )
-    } else if not is_single(title, blocks, start) {
+    } else if not is_single(title, case, blocks, start) {
       unchanged_byte(title, case, blocks, at)
     }
   }
@@ -391,7 +401,7 @@ proof fn altered_letter(title: Str, case: Case, blocks: [Block], at: Int) {
 
   claim letter_start(title, at) == start,
     letter_size(title, start) == at + 1 - start,
-    not is_single(title, blocks, start)
+    not is_single(title, case, blocks, start)
   claim plain_i_bit(blocks, start) == plain_i_bit(blocks, at)
   claim converted(title, case, blocks, start) == bulk_letter(
     byte_at(title, at - 1),
@@ -400,14 +410,14 @@ proof fn altered_letter(title: Str, case: Case, blocks: [Block], at: Int) {
     convention_at(blocks, start),
   )
 
-  if drops_dot(title, blocks, start) { model.around_a_parted_dot(title, start) }
+  if drops_dot(title, case, blocks, start) { model.around_a_parted_dot(title, start) }
 }
 
 proof fn unchanged_byte(title: Str, case: Case, blocks: [Block], at: Int) {
   require scan.keeps_whole_words(blocks, title),
     scan.marks_whole_characters(blocks, title),
     0 <= at < title.size,
-    not is_single(title, blocks, letter_start(title, at))
+    not is_single(title, case, blocks, letter_start(title, at))
   require not is_altered(title, case, blocks, at)
   claim goal(title, case, blocks, at) == unstaged(byte_at(title, at))
 
@@ -727,10 +737,10 @@ proof fn letter_is_written(
   model.letter_around(title, start)
   conversion_is_whole(title, case, blocks, start)
 
-  if drops_dot(title, blocks, start) {
+  if drops_dot(title, case, blocks, start) {
     dot_is_dropped(out, changes, title, case, blocks, start)
   } else {
-    if drops_dot(title, blocks, start + size) {
+    if drops_dot(title, case, blocks, start + size) {
       dot_is_dropped(out, changes, title, case, blocks, start + size)
     }
 
@@ -747,7 +757,7 @@ proof fn dot_is_dropped(
   blocks: [Block],
   start: Int,
 ) {
-  require is_written(out, changes, [], title, case, blocks), drops_dot(title, blocks, start)
+  require is_written(out, changes, [], title, case, blocks), drops_dot(title, case, blocks, start)
 
   spec before = letter_start(title, start - 1)
 
@@ -765,7 +775,7 @@ proof fn dot_is_dropped(
   unfold is_written(out, changes, [], title, case, blocks)
   model.around_a_parted_dot(title, start)
   model.letter_around(title, start)
-  if drops_dot(title, blocks, start + 2) { model.around_a_parted_dot(title, start + 2) }
+  if drops_dot(title, case, blocks, start + 2) { model.around_a_parted_dot(title, start + 2) }
   prove goal(title, case, blocks, start) == dropped_part(title, start, start)
   prove goal(title, case, blocks, start + 1) == dropped_part(title, start, start + 1)
   prove not is_dropped(changes, start + 2)

@@ -39,6 +39,7 @@ pub proof fn stays_unaltered(title: Str, case: Case, blocks: [Block], at: Int) {
   claim if scan.kept_bit(blocks, at)
       or not (model.is_rare(title, at)
         or scan.plain_i_bit(blocks, at)
+        or rewrite.drops_dot(title, case, blocks, at)
         or scan.is_to_change(title, last, case, blocks)) {
     is_unaltered(converted(title, case, blocks, at), title, at)
   }
@@ -69,6 +70,7 @@ proof fn spared_letter(
 
   model.letter_around(title, at)
   model.rare_letters_are_in_words(title, at)
+  if model.is_parted_dot(title, at) { model.around_a_parted_dot(title, at) }
 }
 
 proof fn spares_what_is_marked(
@@ -148,6 +150,7 @@ proof fn nothing_changes(map: OffsetMap, title: Str, case: Case, names: Lexicon,
     }
   } by {
     model.rare_letters_are_in_words(title, at)
+    if model.is_parted_dot(title, at) { model.around_a_parted_dot(title, at) }
     stays_unaltered(title, case, blocks, at)
   }
 }
