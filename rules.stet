@@ -347,9 +347,7 @@ pub proof fn other_word_has_only_its_initial(
   require start <= at < end, model.kind_at(title, at) is :letter, is_unmatched(names, title, at)
   claim cased.wants_capital(at, :title) == (at == start and model.is_initial(title, start))
 
-  prove every other in start..end { model.in_compound(title, other) } by {
-    model.words_are_in_compounds(title, other)
-  }
+  prove every other in start..end { model.in_compound(title, other) }
 
   prove every other in start..end { model.kind_at(title, other) is not :digit } by {
     if model.kind_at(title, other) is :digit { model.digit_makes_a_code(title, other, at) }
@@ -518,18 +516,14 @@ pub proof fn micro_sign_stays_small(cased: Cased, title: Str, case: Case, names:
   prove not model.is_usual_capital(title, at + 1, case) by { model.micro_sign_is_rare(title, at) }
   prove case is not :title
       or not (scan.capital_bit(cased.marks, at) and scan.capital_bit(cased.marks, at + 1)) by {
-    model.micro_sign_is_rare(title, at)
     unfold house_of(names)
       .is_settled(title, case, at, cased.has_plain_i(at), scan.capital_bit(cased.marks, at))
     if is_unmatched(names, title, at) {
-      prove is_unmatched(names, title, at + 1)
       unmatched_word_is_not_restored(cased, title, case, names, at + 1)
     }
   }
 
-  model.micro_sign_is_rare(title, at)
   shows_the_conversion(cased, title, case, names, at)
-  unfold rewrite.converted(title, case, cased.marks, at)
 }
 
 // All that's ever lost is a dot above that decorations part from its i or I. It goes just if that

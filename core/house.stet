@@ -249,8 +249,6 @@ pub inline fn House.mark(
   claim scan.differ_by_house_marks(blocks, old blocks), scan.marks_whole_characters(blocks, title)
   claim @has_marked(title, case, blocks)
 
-  proof nothing_marked(title, case, blocks)
-
   // A caller who lists none doesn't even pay for empty keys.
   if @foreign.is_empty() and @turkish.is_empty() {
     prove every place: Occurrence { not @matches(title, place) }
@@ -280,7 +278,6 @@ simd fn House.mark_matches(self, title: Str, case: Case, keys: Keys, edit blocks
 
     // The marks up to `limit` are final, and no match that starts before this word goes further.
     invariant @is_marked_up_to(limit, title, case, blocks), is_at(done, limit, keys, title)
-    invariant @has_passed(at, limit, title)
     decreases keys.sources.size - at
 
     next = at + keys.foreign[at..].find_or_end(0) + 1

@@ -97,9 +97,7 @@ fn Lexicon.add(edit self, entries: [Str], is_protected: Bool) {
   claim identical(@house, old @house)
 
   var scratch = Scratch {}
-  for index, entry in entries {
-    invariant every i in 0..index { has_entry(self, entries[i], is_protected) }
-    invariant is_protected or every i in 0..index { has_plain_entry(self, entries[i]) }
+  for entry in entries {
     invariant gains_only(self, old self, entries, is_protected)
 
     @add_entry(entry, is_protected, edit scratch)

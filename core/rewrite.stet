@@ -370,7 +370,6 @@ inline fn change_rare_letter(
     )
   }
 
-  proof before_staging(bytes, changes, additions, title, case, blocks, at)
   (letter, size) = rare_letter(title, at, case, blocks)
   put_letter(letter, at, size, edit bytes, edit changes, edit additions)
 }

@@ -166,11 +166,6 @@ proof fn ends_in_block(
   prove every k in 0..block_size {
     at = index * block_size + k
     has_bit(capital, k) == (model.is_initial(title, at) or ends_word_and_run(title, at))
-  } by {
-    scan.scanned_at(blocks, title, index * block_size + k)
-    if k < 63 or index + 1 < blocks.size {
-      scan.scanned_at(blocks, title, index * block_size + k + 1)
-    }
   }
 }
 
@@ -265,19 +260,6 @@ proof fn others_are_outside(title: Str, start: Int, end: Int, alphabet: Alphabet
   require model.is_word(title, start, end)
   claim model.has_no_other_letter(title, start, end, alphabet)
     == every at in start..end { not is_other(title, at, alphabet) }
-
-  prove every at in start..end {
-    first = if model.is_inner(title, at) { at - 1 } else { at }
-    if is_other(title, at, alphabet) {
-      start <= first and model.kind_at(title, first) is :letter and not alphabet.has(title, first)
-    }
-  }
-
-  prove every at in start..end {
-    if model.kind_at(title, at) is :letter and not alphabet.has(title, at) {
-      is_other(title, at, alphabet) or (at + 1 < end and is_other(title, at + 1, alphabet))
-    }
-  }
 }
 
 spec fn word_start(title: Str, at: Int) -> Int {
@@ -316,6 +298,8 @@ proof fn whole_run_in_word(title: Str, start: Int, end: Int, at: Int) {
   } else {
     run_in_word(title, start, end, at, :consonants)
     others_are_outside(title, start, end, :consonants)
+
+    // The same goes for the other alphabet.
     run_in_word(title, start, end, at, :numerals)
     others_are_outside(title, start, end, :numerals)
   }

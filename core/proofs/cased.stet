@@ -60,21 +60,11 @@ proof fn dot_leads_to_its_mark(cased: Cased, title: Str, case: Case, names: Lexi
   changes = cased.offsets.blocks()
   model.around_a_parted_dot(title, at)
   shows_the_conversion(cased, title, case, names, mark)
-  prove rewrite.converted(title, case, cased.marks, mark) == title.bytes[mark..at] by {
-    unfold rewrite.converted(title, case, cased.marks, mark)
-  }
+  prove rewrite.converted(title, case, cased.marks, mark) == title.bytes[mark..at]
 
   passes_a_dot(cased, title, case, names, at)
   leads_to_its_place(cased, title, case, names, at + 2)
-  prove offsets.is_dropped(changes, at) by {
-    unfold rewrite.converted(title, case, cased.marks, at)
-  }
-
-  prove cased.offsets.to_output(at) == output + at - mark - 1
-  model.letter_around(title, mark)
-  prove every inside in mark + 1..at { model.is_inner(title, inside) }
-  prove every inside in output + 1..output + at - mark { not cased.text.is_boundary(inside) }
-  leads_to_its_place(cased, title, case, names, mark)
+  prove offsets.is_dropped(changes, at)
 }
 
 spec fn is_unaltered(cased: Cased, title: Str, case: Case, at: Int) -> Bool {
@@ -125,10 +115,6 @@ proof fn capital_is_unaltered(title: Str, blocks: [scan.Block], at: Int) {
   model.letter_around(title, at)
   if model.is_rare(title, at) {
     prove model.byte_at(title, at) == 'I', model.is_only_decorated(title, at)
-    unfold model.is_only_decorated(title, at)
-    prove letters.is_only_decorated(title, at)
-    prove not appears_at(title.bytes, "\u{307}", at + 1)
-    prove title.bytes[at + 1] != 0xcc or title.bytes[at + 2] != 0x87
     prove model.letter_size(title, at) == 1
     unfold rewrite.converted(title, :title, blocks, at)
   } else {

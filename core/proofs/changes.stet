@@ -58,7 +58,6 @@ proof fn changed_at(blocks: [Block], was: [Block], title: Str, case: Case, at: I
   }
 
   scanned_at(was, title, at)
-  if at > 0 { scanned_at(was, title, at - 1) }
   changed_lane(was[at / block_size], block_before(was, at / block_size), case, lane)
 
   prove has_bit(changed_i(block), lane)

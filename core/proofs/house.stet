@@ -298,11 +298,6 @@ spec fn is_unmarked_from(limit: Int, title: Str, case: Case, blocks: [Block]) ->
   }
 }
 
-proof fn nothing_marked(title: Str, case: Case, blocks: [Block]) {
-  require scan.has_usual_capitals(blocks, title, case), every block in blocks { block.plain_i == 0 }
-  claim is_unmarked_from(0, title, case, blocks), scan.marks_whole_characters(blocks, title)
-}
-
 spec fn House.is_settled_from(
   self,
   from: Int,
@@ -338,16 +333,6 @@ spec fn House.has_passed(self, at: Int, limit: Int, title: Str) -> Bool {
   every place: Occurrence {
     if @matches(title, place) and key_offset(title, place.start) < at { place.end <= limit }
   }
-}
-
-// No match covers the bytes from `from` to `to`, so they need no marks.
-proof fn settles_a_gap(house: House, title: Str, case: Case, blocks: [Block], from: Int, to: Int) {
-  require to <= title.size, is_unmarked_from(from, title, case, blocks)
-  require every place: Occurrence {
-    if house.matches(title, place) { place.end <= from or to <= place.start }
-  }
-
-  claim house.is_settled_from(from, to, title, case, blocks)
 }
 
 // The part of a match that no earlier one has taken, in the title.
@@ -452,14 +437,10 @@ proof fn after_restoring(
     rival_comes_later(house, title, keys, found, limit, other)
   }
 
-  if limit < start { settles_a_gap(house, title, case, was, limit, start) }
   prove every at in start..place.end {
     house.is_settled(title, case, at, plain_i_bit(blocks, at), capital_bit(blocks, at))
-  } by {
-    prove house.wins(title, place, at)
   }
 
-  prove house.is_settled_from(0, start, title, case, blocks)
   prove scan.marks_whole_characters(blocks, title)
 }
 
@@ -515,7 +496,6 @@ proof fn capital_in_title(title: Str, keys: Keys, offset: Int, start: Int, end: 
     letter_has_a_key(title, keys, at)
   }
 
-  key_rows.byte_has_its_source(keys, title, offset)
   key_rows.sources_keep_their_order(keys, title, offset, start)
   key_rows.sources_keep_their_order(keys, title, offset, end)
 }

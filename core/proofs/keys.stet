@@ -208,7 +208,6 @@ pub proof fn gap_has_a_zero(keys: Keys, text: Str, at: Int) {
 
   // The key up to there ends so, and the row begins with that key.
   model.key_ends_a_word(text, at)
-  model.key_grows(text, at, text.size + 1)
 }
 
 // A row of `size` bytes and its padding, with one zero after each word.

@@ -257,8 +257,6 @@ proof fn found_a_phrase(
     names.phrases.is_listed_up_to(row, start, end, is_protected)
 
   claim every at in start..end { has_phrase_at(names, title, at, is_protected) }
-
-  prove spaced.has_word_at(row, start)
 }
 
 // The row has the words that start in the title's first `size` bytes, and each is whole.

@@ -178,7 +178,6 @@ pub proof fn closer_is_a_stem(title: Str, closer: Char, end: Int) {
   }
 
   has_its_kind(title, start)
-  prove char_start(title, end - 1) == start
   goes_with_its_start(title, end - 1)
 }
 
@@ -186,11 +185,6 @@ pub proof fn micro_sign_is_rare(title: Str, at: Int) {
   require title.size <= Size.max_items(), appears_at(title.bytes, "\u{b5}", at)
   claim starts_letter(title, at), is_rare(title, at), kind_at(title, at) is :letter
   claim in_word(title, at), in_word(title, at + 1), not in_capital_word(title, at + 1)
-
-  prove title.bytes.decode_char(at) == ('\u{b5}', 2)
-  prove letters.kind('\u{b5}') is :letter
-
-  has_its_kind(title, at)
 }
 
 pub proof fn compares_no_gap(title: Str, from: Int, to: Int, is_bare: Bool, is_folded: Bool) {
@@ -271,12 +265,9 @@ pub proof fn dot_is_in_the_word_of_its_i(title: Str, start: Int, end: Int, at: I
   require is_parted_dot(title, at), is_word(title, start, end), start <= at < end
   claim start <= i_of_parted_dot(title, at) < at
 
-  unfold is_parted_dot(title, at)
-  unfold i_of_parted_dot(title, at)
   has_its_kind(title, start)
   prove kind_at(title, start) is not :mark
   if title.bytes.decode_char(start) is some((char, _)) { decoration_is_a_mark(char) }
-  prove letters.kind('\u{307}') is :mark
 }
 
 // The byte that's `k`th in the part for `at` is a zero only between words, and it's inside a

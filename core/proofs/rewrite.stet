@@ -152,9 +152,7 @@ proof fn rare_by_mask(blocks: [Block], title: Str, case: Case, index: Int) {
     }
   } by {
     scan.scanned_at(blocks, title, at)
-    model.rare_letters_are_in_words(title, at)
     if model.is_parted_dot(title, at) {
-      model.around_a_parted_dot(title, at)
       scan.scanned_at(blocks, title, at + 1)
       (block, lane) = (blocks[index], at - index * block_size)
       prove lane == 63 or has_bit(block.unclassified, lane + 1)
@@ -239,7 +237,6 @@ proof fn goal_steps(title: Str, case: Case, blocks: [Block], start: Int, at: Int
   }
 
   if drops_dot(title, case, blocks, start) { model.around_a_parted_dot(title, start) }
-  model.letter_around(title, start)
 }
 
 proof fn stages_a_letter(

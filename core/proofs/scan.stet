@@ -282,11 +282,6 @@ proof fn before_correction(blocks: [Block], title: Str, start: Int) {
   model.goes_with_its_start(title, char_end(title, start) - 1)
   model.utf8_around(title, start)
   unfold is_corrected(blocks, title, start)
-  prove every at in start..char_end(title, start) {
-    word_bit(blocks, at) and compound_bit(blocks, at)
-  } by {
-    pending_char(title, start, at)
-  }
 }
 
 proof fn corrected_at(blocks: [Block], was: [Block], title: Str, start: Int, at: Int) {
@@ -321,9 +316,7 @@ proof fn nothing_to_look_up(blocks: [Block], title: Str) {
   require every block in blocks { block.unclassified == 0 }
   claim is_corrected(blocks, title, title.size)
 
-  prove every at in 0..title.size { not model.is_uncommon(title, at) } by {
-    prove not unclassified_bit(blocks, at + 1)
-  }
+  prove every at in 0..title.size { not model.is_uncommon(title, at) }
 }
 
 pub spec fn fixed_part(block: Block) -> Block {

@@ -120,9 +120,6 @@ proof fn folds_between_gaps(text: [u8]) {
     folds_first_char(text)
     folds_between_gaps(rest)
     prove first.count_of(0) == Int(text[0] == 0)
-    prove text.count_of(0) == first.count_of(0) + rest.count_of(0)
-    prove folded.count_of(0) == unicode.folded(first).count_of(0) + unicode.folded(rest).count_of(0)
-    prove if has_single_gaps(text) { has_single_gaps(rest) }
   }
 }
 
