@@ -54,8 +54,8 @@
 - A micro sign is still its word's first letter, so title text gives "µg" and not "µG". The letter
   after a Greek μ is judged without its marks, so a decomposed é or İ counts as ASCII there.
 - A Greek Σ that ends a word of several letters becomes ς.
-- Any mark on a consonant is passed over in an abbreviation, also on a numeral's V or X, but no letter
-  is taken apart. So "ŠKD" is one if its Š is typed as S and U+030C, and isn't if that's one character.
+- In an abbreviation, any mark is passed over on a consonant, and so on a numeral's V or X. No letter
+  is taken apart, so "ŠKD" is one if its Š is S and U+030C, and isn't if that's one character.
 - A suffix is no abbreviation however long it is, so "L'XXXL" gives "L'xxxl".
 - Title text capitalizes every word, including "ve" and "ile", unless it's a house spelling.
 - An entry matches in its composed and its decomposed form (NFC and NFD), as well as the listed one.
@@ -65,8 +65,9 @@
   The other words of the match are still restored.
 - A word of a Turkish house spelling keeps its convention, so it's foreign if the foreign list has it.
 - A dot above still belongs to its i or I if only decorations part them, as in an underlined İ that's
-  decomposed. A small i loses that dot, and so does any i of a foreign house spelling, unless the word
-  is kept. The dot's offset then leads to the mark before it. Any other capital is I and keeps the dot.
+  decomposed. A small i loses that dot, and so does any i of a foreign house spelling, unless the
+  word is kept. The dot's offset then leads to the mark before it. Any other capital comes out as I,
+  its decorations and the dot.
 - A house spelling's ẞ makes a capital of a typed ß, in title text only.
 - A combining dot above is part of an i or I only. After İ or ı it's one more mark, so
   "adı\u{307}das" doesn't match the house spelling "adidas".

@@ -122,7 +122,7 @@ The two limits:
 - That an offset inside a letter leads to that letter's start, and that a Converter gives just what `convert` does.
 - That `Lexicon.new` returns. Its own indexes and sums are proved safe.
 
-The tests compare the text and every offset with a plain version (plain.tests). They do so on generated titles and lists, on generated abbreviations, on titles like the benchmark's, on lists whose entries begin alike, on every character that has a case, every mark and one character of each Unicode category, and with a block's edge at each byte of some hard titles. tests/rules.tests checks the rules without the plain version. It also checks an i with every mark, that invisible marks and underlines change nothing else, that typing one apostrophe for another doesn't either, that an entry spares nothing that differs from it in one place, and that 12,000 names are all spared while words like them aren't. It does the same for 25,000 house spellings, and checks that one comes out as listed however it was typed. It tries every letter in an abbreviation, and checks that a word which is nearly one comes out as if typed in small letters. tests/house.tests and tests/abbreviations.tests have examples. test/large.stet converts a catalog of nearly 60 MB, with house spellings and without.
+The tests compare the text and every offset with a plain version (plain.tests). They do so on generated titles and lists, on generated abbreviations, on titles like the benchmark's, on lists whose entries begin alike, on every character that has a case, every mark and one character of each Unicode category, and with a block's edge at each byte of some hard titles. tests/rules.tests checks the rules without the plain version. It also checks an i with every mark, that invisible marks and underlines change nothing else, that typing one apostrophe for another doesn't either, that an entry spares nothing that differs from it in one place, and that 12,000 names are all spared while words like them aren't. It does the same for 25,000 house spellings, and checks that one comes out as listed however it was typed. It tries every letter in an abbreviation and in a numeral, and checks that a word which is nearly one comes out as if typed in small letters. It tries every symbol before a suffix and every letter after a Greek μ, and checks that a suffix comes out alike after a word and after each of the fourteen characters, that a foreign name is spared whichever dotted i its entry has, and that a decorated İ gains no second dot. The other files in tests/ have examples. test/large.stet converts a catalog of nearly 60 MB, with house spellings and without.
 
 **Checked at run time:** no rule relies on that. Some indexes and the output's UTF-8 are still checked, and converting is proved never to fail those checks.
 
