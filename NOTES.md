@@ -1,9 +1,7 @@
 # Notes
 
 ## Open questions
-- **Should an abbreviation outrank a house spelling?** The ticket on abbreviations wants all their
-  letters to be capitals, but doesn't name rule 11. So that rule holds, and with "ml" listed,
-  "50 ML" still gives "50 ml".
+None.
 
 ## Rules that must always hold
 1. In a Turkish word, a dotted i stays dotted and a dotless i stays dotless, in every case. A word
