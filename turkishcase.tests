@@ -2,6 +2,7 @@ import random
 import unicode
 import ./bench/feed { Feed }
 import ./plain
+import ./tests/support/calls { cases, converted, expect_offsets, lexicon_of, strs, title_text }
 
 // Compares the text, and every offset in both directions, with the plain version's.
 fn expect_plain(cased: Cased, answer: plain.Answer) {
@@ -19,12 +20,6 @@ fn expect_plain(cased: Cased, answer: plain.Answer) {
   expect cased.to_source(-1) is none and cased.to_source(output_size + 1) is none
 }
 
-// Returns the title in uppercase, lowercase and title case.
-fn cases(title: Str, foreign: [Str] = [], protected: [Str] = []) -> Text {
-  names = Lexicon.new(foreign, protected)
-  Case.all.map(case => copy convert(title, case, names).text).join(" | ")
-}
-
 test "Turkish words keep their dots, and gain none" {
   expect cases("kırmızı İPEK") == "KIRMIZI İPEK | kırmızı ipek | Kırmızı İpek"
   expect cases("IŞIK ince") == "IŞIK İNCE | ışık ince | Işık İnce"
@@ -38,14 +33,13 @@ test "a word with a digit is never altered" {
 }
 
 test "a suffix doesn't begin a word in title case" {
-  expect convert("İZMİR'İN ali’nin 'iyi' mavi-gri", :title, Lexicon.new()).text
-    == "İzmir'in Ali’nin 'İyi' Mavi-Gri"
+  expect title_text("İZMİR'İN ali’nin 'iyi' mavi-gri") == "İzmir'in Ali’nin 'İyi' Mavi-Gri"
 }
 
 test "marks stay with their letters" {
   expect cases("I\u{307}ç i\u{307}ç") == "İÇ İÇ | iç iç | İç İç"
   expect cases("milli\u{302}") == "MİLLI\u{302} | milli\u{302} | Milli\u{302}"
-  expect convert("❤\u{fe0f}el\u{ad}bise", :title, Lexicon.new()).text == "❤\u{fe0f}El\u{ad}bise"
+  expect title_text("❤\u{fe0f}el\u{ad}bise") == "❤\u{fe0f}El\u{ad}bise"
 }
 
 test "a Turkish i keeps its dot, and gains none, under a mark that isn't an accent" {
@@ -66,7 +60,8 @@ test "a dot that's parted from its i stays on a capital, and in a word that's ke
   dotted = "\u{332}\u{307}"
   expect cases("i{dotted}z") == "I{dotted}Z | i\u{332}z | I{dotted}z"
   expect cases("i{dotted}z-1") == "i{dotted}z-1 | i{dotted}z-1 | i{dotted}z-1"
-  expect cases("i{dotted}z", [], ["i\u{307}z"]) == "i{dotted}z | i{dotted}z | i{dotted}z"
+  expect cases("i{dotted}z", Lexicon.new(protected: ["i\u{307}z"]))
+    == "i{dotted}z | i{dotted}z | i{dotted}z"
 }
 
 test "a mark of any kind stays in its word, and in its code" {
@@ -88,34 +83,41 @@ test "other alphabets follow Unicode" {
 
 test "a foreign word has no Turkish i, however it's written" {
   title = "{each("nike", "NIKE", "nIkE")} içlik"
-  expect cases(title, ["Nike"]) == "NIKE İÇLİK | nike içlik | Nike İçlik"
-  expect cases("CÉLINE Citroën", ["céline", "CITROËN"])
+  expect cases(title, Lexicon.new(["Nike"])) == "NIKE İÇLİK | nike içlik | Nike İçlik"
+  expect cases("CÉLINE Citroën", Lexicon.new(["céline", "CITROËN"]))
     .starts_with("CÉLINE CITROËN | céline citroën")
-  expect cases("ŠKODA CITIGO", ["škoda citigo"]) == "ŠKODA CITIGO | škoda citigo | Škoda Citigo"
+  expect cases("ŠKODA CITIGO", Lexicon.new(["škoda citigo"]))
+    == "ŠKODA CITIGO | škoda citigo | Škoda Citigo"
 }
 
 test "an i before a soft hyphen follows its word's convention" {
   title = "ni\u{ad}ke NI\u{ad}KE"
-  expect cases(title, ["Ni\u{ad}ke"]).starts_with("NI\u{ad}KE NI\u{ad}KE | ni\u{ad}ke ni\u{ad}ke |")
+  expect cases(title, Lexicon.new(["Ni\u{ad}ke"]))
+    .starts_with("NI\u{ad}KE NI\u{ad}KE | ni\u{ad}ke ni\u{ad}ke |")
   expect cases(title).starts_with("Nİ\u{ad}KE NI\u{ad}KE | ni\u{ad}ke nı\u{ad}ke |")
 }
 
 test "a name is spared whatever decorates its letters" {
   mark = each("\u{ad}", "\u{fe0f}", "\u{332}")
-  expect cases("TIM{mark}BERLAND", ["Timberland"]).contains("| tim{mark}berland |")
-  expect cases("nike{mark}", ["Nike"]).starts_with("NIKE{mark} |")
-  expect cases("nike", ["Nike{mark}"]).starts_with("NIKE |")
-  expect cases("iPhone{mark}", [], ["iPhone"]) == "iPhone{mark} | iPhone{mark} | iPhone{mark}"
-  expect cases("LC Wai{mark}kiki", [], ["LC Waikiki"]).starts_with("LC Wai{mark}kiki |")
+  expect cases("TIM{mark}BERLAND", Lexicon.new(["Timberland"])).contains("| tim{mark}berland |")
+  expect cases("nike{mark}", Lexicon.new(["Nike"])).starts_with("NIKE{mark} |")
+  expect cases("nike", Lexicon.new(["Nike{mark}"])).starts_with("NIKE |")
+  expect cases("iPhone{mark}", Lexicon.new(protected: ["iPhone"]))
+    == "iPhone{mark} | iPhone{mark} | iPhone{mark}"
+  expect cases("LC Wai{mark}kiki", Lexicon.new(protected: ["LC Waikiki"]))
+    .starts_with("LC Wai{mark}kiki |")
 }
 
 test "a foreign word's suffix is Turkish, even if that's listed too" {
-  expect cases("Nike'in", ["nike", "in"]) == "NIKE'İN | nike'in | Nike'in"
+  expect cases("Nike'in", Lexicon.new(["nike", "in"])) == "NIKE'İN | nike'in | Nike'in"
 }
 
 // The same as `cases`, with a perfume and fashion shop's lists.
 fn shop_cases(title: Str) -> Text {
-  cases(title, ["Issey", "Nike", "in", "in Italy", "Levi's"], ["Hermès", "iPhone", "S", "XL"])
+  cases(
+    title,
+    Lexicon.new(["Issey", "Nike", "in", "in Italy", "Levi's"], ["Hermès", "iPhone", "S", "XL"]),
+  )
 }
 
 test "a listed name is spared after an apostrophe, and gains no capital" {
@@ -149,81 +151,86 @@ test "the apostrophe that Unicode calls a letter ends a name" {
 }
 
 test "an entry matches only whole words" {
-  expect cases("fitil profit", ["fit"], ["til"]) == "FİTİL PROFİT | fitil profit | Fitil Profit"
-  expect cases("TIMBERLANDI", ["Timberland"]).contains("tımberlandı")
+  expect cases("fitil profit", Lexicon.new(["fit"], ["til"]))
+    == "FİTİL PROFİT | fitil profit | Fitil Profit"
+  expect cases("TIMBERLANDI", Lexicon.new(["Timberland"])).contains("tımberlandı")
 }
 
 test "a word with İ or ı isn't taken for a foreign one" {
-  expect cases("kıtIr KİLIT", ["kitir", "kilit"]) == "KITIR KİLIT | kıtır kilıt | Kıtır Kilıt"
+  expect cases("kıtIr KİLIT", Lexicon.new(["kitir", "kilit"]))
+    == "KITIR KİLIT | kıtır kilıt | Kıtır Kilıt"
 }
 
 test "a foreign entry with İ also counts as that entry with i" {
   i = each("İ", "I\u{307}", "İ\u{332}", "I\u{332}\u{307}")
   entry = "TOMMY H{i}LF{i}GER"
-  expect cases(each("TOMMY HILFIGER", "Tommy Hilfiger"), [entry])
+  expect cases(each("TOMMY HILFIGER", "Tommy Hilfiger"), Lexicon.new([entry]))
     == "TOMMY HILFIGER | tommy hilfiger | Tommy Hilfiger"
-  expect cases("TOMMY HİLFİGER", [entry]).starts_with("TOMMY HİLFİGER |")
-  expect cases("kıt", ["K{i}T"]) == "KIT | kıt | Kıt"
+  expect cases("TOMMY HİLFİGER", Lexicon.new([entry])).starts_with("TOMMY HİLFİGER |")
+  expect cases("kıt", Lexicon.new(["K{i}T"])) == "KIT | kıt | Kıt"
 }
 
 test "a foreign entry with İ still matches as it's listed" {
-  expect cases("TOMMY HİLFIGER", ["Tommy Hİlfiger"]).contains("| tommy hilfiger |")
+  expect cases("TOMMY HİLFIGER", Lexicon.new(["Tommy Hİlfiger"])).contains("| tommy hilfiger |")
 }
 
 test "a foreign entry's ı matches only ı" {
-  expect cases("NIKE KADIN", ["NİKE Kadın"]).contains("| nıke kadın |")
-  expect cases("NIKE Kadın", ["NİKE Kadın"]).contains("| nike kadın |")
+  expect cases("NIKE KADIN", Lexicon.new(["NİKE Kadın"])).contains("| nıke kadın |")
+  expect cases("NIKE Kadın", Lexicon.new(["NİKE Kadın"])).contains("| nike kadın |")
 }
 
 test "a protected spelling's İ matches only İ" {
-  expect cases("KiT", [], ["KİT"]) == "KİT | kit | Kit"
+  expect cases("KiT", Lexicon.new(protected: ["KİT"])) == "KİT | kit | Kit"
 }
 
 test "a protected spelling is never altered, and other spellings are" {
-  expect cases("Mavi mavi", [], ["Mavi"]) == "Mavi MAVİ | Mavi mavi | Mavi Mavi"
-  expect cases("iPhone'un", ["iphone"], ["iPhone"]) == "iPhone'UN | iPhone'un | iPhone'un"
-  expect cases("S LEVI'S", ["Levi's"], ["S"]) == "S LEVI'S | S levi's | S Levi's"
+  expect cases("Mavi mavi", Lexicon.new(protected: ["Mavi"])) == "Mavi MAVİ | Mavi mavi | Mavi Mavi"
+  expect cases("iPhone'un", Lexicon.new(["iphone"], ["iPhone"]))
+    == "iPhone'UN | iPhone'un | iPhone'un"
+  expect cases("S LEVI'S", Lexicon.new(["Levi's"], ["S"])) == "S LEVI'S | S levi's | S Levi's"
 }
 
 test "a phrase matches only as a whole, whatever separates its words" {
   gap = each(" ", "  ", "\u{a0}", "-", " & ")
-  expect cases("made{gap}in italy in", ["Made in Italy"]).starts_with("MADE{gap}IN ITALY İN |")
-  expect cases("made in çin", ["Made in Italy"]).starts_with("MADE İN ÇİN |")
-  expect cases("H{gap}M M", [], ["H&M"]).contains("| H{gap}M m |")
-  expect cases("L’OCCITANE", ["L'Occitane"]).contains("| l’occitane |")
+  expect cases("made{gap}in italy in", Lexicon.new(["Made in Italy"]))
+    .starts_with("MADE{gap}IN ITALY İN |")
+  expect cases("made in çin", Lexicon.new(["Made in Italy"])).starts_with("MADE İN ÇİN |")
+  expect cases("H{gap}M M", Lexicon.new(protected: ["H&M"])).contains("| H{gap}M m |")
+  expect cases("L’OCCITANE", Lexicon.new(["L'Occitane"])).contains("| l’occitane |")
 }
 
 test "entries that overlap all count" {
-  expect cases("aA bB cC dD", [], ["aA bB", "bB cC", "aA"]).starts_with("aA bB cC DD |")
+  expect cases("aA bB cC dD", Lexicon.new(protected: ["aA bB", "bB cC", "aA"]))
+    .starts_with("aA bB cC DD |")
 }
 
 test "an entry matches its composed and decomposed forms" {
-  expect cases("Ce\u{301}line", ["céline"]).starts_with("CE\u{301}LINE |")
-  expect cases("Chloé", [], ["Chloe\u{301}"]) == "Chloé | Chloé | Chloé"
+  expect cases("Ce\u{301}line", Lexicon.new(["céline"])).starts_with("CE\u{301}LINE |")
+  expect cases("Chloé", Lexicon.new(protected: ["Chloe\u{301}"])) == "Chloé | Chloé | Chloé"
 }
 
 test "a title in which little changes still spares its names" {
   names = Lexicon.new(["slim fit"], ["LC Waikiki"])
   gap = " ".repeat(each(1..=70))
-  expect convert("lc{gap}şık 2XL", :lower, names).text == "lc{gap}şık 2XL"
-  expect convert("LC{gap}Waikiki Şık", :lower, names).text == "LC{gap}Waikiki şık"
-  expect convert("SLIM{gap}FiT", :upper, names).text == "SLIM{gap}FIT"
+  expect converted("lc{gap}şık 2XL", :lower, names) == "lc{gap}şık 2XL"
+  expect converted("LC{gap}Waikiki Şık", :lower, names) == "LC{gap}Waikiki şık"
+  expect converted("SLIM{gap}FiT", :upper, names) == "SLIM{gap}FIT"
 }
 
 test "an entry with no word is ignored" {
-  expect cases("bir & iki", ["", "&"], [" ", "&"]) == cases("bir & iki")
+  expect cases("bir & iki", Lexicon.new(["", "&"], [" ", "&"])) == cases("bir & iki")
 }
 
 test "a long entry that overlaps itself doesn't take long to match" {
   entry = "Z\nz.".repeat(1000)
   title = entry.repeat(3)
-  expect convert(title, :upper, Lexicon.new(protected: [entry])).text == title
+  expect converted(title, :upper, Lexicon.new(protected: [entry])) == title
 }
 
 test "entries are found when many begin alike" {
   foreign = List.filled_by(40, size => "Calvin Klein {"i".repeat(size + 1)}")
   protected = List.filled_by(40, size => "Timberland{"i".repeat(size)}")
-  names = Lexicon.new(foreign.map(entry => entry[..]), protected.map(entry => entry[..]))
+  names = lexicon_of(foreign, protected)
   (tail, rare) = ("I".repeat(each(0, 1, 20, 40, 41)), each("", " ẞ"))
   title = "CALVIN  KLEIN {tail} Timberland{tail.lower_ascii()} TIMBERLAND{tail}{rare}"
   case = each(Case.all)
@@ -232,13 +239,13 @@ test "entries are found when many begin alike" {
 
 test "a long entry doesn't match a title that ends otherwise" {
   foreign = ["Limited Edition Signature Collection Mini"]
-  expect cases("limited edition signature collection mavi", foreign)
+  expect cases("limited edition signature collection mavi", Lexicon.new(foreign))
     .starts_with("LİMİTED EDİTİON SİGNATURE COLLECTİON MAVİ |")
 }
 
 test "a protected spelling matches only in its listed case when many begin alike" {
   protected = ["a", "b", "c", "d", "e", "f"].map(last => "mavi jeans {last}")
-  expect cases("Mavi Jeans F", [], protected.map(entry => entry[..]))
+  expect cases("Mavi Jeans F", lexicon_of(protected: protected))
     == "MAVİ JEANS F | mavi jeans f | Mavi Jeans F"
 }
 
@@ -254,15 +261,14 @@ test "entries are found wherever a block ends" {
 
 test "a title's only decoration is found wherever a block ends" {
   title = " ".repeat(each(0..=64)) + each("Ⱥ\u{ad}i", "Ⱥi\u{fe0f}")
-  expect convert(title, :upper, Lexicon.new(protected: ["Ⱥi"])).text == title
-  expect not convert(title, :upper, Lexicon.new(foreign: ["Ⱥi"])).text.contains("İ")
+  expect converted(title, :upper, Lexicon.new(protected: ["Ⱥi"])) == title
+  expect not converted(title, :upper, Lexicon.new(foreign: ["Ⱥi"])).contains("İ")
 }
 
 test "offsets follow letters that grow and shrink" {
   cased = convert("iki kış", :upper, Lexicon.new())
   expect cased.text == "İKİ KIŞ"
-  expect [0, 1, 2, 3, 4, 5, 7, 9].filter_map(at => cased.to_output(at)) == [0, 2, 3, 5, 6, 7, 8, 10]
-  expect [0, 2, 3, 5, 6, 7, 8, 10].filter_map(at => cased.to_source(at)) == [0, 1, 2, 3, 4, 5, 7, 9]
+  expect_offsets(cased, [(0, 0), (1, 2), (2, 3), (3, 5), (4, 6), (5, 7), (7, 8), (9, 10)])
 }
 
 test "it matches the plain version wherever a block ends" {
@@ -360,7 +366,7 @@ test "generated titles and entries match the plain version" (seed: u32, count: u
     foreign = List.filled_by(rng.below(8), _ => any_entry(edit rng, words))
     protected = List.filled_by(rng.below(5), _ => any_entry(edit rng, words))
     trace((title, foreign, protected))
-    names = Lexicon.new(foreign.map(entry => entry[..]), protected.map(entry => entry[..]))
+    names = lexicon_of(foreign, protected)
     converter.convert(title, case, names, edit cased)
     expect_plain(cased, plain.convert(title, case, foreign, protected))
   }
@@ -383,8 +389,6 @@ fn any_house_entry(edit rng: random.Rng, words: [Text]) -> Text {
 
   entry
 }
-
-fn strs(entries: [Text]) -> List<Str> { entries.map(entry => entry[..]) }
 
 // Compares a title's three cases with the plain version's. `lists` has the four of a Lexicon.
 fn expect_plain_with(title: Str, lists: [List<Text>; 4], edit converter: Converter) {
@@ -495,7 +499,7 @@ test "a marketplace's titles match the plain version" {
   set_time_limit(120s)
   var feed = Feed.new(1, protected_count: 10, word_count: 100)
   var converter = Converter.new(), cased = Cased.new()
-  names = Lexicon.new(feed.foreign.map(name => name[..]), feed.protected.map(name => name[..]))
+  names = lexicon_of(feed.foreign, feed.protected)
   for _ in 0..150 {
     title = feed.title().text
     for case in Case.all {

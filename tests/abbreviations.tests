@@ -1,16 +1,13 @@
 // Abbreviations, as a caller sees them.
 
 import turkishcase { Lexicon }
-
-fn title_text(title: Str, names: Lexicon = Lexicon.new()) -> Text {
-  turkishcase.convert(title, :title, names).text
-}
+import ./support/calls { converted, expect_offsets, title_text }
 
 test "an abbreviation has its capitals in title text, and is like any word in the other cases" {
   title = "LCD TV ASKI APARATI"
   expect title_text(title) == "LCD TV Askı Aparatı"
-  expect turkishcase.convert(title, :lower, Lexicon.new()).text == "lcd tv askı aparatı"
-  expect turkishcase.convert(title, :upper, Lexicon.new()).text == title
+  expect converted(title, :lower) == "lcd tv askı aparatı"
+  expect converted(title, :upper) == title
 }
 
 test "each word is judged by itself" {
@@ -45,9 +42,7 @@ test "marks and soft hyphens are passed over" {
 test "offsets lead past an abbreviation and back" {
   cased = turkishcase.convert("KILIF PVC İÇ", :title, Lexicon.new())
   expect cased.text == "Kılıf PVC İç"
-  for (source, output) in [(6, 8), (10, 12), (14, 16)] {
-    expect cased.to_output(source) == output and cased.to_source(output) == source
-  }
+  expect_offsets(cased, [(6, 8), (10, 12), (14, 16)])
 }
 
 test "an abbreviation may stand among listed names" {
@@ -65,8 +60,8 @@ test "a house spelling outranks an abbreviation, and a foreign entry doesn't" {
 test "a Roman numeral is an abbreviation" {
   title = "CANON MARK II"
   expect title_text(title) == "Canon Mark II"
-  expect turkishcase.convert(title, :lower, Lexicon.new()).text == "canon mark ıı"
-  expect turkishcase.convert(title, :upper, Lexicon.new()).text == title
+  expect converted(title, :lower) == "canon mark ıı"
+  expect converted(title, :upper) == title
   expect title_text("XVIII. YÜZYIL") == "XVIII. Yüzyıl"
   expect title_text("IV'ÜN") == "IV'ün"
 }
@@ -85,5 +80,5 @@ test "a numeral's I may have decorations, and no other mark" {
 test "a house spelling outranks a numeral, and a foreign entry only mends its lowercase" {
   expect title_text("MARK II", Lexicon.new(foreign_house: ["ii"])) == "Mark ii"
   expect title_text("MARK II", Lexicon.new(["II"])) == "Mark II"
-  expect turkishcase.convert("MARK II", :lower, Lexicon.new(["II"])).text == "mark ii"
+  expect converted("MARK II", :lower, Lexicon.new(["II"])) == "mark ii"
 }

@@ -1,6 +1,7 @@
 // House spellings, as a caller sees them.
 
 import turkishcase { Case, Lexicon }
+import ./support/calls { cases, expect_offsets, title_text }
 
 fn shop(protected: [Str] = ["XL"]) -> Lexicon {
   Lexicon.new(
@@ -9,21 +10,6 @@ fn shop(protected: [Str] = ["XL"]) -> Lexicon {
     foreign_house: ["LC Waikiki", "iPhone", "adidas", "O'Neill", "Hermès", "USB", "XL", "S", "ml"],
     turkish_house: ["ve", "ile", "için", "İGS"],
   )
-}
-
-fn title_text(title: Str, names: Lexicon) -> Text { turkishcase.convert(title, :title, names).text }
-
-// Returns the title in uppercase, lowercase and title text.
-fn cases(title: Str, names: Lexicon) -> Text {
-  Case.all.map(case => copy turkishcase.convert(title, case, names).text).join(" | ")
-}
-
-// Each offset in the title leads to the one that's paired with it, and back again.
-fn expect_offsets(title: Str, case: Case, pairs: [(Int, Int)]) {
-  cased = turkishcase.convert(title, case, shop())
-  for (source, output) in pairs {
-    expect cased.to_output(source) == output and cased.to_source(output) == source
-  }
 }
 
 test "a foreign house spelling has a plain i, however it was typed" {
@@ -47,13 +33,17 @@ test "a house spelling's suffix is treated as any other" {
 }
 
 test "offsets follow a restored letter that changes its size" {
-  expect_offsets("İPHONE'UN KILIFI İLE usb kablo", :title, [(2, 1), (18, 20), (32, 33)])
+  expect_offsets(turkishcase.convert("İPHONE'UN KILIFI İLE usb kablo", :title, shop()), [
+    (2, 1),
+    (18, 20),
+    (32, 33),
+  ])
   expect turkishcase.convert("İPHONE'UN KILIFI İLE usb kablo", :title, shop()).to_output(1) == 0
 }
 
 test "a foreign house spelling loses a combining dot above" {
   expect cases("ADI\u{307}DAS TAYT", shop()) == "ADIDAS TAYT | adidas tayt | adidas Tayt"
-  expect_offsets("ADI\u{307}DAS TAYT", each(Case.all), [(5, 3)])
+  expect_offsets(turkishcase.convert("ADI\u{307}DAS TAYT", each(Case.all), shop()), [(5, 3)])
 }
 
 // Decomposing an underlined İ puts the underline before the dot.
@@ -61,7 +51,10 @@ test "a foreign house spelling loses a dot that a decoration parts from its i" {
   mark = each("\u{332}", "\u{ad}\u{e0100}")
   title = "ADI{mark}\u{307}DAS"
   expect cases(title, shop()) == "ADI{mark}DAS | adi{mark}das | adi{mark}das"
-  expect_offsets(title, each(Case.all), [(3, 3), (5 + mark.size, 3 + mark.size)])
+  expect_offsets(turkishcase.convert(title, each(Case.all), shop()), [
+    (3, 3),
+    (5 + mark.size, 3 + mark.size),
+  ])
   expect cases(title, shop(protected: ["ADİDAS"])) == "{title} | {title} | {title}"
   expect title_text("I{mark}\u{307}LE", shop()) == "i{mark}le"
 }

@@ -1,11 +1,7 @@
 // The micro sign, as a caller sees it.
 
 import turkishcase { Case, Lexicon }
-
-// Returns the title in uppercase, lowercase and title text.
-fn cases(title: Str, names: Lexicon = Lexicon.new()) -> Text {
-  Case.all.map(case => copy turkishcase.convert(title, case, names).text).join(" | ")
-}
+import ./support/calls { cases }
 
 const micro = "\u{b5}"
 const mu = "\u{3bc}"

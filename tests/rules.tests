@@ -3,6 +3,7 @@
 import random
 import turkishcase { Case, Lexicon }
 import unicode
+import ./support/calls { converted, converted_word, lexicon_of, title_text }
 
 type Pair = Int where 0 <= it < 8
 type Letter { pair: Pair, is_capital: Bool }
@@ -18,14 +19,6 @@ fn spelled(word: [Letter], is_capital: fn(Int, Letter) -> Bool) -> Text {
   }
 
   text
-}
-
-// Converts a word between two other texts, and returns the part that the offsets say it became.
-fn converted_word(before: Str, word: Str, after: Str, case: Case, names: Lexicon) -> Text {
-  cased = turkishcase.convert("{before} {word} {after}", case, names)
-  start = cased.to_output(before.size + 1) else panic("the word is in the title")
-  end = cased.to_output(before.size + 1 + word.size) else panic("the word is in the title")
-  cased.text[start..end]
 }
 
 test "a Turkish word keeps its letters" (
@@ -54,8 +47,8 @@ test "an i or I with marks changes as the letter that it spells would by itself"
     if not unicode.category(mark).label.starts_with("M") { continue }
     for typed in ["i{mark}", "I{mark}", "i\u{336}{mark}", "I\u{336}{mark}"] {
       for case in Case.all {
-        alone = turkishcase.convert("{first_letter(typed)}", case, names).text
-        expect first_letter(turkishcase.convert(typed, case, names).text) == first_letter(alone)
+        alone = converted("{first_letter(typed)}", case, names)
+        expect first_letter(converted(typed, case, names)) == first_letter(alone)
       }
     }
   }
@@ -80,8 +73,8 @@ test "a foreign name is spared whichever dotted i its entry was typed with" (see
   for typed in [name, unicode.nfc(name), unicode.nfd(name)] {
     lower = unicode.lower(typed)
     upper = Text.from_chars(lower.char_list().map(unicode.upper_char))  // This leaves ß as it is.
-    expect turkishcase.convert(lower, :upper, names).text == upper
-    expect turkishcase.convert(upper, :lower, names).text == lower
+    expect converted(lower, :upper, names) == upper
+    expect converted(upper, :lower, names) == lower
   }
 }
 
@@ -107,7 +100,7 @@ fn without_case(text: Str) -> Text {
 }
 
 test "only the case of letters changes" (title: Text, case: Case) {
-  expect without_case(turkishcase.convert(title, case, Lexicon.new()).text) == without_case(title)
+  expect without_case(converted(title, case)) == without_case(title)
 }
 
 test "a listed name is spared whatever letter it has, in either case" {
@@ -121,8 +114,8 @@ test "a listed name is spared whatever letter it has, in either case" {
 
   for (one, other) in pairs {
     for (entry, typed) in [(one, other), (other, one)] {
-      expect turkishcase.convert(typed, :upper, Lexicon.new(foreign: [entry])).text.ends_with("I")
-      expect turkishcase.convert(entry, :upper, Lexicon.new(protected: [entry])).text == entry
+      expect converted(typed, :upper, Lexicon.new(foreign: [entry])).ends_with("I")
+      expect converted(entry, :upper, Lexicon.new(protected: [entry])) == entry
     }
   }
 }
@@ -153,10 +146,6 @@ fn any_phrase(edit rng: random.Rng, word_count: Int) -> Text {
     .join("")
 }
 
-fn lexicon_of(foreign: [Text], protected: [Text]) -> Lexicon {
-  Lexicon.new(foreign.map(entry => entry[..]), protected.map(entry => entry[..]))
-}
-
 test "decorating a title or a list changes nothing else" (seed: u32, case: Case) {
   var rng = random.new(seed)
   title = any_phrase(edit rng, rng.below(30))
@@ -168,10 +157,10 @@ test "decorating a title or a list changes nothing else" (seed: u32, case: Case)
     protected.map(entry => decorated(edit rng, entry)),
   )
 
-  wanted = turkishcase.convert(title, case, names).text
+  wanted = converted(title, case, names)
   for typed in [title, decorated(edit rng, title)] {
-    expect undecorated(turkishcase.convert(typed, case, names).text) == wanted
-    expect undecorated(turkishcase.convert(typed, case, decorated_names).text) == wanted
+    expect undecorated(converted(typed, case, names)) == wanted
+    expect undecorated(converted(typed, case, decorated_names)) == wanted
   }
 }
 
@@ -233,10 +222,10 @@ test "typing one apostrophe for another changes nothing else" (seed: u32, case: 
     protected.map(entry => retyped(edit rng, entry)),
   )
 
-  (_, wanted) = apostrophes_and_rest(turkishcase.convert(title, case, names).text)
+  (_, wanted) = apostrophes_and_rest(converted(title, case, names))
   for typed in [title, retyped(edit rng, title)] {
     for lists in [names, retyped_names] {
-      expect apostrophes_and_rest(turkishcase.convert(typed, case, lists).text)
+      expect apostrophes_and_rest(converted(typed, case, lists))
         == (apostrophes_and_rest(typed).0, wanted)
     }
   }
@@ -260,7 +249,7 @@ test "only a first word of four characters or more lets a name follow an apostro
       for case in [Case.upper, Case.lower] {
         before = retyped(edit rng, "{margin}語'")
         apart = turkishcase.convert(name, case, if size >= 4 { names } else { Lexicon.new() })
-        expect turkishcase.convert(before + name, case, names).text == before + apart.text
+        expect converted(before + name, case, names) == before + apart.text
       }
     }
   }
@@ -277,7 +266,7 @@ test "a suffix is treated alike after a word and after each of the fourteen char
   names = Lexicon.new(["in", "fit", "Timberland"], ["iPhone", "Σ"], ["Céline", "Tv"], ["IŞIK"])
   for suffix in ["IN", "TV", any_word(edit rng, 1 + rng.below(5)), any_phrase(edit rng, 1)] {
     ending = decorated(edit rng, retyped(edit rng, "'{suffix} {any_phrase(edit rng, 2)}"))
-    after_word = turkishcase.convert("語{ending}", case, names).text["語".size..]
+    after_word = converted("語{ending}", case, names)["語".size..]
     for closer in closers.chars {
       // The space keeps the suffix out of any code that `before` ends with.
       stem = "{before} {["", "a", "(", "'"][rng.below(4)]}{decorated(edit rng, "{closer}")}"
@@ -295,7 +284,7 @@ test "outside a word, only the fourteen characters take a suffix" {
   for code in 0..0x11_0000 {
     char = Char.of(u32(code)) else continue
     if unicode.category(char).label[0] is 'L' | 'N' { continue }
-    if turkishcase.convert("{char}'a", :title, names).text.ends_with("a") { found.push_char(char) }
+    if title_text("{char}'a", names).ends_with("a") { found.push_char(char) }
   }
 
   expect found == closers
@@ -314,12 +303,12 @@ test "long lists spare each of their names, and no other word" {
   stems = List.filled_by(4000, number => made_up_name(number))
   foreign = stems.flat_map(stem => ["{stem}i", "{stem}x fit"])
   protected = stems.map(stem => "i{stem}X")
-  names = Lexicon.new(foreign.map(name => name[..]), protected.map(name => name[..]))
+  names = lexicon_of(foreign, protected)
   rare = each("", " ẞ")
   for stem in stems {
     title = "{stem}i {stem}x - fit i{stem}X i{stem}x {stem}ii {stem}y fit{rare}"
     big = unicode.upper(stem)
-    expect turkishcase.convert(title, :upper, names).text
+    expect converted(title, :upper, names)
       == "{big}I {big}X - FIT i{stem}X İ{big}X {big}İİ {big}Y FİT{rare}"
   }
 }
@@ -366,15 +355,14 @@ test "an entry spares nothing that only nearly matches it" (seed: u32, is_protec
   for miss in near_misses(entry) + if is_protected { other_spellings(entry) } else { [] } {
     if " {miss} ".contains(" {entry} ") { continue }
     title = "Ii {miss.replace(" ", gap)}{after}"
-    expect turkishcase.convert(title, :upper, names).text
-      == turkishcase.convert(title, :upper, no_names).text
+    expect converted(title, :upper, names) == converted(title, :upper, no_names)
   }
 
   // The entry itself is spared, and the words around it aren't.
   typed = entry.replace(" ", gap)
-  expect turkishcase.convert("Ii {typed}{after}", :upper, names).text
+  expect converted("Ii {typed}{after}", :upper, names)
     == "Iİ {if is_protected { typed } else { unicode.upper(typed) }}"
-      + turkishcase.convert(after, :upper, no_names).text
+      + converted(after, :upper, no_names)
 }
 
 // Types each letter in either case. With `is_foreign`, it also types each i with any dot or none.
@@ -420,12 +408,9 @@ test "a word that no house spelling matches comes out as it would without them" 
   (foreign, protected) = (["fit in", "Céline"], ["iPhone"])
   names = Lexicon.new(foreign, protected, ["aDIDAS", "fit xx", "TIMBERLAN"], ["ve", "Işik"])
   (before, after) = (any_phrase(edit rng, rng.below(20)), any_phrase(edit rng, rng.below(20)))
-  without = [before, after].map(
-    part => copy turkishcase.convert(part, case, Lexicon.new(foreign, protected)).text
-  )
-  restored = turkishcase.convert("ADİDAS VE", case, names).text
-  expect turkishcase.convert("{before} ADİDAS VE {after}", case, names).text
-    == without.join(" {restored} ")
+  without = [before, after].map(part => converted(part, case, Lexicon.new(foreign, protected)))
+  restored = converted("ADİDAS VE", case, names)
+  expect converted("{before} ADİDAS VE {after}", case, names) == without.join(" {restored} ")
 }
 
 test "a house spelling restores nothing that only nearly matches it" (seed: u32, is_foreign: Bool) {
@@ -434,17 +419,15 @@ test "a house spelling restores nothing that only nearly matches it" (seed: u32,
   words = "i şİ fIt mini LIMITED éditıon collectioN timberlandÇizmesi".words().list()
   entry = List.filled_by(1 + rng.below(9), _ => words[rng.below(words.size)]).join(" ")
   entries = List.filled_by(rng.below(2) * 6, number => "{entry} x {made_up_name(number)}") + [entry]
-  listed = entries.map(text => text[..])
   names = if is_foreign {
-    Lexicon.new(foreign_house: listed)
+    lexicon_of(foreign_house: entries)
   } else {
-    Lexicon.new(turkish_house: listed)
+    lexicon_of(turkish_house: entries)
   }
 
   for miss in near_misses(entry) {
     if " {without_case(miss)} ".contains(" {without_case(entry)} ") { continue }
-    expect turkishcase.convert(miss, :title, names).text
-      == turkishcase.convert(miss, :title, Lexicon.new()).text
+    expect title_text(miss, names) == title_text(miss)
   }
 }
 
@@ -452,14 +435,11 @@ test "25,000 house spellings are each restored, and no word that's like them" {
   set_time_limit(120s)
   stems = List.filled_by(12_500, number => made_up_name(number))
   (foreign, turkish) = (stems.map(stem => "i{stem}X"), stems.map(stem => "ı{stem} İLE"))
-  names = Lexicon.new(
-    foreign_house: foreign.map(name => name[..]),
-    turkish_house: turkish.map(name => name[..]),
-  )
+  names = lexicon_of(foreign_house: foreign, turkish_house: turkish)
 
   for stem in stems {
     big = unicode.upper(stem)
-    expect turkishcase.convert("İ{big}X I{big} ile İ{big}Y İ{big} ile", :title, names).text
+    expect title_text("İ{big}X I{big} ile İ{big}Y İ{big} ile", names)
       == "i{stem}X ı{stem} İLE İ{stem}y İ{stem} İle"
   }
 }
@@ -472,9 +452,7 @@ test "only the 23 consonants make an abbreviation" {
   for code in 0..0x11_0000 {
     letter = Char.of(u32(code)) else continue
     if not unicode.is_letter(letter) { continue }
-    if turkishcase.convert("B{letter}B", :title, names).text.ends_with("B") {
-      consonants.push_char(letter)
-    }
+    if title_text("B{letter}B", names).ends_with("B") { consonants.push_char(letter) }
   }
 
   expect consonants == "BCDFGHJKLMNPQRSTVWXZÇĞŞ"
@@ -498,10 +476,10 @@ test "an abbreviation is unaltered, and a word that's nearly one loses its capit
   others = "AEIİOÖUÜYÉÑŠЖbçğş".char_list()
   word[rng.below(word.size)] = others[rng.below(others.size)]
   near = decorated(edit rng, Text.from_chars(word))
-  lowercase = turkishcase.convert(near, :lower, names).text
+  lowercase = converted(near, :lower, names)
   is_numeral = word.all(letter => letter is 'I' | 'V' | 'X')
   expect converted_word(before, near, after, :title, names)
-    == if is_numeral { near } else { turkishcase.convert(lowercase, :title, names).text }
+    == if is_numeral { near } else { title_text(lowercase, names) }
 }
 
 test "only I, V and X make a numeral, and only a decoration may follow its I" {
@@ -512,13 +490,12 @@ test "only I, V and X make a numeral, and only a decoration may follow its I" {
     char = Char.of(u32(code)) else continue
     group = unicode.category(char).label[0]
     if group is not 'L' | 'M' { continue }
-    keeps_capital = turkishcase.convert("XI{char}V", :title, names).text.ends_with("V")
+    keeps_capital = title_text("XI{char}V", names).ends_with("V")
     if keeps_capital and group == 'L' { found.push_char(char) }
 
     // A decoration is a mark that doesn't keep an entry from matching.
     if group == 'M' {
-      expect keeps_capital
-        == turkishcase.convert("x{char}i", :upper, Lexicon.new(["xi"])).text.ends_with("I")
+      expect keeps_capital == converted("x{char}i", :upper, Lexicon.new(["xi"])).ends_with("I")
     }
   }
 
@@ -541,9 +518,8 @@ test "a numeral is unaltered, and a word that's nearly one loses its capitals" (
   others = "L M A İ Î I\u{307} I\u{302} I\u{332}\u{301} i ı v x".words().list()
   word.insert(rng.below(word.size + 1), others[rng.below(others.size)])
   near = word.join("")
-  lowercase = turkishcase.convert(near, :lower, names).text
-  expect converted_word(before, near, after, :title, names)
-    == turkishcase.convert(lowercase, :title, names).text
+  lowercase = converted(near, :lower, names)
+  expect converted_word(before, near, after, :title, names) == title_text(lowercase, names)
 }
 
 // The word may be a suffix or on any list, so long as no house spelling has a capital for the sign.
@@ -568,7 +544,7 @@ test "a Greek mu stays small just before an ASCII letter, past any marks" {
   for code in 0..0x11_0000 {
     next = Char.of(u32(code)) else continue
     if unicode.category(next).label[0] == 'N' { continue }  // That makes a code, which is kept.
-    if turkishcase.convert("\u{3bc}{marks}{next} a", :upper, names).text.starts_with("\u{3bc}") {
+    if converted("\u{3bc}{marks}{next} a", :upper, names).starts_with("\u{3bc}") {
       found.push_char(next)
     }
   }

@@ -1,15 +1,9 @@
 // Suffixes after a full stop or a symbol, as a caller sees them.
 
 import turkishcase { Case, Lexicon }
+import ./support/calls { cases, title_text }
 
 fn shop() -> Lexicon { Lexicon.new(["Calvin Klein", "Nike", "in"], ["Hermès"]) }
-
-fn title_text(title: Str) -> Text { turkishcase.convert(title, :title, Lexicon.new()).text }
-
-// Returns the title in uppercase, lowercase and title text.
-fn cases(title: Str) -> Text {
-  Case.all.map(case => copy turkishcase.convert(title, case, shop()).text).join(" | ")
-}
 
 test "a suffix after a full stop or a symbol has no capital in title text" {
   expect title_text("U.S. Polo Assn.'in gömleği") == "U.S. Polo Assn.'in Gömleği"
@@ -21,12 +15,13 @@ test "a suffix after a full stop or a symbol has no capital in title text" {
 }
 
 test "a suffix after a symbol is Turkish, even if it's listed" {
-  expect cases("Calvin Klein®'in") == "CALVIN KLEIN®'İN | calvin klein®'in | Calvin Klein®'in"
-  expect cases("NIKE™'IN") == "NIKE™'IN | nike™'ın | Nike™'ın"
+  expect cases("Calvin Klein®'in", shop())
+    == "CALVIN KLEIN®'İN | calvin klein®'in | Calvin Klein®'in"
+  expect cases("NIKE™'IN", shop()) == "NIKE™'IN | nike™'ın | Nike™'ın"
 }
 
 test "a long enough name is spared after a full stop and an apostrophe" {
-  expect cases("Dr.'Hermès").starts_with("DR.'Hermès |")
+  expect cases("Dr.'Hermès", shop()).starts_with("DR.'Hermès |")
 }
 
 test "a quote opens after any other character, and is misread after a full stop" {
@@ -36,5 +31,5 @@ test "a quote opens after any other character, and is misread after a full stop"
 }
 
 test "a symbol doesn't join a suffix to a code" {
-  expect cases("100₺'LİK 3.'LÜ") == "100₺'LİK 3.'LÜ | 100₺'lik 3.'LÜ | 100₺'lik 3.'LÜ"
+  expect cases("100₺'LİK 3.'LÜ", shop()) == "100₺'LİK 3.'LÜ | 100₺'lik 3.'LÜ | 100₺'lik 3.'LÜ"
 }
