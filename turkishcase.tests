@@ -3,6 +3,7 @@ import unicode
 import ./bench/feed { Feed }
 import ./plain
 import ./tests/support/calls { cases, converted, expect_offsets, lexicon_of, strs, title_text }
+import ./tests/support/characters { all_characters }
 
 // Compares the text, and every offset in both directions, with the plain version's.
 fn expect_plain(cased: Cased, answer: plain.Answer) {
@@ -448,8 +449,7 @@ test "house spellings match the plain version when many begin alike" {
 test "every character that has a case matches the plain version in a house spelling" {
   set_time_limit(120s)
   var converter = Converter.new()
-  for code in 0..0x11_0000 {
-    char = Char.of(u32(code)) else continue
+  for char in all_characters() {
     (upper, lower) = (unicode.upper_char(char), unicode.lower_char(char))
     if upper == char and lower == char and char != 'ß' { continue }
     title = "{char}{char}ı {upper}{lower}ı x{char}{char}"
@@ -513,9 +513,8 @@ test "every character that has a case, and all of two bytes, match the plain ver
   set_time_limit(120s)
   case = each(Case.all)
   var title = ""
-  for code in 0..0x11_0000 {
-    char = Char.of(u32(code)) else continue
-    if code < 0x800 or unicode.upper_char(char) != char or unicode.lower_char(char) != char {
+  for char in all_characters() {
+    if Int(char) < 0x800 or unicode.upper_char(char) != char or unicode.lower_char(char) != char {
       title.add("{char}a{char} ")
     }
   }
@@ -526,8 +525,7 @@ test "every character that has a case, and all of two bytes, match the plain ver
 // Returns the first character of each Unicode category in each size that UTF-8 has.
 fn one_of_each_category() -> List<Char> {
   var seen = Set<(unicode.Category, Int)>(), found = List<Char>()
-  for code in 0..0x11_0000 {
-    char = Char.of(u32(code)) else continue
+  for char in all_characters() {
     if seen.add((unicode.category(char), char.utf8_size())) { found.push(char) }
   }
 
@@ -537,8 +535,7 @@ fn one_of_each_category() -> List<Char> {
 test "every mark matches the plain version, in a name and after an i" {
   set_time_limit(120s)
   names = Lexicon.new(["fit"], ["xL"])
-  for code in 0..0x11_0000 {
-    mark = Char.of(u32(code)) else continue
+  for mark in all_characters() {
     if letters.kind(mark) is not :mark { continue }
     title = "fit{mark} x{mark}L i{mark}"
     expect_plain(convert(title, :upper, names), plain.convert(title, :upper, ["fit"], ["xL"]))

@@ -1,3 +1,5 @@
+import /tests/support/characters { all_characters }
+
 test kind {
   'ş'       => :letter
   '語'      => :letter
@@ -14,8 +16,7 @@ test kind {
 test "a character's kind follows the first letter of its Unicode category" {
   set_time_limit(120s)
   var exceptions = ""
-  for code in 0..0x11_0000 {
-    char = Char.of(u32(code)) else continue
+  for char in all_characters() {
     usual: Kind = match unicode.category(char).label[0] {
       'L' => :letter
       'N' => :digit

@@ -4,6 +4,7 @@ import random
 import turkishcase { Case, Lexicon }
 import unicode
 import ./support/calls { converted, converted_word, lexicon_of, title_text }
+import ./support/characters { all_characters }
 
 type Pair = Int where 0 <= it < 8
 type Letter { pair: Pair, is_capital: Bool }
@@ -42,8 +43,7 @@ fn first_letter(text: Str) -> Char { unicode.nfc(text).char_list()[0] }
 test "an i or I with marks changes as the letter that it spells would by itself" {
   set_time_limit(120s)
   names = Lexicon.new()
-  for code in 0..0x11_0000 {
-    mark = Char.of(u32(code)) else continue
+  for mark in all_characters() {
     if not unicode.category(mark).label.starts_with("M") { continue }
     for typed in ["i{mark}", "I{mark}", "i\u{336}{mark}", "I\u{336}{mark}"] {
       for case in Case.all {
@@ -106,8 +106,7 @@ test "only the case of letters changes" (title: Text, case: Case) {
 test "a listed name is spared whatever letter it has, in either case" {
   set_time_limit(120s)
   var pairs = List<(Text, Text)>()
-  for code in 0..0x11_0000 {
-    letter = Char.of(u32(code)) else continue
+  for letter in all_characters() {
     folded = unicode.fold_char(letter)
     if folded != letter and unicode.is_letter(letter) { pairs.push(("{letter}i", "{folded}i")) }
   }
@@ -281,8 +280,7 @@ test "outside a word, only the fourteen characters take a suffix" {
   set_time_limit(120s)
   names = Lexicon.new()
   var found = ""
-  for code in 0..0x11_0000 {
-    char = Char.of(u32(code)) else continue
+  for char in all_characters() {
     if unicode.category(char).label[0] is 'L' | 'N' { continue }
     if title_text("{char}'a", names).ends_with("a") { found.push_char(char) }
   }
@@ -449,8 +447,7 @@ test "only the 23 consonants make an abbreviation" {
   set_time_limit(120s)
   names = Lexicon.new()
   var consonants = ""
-  for code in 0..0x11_0000 {
-    letter = Char.of(u32(code)) else continue
+  for letter in all_characters() {
     if not unicode.is_letter(letter) { continue }
     if title_text("B{letter}B", names).ends_with("B") { consonants.push_char(letter) }
   }
@@ -486,8 +483,7 @@ test "only I, V and X make a numeral, and only a decoration may follow its I" {
   set_time_limit(120s)
   names = Lexicon.new()
   var found = ""
-  for code in 0..0x11_0000 {
-    char = Char.of(u32(code)) else continue
+  for char in all_characters() {
     group = unicode.category(char).label[0]
     if group is not 'L' | 'M' { continue }
     keeps_capital = title_text("XI{char}V", names).ends_with("V")
@@ -541,8 +537,7 @@ test "a Greek mu stays small just before an ASCII letter, past any marks" {
   names = Lexicon.new()
   marks = each("", "\u{301}\u{ad}")
   var found = ""
-  for code in 0..0x11_0000 {
-    next = Char.of(u32(code)) else continue
+  for next in all_characters() {
     if unicode.category(next).label[0] == 'N' { continue }  // That makes a code, which is kept.
     if converted("\u{3bc}{marks}{next} a", :upper, names).starts_with("\u{3bc}") {
       found.push_char(next)
