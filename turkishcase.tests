@@ -4,22 +4,7 @@ import ./bench/feed { Feed }
 import ./plain
 import ./tests/support/calls { cases, converted, expect_offsets, lexicon_of, strs, title_text }
 import ./tests/support/characters { all_characters }
-
-// Compares the text, and every offset in both directions, with the plain version's.
-fn expect_plain(cased: Cased, answer: plain.Answer) {
-  expect cased.text == answer.text
-  for index in 1..answer.places.size {
-    (source, output) = answer.places[index - 1]
-    (source_end, output_end) = answer.places[index]
-    for at in source..source_end { expect cased.to_output(at) == output }
-    for at in output..output_end { expect cased.to_source(at) == source }
-  }
-
-  (source_size, output_size) = answer.places[answer.places.size - 1]
-  expect cased.to_output(source_size) == output_size and cased.to_source(output_size) == source_size
-  expect cased.to_output(-1) is none and cased.to_output(source_size + 1) is none
-  expect cased.to_source(-1) is none and cased.to_source(output_size + 1) is none
-}
+import ./tests/support/comparing { Lists, expect_answer, expect_plain, expect_plain_with }
 
 test "Turkish words keep their dots, and gain none" {
   expect cases("kırmızı İPEK") == "KIRMIZI İPEK | kırmızı ipek | Kırmızı İpek"
@@ -231,11 +216,9 @@ test "a long entry that overlaps itself doesn't take long to match" {
 test "entries are found when many begin alike" {
   foreign = List.filled_by(40, size => "Calvin Klein {"i".repeat(size + 1)}")
   protected = List.filled_by(40, size => "Timberland{"i".repeat(size)}")
-  names = lexicon_of(foreign, protected)
   (tail, rare) = ("I".repeat(each(0, 1, 20, 40, 41)), each("", " ẞ"))
   title = "CALVIN  KLEIN {tail} Timberland{tail.lower_ascii()} TIMBERLAND{tail}{rare}"
-  case = each(Case.all)
-  expect_plain(convert(title, case, names), plain.convert(title, case, foreign, protected))
+  expect_plain(title, Lists { foreign, protected })
 }
 
 test "a long entry doesn't match a title that ends otherwise" {
@@ -253,11 +236,8 @@ test "a protected spelling matches only in its listed case when many begin alike
 test "entries are found wherever a block ends" {
   long = "Mi".repeat(70)
   title = " ".repeat(each(0..=64)) + "FIT Çiğli TIMBERLAND’in {long} x{long} Di\u{212a} LC Waikiki"
-  case = each(Case.all)
-  expect_plain(
-    convert(title, case, Lexicon.new(["fit", "timberland", long, "dik"], ["Çiğli", "LC Waikiki"])),
-    plain.convert(title, case, ["fit", "timberland", long, "dik"], ["Çiğli", "LC Waikiki"]),
-  )
+  lists = Lists { foreign: ["fit", "timberland", long, "dik"], protected: ["Çiğli", "LC Waikiki"] }
+  expect_plain(title, lists)
 }
 
 test "a title's only decoration is found wherever a block ends" {
@@ -274,46 +254,39 @@ test "offsets follow letters that grow and shrink" {
 
 test "it matches the plain version wherever a block ends" {
   title = " ".repeat(each(0..=64)) + "ıİş'İ’i I\u{307}Ⱥⱥ\u{212a}𐐨 ΑΣ a-é/1 çI\u{302} iI"
-  case = each(Case.all)
-  expect_plain(convert(title, case, Lexicon.new()), plain.convert(title, case, [], []))
+  expect_plain(title)
 }
 
 test "a dot that's parted from its i matches the plain version wherever a block ends" {
   dot = each("\u{332}", "\u{ad}\u{e0100}", "\u{336}".repeat(40)) + "\u{307}"
   title =
     " ".repeat(each(0..=64)) + "I{dot}I{dot}{dot} a'i{dot} ı{dot} I\u{307}{dot} fi{dot}t xi{dot}"
-  var converter = Converter.new()
-  expect_plain_with(title, [["fi\u{307}t"], [], [], ["xİ"]], edit converter)
+  expect_plain(title, Lists { foreign: ["fi\u{307}t"], turkish_house: ["xİ"] })
 }
 
 test "every apostrophe matches the plain version wherever a block ends" {
   a = each("'", "’", "`", "´", "‘", "\u{2bc}")
   title = " ".repeat(each(0..=64)) + "d{a}issey{a}in {a}ip{a}{a}ip ß{a}S ®{a}ip 3{a}lü ΑΣ{a}\u{ad}i"
-  names = Lexicon.new(["Issey", "in"], ["S"])
-  for case in Case.all {
-    expect_plain(convert(title, case, names), plain.convert(title, case, ["Issey", "in"], ["S"]))
-  }
+  expect_plain(title, Lists { foreign: ["Issey", "in"], protected: ["S"] })
 }
 
 test "a suffix after a symbol matches the plain version wherever a block ends" {
   a = each("'", "’")
   title = " ".repeat(each(0..=64))
     + "a.{a}in ₺{a}issey %\u{332}{a}S ®\u{fe0f}\u{332}{a}\u{ad}TV ×\u{332}{a}in !{a}{a}in ”é{a}in"
-  var converter = Converter.new()
-  expect_plain_with(title, [["Issey", "in"], ["S"], [], []], edit converter)
+  expect_plain(title, Lists { foreign: ["Issey", "in"], protected: ["S"] })
 }
 
 test "it matches the plain version when every letter changes its size" {
   title = each("i", "I", "ı", "İ", "Ⱥ", "ⱥ", "\u{212a}", "I\u{307}").repeat(each(63, 64, 200))
-  case = each(Case.all)
-  expect_plain(convert(title, case, Lexicon.new()), plain.convert(title, case, [], []))
+  expect_plain(title)
 }
 
 test "a Converter forgets each title" (titles: List<(Text, Case)>) {
   var converter = Converter.new(), cased = Cased.new()
   for (title, case) in titles {
     converter.convert(title, case, Lexicon.new(), edit cased)
-    expect_plain(cased, plain.convert(title, case, [], []))
+    expect_answer(cased, plain.convert(title, case, [], []))
   }
 }
 
@@ -323,7 +296,7 @@ test "a Converter goes between short and long titles, changed or not" {
   for count in [30, 1, 12, 0, 11, 40, 13] {
     for title in ["nike içlik ışık ".repeat(count), "KAZAK 2XL ŞAL ÖRGÜ".repeat(count)] {
       converter.convert(title, :upper, names, edit cased)
-      expect_plain(cased, plain.convert(title, :upper, ["Nike"], []))
+      expect_answer(cased, plain.convert(title, :upper, ["Nike"], []))
     }
   }
 }
@@ -357,7 +330,8 @@ fn any_entry(edit rng: random.Rng, words: [Text]) -> Text {
   }
 }
 
-test "generated titles and entries match the plain version" (seed: u32, count: u8, case: Case) {
+test "generated titles and entries match the plain version" (seed: u32, count: u8) {
+  set_time_limit(120s)
   var rng = random.new(seed), converter = Converter.new(), cased = Cased.new()
 
   // Less is done for a title with no i, and more for one with a rare letter.
@@ -367,9 +341,7 @@ test "generated titles and entries match the plain version" (seed: u32, count: u
     foreign = List.filled_by(rng.below(8), _ => any_entry(edit rng, words))
     protected = List.filled_by(rng.below(5), _ => any_entry(edit rng, words))
     trace((title, foreign, protected))
-    names = lexicon_of(foreign, protected)
-    converter.convert(title, case, names, edit cased)
-    expect_plain(cased, plain.convert(title, case, foreign, protected))
+    expect_plain_with(title, Lists { foreign, protected }, edit converter, edit cased)
   }
 }
 
@@ -391,19 +363,9 @@ fn any_house_entry(edit rng: random.Rng, words: [Text]) -> Text {
   entry
 }
 
-// Compares a title's three cases with the plain version's. `lists` has the four of a Lexicon.
-fn expect_plain_with(title: Str, lists: [List<Text>; 4], edit converter: Converter) {
-  names = Lexicon.new(strs(lists[0]), strs(lists[1]), strs(lists[2]), strs(lists[3]))
-  var cased = Cased.new()
-  for case in Case.all {
-    converter.convert(title, case, names, edit cased)
-    expect_plain(cased, plain.convert(title, case, lists[0], lists[1], lists[2], lists[3]))
-  }
-}
-
 test "generated titles and house spellings match the plain version" (seed: u32, count: u8) {
   set_time_limit(120s)
-  var rng = random.new(seed), converter = Converter.new()
+  var rng = random.new(seed), converter = Converter.new(), cased = Cased.new()
   dotted = "i\u{307} I\u{307}n I\u{332}\u{307} i\u{ad}\u{307}"
 
   // With very few pieces, the matches often overlap and tie.
@@ -414,15 +376,15 @@ test "generated titles and house spellings match the plain version" (seed: u32, 
     "{common_pieces} {dotted} {rare_pieces}",
   ] {
     words = any_words(edit rng, 1 + count % 60, pieces.words().list())
-    lists = [
-      List.filled_by(rng.below(4), _ => any_entry(edit rng, words)),
-      List.filled_by(rng.below(3), _ => any_entry(edit rng, words)),
-      List.filled_by(rng.below(8), _ => any_house_entry(edit rng, words)),
-      List.filled_by(rng.below(8), _ => any_house_entry(edit rng, words)),
-    ]
+    lists = Lists {
+      foreign: List.filled_by(rng.below(4), _ => any_entry(edit rng, words)),
+      protected: List.filled_by(rng.below(3), _ => any_entry(edit rng, words)),
+      foreign_house: List.filled_by(rng.below(8), _ => any_house_entry(edit rng, words)),
+      turkish_house: List.filled_by(rng.below(8), _ => any_house_entry(edit rng, words)),
+    }
 
     trace((words.join(""), lists))
-    expect_plain_with(words.join(""), lists, edit converter)
+    expect_plain_with(words.join(""), lists, edit converter, edit cased)
   }
 }
 
@@ -434,33 +396,32 @@ test "house spellings match the plain version wherever a block ends" {
   )
   foreign: List<Text> = ["LC Waikiki", "iPhone", "Mi".repeat(50), "iIi", "Ⱥk"]
   turkish: List<Text> = ["ÇıĞ", "ile", "Ǆǅ", "GROẞ", "\u{39c}\u{b5}G"]
-  var converter = Converter.new()
-  expect_plain_with(" ".repeat(each(0..=64)) + words, [[], [], foreign, turkish], edit converter)
+  title = " ".repeat(each(0..=64)) + words
+  expect_plain(title, Lists { foreign_house: foreign, turkish_house: turkish })
 }
 
 test "house spellings match the plain version when many begin alike" {
   foreign = List.filled_by(30, size => "Calvin KLEIN {"iI".repeat(size + 1)}")
   turkish = List.filled_by(30, size => "calvin klein {"Iı".repeat(2 * size + 1)}")
   title = "CALVİN - KLEİN {each("I", "İ").repeat(each(2, 4, 58, 60, 62))}"
-  var converter = Converter.new()
-  expect_plain_with(title, [[], [], foreign, turkish], edit converter)
+  expect_plain(title, Lists { foreign_house: foreign, turkish_house: turkish })
 }
 
 test "every character that has a case matches the plain version in a house spelling" {
   set_time_limit(120s)
-  var converter = Converter.new()
+  var converter = Converter.new(), cased = Cased.new()
   for char in all_characters() {
     (upper, lower) = (unicode.upper_char(char), unicode.lower_char(char))
     if upper == char and lower == char and char != 'ß' { continue }
     title = "{char}{char}ı {upper}{lower}ı x{char}{char}"
-    lists: [List<Text>; 4] = [[], [], ["{char}{lower}i"], ["x{upper}{char}"]]
-    expect_plain_with(title, lists, edit converter)
+    lists = Lists { foreign_house: ["{char}{lower}i"], turkish_house: ["x{upper}{char}"] }
+    expect_plain_with(title, lists, edit converter, edit cased)
   }
 }
 
 test "generated abbreviations match the plain version" (seed: u32, count: u8) {
   set_time_limit(120s)
-  var rng = random.new(seed), converter = Converter.new()
+  var rng = random.new(seed), converter = Converter.new(), cased = Cased.new()
   consonants = "B TV PVC Ç Ğ Ş ŞRJ {"XL".repeat(20)}"
   for pieces in [
     "{consonants} A Y İ Ö k ş 7",
@@ -470,8 +431,15 @@ test "generated abbreviations match the plain version" (seed: u32, count: u8) {
     words = any_words(edit rng, 1 + count % 60, pieces.words().list())
     entries = List.filled_by(4, _ => List.filled_by(rng.below(3), _ => any_entry(edit rng, words)))
     trace((words.join(""), entries))
-    for lists in [[[], [], [], []], [entries[0], entries[1], entries[2], entries[3]]] {
-      expect_plain_with(words.join(""), lists, edit converter)
+    drawn = Lists {
+      foreign: entries[0],
+      protected: entries[1],
+      foreign_house: entries[2],
+      turkish_house: entries[3],
+    }
+
+    for lists in [Lists {}, drawn] {
+      expect_plain_with(words.join(""), lists, edit converter, edit cased)
     }
   }
 }
@@ -481,7 +449,7 @@ test "abbreviations match the plain version wherever a block ends" {
   words =
     each("TV", "ÇĞŞ BÇ BÖ BÇa aBÇ TV'LL S\u{327}R\u{ad} BCẞ", "{long} {long}A A{long} a'{long}")
   title = " ".repeat(each(0..=64)) + words
-  expect_plain(convert(title, :title, Lexicon.new()), plain.convert(title, :title, [], []))
+  expect_plain(title)
 }
 
 test "numerals match the plain version wherever a block ends" {
@@ -492,26 +460,21 @@ test "numerals match the plain version wherever a block ends" {
     "{long} {long}L L{long} a'{long} {long}\u{302}",
   )
   title = " ".repeat(each(0..=64)) + words
-  expect_plain(convert(title, :title, Lexicon.new()), plain.convert(title, :title, [], []))
+  expect_plain(title)
 }
 
 test "a marketplace's titles match the plain version" {
   set_time_limit(120s)
   var feed = Feed.new(1, protected_count: 10, word_count: 100)
   var converter = Converter.new(), cased = Cased.new()
-  names = lexicon_of(feed.foreign, feed.protected)
+  lists = Lists { foreign: feed.foreign, protected: feed.protected }
   for _ in 0..150 {
-    title = feed.title().text
-    for case in Case.all {
-      converter.convert(title, case, names, edit cased)
-      expect_plain(cased, plain.convert(title, case, feed.foreign, feed.protected))
-    }
+    expect_plain_with(feed.title().text, lists, edit converter, edit cased)
   }
 }
 
 test "every character that has a case, and all of two bytes, match the plain version" {
   set_time_limit(120s)
-  case = each(Case.all)
   var title = ""
   for char in all_characters() {
     if Int(char) < 0x800 or unicode.upper_char(char) != char or unicode.lower_char(char) != char {
@@ -519,7 +482,7 @@ test "every character that has a case, and all of two bytes, match the plain ver
     }
   }
 
-  expect_plain(convert(title, case, Lexicon.new()), plain.convert(title, case, [], []))
+  expect_plain(title)
 }
 
 // Returns the first character of each Unicode category in each size that UTF-8 has.
@@ -534,11 +497,11 @@ fn one_of_each_category() -> List<Char> {
 
 test "every mark matches the plain version, in a name and after an i" {
   set_time_limit(120s)
-  names = Lexicon.new(["fit"], ["xL"])
+  lists = Lists { foreign: ["fit"], protected: ["xL"] }
   for mark in all_characters() {
     if letters.kind(mark) is not :mark { continue }
     title = "fit{mark} x{mark}L i{mark}"
-    expect_plain(convert(title, :upper, names), plain.convert(title, :upper, ["fit"], ["xL"]))
+    expect_plain(title, lists)
   }
 }
 
@@ -546,9 +509,6 @@ test "a character of every category matches the plain version, wherever it is in
   set_time_limit(120s)
   for c in one_of_each_category() {
     title = "{c}aB aB{c}cD i{c} I{c} 1{c}aB aB{c}1 a-{c}-1 a{c}'iI a'{c}iI ΑΣ{c} Fit{c}in Xi{c}Yi"
-    names = Lexicon.new(["fit in"], ["Xi{c}Yi"])
-    for case in Case.all {
-      expect_plain(convert(title, case, names), plain.convert(title, case, ["fit in"], ["Xi{c}Yi"]))
-    }
+    expect_plain(title, Lists { foreign: ["fit in"], protected: ["Xi{c}Yi"] })
   }
 }
