@@ -5,22 +5,11 @@ import turkishcase { Case, Lexicon }
 import unicode
 import ./support/calls { converted, converted_word, lexicon_of, title_text }
 import ./support/characters { all_characters }
-
-type Pair = Int where 0 <= it < 8
-type Letter { pair: Pair, is_capital: Bool }
-
-const small = "iıaçğşök"
-const capital = "İIAÇĞŞÖK"
-
-fn spelled(word: [Letter], is_capital: fn(Int, Letter) -> Bool) -> Text {
-  var text = ""
-  for at, letter in word {
-    alphabet = if is_capital(at, letter) { capital } else { small }
-    text.push_char(alphabet.char_list()[letter.pair])
-  }
-
-  text
+import ./support/variants {
+  apostrophes_and_rest, decorated, decorations, mistyped, near_misses, other_spellings, retyped,
+  undecorated, without_case,
 }
+import ./support/words { Letter, any_phrase, any_word, made_up_name, spelled }
 
 test "a Turkish word keeps its letters" (
   before: Text,
@@ -95,10 +84,6 @@ test "a word with a digit is never altered" (
   expect converted_word(before, word, before, case, Lexicon.new(foreign: [word])) == word
 }
 
-fn without_case(text: Str) -> Text {
-  unicode.fold_simple(text.replace("\u{307}", "").replace("İ", "i").replace("ı", "i"))
-}
-
 test "only the case of letters changes" (title: Text, case: Case) {
   expect without_case(converted(title, case)) == without_case(title)
 }
@@ -117,32 +102,6 @@ test "a listed name is spared whatever letter it has, in either case" {
       expect converted(entry, :upper, Lexicon.new(protected: [entry])) == entry
     }
   }
-}
-
-// A soft hyphen, a grapheme joiner, two variation selectors, three lines and a keycap.
-const decorations = "\u{ad}\u{34f}\u{fe0f}\u{e0100}\u{305}\u{332}\u{336}\u{20e3}"
-
-fn decorated(edit rng: random.Rng, text: Str) -> Text {
-  marks = decorations.char_list()
-  var result = ""
-  for char in text.chars {
-    result.push_char(char)
-    while rng.below(4) == 0 { result.push_char(marks[rng.below(marks.size)]) }
-  }
-
-  result
-}
-
-fn undecorated(text: Str) -> Text {
-  Text.from_chars(text.char_list().filter(char => not decorations.contains("{char}")))
-}
-
-fn any_phrase(edit rng: random.Rng, word_count: Int) -> Text {
-  words = "fit FIT in IN iPhone Işık Céline CE\u{301}LINE ΟΔΟΣ Σ TIMBERLAND 2xL".words().list()
-  gaps = [" ", " ", " ", "-", "'", "’", " ❤ "]
-  List
-    .filled_by(word_count, _ => words[rng.below(words.size)] + gaps[rng.below(gaps.size)])
-    .join("")
 }
 
 test "decorating a title or a list changes nothing else" (seed: u32, case: Case) {
@@ -192,23 +151,6 @@ test "decorations between an i and its dot change nothing else about a small let
   expect converted_word(before, typed, after, case, names) == wanted
 }
 
-const apostrophes = "'’`´‘\u{2bc}"
-
-// Types each apostrophe as any of the six.
-fn retyped(edit rng: random.Rng, text: Str) -> Text {
-  choices = apostrophes.char_list()
-  Text.from_chars(text.char_list().map(char => {
-    if choices.has(char) { choices[rng.below(choices.size)] } else { char }
-  }))
-}
-
-// Returns the apostrophes as they're typed, and the text with a ' for each.
-fn apostrophes_and_rest(text: Str) -> (List<Char>, Text) {
-  (chars, choices) = (text.char_list(), apostrophes.char_list())
-  rest = Text.from_chars(chars.map(char => if choices.has(char) { '\'' } else { char }))
-  (chars.filter(char => choices.has(char)), rest)
-}
-
 test "typing one apostrophe for another changes nothing else" (seed: u32, case: Case) {
   var rng = random.new(seed)
   quoted = "'{any_phrase(edit rng, 2)}' {decorated(edit rng, any_phrase(edit rng, rng.below(2)))}"
@@ -228,15 +170,6 @@ test "typing one apostrophe for another changes nothing else" (seed: u32, case: 
         == (apostrophes_and_rest(typed).0, wanted)
     }
   }
-}
-
-// Has `size` characters, one of which is an i or I. The others may be of any width, and have marks.
-fn any_word(edit rng: random.Rng, size: Int) -> Text {
-  others = ["a", "B", "ş", "É", "ж", "ẞ", "語", "𐐨", "e\u{301}", "x\u{ad}", "K\u{332}\u{20e3}"]
-  kinds = if rng.below(2) == 0 { 4 } else { others.size }  // The first four are common letters.
-  var chars: List<Text> = List.filled_by(size, _ => "{others[rng.below(kinds)]}")
-  chars[rng.below(size)] = if rng.below(2) == 0 { "i" } else { "I" }
-  chars.join("")
 }
 
 test "only a first word of four characters or more lets a name follow an apostrophe" (seed: u32) {
@@ -288,13 +221,6 @@ test "outside a word, only the fourteen characters take a suffix" {
   expect found == closers
 }
 
-// Spells a number in letters, since a word with a digit is kept anyway.
-fn made_up_name(number: Int) -> Text {
-  Text.from_chars(
-    "{number}".char_list().map(digit => "açeğkmöşuz".char_list()[Int(digit) - Int('0')])
-  )
-}
-
 // So many fill some of the table's groups, and some unlisted words get through the filter.
 test "long lists spare each of their names, and no other word" {
   set_time_limit(120s)
@@ -309,31 +235,6 @@ test "long lists spare each of their names, and no other word" {
     expect converted(title, :upper, names)
       == "{big}I {big}X - FIT i{stem}X İ{big}X {big}İİ {big}Y FİT{rare}"
   }
-}
-
-// Each differs from the phrase at one place. A letter is changed, or a character is left out, or a
-// letter or a space is put in.
-fn near_misses(phrase: Str) -> List<Text> {
-  var found = List<Text>()
-  for (at, char) in unicode.char_indices(phrase) {
-    (before, after) = (phrase[..at], phrase[at + char.utf8_size()..])
-    found.push("{before}q{after}")
-    found.push("{before}{after}")
-    found.push("{before}{char}q{after}")
-    found.push("{before}q{char}{after}")
-    found.push("{before}{char} {after}")
-  }
-
-  found.filter(miss => miss.words().list() != phrase.words().list())
-}
-
-// Each differs from the phrase in the case of one letter.
-fn other_spellings(phrase: Str) -> List<Text> {
-  unicode.char_indices(phrase)
-    .map(((at, char)) => {
-      "{phrase[..at]}{unicode.upper_char(char)}{phrase[at + char.utf8_size()..]}"
-    })
-    .filter(spelling => spelling != phrase)
 }
 
 // A phrase is compared in other ways if it's long or its gaps are, if many others begin as it does,
@@ -361,23 +262,6 @@ test "an entry spares nothing that only nearly matches it" (seed: u32, is_protec
   expect converted("Ii {typed}{after}", :upper, names)
     == "Iİ {if is_protected { typed } else { unicode.upper(typed) }}"
       + converted(after, :upper, no_names)
-}
-
-// Types each letter in either case. With `is_foreign`, it also types each i with any dot or none.
-fn mistyped(edit rng: random.Rng, text: Str, is_foreign: Bool) -> Text {
-  var typed = ""
-  for char in text.chars {
-    choices: List<Text> = match char {
-      'i' | 'I' | 'İ' | 'ı' if is_foreign => ["i", "I", "İ", "ı", "i\u{307}", "I\u{307}"]
-      'i' | 'İ' => ["i", "İ", "I\u{307}"]
-      'ı' | 'I' => ["ı", "I"]
-      else => ["{unicode.upper_char(char)}", "{unicode.lower_char(char)}"]
-    }
-
-    typed.add(choices[rng.below(choices.size)])
-  }
-
-  typed
 }
 
 test "however a house spelling was typed, it comes out as listed" (
