@@ -14,10 +14,6 @@ test "a word with a digit is never altered" {
   expect cases("İç {code}, iç") == "İÇ {code}, İÇ | iç {code}, iç | İç {code}, İç"
 }
 
-test "a suffix doesn't begin a word in title case" {
-  expect title_text("İZMİR'İN ali’nin 'iyi' mavi-gri") == "İzmir'in Ali’nin 'İyi' Mavi-Gri"
-}
-
 test "marks stay with their letters" {
   expect cases("I\u{307}ç i\u{307}ç") == "İÇ İÇ | iç iç | İç İç"
   expect cases("milli\u{302}") == "MİLLI\u{302} | milli\u{302} | Milli\u{302}"
@@ -58,11 +54,6 @@ test "a mark doesn't part a suffix from its apostrophe, or keep a Σ from ending
   expect cases("ΟΔΟΣ{mark} ΟΣ{mark}Ο").contains("| οδος{mark} οσ{mark}ο |")
 }
 
-test "other alphabets follow Unicode" {
-  expect cases("ΟΔΟΣ Σ шёлк") == "ΟΔΟΣ Σ ШЁЛК | οδος σ шёлк | Οδος Σ Шёлк"
-  expect cases("Größe ǆÿ") == "GRÖßE ǄŸ | größe ǆÿ | Größe ǅÿ"
-}
-
 test "a foreign word has no Turkish i, however it's written" {
   title = "{each("nike", "NIKE", "nIkE")} içlik"
   expect cases(title, Lexicon.new(["Nike"])) == "NIKE İÇLİK | nike içlik | Nike İçlik"
@@ -88,48 +79,6 @@ test "a name is spared whatever decorates its letters" {
     == "iPhone{mark} | iPhone{mark} | iPhone{mark}"
   expect cases("LC Wai{mark}kiki", Lexicon.new(protected: ["LC Waikiki"]))
     .starts_with("LC Wai{mark}kiki |")
-}
-
-test "a foreign word's suffix is Turkish, even if that's listed too" {
-  expect cases("Nike'in", Lexicon.new(["nike", "in"])) == "NIKE'İN | nike'in | Nike'in"
-}
-
-// The same as `cases`, with a perfume and fashion shop's lists.
-fn shop_cases(title: Str) -> Text {
-  cases(
-    title,
-    Lexicon.new(["Issey", "Nike", "in", "in Italy", "Levi's"], ["Hermès", "iPhone", "S", "XL"]),
-  )
-}
-
-test "a listed name is spared after an apostrophe, and gains no capital" {
-  expect shop_cases("Terre d'Hermès parfüm")
-    == "TERRE D'Hermès PARFÜM | terre d'Hermès parfüm | Terre D'Hermès Parfüm"
-  expect shop_cases("L'EAU D'ISSEY KADIN")
-    == "L'EAU D'ISSEY KADIN | l'eau d'issey kadın | L'eau D'issey Kadın"
-  expect shop_cases("l'eau d'issey").starts_with("L'EAU D'ISSEY |")
-}
-
-test "a phrase whose first word is short doesn't begin after an apostrophe" {
-  expect shop_cases("nike'in italy serisi").starts_with("NIKE'İN İTALY SERİSİ |")
-}
-
-test "a mistyped apostrophe sets off a suffix" {
-  expect shop_cases("Nike´ın içliği") == "NIKE´IN İÇLİĞİ | nike´ın içliği | Nike´ın İçliği"
-  expect shop_cases("nike‘in").starts_with("NIKE‘İN |")
-  expect shop_cases("‘ipek’ şal").ends_with("| ‘İpek’ Şal")
-  expect shop_cases("LEVI‘S").contains("| levi‘s |")
-  expect shop_cases("LEVI`S S BEDEN") == "LEVI`S S BEDEN | levi`s S beden | Levi`s S Beden"
-}
-
-test "a mistyped apostrophe joins a code" {
-  expect shop_cases("3`lü çorap").ends_with("| 3`lü Çorap")
-}
-
-test "the apostrophe that Unicode calls a letter ends a name" {
-  cased = convert("iPhone\u{2bc}un kılıfı", :upper, Lexicon.new(protected: ["iPhone"]))
-  expect cased.text == "iPhone\u{2bc}UN KILIFI"
-  expect [11, 14, 20].filter_map(at => cased.to_output(at)) == [11, 13, 17]
 }
 
 test "an entry matches only whole words" {

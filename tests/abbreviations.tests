@@ -1,7 +1,11 @@
 // Abbreviations, as a caller sees them.
 
+import random
 import turkishcase { Lexicon }
-import ./support/calls { converted, expect_offsets, title_text }
+import unicode
+import ./support/calls { converted, converted_word, expect_offsets, title_text }
+import ./support/characters { all_characters }
+import ./support/variants { decorated }
 
 test "an abbreviation has its capitals in title text, and is like any word in the other cases" {
   title = "LCD TV ASKI APARATI"
@@ -81,4 +85,82 @@ test "a house spelling outranks a numeral, and a foreign entry only mends its lo
   expect title_text("MARK II", Lexicon.new(foreign_house: ["ii"])) == "Mark ii"
   expect title_text("MARK II", Lexicon.new(["II"])) == "Mark II"
   expect converted("MARK II", :lower, Lexicon.new(["II"])) == "mark ii"
+}
+
+// The rules, on generated input and without the plain version.
+
+// The first B is a capital either way, and the last stays one only in an abbreviation.
+test "only the 23 consonants make an abbreviation" {
+  set_time_limit(120s)
+  names = Lexicon.new()
+  var consonants = ""
+  for letter in all_characters() {
+    if not unicode.is_letter(letter) { continue }
+    if title_text("B{letter}B", names).ends_with("B") { consonants.push_char(letter) }
+  }
+
+  expect consonants == "BCDFGHJKLMNPQRSTVWXZÇĞŞ"
+}
+
+// Any other word comes out as it does if it was typed in small letters.
+test "an abbreviation is unaltered, and a word that's nearly one loses its capitals" (
+  before: Text,
+  after: Text,
+  size: u8,
+  seed: u32,
+) {
+  var rng = random.new(seed)
+  names = Lexicon.new()
+  consonants = "BCÇDFGĞHJKLMNPQRSŞTVWXZ".char_list()
+  var word = List.filled_by(2 + Int(size), _ => consonants[rng.below(consonants.size)])
+  typed = decorated(edit rng, Text.from_chars(word))
+  expect converted_word(before, typed, after, :title, names) == typed
+  expect converted_word(before, "a'{typed}", after, :title, names) == "A'{unicode.lower(typed)}"
+
+  others = "AEIİOÖUÜYÉÑŠЖbçğş".char_list()
+  word[rng.below(word.size)] = others[rng.below(others.size)]
+  near = decorated(edit rng, Text.from_chars(word))
+  lowercase = converted(near, :lower, names)
+  is_numeral = word.all(letter => letter is 'I' | 'V' | 'X')
+  expect converted_word(before, near, after, :title, names)
+    == if is_numeral { near } else { title_text(lowercase, names) }
+}
+
+test "only I, V and X make a numeral, and only a decoration may follow its I" {
+  set_time_limit(120s)
+  names = Lexicon.new()
+  var found = ""
+  for char in all_characters() {
+    group = unicode.category(char).label[0]
+    if group is not 'L' | 'M' { continue }
+    keeps_capital = title_text("XI{char}V", names).ends_with("V")
+    if keeps_capital and group == 'L' { found.push_char(char) }
+
+    // A decoration is a mark that doesn't keep an entry from matching.
+    if group == 'M' {
+      expect keeps_capital == converted("x{char}i", :upper, Lexicon.new(["xi"])).ends_with("I")
+    }
+  }
+
+  expect found == "IVX"
+}
+
+test "a numeral is unaltered, and a word that's nearly one loses its capitals" (
+  before: Text,
+  after: Text,
+  size: u8,
+  seed: u32,
+) {
+  var rng = random.new(seed)
+  names = Lexicon.new()
+  var word: List<Str> = List.filled_by(1 + Int(size), _ => ["I", "V", "X"][rng.below(3)])
+  word.insert(rng.below(word.size + 1), "I")
+  typed = decorated(edit rng, word.join(""))
+  expect converted_word(before, typed, after, :title, names) == typed
+
+  others = "L M A İ Î I\u{307} I\u{302} I\u{332}\u{301} i ı v x".words().list()
+  word.insert(rng.below(word.size + 1), others[rng.below(others.size)])
+  near = word.join("")
+  lowercase = converted(near, :lower, names)
+  expect converted_word(before, near, after, :title, names) == title_text(lowercase, names)
 }

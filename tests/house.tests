@@ -1,7 +1,11 @@
 // House spellings, as a caller sees them.
 
+import random
 import turkishcase { Case, Lexicon }
-import ./support/calls { cases, expect_offsets, title_text }
+import unicode
+import ./support/calls { cases, converted, converted_word, expect_offsets, lexicon_of, title_text }
+import ./support/variants { decorated, mistyped, near_misses, undecorated, without_case }
+import ./support/words { Letter, any_phrase, made_up_name, spelled }
 
 fn shop(protected: [Str] = ["XL"]) -> Lexicon {
   Lexicon.new(
@@ -129,4 +133,68 @@ test "a long house spelling that overlaps itself doesn't take long to match" {
   entry = "Zi zI ".repeat(500)
   expect title_text("zİ ".repeat(3000), Lexicon.new(foreign_house: [entry]))
     == entry + "zI ".repeat(2000)
+}
+
+// The rules, on generated input and without the plain version.
+
+test "however a house spelling was typed, it comes out as listed" (
+  before: Text,
+  word: List<Letter>,
+  after: Text,
+  seed: u32,
+) {
+  var rng = random.new(seed)
+  entry = spelled(word, (_, letter) => letter.is_capital)
+  typed = mistyped(edit rng, entry, is_foreign: false)
+  expect converted_word(before, typed, after, :title, Lexicon.new(turkish_house: [entry])) == entry
+
+  names = Lexicon.new(foreign_house: [entry])
+  wanted = entry.replace("İ", "I").replace("ı", "i")
+  foreign = decorated(edit rng, mistyped(edit rng, entry, is_foreign: true))
+  expect Case.all.map(case => undecorated(converted_word(before, foreign, after, case, names)))
+    == [unicode.upper(wanted), unicode.lower(wanted), wanted]
+}
+
+test "a word that no house spelling matches comes out as it would without them" (
+  seed: u32,
+  case: Case,
+) {
+  var rng = random.new(seed)
+  (foreign, protected) = (["fit in", "Céline"], ["iPhone"])
+  names = Lexicon.new(foreign, protected, ["aDIDAS", "fit xx", "TIMBERLAN"], ["ve", "Işik"])
+  (before, after) = (any_phrase(edit rng, rng.below(20)), any_phrase(edit rng, rng.below(20)))
+  without = [before, after].map(part => converted(part, case, Lexicon.new(foreign, protected)))
+  restored = converted("ADİDAS VE", case, names)
+  expect converted("{before} ADİDAS VE {after}", case, names) == without.join(" {restored} ")
+}
+
+test "a house spelling restores nothing that only nearly matches it" (seed: u32, is_foreign: Bool) {
+  set_time_limit(120s)
+  var rng = random.new(seed)
+  words = "i şİ fIt mini LIMITED éditıon collectioN timberlandÇizmesi".words().list()
+  entry = List.filled_by(1 + rng.below(9), _ => words[rng.below(words.size)]).join(" ")
+  entries = List.filled_by(rng.below(2) * 6, number => "{entry} x {made_up_name(number)}") + [entry]
+  names = if is_foreign {
+    lexicon_of(foreign_house: entries)
+  } else {
+    lexicon_of(turkish_house: entries)
+  }
+
+  for miss in near_misses(entry) {
+    if " {without_case(miss)} ".contains(" {without_case(entry)} ") { continue }
+    expect title_text(miss, names) == title_text(miss)
+  }
+}
+
+test "25,000 house spellings are each restored, and no word that's like them" {
+  set_time_limit(120s)
+  stems = List.filled_by(12_500, number => made_up_name(number))
+  (foreign, turkish) = (stems.map(stem => "i{stem}X"), stems.map(stem => "ı{stem} İLE"))
+  names = lexicon_of(foreign_house: foreign, turkish_house: turkish)
+
+  for stem in stems {
+    big = unicode.upper(stem)
+    expect title_text("İ{big}X I{big} ile İ{big}Y İ{big} ile", names)
+      == "i{stem}X ı{stem} İLE İ{stem}y İ{stem} İle"
+  }
 }
