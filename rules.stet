@@ -9,11 +9,11 @@ spec fn Cased.shows(self, at: Int, bytes: [u8]) -> Bool {
 }
 
 // Whether a byte was taken for part of a code or a protected spelling, or of a foreign word.
-spec fn Cased.keeps(self, at: Int) -> Bool { scan.kept_bit(@marks, at) }
-spec fn Cased.is_foreign(self, at: Int) -> Bool { scan.foreign_bit(@marks, at) }
+spec fn Cased.keeps(self, at: Int) -> Bool { masking.kept_bit(@marks, at) }
+spec fn Cased.is_foreign(self, at: Int) -> Bool { masking.foreign_bit(@marks, at) }
 
 // Whether a byte was taken for part of a foreign house spelling, and its letter for a capital.
-spec fn Cased.has_plain_i(self, at: Int) -> Bool { scan.plain_i_bit(@marks, at) }
+spec fn Cased.has_plain_i(self, at: Int) -> Bool { masking.plain_i_bit(@marks, at) }
 
 spec fn Cased.wants_capital(self, at: Int, case: Case) -> Bool {
   scan.wants_capital(@marks, at, case)
@@ -257,7 +257,7 @@ pub proof fn unmatched_word_is_not_restored(
   claim cased.wants_capital(at, case) == model.wants_capital(title, at, case)
 
   unfold house_of(names)
-    .is_settled(title, case, at, cased.has_plain_i(at), scan.capital_bit(cased.marks, at))
+    .is_settled(title, case, at, cased.has_plain_i(at), masking.capital_bit(cased.marks, at))
 }
 
 // In title text an abbreviation is as it was typed, all in capitals, unless it's a house spelling.
@@ -457,7 +457,7 @@ pub proof fn winning_match_is_restored(
   }
 
   unfold house_of(names)
-    .is_settled(title, case, at, cased.has_plain_i(at), scan.capital_bit(cased.marks, at))
+    .is_settled(title, case, at, cased.has_plain_i(at), masking.capital_bit(cased.marks, at))
 }
 
 // A foreign house spelling has no İ or ı in any case, unless it's in a code or a protected
@@ -498,7 +498,7 @@ pub proof fn foreign_house_i_is_plain(
 
   prove cased.has_plain_i(at) by {
     unfold house_of(names)
-      .is_settled(title, case, at, cased.has_plain_i(at), scan.capital_bit(cased.marks, at))
+      .is_settled(title, case, at, cased.has_plain_i(at), masking.capital_bit(cased.marks, at))
   }
 
   if is_i { shows_the_conversion(cased, title, case, names, at) }
@@ -515,9 +515,10 @@ pub proof fn micro_sign_stays_small(cased: Cased, title: Str, case: Case, names:
 
   prove not model.is_usual_capital(title, at + 1, case) by { model.micro_sign_is_rare(title, at) }
   prove case is not :title
-      or not (scan.capital_bit(cased.marks, at) and scan.capital_bit(cased.marks, at + 1)) by {
+      or not (masking.capital_bit(cased.marks, at)
+        and masking.capital_bit(cased.marks, at + 1)) by {
     unfold house_of(names)
-      .is_settled(title, case, at, cased.has_plain_i(at), scan.capital_bit(cased.marks, at))
+      .is_settled(title, case, at, cased.has_plain_i(at), masking.capital_bit(cased.marks, at))
     if is_unmatched(names, title, at) {
       unmatched_word_is_not_restored(cased, title, case, names, at + 1)
     }

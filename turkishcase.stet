@@ -10,6 +10,7 @@ part rules, core/proofs/cased
 import ./core/house
 import ./core/letters
 import ./core/lexicon { house_of }
+import ./core/masking
 import ./core/model { Occurrence }
 import ./core/offsets { OffsetMap, place }
 import ./core/rewrite

@@ -9,17 +9,18 @@ part proofs/abbreviations
 import masks { Lane64 }
 import ./bits { bit, block_size }
 import ./letters
+import ./masking { Block, capital_bit, word_bit }
 import ./model { Alphabet, byte_at }
-import ./scan { Block, capital_bit, is_scanned, word_bit }
+import ./scan { is_scanned }
 
 // Adds every byte of each abbreviation to `capital`. `bytes` is the scan's copy of the title.
 // It isn't inlined, since that slows uppercase and lowercase.
 pub simd fn mark(title: Str, bytes: [u8], edit blocks: [Block]) {
   require bytes.size >= blocks.size * block_size
   proved require is_scanned(blocks, title),
-    scan.has_no_house_marks(blocks),
+    masking.has_no_house_marks(blocks),
     scan.is_copy(bytes, title)
-  claim differ_by_capitals(blocks, old blocks), scan.has_usual_capitals(blocks, title, :title)
+  claim differ_by_capitals(blocks, old blocks), masking.has_usual_capitals(blocks, title, :title)
 
   added = mark_ends(title, bytes, edit blocks)
 
@@ -38,7 +39,7 @@ pub simd fn mark(title: Str, bytes: [u8], edit blocks: [Block]) {
 inline fn mark_ends(title: Str, bytes: [u8], edit blocks: [Block]) -> u64 {
   require bytes.size >= blocks.size * block_size
   proved require is_scanned(blocks, title),
-    scan.has_no_house_marks(blocks),
+    masking.has_no_house_marks(blocks),
     scan.is_copy(bytes, title)
   claim differ_by_capitals(blocks, old blocks), has_ends(blocks, title, blocks.size)
   claim result != 0 or every block in blocks { block.capital == block.initial }

@@ -10,8 +10,9 @@ import ./bits { block_size }
 import ./filter { Filter }
 import ./keys as key_rows { Keys, is_spaced }
 import ./letters { Case }
+import ./masking { Block, capital_bit, plain_i_bit }
 import ./model { Occurrence, key_offset }
-import ./scan { Block, capital_bit, is_scanned, plain_i_bit }
+import ./scan { is_scanned }
 import ./spaced { Phrase, byte_or_zero, hash_at, is_phrase, padding, word_end, word_hash }
 import ./table { Table, Words, pair_key }
 
@@ -244,9 +245,10 @@ pub inline fn House.mark(
 ) {
   require bytes.size > blocks.size * block_size
   proved require is_scanned(blocks, title), scan.is_copy(bytes, title)
-  proved require scan.has_usual_capitals(blocks, title, case),
+  proved require masking.has_usual_capitals(blocks, title, case),
     every block in blocks { block.plain_i == 0 }
-  claim scan.differ_by_house_marks(blocks, old blocks), scan.marks_whole_characters(blocks, title)
+  claim masking.differ_by_house_marks(blocks, old blocks),
+    masking.marks_whole_characters(blocks, title)
   claim @has_marked(title, case, blocks)
 
   // A caller who lists none doesn't even pay for empty keys.
@@ -264,8 +266,9 @@ pub inline fn House.mark(
 simd fn House.mark_matches(self, title: Str, case: Case, keys: Keys, edit blocks: [Block]) {
   proved require is_scanned(blocks, title), keys.are_of(title)
   proved require is_unmarked_from(0, title, case, blocks),
-    scan.marks_whole_characters(blocks, title)
-  claim scan.differ_by_house_marks(blocks, old blocks), scan.marks_whole_characters(blocks, title)
+    masking.marks_whole_characters(blocks, title)
+  claim masking.differ_by_house_marks(blocks, old blocks),
+    masking.marks_whole_characters(blocks, title)
   claim @has_marked(title, case, blocks)
 
   proof key_rows.rows_are_spaced(keys, title)
@@ -359,14 +362,14 @@ fn House.restore(
   proved require keys.are_of(title), title.size < blocks.size * block_size
   proved require found.start <= from < found.end, @is_match(title, keys, found)
   proved require key_offset(title, keys.sources[from]) == from
-  claim scan.differ_by_house_marks(blocks, old blocks)
+  claim masking.differ_by_house_marks(blocks, old blocks)
   claim @has_restored(title, case, place_of(keys, found), keys.sources[from], blocks, old blocks)
 
   proof key_rows.rows_are_spaced(keys, title)
   proof key_rows.byte_has_its_source(keys, title, found.end)
   proof key_rows.sources_keep_their_order(keys, title, from, keys.sources[found.end])
   (start, end) = (keys.sources[from], keys.sources[found.end])
-  if not found.is_turkish { scan.mark_plain_i(edit blocks, start, end) }
+  if not found.is_turkish { masking.mark_plain_i(edit blocks, start, end) }
   if case is not :title { return }
 
   phrase = row_of(keys, found.is_turkish)[found.start..found.end]
@@ -379,7 +382,7 @@ fn House.restore(
     capitals,
   )
   spec plain = blocks
-  scan.clear_capitals(edit blocks, start, end)
+  masking.clear_capitals(edit blocks, start, end)
   for _done, capital in capitals {
     invariant blocks.size == plain.size,
       every i in 0..blocks.size {
@@ -402,7 +405,7 @@ fn House.restore(
     proof capital_in_title(title, keys, offset, start, end)
     proof one_more_capital(capitals, _done)
     if offset >= from {
-      scan.mark_capital(title, edit blocks, keys.sources[offset], capital.case)
+      masking.mark_capital(title, edit blocks, keys.sources[offset], capital.case)
     }
   }
 }

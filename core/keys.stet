@@ -7,8 +7,9 @@ import masks { Lane64 }
 import unicode
 import ./bits { Row, advance, block_size, has }
 import ./letters
+import ./masking { Block }
 import ./model { byte_at, key, key_offset, key_part }
-import ./scan { Block, is_scanned }
+import ./scan { is_scanned }
 import ./spaced { padding }
 
 // Two rows of spaced words, with one zero after each word. They differ only for a dotless i, which

@@ -10,8 +10,9 @@ import ./bits { block_size }
 import ./filter { Filter }
 import ./house { House }
 import ./letters
+import ./masking { Block, foreign_bit, kept_bit }
 import ./model { occurrence_end }
-import ./scan { Block, Work, foreign_bit, is_scanned, kept_bit, may_begin_name }
+import ./scan { Work, is_scanned, may_begin_name }
 import ./spaced { Phrase, hash_at, is_phrase, padding, word_end, word_hash }
 import ./table { Table, Words, pair_key }
 
@@ -245,7 +246,7 @@ pub spec fn adds_marks(blocks: [Block], was: [Block], title: Str) -> Bool {
     and (every at in 0..blocks.size * block_size {
       foreign_bit(blocks, at) or not foreign_bit(was, at)
     })
-    and (not scan.keeps_whole_words(was, title) or scan.keeps_whole_words(blocks, title))
+    and (not masking.keeps_whole_words(was, title) or masking.keeps_whole_words(blocks, title))
 }
 
 // Adds the listed words of a title to its `foreign` and `kept` masks. `rows` has its spaced words.
@@ -382,9 +383,9 @@ simd fn Lexicon.mark_entries(
   ends = @phrases.find(key, words, start)
   proof found_a_phrase(self, title, words.folded, start, ends.foreign, is_protected: false)
   proof found_a_phrase(self, title, words.spelled, start, ends.protected, is_protected: true)
-  scan.mark_foreign(edit blocks, start, ends.foreign)
+  masking.mark_foreign(edit blocks, start, ends.foreign)
   spec foreign = blocks
-  scan.mark_kept(edit blocks, start, ends.protected)
+  masking.mark_kept(edit blocks, start, ends.protected)
   prove every at in 0..half {
     foreign_bit(blocks, at) == foreign_bit(foreign, at)
       and kept_bit(foreign, at) == kept_bit(old blocks, at)
@@ -482,9 +483,9 @@ fn Lexicon.mark_list(
         end = scan.word_end(proof_only(title), blocks, start)
         proof word_in_phrase(self, row, title, start, end, listed_end, is_bare, is_protected)
         if is_protected {
-          scan.mark_kept(edit blocks, start, end)
+          masking.mark_kept(edit blocks, start, end)
         } else {
-          scan.mark_foreign(edit blocks, start, end)
+          masking.mark_foreign(edit blocks, start, end)
         }
       }
 

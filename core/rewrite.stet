@@ -9,9 +9,10 @@ part proofs/layout, proofs/rewrite
 import masks { Lane64 }
 import ./bits { Row, bit, block_of, block_size, has, lane_of }
 import ./letters { Case, Convention }
+import ./masking { Block, foreign_bit, is_in_word, kept_bit, plain_i_bit }
 import ./model { byte_at, letter_size, letter_start, starts_letter }
 import ./offsets { Changes, OffsetMap, is_added, is_dropped, place, width }
-import ./scan { Block, Work, flipped, foreign_bit, is_in_word, is_scanned, kept_bit, plain_i_bit }
+import ./scan { Work, flipped, is_scanned }
 import ./spaced { byte_or_zero }
 
 // A byte that a rare letter gained, and the source offset of the byte that it goes before.
@@ -87,8 +88,8 @@ pub spec fn other_case(before: u8, byte: u8, is_foreign: Bool) -> [u8] {
 pub spec fn is_ready(blocks: [Block], title: Str, case: Case) -> Bool {
   is_scanned(blocks, title)
     and scan.marks_changes(blocks, title, case)
-    and scan.keeps_whole_words(blocks, title)
-    and scan.marks_whole_characters(blocks, title)
+    and masking.keeps_whole_words(blocks, title)
+    and masking.marks_whole_characters(blocks, title)
     and every at in 0..title.size { kept_bit(blocks, at) or not model.in_code(title, at) }
 }
 
@@ -337,7 +338,7 @@ inline fn is_spare_dot(title: Str, at: Size, case: Case, blocks: [Block]) -> Boo
   }
 
   i = letters.i_of_parted_dot(title, at) else return false
-  is_small = case is :lower or (case is :title and scan.marked_case(title, blocks, i) is :lower)
+  is_small = case is :lower or (case is :title and masking.marked_case(title, blocks, i) is :lower)
   is_small or has(blocks[block_of(at)].plain_i, lane_of(at))
 }
 
@@ -452,8 +453,8 @@ fn rare_letter(title: Str, at: Size, case: Case, blocks: [Block]) -> (Char, Size
 
   claim if appears_at(title.bytes, "\u{b5}", at)
       and not (case is :title
-        and scan.capital_bit(blocks, at)
-        and scan.capital_bit(blocks, at + 1)) {
+        and masking.capital_bit(blocks, at)
+        and masking.capital_bit(blocks, at + 1)) {
     result.0 == '\u{b5}'
   }
 
@@ -462,7 +463,7 @@ fn rare_letter(title: Str, at: Size, case: Case, blocks: [Block]) -> (Char, Size
 
   block = blocks[block_of(at)]
   lane = lane_of(at)
-  wanted = if case is :title { scan.marked_case(title, blocks, at) } else { case }
+  wanted = if case is :title { masking.marked_case(title, blocks, at) } else { case }
   convention = if has(block.plain_i, lane) {
     Convention.plain_i
   } else if has(block.foreign, lane) {

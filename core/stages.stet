@@ -7,10 +7,11 @@ import ./bits { block_size }
 import ./keys { Keys }
 import ./letters { Case }
 import ./lexicon { Lexicon }
+import ./masking { Block }
 import ./model { letter_size, starts_letter }
 import ./offsets { Changes, OffsetMap, max_short_blocks, place }
 import ./rewrite { converted }
-import ./scan { Block, Work }
+import ./scan { Work }
 import ./spaced { Phrase }
 
 // The working memory for a long title, and for finding house spellings.
@@ -158,14 +159,14 @@ inline fn prepare(
   proved require bytes.size > blocks.size * block_size, scan.is_copy(bytes, title)
   proved require scan.is_scanned(blocks, title),
     scan.keeps_only_codes(blocks, title),
-    scan.has_no_house_marks(blocks)
+    masking.has_no_house_marks(blocks)
   claim has_found_changes(blocks, title, case, names, result)
 
   if case is :title { abbreviations.mark(title, bytes, edit blocks) }
   names.house.mark(title, case, bytes, edit keys, edit blocks)
   spec restored = blocks
   work = scan.find_changes(proof_only(title), case, edit blocks)
-  proof scan.same_house_bits(blocks, restored)
+  proof masking.same_house_bits(blocks, restored)
   work
 }
 

@@ -220,7 +220,7 @@ proof fn filled_at(blocks: [Block], was: [Block], title: Str, at: Int) {
 
 proof fn after_filling(blocks: [Block], was: [Block], title: Str) {
   require is_backward_fill(blocks, was), is_scanned(was, title), has_ends(was, title, was.size)
-  claim scan.has_usual_capitals(blocks, title, :title)
+  claim masking.has_usual_capitals(blocks, title, :title)
 
   prove every at in 0..title.size {
     capital_bit(blocks, at) == model.is_usual_capital(title, at, :title)
@@ -245,7 +245,7 @@ proof fn already_filled(blocks: [Block], title: Str, at: Int) {
 proof fn nothing_to_fill(blocks: [Block], title: Str) {
   require is_scanned(blocks, title), has_ends(blocks, title, blocks.size)
   require every block in blocks { block.capital == block.initial }
-  claim scan.has_usual_capitals(blocks, title, :title)
+  claim masking.has_usual_capitals(blocks, title, :title)
 
   prove every at in 0..title.size {
     capital_bit(blocks, at) == model.is_usual_capital(title, at, :title)

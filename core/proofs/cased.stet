@@ -100,15 +100,15 @@ proof fn shows_unaltered_letters(
 }
 
 // An abbreviation's letter is a capital already, and its marks stay.
-proof fn capital_is_unaltered(title: Str, blocks: [scan.Block], at: Int) {
+proof fn capital_is_unaltered(title: Str, blocks: [masking.Block], at: Int) {
   require title.size <= Size.max_items(),
     rewrite.is_ready(blocks, title, :title),
     model.starts_letter(title, at)
   require model.is_consonant(title, at)
     or model.is_numeral(title, at)
     or model.kind_at(title, at) is :mark
-  require scan.capital_bit(blocks, at),
-    not scan.plain_i_bit(blocks, at),
+  require masking.capital_bit(blocks, at),
+    not masking.plain_i_bit(blocks, at),
     not rewrite.drops_dot(title, :title, blocks, at)
   claim stages.is_unaltered(rewrite.converted(title, :title, blocks, at), title, at)
 
@@ -160,9 +160,9 @@ proof fn common_letters_follow_change_case() {
   }
 }
 
-proof fn common_letter_changes_case(title: Str, case: Case, blocks: [scan.Block], at: Int) {
+proof fn common_letter_changes_case(title: Str, case: Case, blocks: [masking.Block], at: Int) {
   require model.starts_letter(title, at),
-    not scan.kept_bit(blocks, at),
+    not masking.kept_bit(blocks, at),
     not model.is_rare(title, at),
     model.kind_at(title, at) is :letter
 

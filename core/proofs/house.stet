@@ -315,7 +315,7 @@ spec fn House.is_settled_from(
 spec fn House.is_marked_up_to(self, limit: Int, title: Str, case: Case, blocks: [Block]) -> Bool {
   @is_settled_from(0, limit, title, case, blocks)
     and is_unmarked_from(limit, title, case, blocks)
-    and scan.marks_whole_characters(blocks, title)
+    and masking.marks_whole_characters(blocks, title)
 }
 
 // `done` in the keys is `limit` in the title, which is its start or a word's end.
@@ -441,7 +441,7 @@ proof fn after_restoring(
     house.is_settled(title, case, at, plain_i_bit(blocks, at), capital_bit(blocks, at))
   }
 
-  prove scan.marks_whole_characters(blocks, title)
+  prove masking.marks_whole_characters(blocks, title)
 }
 
 proof fn passes_a_word(

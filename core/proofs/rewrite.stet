@@ -390,8 +390,8 @@ proof fn bulk_goal(title: Str, case: Case, blocks: [Block], at: Int) {
 }
 
 proof fn altered_letter(title: Str, case: Case, blocks: [Block], at: Int) {
-  require scan.keeps_whole_words(blocks, title),
-    scan.marks_whole_characters(blocks, title),
+  require masking.keeps_whole_words(blocks, title),
+    masking.marks_whole_characters(blocks, title),
     is_altered(title, case, blocks, at)
 
   spec start = if byte_at(title, at) < 0x80 { at } else { at - 1 }
@@ -411,8 +411,8 @@ proof fn altered_letter(title: Str, case: Case, blocks: [Block], at: Int) {
 }
 
 proof fn unchanged_byte(title: Str, case: Case, blocks: [Block], at: Int) {
-  require scan.keeps_whole_words(blocks, title),
-    scan.marks_whole_characters(blocks, title),
+  require masking.keeps_whole_words(blocks, title),
+    masking.marks_whole_characters(blocks, title),
     0 <= at < title.size,
     not is_single(title, case, blocks, letter_start(title, at))
   require not is_altered(title, case, blocks, at)

@@ -2,64 +2,6 @@
 
 part of scan
 
-pub spec fn word_bit(blocks: [Block], at: Int) -> Bool {
-  0 <= at < blocks.size * block_size and has_bit(blocks[at / block_size].word, at % block_size)
-}
-
-pub spec fn start_bit(blocks: [Block], at: Int) -> Bool {
-  0 <= at < blocks.size * block_size and has_bit(blocks[at / block_size].start, at % block_size)
-}
-
-pub spec fn initial_bit(blocks: [Block], at: Int) -> Bool {
-  0 <= at < blocks.size * block_size and has_bit(blocks[at / block_size].initial, at % block_size)
-}
-
-pub spec fn apostrophe_bit(blocks: [Block], at: Int) -> Bool {
-  0 <= at < blocks.size * block_size
-    and has_bit(blocks[at / block_size].apostrophe, at % block_size)
-}
-
-pub spec fn compound_bit(blocks: [Block], at: Int) -> Bool {
-  0 <= at < blocks.size * block_size and has_bit(blocks[at / block_size].compound, at % block_size)
-}
-
-pub spec fn kept_bit(blocks: [Block], at: Int) -> Bool {
-  0 <= at < blocks.size * block_size and has_bit(blocks[at / block_size].kept, at % block_size)
-}
-
-pub spec fn foreign_bit(blocks: [Block], at: Int) -> Bool {
-  0 <= at < blocks.size * block_size and has_bit(blocks[at / block_size].foreign, at % block_size)
-}
-
-pub spec fn plain_i_bit(blocks: [Block], at: Int) -> Bool {
-  0 <= at < blocks.size * block_size and has_bit(blocks[at / block_size].plain_i, at % block_size)
-}
-
-pub spec fn capital_bit(blocks: [Block], at: Int) -> Bool {
-  0 <= at < blocks.size * block_size and has_bit(blocks[at / block_size].capital, at % block_size)
-}
-
-pub spec fn changed_bit(blocks: [Block], at: Int) -> Bool {
-  0 <= at < blocks.size * block_size and has_bit(blocks[at / block_size].changed, at % block_size)
-}
-
-pub spec fn rare_bit(blocks: [Block], at: Int) -> Bool {
-  0 <= at < blocks.size * block_size and has_bit(blocks[at / block_size].rare, at % block_size)
-}
-
-pub spec fn unclassified_bit(blocks: [Block], at: Int) -> Bool {
-  0 <= at < blocks.size * block_size
-    and has_bit(blocks[at / block_size].unclassified, at % block_size)
-}
-
-pub proof fn same_house_bits(blocks: [Block], was: [Block]) {
-  require has_same_house_marks(blocks, was)
-  claim every at in -1..blocks.size * block_size {
-    plain_i_bit(blocks, at) == plain_i_bit(was, at)
-      and capital_bit(blocks, at) == capital_bit(was, at)
-  }
-}
-
 // The masks that depend only on a byte and the one before it.
 spec fn marks_letter(block: Block, lane: Int, before: u8, byte: u8) -> Bool {
   has_bit(block.upper, lane) == model.is_capital(before, byte)

@@ -13,7 +13,7 @@ spec fn has_found_changes(
     and scan.keeps_only_codes(blocks, title)
     and scan.marks_changes(blocks, title, case)
     and scan.is_enough(work, title, case, blocks)
-    and scan.marks_whole_characters(blocks, title)
+    and masking.marks_whole_characters(blocks, title)
     and names.house.has_marked(title, case, blocks)
 }
 
@@ -36,9 +36,9 @@ pub proof fn stays_unaltered(title: Str, case: Case, blocks: [Block], at: Int) {
 
   spec last = at + letter_size(title, at) - 1
 
-  claim if scan.kept_bit(blocks, at)
+  claim if masking.kept_bit(blocks, at)
       or not (model.is_rare(title, at)
-        or scan.plain_i_bit(blocks, at)
+        or masking.plain_i_bit(blocks, at)
         or rewrite.drops_dot(title, case, blocks, at)
         or scan.is_to_change(title, last, case, blocks)) {
     is_unaltered(converted(title, case, blocks, at), title, at)
@@ -61,9 +61,9 @@ proof fn spared_letter(
     starts_letter(title, at)
   require work is :nothing
     or if phrase.is_protected {
-      scan.kept_bit(blocks, at)
+      masking.kept_bit(blocks, at)
     } else {
-      work is not :common_letters or scan.foreign_bit(blocks, at)
+      work is not :common_letters or masking.foreign_bit(blocks, at)
     }
 
   claim is_spared(phrase, title, case, blocks, at)
@@ -121,7 +121,7 @@ proof fn after_marking(
   claim names.house.has_marked(title, case, blocks)
 
   ready_with_codes(was, title, case, names, work)
-  scan.same_house_bits(blocks, was)
+  masking.same_house_bits(blocks, was)
   prove every at in 0..blocks.size * block_size {
     scan.is_to_change(title, at, case, blocks) == scan.is_to_change(title, at, case, was)
   }

@@ -1,0 +1,195 @@
+// The masks by which the stages describe a title, and the ways in which they read and alter them.
+
+part proofs/masking
+
+import ./bits { bit, block_of, block_size, has, lane_of }
+import ./letters { Case }
+import ./model
+
+// 64 bytes of a title. The scan fills it in, and later stages alter only `kept`, `foreign`,
+// `plain_i`, `capital` and `changed`.
+pub data Block {
+  word: u64 = 0,          // Every byte of a word.
+  start: u64 = 0,         // The first byte of a word.
+  initial: u64 = 0,       // The first byte of a word, unless it's a suffix.
+  apostrophe: u64 = 0,    // The last byte of an apostrophe that follows a stem, or of its marks.
+  compound: u64 = 0,      // Every byte of a word, a joiner or an apostrophe.
+  kept: u64 = 0,          // The bytes that mustn't be altered.
+  foreign: u64 = 0,       // The bytes that follow the foreign convention.
+  plain_i: u64 = 0,       // The bytes of a foreign house spelling, whose İ and ı become i or I.
+  capital: u64 = 0,       // At least the first byte of a letter that's a capital in title text.
+  upper: u64 = 0,         // The last byte of a common capital.
+  lower: u64 = 0,         // The last byte of a common small letter.
+  any_i: u64 = 0,         // The last byte of an i, I, ı or İ.
+  second: u64 = 0,        // The second byte of a common letter that has two.
+  unclassified: u64 = 0,  // The second byte of a character that has to be looked up.
+  rare: u64 = 0,          // The first byte of a letter that has to be converted singly.
+  changed: u64 = 0,       // The last byte of a common letter that's in the wrong case.
+}
+
+pub spec fn has_no_house_marks(blocks: [Block]) -> Bool {
+  every index in 0..blocks.size {
+    blocks[index].plain_i == 0 and blocks[index].capital == blocks[index].initial
+  }
+}
+
+pub spec fn has_usual_capitals(blocks: [Block], title: Str, case: Case) -> Bool {
+  every at in 0..title.size {
+    capital_bit(blocks, at) == model.is_usual_capital(title, at, case)
+  }
+}
+
+// The blocks differ at most in the masks that house spellings set.
+pub spec fn differ_by_house_marks(blocks: [Block], was: [Block]) -> Bool {
+  blocks.size == was.size and every i in 0..blocks.size {
+    blocks[i] == Block { ..was[i], plain_i: blocks[i].plain_i, capital: blocks[i].capital }
+  }
+}
+
+pub spec fn has_same_house_marks(blocks: [Block], was: [Block]) -> Bool {
+  blocks.size == was.size and every i in 0..blocks.size {
+    blocks[i].plain_i == was[i].plain_i and blocks[i].capital == was[i].capital
+  }
+}
+
+pub spec fn marks_whole_characters(blocks: [Block], title: Str) -> Bool {
+  every at in 1..title.size {
+    if model.is_inner(title, at) { plain_i_bit(blocks, at - 1) == plain_i_bit(blocks, at) }
+  }
+}
+
+pub spec fn keeps_whole_words(blocks: [Block], title: Str) -> Bool {
+  every at in 1..title.size {
+    if model.in_word(title, at - 1) and model.in_word(title, at) {
+      kept_bit(blocks, at - 1) == kept_bit(blocks, at)
+    }
+  }
+}
+
+pub inline fn is_in_word(blocks: [Block], at: Size) -> Bool {
+  require at < blocks.size * block_size
+  claim result == word_bit(blocks, at)
+
+  has(blocks[block_of(at)].word, lane_of(at))
+}
+
+pub inline fn mark_foreign(edit blocks: [Block], start: Size, end: Size) {
+  require start <= end < blocks.size * block_size
+  claim every i in 0..blocks.size {
+    blocks[i] == Block { ..(old blocks)[i], foreign: blocks[i].foreign }
+  }
+
+  claim every at in 0..blocks.size * block_size {
+    foreign_bit(blocks, at) == (foreign_bit(old blocks, at) or start <= at < end)
+  }
+
+  bits.each_block(start, end, (index, span) => {
+    invariant every at in 0..blocks.size * block_size {
+      if foreign_bit(blocks, at) != foreign_bit(old blocks, at) {
+        start <= at < end and foreign_bit(blocks, at)
+      }
+    }
+
+    invariant every at in start..min(end, index * block_size) { foreign_bit(blocks, at) }
+
+    blocks[index].foreign |= span
+  })
+}
+
+pub inline fn mark_kept(edit blocks: [Block], start: Size, end: Size) {
+  require start <= end < blocks.size * block_size
+  claim every i in 0..blocks.size {
+    blocks[i] == Block { ..(old blocks)[i], kept: blocks[i].kept }
+  }
+
+  claim every at in 0..blocks.size * block_size {
+    kept_bit(blocks, at) == (kept_bit(old blocks, at) or start <= at < end)
+  }
+
+  bits.each_block(start, end, (index, span) => {
+    invariant every at in 0..blocks.size * block_size {
+      if kept_bit(blocks, at) != kept_bit(old blocks, at) {
+        start <= at < end and kept_bit(blocks, at)
+      }
+    }
+
+    invariant every at in start..min(end, index * block_size) { kept_bit(blocks, at) }
+
+    blocks[index].kept |= span
+  })
+}
+
+pub inline fn mark_plain_i(edit blocks: [Block], start: Size, end: Size) {
+  require start <= end < blocks.size * block_size
+  claim every i in 0..blocks.size {
+    blocks[i] == Block { ..(old blocks)[i], plain_i: blocks[i].plain_i }
+  }
+
+  claim every at in 0..blocks.size * block_size {
+    plain_i_bit(blocks, at) == (plain_i_bit(old blocks, at) or start <= at < end)
+  }
+
+  bits.each_block(start, end, (index, span) => {
+    invariant every at in 0..blocks.size * block_size {
+      if plain_i_bit(blocks, at) != plain_i_bit(old blocks, at) {
+        start <= at < end and plain_i_bit(blocks, at)
+      }
+    }
+
+    invariant every at in start..min(end, index * block_size) { plain_i_bit(blocks, at) }
+
+    blocks[index].plain_i |= span
+  })
+}
+
+pub inline fn clear_capitals(edit blocks: [Block], start: Size, end: Size) {
+  require start <= end < blocks.size * block_size
+  claim every i in 0..blocks.size {
+    blocks[i] == Block { ..(old blocks)[i], capital: blocks[i].capital }
+  }
+
+  claim every at in 0..blocks.size * block_size {
+    capital_bit(blocks, at) == (capital_bit(old blocks, at) and not (start <= at < end))
+  }
+
+  bits.each_block(start, end, (index, span) => {
+    invariant every at in 0..blocks.size * block_size {
+      if capital_bit(blocks, at) != capital_bit(old blocks, at) {
+        start <= at < end and not capital_bit(blocks, at)
+      }
+    }
+
+    invariant every at in start..min(end, index * block_size) { not capital_bit(blocks, at) }
+
+    blocks[index].capital &= ~span
+  })
+}
+
+// A few letters beyond ASCII have two capitals, as ǆ has ǅ and Ǆ. The uppercase one is asked for by
+// marking the letter's second byte too.
+pub inline fn mark_capital(title: Str, edit blocks: [Block], at: Size, case: Case) {
+  require at < title.size < blocks.size * block_size
+
+  spec last = at + Int(case is :upper and title[at] >= 0xc0)
+
+  claim every i in 0..blocks.size {
+    blocks[i] == Block { ..(old blocks)[i], capital: blocks[i].capital }
+  }
+
+  claim every other in 0..blocks.size * block_size {
+    capital_bit(blocks, other) == (capital_bit(old blocks, other) or at <= other <= last)
+  }
+
+  second = at + Int(case is :upper and title[at] >= 0xc0)
+  blocks[block_of(at)].capital |= bit(lane_of(at))
+  blocks[block_of(second)].capital |= bit(lane_of(second))
+}
+
+// Returns the case that the letter at `at` takes in title text.
+pub inline fn marked_case(title: Str, blocks: [Block], at: Size) -> Case {
+  require at < title.size < blocks.size * block_size
+
+  if not has(blocks[block_of(at)].capital, lane_of(at)) { return :lower }
+  is_upper = title[at] >= 0xc0 and has(blocks[block_of(at + 1)].capital, lane_of(at + 1))
+  if is_upper { :upper } else { :title }
+}
