@@ -16,7 +16,7 @@ spec fn Cased.is_foreign(self, at: Int) -> Bool { masking.foreign_bit(@marks, at
 spec fn Cased.has_plain_i(self, at: Int) -> Bool { masking.plain_i_bit(@marks, at) }
 
 spec fn Cased.wants_capital(self, at: Int, case: Case) -> Bool {
-  scan.wants_capital(@marks, at, case)
+  wrong_case.wants_capital(@marks, at, case)
 }
 
 // Whether a dot above starts here that's dropped, though a decoration parts it from its i.

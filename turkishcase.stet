@@ -17,6 +17,7 @@ import ./core/rewrite
 import ./core/scan
 import ./core/spaced
 import ./core/stages { Scratch }
+import ./core/wrong_case
 
 // This is `:upper`, `:lower` or `:title`.
 pub type Case = letters.Case

@@ -12,9 +12,10 @@ import ./house { House }
 import ./letters
 import ./masking { Block, foreign_bit, kept_bit }
 import ./model { occurrence_end }
-import ./scan { Work, is_scanned, may_begin_name }
+import ./scan { is_scanned, may_begin_name }
 import ./spaced { Phrase, hash_at, is_phrase, padding, word_end, word_hash }
 import ./table { Table, Words, pair_key }
+import ./wrong_case { Work }
 
 pub type Lexicon { phrases: Table, filters: [Filter; 2], internal readonly house: House }
 

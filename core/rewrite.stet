@@ -12,8 +12,9 @@ import ./letters { Case, Convention }
 import ./masking { Block, foreign_bit, is_in_word, kept_bit, plain_i_bit }
 import ./model { byte_at, letter_size, letter_start, starts_letter }
 import ./offsets { Changes, OffsetMap, is_added, is_dropped, place, width }
-import ./scan { Work, flipped, is_scanned }
+import ./scan { flipped, is_scanned }
 import ./spaced { byte_or_zero }
+import ./wrong_case { Work }
 
 // A byte that a rare letter gained, and the source offset of the byte that it goes before.
 type Addition { at: Size, byte: u8 }
@@ -46,10 +47,10 @@ pub spec fn converted(title: Str, case: Case, blocks: [Block], at: Int) -> [u8] 
   if model.is_rare(title, at) { return utf8_of(Int(rare_result(title, case, blocks, at))) }
   if drops_dot(title, case, blocks, at) { return [] }
   if plain_i_bit(blocks, at) and model.is_any_i(byte_at(title, last - 1), title.bytes[last]) {
-    return if scan.wants_capital(blocks, at, case) { ['I'] } else { ['i'] }
+    return if wrong_case.wants_capital(blocks, at, case) { ['I'] } else { ['i'] }
   }
 
-  if not scan.is_in_wrong_case(title, last, case, blocks) { return title.bytes[at..=last] }
+  if not wrong_case.is_in_wrong_case(title, last, case, blocks) { return title.bytes[at..=last] }
   other_case(byte_at(title, last - 1), title.bytes[last], foreign_bit(blocks, at))
 }
 
@@ -59,7 +60,7 @@ pub spec fn drops_dot(title: Str, case: Case, blocks: [Block], at: Int) -> Bool 
   model.is_parted_dot(title, at)
     and not kept_bit(blocks, at)
     and (plain_i_bit(blocks, at)
-      or not scan.wants_capital(blocks, model.i_of_parted_dot(title, at), case))
+      or not wrong_case.wants_capital(blocks, model.i_of_parted_dot(title, at), case))
 }
 
 pub spec fn convention_at(blocks: [Block], at: Int) -> Convention {
@@ -87,7 +88,7 @@ pub spec fn other_case(before: u8, byte: u8, is_foreign: Bool) -> [u8] {
 // The earlier stages are done with the blocks.
 pub spec fn is_ready(blocks: [Block], title: Str, case: Case) -> Bool {
   is_scanned(blocks, title)
-    and scan.marks_changes(blocks, title, case)
+    and wrong_case.marks_changes(blocks, title, case)
     and masking.keeps_whole_words(blocks, title)
     and masking.marks_whole_characters(blocks, title)
     and every at in 0..title.size { kept_bit(blocks, at) or not model.in_code(title, at) }
@@ -444,10 +445,10 @@ fn rare_letter(title: Str, at: Size, case: Case, blocks: [Block]) -> (Char, Size
   claim result.0.utf8_size() <= result.1 + 1,
     if model.is_rare(title, at) { result.1 == letter_size(title, at) }
   claim if plain_i_bit(blocks, at) and title[at] is 'i' | 'I' {
-    result.0 == if scan.wants_capital(blocks, at, case) { 'I' } else { 'i' }
+    result.0 == if wrong_case.wants_capital(blocks, at, case) { 'I' } else { 'i' }
   }
 
-  claim if title[at] == 'I' and result.1 == 1 and scan.wants_capital(blocks, at, case) {
+  claim if title[at] == 'I' and result.1 == 1 and wrong_case.wants_capital(blocks, at, case) {
     result.0 == 'I'
   }
 

@@ -11,8 +11,9 @@ import ./masking { Block }
 import ./model { letter_size, starts_letter }
 import ./offsets { Changes, OffsetMap, max_short_blocks, place }
 import ./rewrite { converted }
-import ./scan { Work }
+import ./scan
 import ./spaced { Phrase }
+import ./wrong_case { Work }
 
 // The working memory for a long title, and for finding house spellings.
 pub data Scratch { blocks: List<Block> = [], rows: List<u8> = [], keys: Keys? = none }
@@ -165,7 +166,7 @@ inline fn prepare(
   if case is :title { abbreviations.mark(title, bytes, edit blocks) }
   names.house.mark(title, case, bytes, edit keys, edit blocks)
   spec restored = blocks
-  work = scan.find_changes(proof_only(title), case, edit blocks)
+  work = wrong_case.mark(proof_only(title), case, edit blocks)
   proof masking.same_house_bits(blocks, restored)
   work
 }

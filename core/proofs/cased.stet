@@ -166,7 +166,7 @@ proof fn common_letter_changes_case(title: Str, case: Case, blocks: [masking.Blo
     not model.is_rare(title, at),
     model.kind_at(title, at) is :letter
 
-  spec wanted = if scan.wants_capital(blocks, at, case) { Case.upper } else { Case.lower }
+  spec wanted = if wrong_case.wants_capital(blocks, at, case) { Case.upper } else { Case.lower }
   spec convention = rewrite.convention_at(blocks, at)
 
   claim rewrite.converted(title, case, blocks, at)

@@ -59,3 +59,7 @@ pub proof fn same_house_bits(blocks: [Block], was: [Block]) {
       and capital_bit(blocks, at) == capital_bit(was, at)
   }
 }
+
+pub spec fn block_before(blocks: [Block], index: Int) -> Block {
+  if 0 < index <= blocks.size { blocks[index - 1] } else { Block {} }
+}

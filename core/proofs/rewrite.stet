@@ -347,7 +347,8 @@ spec fn is_altered(title: Str, case: Case, blocks: [Block], at: Int) -> Bool {
   is_wide_i =
     byte_at(title, at) >= 0x80 and model.is_any_i(byte_at(title, at - 1), byte_at(title, at))
   not kept_bit(blocks, at)
-    and (scan.is_in_wrong_case(title, at, case, blocks) or (plain_i_bit(blocks, at) and is_wide_i))
+    and (wrong_case.is_in_wrong_case(title, at, case, blocks)
+      or (plain_i_bit(blocks, at) and is_wide_i))
 }
 
 // The vector code stages every letter but the rare ones, and leaves those alone.
@@ -366,7 +367,7 @@ proof fn bulk_goal(title: Str, case: Case, blocks: [Block], at: Int) {
   claim not (wanted.is_added and wanted.is_dropped), not (wanted.is_dropped and at == 0)
 
   scan.scanned_at(blocks, title, at)
-  is_changed = scan.is_in_wrong_case(title, at, case, blocks) and not kept_bit(blocks, at)
+  is_changed = wrong_case.is_in_wrong_case(title, at, case, blocks) and not kept_bit(blocks, at)
   prove has_bit(block.changed & ~block.kept, lane) == is_changed
   prove is_resized
     == (is_altered(title, case, blocks, at)
@@ -403,7 +404,7 @@ proof fn altered_letter(title: Str, case: Case, blocks: [Block], at: Int) {
   claim converted(title, case, blocks, start) == bulk_letter(
     byte_at(title, at - 1),
     byte_at(title, at),
-    scan.is_in_wrong_case(title, at, case, blocks),
+    wrong_case.is_in_wrong_case(title, at, case, blocks),
     convention_at(blocks, start),
   )
 
@@ -699,7 +700,7 @@ pub proof fn conversion_is_whole(title: Str, case: Case, blocks: [Block], at: In
   if model.is_rare(title, at) {
     // It becomes one character.
     utf8_one(Int(rare_result(title, case, blocks, at)))
-  } else if scan.is_in_wrong_case(title, last, case, blocks) {
+  } else if wrong_case.is_in_wrong_case(title, last, case, blocks) {
     other_case_is_whole(byte_at(title, last - 1), byte_at(title, last), foreign_bit(blocks, at))
   }
 }

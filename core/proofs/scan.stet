@@ -290,10 +290,6 @@ pub proof fn scanned_at(blocks: [Block], title: Str, at: Int) {
   prove describes_lane(block, at % block_size, title, at)
 }
 
-spec fn block_before(blocks: [Block], index: Int) -> Block {
-  if 0 < index <= blocks.size { blocks[index - 1] } else { Block {} }
-}
-
 spec fn kept_after(blocks: [Block], index: Int) -> u64 {
   if 0 <= index + 1 < blocks.size { blocks[index + 1].kept } else { 0 }
 }

@@ -11,8 +11,8 @@ spec fn has_found_changes(
 ) -> Bool {
   scan.is_scanned(blocks, title)
     and scan.keeps_only_codes(blocks, title)
-    and scan.marks_changes(blocks, title, case)
-    and scan.is_enough(work, title, case, blocks)
+    and wrong_case.marks_changes(blocks, title, case)
+    and wrong_case.is_enough(work, title, case, blocks)
     and masking.marks_whole_characters(blocks, title)
     and names.house.has_marked(title, case, blocks)
 }
@@ -40,7 +40,7 @@ pub proof fn stays_unaltered(title: Str, case: Case, blocks: [Block], at: Int) {
       or not (model.is_rare(title, at)
         or masking.plain_i_bit(blocks, at)
         or rewrite.drops_dot(title, case, blocks, at)
-        or scan.is_to_change(title, last, case, blocks)) {
+        or wrong_case.is_to_change(title, last, case, blocks)) {
     is_unaltered(converted(title, case, blocks, at), title, at)
   }
 
@@ -57,7 +57,7 @@ proof fn spared_letter(
   at: Int,
 ) {
   require rewrite.is_ready(blocks, title, case),
-    scan.is_enough(work, title, case, blocks),
+    wrong_case.is_enough(work, title, case, blocks),
     starts_letter(title, at)
   require work is :nothing
     or if phrase.is_protected {
@@ -80,7 +80,7 @@ proof fn spares_what_is_marked(
   blocks: [Block],
   work: Work,
 ) {
-  require rewrite.is_ready(blocks, title, case), scan.is_enough(work, title, case, blocks)
+  require rewrite.is_ready(blocks, title, case), wrong_case.is_enough(work, title, case, blocks)
   require work is :nothing or every phrase: Phrase {
     if lexicon.is_listed(names, phrase) and (phrase.is_protected or work is :common_letters) {
       lexicon.is_marked(phrase, title, blocks)
@@ -123,7 +123,8 @@ proof fn after_marking(
   ready_with_codes(was, title, case, names, work)
   masking.same_house_bits(blocks, was)
   prove every at in 0..blocks.size * block_size {
-    scan.is_to_change(title, at, case, blocks) == scan.is_to_change(title, at, case, was)
+    wrong_case.is_to_change(title, at, case, blocks)
+      == wrong_case.is_to_change(title, at, case, was)
   }
 
   spares_what_is_marked(names, title, case, blocks, work)

@@ -1,6 +1,6 @@
-// Why `find_changes` marks the right letters, and asks for enough work.
+// Why `mark` marks the right letters, and asks for enough work.
 
-part of scan
+part of wrong_case
 
 spec fn with_changes(block: Block, last: Block, case: Case) -> Block {
   capitals = match case {
