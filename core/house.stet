@@ -15,6 +15,7 @@ import ./model { Occurrence, key_offset }
 import ./scan { is_scanned }
 import ./spaced { Phrase, byte_or_zero, hash_at, is_phrase, padding, word_end, word_hash }
 import ./table { Table, Words, pair_key }
+import ./title_words
 
 // A capital of a house spelling, by its offset in the phrase. Its case is `:title` for one like ǅ.
 type Capital { offset: Size, case: Case }
@@ -287,7 +288,7 @@ simd fn House.mark_matches(self, title: Str, case: Case, keys: Keys, edit blocks
     found = @longest_match(keys, at, next)
     from = max(done, at)
     proof key_rows.byte_has_its_source(keys, title, at)
-    if found.end > from and scan.may_begin_name(title, blocks, keys.sources[at]) {
+    if found.end > from and title_words.may_begin_name(title, blocks, keys.sources[at]) {
       spec was = blocks
       proof match_in_title(self, title, keys, found)
       proof bounds_in_title(self, title, keys, found, done, limit)

@@ -11,6 +11,7 @@ import ./masking { Block }
 import ./model { byte_at, key, key_offset, key_part }
 import ./scan { is_scanned }
 import ./spaced { padding }
+import ./title_words
 
 // Two rows of spaced words, with one zero after each word. They differ only for a dotless i, which
 // is I in `turkish` and i in `foreign`.
@@ -158,11 +159,11 @@ inline fn looked_up(block: Block, beyond_ascii: u64, next_second: u64) -> u64 {
 inline fn common_keys(block: Block, source: [u8]) -> Row {
   require source.size == block_size + 1
   claim every k in 0..block_size {
-    (spelled, folded) = scan.spaced_bytes(block, k, source[k])
+    (spelled, folded) = title_words.spaced_bytes(block, k, source[k])
     result[k] == common_key(spelled, folded, source[k + 1])
   }
 
-  (spelled, folded) = scan.spaced_rows(block, source[..block_size])
+  (spelled, folded) = title_words.spaced_rows(block, source[..block_size])
   var row: Row = [0; block_size]
   for k in 0..block_size { row[k] = common_key(spelled[k], folded[k], source[k + 1]) }
   row

@@ -173,6 +173,12 @@ proof fn small_letters_stay_small(letter: Char) {
   if Int(letter) < 0x800 { prove Char.of(u32(Int(letter))) == letter }
 }
 
+// Takes the last byte of a common letter other than ı and İ, and changes its case if asked to.
+pub inline fn flipped(byte: u8, is_changed: Bool) -> u8 {
+  case_bit: u8 = if (byte | 1) == 0x9f { 0x01 } else { 0x20 }  // Ğ, ğ, Ş and ş end so.
+  byte ^ if is_changed { case_bit } else { 0 }
+}
+
 // Case-folds a byte of a common letter, given the byte before it. İ stays apart from i.
 pub fn folded_byte(before: u8, byte: u8) -> u8 {
   match (before, byte) {

@@ -12,9 +12,10 @@ import ./house { House }
 import ./letters
 import ./masking { Block, foreign_bit, kept_bit }
 import ./model { occurrence_end }
-import ./scan { is_scanned, may_begin_name }
+import ./scan { is_scanned }
 import ./spaced { Phrase, hash_at, is_phrase, padding, word_end, word_hash }
 import ./table { Table, Words, pair_key }
+import ./title_words { may_begin_name }
 import ./wrong_case { Work }
 
 pub type Lexicon { phrases: Table, filters: [Filter; 2], internal readonly house: House }
@@ -153,13 +154,13 @@ fn join_words(entry: Str, blocks: [Block], edit phrase: Text) {
     invariant phrase.bytes == model.joined_words(entry, done),
       is_gap(entry, done, index * block_size)
 
-    proof scan.starts_by_mask(blocks, entry, index)
+    proof title_words.starts_by_mask(blocks, entry, index)
     for lane in bits.lanes(blocks[index].start) {
       invariant phrase.bytes == model.joined_words(entry, done),
         is_gap(entry, done, index * block_size + _rest.lane())
 
       start = index * block_size + lane
-      end = scan.word_end(proof_only(entry), blocks, start)
+      end = title_words.word_end(proof_only(entry), blocks, start)
       proof joins_no_gap(entry, done, start)
       proof joins_a_word(entry, start, end)
       if not phrase.is_empty() { phrase.push(0) }
@@ -322,7 +323,7 @@ inline fn Lexicon.mark_block(
   claim last.is_before((index + 1) * block_size, title, rows),
     marks_only_listed(self, title, blocks)
 
-  proof scan.starts_by_mask(blocks, title, index)
+  proof title_words.starts_by_mask(blocks, title, index)
   for lane in bits.lanes(blocks[index].start) {
     invariant last.is_before(index * block_size + _rest.lane(), title, rows)
 
@@ -461,7 +462,7 @@ fn Lexicon.mark_list(
       at == model.compared_words(title, last + 1, is_bare, not is_protected).size
     invariant listed_end <= at or @has_phrase_up_to(listed_end, title, last, is_bare, is_protected)
 
-    proof scan.starts_by_mask(blocks, title, index)
+    proof title_words.starts_by_mask(blocks, title, index)
     for lane in bits.lanes(blocks[index].start) {
       invariant is_scanned(blocks, title),
         adds_marks(blocks, old blocks, title),
@@ -481,7 +482,7 @@ fn Lexicon.mark_list(
 
       prove listed_end <= at or @has_phrase_up_to(listed_end, title, start, is_bare, is_protected)
       if at < listed_end {
-        end = scan.word_end(proof_only(title), blocks, start)
+        end = title_words.word_end(proof_only(title), blocks, start)
         proof word_in_phrase(self, row, title, start, end, listed_end, is_bare, is_protected)
         if is_protected {
           masking.mark_kept(edit blocks, start, end)
@@ -546,16 +547,16 @@ fn bare_row(
     invariant is_last_word(title, last, index * block_size),
       has_words_so_far(row, title, last + 1, is_decorated, is_folded)
 
-    proof scan.starts_by_mask(blocks, title, index)
+    proof title_words.starts_by_mask(blocks, title, index)
     for lane in bits.lanes(blocks[index].start) {
       invariant is_last_word(title, last, index * block_size + _rest.lane()),
         has_words_so_far(row, title, last + 1, is_decorated, is_folded)
 
       start = index * block_size + lane
-      end = scan.word_end(proof_only(title), blocks, start)
+      end = title_words.word_end(proof_only(title), blocks, start)
       proof model.word_is_whole(title, start, end)
       spec (was, compared) = (row, model.compared_word(title, start, is_decorated, is_folded))
-      if not scan.has_uncommon(proof_only(title), blocks, start, end) {
+      if not title_words.has_uncommon(proof_only(title), blocks, start, end) {
         prove rows[start..end] == model.folded(model.spelled_words(title))[start..end]
         row.extend(if is_folded { rows[start..end] } else { title.bytes[start..end] })
       } else {

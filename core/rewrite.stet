@@ -8,11 +8,11 @@ part proofs/layout, proofs/rewrite
 
 import masks { Lane64 }
 import ./bits { Row, bit, block_of, block_size, has, lane_of }
-import ./letters { Case, Convention }
+import ./letters { Case, Convention, flipped }
 import ./masking { Block, foreign_bit, is_in_word, kept_bit, plain_i_bit }
 import ./model { byte_at, letter_size, letter_start, starts_letter }
 import ./offsets { Changes, OffsetMap, is_added, is_dropped, place, width }
-import ./scan { flipped, is_scanned }
+import ./scan { is_scanned }
 import ./spaced { byte_or_zero }
 import ./wrong_case { Work }
 

@@ -13,6 +13,7 @@ import ./offsets { Changes, OffsetMap, max_short_blocks, place }
 import ./rewrite { converted }
 import ./scan
 import ./spaced { Phrase }
+import ./title_words
 import ./wrong_case { Work }
 
 // The working memory for a long title, and for finding house spellings.
@@ -190,7 +191,7 @@ inline fn change(
   claim has_output(rows, result),
     is_conversion(rows[8..8 + result], map, title, case, names, blocks)
 
-  scan.space_words(proof_only(title), bytes, blocks, edit rows)
+  title_words.space_words(proof_only(title), bytes, blocks, edit rows)
   lexicon.mark(names, title, work, rows, edit blocks)
   proof after_marking(blocks, old blocks, title, case, names, work)
   rows.store_le64(0, lead_in)

@@ -105,7 +105,7 @@ proof fn sorted_lane(
   spec (block, at) = (blocks[index], index * block_size + lane)
   spec last_word = if index > 0 { blocks[index - 1].word } else { 0 }
   spec next_second = if index + 1 < blocks.size { blocks[index + 1].second } else { 0 }
-  spec both = scan.spaced_bytes(block, lane, bytes[at])
+  spec both = title_words.spaced_bytes(block, lane, bytes[at])
   spec (spelled, folded) = (both.0, both.1)
 
   require lanes.keyed == keyed(block, last_word),
@@ -119,7 +119,7 @@ proof fn sorted_lane(
   scan.scanned_at(blocks, text, at)
   if at > 0 { scan.scanned_at(blocks, text, at - 1) }
   if at + 1 < blocks.size * block_size { scan.scanned_at(blocks, text, at + 1) }
-  scan.spaced_at(blocks, text, at)
+  title_words.spaced_at(blocks, text, at)
   prove (if lane == 63 { has_bit(next_second, 0) } else { has_bit(block.second, lane + 1) })
     == model.is_second(byte_at(text, at), byte_at(text, at + 1))
   prove if model.in_word(text, at) {

@@ -33,7 +33,7 @@ spec fn lets_through(passing: Filter, phrase: Phrase) -> Bool {
 
 pub spec fn has_rows(rows: [u8], title: Str) -> Bool {
   half = model.spelled_words(title).size
-  scan.has_words(rows, title, half) and rows.size >= 2 * half + padding
+  title_words.has_words(rows, title, half) and rows.size >= 2 * half + padding
 }
 
 proof fn no_marks(blocks: [Block], title: Str) { claim adds_marks(blocks, blocks, title) }

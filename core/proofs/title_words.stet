@@ -1,6 +1,6 @@
 // Why the rows of spaced words are the model's.
 
-part of scan
+part of title_words
 
 pub spec fn spaced_bytes(block: Block, lane: Int, byte: u8) -> (u8, u8) {
   spelled: u8 = if has_bit(block.word, lane) { byte } else { 0 }
