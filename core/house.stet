@@ -370,7 +370,10 @@ fn House.restore(
   proof key_rows.byte_has_its_source(keys, title, found.end)
   proof key_rows.sources_keep_their_order(keys, title, from, keys.sources[found.end])
   (start, end) = (keys.sources[from], keys.sources[found.end])
-  if not found.is_turkish { masking.mark_plain_i(edit blocks, start, end) }
+  if not found.is_turkish {
+    masking.set_span(edit blocks, :plain_i, start, end, to: true)
+  }
+
   if case is not :title { return }
 
   phrase = row_of(keys, found.is_turkish)[found.start..found.end]
@@ -383,7 +386,7 @@ fn House.restore(
     capitals,
   )
   spec plain = blocks
-  masking.clear_capitals(edit blocks, start, end)
+  masking.set_span(edit blocks, :capital, start, end, to: false)
   for _done, capital in capitals {
     invariant blocks.size == plain.size,
       every i in 0..blocks.size {

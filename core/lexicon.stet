@@ -385,9 +385,9 @@ simd fn Lexicon.mark_entries(
   ends = @phrases.find(key, words, start)
   proof found_a_phrase(self, title, words.folded, start, ends.foreign, is_protected: false)
   proof found_a_phrase(self, title, words.spelled, start, ends.protected, is_protected: true)
-  masking.mark_foreign(edit blocks, start, ends.foreign)
+  masking.set_span(edit blocks, :foreign, start, ends.foreign, to: true)
   spec foreign = blocks
-  masking.mark_kept(edit blocks, start, ends.protected)
+  masking.set_span(edit blocks, :kept, start, ends.protected, to: true)
   prove every at in 0..half {
     foreign_bit(blocks, at) == foreign_bit(foreign, at)
       and kept_bit(foreign, at) == kept_bit(old blocks, at)
@@ -485,9 +485,9 @@ fn Lexicon.mark_list(
         end = title_words.word_end(proof_only(title), blocks, start)
         proof word_in_phrase(self, row, title, start, end, listed_end, is_bare, is_protected)
         if is_protected {
-          masking.mark_kept(edit blocks, start, end)
+          masking.set_span(edit blocks, :kept, start, end, to: true)
         } else {
-          masking.mark_foreign(edit blocks, start, end)
+          masking.set_span(edit blocks, :foreign, start, end, to: true)
         }
       }
 

@@ -27,6 +27,20 @@ pub data Block {
   changed: u64 = 0,       // The last byte of a common letter that's in the wrong case.
 }
 
+// Names one of a block's masks. The functions that take one are inlined, so choosing it is free.
+pub type Mask = word | compound | kept | foreign | plain_i | capital
+
+inline fn Block.lanes(self, mask: Mask) -> edit u64 {
+  match mask {
+    :word => @word
+    :compound => @compound
+    :kept => @kept
+    :foreign => @foreign
+    :plain_i => @plain_i
+    :capital => @capital
+  }
+}
+
 pub spec fn has_no_house_marks(blocks: [Block]) -> Bool {
   every index in 0..blocks.size {
     blocks[index].plain_i == 0 and blocks[index].capital == blocks[index].initial
@@ -73,95 +87,27 @@ pub inline fn is_in_word(blocks: [Block], at: Size) -> Bool {
   has(blocks[block_of(at)].word, lane_of(at))
 }
 
-pub inline fn mark_foreign(edit blocks: [Block], start: Size, end: Size) {
+// Sets or clears one mask's bits for the bytes from `start` to `end`.
+pub inline fn set_span(edit blocks: [Block], mask: Mask, start: Size, end: Size, to: Bool) {
   require start <= end < blocks.size * block_size
-  claim every i in 0..blocks.size {
-    blocks[i] == Block { ..(old blocks)[i], foreign: blocks[i].foreign }
-  }
-
+  claim differ_by(mask, blocks, old blocks)
   claim every at in 0..blocks.size * block_size {
-    foreign_bit(blocks, at) == (foreign_bit(old blocks, at) or start <= at < end)
+    mask_bit(blocks, mask, at)
+      == if start <= at < end { to } else { mask_bit(old blocks, mask, at) }
   }
 
   bits.each_block(start, end, (index, span) => {
+    invariant differ_by(mask, blocks, old blocks)
     invariant every at in 0..blocks.size * block_size {
-      if foreign_bit(blocks, at) != foreign_bit(old blocks, at) {
-        start <= at < end and foreign_bit(blocks, at)
+      if mask_bit(blocks, mask, at) != mask_bit(old blocks, mask, at) {
+        start <= at < end and mask_bit(blocks, mask, at) == to
       }
     }
 
-    invariant every at in start..min(end, index * block_size) { foreign_bit(blocks, at) }
+    invariant every at in start..min(end, index * block_size) { mask_bit(blocks, mask, at) == to }
 
-    blocks[index].foreign |= span
-  })
-}
-
-pub inline fn mark_kept(edit blocks: [Block], start: Size, end: Size) {
-  require start <= end < blocks.size * block_size
-  claim every i in 0..blocks.size {
-    blocks[i] == Block { ..(old blocks)[i], kept: blocks[i].kept }
-  }
-
-  claim every at in 0..blocks.size * block_size {
-    kept_bit(blocks, at) == (kept_bit(old blocks, at) or start <= at < end)
-  }
-
-  bits.each_block(start, end, (index, span) => {
-    invariant every at in 0..blocks.size * block_size {
-      if kept_bit(blocks, at) != kept_bit(old blocks, at) {
-        start <= at < end and kept_bit(blocks, at)
-      }
-    }
-
-    invariant every at in start..min(end, index * block_size) { kept_bit(blocks, at) }
-
-    blocks[index].kept |= span
-  })
-}
-
-pub inline fn mark_plain_i(edit blocks: [Block], start: Size, end: Size) {
-  require start <= end < blocks.size * block_size
-  claim every i in 0..blocks.size {
-    blocks[i] == Block { ..(old blocks)[i], plain_i: blocks[i].plain_i }
-  }
-
-  claim every at in 0..blocks.size * block_size {
-    plain_i_bit(blocks, at) == (plain_i_bit(old blocks, at) or start <= at < end)
-  }
-
-  bits.each_block(start, end, (index, span) => {
-    invariant every at in 0..blocks.size * block_size {
-      if plain_i_bit(blocks, at) != plain_i_bit(old blocks, at) {
-        start <= at < end and plain_i_bit(blocks, at)
-      }
-    }
-
-    invariant every at in start..min(end, index * block_size) { plain_i_bit(blocks, at) }
-
-    blocks[index].plain_i |= span
-  })
-}
-
-pub inline fn clear_capitals(edit blocks: [Block], start: Size, end: Size) {
-  require start <= end < blocks.size * block_size
-  claim every i in 0..blocks.size {
-    blocks[i] == Block { ..(old blocks)[i], capital: blocks[i].capital }
-  }
-
-  claim every at in 0..blocks.size * block_size {
-    capital_bit(blocks, at) == (capital_bit(old blocks, at) and not (start <= at < end))
-  }
-
-  bits.each_block(start, end, (index, span) => {
-    invariant every at in 0..blocks.size * block_size {
-      if capital_bit(blocks, at) != capital_bit(old blocks, at) {
-        start <= at < end and not capital_bit(blocks, at)
-      }
-    }
-
-    invariant every at in start..min(end, index * block_size) { not capital_bit(blocks, at) }
-
-    blocks[index].capital &= ~span
+    edit lanes = blocks[index].lanes(mask)
+    if to { lanes |= span } else { lanes &= ~span }
   })
 }
 

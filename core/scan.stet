@@ -253,11 +253,10 @@ fn narrow(edit blocks: [Block], start: Size, end: Size, is_word: Bool, is_compou
       == (compound_bit(old blocks, at) and (is_compound or not (start <= at < end)))
   }
 
-  bits.each_block(start, end, (index, span) => {
-    edit block = blocks[index]
-    if not is_word { block.word &= ~span }
-    if not is_compound { block.compound &= ~span }
-  })
+  if not is_word { masking.set_span(edit blocks, :word, start, end, to: false) }
+  if not is_compound {
+    masking.set_span(edit blocks, :compound, start, end, to: false)
+  }
 }
 
 inline fn mark_rare(edit blocks: [Block], at: Size) {

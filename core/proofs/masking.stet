@@ -63,3 +63,37 @@ pub proof fn same_house_bits(blocks: [Block], was: [Block]) {
 pub spec fn block_before(blocks: [Block], index: Int) -> Block {
   if 0 < index <= blocks.size { blocks[index - 1] } else { Block {} }
 }
+
+spec fn lanes_of(block: Block, mask: Mask) -> u64 {
+  match mask {
+    :word => block.word
+    :compound => block.compound
+    :kept => block.kept
+    :foreign => block.foreign
+    :plain_i => block.plain_i
+    :capital => block.capital
+  }
+}
+
+spec fn with_lanes(block: Block, mask: Mask, lanes: u64) -> Block {
+  match mask {
+    :word => Block { ..block, word: lanes }
+    :compound => Block { ..block, compound: lanes }
+    :kept => Block { ..block, kept: lanes }
+    :foreign => Block { ..block, foreign: lanes }
+    :plain_i => Block { ..block, plain_i: lanes }
+    :capital => Block { ..block, capital: lanes }
+  }
+}
+
+pub spec fn mask_bit(blocks: [Block], mask: Mask, at: Int) -> Bool {
+  0 <= at < blocks.size * block_size
+    and has_bit(lanes_of(blocks[at / block_size], mask), at % block_size)
+}
+
+// The blocks differ at most in this mask.
+pub spec fn differ_by(mask: Mask, blocks: [Block], was: [Block]) -> Bool {
+  blocks.size == was.size and every i in 0..blocks.size {
+    blocks[i] == with_lanes(was[i], mask, lanes_of(blocks[i], mask))
+  }
+}
