@@ -14,7 +14,6 @@ import ./core/masking
 import ./core/model { Occurrence }
 import ./core/offsets { OffsetMap, place }
 import ./core/rewrite
-import ./core/scan
 import ./core/spaced
 import ./core/stages { Scratch }
 import ./core/wrong_case

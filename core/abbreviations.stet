@@ -9,7 +9,7 @@ part proofs/abbreviations
 import masks { Lane64 }
 import ./bits { bit, block_size }
 import ./letters
-import ./masking { Block, capital_bit, word_bit }
+import ./masking { Block, capital_bit }
 import ./model { Alphabet, byte_at }
 import ./scan { is_scanned }
 
@@ -20,14 +20,15 @@ pub simd fn mark(title: Str, bytes: [u8], edit blocks: [Block]) {
   proved require is_scanned(blocks, title),
     masking.has_no_house_marks(blocks),
     scan.is_copy(bytes, title)
-  claim differ_by_capitals(blocks, old blocks), masking.has_usual_capitals(blocks, title, :title)
+  claim masking.differ_by(:capital, blocks, old blocks),
+    masking.has_usual_capitals(blocks, title, :title)
 
   added = mark_ends(title, bytes, edit blocks)
 
   // Filling backward takes longer, and most titles have nothing to fill.
   spec ended = blocks
   if added != 0 {
-    fill_words_backward(edit blocks)
+    masking.fill_backward(edit blocks, :capital, runs: :word)
     proof after_filling(blocks, ended, title)
   } else {
     proof nothing_to_fill(blocks, title)
@@ -41,12 +42,12 @@ inline fn mark_ends(title: Str, bytes: [u8], edit blocks: [Block]) -> u64 {
   proved require is_scanned(blocks, title),
     masking.has_no_house_marks(blocks),
     scan.is_copy(bytes, title)
-  claim differ_by_capitals(blocks, old blocks), has_ends(blocks, title, blocks.size)
+  claim masking.differ_by(:capital, blocks, old blocks), has_ends(blocks, title, blocks.size)
   claim result != 0 or every block in blocks { block.capital == block.initial }
 
   var consonants: u64 = 0, numerals: u64 = 0, added: u64 = 0
   bits.each_index(blocks.size, index => {
-    invariant differ_by_capitals(blocks, old blocks), has_ends(blocks, title, index)
+    invariant masking.differ_by(:capital, blocks, old blocks), has_ends(blocks, title, index)
     invariant has_bit(consonants, 63) == in_run(title, index * block_size - 1, :consonants)
     invariant has_bit(numerals, 63) == in_run(title, index * block_size - 1, :numerals)
 
@@ -120,22 +121,4 @@ inline fn non_numerals(title: Str, index: Size, block: Block, source: [u8]) -> u
   }
 
   others
-}
-
-// Widens `capital` to the start of each word.
-inline fn fill_words_backward(edit blocks: [Block]) {
-  claim is_backward_fill(blocks, old blocks)
-
-  var next_capital: u64 = 0
-  bits.each_index(blocks.size, from_last => {
-    invariant next_capital == capital_after(blocks, blocks.size - 1 - from_last)
-    invariant every i in 0..blocks.size - from_last { blocks[i] == (old blocks)[i] }
-    invariant every i in blocks.size - from_last..blocks.size {
-      blocks[i] == filled_backward((old blocks)[i], capital_after(blocks, i))
-    }
-
-    edit block = blocks[blocks.size - 1 - from_last]
-    block.capital = bits.fill_backward(block.capital | (next_capital <<% 63), block.word)
-    next_capital = block.capital
-  })
 }

@@ -13,7 +13,7 @@ import ./letters { Case }
 import ./masking { Block, capital_bit, plain_i_bit }
 import ./model { Occurrence, key_offset }
 import ./scan { is_scanned }
-import ./spaced { Phrase, byte_or_zero, hash_at, is_phrase, padding, word_end, word_hash }
+import ./spaced { Phrase, byte_or_zero, hash_at, is_phrase, word_end, word_hash }
 import ./table { Table, Words, pair_key }
 import ./title_words
 

@@ -2,6 +2,7 @@
 
 part proofs/masking
 
+import masks { Lane64 }
 import ./bits { bit, block_of, block_size, has, lane_of }
 import ./letters { Case }
 import ./model
@@ -108,6 +109,24 @@ pub inline fn set_span(edit blocks: [Block], mask: Mask, start: Size, end: Size,
 
     edit lanes = blocks[index].lanes(mask)
     if to { lanes |= span } else { lanes &= ~span }
+  })
+}
+
+// Spreads each bit of `mask` back to the start of its run of bits in `runs`.
+pub inline fn fill_backward(edit blocks: [Block], mask: Mask, runs: Mask) {
+  claim is_backward_fill(blocks, old blocks, mask, runs)
+
+  var next: u64 = 0
+  bits.each_index(blocks.size, from_last => {
+    invariant next == lanes_after(blocks, mask, blocks.size - 1 - from_last)
+    invariant every i in 0..blocks.size - from_last { blocks[i] == (old blocks)[i] }
+    invariant every i in blocks.size - from_last..blocks.size {
+      blocks[i] == filled_backward((old blocks)[i], mask, runs, lanes_after(blocks, mask, i))
+    }
+
+    edit block = blocks[blocks.size - 1 - from_last]
+    next = bits.fill_backward(block.lanes(mask) | (next <<% 63), block.lanes(runs))
+    block.lanes(mask) = next
   })
 }
 

@@ -7,11 +7,10 @@ part proofs/scan
 
 import masks { Lane64 }
 import ./bits { Row, advance, bit, block_of, block_size, has, lane_of }
-import ./letters { Case }
+import ./letters
 import ./masking {
-  Block, apostrophe_bit, block_before, capital_bit, changed_bit, compound_bit, has_no_house_marks,
-  has_same_house_marks, initial_bit, is_in_word, kept_bit, rare_bit, start_bit, unclassified_bit,
-  word_bit,
+  Block, apostrophe_bit, block_before, compound_bit, has_no_house_marks, initial_bit, is_in_word,
+  kept_bit, rare_bit, start_bit, unclassified_bit, word_bit,
 }
 import ./model { byte_at }
 
@@ -58,7 +57,7 @@ pub inline fn read(title: Str, edit bytes: [u8], edit blocks: [Block]) {
   // Filling backward takes longer, and only a code that doesn't begin with a digit needs it.
   spec filled = blocks
   if late != 0 {
-    fill_codes_backward(edit blocks)
+    masking.fill_backward(edit blocks, :kept, runs: :compound)
     proof after_backward_fill(blocks, filled, title)
   } else {
     proof nothing_to_fill(blocks, title)
@@ -298,26 +297,6 @@ inline fn find_initials_and_codes(edit blocks: [Block]) -> u64 {
 // The kept bytes that follow one of their compound that isn't kept.
 inline fn late_digits(block: Block, last: Block) -> u64 {
   block.kept & advance(block.compound & ~block.kept, last.compound & ~last.kept)
-}
-
-// Widens `kept` to the start of each compound.
-inline fn fill_codes_backward(edit blocks: [Block]) {
-  claim every i in 0..blocks.size {
-    blocks[i] == filled_backward((old blocks)[i], kept_after(blocks, i))
-  }
-
-  var next_kept: u64 = 0
-  bits.each_index(blocks.size, from_last => {
-    invariant next_kept == kept_after(blocks, blocks.size - 1 - from_last)
-    invariant every i in 0..blocks.size - from_last { blocks[i] == (old blocks)[i] }
-    invariant every i in blocks.size - from_last..blocks.size {
-      blocks[i] == filled_backward((old blocks)[i], kept_after(blocks, i))
-    }
-
-    edit block = blocks[blocks.size - 1 - from_last]
-    block.kept = bits.fill_backward(block.kept | (next_kept <<% 63), block.compound)
-    next_kept = block.kept
-  })
 }
 
 // Sizes the lists for a title, with a block of `bytes` to spare, and reads it.

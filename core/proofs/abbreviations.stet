@@ -2,11 +2,6 @@
 
 part of abbreviations
 
-pub spec fn differ_by_capitals(blocks: [Block], was: [Block]) -> Bool {
-  blocks.size == was.size
-    and every i in 0..blocks.size { blocks[i] == Block { ..was[i], capital: blocks[i].capital } }
-}
-
 spec fn is_non_consonant(block: Block, lane: Int, byte: u8) -> Bool {
   has_bit(block.lower, lane)
     or has_bit(block.rare, lane)
@@ -174,52 +169,25 @@ proof fn ends_at(blocks: [Block], title: Str, at: Int) {
   claim capital_bit(blocks, at) == (model.is_initial(title, at) or ends_word_and_run(title, at))
 }
 
-spec fn capital_after(blocks: [Block], index: Int) -> u64 {
-  if 0 <= index + 1 < blocks.size { blocks[index + 1].capital } else { 0 }
-}
-
-spec fn filled_backward(block: Block, next_capital: u64) -> Block {
-  Block { ..block, capital: bits.fill_backward(block.capital | (next_capital <<% 63), block.word) }
-}
-
-spec fn is_backward_fill(blocks: [Block], was: [Block]) -> Bool {
-  blocks.size == was.size and every i in 0..blocks.size {
-    blocks[i] == filled_backward(was[i], capital_after(blocks, i))
-  }
-}
-
-proof fn backward_lane(block: Block, was: Block, next_capital: u64, k: Lane64) {
-  require block == filled_backward(was, next_capital)
-  claim has_bit(block.capital, k)
-    == (has_bit(was.word, k)
-      and (has_bit(was.capital, k)
-        or if k == 63 { has_bit(next_capital, 0) } else { has_bit(block.capital, k + 1) }))
-}
-
-proof fn backward_at(blocks: [Block], was: [Block], at: Int) {
-  require is_backward_fill(blocks, was), 0 <= at < blocks.size * block_size
-  claim capital_bit(blocks, at)
-    == (word_bit(was, at) and (capital_bit(was, at) or capital_bit(blocks, at + 1)))
-
-  index = at / block_size
-  backward_lane(blocks[index], was[index], capital_after(blocks, index), at % block_size)
-}
-
 // An initial spreads nowhere, since it's the first byte of its word.
 proof fn filled_at(blocks: [Block], was: [Block], title: Str, at: Int) {
-  require is_backward_fill(blocks, was), is_scanned(was, title), has_ends(was, title, was.size)
+  require masking.is_backward_fill(blocks, was, :capital, :word),
+    is_scanned(was, title),
+    has_ends(was, title, was.size)
   require 0 <= at <= blocks.size * block_size
   decreases blocks.size * block_size - at
   claim capital_bit(blocks, at) == (model.is_initial(title, at) or in_whole_run(title, at))
 
   if at < blocks.size * block_size {
-    backward_at(blocks, was, at)
+    masking.backward_at(blocks, was, :capital, :word, at)
     filled_at(blocks, was, title, at + 1)
   }
 }
 
 proof fn after_filling(blocks: [Block], was: [Block], title: Str) {
-  require is_backward_fill(blocks, was), is_scanned(was, title), has_ends(was, title, was.size)
+  require masking.is_backward_fill(blocks, was, :capital, :word),
+    is_scanned(was, title),
+    has_ends(was, title, was.size)
   claim masking.has_usual_capitals(blocks, title, :title)
 
   prove every at in 0..title.size {

@@ -97,3 +97,40 @@ pub spec fn differ_by(mask: Mask, blocks: [Block], was: [Block]) -> Bool {
     blocks[i] == with_lanes(was[i], mask, lanes_of(blocks[i], mask))
   }
 }
+
+spec fn lanes_after(blocks: [Block], mask: Mask, index: Int) -> u64 {
+  if 0 <= index + 1 < blocks.size { lanes_of(blocks[index + 1], mask) } else { 0 }
+}
+
+spec fn filled_backward(block: Block, mask: Mask, runs: Mask, next: u64) -> Block {
+  seeds = lanes_of(block, mask) | (next <<% 63)
+  with_lanes(block, mask, bits.fill_backward(seeds, lanes_of(block, runs)))
+}
+
+pub spec fn is_backward_fill(blocks: [Block], was: [Block], mask: Mask, runs: Mask) -> Bool {
+  blocks.size == was.size and every i in 0..blocks.size {
+    blocks[i] == filled_backward(was[i], mask, runs, lanes_after(blocks, mask, i))
+  }
+}
+
+proof fn backward_lane(block: Block, was: Block, mask: Mask, runs: Mask, next: u64, k: Lane64) {
+  require block == filled_backward(was, mask, runs, next)
+
+  spec filled = lanes_of(block, mask)
+
+  claim has_bit(filled, k)
+    == (has_bit(lanes_of(was, runs), k)
+      and (has_bit(lanes_of(was, mask), k)
+        or if k == 63 { has_bit(next, 0) } else { has_bit(filled, k + 1) }))
+}
+
+// The backward fill passes from each byte to the one before, across a block's edge too.
+pub proof fn backward_at(blocks: [Block], was: [Block], mask: Mask, runs: Mask, at: Int) {
+  require is_backward_fill(blocks, was, mask, runs), 0 <= at < blocks.size * block_size
+  claim mask_bit(blocks, mask, at)
+    == (mask_bit(was, runs, at) and (mask_bit(was, mask, at) or mask_bit(blocks, mask, at + 1)))
+
+  index = at / block_size
+  next = lanes_after(blocks, mask, index)
+  backward_lane(blocks[index], was[index], mask, runs, next, at % block_size)
+}

@@ -290,10 +290,6 @@ pub proof fn scanned_at(blocks: [Block], title: Str, at: Int) {
   prove describes_lane(block, at % block_size, title, at)
 }
 
-spec fn kept_after(blocks: [Block], index: Int) -> u64 {
-  if 0 <= index + 1 < blocks.size { blocks[index + 1].kept } else { 0 }
-}
-
 spec fn filled_forward(block: Block, last: Block) -> Block {
   start = block.word & ~advance(block.word, last.word)
   initial = start & ~advance(block.apostrophe, last.apostrophe)
@@ -304,10 +300,6 @@ spec fn filled_forward(block: Block, last: Block) -> Block {
     capital: initial,
     kept: bits.fill_forward(block.kept | (last.kept >> 63), block.compound),
   }
-}
-
-spec fn filled_backward(block: Block, next_kept: u64) -> Block {
-  Block { ..block, kept: bits.fill_backward(block.kept | (next_kept <<% 63), block.compound) }
 }
 
 proof fn forward_lane(block: Block, was: Block, last: Block, k: Lane64) {
@@ -423,48 +415,21 @@ proof fn after_forward_fill(blocks: [Block], was: [Block], title: Str) {
   }
 }
 
-proof fn backward_lane(block: Block, was: Block, next_kept: u64, k: Lane64) {
-  require block == filled_backward(was, next_kept)
-  claim has_bit(block.kept, k)
-    == (has_bit(was.compound, k)
-      and (has_bit(was.kept, k)
-        or if k == 63 { has_bit(next_kept, 0) } else { has_bit(block.kept, k + 1) }))
-}
-
-spec fn is_backward_fill(blocks: [Block], was: [Block]) -> Bool {
-  blocks.size == was.size
-    and every i in 0..blocks.size { blocks[i] == filled_backward(was[i], kept_after(blocks, i)) }
-}
-
-// The backward fill passes from each byte to the one before, across a block's edge too.
-proof fn backward_at(blocks: [Block], was: [Block], at: Int) {
-  require is_backward_fill(blocks, was), 0 <= at < blocks.size * block_size
-  claim kept_bit(blocks, at)
-    == (compound_bit(was, at) and (kept_bit(was, at) or kept_bit(blocks, at + 1)))
-
-  backward_lane(
-    blocks[at / block_size],
-    was[at / block_size],
-    kept_after(blocks, at / block_size),
-    at % block_size,
-  )
-}
-
 proof fn kept_is_code(blocks: [Block], was: [Block], title: Str, at: Int) {
-  require is_backward_fill(blocks, was),
+  require masking.is_backward_fill(blocks, was, :kept, :compound),
     is_filled_forward(was, title),
     0 <= at <= blocks.size * block_size
   decreases blocks.size * block_size - at
   claim kept_bit(blocks, at) == model.in_code(title, at)
 
   if at < blocks.size * block_size {
-    backward_at(blocks, was, at)
+    masking.backward_at(blocks, was, :kept, :compound, at)
     kept_is_code(blocks, was, title, at + 1)
   }
 }
 
 proof fn after_backward_fill(blocks: [Block], was: [Block], title: Str) {
-  require is_backward_fill(blocks, was), is_filled_forward(was, title)
+  require masking.is_backward_fill(blocks, was, :kept, :compound), is_filled_forward(was, title)
   claim is_scanned(blocks, title), keeps_only_codes(blocks, title), has_no_house_marks(blocks)
 
   prove every at in 0..blocks.size * block_size {
