@@ -24,7 +24,7 @@ type Capital { offset: Size, case: Case }
 type Capitals = Map<List<u8>, List<Capital>>
 
 pub type House {
-  // The Turkish phrases are its protected ones, which it compares with a row of their own.
+  // The foreign phrases are its loose ones, and the Turkish phrases are its strict ones.
   phrases: Table,
   filter: Filter,
   foreign: Capitals = Map(),
@@ -32,7 +32,7 @@ pub type House {
 }
   // The table has just the phrases that have capitals, and the filter lets each of them through.
   claim every phrase in @phrases.added {
-    if phrase.is_protected { @turkish.has(phrase.bytes) } else { @foreign.has(phrase.bytes) }
+    if phrase.is_strict { @turkish.has(phrase.bytes) } else { @foreign.has(phrase.bytes) }
   }
 
   claim can_find_all(@phrases, @filter, @foreign, is_turkish: false)
@@ -206,7 +206,7 @@ fn House.add_form(edit self, entry: Str, is_turkish: Bool, edit scratch: Scratch
   @filter.add(first, second)
   @phrases.add(second.map(hash => pair_key(first, hash)) else first, phrase, is_turkish)
   capitals = capitals_of(entry, keys)
-  prove can_find(@phrases, @filter, Phrase { bytes: phrase, is_protected: is_turkish }, capitals)
+  prove can_find(@phrases, @filter, Phrase { bytes: phrase, is_strict: is_turkish }, capitals)
   if is_turkish { @turkish[phrase] = capitals } else { @foreign[phrase] = capitals }
 }
 
@@ -311,14 +311,13 @@ inline fn House.longest_match(self, keys: Keys, start: Size, next: Size) -> Matc
   proved require are_rows(keys), is_word(keys.foreign, keys.sources.size, start, next)
   claim result.start == start, @is_longest(keys, result)
 
-  words = Words { folded: keys.foreign, spelled: keys.turkish }
+  words = Words { loose: keys.foreign, strict: keys.turkish }
   (hash, next_hash) = (hash_at(keys.foreign, start), hash_at(keys.foreign, next))
 
   // A phrase of one word may begin here, and so may a longer one.
   alone = @look_up(words, start, hash, hash, hash)
   longer = @look_up(words, start, hash, next_hash, pair_key(hash, next_hash))
-  (foreign_end, turkish_end) =
-    (max(alone.foreign, longer.foreign), max(alone.protected, longer.protected))
+  (foreign_end, turkish_end) = (max(alone.loose, longer.loose), max(alone.strict, longer.strict))
 
   // Each list's end is that of one of its phrases, and none of its phrases ends later.
   proof found_a_phrase(self, keys, start, foreign_end, is_turkish: false)
@@ -344,7 +343,7 @@ inline fn House.look_up(
   key: u64,
 ) -> table.Ends {
   if not @filter.passes(filter.pattern(first), second) {
-    return table.Ends { foreign: start, protected: start }
+    return table.Ends { loose: start, strict: start }
   }
 
   @phrases.find(key, words, start)
@@ -379,12 +378,7 @@ fn House.restore(
   phrase = row_of(keys, found.is_turkish)[found.start..found.end]
   listed = if found.is_turkish { @turkish.get(phrase) } else { @foreign.get(phrase) }
   capitals = listed else panic("each phrase in the table has its capitals")
-  prove can_find(
-    @phrases,
-    @filter,
-    Phrase { bytes: phrase, is_protected: found.is_turkish },
-    capitals,
-  )
+  prove can_find(@phrases, @filter, Phrase { bytes: phrase, is_strict: found.is_turkish }, capitals)
   spec plain = blocks
   masking.set_span(edit blocks, :capital, start, end, to: false)
   for _done, capital in capitals {

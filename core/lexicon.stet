@@ -29,7 +29,7 @@ pub spec fn is_listed(names: Lexicon, phrase: Phrase) -> Bool {
   is_phrase(phrase.bytes)
     and names.phrases.holds(key_of(phrase), phrase)
     and lets_through(names.filters[both_lists], phrase)
-    and (not phrase.is_protected or lets_through(names.filters[protected_only], phrase))
+    and (not phrase.is_strict or lets_through(names.filters[protected_only], phrase))
 }
 
 // The entry's phrase is listed, unless it has no word, or it's foreign and has no i.
@@ -49,7 +49,7 @@ pub spec fn has_plain_entry(names: Lexicon, entry: Str) -> Bool {
 // Each of one list's phrases in the table comes from one of these entries.
 pub spec fn has_only(names: Lexicon, entries: [Str], is_protected: Bool) -> Bool {
   every phrase in names.phrases.added {
-    phrase.is_protected != is_protected or any entry in entries { model.stands_for(entry, phrase) }
+    phrase.is_strict != is_protected or any entry in entries { model.stands_for(entry, phrase) }
   }
 }
 
@@ -174,7 +174,7 @@ fn join_words(entry: Str, blocks: [Block], edit phrase: Text) {
 
 // Takes a phrase that's case-folded, unless it's protected. `row` is scratch.
 fn Lexicon.add_phrase(edit self, phrase: [u8], is_protected: Bool, edit row: List<u8>) {
-  spec added = Phrase { bytes: phrase, is_protected }
+  spec added = Phrase { bytes: phrase, is_strict: is_protected }
 
   proved require is_phrase(phrase)
   claim is_listed(self, added),
@@ -209,7 +209,7 @@ pub spec fn is_marked(phrase: Phrase, title: Str, blocks: [Block]) -> Bool {
 
 pub spec fn is_marked_at(phrase: Phrase, title: Str, blocks: [Block], start: Int) -> Bool {
   every at in start..occurrence_end(phrase, title, start) {
-    if phrase.is_protected { kept_bit(blocks, at) } else { foreign_bit(blocks, at) }
+    if phrase.is_strict { kept_bit(blocks, at) } else { foreign_bit(blocks, at) }
   }
 }
 
@@ -218,7 +218,7 @@ pub spec fn has_phrase_at(names: Lexicon, title: Str, at: Int, is_protected: Boo
   opaque
 
   any phrase in names.phrases.added {
-    phrase.is_protected == is_protected and model.covers(phrase, title, at)
+    phrase.is_strict == is_protected and model.covers(phrase, title, at)
   }
 }
 
@@ -260,7 +260,7 @@ pub inline fn mark(lexicon: Lexicon, title: Str, work: Work, rows: [u8], edit bl
 
   // No protected spelling is missed, and in a title of common letters no foreign word is.
   claim every phrase: Phrase {
-    if is_listed(lexicon, phrase) and (phrase.is_protected or work is :common_letters) {
+    if is_listed(lexicon, phrase) and (phrase.is_strict or work is :common_letters) {
       is_marked(phrase, title, blocks)
     }
   }
@@ -381,13 +381,13 @@ simd fn Lexicon.mark_entries(
 
   if not may_begin_name(title, blocks, start) { return }
   half = blocks.size * block_size
-  words = Words { folded: rows[..half + padding], spelled: rows[half..][..half + padding] }
+  words = Words { loose: rows[..half + padding], strict: rows[half..][..half + padding] }
   ends = @phrases.find(key, words, start)
-  proof found_a_phrase(self, title, words.folded, start, ends.foreign, is_protected: false)
-  proof found_a_phrase(self, title, words.spelled, start, ends.protected, is_protected: true)
-  masking.set_span(edit blocks, :foreign, start, ends.foreign, to: true)
+  proof found_a_phrase(self, title, words.loose, start, ends.loose, is_protected: false)
+  proof found_a_phrase(self, title, words.strict, start, ends.strict, is_protected: true)
+  masking.set_span(edit blocks, :foreign, start, ends.loose, to: true)
   spec foreign = blocks
-  masking.set_span(edit blocks, :kept, start, ends.protected, to: true)
+  masking.set_span(edit blocks, :kept, start, ends.strict, to: true)
   prove every at in 0..half {
     foreign_bit(blocks, at) == foreign_bit(foreign, at)
       and kept_bit(foreign, at) == kept_bit(old blocks, at)
@@ -406,7 +406,7 @@ fn Lexicon.mark_slowly(self, title: Str, rows: [u8], edit blocks: [Block]) {
     row = bare_row(title, rows, blocks, is_decorated, is_folded: true)
     @mark_list(
       title,
-      Words { folded: row, spelled: row },
+      Words { loose: row, strict: row },
       proof_only(is_decorated),
       is_protected: false,
       edit blocks,
@@ -421,7 +421,7 @@ fn Lexicon.mark_slowly(self, title: Str, rows: [u8], edit blocks: [Block]) {
     )
     @mark_list(
       title,
-      Words { folded, spelled: row },
+      Words { loose: folded, strict: row },
       proof_only(is_decorated),
       is_protected: true,
       edit blocks,
@@ -445,13 +445,13 @@ fn Lexicon.mark_list(
   edit blocks: [Block],
 ) {
   proved require is_scanned(blocks, title), not model.is_ordinary(title)
-  proved require is_bare_row(words.spelled, title, is_bare, not is_protected)
-  proved require words.spelled.size == padding or are_rows(words),
-    is_protected or words.folded == words.spelled
+  proved require is_bare_row(words.strict, title, is_bare, not is_protected)
+  proved require words.strict.size == padding or are_rows(words),
+    is_protected or words.loose == words.strict
   proved require marks_only_listed(self, title, blocks)
   claim adds_marks(blocks, old blocks, title), marks_only_listed(self, title, blocks)
 
-  row = words.spelled
+  row = words.strict
   var at: Size = 0, listed_end = 0
   spec var last = -1
   for index in 0..blocks.size {
@@ -506,22 +506,22 @@ inline fn Lexicon.longest_match(
   at: Size,
   next: Size,
 ) -> Size {
-  proved require are_rows(words), at < next <= words.folded.size - padding
+  proved require are_rows(words), at < next <= words.loose.size - padding
   claim @phrases.is_listed_up_to(
-    if is_protected { words.spelled } else { words.folded },
+    if is_protected { words.strict } else { words.loose },
     at,
     result,
     is_protected,
   )
 
-  (hash, next_hash) = (hash_at(words.folded, at), hash_at(words.folded, next))
+  (hash, next_hash) = (hash_at(words.loose, at), hash_at(words.loose, next))
   var end = at
 
   // A phrase of one word may begin here, and so may a longer one.
   for (cell_hash, key) in [(hash, hash), (next_hash, pair_key(hash, next_hash))] {
     if @filters[both_lists].passes(filter.pattern(hash), cell_hash) {
       ends = @phrases.find(key, words, at)
-      end = max(end, if is_protected { ends.protected } else { ends.foreign })
+      end = max(end, if is_protected { ends.strict } else { ends.loose })
     }
   }
 

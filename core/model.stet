@@ -354,7 +354,10 @@ pub spec fn joined_words(entry: Str, size: Int) -> [u8] {
 // The phrase that a list's entry stands for. A foreign one is case-folded.
 pub spec fn phrase_of(entry: Str, is_protected: Bool) -> Phrase {
   words = joined_words(entry, entry.size)
-  Phrase { bytes: if is_protected { words } else { unicode.folded(words) }, is_protected }
+  Phrase {
+    bytes: if is_protected { words } else { unicode.folded(words) },
+    is_strict: is_protected,
+  }
 }
 
 // The phrase is one of the entry's, or if it's foreign, one of that entry's with i for İ.
@@ -362,7 +365,7 @@ pub spec fn stands_for(entry: Str, phrase: Phrase) -> Bool {
   opaque
 
   has_form(entry, phrase)
-    or (not phrase.is_protected
+    or (not phrase.is_strict
       and entry.size <= Size.max_items()
       and letters.with_plain_i(entry) is some(plain)
       and has_form(plain, phrase))
@@ -374,7 +377,7 @@ pub spec fn has_form(entry: Str, phrase: Phrase) -> Bool {
   opaque
 
   any form: Text {
-    is_form_of(form, entry) and phrase == phrase_of(form, phrase.is_protected)
+    is_form_of(form, entry) and phrase == phrase_of(form, phrase.is_strict)
   }
 }
 
@@ -387,7 +390,7 @@ pub spec fn is_form_of(form: Str, entry: Str) -> Bool {
 
 // Where a phrase ends if the title has it at `start`, and otherwise -1.
 pub spec fn occurrence_end(phrase: Phrase, title: Str, start: Int) -> Int {
-  words = if phrase.is_protected { spelled_words(title) } else { folded(spelled_words(title)) }
+  words = if phrase.is_strict { spelled_words(title) } else { folded(spelled_words(title)) }
   if may_begin_name(title, start) { spaced.phrase_end(phrase.bytes, 0, words, start) } else { -1 }
 }
 
@@ -417,7 +420,7 @@ pub spec fn compared_words(title: Str, size: Int, is_bare: Bool, is_folded: Bool
 
 // Those words have the phrase, from the one at `start` to the one that `at` is in, or further.
 pub spec fn reaches(phrase: Phrase, title: Str, start: Int, at: Int, is_bare: Bool) -> Bool {
-  is_folded = not phrase.is_protected
+  is_folded = not phrase.is_strict
   words = compared_words(title, title.size, is_bare, is_folded)
   from = compared_words(title, start, is_bare, is_folded).size
   to = compared_words(title, at + 1, is_bare, is_folded).size - 1
@@ -441,9 +444,7 @@ pub spec fn covers(phrase: Phrase, title: Str, at: Int) -> Bool {
 pub spec fn has_entry_at(entries: [Str], title: Str, at: Int, is_protected: Bool) -> Bool {
   any entry in entries {
     any phrase: Phrase {
-      phrase.is_protected == is_protected
-        and stands_for(entry, phrase)
-        and covers(phrase, title, at)
+      phrase.is_strict == is_protected and stands_for(entry, phrase) and covers(phrase, title, at)
     }
   }
 }

@@ -49,8 +49,9 @@ pub spec fn gap_end(words: [u8], at: Int) -> Int {
   if at >= words.size or byte_or_zero(words, at) != 0 { at } else { gap_end(words, at + 1) }
 }
 
-// A listed phrase, as its words with one zero between them.
-pub spec data Phrase { bytes: List<u8>, is_protected: Bool }
+// A listed phrase, as its words with one zero between them. It's strict if it's a protected
+// spelling, whose case has to agree, or a Turkish house spelling, whose dots have to.
+pub spec data Phrase { bytes: List<u8>, is_strict: Bool }
 
 // No word has a 1, so the table can end its records with that.
 pub spec fn is_phrase(bytes: [u8]) -> Bool {

@@ -62,7 +62,7 @@ spec fn spares(names: Lexicon, title: Str, case: Case, blocks: [Block]) -> Bool 
 // A protected letter stays as it is, and in an ordinary title a foreign i or I stays in ASCII.
 pub spec fn is_spared(phrase: Phrase, title: Str, case: Case, blocks: [Block], at: Int) -> Bool {
   letter = converted(title, case, blocks, at)
-  if phrase.is_protected { return is_unaltered(letter, title, at) }
+  if phrase.is_strict { return is_unaltered(letter, title, at) }
   not (model.is_ordinary(title) and model.byte_at(title, at) is 'i' | 'I')
     or letter == ['i']
     or letter == ['I']

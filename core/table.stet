@@ -1,5 +1,8 @@
-// A hash table of both lists' phrases, keyed by how their first two words begin. A match usually
+// A hash table of two lists' phrases, keyed by how their first two words begin. A match usually
 // reads one line of slots and one record, and compares the whole phrase at once.
+//
+// Each list is compared with its own row of a title's words. The *loose* one's row ignores some
+// difference, such as case, that the *strict* one's keeps.
 
 part proofs/table
 
@@ -8,11 +11,11 @@ import ./bits
 import ./spaced { Phrase, is_match_end, is_phrase, is_row, padding, phrase_end, words_of }
 import ./trie { Trie }
 
-// A title's two rows of spaced words, case-folded and as they're typed.
-pub data Words { folded: [u8], spelled: [u8] }
+// A title's two rows of spaced words, in which each word has the same place.
+pub data Words { loose: [u8], strict: [u8] }
 
 // Where the longest match in each list ends. With none, it's where the search began.
-pub data Ends { foreign: Size, protected: Size }
+pub data Ends { loose: Size, strict: Size }
 
 pub type Table {
   // Each record is a phrase with a zero between its words, and then `record_end`.
@@ -23,13 +26,13 @@ pub type Table {
   offset_mask: u32,
 
   // These have the phrases that found no room in their group.
-  more_foreign: Trie,
-  more_protected: Trie,
+  more_loose: Trie,
+  more_strict: Trie,
 
   // All that was added.
   pub readonly added: ProofOnly<List<Phrase>> = proof_only([]),
 }
-  claim @groups.size > 0, @offset_mask < protected_bit
+  claim @groups.size > 0, @offset_mask < strict_bit
   // The records have zeros on both sides, and each slot leads to a place among them.
   claim @records.size > padding and @records[0] == 0
   claim every at in @records.size - padding..@records.size { @records[at] == 0 }
@@ -39,10 +42,10 @@ pub type Table {
   claim (@offset_mask & (@offset_mask + 1)) == 0
   // The slots and the tries have nothing else.
   claim slots_have_only(@added, @groups, @offset_mask, @records)
-  claim trie_has_only(@added, @more_foreign.added, is_protected: false)
-  claim trie_has_only(@added, @more_protected.added, is_protected: true)
+  claim trie_has_only(@added, @more_loose.added, is_strict: false)
+  claim trie_has_only(@added, @more_strict.added, is_strict: true)
 
-// A slot is 0 if it's free. Otherwise it has `protected_bit`, a tag from the key, and an offset.
+// A slot is 0 if it's free. Otherwise it has `strict_bit`, a tag from the key, and an offset.
 // The last item isn't a slot. It has a bit for each key of the group whose phrase is in a trie.
 type Group = [u32; 16]
 
@@ -51,7 +54,7 @@ const max_size = 1 << 31
 
 const slot_count = 15
 const max_alike = 4  // A match is compared with every record that has its tag.
-const protected_bit: u32 = 1 << 31
+const strict_bit: u32 = 1 << 31
 const record_end: u8 = 1  // No word has this byte.
 
 // Whether the phrase has been added with this key.
@@ -59,10 +62,10 @@ pub spec fn Table.holds(self, key: u64, phrase: Phrase) -> Bool {
   opaque
 
   group = @groups[@group_index(key)]
-  trie = if phrase.is_protected { @more_protected } else { @more_foreign }
+  trie = if phrase.is_strict { @more_strict } else { @more_loose }
   is_phrase(phrase.bytes)
     and ((any k in 0..slot_count { @is_in_slot(group[k], key, phrase) })
-      or ((group[slot_count] & overflow_bit(key, phrase.is_protected)) != 0
+      or ((group[slot_count] & overflow_bit(key, phrase.is_strict)) != 0
         and trie.holds(phrase.bytes)))
 }
 
@@ -76,8 +79,8 @@ pub fn Table.new(phrase_count: Size, size: Size) -> Table {
     records,
     groups: List.filled(phrase_count / 9 + 1, [0; 16]),  // About one phrase in 200 finds no room.
     offset_mask: u32((1 << min((4 * size + 1).bit_width(), 31)) - 1),
-    more_foreign: Trie.new(),
-    more_protected: Trie.new(),
+    more_loose: Trie.new(),
+    more_strict: Trie.new(),
   }
 }
 
@@ -104,15 +107,15 @@ inline fn Table.group_index(self, key: u64) -> Int {
   Int(key.mul_high(u64(@groups.size)))
 }
 
-inline fn Table.tag(self, key: u64) -> u32 { u32.wrap(key >> 16) & ~(@offset_mask | protected_bit) }
+inline fn Table.tag(self, key: u64) -> u32 { u32.wrap(key >> 16) & ~(@offset_mask | strict_bit) }
 
-inline fn overflow_bit(key: u64, is_protected: Bool) -> u32 {
-  u32(1) << (Int((key >> 40) & 30) + Int(is_protected))
+inline fn overflow_bit(key: u64, is_strict: Bool) -> u32 {
+  u32(1) << (Int((key >> 40) & 30) + Int(is_strict))
 }
 
-// Takes a phrase whose words have one zero between them. A foreign one has to be case-folded.
-pub fn Table.add(edit self, key: u64, phrase: [u8], is_protected: Bool) {
-  spec new = Phrase { bytes: phrase, is_protected }
+// Takes a phrase as its list's row would have it, with one zero between its words.
+pub fn Table.add(edit self, key: u64, phrase: [u8], is_strict: Bool) {
+  spec new = Phrase { bytes: phrase, is_strict }
 
   proved require is_phrase(phrase)
   claim @holds(key, new), @added == old @added or @added == old @added + [new]
@@ -123,13 +126,13 @@ pub fn Table.add(edit self, key: u64, phrase: [u8], is_protected: Bool) {
   }
 
   offset = @records.size - padding
-  label = @label(key, is_protected)
+  label = @label(key, is_strict)
   index = @group_index(key)
   var alike = 0
   for k in 0..slot_count {
     slot = @groups[index][k]
     if slot == 0 and alike < max_alike and offset <= Int(@offset_mask) {
-      proof slot_parts(@offset_mask, key, is_protected, u32(offset))
+      proof slot_parts(@offset_mask, key, is_strict, u32(offset))
       @groups[index][k] = label | u32(offset)
       @records.grow_by(phrase.size + 1, 0)
       @records[offset..][..phrase.size].copy_from(phrase)
@@ -147,16 +150,16 @@ pub fn Table.add(edit self, key: u64, phrase: [u8], is_protected: Bool) {
     }
   }
 
-  proof keeps_its_bits(@groups[index][slot_count], overflow_bit(key, is_protected))
-  @groups[index][slot_count] |= overflow_bit(key, is_protected)
-  if is_protected { @more_protected.add(phrase) } else { @more_foreign.add(phrase) }
+  proof keeps_its_bits(@groups[index][slot_count], overflow_bit(key, is_strict))
+  @groups[index][slot_count] |= overflow_bit(key, is_strict)
+  if is_strict { @more_strict.add(phrase) } else { @more_loose.add(phrase) }
   @added = proof_only(@added + [new])
   proof slots_gain_only(new, @groups, @records, old self)
   prove @extends(old self)
 }
 
-inline fn Table.label(self, key: u64, is_protected: Bool) -> u32 {
-  @tag(key) | if is_protected { protected_bit } else { 0 }
+inline fn Table.label(self, key: u64, is_strict: Bool) -> u32 {
+  @tag(key) | if is_strict { strict_bit } else { 0 }
 }
 
 pub fn Table.shrink_to_fit(edit self) {
@@ -167,25 +170,23 @@ pub fn Table.shrink_to_fit(edit self) {
 
 // Finds the phrases with this key that begin at `start`, and perhaps others that do.
 pub inline fn Table.find(self, key: u64, words: Words, start: Size) -> Ends {
-  proved require is_row(words.folded),
-    is_row(words.spelled),
-    words.folded.size == words.spelled.size
-  proved require start < words.folded.size - padding
-  claim is_match_end(words.folded, start, result.foreign),
-    is_match_end(words.spelled, start, result.protected)
+  proved require is_row(words.loose), is_row(words.strict), words.loose.size == words.strict.size
+  proved require start < words.loose.size - padding
+  claim is_match_end(words.loose, start, result.loose),
+    is_match_end(words.strict, start, result.strict)
   claim every phrase: Phrase {
     if @holds(key, phrase) { result.reaches(phrase, words, start) }
   }
 
   // It finds nothing else, and compares each list with its own row.
-  claim @is_listed_up_to(words.folded, start, result.foreign, is_protected: false),
-    @is_listed_up_to(words.spelled, start, result.protected, is_protected: true)
+  claim @is_listed_up_to(words.loose, start, result.loose, is_strict: false),
+    @is_listed_up_to(words.strict, start, result.strict, is_strict: true)
 
   group = @groups[@group_index(key)]
-  (tag, tag_mask) = (@tag(key), ~(@offset_mask | protected_bit))
+  (tag, tag_mask) = (@tag(key), ~(@offset_mask | strict_bit))
   matches = u64(masks.bitmask_x16(k => (group[k] & tag_mask) == tag)) & ((1 << slot_count) - 1)
 
-  var ends = Ends { foreign: start, protected: start }
+  var ends = Ends { loose: start, strict: start }
   for lane in bits.lanes(matches) {
     invariant every k in 0..min(_rest.lane(), slot_count) {
       every phrase: Phrase {
@@ -195,18 +196,18 @@ pub inline fn Table.find(self, key: u64, words: Words, start: Size) -> Ends {
       }
     }
 
-    invariant @is_listed_up_to(words.folded, start, ends.foreign, is_protected: false),
-      @is_listed_up_to(words.spelled, start, ends.protected, is_protected: true)
+    invariant @is_listed_up_to(words.loose, start, ends.loose, is_strict: false),
+      @is_listed_up_to(words.strict, start, ends.strict, is_strict: true)
 
     slot = group[lane]
-    is_protected = slot >= protected_bit
+    is_strict = slot >= strict_bit
     proof label_parts(@offset_mask, key, slot)
-    row = if is_protected { words.spelled } else { words.folded }
+    row = if is_strict { words.strict } else { words.loose }
     end = match_end(@records[Int(slot & @offset_mask)..], row, start)
     proof slot_matches_only_its_phrase(self, @group_index(key), lane, row, start, end)
 
-    ends.foreign = max(ends.foreign, if is_protected { start } else { end })
-    ends.protected = max(ends.protected, if is_protected { end } else { start })
+    ends.loose = max(ends.loose, if is_strict { start } else { end })
+    ends.strict = max(ends.strict, if is_strict { end } else { start })
   }
 
   prove every k in 0..slot_count {
@@ -219,37 +220,31 @@ pub inline fn Table.find(self, key: u64, words: Words, start: Size) -> Ends {
 
   if group[slot_count] == 0 { return ends }
   if (group[slot_count] & overflow_bit(key, false)) != 0 {
-    ends.foreign = max(ends.foreign, @more_foreign.match_end(words.folded, start))
+    ends.loose = max(ends.loose, @more_loose.match_end(words.loose, start))
   }
 
   if (group[slot_count] & overflow_bit(key, true)) != 0 {
-    ends.protected = max(ends.protected, @more_protected.match_end(words.spelled, start))
+    ends.strict = max(ends.strict, @more_strict.match_end(words.strict, start))
   }
 
   ends
 }
 
 // Either nothing lies between `start` and `end`, or one of that list's phrases does.
-pub spec fn Table.is_listed_up_to(
-  self,
-  row: [u8],
-  start: Int,
-  end: Int,
-  is_protected: Bool,
-) -> Bool {
+pub spec fn Table.is_listed_up_to(self, row: [u8], start: Int, end: Int, is_strict: Bool) -> Bool {
   opaque
 
   end == start or not spaced.has_word_at(row, start) or any phrase in @added {
-    phrase.is_protected == is_protected and phrase_end(phrase.bytes, 0, words_of(row), start) == end
+    phrase.is_strict == is_strict and phrase_end(phrase.bytes, 0, words_of(row), start) == end
   }
 }
 
 // If the phrase matches at `start`, its list's end is no earlier than its own.
 pub spec fn Ends.reaches(self, phrase: Phrase, words: Words, start: Int) -> Bool {
-  if phrase.is_protected {
-    phrase_end(phrase.bytes, 0, words_of(words.spelled), start) <= @protected
+  if phrase.is_strict {
+    phrase_end(phrase.bytes, 0, words_of(words.strict), start) <= @strict
   } else {
-    phrase_end(phrase.bytes, 0, words_of(words.folded), start) <= @foreign
+    phrase_end(phrase.bytes, 0, words_of(words.loose), start) <= @loose
   }
 }
 

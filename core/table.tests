@@ -3,17 +3,17 @@ import random
 // Every phrase gets this key, so each is compared with every title, and the group soon fills.
 const key: u64 = 0x0123_4567_89ab_cdef
 
-fn table_of(phrases: [Text], is_protected: Bool = false) -> Table {
+fn table_of(phrases: [Text], is_strict: Bool = false) -> Table {
   var table = Table.new(phrases.size, phrases.sum(phrase => phrase.size + 1))
-  for phrase in phrases { table.add(key, phrase.bytes.replace(" ", [0]), is_protected) }
+  for phrase in phrases { table.add(key, phrase.bytes.replace(" ", [0]), is_strict) }
   table
 }
 
 // Returns the longest phrase of one list that the text begins with. The row's padding repeats "b ".
-fn matched(table: Table, text: Str, in_protected: Bool = false) -> Text {
+fn matched(table: Table, text: Str, in_strict: Bool = false) -> Text {
   row = "{text} {"b ".repeat(padding / 2)}".bytes.replace(" ", [0])
-  ends = table.find(key, Words { folded: row, spelled: row }, 0)
-  text[..if in_protected { ends.protected } else { ends.foreign }]
+  ends = table.find(key, Words { loose: row, strict: row }, 0)
+  text[..if in_strict { ends.strict } else { ends.loose }]
 }
 
 test "the longest phrase matches, whatever the gaps" {
@@ -37,26 +37,26 @@ fn any_phrase(edit rng: random.Rng) -> Text {
   List.filled_by(1 + rng.below(4), _ => "{rng.below(12)}").join(" ")
 }
 
-test "it agrees with trying every phrase" (seed: u32, count: u8, is_protected: Bool) {
+test "it agrees with trying every phrase" (seed: u32, count: u8, is_strict: Bool) {
   var rng = random.new(seed)
   phrases = List.filled_by(count % 64, _ => any_phrase(edit rng))
-  table = table_of(phrases, is_protected)
+  table = table_of(phrases, is_strict)
   for text in phrases + List.filled_by(50, _ => any_phrase(edit rng)) {
     longest = phrases.filter(phrase => "{text} ".starts_with("{phrase} ")).max() else ""
-    expect matched(table, text, is_protected) == longest
-    expect matched(table, text, not is_protected) == ""
+    expect matched(table, text, is_strict) == longest
+    expect matched(table, text, not is_strict) == ""
   }
 }
 
 test "phrases with different tags are found when their group is full" {
   var table = Table.new(1, 1000)
   keys = List.filled_by(2 * slot_count, n => key + (u64(n) << 32))
-  for n, own_key in keys { table.add(own_key, "{n}", is_protected: n % 2 == 0) }
+  for n, own_key in keys { table.add(own_key, "{n}", is_strict: n % 2 == 0) }
   for n, own_key in keys {
     row = concat(["{n}", [u8(0); 1 + padding]])
-    ends = table.find(own_key, Words { folded: row, spelled: row }, 0)
+    ends = table.find(own_key, Words { loose: row, strict: row }, 0)
     size = "{n}".size
-    expect (ends.protected, ends.foreign) == if n % 2 == 0 { (size, 0) } else { (0, size) }
+    expect (ends.strict, ends.loose) == if n % 2 == 0 { (size, 0) } else { (0, size) }
   }
 }
 

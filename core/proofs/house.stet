@@ -124,7 +124,7 @@ spec fn can_find(phrases: Table, passing: Filter, phrase: Phrase, capitals: [Cap
 
 spec fn can_find_all(phrases: Table, passing: Filter, list: Capitals, is_turkish: Bool) -> Bool {
   every bytes, capitals in list {
-    can_find(phrases, passing, Phrase { bytes, is_protected: is_turkish }, capitals)
+    can_find(phrases, passing, Phrase { bytes, is_strict: is_turkish }, capitals)
   }
 }
 
@@ -200,7 +200,7 @@ proof fn found_a_phrase(house: House, keys: Keys, start: Int, end: Int, is_turki
 
   prove every phrase in house.phrases.added {
     if end > start
-        and phrase.is_protected == is_turkish
+        and phrase.is_strict == is_turkish
         and spaced.phrase_end(phrase.bytes, 0, spaced.words_of(row), start) == end {
       house.has_phrase(keys, start, end, is_turkish)
     }
@@ -215,7 +215,7 @@ proof fn is_looked_up(house: House, keys: Keys, start: Int, next: Int, end: Int,
   require house.has_phrase(keys, start, end, is_turkish)
 
   spec row = row_of(keys, is_turkish)
-  spec phrase = Phrase { bytes: row[start..end], is_protected: is_turkish }
+  spec phrase = Phrase { bytes: row[start..end], is_strict: is_turkish }
   spec (hash, next_hash) = (word_hash(keys.foreign, start), word_hash(keys.foreign, next))
 
   claim spaced.phrase_end(phrase.bytes, 0, spaced.words_of(row), start) == end

@@ -5,7 +5,7 @@ part of lexicon
 
 // The bytes that a phrase's hashes come from.
 spec fn hashed_form(phrase: Phrase) -> [u8] {
-  if phrase.is_protected { model.folded(phrase.bytes) } else { phrase.bytes }
+  if phrase.is_strict { model.folded(phrase.bytes) } else { phrase.bytes }
 }
 
 spec fn has_two_words(phrase: Phrase) -> Bool { word_end(phrase.bytes, 0) < phrase.bytes.size }
@@ -46,7 +46,7 @@ proof fn still_marked(phrase: Phrase, title: Str, blocks: [Block], was: [Block],
 // A word of a phrase that matches has the hash of the title's word.
 proof fn word_hashes_agree(phrase: Phrase, from: Int, title: Str, rows: [u8], at: Int) {
   spec spelled = model.spelled_words(title)
-  spec words = if phrase.is_protected { spelled } else { model.folded(spelled) }
+  spec words = if phrase.is_strict { spelled } else { model.folded(spelled) }
 
   require has_rows(rows, title),
     0 <= from <= phrase.bytes.size,
@@ -80,7 +80,7 @@ proof fn hashes_agree(phrase: Phrase, title: Str, rows: [u8], start: Int) {
   }
 
   spelled = model.spelled_words(title)
-  words = if phrase.is_protected { spelled } else { model.folded(spelled) }
+  words = if phrase.is_strict { spelled } else { model.folded(spelled) }
   prove every at in 0..spelled.size {
     (spelled[at] != 0) == model.in_word(title, at) and (words[at] != 0) == model.in_word(title, at)
   }
@@ -96,7 +96,7 @@ proof fn hashes_agree(phrase: Phrase, title: Str, rows: [u8], start: Int) {
 }
 
 spec fn Lexicon.seeks(self, lists: Int, phrase: Phrase) -> Bool {
-  is_listed(self, phrase) and (phrase.is_protected or lists == both_lists)
+  is_listed(self, phrase) and (phrase.is_strict or lists == both_lists)
 }
 
 spec fn Lexicon.has_looked_up(self, key: u64, title: Str, blocks: [Block], start: Int) -> Bool {
@@ -326,7 +326,7 @@ spec fn Lexicon.has_phrase_from(
   words = model.compared_words(title, title.size, is_bare, not is_protected)
   from = model.compared_words(title, start, is_bare, not is_protected).size
   model.may_begin_name(title, start) and any phrase in @phrases.added {
-    phrase.is_protected == is_protected and spaced.phrase_end(phrase.bytes, 0, words, from) == end
+    phrase.is_strict == is_protected and spaced.phrase_end(phrase.bytes, 0, words, from) == end
   }
 }
 
@@ -358,7 +358,7 @@ proof fn word_in_phrase(
     } by {
       from = model.compared_words(title, first, is_bare, not is_protected).size
       prove every phrase in names.phrases.added {
-        if phrase.is_protected == is_protected
+        if phrase.is_strict == is_protected
             and spaced.phrase_end(phrase.bytes, 0, spaced.words_of(row), from) == listed_end {
           model.covers(phrase, title, at)
         }
@@ -371,9 +371,9 @@ proof fn word_in_phrase(
 }
 
 spec fn are_rows(words: Words) -> Bool {
-  spaced.is_row(words.folded)
-    and spaced.is_row(words.spelled)
-    and words.folded.size == words.spelled.size
+  spaced.is_row(words.loose)
+    and spaced.is_row(words.strict)
+    and words.loose.size == words.strict.size
 }
 
 spec fn forgets_nothing(names: Lexicon, was: Lexicon) -> Bool {
@@ -389,7 +389,7 @@ spec fn gains_at_most(names: Lexicon, was: Lexicon, new: Phrase) -> Bool {
 spec fn gains_only(names: Lexicon, was: Lexicon, entries: [Str], is_protected: Bool) -> Bool {
   every phrase in names.phrases.added {
     was.phrases.added.has(phrase)
-      or (phrase.is_protected == is_protected
+      or (phrase.is_strict == is_protected
         and any entry in entries { model.stands_for(entry, phrase) })
   }
 }
@@ -397,7 +397,7 @@ spec fn gains_only(names: Lexicon, was: Lexicon, entries: [Str], is_protected: B
 spec fn gains_only_forms(names: Lexicon, was: Lexicon, entry: Str, is_protected: Bool) -> Bool {
   every phrase in names.phrases.added {
     was.phrases.added.has(phrase)
-      or (phrase.is_protected == is_protected and model.has_form(entry, phrase))
+      or (phrase.is_strict == is_protected and model.has_form(entry, phrase))
   }
 }
 

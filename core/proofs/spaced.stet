@@ -174,7 +174,7 @@ pub proof fn leads_past_a_word(path: [u8], words: [u8], start: Int, at: Int) {
   claim phrase_end(path + words[at..to], 0, words, start) == to
   claim leads_to(path + words[at..to] + [0], words, start, gap_end(words, to))
 
-  whole = Phrase { bytes: path + words[at..to], is_protected: false }
+  whole = Phrase { bytes: path + words[at..to], is_strict: false }
   skips_equal_bytes(whole.bytes, path.size, words, at, to - at)
   longer = path + words[at..to] + [0]
   prove every phrase: Phrase {

@@ -60,7 +60,7 @@ proof fn spared_letter(
     wrong_case.is_enough(work, title, case, blocks),
     starts_letter(title, at)
   require work is :nothing
-    or if phrase.is_protected {
+    or if phrase.is_strict {
       masking.kept_bit(blocks, at)
     } else {
       work is not :common_letters or masking.foreign_bit(blocks, at)
@@ -82,7 +82,7 @@ proof fn spares_what_is_marked(
 ) {
   require rewrite.is_ready(blocks, title, case), wrong_case.is_enough(work, title, case, blocks)
   require work is :nothing or every phrase: Phrase {
-    if lexicon.is_listed(names, phrase) and (phrase.is_protected or work is :common_letters) {
+    if lexicon.is_listed(names, phrase) and (phrase.is_strict or work is :common_letters) {
       lexicon.is_marked(phrase, title, blocks)
     }
   }
@@ -112,7 +112,7 @@ proof fn after_marking(
 ) {
   require has_found_changes(was, title, case, names, work), lexicon.adds_marks(blocks, was, title)
   require every phrase: Phrase {
-    if lexicon.is_listed(names, phrase) and (phrase.is_protected or work is :common_letters) {
+    if lexicon.is_listed(names, phrase) and (phrase.is_strict or work is :common_letters) {
       lexicon.is_marked(phrase, title, blocks)
     }
   }

@@ -11,38 +11,37 @@ spec fn is_record(record: [u8], phrase: [u8]) -> Bool {
 
 spec fn Table.is_in_slot(self, slot: u32, key: u64, phrase: Phrase) -> Bool {
   offset = Int(slot & @offset_mask)
-  (slot & ~@offset_mask) == @label(key, phrase.is_protected)
+  (slot & ~@offset_mask) == @label(key, phrase.is_strict)
     and offset + phrase.bytes.size < @records.size - padding
     and @records[offset + phrase.bytes.size] == record_end
     and every k in 0..phrase.bytes.size { @records[offset + k] == phrase.bytes[k] }
 }
 
-spec fn label_of(offset_mask: u32, key: u64, is_protected: Bool) -> u32 {
-  (u32.wrap(key >> 16) & ~(offset_mask | protected_bit))
-    | if is_protected { protected_bit } else { 0 }
+spec fn label_of(offset_mask: u32, key: u64, is_strict: Bool) -> u32 {
+  (u32.wrap(key >> 16) & ~(offset_mask | strict_bit)) | if is_strict { strict_bit } else { 0 }
 }
 
-proof fn slot_parts(offset_mask: u32, key: u64, is_protected: Bool, offset: u32) {
-  require offset <= offset_mask < protected_bit, (offset_mask & (offset_mask + 1)) == 0
+proof fn slot_parts(offset_mask: u32, key: u64, is_strict: Bool, offset: u32) {
+  require offset <= offset_mask < strict_bit, (offset_mask & (offset_mask + 1)) == 0
 
-  spec label = label_of(offset_mask, key, is_protected)
+  spec label = label_of(offset_mask, key, is_strict)
 
   claim ((label | offset) & offset_mask) == offset,
     ((label | offset) & ~offset_mask) == label by bits
-  claim ((label | offset) >= protected_bit) == is_protected by bits
+  claim ((label | offset) >= strict_bit) == is_strict by bits
 }
 
 proof fn label_parts(offset_mask: u32, key: u64, slot: u32) {
-  require offset_mask < protected_bit
+  require offset_mask < strict_bit
 
-  spec tag_mask = ~(offset_mask | protected_bit)
+  spec tag_mask = ~(offset_mask | strict_bit)
 
   claim if (slot & ~offset_mask) == label_of(offset_mask, key, true) {
-    slot >= protected_bit and (slot & tag_mask) == (u32.wrap(key >> 16) & tag_mask)
+    slot >= strict_bit and (slot & tag_mask) == (u32.wrap(key >> 16) & tag_mask)
   } by bits
 
   claim if (slot & ~offset_mask) == label_of(offset_mask, key, false) {
-    slot < protected_bit and (slot & tag_mask) == (u32.wrap(key >> 16) & tag_mask)
+    slot < strict_bit and (slot & tag_mask) == (u32.wrap(key >> 16) & tag_mask)
   } by bits
 }
 
@@ -61,10 +60,10 @@ spec fn Table.extends(self, was: Table) -> Bool {
     })
     and (every i in 0..@groups.size { (was.groups[i][slot_count] & ~@groups[i][slot_count]) == 0 })
     and (every phrase: Phrase {
-      if was.more_foreign.holds(phrase.bytes) { @more_foreign.holds(phrase.bytes) }
+      if was.more_loose.holds(phrase.bytes) { @more_loose.holds(phrase.bytes) }
     })
     and (every phrase: Phrase {
-      if was.more_protected.holds(phrase.bytes) { @more_protected.holds(phrase.bytes) }
+      if was.more_strict.holds(phrase.bytes) { @more_strict.holds(phrase.bytes) }
     })
 }
 
@@ -106,7 +105,7 @@ proof fn matches_after_equal_bytes(record: [u8], phrase: [u8], row: [u8], start:
 spec fn is_slot_of(slot: u32, offset_mask: u32, records: [u8], phrase: Phrase) -> Bool {
   offset = Int(slot & offset_mask)
   is_phrase(phrase.bytes)
-    and (slot >= protected_bit) == phrase.is_protected
+    and (slot >= strict_bit) == phrase.is_strict
     and offset + phrase.bytes.size < records.size - padding
     and records[offset + phrase.bytes.size] == record_end
     and every k in 0..phrase.bytes.size { records[offset + k] == phrase.bytes[k] }
@@ -121,8 +120,8 @@ spec fn slots_have_only(added: [Phrase], groups: [Group], offset_mask: u32, reco
   }
 }
 
-spec fn trie_has_only(added: [Phrase], listed: [List<u8>], is_protected: Bool) -> Bool {
-  every bytes in listed { added.has(Phrase { bytes, is_protected }) }
+spec fn trie_has_only(added: [Phrase], listed: [List<u8>], is_strict: Bool) -> Bool {
+  every bytes in listed { added.has(Phrase { bytes, is_strict }) }
 }
 
 // Each slot is as it was, or is the new phrase's.
@@ -181,7 +180,7 @@ proof fn slot_matches_only_its_phrase(
 
   require matches_only_its_phrase(record, row, start, end)
 
-  claim table.is_listed_up_to(row, start, end, is_protected: slot >= protected_bit)
+  claim table.is_listed_up_to(row, start, end, is_strict: slot >= strict_bit)
 
   unfold slots_have_only(table.added, table.groups, table.offset_mask, table.records)
 }
