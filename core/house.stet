@@ -1,20 +1,20 @@
 // Finds the house spellings in a title, and marks how their letters have to come out.
 //
-// It has a filter and a table of its own, like the Lexicon's. They're given the title's keys, since
-// a house spelling's i may have been typed with any number of bytes.
+// Its Lookup is given the title's keys, and not the rows that the Lexicon's is, since a house
+// spelling's i may have been typed with any number of bytes.
 
 part proofs/house
 
 import unicode
 import ./bits { block_size }
-import ./filter { Filter }
 import ./keys as key_rows { Keys, is_spaced }
 import ./letters { Case }
+import ./lookup { Hashes, Lookup }
 import ./masking { Block, capital_bit, plain_i_bit }
 import ./model { Occurrence, key_offset }
 import ./scan { is_scanned }
-import ./spaced { Phrase, byte_or_zero, hash_at, is_phrase, word_end, word_hash }
-import ./table { Table, Words, pair_key }
+import ./spaced { Phrase, byte_or_zero, is_phrase, word_end }
+import ./table { Words }
 import ./title_words
 
 // A capital of a house spelling, by its offset in the phrase. Its case is `:title` for one like ǅ.
@@ -25,18 +25,17 @@ type Capitals = Map<List<u8>, List<Capital>>
 
 pub type House {
   // The foreign phrases are its loose ones, and the Turkish phrases are its strict ones.
-  phrases: Table,
-  filter: Filter,
+  phrases: Lookup,
   foreign: Capitals = Map(),
   turkish: Capitals = Map(),
 }
-  // The table has just the phrases that have capitals, and the filter lets each of them through.
-  claim every phrase in @phrases.added {
+  // The Lookup has just the phrases that have capitals, and can find each of them.
+  claim every phrase in @phrases.table.added {
     if phrase.is_strict { @turkish.has(phrase.bytes) } else { @foreign.has(phrase.bytes) }
   }
 
-  claim can_find_all(@phrases, @filter, @foreign, is_turkish: false)
-  claim can_find_all(@phrases, @filter, @turkish, is_turkish: true)
+  claim can_find_all(@phrases, @foreign, is_turkish: false)
+  claim can_find_all(@phrases, @turkish, is_turkish: true)
 
 spec fn House.list(self, is_turkish: Bool) -> read Capitals {
   if is_turkish { @turkish } else { @foreign }
@@ -145,11 +144,7 @@ pub fn House.new(foreign: [Str], turkish: [Str]) -> House {
   (foreign_count, foreign_size) = table.estimate(foreign, _ => true)
   (turkish_count, turkish_size) = table.estimate(turkish, _ => true)
   count = foreign_count + turkish_count
-  var house = House {
-    phrases: Table.new(count, foreign_size + turkish_size),
-    filter: Filter.new(count),
-  }
-
+  var house = House { phrases: Lookup.new(count, foreign_size + turkish_size) }
   house.add(foreign, is_turkish: false)
   house.add(turkish, is_turkish: true)
   house.phrases.shrink_to_fit()
@@ -197,16 +192,10 @@ fn House.add_form(edit self, entry: Str, is_turkish: Bool, edit scratch: Scratch
   prove phrase == model.house_phrase(entry, is_turkish), is_phrase(phrase)
   if (if is_turkish { @turkish.has(phrase) } else { @foreign.has(phrase) }) { return }
 
-  // Both lists go by the foreign row's hashes, so a title's words are hashed only once.
-  first = hash_at(keys.foreign, 0)
-  first_end = phrase.find_or_end(0)
-  second = if first_end < phrase.size { hash_at(keys.foreign, first_end + 1) } else { none }
-  prove first_end == word_end(phrase, 0)
   proof hashes_agree(phrase, keys.foreign, 0)
-  @filter.add(first, second)
-  @phrases.add(second.map(hash => pair_key(first, hash)) else first, phrase, is_turkish)
+  _ = @phrases.add(phrase, keys.foreign, is_strict: is_turkish)
   capitals = capitals_of(entry, keys)
-  prove can_find(@phrases, @filter, Phrase { bytes: phrase, is_strict: is_turkish }, capitals)
+  prove can_find(@phrases, Phrase { bytes: phrase, is_strict: is_turkish }, capitals)
   if is_turkish { @turkish[phrase] = capitals } else { @foreign[phrase] = capitals }
 }
 
@@ -285,7 +274,7 @@ simd fn House.mark_matches(self, title: Str, case: Case, keys: Keys, edit blocks
     decreases keys.sources.size - at
 
     next = at + keys.foreign[at..].find_or_end(0) + 1
-    found = @longest_match(keys, at, next)
+    found = @best_match(keys, at, next)
     from = max(done, at)
     proof key_rows.byte_has_its_source(keys, title, at)
     if found.end > from and title_words.may_begin_name(title, blocks, keys.sources[at]) {
@@ -307,17 +296,12 @@ simd fn House.mark_matches(self, title: Str, case: Case, keys: Keys, edit blocks
 
 // Returns the match with most words that begins at `start`, and of two the Turkish one. With none,
 // it's empty. `next` is the next word's start.
-inline fn House.longest_match(self, keys: Keys, start: Size, next: Size) -> Match {
+inline fn House.best_match(self, keys: Keys, start: Size, next: Size) -> Match {
   proved require are_rows(keys), is_word(keys.foreign, keys.sources.size, start, next)
   claim result.start == start, @is_longest(keys, result)
 
-  words = Words { loose: keys.foreign, strict: keys.turkish }
-  (hash, next_hash) = (hash_at(keys.foreign, start), hash_at(keys.foreign, next))
-
-  // A phrase of one word may begin here, and so may a longer one.
-  alone = @look_up(words, start, hash, hash, hash)
-  longer = @look_up(words, start, hash, next_hash, pair_key(hash, next_hash))
-  (foreign_end, turkish_end) = (max(alone.loose, longer.loose), max(alone.strict, longer.strict))
+  ends = @phrases.longest_ends(Words { loose: keys.foreign, strict: keys.turkish }, start, next)
+  (foreign_end, turkish_end) = (ends.loose, ends.strict)
 
   // Each list's end is that of one of its phrases, and none of its phrases ends later.
   proof found_a_phrase(self, keys, start, foreign_end, is_turkish: false)
@@ -331,22 +315,6 @@ inline fn House.longest_match(self, keys: Keys, start: Size, next: Size) -> Matc
   }
 
   Match { start, end: max(foreign_end, turkish_end), is_turkish: turkish_end >= foreign_end }
-}
-
-// Finds the phrases with this key, if the filter passes the hashes of their first two words.
-inline fn House.look_up(
-  self,
-  words: Words,
-  start: Size,
-  first: u64,
-  second: u64,
-  key: u64,
-) -> table.Ends {
-  if not @filter.passes(filter.pattern(first), second) {
-    return table.Ends { loose: start, strict: start }
-  }
-
-  @phrases.find(key, words, start)
 }
 
 // Marks a match's words from `from` on.
@@ -378,7 +346,7 @@ fn House.restore(
   phrase = row_of(keys, found.is_turkish)[found.start..found.end]
   listed = if found.is_turkish { @turkish.get(phrase) } else { @foreign.get(phrase) }
   capitals = listed else panic("each phrase in the table has its capitals")
-  prove can_find(@phrases, @filter, Phrase { bytes: phrase, is_strict: found.is_turkish }, capitals)
+  prove can_find(@phrases, Phrase { bytes: phrase, is_strict: found.is_turkish }, capitals)
   spec plain = blocks
   masking.set_span(edit blocks, :capital, start, end, to: false)
   for _done, capital in capitals {

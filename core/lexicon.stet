@@ -1,7 +1,7 @@
 // The middle stage: finds the foreign words and protected spellings in a title.
 //
-// Most words aren't listed, and a filter turns them away. The few that pass are looked up in a
-// table. Both go by the hashes of words whose common letters are case-folded.
+// In its Lookup the foreign phrases are the loose ones, whose row is case-folded, and the protected
+// ones are strict.
 
 part proofs/lexicon
 
@@ -10,26 +10,31 @@ import ./bits { block_size }
 import ./filter { Filter }
 import ./house { House }
 import ./letters
+import ./lookup { Hashes, Lookup, are_rows, has_two_words, lets_through, pair_key }
 import ./masking { Block, foreign_bit, kept_bit }
 import ./model { occurrence_end }
 import ./scan { is_scanned }
 import ./spaced { Phrase, hash_at, is_phrase, padding, word_end, word_hash }
-import ./table { Table, Words, pair_key }
+import ./table { Words }
 import ./title_words { may_begin_name }
 import ./wrong_case { Work }
 
-pub type Lexicon { phrases: Table, filters: [Filter; 2], internal readonly house: House }
+pub type Lexicon {
+  phrases: Lookup,
+
+  // Foreign words only matter where an i changes. Other titles use this, which passes fewer words.
+  protected_filter: Filter,
+  internal readonly house: House,
+}
 
 pub spec fn house_of(names: Lexicon) -> read House { names.house }
 
-// The table has the phrase, and each filter that a title may need it in lets it through.
+// The Lookup has the phrase, and each filter that a title may need it in lets it through.
 pub spec fn is_listed(names: Lexicon, phrase: Phrase) -> Bool {
   opaque
 
-  is_phrase(phrase.bytes)
-    and names.phrases.holds(key_of(phrase), phrase)
-    and lets_through(names.filters[both_lists], phrase)
-    and (not phrase.is_strict or lets_through(names.filters[protected_only], phrase))
+  names.phrases.holds(listed_hashes(phrase), phrase)
+    and (not phrase.is_strict or lets_through(names.protected_filter, listed_hashes(phrase)))
 }
 
 // The entry's phrase is listed, unless it has no word, or it's foreign and has no i.
@@ -48,15 +53,10 @@ pub spec fn has_plain_entry(names: Lexicon, entry: Str) -> Bool {
 
 // Each of one list's phrases in the table comes from one of these entries.
 pub spec fn has_only(names: Lexicon, entries: [Str], is_protected: Bool) -> Bool {
-  every phrase in names.phrases.added {
+  every phrase in names.phrases.table.added {
     phrase.is_strict != is_protected or any entry in entries { model.stands_for(entry, phrase) }
   }
 }
-
-// These index `filters`, which lets a title choose one with no branch. Foreign words only matter
-// where an i changes.
-const protected_only = 0
-const both_lists = 1
 
 // Each entry may be a word or a phrase. It matches whole words, whatever separates them. A foreign
 // entry matches in any case, and also with i for its İ. A protected one matches only as it's
@@ -78,8 +78,8 @@ pub fn Lexicon.new(
   (protected_count, protected_size) = table.estimate(protected, _ => true)
   count = foreign_count + protected_count
   var lexicon = Lexicon {
-    phrases: Table.new(count, foreign_size + protected_size),
-    filters: [Filter.new(protected_count), Filter.new(count)],
+    phrases: Lookup.new(count, foreign_size + protected_size),
+    protected_filter: Filter.new(protected_count),
     house: House.new(foreign_house, turkish_house),
   }
 
@@ -191,15 +191,9 @@ fn Lexicon.add_phrase(edit self, phrase: [u8], is_protected: Bool, edit row: Lis
   }
 
   row.grow_by(padding, 0)
-  first = hash_at(row, 0)
-  first_end = phrase.find_or_end(0)
-  second = if first_end < phrase.size { hash_at(row, first_end + 1) } else { none }
-  prove first_end == word_end(phrase, 0)
-  proof spaced.same_word_same_hash(hashed_form(added), 0, row, 0)
-  proof spaced.same_word_same_hash(hashed_form(added), first_end + 1, row, first_end + 1)
-  @filters[both_lists].add(first, second)
-  if is_protected { @filters[protected_only].add(first, second) }
-  @phrases.add(second.map(hash => pair_key(first, hash)) else first, phrase, is_protected)
+  proof lookup.same_hashes(phrase, hashed_form(added), row, 0)
+  hashes = @phrases.add(phrase, row, is_strict: is_protected)
+  if is_protected { @protected_filter.add(hashes.first, hashes.second) }
 }
 
 // Wherever the title has the phrase, it's kept if it's protected, and otherwise marked as foreign.
@@ -217,7 +211,7 @@ pub spec fn is_marked_at(phrase: Phrase, title: Str, blocks: [Block], start: Int
 pub spec fn has_phrase_at(names: Lexicon, title: Str, at: Int, is_protected: Bool) -> Bool {
   opaque
 
-  any phrase in names.phrases.added {
+  any phrase in names.phrases.table.added {
     phrase.is_strict == is_protected and model.covers(phrase, title, at)
   }
 }
@@ -266,12 +260,8 @@ pub inline fn mark(lexicon: Lexicon, title: Str, work: Work, rows: [u8], edit bl
   }
 
   if work is :rare_letters { lexicon.mark_slowly(title, rows, edit blocks) }
-  lexicon.mark_by_filter(
-    title,
-    if work is :common_letters { both_lists } else { protected_only },
-    rows,
-    edit blocks,
-  )
+  passing = if work is :common_letters { lexicon.phrases.filter } else { lexicon.protected_filter }
+  lexicon.mark_by_filter(title, passing, rows, edit blocks)
 }
 
 // The first word has none before it. Only a full cell passes this pattern, which does no harm.
@@ -282,44 +272,49 @@ type LastWord {
 }
 
 // Looks up the words and the pairs of words that one of the filters passes.
-inline fn Lexicon.mark_by_filter(self, title: Str, lists: Size, rows: [u8], edit blocks: [Block]) {
-  require lists <= both_lists
+inline fn Lexicon.mark_by_filter(
+  self,
+  title: Str,
+  passing: Filter,
+  rows: [u8],
+  edit blocks: [Block],
+) {
   proved require is_scanned(blocks, title),
     has_rows(rows, title),
     marks_only_listed(self, title, blocks)
   claim adds_marks(blocks, old blocks, title), marks_only_listed(self, title, blocks)
   claim every phrase: Phrase {
-    if @seeks(lists, phrase) { is_marked(phrase, title, blocks) }
+    if @seeks(passing, phrase) { is_marked(phrase, title, blocks) }
   }
 
   var last = LastWord {}
   bits.each_index(blocks.size, index => {
     // Every listed phrase is marked up to the last word, but for a longer one that begins there.
-    invariant @has_found(lists, title, blocks, last.known_start)
+    invariant @has_found(passing, title, blocks, last.known_start)
 
-    @mark_block(title, lists, rows, index, edit last, edit blocks)
+    @mark_block(title, passing, rows, index, edit last, edit blocks)
   })
 
-  proof found_all(self, lists, title, rows, blocks, last.known_start)
+  proof found_all(self, passing, title, rows, blocks, last.known_start)
 }
 
 // Looks up the words that start in one block.
 inline fn Lexicon.mark_block(
   self,
   title: Str,
-  lists: Size,
+  passing: Filter,
   rows: [u8],
   index: Size,
   edit last: LastWord,
   edit blocks: [Block],
 ) {
-  require lists <= both_lists, index < blocks.size
+  require index < blocks.size
   proved require is_scanned(blocks, title),
     has_rows(rows, title),
     marks_only_listed(self, title, blocks)
   proved require last.is_before(index * block_size, title, rows),
-    @has_found(lists, title, blocks, last.known_start)
-  claim adds_marks(blocks, old blocks, title), @has_found(lists, title, blocks, last.known_start)
+    @has_found(passing, title, blocks, last.known_start)
+  claim adds_marks(blocks, old blocks, title), @has_found(passing, title, blocks, last.known_start)
   claim last.is_before((index + 1) * block_size, title, rows),
     marks_only_listed(self, title, blocks)
 
@@ -327,30 +322,30 @@ inline fn Lexicon.mark_block(
   for lane in bits.lanes(blocks[index].start) {
     invariant last.is_before(index * block_size + _rest.lane(), title, rows)
 
-    last = @mark_word(title, lists, rows, last, index * block_size + lane, edit blocks)
+    last = @mark_word(title, passing, rows, last, index * block_size + lane, edit blocks)
   }
 }
 
-// Looks up the word at `start`, by itself and with the one before it.
+// Looks up the word at `start`, by itself and with the one before it. These are the two tries that
+// `Lookup.longest_ends` makes, and they're repeated here for speed. Nearly every word comes this
+// way, and looking back saves finding the next word and hashing it twice.
 inline fn Lexicon.mark_word(
   self,
   title: Str,
-  lists: Size,
+  passing: Filter,
   rows: [u8],
   last: LastWord,
   start: Size,
   edit blocks: [Block],
 ) -> LastWord {
-  require lists <= both_lists
   proved require is_scanned(blocks, title), has_rows(rows, title), model.starts_word(title, start)
   proved require last.is_before(start, title, rows),
-    @has_found(lists, title, blocks, last.known_start)
+    @has_found(passing, title, blocks, last.known_start)
   proved require marks_only_listed(self, title, blocks)
-  claim adds_marks(blocks, old blocks, title), @has_found(lists, title, blocks, start)
+  claim adds_marks(blocks, old blocks, title), @has_found(passing, title, blocks, start)
   claim marks_only_listed(self, title, blocks)
   claim result.known_start == start, result.is_before(start + 1, title, rows)
 
-  passing = @filters[lists]
   hash = hash_at(rows, start)
   pattern = filter.pattern(hash)
   proof no_marks(blocks, title)
@@ -361,7 +356,17 @@ inline fn Lexicon.mark_word(
 
   spec between = blocks
   if passing.passes(pattern, hash) { @mark_entries(title, hash, rows, start, edit blocks) }
-  proof found_up_to(self, lists, title, rows, old blocks, between, blocks, last.known_start, start)
+  proof found_up_to(
+    self,
+    passing,
+    title,
+    rows,
+    old blocks,
+    between,
+    blocks,
+    last.known_start,
+    start,
+  )
   LastWord { start, pattern, known_start: proof_only(start) }
 }
 
@@ -382,7 +387,7 @@ simd fn Lexicon.mark_entries(
   if not may_begin_name(title, blocks, start) { return }
   half = blocks.size * block_size
   words = Words { loose: rows[..half + padding], strict: rows[half..][..half + padding] }
-  ends = @phrases.find(key, words, start)
+  ends = @phrases.table.find(key, words, start)
   proof found_a_phrase(self, title, words.loose, start, ends.loose, is_protected: false)
   proof found_a_phrase(self, title, words.strict, start, ends.strict, is_protected: true)
   masking.set_span(edit blocks, :foreign, start, ends.loose, to: true)
@@ -477,7 +482,8 @@ fn Lexicon.mark_list(
       proof word_in_row(row, title, start, is_bare, not is_protected)
       next = at + row[at..].find_or_end(0) + 1
       if may_begin_name(title, blocks, start) {
-        listed_end = max(listed_end, @longest_match(words, is_protected, at, next))
+        ends = @phrases.longest_ends(words, at, next)
+        listed_end = max(listed_end, if is_protected { ends.strict } else { ends.loose })
       }
 
       prove listed_end <= at or @has_phrase_up_to(listed_end, title, start, is_bare, is_protected)
@@ -495,37 +501,6 @@ fn Lexicon.mark_list(
       spec last = start
     }
   }
-}
-
-// Returns where one list's longest phrase that begins at `at` ends, or else `at`. `next` is the
-// next word's start.
-inline fn Lexicon.longest_match(
-  self,
-  words: Words,
-  is_protected: Bool,
-  at: Size,
-  next: Size,
-) -> Size {
-  proved require are_rows(words), at < next <= words.loose.size - padding
-  claim @phrases.is_listed_up_to(
-    if is_protected { words.strict } else { words.loose },
-    at,
-    result,
-    is_protected,
-  )
-
-  (hash, next_hash) = (hash_at(words.loose, at), hash_at(words.loose, next))
-  var end = at
-
-  // A phrase of one word may begin here, and so may a longer one.
-  for (cell_hash, key) in [(hash, hash), (next_hash, pair_key(hash, next_hash))] {
-    if @filters[both_lists].passes(filter.pattern(hash), cell_hash) {
-      ends = @phrases.find(key, words, at)
-      end = max(end, if is_protected { ends.strict } else { ends.loose })
-    }
-  }
-
-  end
 }
 
 // Returns the title's words without their decorations, and with a zero after each.

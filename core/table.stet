@@ -98,9 +98,6 @@ pub fn estimate(entries: [Str], is_wanted: fn(Str) -> Bool) -> (Size, Size) {
   (count, size)
 }
 
-// A phrase of one word has that word's hash as its key, and a longer one has this.
-pub inline fn pair_key(first: u64, second: u64) -> u64 { first +% second.rotate_left(29) }
-
 inline fn Table.group_index(self, key: u64) -> Int {
   claim 0 <= result < @groups.size
 

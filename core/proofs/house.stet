@@ -96,35 +96,17 @@ proof fn found_the_capitals(entry: Str, keys: Keys, capitals: [Capital]) {
   }
 }
 
-spec fn has_two_words(phrase: [u8]) -> Bool { word_end(phrase, 0) < phrase.size }
+spec fn listed_hashes(phrase: [u8]) -> Hashes { lookup.hashes_of(phrase, model.dotted(phrase), 0) }
 
-spec fn first_hash(phrase: [u8]) -> u64 { word_hash(model.dotted(phrase), 0) }
-
-// For a phrase of one word, that's its own hash.
-spec fn second_hash(phrase: [u8]) -> u64 {
-  word_hash(model.dotted(phrase), if has_two_words(phrase) { word_end(phrase, 0) + 1 } else { 0 })
-}
-
-spec fn key_of(phrase: [u8]) -> u64 {
-  if has_two_words(phrase) {
-    pair_key(first_hash(phrase), second_hash(phrase))
-  } else {
-    first_hash(phrase)
-  }
-}
-
-// The filter and the table lead to the phrase, and each of its capitals is at one of its
-// characters.
-spec fn can_find(phrases: Table, passing: Filter, phrase: Phrase, capitals: [Capital]) -> Bool {
-  is_phrase(phrase.bytes)
-    and phrases.holds(key_of(phrase.bytes), phrase)
-    and passing.passes(filter.pattern(first_hash(phrase.bytes)), second_hash(phrase.bytes))
+// The Lookup holds the phrase, and each of its capitals is at one of its characters.
+spec fn can_find(phrases: Lookup, phrase: Phrase, capitals: [Capital]) -> Bool {
+  phrases.holds(listed_hashes(phrase.bytes), phrase)
     and every capital in capitals { starts_character(byte_or_zero(phrase.bytes, capital.offset)) }
 }
 
-spec fn can_find_all(phrases: Table, passing: Filter, list: Capitals, is_turkish: Bool) -> Bool {
+spec fn can_find_all(phrases: Lookup, list: Capitals, is_turkish: Bool) -> Bool {
   every bytes, capitals in list {
-    can_find(phrases, passing, Phrase { bytes, is_strict: is_turkish }, capitals)
+    can_find(phrases, Phrase { bytes, is_strict: is_turkish }, capitals)
   }
 }
 
@@ -132,17 +114,10 @@ spec fn can_find_all(phrases: Table, passing: Filter, list: Capitals, is_turkish
 proof fn hashes_agree(phrase: [u8], row: [u8], start: Int) {
   require start >= 0, start + phrase.size < row.size, row[start + phrase.size] == 0
   require every k in 0..phrase.size { row[start + k] == model.dotted(phrase)[k] }
+  claim listed_hashes(phrase) == lookup.hashes_of(phrase, row, start)
+  claim word_end(row, start) == start + word_end(phrase, 0)
 
-  spec end = word_end(phrase, 0)
-
-  claim first_hash(phrase) == word_hash(row, start), word_end(row, start) == start + end
-  claim if has_two_words(phrase) { second_hash(phrase) == word_hash(row, start + end + 1) }
-
-  dotted = model.dotted(phrase)
-  spaced.same_word_same_hash(dotted, 0, row, start)
-  if has_two_words(phrase) {
-    spaced.same_word_same_hash(dotted, end + 1, row, start + end + 1)
-  }
+  lookup.same_hashes(phrase, model.dotted(phrase), row, start)
 }
 
 spec fn are_rows(keys: Keys) -> Bool {
@@ -194,11 +169,11 @@ proof fn found_a_phrase(house: House, keys: Keys, start: Int, end: Int, is_turki
   spec row = row_of(keys, is_turkish)
 
   require are_rows(keys), byte_or_zero(keys.foreign, start) != 0, end >= start
-  require end == start or house.phrases.is_listed_up_to(row, start, end, is_turkish)
+  require end == start or house.phrases.table.is_listed_up_to(row, start, end, is_turkish)
 
   claim end == start or house.has_phrase(keys, start, end, is_turkish)
 
-  prove every phrase in house.phrases.added {
+  prove every phrase in house.phrases.table.added {
     if end > start
         and phrase.is_strict == is_turkish
         and spaced.phrase_end(phrase.bytes, 0, spaced.words_of(row), start) == end {
@@ -216,18 +191,12 @@ proof fn is_looked_up(house: House, keys: Keys, start: Int, next: Int, end: Int,
 
   spec row = row_of(keys, is_turkish)
   spec phrase = Phrase { bytes: row[start..end], is_strict: is_turkish }
-  spec (hash, next_hash) = (word_hash(keys.foreign, start), word_hash(keys.foreign, next))
 
   claim spaced.phrase_end(phrase.bytes, 0, spaced.words_of(row), start) == end
-  claim if has_two_words(phrase.bytes) {
-    house.filter.passes(filter.pattern(hash), next_hash)
-      and house.phrases.holds(pair_key(hash, next_hash), phrase)
-  } else {
-    house.filter.passes(filter.pattern(hash), hash) and house.phrases.holds(hash, phrase)
-  }
+  claim house.phrases.is_sought(phrase, keys.foreign, start, next)
 
   if house.list(is_turkish).get(phrase.bytes) is some(capitals) {
-    prove can_find(house.phrases, house.filter, phrase, capitals)
+    prove can_find(house.phrases, phrase, capitals)
   }
 
   hashes_agree(phrase.bytes, keys.foreign, start)

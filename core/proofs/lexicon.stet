@@ -8,27 +8,8 @@ spec fn hashed_form(phrase: Phrase) -> [u8] {
   if phrase.is_strict { model.folded(phrase.bytes) } else { phrase.bytes }
 }
 
-spec fn has_two_words(phrase: Phrase) -> Bool { word_end(phrase.bytes, 0) < phrase.bytes.size }
-
-spec fn first_hash(phrase: Phrase) -> u64 { word_hash(hashed_form(phrase), 0) }
-
-spec fn second_hash(phrase: Phrase) -> u64 {
-  word_hash(hashed_form(phrase), word_end(phrase.bytes, 0) + 1)
-}
-
-spec fn key_of(phrase: Phrase) -> u64 {
-  if has_two_words(phrase) {
-    pair_key(first_hash(phrase), second_hash(phrase))
-  } else {
-    first_hash(phrase)
-  }
-}
-
-spec fn lets_through(passing: Filter, phrase: Phrase) -> Bool {
-  passing.passes(
-    filter.pattern(first_hash(phrase)),
-    if has_two_words(phrase) { second_hash(phrase) } else { first_hash(phrase) },
-  )
+spec fn listed_hashes(phrase: Phrase) -> Hashes {
+  lookup.hashes_of(phrase.bytes, hashed_form(phrase), 0)
 }
 
 pub spec fn has_rows(rows: [u8], title: Str) -> Bool {
@@ -71,9 +52,9 @@ proof fn hashes_agree(phrase: Phrase, title: Str, rows: [u8], start: Int) {
 
   spec next = next_start(title, start)
 
-  claim first_hash(phrase) == word_hash(rows, start)
-  claim if has_two_words(phrase) {
-    second_hash(phrase) == word_hash(rows, next)
+  claim listed_hashes(phrase).first == word_hash(rows, start)
+  claim if has_two_words(phrase.bytes) {
+    listed_hashes(phrase).second == word_hash(rows, next)
       and start < next
       and model.starts_word(title, next)
       and every at in start + 1..next { not model.starts_word(title, at) }
@@ -87,7 +68,7 @@ proof fn hashes_agree(phrase: Phrase, title: Str, rows: [u8], start: Int) {
 
   word_hashes_agree(phrase, 0, title, rows, start)
   spaced.matches_by_words(phrase.bytes, 0, words, start)
-  if has_two_words(phrase) {
+  if has_two_words(phrase.bytes) {
     end = word_end(words, start)
     prove end == word_end(spelled, start)
     prove next == spaced.gap_end(words, end), next > end
@@ -95,13 +76,13 @@ proof fn hashes_agree(phrase: Phrase, title: Str, rows: [u8], start: Int) {
   }
 }
 
-spec fn Lexicon.seeks(self, lists: Int, phrase: Phrase) -> Bool {
-  is_listed(self, phrase) and (phrase.is_strict or lists == both_lists)
+spec fn Lexicon.seeks(self, passing: Filter, phrase: Phrase) -> Bool {
+  is_listed(self, phrase) and lets_through(passing, listed_hashes(phrase))
 }
 
 spec fn Lexicon.has_looked_up(self, key: u64, title: Str, blocks: [Block], start: Int) -> Bool {
   every phrase: Phrase {
-    if @phrases.holds(key, phrase) { is_marked_at(phrase, title, blocks, start) }
+    if @phrases.table.holds(key, phrase) { is_marked_at(phrase, title, blocks, start) }
   }
 }
 
@@ -120,15 +101,15 @@ spec fn LastWord.is_before(self, done: Int, title: Str, rows: [u8]) -> Bool {
 
 // A phrase of several words isn't looked up until its second word.
 spec fn is_passed(phrase: Phrase, start: Int, last: Int) -> Bool {
-  start < last or (start == last and not has_two_words(phrase))
+  start < last or (start == last and not has_two_words(phrase.bytes))
 }
 
-spec fn Lexicon.has_found(self, lists: Int, title: Str, blocks: [Block], last: Int) -> Bool {
+spec fn Lexicon.has_found(self, passing: Filter, title: Str, blocks: [Block], last: Int) -> Bool {
   opaque
 
   every phrase: Phrase {
     every start in 0..title.size {
-      if @seeks(lists, phrase) and is_passed(phrase, start, last) {
+      if @seeks(passing, phrase) and is_passed(phrase, start, last) {
         is_marked_at(phrase, title, blocks, start)
       }
     }
@@ -138,7 +119,7 @@ spec fn Lexicon.has_found(self, lists: Int, title: Str, blocks: [Block], last: I
 // The lookups for the word at `start` took the blocks from `first` to `second`, and on to `third`.
 spec fn Lexicon.takes_step(
   self,
-  lists: Int,
+  passing: Filter,
   title: Str,
   rows: [u8],
   first: [Block],
@@ -148,23 +129,22 @@ spec fn Lexicon.takes_step(
   start: Int,
 ) -> Bool {
   (last_hash, hash) = (word_hash(rows, last), word_hash(rows, start))
-  0 <= lists <= both_lists
-    and has_rows(rows, title)
-    and @has_found(lists, title, first, last)
+  has_rows(rows, title)
+    and @has_found(passing, title, first, last)
     and is_last_word(title, last, start)
     and model.starts_word(title, start)
     and adds_marks(second, first, title)
     and adds_marks(third, second, title)
     and (last == -1
-      or not @filters[lists].passes(filter.pattern(last_hash), hash)
+      or not passing.passes(filter.pattern(last_hash), hash)
       or @has_looked_up(pair_key(last_hash, hash), title, second, last))
-    and (not @filters[lists].passes(filter.pattern(hash), hash)
+    and (not passing.passes(filter.pattern(hash), hash)
       or @has_looked_up(hash, title, third, start))
 }
 
 proof fn found_at(
   lexicon: Lexicon,
-  lists: Int,
+  passing: Filter,
   title: Str,
   rows: [u8],
   first: [Block],
@@ -175,13 +155,13 @@ proof fn found_at(
   phrase: Phrase,
   at: Int,
 ) {
-  require lexicon.takes_step(lists, title, rows, first, second, third, last, start),
+  require lexicon.takes_step(passing, title, rows, first, second, third, last, start),
     0 <= at < title.size
-  claim if lexicon.seeks(lists, phrase) and is_passed(phrase, at, start) {
+  claim if lexicon.seeks(passing, phrase) and is_passed(phrase, at, start) {
     is_marked_at(phrase, title, third, at)
   }
 
-  if lexicon.seeks(lists, phrase)
+  if lexicon.seeks(passing, phrase)
       and is_passed(phrase, at, start)
       and occurrence_end(phrase, title, at) >= 0 {
     hashes_agree(phrase, title, rows, at)
@@ -192,7 +172,7 @@ proof fn found_at(
 
 proof fn found_up_to(
   lexicon: Lexicon,
-  lists: Int,
+  passing: Filter,
   title: Str,
   rows: [u8],
   first: [Block],
@@ -201,38 +181,38 @@ proof fn found_up_to(
   last: Int,
   start: Int,
 ) {
-  require lexicon.takes_step(lists, title, rows, first, second, third, last, start)
-  claim lexicon.has_found(lists, title, third, start)
+  require lexicon.takes_step(passing, title, rows, first, second, third, last, start)
+  claim lexicon.has_found(passing, title, third, start)
 
   prove every phrase: Phrase {
     every at in 0..title.size {
-      if lexicon.seeks(lists, phrase) and is_passed(phrase, at, start) {
+      if lexicon.seeks(passing, phrase) and is_passed(phrase, at, start) {
         is_marked_at(phrase, title, third, at)
       }
     }
   } by {
-    found_at(lexicon, lists, title, rows, first, second, third, last, start, phrase, at)
+    found_at(lexicon, passing, title, rows, first, second, third, last, start, phrase, at)
   }
 }
 
 proof fn found_all(
   lexicon: Lexicon,
-  lists: Int,
+  passing: Filter,
   title: Str,
   rows: [u8],
   blocks: [Block],
   last: Int,
 ) {
   require has_rows(rows, title),
-    lexicon.has_found(lists, title, blocks, last),
+    lexicon.has_found(passing, title, blocks, last),
     is_last_word(title, last, title.size)
   claim every phrase: Phrase {
-    if lexicon.seeks(lists, phrase) { is_marked(phrase, title, blocks) }
+    if lexicon.seeks(passing, phrase) { is_marked(phrase, title, blocks) }
   }
 
   prove every phrase: Phrase {
     every at in 0..title.size {
-      if lexicon.seeks(lists, phrase) and occurrence_end(phrase, title, at) >= 0 {
+      if lexicon.seeks(passing, phrase) and occurrence_end(phrase, title, at) >= 0 {
         is_passed(phrase, at, last)
       }
     }
@@ -254,7 +234,7 @@ proof fn found_a_phrase(
 
   require spaced.words_of(row) == if is_protected { spelled } else { model.folded(spelled) }
   require model.may_begin_name(title, start),
-    names.phrases.is_listed_up_to(row, start, end, is_protected)
+    names.phrases.table.is_listed_up_to(row, start, end, is_protected)
 
   claim every at in start..end { has_phrase_at(names, title, at, is_protected) }
 }
@@ -325,7 +305,7 @@ spec fn Lexicon.has_phrase_from(
 ) -> Bool {
   words = model.compared_words(title, title.size, is_bare, not is_protected)
   from = model.compared_words(title, start, is_bare, not is_protected).size
-  model.may_begin_name(title, start) and any phrase in @phrases.added {
+  model.may_begin_name(title, start) and any phrase in @phrases.table.added {
     phrase.is_strict == is_protected and spaced.phrase_end(phrase.bytes, 0, words, from) == end
   }
 }
@@ -357,7 +337,7 @@ proof fn word_in_phrase(
       }
     } by {
       from = model.compared_words(title, first, is_bare, not is_protected).size
-      prove every phrase in names.phrases.added {
+      prove every phrase in names.phrases.table.added {
         if phrase.is_strict == is_protected
             and spaced.phrase_end(phrase.bytes, 0, spaced.words_of(row), from) == listed_end {
           model.covers(phrase, title, at)
@@ -370,12 +350,6 @@ proof fn word_in_phrase(
   }
 }
 
-spec fn are_rows(words: Words) -> Bool {
-  spaced.is_row(words.loose)
-    and spaced.is_row(words.strict)
-    and words.loose.size == words.strict.size
-}
-
 spec fn forgets_nothing(names: Lexicon, was: Lexicon) -> Bool {
   every phrase: Phrase {
     if is_listed(was, phrase) { is_listed(names, phrase) }
@@ -383,20 +357,20 @@ spec fn forgets_nothing(names: Lexicon, was: Lexicon) -> Bool {
 }
 
 spec fn gains_at_most(names: Lexicon, was: Lexicon, new: Phrase) -> Bool {
-  every phrase in names.phrases.added { phrase == new or was.phrases.added.has(phrase) }
+  every phrase in names.phrases.table.added { phrase == new or was.phrases.table.added.has(phrase) }
 }
 
 spec fn gains_only(names: Lexicon, was: Lexicon, entries: [Str], is_protected: Bool) -> Bool {
-  every phrase in names.phrases.added {
-    was.phrases.added.has(phrase)
+  every phrase in names.phrases.table.added {
+    was.phrases.table.added.has(phrase)
       or (phrase.is_strict == is_protected
         and any entry in entries { model.stands_for(entry, phrase) })
   }
 }
 
 spec fn gains_only_forms(names: Lexicon, was: Lexicon, entry: Str, is_protected: Bool) -> Bool {
-  every phrase in names.phrases.added {
-    was.phrases.added.has(phrase)
+  every phrase in names.phrases.table.added {
+    was.phrases.table.added.has(phrase)
       or (phrase.is_strict == is_protected and model.has_form(entry, phrase))
   }
 }
