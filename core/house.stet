@@ -371,7 +371,7 @@ fn House.restore(
     proof capital_in_title(title, keys, offset, start, end)
     proof one_more_capital(capitals, _done)
     if offset >= from {
-      masking.mark_capital(title, edit blocks, keys.sources[offset], capital.case)
+      masking.mark_listed_capital(title, edit blocks, keys.sources[offset], capital.case)
     }
   }
 }

@@ -5,6 +5,15 @@ import unicode
 // The case of a whole text or of one letter. A letter's title case is the one that begins a word.
 pub type Case = upper | lower | title
 
+// What's asked of one letter. `listed_upper` is an uppercase letter that a house spelling lists, in
+// title text. Nothing else makes a capital of ß or a micro sign.
+pub table Wanted | case: Case {
+  upper          | :upper
+  lower          | :lower
+  title          | :title
+  listed_upper   | :upper
+}
+
 // Turkish pairs i with İ and ı with I. The foreign convention is Unicode's, which pairs i with I.
 // In a foreign house spelling, İ and ı are taken for that pair too.
 pub type Convention = turkish | foreign | plain_i
@@ -17,7 +26,6 @@ const soft_hyphen: Char = '\u{ad}'
 const dot_above: Char = '\u{307}'
 const micro_sign: Char = '\u{b5}'
 const small_mu: Char = '\u{3bc}'
-pub const capital_mu: Char = '\u{39c}'  // It's the capital of both, and looks like M.
 
 pub fn kind(char: Char) -> Kind {
   match char {
@@ -89,6 +97,14 @@ pub fn leading_marks(text: Str) -> Str {
   claim result.size <= text.size
 
   unicode.split_prefix_where(text, char => kind(char) is :mark).0
+}
+
+// Returns where the marks from `at` on end.
+inline fn after_marks(text: Str, at: Size) -> Size {
+  require at <= text.size, text.is_boundary(at)
+  claim result <= text.size
+
+  at + leading_marks(text[at..]).size
 }
 
 // Whether the marks of the ASCII letter at `at` are all decorations.
@@ -198,32 +214,68 @@ pub fn char_at(text: Str, at: Size) -> (Char, Size) {
   text.bytes.decode_char(at) else panic("a character starts here")
 }
 
-// Changes the case of the letter at `at`, which for an i depends on the marks after it.
-// Returns the new letter, and the number of bytes that it replaces.
-pub fn change_case_at(text: Str, at: Size, case: Case, convention: Convention) -> (Char, Size) {
+// Changes the case of the letter at `at`, with every rule that's special to some letter. Returns
+// the new letter, and the number of bytes that it replaces. `is_in_word` is asked about the bytes
+// around a Σ, and may be given the text's size.
+pub inline fn change_case_at(
+  text: Str,
+  at: Size,
+  wanted: Wanted,
+  convention: Convention,
+  is_in_word: fn(Size) -> Bool,
+) -> (Char, Size) {
   require at < text.size, text.is_boundary(at)
   spec has_dot = text[at] is 'i' | 'I' and appears_at(text.bytes, "\u{307}", at + 1)
 
   claim result.1 == if has_dot { 3 } else { utf8_width(text[at]) }
   claim result.0.utf8_size() <= result.1 + 1
   claim if convention is :plain_i and text[at] is 'i' | 'I' {
-    result.0 == if case is :lower { 'i' } else { 'I' }
+    result.0 == if wanted is :lower { 'i' } else { 'I' }
   }
 
-  claim if text[at] == 'I' and not has_dot and case is not :lower { result.0 == 'I' }
+  claim if text[at] == 'I' and not has_dot and wanted is not :lower { result.0 == 'I' }
+  claim if appears_at(text.bytes, "\u{b5}", at) and wanted is not :listed_upper {
+    result.0 == '\u{b5}'
+  }
 
   (letter, size) = char_at(text, at)
-  if letter is 'i' | 'I' and text.bytes.decode_char(at + size) is some((next, next_size)) {
-    if next == dot_above {
-      return (change_case('İ', case, convention), size + next_size)
+  match letter {
+    'i' | 'I' => if text.bytes.decode_char(at + size) is some((next, next_size)) {
+      if next == dot_above {
+        return (change_case('İ', wanted.case, convention), size + next_size)
+      }
+
+      if leading_marks(text[at + size..]).chars.any(is_accent) {
+        return (change_case(letter, wanted.case, :foreign), size)
+      }
     }
 
-    if leading_marks(text[at + size..]).chars.any(is_accent) {
-      return (change_case(letter, case, :foreign), size)
+    'ß' if wanted is :listed_upper => return ('ẞ', size)
+
+    // The capital of both looks like M.
+    '\u{b5}' | '\u{3bc}' if wanted is :upper | :title and is_micro(text, at) =>
+      return (letter, size)
+
+    // It's written otherwise at the end of a word of several letters.
+    'Σ' if wanted is :lower and at > 0 and is_in_word(at - 1) => {
+      if not is_in_word(after_marks(text, at + size)) { return ('ς', size) }
     }
+
+    else => {}
   }
 
-  (change_case(letter, case, convention), size)
+  (change_case(letter, wanted.case, convention), size)
+}
+
+// Whether the letter at `at` stands for a millionth, as in "µg". A Greek mu is often typed for the
+// sign, and is taken for it before an ASCII letter.
+fn is_micro(text: Str, at: Size) -> Bool {
+  require at < text.size, text.is_boundary(at)
+
+  (letter, size) = char_at(text, at)
+  if letter != small_mu { return letter == micro_sign }
+  next = after_marks(text, at + size)
+  next < text.size and text[next].is_letter()
 }
 
 // If a dot above is at `at` that belongs to an i or I, returns where that letter is. Only
@@ -281,15 +333,4 @@ pub fn is_dotted(text: Str, at: Size) -> Bool {
   claim terminates
 
   text[at] == 'i' or leading_marks(text[at + 1..]).chars.any(is_accent)
-}
-
-// Whether the letter at `at` stands for a millionth, as in "µg". A Greek mu is often typed for the
-// sign, and is taken for it before an ASCII letter.
-pub fn is_micro(text: Str, at: Size) -> Bool {
-  require at < text.size, text.is_boundary(at)
-
-  (letter, size) = char_at(text, at)
-  if letter != small_mu { return letter == micro_sign }
-  next = at + size + leading_marks(text[at + size..]).size
-  next < text.size and text[next].is_letter()
 }

@@ -43,7 +43,12 @@ test change_case {
   'ß', :upper, :foreign => 'ß'
 }
 
-test change_case_at {
+// Takes the whole text for one word.
+fn changed_in_word(word: Str, at: Size, wanted: Wanted, convention: Convention) -> (Char, Size) {
+  change_case_at(word, at, wanted, convention, other => other < word.size)
+}
+
+test changed_in_word {
   "mi", 1, :upper, :turkish               => ('İ', 1)
   "I\u{307}", 0, :lower, :turkish         => ('i', 3)
   "i\u{307}", 0, :upper, :turkish         => ('İ', 3)
@@ -52,6 +57,13 @@ test change_case_at {
   "i\u{332}", 0, :upper, :turkish         => ('İ', 1)
   "i\u{332}\u{302}", 0, :upper, :turkish  => ('I', 1)
   "i\u{332}e\u{302}", 0, :upper, :turkish => ('İ', 1)
+  "ß", 0, :upper, :turkish                => ('ß', 2)
+  "ß", 0, :listed_upper, :turkish         => ('ẞ', 2)
+  "\u{b5}g", 0, :title, :turkish          => ('\u{b5}', 2)
+  "\u{b5}g", 0, :listed_upper, :turkish   => ('\u{39c}', 2)
+  "ΟΣ\u{332}", 2, :lower, :turkish        => ('ς', 2)
+  "ΟΣΟ", 2, :lower, :turkish              => ('σ', 2)
+  "Σ", 0, :lower, :turkish                => ('σ', 2)
 }
 
 test is_dotted {

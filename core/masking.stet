@@ -4,7 +4,7 @@ part proofs/masking
 
 import masks { Lane64 }
 import ./bits { bit, block_of, block_size, has, lane_of }
-import ./letters { Case }
+import ./letters { Case, Wanted }
 import ./model
 
 // 64 bytes of a title. The scan fills it in, and later stages alter only `kept`, `foreign`,
@@ -18,7 +18,7 @@ pub data Block {
   kept: u64 = 0,          // The bytes that mustn't be altered.
   foreign: u64 = 0,       // The bytes that follow the foreign convention.
   plain_i: u64 = 0,       // The bytes of a foreign house spelling, whose İ and ı become i or I.
-  capital: u64 = 0,       // At least the first byte of a letter that's a capital in title text.
+  capital: u64 = 0,       // A capital in title text, by its first byte at least. See `wanted_at`.
   upper: u64 = 0,         // The last byte of a common capital.
   lower: u64 = 0,         // The last byte of a common small letter.
   any_i: u64 = 0,         // The last byte of an i, I, ı or İ.
@@ -130,9 +130,11 @@ pub inline fn fill_backward(edit blocks: [Block], mask: Mask, runs: Mask) {
   })
 }
 
-// A few letters beyond ASCII have two capitals, as ǆ has ǅ and Ǆ. The uppercase one is asked for by
-// marking the letter's second byte too.
-pub inline fn mark_capital(title: Str, edit blocks: [Block], at: Size, case: Case) {
+// Marks a capital that a house spelling lists. Beyond ASCII, an uppercase one is marked at its
+// second byte too, which `wanted_at` reads as `:listed_upper`. That gives Ǆ and not ǅ, and lets ß
+// and a micro sign become capitals. A mask of its own would make every title's blocks larger and
+// slower.
+pub inline fn mark_listed_capital(title: Str, edit blocks: [Block], at: Size, case: Case) {
   require at < title.size < blocks.size * block_size
 
   spec last = at + Int(case is :upper and title[at] >= 0xc0)
@@ -150,11 +152,18 @@ pub inline fn mark_capital(title: Str, edit blocks: [Block], at: Size, case: Cas
   blocks[block_of(second)].capital |= bit(lane_of(second))
 }
 
-// Returns the case that the letter at `at` takes in title text.
-pub inline fn marked_case(title: Str, blocks: [Block], at: Size) -> Case {
+// Returns what's asked of the rare letter at `at`, in a text of this case. An abbreviation has
+// every byte marked, but none of its rare letters is beyond ASCII, so none is taken for a listed
+// one.
+pub inline fn wanted_at(title: Str, blocks: [Block], at: Size, case: Case) -> Wanted {
   require at < title.size < blocks.size * block_size
 
-  if not has(blocks[block_of(at)].capital, lane_of(at)) { return :lower }
-  is_upper = title[at] >= 0xc0 and has(blocks[block_of(at + 1)].capital, lane_of(at + 1))
-  if is_upper { :upper } else { :title }
+  match case {
+    :upper => :upper
+    :lower => :lower
+    :title if not has(blocks[block_of(at)].capital, lane_of(at)) => :lower
+    :title if title[at] >= 0xc0 and has(blocks[block_of(at + 1)].capital, lane_of(at + 1)) =>
+      :listed_upper
+    :title => :title
+  }
 }

@@ -339,7 +339,7 @@ inline fn is_spare_dot(title: Str, at: Size, case: Case, blocks: [Block]) -> Boo
   }
 
   i = letters.i_of_parted_dot(title, at) else return false
-  is_small = case is :lower or (case is :title and masking.marked_case(title, blocks, i) is :lower)
+  is_small = masking.wanted_at(title, blocks, i, case) is :lower
   is_small or has(blocks[block_of(at)].plain_i, lane_of(at))
 }
 
@@ -464,7 +464,7 @@ fn rare_letter(title: Str, at: Size, case: Case, blocks: [Block]) -> (Char, Size
 
   block = blocks[block_of(at)]
   lane = lane_of(at)
-  wanted = if case is :title { masking.marked_case(title, blocks, at) } else { case }
+  wanted = masking.wanted_at(title, blocks, at, case)
   convention = if has(block.plain_i, lane) {
     Convention.plain_i
   } else if has(block.foreign, lane) {
@@ -473,21 +473,7 @@ fn rare_letter(title: Str, at: Size, case: Case, blocks: [Block]) -> (Char, Size
     Convention.turkish
   }
 
-  (letter, size) = letters.change_case_at(title, at, wanted, convention)
-
-  // Only a house spelling asks for this, and nothing else makes a capital of ß or a micro sign.
-  is_listed_capital = case is :title and wanted is :upper
-  if letter == 'ß' and is_listed_capital { return ('ẞ', size) }
-  if letter == letters.capital_mu and not is_listed_capital and letters.is_micro(title, at) {
-    return letters.char_at(title, at)
-  }
-
-  if letter == 'σ' and title[at..at + size] == "Σ" {
-    next = at + size + letters.leading_marks(title[at + size..]).size
-    if at > 0 and is_in_word(blocks, at - 1) and not is_in_word(blocks, next) { return ('ς', size) }
-  }
-
-  (letter, size)
+  letters.change_case_at(title, at, wanted, convention, other => is_in_word(blocks, other))
 }
 
 fn utf8_byte(char: Char, index: Size) -> u8 {
