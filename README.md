@@ -112,7 +112,7 @@ The two limits:
 **Only tested:**
 - That typing one apostrophe for another changes nothing else.
 - That a foreign word is found when any word of the title has an uncommon letter, a digit such as ² or a mark.
-- What a foreign entry with İ becomes with i (`letters.with_plain_i`). The rules hold for that spelling as if it were listed.
+- What a foreign entry with İ becomes with i (`letters.with_i_for_dotted_capitals`). The rules hold for that spelling as if it were listed.
 - That an entry matches in its composed and decomposed forms, and past a soft hyphen or an underline.
 - That the first listed of two house spellings with the same words wins.
 - That house spellings don't affect which other words are kept or taken for foreign.

@@ -146,7 +146,7 @@ fn is_dot_of_i(chars: [Char], at: Int) -> Bool {
 }
 
 // Has i for every İ, whole or decomposed.
-fn with_plain_i(entry: Text) -> Text {
+fn with_i_for_dotted_capitals(entry: Text) -> Text {
   var chars = List<Char>(), last = ' '
   for char in undecorated(entry).chars {
     if last == 'I' and char == '\u{307}' {
@@ -222,7 +222,7 @@ pub fn convert(
 ) -> Answer {
   chars = title.char_list()
   words = words_of(chars)
-  is_foreign = listed(words, foreign + foreign.map(with_plain_i), unicode.fold_simple)
+  is_foreign = listed(words, foreign + foreign.map(with_i_for_dotted_capitals), unicode.fold_simple)
   is_protected = listed(words, protected, text => "{text}")
   is_code = in_codes(chars)
   var covers = List.filled(words.size, List<Cover>())

@@ -15,7 +15,7 @@ import ./core/model { Occurrence }
 import ./core/offsets { OffsetMap, place }
 import ./core/rewrite
 import ./core/spaced
-import ./core/stages { Scratch }
+import ./core/stages { Workspace }
 import ./core/wrong_case
 
 // This is `:upper`, `:lower` or `:title`.
@@ -82,9 +82,9 @@ pub fn convert(title: Str, case: Case, names: Lexicon) -> Cased {
 }
 
 // Keeps its working memory from one title to the next.
-pub type Converter { scratch: Scratch }
+pub type Converter { workspace: Workspace }
 
-pub fn Converter.new() -> Converter { Converter { scratch: Scratch {} } }
+pub fn Converter.new() -> Converter { Converter { workspace: Workspace {} } }
 
 // Replaces `cased` with what `convert` would return, and reuses its memory.
 pub fn Converter.convert(edit self, title: Str, case: Case, names: Lexicon, edit cased: Cased) {
@@ -92,5 +92,5 @@ pub fn Converter.convert(edit self, title: Str, case: Case, names: Lexicon, edit
   claim never panics
   claim terminates
 
-  cased.marks = stages.run(title, case, names, edit @scratch, edit cased.text, edit cased.offsets)
+  cased.marks = stages.run(title, case, names, edit @workspace, edit cased.text, edit cased.offsets)
 }

@@ -18,7 +18,7 @@ import ./scan { is_scanned }
 pub simd fn mark(title: Str, bytes: [u8], edit blocks: [Block]) {
   require bytes.size >= blocks.size * block_size
   proved require is_scanned(blocks, title),
-    masking.has_no_house_marks(blocks),
+    masking.has_no_spelling_marks(blocks),
     scan.is_copy(bytes, title)
   claim masking.differ_by(:capital, blocks, old blocks),
     masking.has_usual_capitals(blocks, title, :title)
@@ -40,7 +40,7 @@ pub simd fn mark(title: Str, bytes: [u8], edit blocks: [Block]) {
 inline fn mark_ends(title: Str, bytes: [u8], edit blocks: [Block]) -> u64 {
   require bytes.size >= blocks.size * block_size
   proved require is_scanned(blocks, title),
-    masking.has_no_house_marks(blocks),
+    masking.has_no_spelling_marks(blocks),
     scan.is_copy(bytes, title)
   claim masking.differ_by(:capital, blocks, old blocks), has_ends(blocks, title, blocks.size)
   claim result != 0 or every block in blocks { block.capital == block.initial }

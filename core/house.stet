@@ -152,7 +152,7 @@ pub fn House.new(foreign: [Str], turkish: [Str]) -> House {
 }
 
 // The working memory for adding entries.
-type Scratch { bytes: List<u8> = [], blocks: List<Block> = [], keys: Keys = Keys.new() }
+type KeyBuffers { bytes: List<u8> = [], blocks: List<Block> = [], keys: Keys = Keys.new() }
 
 // Adds each entry as it's listed, and also composed and decomposed.
 fn House.add(edit self, entries: [Str], is_turkish: Bool) {
@@ -161,29 +161,29 @@ fn House.add(edit self, entries: [Str], is_turkish: Bool) {
   claim @has_only(entries, is_turkish),
     identical(@list(not is_turkish), (old self).list(not is_turkish))
 
-  var scratch = Scratch {}
+  var buffers = KeyBuffers {}
   for index, entry in entries {
     invariant every i in 0..index { @has_entry(entries[i], is_turkish) }
     invariant @has_only(entries, is_turkish),
       identical(@list(not is_turkish), (old self).list(not is_turkish))
 
-    @add_form(entry, is_turkish, edit scratch)
+    @add_form(entry, is_turkish, edit buffers)
     if entry.bytes.is_ascii() { continue }
     bare = letters.undecorated(entry)
     for form in [unicode.nfc(bare), unicode.nfd(bare)] {
       if form == entry { continue }
       spec before = self
-      @add_form(form, is_turkish, edit scratch)
+      @add_form(form, is_turkish, edit buffers)
       proof gains_a_form(self, before, entries, index, form, is_turkish)
     }
   }
 }
 
-fn House.add_form(edit self, entry: Str, is_turkish: Bool, edit scratch: Scratch) {
+fn House.add_form(edit self, entry: Str, is_turkish: Bool, edit buffers: KeyBuffers) {
   claim @has_entry(entry, is_turkish), gains_at_most(self, old self, entry, is_turkish)
 
-  edit keys = scratch.keys
-  keys.scan(entry, edit scratch.bytes, edit scratch.blocks)
+  edit keys = buffers.keys
+  keys.scan(entry, edit buffers.bytes, edit buffers.blocks)
   proof key_rows.rows_have_the_words(keys, entry)
   proof key_rows.rows_are_spaced(keys, entry)
   if keys.sources.is_empty() { return }
@@ -230,14 +230,14 @@ pub inline fn House.mark(
   title: Str,
   case: Case,
   bytes: [u8],
-  edit scratch: Keys?,
+  edit reused_keys: Keys?,
   edit blocks: [Block],
 ) {
   require bytes.size > blocks.size * block_size
   proved require is_scanned(blocks, title), scan.is_copy(bytes, title)
   proved require masking.has_usual_capitals(blocks, title, case),
     every block in blocks { block.plain_i == 0 }
-  claim masking.differ_by_house_marks(blocks, old blocks),
+  claim masking.differ_by_spelling_marks(blocks, old blocks),
     masking.marks_whole_characters(blocks, title)
   claim @has_marked(title, case, blocks)
 
@@ -247,8 +247,8 @@ pub inline fn House.mark(
     return
   }
 
-  if scratch is none { scratch = Keys.new() }
-  edit keys = scratch else panic("they were just made")
+  if reused_keys is none { reused_keys = Keys.new() }
+  edit keys = reused_keys else panic("they were just made")
   keys.read(title, bytes, blocks)
   @mark_matches(title, case, keys, edit blocks)
 }
@@ -257,7 +257,7 @@ simd fn House.mark_matches(self, title: Str, case: Case, keys: Keys, edit blocks
   proved require is_scanned(blocks, title), keys.are_of(title)
   proved require is_unmarked_from(0, title, case, blocks),
     masking.marks_whole_characters(blocks, title)
-  claim masking.differ_by_house_marks(blocks, old blocks),
+  claim masking.differ_by_spelling_marks(blocks, old blocks),
     masking.marks_whole_characters(blocks, title)
   claim @has_marked(title, case, blocks)
 
@@ -330,7 +330,7 @@ fn House.restore(
   proved require keys.are_of(title), title.size < blocks.size * block_size
   proved require found.start <= from < found.end, @is_match(title, keys, found)
   proved require key_offset(title, keys.sources[from]) == from
-  claim masking.differ_by_house_marks(blocks, old blocks)
+  claim masking.differ_by_spelling_marks(blocks, old blocks)
   claim @has_restored(title, case, place_of(keys, found), keys.sources[from], blocks, old blocks)
 
   proof key_rows.rows_are_spaced(keys, title)

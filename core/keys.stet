@@ -113,9 +113,9 @@ inline fn read_block(
 
 // What each byte of a block adds to the key. That's nothing unless it's `keyed`, and otherwise its
 // byte in `common`, unless it has to be `looked_up`.
-type Lanes { keyed: u64, looked_up: u64, common: Row }
+type KeyLanes { keyed: u64, looked_up: u64, common: Row }
 
-inline fn sort_lanes(text: ProofOnly<Str>, bytes: [u8], blocks: [Block], index: Size) -> Lanes {
+inline fn sort_lanes(text: ProofOnly<Str>, bytes: [u8], blocks: [Block], index: Size) -> KeyLanes {
   require index < blocks.size, bytes.size > blocks.size * block_size
   proved require is_scanned(blocks, text), scan.is_copy(bytes, text)
   claim every at in index * block_size..(index + 1) * block_size {
@@ -125,7 +125,7 @@ inline fn sort_lanes(text: ProofOnly<Str>, bytes: [u8], blocks: [Block], index: 
   block = blocks[index]
   source = bytes[index * block_size..][..block_size + 1]
   beyond_ascii = masks.bitmask_x64(k => source[k] >= 0x80)
-  lanes = Lanes {
+  lanes = KeyLanes {
     keyed: keyed(block, if index > 0 { blocks[index - 1].word } else { 0 }),
     looked_up: looked_up(
       block,

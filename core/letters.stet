@@ -85,11 +85,11 @@ pub fn undecorated(text: Str) -> Text {
 
 // Returns a text with i for every İ, whole or decomposed, and without its decorations. It's none if
 // there's no İ.
-pub fn with_plain_i(text: Str) -> Text? {
+pub fn with_i_for_dotted_capitals(text: Str) -> Text? {
   if text.bytes.is_ascii() { return none }
   bare = undecorated(text)
-  plain = bare.replace("İ", "i").replace("I\u{307}", "i")
-  if plain == bare { none } else { plain }
+  replaced = bare.replace("İ", "i").replace("I\u{307}", "i")
+  if replaced == bare { none } else { replaced }
 }
 
 // Returns the marks that a text begins with.

@@ -1,4 +1,4 @@
-// The middle stage: finds the foreign words and protected spellings in a title.
+// Finds the foreign words and protected spellings in a title.
 //
 // In its Lookup the foreign phrases are the loose ones, whose row is case-folded, and the protected
 // ones are strict.
@@ -44,10 +44,10 @@ pub spec fn has_entry(names: Lexicon, entry: Str, is_protected: Bool) -> Bool {
 }
 
 // If a foreign entry has an İ, the same goes for that entry with i.
-pub spec fn has_plain_entry(names: Lexicon, entry: Str) -> Bool {
+pub spec fn has_entry_with_i(names: Lexicon, entry: Str) -> Bool {
   entry.size > Size.max_items()
-    or if letters.with_plain_i(entry) is some(plain) {
-      has_entry(names, plain, is_protected: false)
+    or if letters.with_i_for_dotted_capitals(entry) is some(with_i) {
+      has_entry(names, with_i, is_protected: false)
     }
 }
 
@@ -69,7 +69,7 @@ pub fn Lexicon.new(
 ) -> Lexicon {
   claim every entry in protected { has_entry(result, entry, is_protected: true) }
   claim every entry in foreign { has_entry(result, entry, is_protected: false) }
-  claim every entry in foreign { has_plain_entry(result, entry) }
+  claim every entry in foreign { has_entry_with_i(result, entry) }
   claim has_only(result, protected, is_protected: true),
     has_only(result, foreign, is_protected: false)
   claim result.house.lists(foreign_house, turkish_house)
@@ -90,49 +90,49 @@ pub fn Lexicon.new(
 }
 
 // The working memory for adding entries.
-type Scratch { bytes: List<u8> = [], blocks: List<Block> = [], phrase: Text = "" }
+type PhraseBuffers { bytes: List<u8> = [], blocks: List<Block> = [], phrase: Text = "" }
 
 // A foreign entry with İ, as a Turkish keyboard types it, also counts as that entry with i.
 fn Lexicon.add(edit self, entries: [Str], is_protected: Bool) {
   claim every entry in entries { has_entry(self, entry, is_protected) }
-  claim is_protected or every entry in entries { has_plain_entry(self, entry) }
+  claim is_protected or every entry in entries { has_entry_with_i(self, entry) }
   claim forgets_nothing(self, old self), gains_only(self, old self, entries, is_protected)
   claim identical(@house, old @house)
 
-  var scratch = Scratch {}
+  var buffers = PhraseBuffers {}
   for entry in entries {
     invariant gains_only(self, old self, entries, is_protected)
 
-    @add_entry(entry, is_protected, edit scratch)
-    if not is_protected and letters.with_plain_i(entry) is some(plain) {
-      @add_entry(plain, is_protected, edit scratch)
+    @add_entry(entry, is_protected, edit buffers)
+    if not is_protected and letters.with_i_for_dotted_capitals(entry) is some(with_i) {
+      @add_entry(with_i, is_protected, edit buffers)
     }
   }
 }
 
 // Adds an entry as it's listed, and without its decorations, also composed and decomposed.
-fn Lexicon.add_entry(edit self, entry: Str, is_protected: Bool, edit scratch: Scratch) {
+fn Lexicon.add_entry(edit self, entry: Str, is_protected: Bool, edit buffers: PhraseBuffers) {
   claim has_entry(self, entry, is_protected), forgets_nothing(self, old self)
   claim gains_only_forms(self, old self, entry, is_protected), identical(@house, old @house)
 
-  @add_form(entry, is_protected, edit scratch)
+  @add_form(entry, is_protected, edit buffers)
   if entry.bytes.is_ascii() { return }
   bare = letters.undecorated(entry)
   for form in [unicode.nfc(bare), unicode.nfd(bare), bare] {
     if form == entry { continue }
     spec before = self
-    @add_form(form, is_protected, edit scratch)
+    @add_form(form, is_protected, edit buffers)
     proof gains_a_form(self, before, old self, entry, form, is_protected)
   }
 }
 
-fn Lexicon.add_form(edit self, entry: Str, is_protected: Bool, edit scratch: Scratch) {
+fn Lexicon.add_form(edit self, entry: Str, is_protected: Bool, edit buffers: PhraseBuffers) {
   claim has_entry(self, entry, is_protected), forgets_nothing(self, old self)
   claim gains_at_most(self, old self, model.phrase_of(entry, is_protected))
 
-  scan.read_any(entry, edit scratch.bytes, edit scratch.blocks)
-  edit phrase = scratch.phrase
-  join_words(entry, scratch.blocks, edit phrase)
+  scan.read_any(entry, edit buffers.bytes, edit buffers.blocks)
+  edit phrase = buffers.phrase
+  join_words(entry, buffers.blocks, edit phrase)
   if not is_protected {
     phrase = unicode.fold_simple(phrase)
     proof spaced.folding_keeps_a_phrase(model.joined_words(entry, entry.size))
@@ -140,7 +140,7 @@ fn Lexicon.add_form(edit self, entry: Str, is_protected: Bool, edit scratch: Scr
 
   // The conventions differ only for i, so a foreign entry without one would change nothing.
   if phrase.is_empty() or not (is_protected or phrase.has('i')) { return }
-  @add_phrase(phrase.bytes, is_protected, edit scratch.bytes)
+  @add_phrase(phrase.bytes, is_protected, edit buffers.bytes)
 }
 
 // Replaces `phrase` with an entry's words, and a zero between each two.
@@ -249,7 +249,7 @@ pub spec fn adds_marks(blocks: [Block], was: [Block], title: Str) -> Bool {
 pub inline fn mark(lexicon: Lexicon, title: Str, work: Work, rows: [u8], edit blocks: [Block]) {
   proved require is_scanned(blocks, title), has_rows(rows, title)
   proved require marks_only_listed(lexicon, title, blocks),
-    (work is :rare_letters) == not model.is_ordinary(title)
+    (work is :uncommon_characters) == not model.is_ordinary(title)
   claim adds_marks(blocks, old blocks, title), marks_only_listed(lexicon, title, blocks)
 
   // No protected spelling is missed, and in a title of common letters no foreign word is.
@@ -259,7 +259,7 @@ pub inline fn mark(lexicon: Lexicon, title: Str, work: Work, rows: [u8], edit bl
     }
   }
 
-  if work is :rare_letters { lexicon.mark_slowly(title, rows, edit blocks) }
+  if work is :uncommon_characters { lexicon.mark_slowly(title, rows, edit blocks) }
   passing = if work is :common_letters { lexicon.phrases.filter } else { lexicon.protected_filter }
   lexicon.mark_by_filter(title, passing, rows, edit blocks)
 }

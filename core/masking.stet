@@ -42,7 +42,9 @@ inline fn Block.lanes(self, mask: Mask) -> edit u64 {
   }
 }
 
-pub spec fn has_no_house_marks(blocks: [Block]) -> Bool {
+// The *spelling marks* are `capital`, which abbreviations and house spellings alter, and `plain_i`.
+// Until then, only the initials are capitals.
+pub spec fn has_no_spelling_marks(blocks: [Block]) -> Bool {
   every index in 0..blocks.size {
     blocks[index].plain_i == 0 and blocks[index].capital == blocks[index].initial
   }
@@ -54,14 +56,13 @@ pub spec fn has_usual_capitals(blocks: [Block], title: Str, case: Case) -> Bool 
   }
 }
 
-// The blocks differ at most in the masks that house spellings set.
-pub spec fn differ_by_house_marks(blocks: [Block], was: [Block]) -> Bool {
+pub spec fn differ_by_spelling_marks(blocks: [Block], was: [Block]) -> Bool {
   blocks.size == was.size and every i in 0..blocks.size {
     blocks[i] == Block { ..was[i], plain_i: blocks[i].plain_i, capital: blocks[i].capital }
   }
 }
 
-pub spec fn has_same_house_marks(blocks: [Block], was: [Block]) -> Bool {
+pub spec fn has_same_spelling_marks(blocks: [Block], was: [Block]) -> Bool {
   blocks.size == was.size and every i in 0..blocks.size {
     blocks[i].plain_i == was[i].plain_i and blocks[i].capital == was[i].capital
   }

@@ -257,26 +257,27 @@ pub spec fn has_no_other_letter(title: Str, start: Int, end: Int, alphabet: Alph
   every at in start..end { alphabet.has(title, at) or kind_at(title, at) is not :letter }
 }
 
-// That's an abbreviation, or else it has one letter or a digit, and comes out as typed anyway.
-pub spec fn is_capital_word(title: Str, start: Int, end: Int) -> Bool {
+// A word that isn't a suffix takes all its letters from one Alphabet. It's an abbreviation, or else
+// it has one letter or a digit, and comes out as typed anyway.
+pub spec fn is_one_alphabet_word(title: Str, start: Int, end: Int) -> Bool {
   is_word(title, start, end)
     and is_initial(title, start)
     and (has_no_other_letter(title, start, end, :consonants)
       or has_no_other_letter(title, start, end, :numerals))
 }
 
-pub spec fn in_capital_word(title: Str, at: Int) -> Bool {
+pub spec fn in_one_alphabet_word(title: Str, at: Int) -> Bool {
   opaque
 
   any start in 0..=at {
-    any end in at + 1..=title.size { is_capital_word(title, start, end) }
+    any end in at + 1..=title.size { is_one_alphabet_word(title, start, end) }
   }
 }
 
 // Whether a byte is marked as a capital, unless it's in a house spelling. Only title text looks for
 // abbreviations.
 pub spec fn is_usual_capital(title: Str, at: Int, case: Case) -> Bool {
-  is_initial(title, at) or (case is :title and in_capital_word(title, at))
+  is_initial(title, at) or (case is :title and in_one_alphabet_word(title, at))
 }
 
 // Whether the letter that starts at `at` should be a capital, unless it's in a house spelling.
@@ -367,8 +368,8 @@ pub spec fn stands_for(entry: Str, phrase: Phrase) -> Bool {
   has_form(entry, phrase)
     or (not phrase.is_strict
       and entry.size <= Size.max_items()
-      and letters.with_plain_i(entry) is some(plain)
-      and has_form(plain, phrase))
+      and letters.with_i_for_dotted_capitals(entry) is some(with_i)
+      and has_form(with_i, phrase))
 }
 
 // The phrase is the entry's as it's listed, or without its decorations, or then composed or

@@ -136,7 +136,7 @@ pub inline fn write(
     out.size >= (2 * blocks.size + 1) * block_size
   proved require is_ready(blocks, title, case),
     scan.is_copy(bytes, title),
-    work is :rare_letters or model.is_ordinary(title)
+    work is :uncommon_characters or model.is_ordinary(title)
   proved require map.source_size == title.size, offsets.is_unchanged(map.blocks())
   claim map.source_size == title.size,
     result <= out.size,
@@ -144,7 +144,7 @@ pub inline fn write(
 
   var additions = List<Addition>()
   proof nothing_staged(bytes, map.blocks(), title, case, blocks)
-  if work is :rare_letters {
+  if work is :uncommon_characters {
     additions = change_rare_letters(title, case, blocks, edit bytes, edit map.blocks())
   } else {
     prove every at in 0..title.size { not is_single(title, case, blocks, at) } by {
@@ -343,7 +343,7 @@ inline fn is_spare_dot(title: Str, at: Size, case: Case, blocks: [Block]) -> Boo
   is_small or has(blocks[block_of(at)].plain_i, lane_of(at))
 }
 
-// Does that for the rare letter at `at`.
+// Changes the rare letter at `at` in `bytes`, and notes what it gains or loses.
 inline fn change_rare_letter(
   title: Str,
   at: Size,

@@ -1,7 +1,8 @@
-// The first stage: describes each 64 bytes of a title by masks.
+// The first stage: describes each 64 bytes of a title by masks, and keeps its codes.
 //
 // Vector code classifies ASCII and the *common* two-byte letters, which are Turkish's and most of
-// Latin-1's. Any other character is looked up singly, and corrects the masks.
+// Latin-1's. Any other character is *uncommon*. It's looked up singly, and corrects the masks.
+// A *rare* letter is an uncommon one, or an i or I that has a mark.
 
 part proofs/scan
 
@@ -9,7 +10,7 @@ import masks { Lane64 }
 import ./bits { Row, advance, bit, block_of, block_size, has, lane_of }
 import ./letters
 import ./masking {
-  Block, apostrophe_bit, block_before, compound_bit, has_no_house_marks, initial_bit, is_in_word,
+  Block, apostrophe_bit, block_before, compound_bit, has_no_spelling_marks, initial_bit, is_in_word,
   kept_bit, rare_bit, start_bit, unclassified_bit, word_bit,
 }
 import ./model { byte_at }
@@ -39,7 +40,7 @@ pub inline fn block_count(title: Str) -> Size { block_of(title.size) + 1 }
 // Describes a title in `blocks`, and copies it to `bytes` with zeros to the end of the last block.
 pub inline fn read(title: Str, edit bytes: [u8], edit blocks: [Block]) {
   require blocks.size == block_count(title), bytes.size >= blocks.size * block_size
-  claim is_scanned(blocks, title), keeps_only_codes(blocks, title), has_no_house_marks(blocks)
+  claim is_scanned(blocks, title), keeps_only_codes(blocks, title), has_no_spelling_marks(blocks)
   claim is_copy(bytes, title)
 
   unclassified = read_common(title, edit bytes, edit blocks)
@@ -301,7 +302,7 @@ inline fn late_digits(block: Block, last: Block) -> u64 {
 
 // Sizes the lists for a title, with a block of `bytes` to spare, and reads it.
 pub simd fn read_any(title: Str, edit bytes: List<u8>, edit blocks: List<Block>) {
-  claim is_scanned(blocks, title), keeps_only_codes(blocks, title), has_no_house_marks(blocks)
+  claim is_scanned(blocks, title), keeps_only_codes(blocks, title), has_no_spelling_marks(blocks)
   claim bytes.size >= (blocks.size + 1) * block_size
   claim is_copy(bytes, title)
 

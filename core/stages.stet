@@ -1,4 +1,11 @@
-// Takes a title through the three stages. A short one's working memory is on the stack.
+// Takes a title through the stages, in this order. A short one's working memory is on the stack.
+//
+// 1. `scan` describes it by masks, and keeps its codes.
+// 2. `abbreviations` marks their capitals, for title text only.
+// 3. `house` marks the house spellings, if any are listed.
+// 4. `wrong_case` marks the letters to change. With nothing to change, the title is just copied.
+// 5. `lexicon` marks the foreign words, and keeps the protected spellings.
+// 6. `rewrite` writes the text and its offset map.
 
 part proofs/stages
 
@@ -17,7 +24,7 @@ import ./title_words
 import ./wrong_case { Work }
 
 // The working memory for a long title, and for finding house spellings.
-pub data Scratch { blocks: List<Block> = [], rows: List<u8> = [], keys: Keys? = none }
+pub data Workspace { blocks: List<Block> = [], rows: List<u8> = [], keys: Keys? = none }
 
 // The standard check for UTF-8 begins by searching for a byte beyond ASCII, which costs a wrongly
 // predicted branch. So the output is checked behind these eight bytes, which are six spaces and a
@@ -77,16 +84,16 @@ pub inline fn run(
   title: Str,
   case: Case,
   names: Lexicon,
-  edit scratch: Scratch,
+  edit workspace: Workspace,
   edit text: Text,
   edit map: OffsetMap,
 ) -> Marks {
   claim is_conversion(text.bytes, map, title, case, names, result)
 
   if scan.block_count(title) <= max_short_blocks {
-    run_short(title, case, names, edit scratch.keys, edit text, edit map)
+    run_short(title, case, names, edit workspace.keys, edit text, edit map)
   } else {
-    run_long(title, case, names, edit scratch, edit text, edit map)
+    run_long(title, case, names, edit workspace, edit text, edit map)
   }
 }
 
@@ -123,7 +130,7 @@ simd fn run_long(
   title: Str,
   case: Case,
   names: Lexicon,
-  edit scratch: Scratch,
+  edit workspace: Workspace,
   edit text: Text,
   edit map: OffsetMap,
 ) -> Marks {
@@ -131,21 +138,29 @@ simd fn run_long(
 
   // The scan's copy of the title is finished with before `text` is written, so they share memory.
   var bytes = replace(edit text, "").into_bytes(), size: Size? = none
-  scan.read_any(title, edit bytes, edit scratch.blocks)
-  work = prepare(title, case, names, bytes, edit scratch.keys, edit scratch.blocks)
+  scan.read_any(title, edit bytes, edit workspace.blocks)
+  work = prepare(title, case, names, bytes, edit workspace.keys, edit workspace.blocks)
   map.reset(title.size)
   if work is not :nothing {
-    scratch.rows.grow_to(2 * (scratch.blocks.size + 1) * block_size, 0)
-    size =
-      change(title, case, names, work, edit scratch.blocks, edit bytes, edit scratch.rows, edit map)
+    workspace.rows.grow_to(2 * (workspace.blocks.size + 1) * block_size, 0)
+    size = change(
+      title,
+      case,
+      names,
+      work,
+      edit workspace.blocks,
+      edit bytes,
+      edit workspace.rows,
+      edit map,
+    )
   } else {
-    proof nothing_changes(map, title, case, names, scratch.blocks)
+    proof nothing_changes(map, title, case, names, workspace.blocks)
   }
 
   bytes.clear()
   text = bytes.into_text() else panic("it's empty")
-  text.add(if size is some(written) { output(scratch.rows, written) } else { title })
-  proof_only(scratch.blocks)
+  text.add(if size is some(written) { output(workspace.rows, written) } else { title })
+  proof_only(workspace.blocks)
 }
 
 // Marks the abbreviations, then the house spellings, which override them, and then the letters that
@@ -161,14 +176,14 @@ inline fn prepare(
   proved require bytes.size > blocks.size * block_size, scan.is_copy(bytes, title)
   proved require scan.is_scanned(blocks, title),
     scan.keeps_only_codes(blocks, title),
-    masking.has_no_house_marks(blocks)
+    masking.has_no_spelling_marks(blocks)
   claim has_found_changes(blocks, title, case, names, result)
 
   if case is :title { abbreviations.mark(title, bytes, edit blocks) }
   names.house.mark(title, case, bytes, edit keys, edit blocks)
   spec restored = blocks
   work = wrong_case.mark(proof_only(title), case, edit blocks)
-  proof masking.same_house_bits(blocks, restored)
+  proof masking.same_spelling_bits(blocks, restored)
   work
 }
 

@@ -5,14 +5,14 @@ part proofs/wrong_case
 import masks { Lane64 }
 import ./bits { advance, block_size }
 import ./letters { Case }
-import ./masking { Block, block_before, capital_bit, changed_bit, has_same_house_marks }
+import ./masking { Block, block_before, capital_bit, changed_bit, has_same_spelling_marks }
 import ./model { byte_at }
 import ./scan { is_scanned, keeps_only_codes, scanned_at }
 
 // What has to change in a title, unless it's protected. `letters_but_no_i` may include ı and İ,
-// which change alike in foreign words. A title with any uncommon character in a word has
-// `rare_letters`.
-pub type Work = nothing | letters_but_no_i | common_letters | rare_letters
+// which change alike in foreign words. `uncommon_characters` means that some word has a letter, a
+// digit or a mark that the scan had to look up, whether or not anything changes.
+pub type Work = nothing | letters_but_no_i | common_letters | uncommon_characters
 
 // `changed` has the common letters that are in the wrong case, unless they're in a code.
 pub spec fn marks_changes(blocks: [Block], title: Str, case: Case) -> Bool {
@@ -44,7 +44,7 @@ pub spec fn is_to_change(title: Str, at: Int, case: Case, blocks: [Block]) -> Bo
 
 // No stage that's needed is skipped for this kind of work.
 pub spec fn is_enough(work: Work, title: Str, case: Case, blocks: [Block]) -> Bool {
-  (work is :rare_letters) == not model.is_ordinary(title)
+  (work is :uncommon_characters) == not model.is_ordinary(title)
     and (work is not :nothing or every i in 0..blocks.size { blocks[i].plain_i == 0 })
     and every at in 0..title.size {
       if is_to_change(title, at, case, blocks) {
@@ -58,7 +58,7 @@ pub inline fn mark(title: ProofOnly<Str>, case: Case, edit blocks: [Block]) -> W
   proved require is_scanned(blocks, title), keeps_only_codes(blocks, title)
   claim is_scanned(blocks, title), keeps_only_codes(blocks, title)
   claim marks_changes(blocks, title, case), is_enough(result, title, case, blocks)
-  claim has_same_house_marks(blocks, old blocks)
+  claim has_same_spelling_marks(blocks, old blocks)
 
   everywhere = if case is :upper { ~u64(0) } else { 0 }
   in_title = if case is :title { ~u64(0) } else { 0 }
@@ -85,7 +85,7 @@ pub inline fn mark(title: ProofOnly<Str>, case: Case, edit blocks: [Block]) -> W
   })
 
   proof after_finding_changes(blocks, old blocks, title, case)
-  if any_rare != 0 { return :rare_letters }
+  if any_rare != 0 { return :uncommon_characters }
   if any_changed == 0 { return :nothing }
   if any_i == 0 { :letters_but_no_i } else { :common_letters }
 }

@@ -194,7 +194,7 @@ proof fn after_filling(blocks: [Block], was: [Block], title: Str) {
     capital_bit(blocks, at) == model.is_usual_capital(title, at, :title)
   } by {
     filled_at(blocks, was, title, at)
-    whole_runs_are_capital_words(title, at)
+    whole_runs_are_one_alphabet_words(title, at)
   }
 }
 
@@ -219,7 +219,7 @@ proof fn nothing_to_fill(blocks: [Block], title: Str) {
     capital_bit(blocks, at) == model.is_usual_capital(title, at, :title)
   } by {
     already_filled(blocks, title, at)
-    whole_runs_are_capital_words(title, at)
+    whole_runs_are_one_alphabet_words(title, at)
   }
 }
 
@@ -259,7 +259,7 @@ proof fn run_in_word(title: Str, start: Int, end: Int, at: Int, alphabet: Alphab
 proof fn whole_run_in_word(title: Str, start: Int, end: Int, at: Int) {
   require model.is_word(title, start, end), start <= at < end
   decreases end - at
-  claim in_whole_run(title, at) == model.is_capital_word(title, start, end)
+  claim in_whole_run(title, at) == model.is_one_alphabet_word(title, start, end)
 
   if at + 1 < end {
     whole_run_in_word(title, start, end, at + 1)
@@ -273,9 +273,9 @@ proof fn whole_run_in_word(title: Str, start: Int, end: Int, at: Int) {
   }
 }
 
-proof fn whole_runs_are_capital_words(title: Str, at: Int) {
+proof fn whole_runs_are_one_alphabet_words(title: Str, at: Int) {
   require 0 <= at < title.size
-  claim in_whole_run(title, at) == model.in_capital_word(title, at)
+  claim in_whole_run(title, at) == model.in_one_alphabet_word(title, at)
 
   if model.in_word(title, at) {
     (start, end) = (word_start(title, at), word_end(title, at))

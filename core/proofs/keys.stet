@@ -59,7 +59,7 @@ proof fn adds_nothing(text: Str, from: Int, to: Int) {
   if from < to { adds_nothing(text, from, to - 1) }
 }
 
-spec fn Lanes.describes(self, lane: Int, text: Str, at: Int) -> Bool {
+spec fn KeyLanes.describes(self, lane: Int, text: Str, at: Int) -> Bool {
   part = key_part(text, at)
   if not (0 <= lane < block_size and has_bit(@keyed, lane)) { return part.size == 0 }
   if has_bit(@looked_up, lane) {
@@ -91,7 +91,7 @@ proof fn masks_by_lane(
 }
 
 proof fn sorted_lane(
-  lanes: Lanes,
+  lanes: KeyLanes,
   text: Str,
   bytes: [u8],
   blocks: [Block],

@@ -52,8 +52,8 @@ pub spec fn unclassified_bit(blocks: [Block], at: Int) -> Bool {
     and has_bit(blocks[at / block_size].unclassified, at % block_size)
 }
 
-pub proof fn same_house_bits(blocks: [Block], was: [Block]) {
-  require has_same_house_marks(blocks, was)
+pub proof fn same_spelling_bits(blocks: [Block], was: [Block]) {
+  require has_same_spelling_marks(blocks, was)
   claim every at in -1..blocks.size * block_size {
     plain_i_bit(blocks, at) == plain_i_bit(was, at)
       and capital_bit(blocks, at) == capital_bit(was, at)

@@ -81,7 +81,7 @@ pub proof fn digit_makes_a_code(title: Str, digit: Int, at: Int) {
 // A byte is in only one word.
 pub proof fn goes_by_its_word(title: Str, start: Int, end: Int, at: Int) {
   require is_word(title, start, end), start <= at < end
-  claim in_capital_word(title, at) == is_capital_word(title, start, end)
+  claim in_one_alphabet_word(title, at) == is_one_alphabet_word(title, start, end)
 }
 
 // A foreign phrase that matches an i or I has an i of its own.
@@ -184,7 +184,7 @@ pub proof fn closer_is_a_stem(title: Str, closer: Char, end: Int) {
 pub proof fn micro_sign_is_rare(title: Str, at: Int) {
   require title.size <= Size.max_items(), appears_at(title.bytes, "\u{b5}", at)
   claim starts_letter(title, at), is_rare(title, at), kind_at(title, at) is :letter
-  claim in_word(title, at), in_word(title, at + 1), not in_capital_word(title, at + 1)
+  claim in_word(title, at), in_word(title, at + 1), not in_one_alphabet_word(title, at + 1)
 }
 
 pub proof fn compares_no_gap(title: Str, from: Int, to: Int, is_bare: Bool, is_folded: Bool) {

@@ -335,7 +335,7 @@ proof fn forward_at(blocks: [Block], was: [Block], at: Int) {
 // What the masks hold between the two fills.
 spec fn is_filled_forward(blocks: [Block], title: Str) -> Bool {
   is_scanned(blocks, title)
-    and has_no_house_marks(blocks)
+    and has_no_spelling_marks(blocks)
     and (every index in 0..blocks.size { blocks[index].foreign == 0 })
     and (every at in 0..blocks.size * block_size {
       compound_bit(blocks, at) == model.in_compound(title, at)
@@ -430,7 +430,7 @@ proof fn kept_is_code(blocks: [Block], was: [Block], title: Str, at: Int) {
 
 proof fn after_backward_fill(blocks: [Block], was: [Block], title: Str) {
   require masking.is_backward_fill(blocks, was, :kept, :compound), is_filled_forward(was, title)
-  claim is_scanned(blocks, title), keeps_only_codes(blocks, title), has_no_house_marks(blocks)
+  claim is_scanned(blocks, title), keeps_only_codes(blocks, title), has_no_spelling_marks(blocks)
 
   prove every at in 0..blocks.size * block_size {
     kept_bit(blocks, at) == model.in_code(title, at)

@@ -121,7 +121,7 @@ proof fn after_marking(
   claim names.house.has_marked(title, case, blocks)
 
   ready_with_codes(was, title, case, names, work)
-  masking.same_house_bits(blocks, was)
+  masking.same_spelling_bits(blocks, was)
   prove every at in 0..blocks.size * block_size {
     wrong_case.is_to_change(title, at, case, blocks)
       == wrong_case.is_to_change(title, at, case, was)
