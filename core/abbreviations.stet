@@ -54,10 +54,7 @@ inline fn mark_ends(title: Str, bytes: [u8], edit blocks: [Block]) -> u64 {
     next_word = if index + 1 < blocks.size { blocks[index + 1].word } else { 0 }
     edit block = blocks[index]
     source = bytes[index * block_size..][..block_size]
-    prove is_block_of(title, index, block, source) by {
-      unfold scan.describes(scan.fixed_part(block), title, index)
-    }
-
+    proof scanned_block(title, index, block, source)
     (no_consonants, no_numerals) =
       (non_consonants(block, source), non_numerals(title, index, block, source))
     proof runs_in_block(old blocks, title, index, no_consonants, consonants, :consonants)

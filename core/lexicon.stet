@@ -490,11 +490,14 @@ fn Lexicon.mark_list(
       if at < listed_end {
         end = title_words.word_end(proof_only(title), blocks, start)
         proof word_in_phrase(self, row, title, start, end, listed_end, is_bare, is_protected)
+        spec was = blocks
         if is_protected {
           masking.set_span(edit blocks, :kept, start, end, to: true)
         } else {
           masking.set_span(edit blocks, :foreign, start, end, to: true)
         }
+
+        proof marks_a_phrase(self, title, blocks, was, old blocks, start, end, is_protected)
       }
 
       at = next

@@ -31,7 +31,9 @@ pub data Block {
 // Names one of a block's masks. The functions that take one are inlined, so choosing it is free.
 pub type Mask = word | compound | kept | foreign | plain_i | capital
 
-inline fn Block.lanes(self, mask: Mask) -> edit u64 {
+inline fn Block.lanes(self, mask: Mask) -> u64 {
+  claim result == lanes_of(self, mask)
+
   match mask {
     :word => @word
     :compound => @compound
@@ -39,6 +41,19 @@ inline fn Block.lanes(self, mask: Mask) -> edit u64 {
     :foreign => @foreign
     :plain_i => @plain_i
     :capital => @capital
+  }
+}
+
+inline fn Block.set_lanes(edit self, mask: Mask, lanes: u64) {
+  claim self == with_lanes(old self, mask, lanes), lanes_of(self, mask) == lanes
+
+  match mask {
+    :word => @word = lanes
+    :compound => @compound = lanes
+    :kept => @kept = lanes
+    :foreign => @foreign = lanes
+    :plain_i => @plain_i = lanes
+    :capital => @capital = lanes
   }
 }
 
@@ -108,8 +123,8 @@ pub inline fn set_span(edit blocks: [Block], mask: Mask, start: Size, end: Size,
 
     invariant every at in start..min(end, index * block_size) { mask_bit(blocks, mask, at) == to }
 
-    edit lanes = blocks[index].lanes(mask)
-    if to { lanes |= span } else { lanes &= ~span }
+    lanes = blocks[index].lanes(mask)
+    blocks[index].set_lanes(mask, if to { lanes | span } else { lanes & ~span })
   })
 }
 
@@ -127,7 +142,7 @@ pub inline fn fill_backward(edit blocks: [Block], mask: Mask, runs: Mask) {
 
     edit block = blocks[blocks.size - 1 - from_last]
     next = bits.fill_backward(block.lanes(mask) | (next <<% 63), block.lanes(runs))
-    block.lanes(mask) = next
+    block.set_lanes(mask, next)
   })
 }
 

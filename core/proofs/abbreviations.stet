@@ -39,6 +39,14 @@ spec fn is_block_of(title: Str, index: Int, block: Block, source: [u8]) -> Bool 
   }
 }
 
+proof fn scanned_block(title: Str, index: Int, block: Block, source: [u8]) {
+  require scan.describes(scan.fixed_part(block), title, index), source.size == block_size
+  require every k in 0..block_size { source[k] == byte_at(title, index * block_size + k) }
+  claim is_block_of(title, index, block, source)
+
+  unfold scan.describes(scan.fixed_part(block), title, index)
+}
+
 // A run goes from an initial up to the word's first other letter.
 spec fn in_run(title: Str, at: Int, alphabet: Alphabet) -> Bool {
   0 <= at < title.size

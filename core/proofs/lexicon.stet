@@ -350,6 +350,42 @@ proof fn word_in_phrase(
   }
 }
 
+// Marking bytes that a phrase takes in only adds marks, and only listed ones.
+proof fn marks_a_phrase(
+  names: Lexicon,
+  title: Str,
+  blocks: [Block],
+  was: [Block],
+  first: [Block],
+  start: Int,
+  end: Int,
+  is_protected: Bool,
+) {
+  spec mask = if is_protected { masking.Mask.kept } else { masking.Mask.foreign }
+
+  require is_scanned(was, title),
+    adds_marks(was, first, title),
+    marks_only_listed(names, title, was)
+  require model.is_word(title, start, end),
+    every at in start..end { has_phrase_at(names, title, at, is_protected) }
+  require masking.differ_by(mask, blocks, was),
+    every at in 0..blocks.size * block_size {
+      masking.mask_bit(blocks, mask, at) == (start <= at < end or masking.mask_bit(was, mask, at))
+    }
+
+  claim adds_marks(blocks, first, title), marks_only_listed(names, title, blocks)
+
+  prove every at in 0..blocks.size * block_size {
+    kept_bit(blocks, at) == (kept_bit(was, at) or (is_protected and start <= at < end))
+  }
+
+  prove every at in 0..blocks.size * block_size {
+    foreign_bit(blocks, at) == (foreign_bit(was, at) or (not is_protected and start <= at < end))
+  }
+
+  prove adds_marks(blocks, was, title)
+}
+
 spec fn forgets_nothing(names: Lexicon, was: Lexicon) -> Bool {
   every phrase: Phrase {
     if is_listed(was, phrase) { is_listed(names, phrase) }
