@@ -47,9 +47,9 @@ inline fn mark_ends(title: Str, bytes: [u8], edit blocks: [Block]) -> u64 {
 
   var consonants: u64 = 0, numerals: u64 = 0, added: u64 = 0
   bits.each_index(blocks.size, index => {
-    invariant masking.differ_by(:capital, blocks, old blocks), has_ends(blocks, title, index)
-    invariant has_bit(consonants, 63) == in_run(title, index * block_size - 1, :consonants)
-    invariant has_bit(numerals, 63) == in_run(title, index * block_size - 1, :numerals)
+    // Each alphabet's run carries over from the last byte of the block before.
+    invariant has_bit(consonants, 63) == in_run(title, index * block_size - 1, :consonants),
+      has_bit(numerals, 63) == in_run(title, index * block_size - 1, :numerals)
 
     next_word = if index + 1 < blocks.size { blocks[index + 1].word } else { 0 }
     edit block = blocks[index]

@@ -367,9 +367,7 @@ fn House.restore(
     }
 
     offset = found.start + capital.offset
-    prove offset < found.end, starts_character(keys.foreign[offset])
     proof capital_in_title(title, keys, offset, start, end)
-    proof one_more_capital(capitals, _done)
     if offset >= from {
       masking.mark_listed_capital(title, edit blocks, keys.sources[offset], capital.case)
     }

@@ -184,8 +184,6 @@ fn Lexicon.add_phrase(edit self, phrase: [u8], is_protected: Bool, edit row: Lis
   // A title's words are hashed with their common letters folded, so the phrase's have to be too.
   row.clear()
   for at, byte in phrase {
-    invariant row == hashed_form(added)[..at]
-
     before = if at == 0 { 0 } else { phrase[at - 1] }
     row.push(if is_protected { letters.folded_byte(before, byte) } else { byte })
   }
@@ -474,8 +472,6 @@ fn Lexicon.mark_list(
         marks_only_listed(self, title, blocks)
       invariant is_last_word(title, last, index * block_size + _rest.lane()),
         at == model.compared_words(title, last + 1, is_bare, not is_protected).size
-      invariant listed_end <= at
-        or @has_phrase_up_to(listed_end, title, last, is_bare, is_protected)
 
       start = index * block_size + lane
       proof model.compares_no_gap(title, last + 1, start, is_bare, not is_protected)

@@ -44,7 +44,6 @@ pub inline fn Lookup.add(edit self, phrase: [u8], row: [u8], is_strict: Bool) ->
   }
 
   first_end = phrase.find_or_end(0)
-  prove first_end == word_end(phrase, 0)
   hashes = Hashes {
     first: hash_at(row, 0),
     second: if first_end < phrase.size { hash_at(row, first_end + 1) } else { none },

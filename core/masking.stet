@@ -114,7 +114,6 @@ pub inline fn set_span(edit blocks: [Block], mask: Mask, start: Size, end: Size,
   }
 
   bits.each_block(start, end, (index, span) => {
-    invariant differ_by(mask, blocks, old blocks)
     invariant every at in 0..blocks.size * block_size {
       if mask_bit(blocks, mask, at) != mask_bit(old blocks, mask, at) {
         start <= at < end and mask_bit(blocks, mask, at) == to

@@ -43,8 +43,6 @@ proof fn scanned_block(title: Str, index: Int, block: Block, source: [u8]) {
   require scan.describes(scan.fixed_part(block), title, index), source.size == block_size
   require every k in 0..block_size { source[k] == byte_at(title, index * block_size + k) }
   claim is_block_of(title, index, block, source)
-
-  unfold scan.describes(scan.fixed_part(block), title, index)
 }
 
 // A run goes from an initial up to the word's first other letter.
@@ -273,11 +271,11 @@ proof fn whole_run_in_word(title: Str, start: Int, end: Int, at: Int) {
     whole_run_in_word(title, start, end, at + 1)
   } else {
     run_in_word(title, start, end, at, :consonants)
-    others_are_outside(title, start, end, :consonants)
-
-    // The same goes for the other alphabet.
     run_in_word(title, start, end, at, :numerals)
+
+    // A run reaches the word's end just if the word has no letter from outside its alphabet.
     others_are_outside(title, start, end, :numerals)
+    others_are_outside(title, start, end, :consonants)
   }
 }
 

@@ -116,9 +116,6 @@ proof fn capital_is_unaltered(title: Str, blocks: [masking.Block], at: Int) {
   if model.is_rare(title, at) {
     prove model.byte_at(title, at) == 'I', model.is_only_decorated(title, at)
     prove model.letter_size(title, at) == 1
-    unfold rewrite.converted(title, :title, blocks, at)
-  } else {
-    stages.stays_unaltered(title, :title, blocks, at)
   }
 }
 

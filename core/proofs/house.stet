@@ -195,10 +195,6 @@ proof fn is_looked_up(house: House, keys: Keys, start: Int, next: Int, end: Int,
   claim spaced.phrase_end(phrase.bytes, 0, spaced.words_of(row), start) == end
   claim house.phrases.is_sought(phrase, keys.foreign, start, next)
 
-  if house.list(is_turkish).get(phrase.bytes) is some(capitals) {
-    prove can_find(house.phrases, phrase, capitals)
-  }
-
   hashes_agree(phrase.bytes, keys.foreign, start)
   spaced.matches_itself(phrase.bytes, 0, spaced.words_of(row), start)
 }
@@ -230,7 +226,6 @@ proof fn match_in_title(house: House, title: Str, keys: Keys, found: Match) {
   claim house.is_match(title, keys, found)
 
   place = place_of(keys, found)
-  key_rows.rows_have_the_words(keys, title)
   key_rows.byte_has_its_source(keys, title, found.start)
   key_rows.byte_has_its_source(keys, title, found.end)
   if key_offset(title, place.start) < found.start {
@@ -469,14 +464,6 @@ proof fn capital_in_title(title: Str, keys: Keys, offset: Int, start: Int, end: 
   key_rows.sources_keep_their_order(keys, title, offset, end)
 }
 
-proof fn one_more_capital(capitals: [Capital], done: Int) {
-  require 0 <= done < capitals.size
-  claim every offset: Int {
-    has_capital(capitals[..done + 1], offset)
-      == (has_capital(capitals[..done], offset) or capitals[done].offset == offset)
-  }
-}
-
 pub proof fn match_has_an_entry(house: House, entries: [Str], title: Str, place: Occurrence) {
   require house.has_only(entries, place.is_turkish), house.matches(title, place)
   claim any entry in entries {
@@ -484,12 +471,6 @@ pub proof fn match_has_an_entry(house: House, entries: [Str], title: Str, place:
       model.is_house_form(form, entry)
         and place.phrase(title) == model.house_phrase(form, place.is_turkish)
         and house.has_capitals_like(form, title, place)
-    }
-  }
-
-  if house.list(place.is_turkish).get(place.phrase(title)) is some(capitals) {
-    prove every form: Text {
-      if has_capitals_of(form, capitals) { house.has_capitals_like(form, title, place) }
     }
   }
 }

@@ -382,8 +382,6 @@ proof fn marks_a_phrase(
   prove every at in 0..blocks.size * block_size {
     foreign_bit(blocks, at) == (foreign_bit(was, at) or (not is_protected and start <= at < end))
   }
-
-  prove adds_marks(blocks, was, title)
 }
 
 spec fn forgets_nothing(names: Lexicon, was: Lexicon) -> Bool {

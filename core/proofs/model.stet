@@ -178,7 +178,6 @@ pub proof fn closer_is_a_stem(title: Str, closer: Char, end: Int) {
   }
 
   has_its_kind(title, start)
-  goes_with_its_start(title, end - 1)
 }
 
 pub proof fn micro_sign_is_rare(title: Str, at: Int) {

@@ -157,7 +157,6 @@ proof fn rare_by_mask(blocks: [Block], title: Str, case: Case, index: Int) {
       (block, lane) = (blocks[index], at - index * block_size)
       prove lane == 63 or has_bit(block.unclassified, lane + 1)
       prove has_bit((block.unclassified >> 1) | bit(63), lane)
-      prove model.in_word(title, at), has_bit(block.word, lane)
     }
   }
 }
