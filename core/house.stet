@@ -1,7 +1,7 @@
 // Finds the house spellings in a title, and marks how their letters have to come out.
 //
-// Its Lookup is given the title's keys, and not the rows that the Lexicon's is, since a house
-// spelling's i may have been typed with any number of bytes.
+// It has a Lookup of its own, which is given the title's keys, since a house spelling's i may have
+// been typed with any number of bytes.
 
 part proofs/house
 

@@ -252,11 +252,11 @@ pub inline fn change_case_at(
 
     'ß' if wanted is :listed_upper => return ('ẞ', size)
 
-    // The capital of both looks like M.
+    // A micro sign stays small, since its capital looks like M.
     '\u{b5}' | '\u{3bc}' if wanted is :upper | :title and is_micro(text, at) =>
       return (letter, size)
 
-    // It's written otherwise at the end of a word of several letters.
+    // A small sigma has another form at the end of a word of several letters.
     'Σ' if wanted is :lower and at > 0 and is_in_word(at - 1) => {
       if not is_in_word(after_marks(text, at + size)) { return ('ς', size) }
     }

@@ -57,8 +57,8 @@ inline fn Block.set_lanes(edit self, mask: Mask, lanes: u64) {
   }
 }
 
-// The *spelling marks* are `capital`, which abbreviations and house spellings alter, and `plain_i`.
-// Until then, only the initials are capitals.
+// The *spelling marks* are `capital` and `plain_i`. Until abbreviations or house spellings are
+// marked, only the initials are capitals and no i is plain.
 pub spec fn has_no_spelling_marks(blocks: [Block]) -> Bool {
   every index in 0..blocks.size {
     blocks[index].plain_i == 0 and blocks[index].capital == blocks[index].initial
