@@ -258,8 +258,10 @@ pub inline fn mark(lexicon: Lexicon, title: Str, work: Work, rows: [u8], edit bl
   }
 
   if work is :uncommon_characters { lexicon.mark_slowly(title, rows, edit blocks) }
-  passing = if work is :common_letters { lexicon.phrases.filter } else { lexicon.protected_filter }
-  lexicon.mark_by_filter(title, passing, rows, edit blocks)
+
+  // An index chooses the filter with no branch. An `if` here would often be wrongly predicted.
+  filters: [read Filter; 2] = [lexicon.protected_filter, lexicon.phrases.filter]
+  lexicon.mark_by_filter(title, filters[Int(work is :common_letters)], rows, edit blocks)
 }
 
 // The first word has none before it. Only a full cell passes this pattern, which does no harm.
